@@ -1,0 +1,24 @@
+import ./floor { Floor, Tile }
+import ./grid
+
+pub fn drawn(picture: Str) -> Floor {
+  Floor.from_lines(picture.lines().map(line => Text(line))) else panic("the picture can't be read")
+}
+
+// A 9 by 7 floor of jumbled tiles, with enough open floor for routes to form.
+pub fn jumbled(dice: [u8; 63]) -> Floor {
+  var floor = Floor()
+  for index, die in dice {
+    tile: Tile = match (Int(die) * 7 + index * index) % 23 {
+      0 => :exit
+      1 | 2 => :door
+      3..=7 => :wall
+      8..=12 => :room(:corridor)
+      else => :room(:standing)
+    }
+
+    floor.paint(grid.square_at(index % 9, index / 9), tile)
+  }
+
+  floor
+}
