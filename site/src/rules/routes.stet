@@ -1,0 +1,87 @@
+// The shortest walk from every square to an exit.
+import ./floor { Floor }
+import ./grid { Square, column_of, columns, row_of, square_at, square_count }
+
+part route_search
+
+// Lengths are in thousandths of a square's side. The diagonal is rounded up, so that a walk is
+// never understated.
+pub const straight_step = 1000
+const diagonal_step = 1415
+
+// `next` is the first step of the walk, and `end` is the exit's square at which it finishes.
+pub data Route { next: Square, end: Square, length: Int }
+
+fn step_length(from: Square, to: Square) -> Int {
+  if grid.is_diagonal(from, to) { diagonal_step } else { straight_step }
+}
+
+// A route stays put at an exit. Anywhere else, it's one allowed step and then the route from there.
+// That's always shorter, so following the steps has to end at the exit.
+spec fn is_sound(floor: Floor, routes: [Route?], square: Square) -> Bool {
+  route = routes[square] else return floor.at(square) != :exit
+  if floor.at(square) == :exit {
+    return route == Route { next: square, end: square, length: 0 }
+  }
+
+  onward = routes[route.next] else return false
+  floor.allows_step(square, route.next)
+    and floor.at(route.end) == :exit
+    and onward.length >= 0
+    and route.end == onward.end
+    and route.length == onward.length + step_length(square, route.next)
+}
+
+// Stepping from `from` to `to` opens no way out, and no shorter one, than `from` already has.
+spec fn is_no_shortcut(floor: Floor, routes: [Route?], from: Square, to: Square) -> Bool {
+  if not floor.allows_step(from, to) { return true }
+  onward = routes[to] else return true
+  routes[from] is some(route) and route.length <= onward.length + step_length(from, to)
+}
+
+pub type Routes { pub readonly floor: Floor, pub readonly by_square: List<Route?> }
+  claim @by_square.size == square_count
+  claim every square: Square { is_sound(@floor, @by_square, square) }
+  claim every from: Square {
+    every to: Square { is_no_shortcut(@floor, @by_square, from, to) }
+  }
+
+// Returns none if there's no way out from the square.
+pub fn Routes.at(self, square: Square) -> Route? { @by_square[square] }
+
+// The squares that a person passes, from `start` to the exit. It's empty if there's no way out.
+pub fn Routes.walk(self, start: Square) -> List<Square> {
+  claim result.is_empty() == (@at(start) is none)
+  claim if @at(start) is some(route) {
+    result.first() == start and result.last() == route.end and @floor.at(route.end) == :exit
+  }
+
+  claim every i in 1..result.size { @floor.allows_step(result[i - 1], result[i]) }
+  claim terminates
+
+  var route = @at(start) else return []
+  var squares: List<Square> = [start]
+  while route.length > 0 {
+    invariant squares.first() == start and @at(start)?.end == route.end
+    invariant squares.last() is some(here) and @at(here) == route
+    invariant every i in 1..squares.size { @floor.allows_step(squares[i - 1], squares[i]) }
+    decreases route.length
+
+    squares.push(route.next)
+    route = @at(route.next) else panic("every route leads on to an exit")
+  }
+
+  squares
+}
+
+// Nobody walks through a wall, or cuts diagonally past one, let alone between two.
+pub proof fn never_squeezes(routes: Routes, from: Square) {
+  claim if routes.at(from) is some(route) {
+    routes.floor.at(from) != :wall
+      and routes.floor.at(route.next) != :wall
+      and (column_of(from) - column_of(route.next)).abs() <= 1
+      and (row_of(from) - row_of(route.next)).abs() <= 1
+      and routes.floor.at(square_at(column_of(from), row_of(route.next))) != :wall
+      and routes.floor.at(square_at(column_of(route.next), row_of(from))) != :wall
+  }
+}
