@@ -1,0 +1,60 @@
+// Counts everyone out of the building.
+import ./grid { Square }
+import ./occupants { Occupant }
+import ./regions { Regions }
+import ./routes { Routes }
+
+pub data Headcount { at_exits: List<Int>, trapped: List<Occupant> }
+
+// The exit that's reached from a square, as a position in `exits.all`.
+pub fn exit_from(square: Square, routes: Routes, exits: Regions) -> Size? {
+  exits.index_at((try routes.at(square)).end)
+}
+
+pub fn count_out(people: [Occupant], routes: Routes, exits: Regions) -> Headcount {
+  proved require every square: Square {
+    if routes.floor.at(square) == :exit { exits.index_at(square) is not none }
+  }
+
+  // Each occupant is counted at the one exit where their route ends, or else is listed as trapped.
+  claim result.at_exits.size == exits.all.size
+  claim every exit, count in result.at_exits {
+    count == people.count(person => exit_from(person.square, routes, exits) == exit)
+  }
+
+  claim result.trapped == people.filter(person => routes.at(person.square) is none)
+
+  // Nobody goes missing, and nobody is counted twice.
+  claim result.at_exits.sum() + result.trapped.size == people.size
+
+  var at_exits = List.filled(exits.all.size, 0), trapped = List<Occupant>()
+  for person in people {
+    match exit_from(person.square, routes, exits) {
+      some(exit) => at_exits[exit] += 1
+      none => trapped.push(person)
+    }
+  }
+
+  Headcount { at_exits, trapped }
+}
+
+// How many people pass through each of the doors.
+pub fn count_through(people: [Occupant], routes: Routes, doors: Regions) -> List<Int> {
+  var counts = List.filled(doors.all.size, 0)
+  for person in people {
+    passed = routes.walk(person.square).filter_map(square => doors.index_at(square))
+    for door in Set.of(passed) { counts[door] += 1 }
+  }
+
+  counts
+}
+
+// How many people cross each square, including those who start there.
+pub fn count_traffic(people: [Occupant], routes: Routes) -> List<Int> {
+  var traffic = List.filled(grid.square_count, 0)
+  for person in people {
+    for square in routes.walk(person.square) { traffic[square] += 1 }
+  }
+
+  traffic
+}
