@@ -1,5 +1,6 @@
 import ./floor { Floor, Tile }
 import ./grid
+import ./plan { Plan }
 
 pub fn drawn(picture: Str) -> Floor {
   Floor.from_lines(picture.lines().map(line => Text(line))) else panic("the picture can't be read")
@@ -21,4 +22,11 @@ pub fn jumbled(dice: [u8; 63]) -> Floor {
   }
 
   floor
+}
+
+// Each square is a square meter, and holds one person if it's a standing crowd.
+pub fn plan_of(floor: Floor) -> Plan {
+  var plan = Plan { floor, scale: :one_meter }
+  plan.allowances[:standing] = 1
+  plan
 }

@@ -1,0 +1,114 @@
+// What a plan amounts to: its rooms, doors and exits, and the people in it.
+import ./floor { Floor, Use }
+import ./grid { Scale, Square }
+import ./occupants { Occupant }
+import ./plan { Plan }
+import ./regions { Regions }
+
+// `area` is in square millimeters.
+pub data Room { name: Text, use: Use, squares: List<Square>, area: Int, people: Size }
+
+// A door or an exit. `tag` is its short name on the drawing, and its widths are in millimeters.
+pub data Opening {
+  tag: Text,
+  name: Text,
+  squares: List<Square>,
+  painted_width: Int,
+  measured_width: plan.Millimeters?,
+}
+
+pub fn Opening.width(self) -> Int { @measured_width else @painted_width }
+
+pub type Building {
+  pub readonly floor: Floor,
+  pub readonly scale: Scale,
+  pub readonly rooms: List<Room>,
+  pub readonly doors: List<Opening>,
+  pub readonly exits: List<Opening>,
+  pub readonly occupants: List<Occupant>,
+  pub readonly room_regions: Regions,
+  pub readonly door_regions: Regions,
+  pub readonly exit_regions: Regions,
+}
+  claim @occupants.size == @rooms.sum(room => room.people)
+  claim @exits.size == @exit_regions.all.size
+  claim every square: Square {
+    if @floor.at(square) == :exit { @exit_regions.index_at(square) is not none }
+  }
+
+pub fn survey(source: Plan) -> Building {
+  room_regions = regions.find(source.floor, :room)
+  door_regions = regions.find(source.floor, :door)
+  exit_regions = regions.find(source.floor, :exit)
+  rooms = numbered(room_regions.all.map(squares => room_on(source, squares)))
+
+  Building {
+    floor: source.floor,
+    scale: source.scale,
+    occupants: fill(rooms),
+    rooms,
+    doors: List.filled_by(door_regions.all.size, index => {
+      opening_on(source, door_regions.all[index], "D{index + 1}", "Door {index + 1}")
+    }),
+    exits: List.filled_by(exit_regions.all.size, index => {
+      opening_on(source, exit_regions.all[index], letters(index), "Exit {letters(index)}")
+    }),
+    room_regions,
+    door_regions,
+    exit_regions,
+  }
+}
+
+fn room_on(source: Plan, squares: [Square]) -> Room {
+  :room(use) = source.floor.at(squares[0]) else panic("a room is made of floor")
+  area = occupants.area_of(squares, source.scale)
+  people = source.allowance(use).map(allowance => occupants.people_in(area, allowance)) else 0
+  Room { name: source.name_of(squares) else use.label, use, squares, area, people }
+}
+
+// Tells apart rooms that have the same name, as in "Office 1" and "Office 2".
+fn numbered(rooms: [Room]) -> List<Room> {
+  var totals = Map<Text, Int>(), so_far = Map<Text, Int>()
+  for room in rooms { totals.get_or_insert(room.name, 0) += 1 }
+  rooms.map(room => {
+    so_far.get_or_insert(room.name, 0) += 1
+    if totals[room.name] == 1 {
+      room
+    } else {
+      Room { ..room, name: "{room.name} {so_far[room.name]}" }
+    }
+  })
+}
+
+fn fill(rooms: [Room]) -> List<Occupant> {
+  claim result.size == rooms.sum(room => room.people)
+
+  var everyone = List<Occupant>()
+  for index, room in rooms {
+    everyone.append(occupants.spread_out(room.people, index, room.squares))
+  }
+
+  everyone
+}
+
+fn opening_on(source: Plan, squares: [Square], tag: Str, name: Str) -> Opening {
+  painted_width = regions.squares_across(source.floor, squares) * source.scale.millimeters
+  Opening { tag, name, squares, painted_width, measured_width: source.measured_width(squares) }
+}
+
+// Exits are lettered as a spreadsheet's columns are.
+fn letters(index: Int) -> Text {
+  last = "{Char(u8('A') + u8(index % 26))}"
+  if index < 26 { last } else { letters(index / 26 - 1) + last }
+}
+
+// The names of the rooms that a door or an exit opens on.
+pub fn Building.rooms_beside(self, opening: Opening) -> List<Text> {
+  beside =
+    opening.squares.flat_map(square => grid.sides.filter_map(side => grid.neighbor(square, side)))
+  indexes = beside.filter_map(square => @room_regions.index_at(square))
+  var names = List<Text>()
+  for index in Set.of(indexes.sorted()) { names.push(@rooms[index].name) }
+
+  names
+}

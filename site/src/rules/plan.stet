@@ -1,0 +1,65 @@
+// Everything that the inspector has painted or entered.
+import ./floor { Floor, Use }
+import ./grid { Scale, Square }
+import ./limits { Limits }
+import ./occupants { Allowance }
+
+pub type Millimeters = Int where 100 <= it <= 99_999, "Enter a width from 100 to 99,999 mm."
+
+// A name belongs to whichever room has its square.
+pub data RoomName { square: Square, name: Text }
+
+// A width from a tape measure, for the door or exit that's painted on exactly these squares.
+pub data MeasuredWidth { squares: List<Square>, millimeters: Millimeters }
+
+pub data Plan {
+  name: Text = "",
+  floor: Floor = Floor(),
+  scale: Scale = :half_meter,
+  limits: Limits = Limits {},
+  allowances: Map<Use, Allowance> = Map(),
+  room_names: List<RoomName> = [],
+  widths: List<MeasuredWidth> = [],
+}
+
+// These are examples, for use until the inspector enters the local ones.
+table usual_allowance(use: Use) -> Allowance? {
+  :corridor  => none
+  :standing  => 0.5
+  :seating   => 0.65
+  :dining    => 1.4
+  :stage     => 1.5
+  :classroom => 2
+  :office    => 10
+  :kitchen   => 7
+  :storage   => 30
+}
+
+// It's none for a corridor, which people only pass through.
+pub fn Plan.allowance(self, use: Use) -> Allowance? {
+  usual = try usual_allowance(use)
+  @allowances.get(use) else usual
+}
+
+pub fn Plan.name_of(self, room: [Square]) -> Text? {
+  @room_names.first_where(it => room.has(it.square))?.name
+}
+
+// A blank name gives the room its usual one again.
+pub fn Plan.name_room(edit self, room: [Square], name: Str) {
+  @room_names.retain(it => not room.has(it.square))
+  if not name.is_blank() {
+    @room_names.push(RoomName { square: room[0], name: name.trim() })
+  }
+}
+
+pub fn Plan.measured_width(self, opening: [Square]) -> Millimeters? {
+  @widths.first_where(it => it.squares == opening)?.millimeters
+}
+
+pub fn Plan.set_width(edit self, opening: [Square], width: Millimeters?) {
+  @widths.retain(it => it.squares != opening)
+  if width is some(millimeters) {
+    @widths.push(MeasuredWidth { squares: opening, millimeters })
+  }
+}
