@@ -47,6 +47,17 @@ pub fn Floor.at(self, square: Square) -> Tile { @tiles[square] }
 
 pub fn Floor.paint(edit self, square: Square, tile: Tile) { @tiles[square] = tile }
 
+pub fn Floor.walled_off(self, squares: [Square]) -> Floor {
+  claim every square: Square {
+    result.at(square) == if squares.has(square) { :wall } else { @at(square) }
+  }
+
+  var walled = copy self
+  for square in squares { walled.paint(square, :wall) }
+
+  walled
+}
+
 // A person steps to any of the eight squares around them. A diagonal step needs open floor on both
 // sides of it, so it never clips a wall's corner, and a doorway is always entered head on.
 pub fn Floor.allows_step(self, from: Square, to: Square) -> Bool {

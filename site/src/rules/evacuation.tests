@@ -1,0 +1,38 @@
+import ./helpers { drawn, jumbled, plan_of }
+
+fn site_of(picture: Str) -> Building { building.survey(plan_of(drawn(picture))) }
+
+test "blocking an exit sends its people to the next nearest" {
+  site = site_of("EsssDs...E")
+  open = evacuate(site, none)
+  expect open.headcount.at_exits == [3, 1] and open.through_doors == [0]
+  expect open.longest_walks.map(walk => walk?.length) == [30, 40, 30]
+
+  blocked = evacuate(site, 0)
+  expect blocked.headcount.at_exits == [0, 4] and blocked.through_doors == [3]
+  expect blocked.longest_walks[0] == Walk { start: 1, length: 80 }
+}
+
+test "nobody walks through a blocked exit to reach another" {
+  run = evacuate(site_of("ssEsE"), 0)
+  expect run.headcount.at_exits == [0, 1]
+  expect run.trapped_in(0) == 2 and run.trapped_in(1) == 0
+  expect run.longest_walks[0] is none
+}
+
+test "an empty room's walk isn't measured" {
+  site = site_of("..ssDE")
+  measured = evacuate(site, none).readings(site).map(it => (it.place, it.rule, it.measured))
+  expect measured == [(:exit(0), :crowding, 2), (:door(0), :crowding, 2), (:room(1), :walk, 30)]
+}
+
+test "a blocked exit takes nobody, and the others lose nobody" (dice: [u8; 63]) {
+  site = building.survey(plan_of(jumbled(dice)))
+  open = evacuate(site, none)
+  for exit in 0..site.exits.size {
+    run = evacuate(site, exit)
+    for other, count in run.headcount.at_exits {
+      if other == exit { expect count == 0 } else { expect count >= open.headcount.at_exits[other] }
+    }
+  }
+}
