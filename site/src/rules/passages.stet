@@ -1,0 +1,101 @@
+// Finds the places where people depend on one passage, by closing each and seeing who is cut off.
+import ./building { Building }
+import ./floor { Floor }
+import ./grid { Direction, Square, square_count }
+import ./headcount
+import ./limits { Place }
+import ./regions
+import ./routes { Routes }
+
+// A stretch of floor counts as a passage if it's at most this many millimeters from wall to wall.
+pub const widest_gap = 3000
+
+// `cut_off` has the squares that lose their last way out when this passage is closed, and
+// `dependents` is the number of people on them.
+pub data Passage { place: Place, squares: List<Square>, cut_off: List<Square>, dependents: Int }
+
+// Returns every exit and door, and the gaps on which more than `limit` people depend. `open` has
+// the routes with nothing blocked.
+pub fn find(site: Building, open: Routes, limit: Int) -> List<Passage> {
+  var found = List<Passage>()
+  for index, exit in site.exits { found.push(close(site, open, :exit(index), exit.squares)) }
+  for index, door in site.doors { found.push(close(site, open, :door(index), door.squares)) }
+
+  // A corridor is a long row of gaps, so only the first that speaks for its people is kept.
+  gaps = gaps_across(site, :east) + gaps_across(site, :south)
+  narrow = marked(gaps.flat_map(gap => gap))
+  for gap in gaps_over(limit, gaps, site, open) {
+    stretch = marked(regions.flood(gap.squares, grid.sides, square => {
+      narrow[square] or site.floor.at(square) is :door | :exit
+    }))
+
+    is_told = found.any(other => stretch[other.squares[0]] and covers(other, gap, site))
+    if not is_told { found.push(gap) }
+  }
+
+  found
+}
+
+fn close(site: Building, open: Routes, place: Place, squares: [Square]) -> Passage {
+  has_way_out = marked(reach_from_exits(site, site.floor.walled_off(squares)))
+  var cut_off = List<Square>()
+  for square in 0..square_count {
+    if not has_way_out[square] and open.at(square) is not none { cut_off.push(square) }
+  }
+
+  is_cut_off = marked(cut_off)
+  dependents = site.occupants.count(person => is_cut_off[person.square])
+  Passage { place, squares, cut_off, dependents }
+}
+
+// Diagonal steps can be left out, since two straight ones can always take the place of one.
+fn reach_from_exits(site: Building, closed: Floor) -> List<Square> {
+  starts = site.exits.flat_map(exit => exit.squares).filter(square => closed.at(square) == :exit)
+  regions.flood(starts, grid.sides, square => closed.at(square).is_walkable())
+}
+
+// The straight lines of floor that run in this direction, and are short enough to be passages.
+fn gaps_across(site: Building, direction: Direction) -> List<List<Square>> {
+  var gaps = List<List<Square>>(), is_seen = List.filled(square_count, false)
+  for start in 0..square_count {
+    var line = List<Square>(), next: Square? = start
+    while next is some(square) and not is_seen[square] and site.floor.at(square) is :room(_) {
+      is_seen[square] = true
+      line.push(square)
+      next = grid.neighbor(square, direction)
+    }
+
+    if 0 < line.size * site.scale.millimeters <= widest_gap { gaps.push(line) }
+  }
+
+  gaps
+}
+
+// Those with the most dependents come first, and then the narrowest.
+fn gaps_over(limit: Int, gaps: [List<Square>], site: Building, open: Routes) -> List<Passage> {
+  traffic = headcount.count_traffic(site.occupants, open)
+  var over = List<Passage>()
+  for gap in gaps {
+    // Whoever depends on a gap walks through it, so a quiet one needn't be tried.
+    if gap.sum(square => traffic[square]) <= limit { continue }
+    room = site.room_regions.index_at(gap[0]) else panic("all floor is in a room")
+    passage = close(site, open, :gap(room, gap), gap)
+    if passage.dependents > limit { over.push(passage) }
+  }
+
+  over.sort_by(passage => (-passage.dependents, passage.squares.size))
+  over
+}
+
+// Whether everyone who depends on `inner` depends on `outer` too.
+fn covers(outer: Passage, inner: Passage, site: Building) -> Bool {
+  (behind_outer, behind_inner) = (marked(outer.cut_off), marked(inner.cut_off))
+  site.occupants.all(person => behind_outer[person.square] or not behind_inner[person.square])
+}
+
+fn marked(squares: [Square]) -> List<Bool> {
+  var marks = List.filled(square_count, false)
+  for square in squares { marks[square] = true }
+
+  marks
+}

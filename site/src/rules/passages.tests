@@ -1,0 +1,75 @@
+import ./building
+import ./helpers { drawn, jumbled, plan_of }
+
+fn passages_of(floor: Floor, limit: Int) -> List<Passage> {
+  site = building.survey(plan_of(floor))
+  find(site, routes.find(floor), limit)
+}
+
+fn over(picture: Str, limit: Int) -> List<(Place, Int)> {
+  found = passages_of(drawn(picture), limit).filter(passage => passage.dependents > limit)
+  found.map(passage => (passage.place, passage.dependents))
+}
+
+test "a room with one door depends on it, and one with two doesn't" {
+  one_door = """
+    ssss#....E
+    ssssD....#
+    ssss#....#
+    ssss#....E
+    """
+  expect over(one_door, 15) == [(:door(0), 16)]
+  expect over(one_door, 16) == []
+  expect over(one_door.replace("ssss#....E", "ssssD....E"), 0) == []
+}
+
+test "two doors on a dead-end corridor are one way out, which is reported once" {
+  picture = """
+    ssss#####....E
+    ssss#####....#
+    ssss#####....#
+    ssss#####....#
+    D##D#####....#
+    .............E
+    """
+  expect over(picture, 10) == [(:gap(1, [grid.square_at(3, 5)]), 16)]
+}
+
+test "a hole in a wall is a passage, even though no door is painted there" {
+  picture = """
+    ssss#ssssE
+    sssssssss#
+    ssss#ssss#
+    ssss#ssss#
+    """
+  expect over(picture, 10) == [(:exit(0), 33), (:gap(0, [grid.square_at(4, 1)]), 17)]
+}
+
+test "a corridor to a lone exit isn't reported beside that exit" {
+  expect over("sss.....E", 1) == [(:exit(0), 3)]
+}
+
+test "people who are trapped anyway depend on nothing" {
+  expect over("sss#sE", 0) == [(:exit(0), 1)]
+}
+
+test "dependents are those whom the route finder strands" (dice: [u8; 63]) {
+  floor = jumbled(dice)
+  people = building.survey(plan_of(floor)).occupants
+  before = routes.find(floor)
+  for passage in passages_of(floor, 1) {
+    after = routes.find(floor.walled_off(passage.squares))
+    expect passage.dependents
+      == people.count(it => before.at(it.square) is not none and after.at(it.square) is none)
+  }
+}
+
+test "whoever depends on a busy gap is behind a passage that's reported" (dice: [u8; 63]) {
+  site = building.survey(plan_of(jumbled(dice)))
+  open = routes.find(site.floor)
+  reported = find(site, open, 2)
+  for gap in gaps_across(site, :east) + gaps_across(site, :south) {
+    passage = close(site, open, :room(0), gap)
+    if passage.dependents > 2 { expect reported.any(other => covers(other, passage, site)) }
+  }
+}
