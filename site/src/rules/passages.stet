@@ -11,7 +11,7 @@ import ./routes { Routes }
 pub const widest_gap = 3000
 
 // `cut_off` has the squares that lose their last way out when this passage is closed, and
-// `dependents` is the number of people on them.
+// `dependents` is the number of people on them. Someone who stands in the passage isn't behind it.
 pub data Passage { place: Place, squares: List<Square>, cut_off: List<Square>, dependents: Int }
 
 // Returns every exit and door, and the gaps on which more than `limit` people depend. `open` has
@@ -37,10 +37,12 @@ pub fn find(site: Building, open: Routes, limit: Int) -> List<Passage> {
 }
 
 fn close(site: Building, open: Routes, place: Place, squares: [Square]) -> Passage {
-  has_way_out = marked(reach_from_exits(site, site.floor.walled_off(squares)))
+  closed = site.floor.walled_off(squares)
+  has_way_out = marked(reach_from_exits(site, closed))
   var cut_off = List<Square>()
   for square in 0..square_count {
-    if not has_way_out[square] and open.at(square) is not none { cut_off.push(square) }
+    if has_way_out[square] or closed.at(square) == :wall { continue }
+    if open.at(square) is not none { cut_off.push(square) }
   }
 
   is_cut_off = marked(cut_off)

@@ -42,12 +42,14 @@ test "a hole in a wall is a passage, even though no door is painted there" {
     ssss#ssss#
     ssss#ssss#
     """
-  expect over(picture, 10) == [(:exit(0), 33), (:gap(0, [grid.square_at(4, 1)]), 17)]
+  expect over(picture, 10) == [(:exit(0), 33), (:gap(0, [grid.square_at(4, 1)]), 16)]
 }
 
 test "a corridor to a lone exit isn't reported beside that exit" {
   expect over("sss.....E", 1) == [(:exit(0), 3)]
 }
+
+test "people don't depend on a gap just by standing in it" { expect over("EsssE", 0) == [] }
 
 test "people who are trapped anyway depend on nothing" {
   expect over("sss#sE", 0) == [(:exit(0), 1)]
@@ -59,8 +61,9 @@ test "dependents are those whom the route finder strands" (dice: [u8; 63]) {
   before = routes.find(floor)
   for passage in passages_of(floor, 1) {
     after = routes.find(floor.walled_off(passage.squares))
+    others = people.filter(it => not passage.squares.has(it.square))
     expect passage.dependents
-      == people.count(it => before.at(it.square) is not none and after.at(it.square) is none)
+      == others.count(it => before.at(it.square) is not none and after.at(it.square) is none)
   }
 }
 

@@ -1,0 +1,95 @@
+// The whole check: every exit open, then each one blocked in turn, then the single passages.
+import ./building { Building }
+import ./evacuation { Evacuation }
+import ./grid { Square }
+import ./limits { Limits, Place, Reading, Warning }
+import ./passages { Passage }
+import ./plan { Plan }
+
+// `blocked` has a run for each exit.
+pub type Inspection {
+  pub readonly site: Building,
+  pub readonly limits: Limits,
+  pub readonly open: Evacuation,
+  pub readonly blocked: List<Evacuation>,
+  pub readonly passages: List<Passage>,
+  pub readonly warnings: List<Warning>,
+}
+  claim @open.blocked is none and evacuation.accounts_for_everyone(@open, @site)
+  claim @blocked.size == @site.exits.size
+  claim every exit, run in @blocked {
+    run.blocked == exit and evacuation.accounts_for_everyone(run, @site)
+  }
+  claim every warning in @warnings { warning.limit == @limits.of(warning.reading.rule) }
+
+pub fn inspect(source: Plan) -> Inspection {
+  claim result.limits == source.limits
+
+  site = building.survey(source)
+  open = evacuation.evacuate(site, none)
+  blocked = List.filled_by(site.exits.size, exit => evacuation.evacuate(site, exit))
+  found = passages.find(site, open.routes, source.limits.dependence)
+  readings = gather_readings(site, open, blocked, found, source.limits)
+  warnings = limits.judge(readings, source.limits)
+  Inspection { site, limits: source.limits, open, blocked, passages: found, warnings }
+}
+
+fn gather_readings(
+  site: Building,
+  open: Evacuation,
+  blocked: [Evacuation],
+  found: [Passage],
+  local: Limits,
+) -> List<Reading> {
+  usual = open.readings(site)
+  dependence =
+    found.map(it => Reading { place: it.place, rule: :dependence, measured: it.dependents })
+
+  // A warning isn't repeated for each blocked exit that makes no difference to it.
+  told = Set.of(limits.judge(usual, local).map(it => (it.reading.place, it.reading.measured)))
+  changed = blocked
+    .flat_map(run => run.readings(site))
+    .filter(it => not told.has((copy it.place, it.measured)))
+
+  usual + dependence + changed
+}
+
+pub fn Inspection.run(self, blocked: Size?) -> read Evacuation {
+  if blocked is some(exit) { @blocked[exit] } else { @open }
+}
+
+// A place that needs attention. Its number is the one on the drawing.
+pub data Finding { key number: Int, place: Place, warnings: List<Warning> }
+
+pub fn Inspection.findings(self) -> List<Finding> {
+  var by_place = Map<Place, List<Warning>>()
+  for warning in @warnings {
+    by_place.get_or_insert(warning.reading.place, []).push(warning)
+  }
+
+  var findings = List<Finding>()
+  for place, warnings in by_place {
+    findings.push(Finding { number: findings.size + 1, place, warnings })
+  }
+
+  findings
+}
+
+pub fn Inspection.passage_at(self, place: Place) -> read Passage? {
+  @passages.first_where(passage => passage.place == place)
+}
+
+pub fn Inspection.squares_of(self, place: Place) -> List<Square> {
+  match place {
+    :room(index) => @site.rooms[index].squares
+    :door(index) => @site.doors[index].squares
+    :exit(index) => @site.exits[index].squares
+    :gap(_, squares) => squares
+  }
+}
+
+pub fn Inspection.place_at(self, square: Square) -> Place? {
+  if @site.room_regions.index_at(square) is some(index) { return :room(index) }
+  if @site.door_regions.index_at(square) is some(index) { return :door(index) }
+  :exit(try @site.exit_regions.index_at(square))
+}
