@@ -1,0 +1,46 @@
+// Turns squares into SVG paths. One path for each color keeps the drawing to a few dozen elements.
+import ../rules/grid { Square }
+
+// The side of a square, in the drawing's own units.
+pub const side = 10
+pub const width = grid.columns * side
+pub const height = grid.rows * side
+
+pub data Point { x: Int, y: Int }
+
+pub fn middle(square: Square) -> Point {
+  Point { x: grid.column_of(square) * side + side / 2, y: grid.row_of(square) * side + side / 2 }
+}
+
+// Covers the squares, with one rectangle for each run of them along a row.
+pub fn fill(squares: [Square]) -> Text {
+  sorted = squares.sorted()
+  var path = "", run = 0
+  for index, square in sorted {
+    run += 1
+    if sorted.get(index + 1) is some(next) and next == grid.neighbor(square, :east) { continue }
+    (x, y) = ((grid.column_of(square) + 1 - run) * side, grid.row_of(square) * side)
+    path.add("M{x} {y}h{run * side}v{side}h{-run * side}z")
+    run = 0
+  }
+
+  path
+}
+
+// A dot in the middle of each square, once it's stroked with round caps.
+pub fn dots(squares: [Square]) -> Text {
+  var path = ""
+  for square in Set.of(squares) { path.add("M{middle(square).x} {middle(square).y}h0") }
+
+  path
+}
+
+// A line through the middles of the squares.
+pub fn line(squares: [Square]) -> Text {
+  "M" + squares.map(square => "{middle(square).x} {middle(square).y}").join("L")
+}
+
+expect fill([2, 0, 1, 4]) == "M0 0h30v10h-30zM40 0h10v10h-10z"
+expect fill([71, 72]) == "M710 0h10v10h-10zM0 10h10v10h-10z"
+expect dots([73, 73]) == "M15 15h0"
+expect line([0, 73]) == "M5 5L15 15"
