@@ -1,5 +1,6 @@
 @import "stet/look";
 @import "./styles/drawing.css";
+@import "./styles/workbench.css";
 
 @palette { color: #0b6e4f; gray: neutral }
 

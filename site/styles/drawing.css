@@ -55,3 +55,15 @@
 .drawing .room-name { font-size: 10px; font-weight: 650 }
 .drawing .door-tag { fill: var(--paper); stroke: var(--ink); font-size: 7px; font-weight: 600 }
 .scale-bar path { fill: none; stroke: var(--ink) }
+
+.too-far { stroke: var(--attention); stroke-width: 1.2; opacity: 0.55 }
+.sealed { fill: var(--attention); opacity: 0.25 }
+.dependent { fill: var(--attention); opacity: 0.16 }
+.spotlight { stroke: var(--attention); stroke-width: 4; stroke-linecap: round; opacity: 0.6 }
+.ring, .long-walk { fill: none; stroke: var(--attention); stroke-width: 2; stroke-linecap: round }
+.long-walk { stroke-dasharray: 5 4; stroke-width: 1.6 }
+.pin circle { fill: var(--attention); stroke: var(--paper); stroke-width: 1.5 }
+.drawing .pin text { fill: var(--paper); font-size: 10px; font-weight: 700 }
+.mark.faint .ring { display: none }
+.mark.faint circle { fill: var(--paper); stroke: var(--attention); stroke-width: 1 }
+.drawing .mark.faint text { fill: var(--attention) }

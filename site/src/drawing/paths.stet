@@ -27,6 +27,29 @@ pub fn fill(squares: [Square]) -> Text {
   path
 }
 
+// A slanting stroke across each square. Neighbors' strokes join up into hatching.
+pub fn hatch(squares: [Square]) -> Text {
+  squares
+    .map(square => "M{middle(square).x - side / 2} {middle(square).y - side / 2}l{side} {side}")
+    .join("")
+}
+
+// The edges between these squares and all the others.
+pub fn outline(squares: [Square]) -> Text {
+  members = Set.of(squares)
+  var path = ""
+  for square in squares {
+    for direction in grid.sides {
+      if grid.neighbor(square, direction) is some(next) and members.has(next) { continue }
+      x = middle(square).x + (if direction == :east { side } else { -side }) / 2
+      y = middle(square).y + (if direction == :south { side } else { -side }) / 2
+      path.add("M{x} {y}{if direction.across == 0 { "h" } else { "v" }}{side}")
+    }
+  }
+
+  path
+}
+
 // A dot in the middle of each square, once it's stroked with round caps.
 pub fn dots(squares: [Square]) -> Text {
   var path = ""
@@ -44,3 +67,5 @@ expect fill([2, 0, 1, 4]) == "M0 0h30v10h-30zM40 0h10v10h-10z"
 expect fill([71, 72]) == "M710 0h10v10h-10zM0 10h10v10h-10z"
 expect dots([73, 73]) == "M15 15h0"
 expect line([0, 73]) == "M5 5L15 15"
+expect hatch([1]) == "M10 0l10 10"
+expect outline([0, 1]) == "M0 0h10M0 10h10M0 0v10M10 0h10M20 0v10M10 10h10"

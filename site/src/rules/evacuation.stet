@@ -93,6 +93,10 @@ pub fn Evacuation.readings(self, site: Building) -> List<Reading> {
   readings
 }
 
-pub fn Evacuation.trapped_in(self, room: Size) -> Int {
-  @headcount.trapped.count(person => person.room == room)
+// Only has the rooms in which someone is trapped.
+pub fn Evacuation.trapped_by_room(self) -> Map<Size, Int> {
+  var counts = Map<Size, Int>()
+  for person in @headcount.trapped { counts.get_or_insert(person.room, 0) += 1 }
+
+  counts
 }

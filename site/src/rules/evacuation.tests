@@ -16,7 +16,7 @@ test "blocking an exit sends its people to the next nearest" {
 test "nobody walks through a blocked exit to reach another" {
   run = evacuate(site_of("ssEsE"), 0)
   expect run.headcount.at_exits == [0, 1]
-  expect run.trapped_in(0) == 2 and run.trapped_in(1) == 0
+  expect run.trapped_by_room().map((room, count) => (room, count)) == [(0, 2)]
   expect run.longest_walks[0] is none
 }
 

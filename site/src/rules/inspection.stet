@@ -58,6 +58,25 @@ pub fn Inspection.run(self, blocked: Size?) -> read Evacuation {
   if blocked is some(exit) { @blocked[exit] } else { @open }
 }
 
+// All that's over a limit in one run, including what `warnings` doesn't repeat.
+pub fn Inspection.warnings_in(self, blocked: Size?) -> List<Warning> {
+  if blocked is none {
+    return @warnings.filter(warning => warning.reading.blocked is none)
+  }
+
+  limits.judge(@run(blocked).readings(@site), @limits)
+}
+
+// The squares of occupied rooms from which the walk is over the limit.
+pub fn Inspection.too_far(self, blocked: Size?) -> List<Square> {
+  run = @run(blocked)
+  occupied = @site.rooms.filter(room => room.people > 0).flat_map(room => room.squares)
+  occupied.filter(square => {
+    walk = evacuation.walk_from(square, run.routes, @site.scale) else return false
+    walk.length > @limits.of(run.walk_rule())
+  })
+}
+
 // A place that needs attention. Its number is the one on the drawing.
 pub data Finding { key number: Int, place: Place, warnings: List<Warning> }
 

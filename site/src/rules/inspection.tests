@@ -39,3 +39,10 @@ test "a place's warnings share one number" {
 }
 
 test "an empty sheet has nothing to report" { expect inspect(Plan {}).findings() == [] }
+
+test "a run's own warnings and distant squares go by the limits for that run" {
+  report =
+    inspect(Plan { ..plan_of(drawn("EsssD....E")), limits: Limits { walk: 2, blocked_walk: 2.5 } })
+  expect report.warnings_in(1).map(warning => warning.text()) == ["3.0 m, over your limit of 2.5 m"]
+  expect report.too_far(none) == [3] and report.too_far(0) == [1, 2, 3]
+}

@@ -1,0 +1,35 @@
+/* The frame of the page: the top bar, the stage with the drawing, and the side panel. */
+.app { display: flex; flex-direction: column; min-height: 100dvh }
+
+.top-bar {
+  display: flex;
+  flex-wrap: wrap;
+  align-items: center;
+  gap: 6px;
+  padding: 8px 16px;
+  border-bottom: 1px solid var(--border);
+}
+
+.top-bar h1 { display: flex; align-items: center; gap: 10px; margin: 0; font-size: 1.1rem; white-space: nowrap }
+.top-bar h1 svg { box-sizing: content-box; padding: 6px; border-radius: 7px; background: #0b6e4f; color: white }
+
+.workbench { display: grid; flex: 1; grid-template-columns: minmax(0, 1fr); min-height: 0 }
+.stage { display: flex; flex-direction: column; min-width: 0; min-height: 0 }
+.stage > footer { display: flex; flex-wrap: wrap; align-items: center; gap: 4px 16px; padding: 8px 16px; border-top: 1px solid var(--border) }
+.runs { display: flex; align-items: center; gap: 8px; padding: 0 16px }
+.runs [role="tablist"] { flex: 1; min-width: 0; overflow-x: auto }
+.easel { flex: 1; min-height: 0; margin: 0; padding: 0; background: var(--muted) }
+
+.tally { display: flex; flex-wrap: wrap; gap: 2px 16px; margin: 0; padding: 0; list-style: none }
+.tally li { margin: 0; white-space: nowrap; font-variant-numeric: tabular-nums }
+.tally .trapped { --exit: var(--attention) }
+.tally li:not(.total)::before {
+  content: "";
+  display: inline-block;
+  width: 9px;
+  height: 9px;
+  margin-right: 6px;
+  border-radius: 50%;
+  background: var(--exit);
+  print-color-adjust: exact;
+}
