@@ -1,6 +1,7 @@
 @import "stet/look";
 @import "./styles/drawing.css";
 @import "./styles/workbench.css";
+@import "./styles/panels.css";
 
 @palette { color: #0b6e4f; gray: neutral }
 

@@ -1,4 +1,5 @@
 import icons { Icon }
+import ./panels/findings { FindingsPanel }
 import ./panels/stage { Stage }
 
 view Page() {
@@ -8,6 +9,7 @@ view Page() {
     </header>
     <main class="workbench">
       <Stage/>
+      <aside class="side-panel"><FindingsPanel/></aside>
     </main>
   </div>
 }

@@ -33,3 +33,11 @@
   background: var(--exit);
   print-color-adjust: exact;
 }
+
+.side-panel { display: flex; flex-direction: column; min-width: 0; min-height: 0; border-top: 1px solid var(--border) }
+
+@media screen and (min-width: 960px) {
+  .app { height: 100dvh }
+  .workbench { grid-template-columns: minmax(0, 1fr) clamp(380px, 29vw, 480px); grid-template-rows: minmax(0, 1fr) }
+  .side-panel { border-top: none; border-left: 1px solid var(--border) }
+}

@@ -1,0 +1,79 @@
+// The verdict, the places that need attention, and the people who are trapped.
+import icons { Icon }
+import ../rules/inspection { Finding, Inspection }
+import ../rules/limits { Warning }
+import ../rules/wording
+import ../state/document
+import ../state/review
+
+pub view Verdict(report: Inspection) {
+  live verdict = wording.verdict(report)
+
+  <div
+    class="verdict"
+    role="status"
+    class.clear={@verdict == :clear}
+    class.idle={@verdict == :nobody_inside}
+  >
+    <Icon
+      name={match @verdict {
+        :clear => icons.circle_check
+        :nobody_inside => icons.pencil_ruler
+        else => icons.triangle_alert
+      }}
+    />
+    <div>
+      <h2>{@verdict.headline()}</h2>
+      <p>{wording.summary(report)}</p>
+    </div>
+  </div>
+}
+
+pub view FindingsPanel() {
+  <Verdict report={document.report}/>
+  <TrappedList report={document.report}/>
+  <ol class="findings">
+    for finding in review.findings {
+      <li class.picked={review.picked?.number == finding.number}>
+        <FindingTitle report={document.report} finding={finding}/>
+        for index, warning in finding.warnings key index {
+          <button class="plain warning-line" on.click={review.show(warning)}>
+            <WarningText report={document.report} warning={warning}/>
+          </button>
+        }
+      </li>
+    }
+  </ol>
+}
+
+pub view FindingTitle(report: Inspection, finding: Finding) {
+  <h3>
+    <span class="finding-number">"{finding.number}"</span>
+    " {wording.place_name(report, finding.place)} "
+    <small>{wording.place_detail(report, finding.place)}</small>
+  </h3>
+}
+
+pub view WarningText(report: Inspection, warning: Warning) {
+  <strong>{wording.heading(report, warning)}</strong>
+  <span class="measure">{warning.text()}</span>
+  <small>{wording.explanation(report, warning)}</small>
+}
+
+pub view TrappedList(report: Inspection) {
+  live list = wording.trapped_list(report)
+
+  if not @list.is_empty() {
+    <section class="trapped-list">
+      <h3>"Trapped"</h3>
+      <ul>
+        for entry in @list key (entry.blocked, entry.room) {
+          <li>
+            "{wording.people(entry.people)} in {report.site.rooms[entry.room].name}"
+            if entry.blocked is some(exit) { ", if exit {report.site.exits[exit].tag} is blocked" }
+          </li>
+        }
+      </ul>
+    </section>
+  }
+}

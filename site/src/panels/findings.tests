@@ -1,0 +1,30 @@
+import test_tabs { css, open_tab }
+
+with test_tabs
+
+test "each of the sample's warnings names its measurement and its limit" {
+  tab = open_tab("/")
+  expect tab.texts(css(".verdict h2")) == ["3 places need attention"]
+  expect tab.texts(css(".findings h3"))
+    == ["1 Exit A Main hall", "2 Dance studio 95 people", "3 Passage in Foyer 1.5 m wide"]
+
+  // The studio's far corner is 10 diagonal steps and 41 straight ones from exit C, at 0.5 m a
+  // square. The corridor serves 95 dancers and 20 pupils.
+  expect tab.texts(css(".measure")) == [
+    "266 people per meter, over your limit of 200 people per meter",
+    "399 people per meter, over your limit of 250 people per meter",
+    "27.6 m, over your limit of 25.0 m",
+    "115 people, over your limit of 60 people",
+  ]
+}
+
+test "choosing a warning shows the run that raised it, and what depends on a passage" {
+  tab = open_tab("/")
+  tab.click(css(".warning-line strong", text: "Overloaded with exit C blocked"))
+  expect tab.texts(css(".exit.blocked text")) == ["C"]
+  expect tab.texts(css(".picked h3")) == ["1 Exit A Main hall"]
+
+  tab.click(css(".warning-line strong", text: "Only way out"))
+  expect tab.count(css(".exit.blocked")) == 0
+  expect tab.attribute(css(".dependent"), "d") is some(path) and path.contains("M50 330h190")
+}

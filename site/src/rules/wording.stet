@@ -1,0 +1,115 @@
+// Puts an inspection into words, for the page and for the printed sheet.
+import ./building { Opening }
+import ./inspection { Inspection }
+import ./limits { Place, Warning }
+
+pub fn people(count: Int) -> Text { count.with_noun("person", "people") }
+
+pub fn width(millimeters: Int) -> Text { "{millimeters.with_commas()} mm" }
+
+pub fn meters(millimeters: Int) -> Text { "{F64(millimeters) / 1000.0} m" }
+
+pub fn place_name(report: Inspection, place: Place) -> Text {
+  match place {
+    :room(index) => report.site.rooms[index].name
+    :door(index) => report.site.doors[index].name
+    :exit(index) => report.site.exits[index].name
+    :gap(room, _) => "Passage in {report.site.rooms[room].name}"
+  }
+}
+
+// Helps someone to find the place on site.
+pub fn place_detail(report: Inspection, place: Place) -> Text {
+  site = report.site
+  match place {
+    :room(index) => people(site.rooms[index].people)
+    :door(index) => site.rooms_beside(site.doors[index]).join(" / ")
+    :exit(index) => site.rooms_beside(site.exits[index]).join(" / ")
+    :gap(_, squares) => "{meters(squares.size * site.scale.millimeters)} wide"
+  }
+}
+
+pub fn run_name(report: Inspection, blocked: Size?) -> Text {
+  if blocked is some(exit) { "{report.site.exits[exit].name} blocked" } else { "All exits open" }
+}
+
+pub fn heading(report: Inspection, warning: Warning) -> Text {
+  problem = match warning.reading.rule {
+    :walk | :blocked_walk => "Long walk"
+    :crowding | :blocked_crowding => "Overloaded"
+    :dependence => "Only way out"
+  }
+
+  exit = warning.reading.blocked else return problem
+  "{problem} with exit {report.site.exits[exit].tag} blocked"
+}
+
+// Says what the measurement is made of.
+pub fn explanation(report: Inspection, warning: Warning) -> Text {
+  run = report.run(warning.reading.blocked)
+  match warning.reading.place {
+    _ if warning.reading.rule == :dependence => "They have no route that avoids it."
+    :door(index) => crowding(run.through_doors[index], report.site.doors[index], warning.limit)
+    :exit(index) => crowding(run.headcount.at_exits[index], report.site.exits[index], warning.limit)
+    else => "From the farthest spot to the nearest open exit."
+  }
+}
+
+fn crowding(load: Int, opening: Opening, limit: Int) -> Text {
+  passing = "{people(load)} through {width(opening.width())}."
+  if limit == 0 { return passing }
+  "{passing} It needs {width((load * 1000).ceil_div(limit))}."
+}
+
+pub type Verdict = nobody_inside | no_exit | trapped(Int) | needs_attention(Int) | clear
+
+pub fn verdict(report: Inspection) -> Verdict {
+  // The floor is never called clear while a warning stands or someone can't get out.
+  claim if result == :clear {
+    report.warnings.is_empty() and report.open.headcount.trapped.is_empty()
+  }
+
+  trapped = report.open.headcount.trapped.size
+  if report.site.occupants.is_empty() { return :nobody_inside }
+  if report.site.exits.is_empty() { return :no_exit }
+  if trapped > 0 { return :trapped(trapped) }
+  if not report.warnings.is_empty() { return :needs_attention(report.findings().size) }
+  :clear
+}
+
+pub fn Verdict.headline(self) -> Text {
+  match self {
+    :nobody_inside => "Nobody is on this floor yet"
+    :no_exit => "This floor has no exit"
+    :trapped(count) => "{count.with_noun("person has", "people have")} no way out"
+    :needs_attention(count) => "{count.with_noun("place needs", "places need")} attention"
+    :clear => "Nothing is over your limits"
+  }
+}
+
+pub fn summary(report: Inspection) -> Text {
+  site = report.site
+  if site.occupants.is_empty() { return "Draw a room, and then put an exit in its wall." }
+  if site.exits.is_empty() {
+    return "Paint an exit on an outside wall, or where a stair begins."
+  }
+
+  "Checked {people(site.occupants.size)} and {site.exits.size.with_noun("exit", "exits")}, with each exit blocked in turn."
+}
+
+// One room's trapped people. `blocked` is none if they're trapped whichever exits are open.
+pub data Trapped { blocked: Size?, room: Size, people: Int }
+
+pub fn trapped_list(report: Inspection) -> List<Trapped> {
+  always = report.open.trapped_by_room()
+  var list = always.map((room, count) => Trapped { blocked: none, room, people: count })
+  for run in report.blocked {
+    for room, count in run.trapped_by_room() {
+      if not always.has(room) {
+        list.push(Trapped { blocked: run.blocked, room, people: count })
+      }
+    }
+  }
+
+  list
+}

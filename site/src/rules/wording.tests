@@ -1,0 +1,30 @@
+import ./helpers { drawn, plan_of }
+import ./limits { Limits }
+import ./plan { Plan }
+
+fn report_on(picture: Str, local: Limits = Limits {}) -> Inspection {
+  inspection.inspect(Plan { ..plan_of(drawn(picture)), limits: local })
+}
+
+test "the verdict gives the worst news first" {
+  expect verdict(report_on("..E")).headline() == "Nobody is on this floor yet"
+  expect verdict(report_on("ss")).headline() == "This floor has no exit"
+  expect verdict(report_on("s#ssE", Limits { walk: 1 })).headline() == "1 person has no way out"
+  expect verdict(report_on("ssE", Limits { walk: 1 })).headline() == "1 place needs attention"
+  expect verdict(report_on("ssE")).headline() == "Nothing is over your limits"
+}
+
+test "an overloaded door says how wide it would have to be" {
+  report = report_on("ssssE", Limits { crowding: 3 })
+  expect explanation(report, report.warnings[0]) == "4 people through 1,000 mm. It needs 1,334 mm."
+
+  strictest = report_on("sE", Limits { crowding: 0 })
+  expect explanation(strictest, strictest.warnings[0]) == "1 person through 1,000 mm."
+}
+
+test "people who are always trapped are listed once, and others for the exit that traps them" {
+  expect trapped_list(report_on("s#ssE#EsssE"))
+    == [Trapped { blocked: none, room: 0, people: 1 }, Trapped { blocked: 0, room: 1, people: 2 }]
+}
+
+expect [250, 1500, 3000].map(meters) == ["0.25 m", "1.5 m", "3 m"]

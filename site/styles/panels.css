@@ -1,0 +1,43 @@
+/* The findings, tables and forms, which the side panel and the printed sheet share. */
+.verdict {
+  --tone: var(--attention);
+  display: flex;
+  gap: 12px;
+  padding: 12px 14px;
+  border-radius: var(--radius);
+  background: color-mix(in srgb, var(--tone) 9%, transparent);
+}
+
+.verdict.clear { --tone: var(--primary-text) }
+.verdict.idle { --tone: var(--foreground) }
+.verdict svg { flex: none; width: 22px; height: 22px; margin-top: 2px; color: var(--tone) }
+.verdict h2 { margin: 0; color: var(--tone); font-size: 1.1rem }
+.verdict p { margin: 2px 0 0; font-size: 0.92em }
+
+.findings { display: grid; gap: 10px; margin: 0; padding: 0; list-style: none }
+.findings > li { margin: 0; padding: 10px 6px 6px; border: 1px solid var(--border); border-radius: var(--radius); break-inside: avoid }
+.findings > li.picked { border-color: var(--attention); box-shadow: 0 0 0 1px var(--attention) }
+.findings h3 { margin: 0 6px 2px; font-size: 1em }
+.findings h3 small { margin-left: 4px; color: var(--muted-foreground); font-weight: 400 }
+
+.finding-number {
+  display: inline-grid;
+  place-items: center;
+  min-width: 22px;
+  height: 22px;
+  margin-right: 4px;
+  border-radius: 11px;
+  background: var(--attention);
+  color: var(--paper);
+  font-size: 12px;
+  print-color-adjust: exact;
+}
+
+.warning-line { display: grid; justify-content: start; gap: 1px; width: 100%; padding: 5px 4px 5px 36px; border-radius: 6px; font-size: 0.94em; text-align: start }
+button.warning-line:hover { background: var(--muted) }
+.warning-line strong { color: var(--attention); font-weight: 600 }
+.warning-line small { color: var(--muted-foreground) }
+
+.trapped-list { padding: 10px 14px; border: 1px dashed var(--attention); border-radius: var(--radius); break-inside: avoid }
+.trapped-list h3 { margin: 0 0 4px; color: var(--attention); font-size: 1em }
+.trapped-list ul { margin: 0; padding-left: 18px }
