@@ -1,0 +1,57 @@
+import ./building
+import ./helpers { drawn, plan_of }
+
+fn stroke(tool: Tool, from: (Column, Row), to: (Column, Row)) -> Stroke {
+  Stroke { tool, use: :office, from: square_at(from.0, from.1), to: square_at(to.0, to.1) }
+}
+
+fn after(picture: Str, painted: Stroke) -> Text {
+  var target = plan_of(drawn(picture))
+  apply(edit target, painted)
+  target.floor.to_lines().join("\n")
+}
+
+test "a room is walled, whichever way it's dragged, and keeps a door that's in its wall" {
+  expect after("", stroke(:room, (3, 2), (0, 0))) == "####\n#oo#\n####"
+  expect after("#\nD\n#", stroke(:room, (0, 0), (2, 2))) == "###\nDo#\n###"
+  expect stroke(:room, (3, 2), (0, 0)).extent() == (2, 1)
+}
+
+test "a wall may slant, and a door or an exit is straight" {
+  expect after("", stroke(:wall, (0, 0), (2, 2))) == "#\n #\n  #"
+  expect after("", stroke(:door, (0, 0), (2, 1))) == "DDD"
+  expect after("", stroke(:exit, (0, 0), (1, 2))) == "E\nE\nE"
+}
+
+test "a wall at any angle has no holes" (from: Square, to: Square) {
+  squares = line(from, to)
+  expect squares.first() == from and squares.last() == to
+  for index in 1..squares.size { expect grid.are_touching(squares[index - 1], squares[index]) }
+}
+
+test "fill changes a room or a closed space, and nothing else" {
+  expect after("ss#s", stroke(:fill, (0, 0), (0, 0))) == "oo#s"
+  expect after("###\n# #\n###", stroke(:fill, (1, 1), (1, 1))) == "###\n#o#\n###"
+  expect after("###\n#\n###", stroke(:fill, (1, 1), (1, 1))) == "###\n#\n###"
+  expect after("##", stroke(:fill, (0, 0), (0, 0))) == "##"
+}
+
+test "a room keeps its name until the last of it is erased" {
+  var target = plan_of(drawn("sss"))
+  target.name_room([0, 1, 2], "Hall")
+  apply(edit target, stroke(:area, (0, 0), (0, 0)))
+  expect building.survey(target).rooms.map(room => room.name) == ["Office", "Hall"]
+  apply(edit target, stroke(:fill, (1, 0), (1, 0)))
+  expect building.survey(target).rooms.map(room => room.name) == ["Hall"]
+  apply(edit target, stroke(:erase, (0, 0), (2, 0)))
+  expect target.room_names == []
+}
+
+test "a measured width is forgotten when its opening is repainted, and only then" {
+  var target = plan_of(drawn("EE##\nssss"))
+  target.set_width([0, 1], 850)
+  apply(edit target, stroke(:exit, (3, 0), (3, 0)))
+  expect target.widths.size == 1
+  apply(edit target, stroke(:exit, (2, 0), (2, 0)))
+  expect target.widths == []
+}
