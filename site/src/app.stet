@@ -1,15 +1,26 @@
-import icons { Icon }
+// Floor Exit Check. The rules are in rules/, what the page remembers is in state/, the floor plan
+// is drawn in drawing/, and the rest of the screen is in panels/.
+import widgets/shortcuts
+import widgets/toasts
+import widgets/tooltips
+import ./commands
 import ./panels/findings { FindingsPanel }
 import ./panels/stage { Stage }
+import ./panels/top_bar { TopBar }
 
 view Page() {
-  <div class="app">
-    <header class="top-bar">
-      <h1><Icon name={icons.door_open}/>"Floor Exit Check"</h1>
-    </header>
+  var listener = shortcuts.Listener()
+
+  <div
+    class="app"
+    on.keydown={if @listener.press(event, commands.all()) is some(id) { commands.run(id) }}
+  >
+    <TopBar/>
     <main class="workbench">
       <Stage/>
       <aside class="side-panel"><FindingsPanel/></aside>
     </main>
+    <toasts.ToastList/>
+    <tooltips.Tooltips/>
   </div>
 }

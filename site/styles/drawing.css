@@ -67,3 +67,10 @@
 .mark.faint .ring { display: none }
 .mark.faint circle { fill: var(--paper); stroke: var(--attention); stroke-width: 1 }
 .drawing .mark.faint text { fill: var(--attention) }
+
+.cursor, .trail { fill: none; stroke: var(--ink); stroke-width: 1.2; stroke-linecap: round }
+.trail { stroke-width: 2.4; stroke-linejoin: round }
+.preview { opacity: 0.85 }
+.preview-door { fill: var(--door) }
+.preview-exit { fill: #0c8050 }
+.preview-erase { fill: var(--paper) }

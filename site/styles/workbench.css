@@ -18,7 +18,29 @@
 .stage > footer { display: flex; flex-wrap: wrap; align-items: center; gap: 4px 16px; padding: 8px 16px; border-top: 1px solid var(--border) }
 .runs { display: flex; align-items: center; gap: 8px; padding: 0 16px }
 .runs [role="tablist"] { flex: 1; min-width: 0; overflow-x: auto }
-.easel { flex: 1; min-height: 0; margin: 0; padding: 0; background: var(--muted) }
+.easel { container-type: size; height: calc(66.7vw + 48px); max-height: 80vh; margin: 0; padding: 0; background: var(--muted) }
+.top-bar .end { margin-left: auto }
+.readout { flex: 1 1 16rem; margin: 0; overflow: hidden; color: var(--muted-foreground); text-overflow: ellipsis; white-space: nowrap }
+.canvas { width: min(100cqw, 150cqh); aspect-ratio: 3 / 2; touch-action: none; box-shadow: 0 0 0 1px var(--border) }
+.canvas.painting { cursor: crosshair }
+
+.palette-bar { display: grid; gap: 6px; padding: 8px 16px; border-bottom: 1px solid var(--border) }
+.tools, .uses { display: flex; flex-wrap: wrap; gap: 2px }
+.tools [aria-pressed="true"] { background: var(--primary); color: var(--primary-foreground) }
+.uses button { display: flex; align-items: center; gap: 6px; width: auto; padding: 3px 8px; border-radius: 6px; font-size: 0.9em }
+.uses button:hover { background: var(--muted) }
+.uses [aria-pressed="true"] { box-shadow: 0 0 0 2px var(--primary) }
+
+.swatch {
+  display: inline-block;
+  flex: none;
+  width: 14px;
+  height: 14px;
+  border: 1px solid color-mix(in srgb, var(--ink) 35%, var(--tint));
+  border-radius: 4px;
+  background: var(--tint);
+  print-color-adjust: exact;
+}
 
 .tally { display: flex; flex-wrap: wrap; gap: 2px 16px; margin: 0; padding: 0; list-style: none }
 .tally li { margin: 0; white-space: nowrap; font-variant-numeric: tabular-nums }
@@ -38,6 +60,7 @@
 
 @media screen and (min-width: 960px) {
   .app { height: 100dvh }
+  .easel { flex: 1; height: auto; max-height: none }
   .workbench { grid-template-columns: minmax(0, 1fr) clamp(380px, 29vw, 480px); grid-template-rows: minmax(0, 1fr) }
   .side-panel { border-top: none; border-left: 1px solid var(--border) }
 }

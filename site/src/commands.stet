@@ -1,0 +1,32 @@
+// The keyboard shortcuts.
+import widgets/shortcuts { Command }
+import ./panels/toolbar
+import ./rules/painting { Tool }
+import ./state/document
+import ./state/editor
+
+pub type Action = pick(Tool) | cancel | undo | redo
+
+pub fn all() -> List<Command<Action>> {
+  tools = Tool.all.map(tool => {
+    guide = toolbar.guide_to(tool)
+    Command { id: Action.pick(tool), label: guide.label, keys: shortcuts.Keys(guide.key) }
+  })
+
+  tools + [
+    Command { id: Action.cancel, label: "Cancel the stroke", keys: "escape" },
+    Command { id: Action.undo, label: "Undo", keys: "mod+z" },
+    Command { id: Action.redo, label: "Redo", keys: "mod+shift+z" },
+  ]
+}
+
+// Every command drops a stroke that's half made.
+pub fn run(command: Action) {
+  editor.cancel()
+  match command {
+    :pick(tool) => editor.pick_tool(tool)
+    :cancel => {}
+    :undo => document.go_back()
+    :redo => document.go_forward()
+  }
+}

@@ -1,0 +1,104 @@
+import test_tabs { BrowserTab, css, open_tab }
+import ../page_helpers { paint, point_at_square, tally, verdict }
+
+with test_tabs
+
+fn readout(tab: BrowserTab) -> Text { tab.texts(css(".readout")).join("") }
+
+test "an exit at the corridor's dead end mends two findings, and Undo brings them back" {
+  tab = open_tab("/")
+  paint(tab, "Exit", (4, 29), (4, 31))
+  expect verdict(tab) == "1 place needs attention"
+  tab.click("Undo")
+  expect verdict(tab) == "3 places need attention" and tab.is_disabled("Undo")
+  tab.click("Redo")
+  expect verdict(tab) == "1 place needs attention"
+}
+
+test "walling up the office's door traps its five people" {
+  tab = open_tab("/")
+  paint(tab, "Wall", (49, 36), (49, 37))
+  expect verdict(tab) == "5 people have no way out"
+  expect tab.texts(css(".trapped-list li")) == ["5 people in Office"]
+  expect tally(tab)[2..] == ["Exit C 133", "Trapped 5", "Total 458"]
+  expect tab.attribute(css(".people.trapped"), "d")?.bytes.count(byte => byte == 'M') == 5
+}
+
+test "pointing at the floor shows the walk from there" {
+  tab = open_tab("/")
+  point_at_square(tab, (17, 7))
+  expect readout(tab) == "Main hall: 1.5 m to exit A"
+  expect tab.attribute(css(".trail"), "d") == "M175 75L175 65L175 55L175 45"
+}
+
+test "a stroke shows its size, and Escape or another tool drops it" {
+  key = each("escape", "w")
+  tab = open_tab("/")
+  tab.click("Room")
+  point_at_square(tab, (10, 10))
+  tab.pointer_down()
+  point_at_square(tab, (21, 16))
+  expect readout(tab) == "Room: 5 m × 2.5 m. Escape cancels."
+  tab.press(key)
+  tab.pointer_up()
+  expect tab.is_disabled("Undo")
+}
+
+test "a touch that's canceled, or joined by a second finger, paints nothing" {
+  tab = open_tab("/")
+  tab.click("Erase")
+  tab.finger_down(css(".canvas"), 100.0, 100.0)
+  tab.finger_move(css(".canvas"), 200.0, 200.0)
+  tab.cancel_touch()
+  tab.finger_down(css(".canvas"), 100.0, 100.0)
+  tab.finger_down(css(".canvas"), 200.0, 200.0, finger: 2)
+  tab.finger_up(finger: 2)
+  tab.finger_up()
+  expect tab.is_disabled("Undo")
+  tab.tap(css(".canvas"))
+  expect tab.is_enabled("Undo")
+}
+
+test "picking a use and clicking a room changes how many it holds" {
+  tab = open_tab("/")
+  tab.click("Standing crowd")
+  point_at_square(tab, (55, 38))
+  tab.pointer_down()
+  tab.pointer_up()
+
+  // The office's 42.5 m² held 5 people, and now hold 85.
+  expect tally(tab).last() == "Total 538"
+}
+
+test "filling open paper explains itself, and leaves nothing to undo" {
+  tab = open_tab("/")
+  paint(tab, "Fill", (1, 1), (1, 1))
+  expect tab.is_visible("Fill works inside a room, or in a space that walls close in.")
+  expect tab.is_disabled("Undo")
+}
+
+test "the keys paint too" {
+  tab = open_tab("/")
+  tab.press("e")
+  tab.focus(css(".canvas"))
+  for key in ["right", "space", "right", "space"] { tab.press(key) }
+  expect tab.texts(css(".stage .exit text")) == ["A", "B", "C", "D"]
+  expect tab.attribute(css(".stage .exit-color-2.exit > path"), "d") == "M360 240h20v10h-20z"
+}
+
+test "painting lands on the right square when zoomed in" {
+  tab = open_tab("/")
+  tab.click("Zoom in")
+  test_tabs.wait(1s)
+  paint(tab, "Exit", (36, 24), (37, 24))
+  expect tab.attribute(css(".stage .exit-color-2.exit > path"), "d") == "M360 240h20v10h-20z"
+}
+
+test "the blocked exit stays blocked when a new one takes its letter" {
+  tab = open_tab("/")
+  tab.click(css("[role=tab] span", text: "A blocked"))
+  paint(tab, "Exit", (8, 4), (9, 4))
+  expect tab.texts(css(".stage .exit.blocked text")) == ["B"]
+  paint(tab, "Wall", (17, 4), (18, 4))
+  expect tab.count(css(".stage .exit.blocked")) == 0
+}

@@ -1,0 +1,41 @@
+// A line that says what the tool does, how large the stroke is, or what's under the cursor.
+import ../rules/evacuation
+import ../rules/grid { Square }
+import ../rules/headcount
+import ../rules/limits { Rule }
+import ../rules/painting { Stroke }
+import ../rules/wording
+import ../state/document
+import ../state/editor
+import ../state/review
+import ./toolbar
+
+pub view Readout() {
+  <p class="readout" aria-live="polite">{describe() else toolbar.guide_to(editor.tool).hint}</p>
+}
+
+fn describe() -> Text? {
+  stroke = try editor.stroke
+  if stroke.tool == :inspect { return describe_walk(stroke.to) }
+  if editor.is_painting and stroke.tool != :fill { describe_size(stroke) } else { none }
+}
+
+fn describe_size(stroke: Stroke) -> Text {
+  (across, down) = stroke.extent()
+  side = document.current.scale.millimeters
+  size = if stroke.tool is :door | :exit {
+    "{wording.width(max(across, down) * side)} wide"
+  } else {
+    "{wording.meters(across * side)} × {wording.meters(down * side)}"
+  }
+
+  "{toolbar.guide_to(stroke.tool).label}: {size}. Escape cancels."
+}
+
+fn describe_walk(square: Square) -> Text? {
+  (site, routes) = (document.report.site, document.report.run(review.blocked).routes)
+  place = wording.place_name(document.report, try document.report.place_at(square))
+  walk = evacuation.walk_from(square, routes, site.scale) else return "{place}: no way out"
+  exit = try headcount.exit_from(square, routes, site.exit_regions)
+  "{place}: {Rule.walk.amount(walk.length)} to exit {site.exits[exit].tag}"
+}
