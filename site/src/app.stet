@@ -4,7 +4,7 @@ import widgets/shortcuts
 import widgets/toasts
 import widgets/tooltips
 import ./commands
-import ./panels/findings { FindingsPanel }
+import ./panels/side_panel { SidePanel }
 import ./panels/stage { Stage }
 import ./panels/top_bar { TopBar }
 
@@ -18,7 +18,7 @@ view Page() {
     <TopBar/>
     <main class="workbench">
       <Stage/>
-      <aside class="side-panel"><FindingsPanel/></aside>
+      <SidePanel/>
     </main>
     <toasts.ToastList/>
     <tooltips.Tooltips/>

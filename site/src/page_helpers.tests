@@ -17,3 +17,13 @@ pub fn paint(tab: BrowserTab, tool: Str, from: (Int, Int), to: (Int, Int)) {
 pub fn tally(tab: BrowserTab) -> List<Text> { tab.texts(css(".stage .tally li")) }
 
 pub fn verdict(tab: BrowserTab) -> Text { tab.texts(css(".side-panel .verdict h2")).join("") }
+
+pub fn enter(tab: BrowserTab, field: Str, text: Str) {
+  tab.type(field, text)
+  tab.press("enter")
+}
+
+pub fn measures(tab: BrowserTab) -> List<Text> {
+  tab.click("Findings")
+  tab.texts(css(".side-panel .measure"))
+}

@@ -57,6 +57,9 @@
 }
 
 .side-panel { display: flex; flex-direction: column; min-width: 0; min-height: 0; border-top: 1px solid var(--border) }
+.side-panel > [role="tablist"] { flex: none; padding: 0 16px }
+.side-body { display: grid; grid-template-columns: minmax(0, 1fr); align-content: start; gap: 14px; margin: 0; padding: 16px; overflow-y: auto }
+.side-body > p { margin: 0 }
 
 @media screen and (min-width: 960px) {
   .app { height: 100dvh }

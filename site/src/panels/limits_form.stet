@@ -1,0 +1,113 @@
+// The local limits, the floor area for each person, and the paper's scale.
+import ../rules/floor { Use }
+import ../rules/grid { Scale }
+import ../rules/limits { Rule }
+import ../rules/passages
+import ../rules/wording
+import ../state/document
+import ./toolbar { Swatch }
+
+pub view LimitsForm() {
+  live local = document.current.limits
+
+  <p class="muted">"The starting values are only examples. Enter those from your local code."</p>
+  <fieldset class="settings">
+    <legend>"Limits"</legend>
+    <Setting label={Rule.walk.label} unit="m">
+      <input
+        inputmode="decimal"
+        value={@local.walk}
+        on.change={document.change(it => it.limits.walk = value)}
+      />
+    </Setting>
+    <Setting label={Rule.blocked_walk.label} unit="m">
+      <input
+        inputmode="decimal"
+        value={@local.blocked_walk}
+        on.change={document.change(it => it.limits.blocked_walk = value)}
+      />
+    </Setting>
+    <Setting label={Rule.crowding.label} unit="per m" hint={crowding_hint(@local.crowding)}>
+      <input
+        inputmode="numeric"
+        value={@local.crowding}
+        on.change={document.change(it => it.limits.crowding = value)}
+      />
+    </Setting>
+    <Setting
+      label={Rule.blocked_crowding.label}
+      unit="per m"
+      hint={crowding_hint(@local.blocked_crowding)}
+    >
+      <input
+        inputmode="numeric"
+        value={@local.blocked_crowding}
+        on.change={document.change(it => it.limits.blocked_crowding = value)}
+      />
+    </Setting>
+    <Setting
+      label={Rule.dependence.label}
+      unit="people"
+      hint="A door, an exit, or a gap up to {wording.meters(passages.widest_gap)} wide"
+    >
+      <input
+        inputmode="numeric"
+        value={@local.dependence}
+        on.change={document.change(it => it.limits.dependence = value)}
+      />
+    </Setting>
+  </fieldset>
+  <Allowances/>
+  <ScaleChoice/>
+}
+
+// Many codes give this limit the other way up, as a width for each person.
+fn crowding_hint(limit: Int) -> Text {
+  if limit == 0 { return "People per meter" }
+  "People per meter, or {(1000.0 / F64(limit)).to_fixed(1)} mm each"
+}
+
+view Allowances() {
+  <fieldset class="settings">
+    <legend>"Floor area for each person"</legend>
+    for use in Use.all {
+      allowance = document.current.allowance(use) else continue
+      <label class="setting">
+        <span><Swatch use={use}/>{use.label}</span>
+        <span class="input">
+          <input
+            aria-label="Area for each person: {use.label}"
+            inputmode="decimal"
+            value={allowance}
+            on.change={document.change(it => it.allowances[use] = value)}
+          />
+          <span>"m²"</span>
+        </span>
+      </label>
+    }
+    <small class="muted">"A corridor holds nobody. People only pass through it."</small>
+  </fieldset>
+}
+
+view ScaleChoice() {
+  <label>
+    "Size of a square"
+    <select value={document.current.scale} on.change={document.change(it => it.scale = value)}>
+      for scale in Scale.all {
+        side = scale.millimeters
+        <option value={scale.name}>
+          "{wording.meters(side)}, for floors up to {wording.meters(side * grid.columns)} × {wording.meters(side * grid.rows)}"
+        </option>
+      }
+    </select>
+  </label>
+}
+
+view Setting(label: Str, unit: Str, hint: Str = "", children: view()) {
+  <label class="setting">
+    <span>
+      {label} if hint != "" { <small>{hint}</small> }
+    </span>
+    <span class="input">children() <span>{unit}</span></span>
+  </label>
+}

@@ -1,0 +1,59 @@
+import test_tabs { css, open_tab }
+import ../page_helpers { enter, measures, tally, verdict }
+
+with test_tabs
+
+fn limit_field(position: Int) -> Text {
+  css(".settings:first-of-type label:nth-of-type({position}) input")
+}
+
+test "the warnings quote the limits that were entered" {
+  tab = open_tab("/")
+  tab.click("Limits")
+  for index, limit in ["27.5", "27", "265", "398", "114"] {
+    enter(tab, limit_field(index + 1), limit)
+  }
+
+  found = measures(tab)
+  expect found[..2] == [
+    "266 people per meter, over your limit of 265 people per meter",
+    "399 people per meter, over your limit of 398 people per meter",
+  ]
+  expect found.has("27.6 m, over your limit of 27.5 m")
+  expect found.has("115 people, over your limit of 114 people")
+  expect found.any(text => text.ends_with("m, over your limit of 27.0 m"))
+}
+
+test "a measurement that equals its limit passes" {
+  tab = open_tab("/")
+  tab.click("Limits")
+  for index, limit in ["27.6", "45", "266", "399", "115"] {
+    enter(tab, limit_field(index + 1), limit)
+  }
+
+  expect measures(tab) == [] and verdict(tab) == "Nothing is over your limits"
+}
+
+test "an entry that isn't a usable number changes nothing" {
+  tab = open_tab("/")
+  tab.click("Limits")
+  field = each(limit_field(1), limit_field(3), "Area for each person: Office")
+  before = tab.value(field)
+  enter(tab, field, each("", "-1", "lots", "1000000"))
+  tab.click("Findings")
+  tab.click("Limits")
+  expect tab.value(field) == before and tab.is_disabled("Undo")
+}
+
+test "the area for each person and the scale set how many there are" {
+  tab = open_tab("/")
+  tab.click("Limits")
+
+  // The studio's 47.5 m² held 95.
+  enter(tab, "Area for each person: Standing crowd", "2")
+  expect tally(tab).last() == "Total 387"
+
+  // At four times the area: 108 + 1,027 + 195 + 15 + 2 + 95 + 80 + 17.
+  tab.type("Size of a square", "one_meter")
+  expect tally(tab).last() == "Total 1,539"
+}
