@@ -51,3 +51,14 @@ button.warning-line:hover { background: var(--muted) }
 .setting input { width: 100%; min-width: 0; text-align: end }
 .setting .input > span { flex: none; width: 3.2em; color: var(--muted-foreground); white-space: nowrap }
 input:invalid { color: var(--attention) }
+
+.schedule { font-size: 0.94em }
+.schedule :is(th, td) { padding-inline: 6px; vertical-align: middle }
+.schedule small { display: block; color: var(--muted-foreground) }
+.schedule input { min-height: 0; height: 28px; padding: 2px 6px }
+.over { color: var(--attention); font-weight: 700 }
+.room-name-field { display: flex; align-items: center; gap: 4px }
+.room-name-field input { width: 100%; min-width: 7rem }
+.room-name-field input:not(:hover, :focus) { border-color: transparent; background: none; box-shadow: none }
+.width-field { width: 4.6rem; font-weight: 650; text-align: end }
+.width-field::placeholder { font-weight: 400 }

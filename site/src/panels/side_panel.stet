@@ -1,9 +1,12 @@
 import widgets/tabs
 import ./findings { FindingsPanel }
 import ./limits_form { LimitsForm }
+import ./tables { DoorsPanel, RoomsPanel }
 
 table Section | label: Str {
   findings    | "Findings"
+  rooms | "Rooms"
+  doors | "Doors"
   limits      | "Limits"
 }
 
@@ -23,6 +26,8 @@ pub view SidePanel() {
     <tabs.Panel id="sections" class="side-body" key={@section}>
       match @section {
         :findings => <FindingsPanel/>
+        :rooms => <RoomsPanel/>
+        :doors => <DoorsPanel/>
         :limits => <LimitsForm/>
       }
     </tabs.Panel>

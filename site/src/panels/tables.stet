@@ -1,0 +1,121 @@
+// The tables of rooms and doors, in which names and measured widths are entered.
+import extra/data_table { column }
+import ../rules/grid
+import ../rules/schedule { DoorRow, RoomRow }
+import ../rules/wording
+import ../state/document
+import ../state/review
+import ./toolbar { Swatch }
+
+// No floor has more rooms or doors than squares, so this page has them all.
+pub const one_page = data_table.Query { page_size: grid.square_count }
+
+pub view RoomsPanel() {
+  var query = one_page
+  live rows = schedule.rooms(document.report, document.report.run(review.blocked))
+  live columns = [
+    column("name", "Room"),
+    column("area", "m²"),
+    column("people", "People"),
+    column("walk", "Walk"),
+  ]
+  live table =
+    data_table.table(@rows, row => "{row.index}", @columns, @query, on.query: @query = value)
+
+  <p class="muted">
+    <b>"{wording.run_name(document.report, review.blocked)}. "</b>
+    "The walk is from a room's farthest spot. Type over a name to change it."
+  </p>
+  <data_table.Table
+    table={@table}
+    label="Rooms"
+    empty="No rooms are painted yet."
+    cards={false}
+    class="schedule"
+  >
+    view cell(row, field) {
+      if field == "name" { <NameField row={row}/> } else { <RoomCell row={row} field={field}/> }
+    }
+  </data_table.Table>
+}
+
+view NameField(row: RoomRow) {
+  squares = document.report.site.rooms.get(row.index)?.squares else return
+
+  <span class="room-name-field">
+    <Swatch use={row.use}/>
+    <input
+      key={squares[0]}
+      aria-label="Name of {row.name}"
+      maxlength="40"
+      value={row.name}
+      on.change={document.change(it => it.name_room(squares, value))}
+    />
+  </span>
+}
+
+pub view RoomCell(row: RoomRow, field: Str) {
+  match field {
+    "area" => "{row.area.to_fixed(1)}"
+    "people" => "{row.people.with_commas()}"
+    "walk" if row.people == 0 => "–"
+    "walk" => <span class.over={row.is_over}>
+      if row.walk is some(walk) { "{walk} m" } else { "No way out" }
+    </span>
+    "use" => "{row.use.label}"
+    else => "{row.name}"
+  }
+}
+
+pub view DoorsPanel() {
+  var query = one_page
+  live rows = schedule.doors(document.report, document.report.run(review.blocked))
+  live columns = [
+    column("name", "Door", cell_class: "wrap"),
+    column("width", "Width, mm"),
+    column("people", "People"),
+    column("per_meter", "Per m"),
+  ]
+  live table =
+    data_table.table(@rows, row => "{row.index}", @columns, @query, on.query: @query = value)
+
+  <p class="muted">
+    <b>"{wording.run_name(document.report, review.blocked)}. "</b>
+    "A door is as wide as it's painted, until you type in the width that you measured."
+  </p>
+  <data_table.Table
+    table={@table}
+    label="Doors"
+    empty="No doors or exits are painted yet."
+    cards={false}
+    class="schedule"
+  >
+    view cell(row, field) {
+      if field == "width" { <WidthField row={row}/> } else { <DoorCell row={row} field={field}/> }
+    }
+  </data_table.Table>
+}
+
+view WidthField(row: DoorRow) {
+  opening = schedule.opening_at(document.report, row.index)
+
+  <input
+    key={opening.squares}
+    class="width-field"
+    aria-label="Width of {row.name}"
+    inputmode="numeric"
+    placeholder="{opening.painted_width}"
+    value={opening.measured_width}
+    on.change={document.change(it => it.set_width(opening.squares, value))}
+  />
+}
+
+pub view DoorCell(row: DoorRow, field: Str) {
+  match field {
+    "width" => "{row.width.with_commas()}"
+    "people" => if row.is_blocked { "Blocked" } else { {row.people.with_commas()} }
+    "per_meter" => <span class.over={row.is_over}>{row.per_meter.with_commas()}</span>
+    "dependents" => "{row.dependents.with_commas()}"
+    else => { "{row.name} " <small>{row.rooms}</small> }
+  }
+}

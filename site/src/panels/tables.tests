@@ -1,0 +1,52 @@
+import test_tabs { BrowserTab, css, open_tab }
+import ../page_helpers { enter, measures }
+
+with test_tabs
+
+fn cells(tab: BrowserTab, position: Int) -> List<Text> {
+  tab.texts(css(".side-panel tbody tr > :nth-child({position})"))
+}
+
+test "the rooms' areas and people are those worked out by hand" {
+  tab = open_tab("/")
+  tab.click("Rooms")
+  expect cells(tab, 2) == ["40.3", "166.8", "94.3", "68.0", "25.0", "15.0", "47.5", "40.0", "42.5"]
+  expect cells(tab, 3) == ["27", "257", "0", "49", "4", "1", "95", "20", "5"]
+
+  // The stage's far corner is 12 diagonal steps and 11 straight ones from exit A.
+  expect cells(tab, 4)[0] == "14.0 m"
+  expect tab.texts(css(".side-panel .over")) == ["27.6 m"]
+}
+
+test "the doors' loads follow the blocked exit" {
+  tab = open_tab("/")
+  tab.click("Doors")
+  expect cells(tab, 1)[5] == "Door 3 Café / Kitchen"
+  expect cells(tab, 3) == ["266", "54", "138", "0", "0", "5", "18", "1", "0", "95", "20", "5"]
+  expect cells(tab, 4)[..3] == ["266", "54", "69"]
+
+  // With the café's exit blocked, its 49 people and the 5 behind it all leave by door 2.
+  tab.click(css("[role=tab] span", text: "B blocked"))
+  expect cells(tab, 3)[1] == "Blocked" and cells(tab, 3)[4] == "54" and cells(tab, 4)[4] == "36"
+}
+
+test "a measured width is used until it's cleared" {
+  tab = open_tab("/")
+  tab.click("Doors")
+  enter(tab, "Width of Door 7", "400")
+  enter(tab, "Width of Door 8", "0")
+  expect measures(tab).has("238 people per meter, over your limit of 200 people per meter")
+  tab.click("Doors")
+  expect tab.value("Width of Door 8") == ""
+  enter(tab, "Width of Door 7", "")
+  expect cells(tab, 4)[9] == "95"
+}
+
+test "a room's new name shows on the drawing and in its finding" {
+  tab = open_tab("/")
+  tab.click("Rooms")
+  enter(tab, "Name of Dance studio", "Gym")
+  tab.click("Findings")
+  expect tab.texts(css(".stage .room-name")).has("Gym")
+  expect tab.texts(css(".side-panel .findings h3"))[1] == "2 Gym 95 people"
+}

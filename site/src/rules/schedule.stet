@@ -1,0 +1,76 @@
+// The rows of the tables of rooms and doors.
+import fields
+import ./building { Opening }
+import ./evacuation { Evacuation }
+import ./floor { Use }
+import ./inspection { Inspection }
+import ./limits { Meters, Place }
+import ./wording
+
+// `walk` is none if the room has no way out.
+pub data RoomRow {
+  index: Int,
+  name: Text,
+  use: Use,
+  area: F64,
+  people: Int,
+  walk: Meters?,
+  is_over: Bool,
+}
+pub RoomRow is fields.Fields
+
+// `index` counts the exits, and then the doors.
+pub data DoorRow {
+  index: Int,
+  name: Text,
+  rooms: Text,
+  width: Int,
+  people: Int,
+  per_meter: Int,
+  dependents: Int,
+  is_blocked: Bool,
+  is_over: Bool,
+}
+pub DoorRow is fields.Fields
+
+pub fn rooms(report: Inspection, run: Evacuation) -> List<RoomRow> {
+  List.filled_by(report.site.rooms.size, index => {
+    room = report.site.rooms[index]
+    walk = run.longest_walks[index]?.length
+    RoomRow {
+      index,
+      name: room.name,
+      use: room.use,
+      area: F64(room.area) / 1_000_000.0,
+      people: room.people,
+      walk: walk.map(tenths => Meters.units(tenths)),
+      is_over: room.people > 0 and (walk is none or (walk else 0) > report.limits.of(run.walk_rule())),
+    }
+  })
+}
+
+pub fn doors(report: Inspection, run: Evacuation) -> List<DoorRow> {
+  loads = run.headcount.at_exits + run.through_doors
+  exit_count = report.site.exits.size
+  List.filled_by(loads.size, index => {
+    place: Place = if index < exit_count { :exit(index) } else { :door(index - exit_count) }
+    opening = opening_at(report, index)
+    per_meter = limits.people_per_meter(loads[index], opening.width())
+    DoorRow {
+      index,
+      name: opening.name,
+      rooms: wording.place_detail(report, place),
+      width: opening.width(),
+      people: loads[index],
+      per_meter,
+      dependents: report.passage_at(place)?.dependents else panic("every opening is tried"),
+      is_blocked: run.blocked == index,
+      is_over: per_meter > report.limits.of(run.crowding_rule()),
+    }
+  })
+}
+
+pub fn opening_at(report: Inspection, index: Int) -> read Opening {
+  exit_count = report.site.exits.size
+  if index < exit_count { report.site.exits[index] } else { report.site.doors[index - exit_count] }
+}
