@@ -7,6 +7,7 @@ import ./commands
 import ./panels/side_panel { SidePanel }
 import ./panels/stage { Stage }
 import ./panels/top_bar { TopBar }
+import ./state/document
 
 view Page() {
   var listener = shortcuts.Listener()
@@ -16,6 +17,9 @@ view Page() {
     on.keydown={if @listener.press(event, commands.all()) is some(id) { commands.run(id) }}
   >
     <TopBar/>
+    if document.is_unreadable {
+      <p class="alert warning" role="alert">"The plan that this browser had saved couldn't be read, so this is the sample."</p>
+    }
     <main class="workbench">
       <Stage/>
       <SidePanel/>

@@ -19,6 +19,8 @@
 .runs { display: flex; align-items: center; gap: 8px; padding: 0 16px }
 .runs [role="tablist"] { flex: 1; min-width: 0; overflow-x: auto }
 .easel { container-type: size; height: calc(66.7vw + 48px); max-height: 80vh; margin: 0; padding: 0; background: var(--muted) }
+.plan-name { flex: 1 1 10rem; width: auto; min-width: 0; max-width: 24rem; margin-left: 12px }
+.plan-name:not(:hover, :focus) { border-color: transparent; background: var(--muted); box-shadow: none }
 .top-bar .end { margin-left: auto }
 .readout { flex: 1 1 16rem; margin: 0; overflow: hidden; color: var(--muted-foreground); text-overflow: ellipsis; white-space: nowrap }
 .canvas { width: min(100cqw, 150cqh); aspect-ratio: 3 / 2; touch-action: none; box-shadow: 0 0 0 1px var(--border) }

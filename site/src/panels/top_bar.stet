@@ -1,10 +1,22 @@
 import icons { Icon }
+import uploads
+import widgets/menus
 import ../commands
+import ../rules/samples
 import ../state/document
+import ../state/files
 
 pub view TopBar() {
   <header class="top-bar">
     <h1><Icon name={icons.door_open}/>"Floor Exit Check"</h1>
+    <input
+      class="plan-name"
+      aria-label="Name of this floor"
+      placeholder="Name this floor"
+      maxlength="80"
+      value={document.current.name}
+      on.change={document.change(it => it.name = value.trim())}
+    />
     <button
       class="ghost icon end"
       aria-label="Undo"
@@ -23,5 +35,31 @@ pub view TopBar() {
     >
       <Icon name={icons.redo_2}/>
     </button>
+    <NewMenu/>
+    <uploads.FileButton
+      class="ghost"
+      accept=".json,application/json"
+      multiple={false}
+      on.files={for file in value { files.open(file) }}
+    >
+      <Icon name={icons.folder_open}/>
+      "Open"
+    </uploads.FileButton>
+    <button class="ghost" on.click={files.download()}>
+      <Icon name={icons.download}/>"Save a copy"
+    </button>
   </header>
+}
+
+view NewMenu() {
+  <menus.Menu class="ghost">
+    view label() { <Icon name={icons.file_plus}/> "New" }
+    <menus.MenuItem on.click={files.start_blank()}>"Blank floor"</menus.MenuItem>
+    <menus.MenuItem on.click={files.start_from(samples.community_hall())}>
+      "Sample: community hall"
+    </menus.MenuItem>
+    <menus.MenuItem on.click={files.start_from(samples.cellar_club())}>
+      "Sample: cellar club"
+    </menus.MenuItem>
+  </menus.Menu>
 }

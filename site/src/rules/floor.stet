@@ -41,6 +41,14 @@ fn tile_for(symbol: u8) -> Tile? {
 
 pub type Floor { pub readonly tiles: List<Tile> } where tiles.size == square_count
 
+// A floor is saved as a picture in text, which a person can read.
+pub Floor is StandIn {
+  rejection = "must be a picture of at most 72 by 48 known symbols"
+
+  fn stand_in(self) -> List<Text> { @to_lines() }
+  fn from_stand_in(take lines: List<Text>) -> Floor? { Floor.from_lines(lines) }
+}
+
 pub fn Floor.new() -> Floor { Floor { tiles: List.filled(square_count, Tile.outside) } }
 
 pub fn Floor.at(self, square: Square) -> Tile { @tiles[square] }

@@ -38,7 +38,7 @@ test "a place's warnings share one number" {
   expect found == [(1, :exit(0), 2), (2, :room(0), 1)]
 }
 
-test "an empty sheet has nothing to report" { expect inspect(Plan {}).findings() == [] }
+test "an empty sheet has nothing to report" { expect inspect(plan_of(drawn(""))).findings() == [] }
 
 test "a run's own warnings and distant squares go by the limits for that run" {
   report =

@@ -1,4 +1,5 @@
 // Everything that the inspector has painted or entered.
+import json { Json }
 import ./floor { Floor, Use }
 import ./grid { Scale, Square }
 import ./limits { Limits }
@@ -14,12 +15,19 @@ pub data MeasuredWidth { squares: List<Square>, millimeters: Millimeters }
 
 pub data Plan {
   name: Text = "",
-  floor: Floor = Floor(),
+  floor: Floor,
   scale: Scale = :half_meter,
   limits: Limits = Limits {},
   allowances: Map<Use, Allowance> = Map(),
   room_names: List<RoomName> = [],
   widths: List<MeasuredWidth> = [],
+}
+
+pub Plan is Json
+
+// The local figures stay the same from one building to the next, so a new floor keeps them.
+pub fn Plan.with_figures_of(self, other: Plan) -> Plan {
+  Plan { ..self, limits: other.limits, allowances: other.allowances }
 }
 
 // These are examples, for use until the inspector enters the local ones.

@@ -17,6 +17,7 @@ pub data RoomRow {
   walk: Meters?,
   is_over: Bool,
 }
+
 pub RoomRow is fields.Fields
 
 // `index` counts the exits, and then the doors.
@@ -31,6 +32,7 @@ pub data DoorRow {
   is_blocked: Bool,
   is_over: Bool,
 }
+
 pub DoorRow is fields.Fields
 
 pub fn rooms(report: Inspection, run: Evacuation) -> List<RoomRow> {
@@ -44,7 +46,8 @@ pub fn rooms(report: Inspection, run: Evacuation) -> List<RoomRow> {
       area: F64(room.area) / 1_000_000.0,
       people: room.people,
       walk: walk.map(tenths => Meters.units(tenths)),
-      is_over: room.people > 0 and (walk is none or (walk else 0) > report.limits.of(run.walk_rule())),
+      is_over: room.people > 0
+        and (walk is none or (walk else 0) > report.limits.of(run.walk_rule())),
     }
   })
 }

@@ -1,0 +1,40 @@
+// Starting another plan, and moving plans in and out as files.
+import json
+import widgets/toasts
+import ../rules/floor { Floor }
+import ../rules/plan { Plan }
+import ./document
+import ./editor
+import ./review
+
+pub fn start_blank() {
+  start_from(Plan { floor: Floor() })
+  editor.pick_tool(:room)
+}
+
+pub fn start_from(template: Plan) { switch_to(template.with_figures_of(document.current)) }
+
+fn switch_to(next: Plan) {
+  if next == document.current { return }
+  editor.cancel()
+  review.block(none)
+  document.change(it => it = copy next)
+  toasts.show("Undo brings back the floor that you had before.")
+}
+
+pub action open(file: File) {
+  queue if running
+
+  text = await Files.read_text(file)
+  if json.try_decode<Plan>(text else "") is some(opened) {
+    switch_to(opened)
+  } else {
+    toasts.show("{Files.name(file)} isn't a plan that this page can read.", kind: :error)
+  }
+}
+
+pub fn download() {
+  name = if document.current.name.is_blank() { "Floor" } else { document.current.name }
+  text = json.pretty(json.encode(document.current))
+  Files.download(Files.from_bytes("{name}.json", "application/json", text))
+}
