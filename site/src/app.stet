@@ -1,5 +1,5 @@
 // Floor Exit Check. The rules are in rules/, what the page remembers is in state/, the floor plan
-// is drawn in drawing/, and the rest of the screen is in panels/.
+// is drawn in drawing/, the printout is in sheet/, and the rest of the screen is in panels/.
 import widgets/shortcuts
 import widgets/toasts
 import widgets/tooltips
@@ -7,6 +7,8 @@ import ./commands
 import ./panels/side_panel { SidePanel }
 import ./panels/stage { Stage }
 import ./panels/top_bar { TopBar }
+import ./sheet/preview
+import ./sheet/sheet { Sheet }
 import ./state/document
 
 view Page() {
@@ -14,16 +16,20 @@ view Page() {
 
   <div
     class="app"
+    class.previewing={preview.is_open}
     on.keydown={if @listener.press(event, commands.all()) is some(id) { commands.run(id) }}
   >
     <TopBar/>
     if document.is_unreadable {
-      <p class="alert warning" role="alert">"The plan that this browser had saved couldn't be read, so this is the sample."</p>
+      <p class="alert warning" role="alert">
+        "The plan that this browser had saved couldn't be read, so this is the sample."
+      </p>
     }
     <main class="workbench">
       <Stage/>
       <SidePanel/>
     </main>
+    <div class="desk"><Sheet source={document.current} report={document.report}/></div>
     <toasts.ToastList/>
     <tooltips.Tooltips/>
   </div>

@@ -21,7 +21,7 @@ test "walling up the office's door traps its five people" {
   expect verdict(tab) == "5 people have no way out"
   expect tab.texts(css(".trapped-list li")) == ["5 people in Office"]
   expect tally(tab)[2..] == ["Exit C 133", "Trapped 5", "Total 458"]
-  expect tab.attribute(css(".people.trapped"), "d")?.bytes.count(byte => byte == 'M') == 5
+  expect tab.attribute(css(".stage .people.trapped"), "d")?.bytes.count(byte => byte == 'M') == 5
 }
 
 test "pointing at the floor shows the walk from there" {

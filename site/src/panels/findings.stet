@@ -1,5 +1,6 @@
 // The verdict, the places that need attention, and the people who are trapped.
 import icons { Icon }
+import ../drawing/legend { Legend }
 import ../rules/inspection { Finding, Inspection }
 import ../rules/limits { Warning }
 import ../rules/wording
@@ -44,6 +45,7 @@ pub view FindingsPanel() {
       </li>
     }
   </ol>
+  <Legend/>
 }
 
 pub view FindingTitle(report: Inspection, finding: Finding) {

@@ -25,6 +25,6 @@ test "choosing a warning shows the run that raised it, and what depends on a pas
   expect tab.texts(css(".picked h3")) == ["1 Exit A Main hall"]
 
   tab.click(css(".warning-line strong", text: "Only way out"))
-  expect tab.count(css(".exit.blocked")) == 0
+  expect tab.count(css(".stage .exit.blocked")) == 0
   expect tab.attribute(css(".dependent"), "d") is some(path) and path.contains("M50 330h190")
 }

@@ -37,12 +37,13 @@ test "a measurement that equals its limit passes" {
 test "an entry that isn't a usable number changes nothing" {
   tab = open_tab("/")
   tab.click("Limits")
-  field = each(limit_field(1), limit_field(3), "Area for each person: Office")
-  before = tab.value(field)
-  enter(tab, field, each("", "-1", "lots", "1000000"))
-  tab.click("Findings")
-  tab.click("Limits")
-  expect tab.value(field) == before and tab.is_disabled("Undo")
+  for field in [limit_field(1), limit_field(3), "Area for each person: Office"] {
+    before = tab.value(field)
+    for text in ["", "-1", "lots", "1000000"] { enter(tab, field, text) }
+    tab.click("Findings")
+    tab.click("Limits")
+    expect tab.value(field) == before and tab.is_disabled("Undo")
+  }
 }
 
 test "the area for each person and the scale set how many there are" {

@@ -5,8 +5,8 @@ import ./tables { DoorsPanel, RoomsPanel }
 
 table Section | label: Str {
   findings    | "Findings"
-  rooms | "Rooms"
-  doors | "Doors"
+  rooms       | "Rooms"
+  doors       | "Doors"
   limits      | "Limits"
 }
 

@@ -3,6 +3,7 @@ import uploads
 import widgets/menus
 import ../commands
 import ../rules/samples
+import ../sheet/preview
 import ../state/document
 import ../state/files
 
@@ -48,6 +49,7 @@ pub view TopBar() {
     <button class="ghost" on.click={files.download()}>
       <Icon name={icons.download}/>"Save a copy"
     </button>
+    <preview.Buttons/>
   </header>
 }
 

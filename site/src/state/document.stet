@@ -1,6 +1,6 @@
 // The plan that's open, which the browser keeps, and what the check makes of it.
-import extra/undo
 import storage
+import extra/undo
 import ../rules/inspection
 import ../rules/plan { Plan }
 import ../rules/samples

@@ -1,0 +1,16 @@
+// Shows the sheet on screen, in place of the workbench.
+import icons { Icon }
+
+pub var is_open = false
+
+pub fn close() { @is_open = false }
+
+pub view Buttons() {
+  if @is_open {
+    <button on.click={close()}><Icon name={icons.arrow_left}/>"Back to the plan"</button>
+  }
+  <button class="primary" on.click={if @is_open { Window.print() } else { @is_open = true }}>
+    <Icon name={icons.printer}/>
+    if @is_open { "Print" } else { "Printed sheet" }
+  </button>
+}

@@ -1,0 +1,45 @@
+import test_tabs { css, open_tab }
+import ../page_helpers { enter, measures }
+
+with test_tabs
+
+test "the sheet has the same warnings as the page, with a mark for each place" {
+  tab = open_tab("/")
+  tab.click("Doors")
+  enter(tab, "Width of Door 2", "200")
+  on_screen = measures(tab)
+  expect not tab.is_visible(css(".report"))
+
+  tab.click("Printed sheet")
+  expect not tab.is_visible(css(".stage"))
+  expect tab.texts(css(".report .measure")) == on_screen
+
+  // Door 2 is only overloaded when exit B is blocked, and is marked on the main drawing anyway.
+  expect on_screen.last() == "270 people per meter, over your limit of 250 people per meter"
+  expect tab.texts(css(".report > figure .mark:not(.faint) text")) == ["1", "2", "3", "4"]
+  expect tab.texts(css(".report .pairs figure:nth-child(2) .mark:not(.faint) text")) == ["1", "4"]
+
+  tab.click("Back to the plan")
+  expect tab.is_visible(css(".stage"))
+}
+
+test "the sheet counts everyone in each run, and gives the figures that were used" {
+  tab = open_tab("/")
+  tab.click("Printed sheet")
+  expect tab.texts(css(".report .exit.blocked text")) == ["A", "B", "C"]
+  expect tab.texts(css(".report .tally .total")) == List.filled(4, Text("Total 458"))
+  expect tab.texts(css(".report .figures dd"))[..6]
+    == ["25.0 m", "200 people per meter", "45.0 m", "250 people per meter", "60 people", "0.50 m²"]
+
+  // Only the store, the classroom and the office have a door that's their one way out, along with
+  // the kitchen, which the store is behind.
+  expect tab.texts(css(".report [aria-label='All doors'] tbody tr > :nth-child(5)"))
+    == ["0", "0", "0", "0", "0", "5", "0", "1", "0", "0", "20", "5"]
+}
+
+test "the browser's Print command gives the sheet, without a preview" {
+  tab = open_tab("/")
+  tab.set_printing(true)
+  expect tab.is_visible(css(".report")) and not tab.is_visible(css(".stage"))
+  expect not tab.is_visible(css(".top-bar"))
+}
