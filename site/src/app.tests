@@ -1,4 +1,10 @@
+import json
 import test_tabs { css, open_tab }
+import ./page_helpers { paint, tally }
+import ./rules/floor { Floor, Use }
+import ./rules/grid { Square }
+import ./rules/painting { Stroke, Tool }
+import ./rules/plan { Plan }
 
 test "the page opens on a sample hall, with its rooms filled" with test_tabs {
   tab = open_tab("/")
@@ -17,4 +23,44 @@ test "blocking an exit moves its people, and the total stays the same" with test
   tab.click(css("[role=tab] span", text: "C blocked"))
   expect tab.texts(css(".tally li"))[2..] == ["Trapped 0", "Total 458"]
   expect tab.texts(css(".exit.blocked text")) == ["C"]
+}
+
+// The whole paper at a meter a square: 24 crowded rooms off two corridors, with ten exits.
+fn largest_plan() -> Plan {
+  var large = Plan { floor: Floor(), scale: :one_meter }
+  for room in 0..24 {
+    (left, top) = (2 + room % 6 * 11, [0, 12, 23, 35][room / 6])
+    stroke(edit large, :room, :standing, (left, top), (left + 11, top + 10))
+    door_row = if room / 6 % 2 == 0 { top + 10 } else { top }
+    stroke(edit large, :door, :standing, (left + 3, door_row), (left + 4, door_row))
+    if room < 6 {
+      stroke(edit large, :exit, :standing, (left + 5, 0), (left + 6, 0))
+    }
+  }
+
+  for row in [11, 34] {
+    stroke(edit large, :exit, :corridor, (1, row), (69, row))
+    stroke(edit large, :area, :corridor, (2, row), (68, row))
+  }
+
+  large
+}
+
+fn stroke(edit target: Plan, tool: Tool, use: Use, from: (Int, Int), to: (Int, Int)) {
+  (start, end) = (Square(from.1 * 72 + from.0), Square(to.1 * 72 + to.0))
+  painting.apply(edit target, Stroke { tool, use, from: start, to: end })
+}
+
+test "a floor that fills the paper is checked in full" with test_tabs {
+  set_time_limit(2m)
+  tab = open_tab("/")
+  tab.store(:local, "plan", json.encode(largest_plan()))
+  tab.reload()
+
+  // Each room is 10 m by 9 m inside, and holds 180 people.
+  expect tally(tab)[10..] == ["Trapped 0", "Total 4,320"]
+  paint(tab, "Wall", (5, 12), (6, 12))
+  expect tally(tab)[10..] == ["Trapped 180", "Total 4,320"]
+  tab.click("Undo")
+  expect tally(tab)[10] == "Trapped 0"
 }

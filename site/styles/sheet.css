@@ -16,7 +16,7 @@
 .report .findings, .report .pairs { display: grid; grid-template-columns: repeat(auto-fill, minmax(min(300px, 100%), 1fr)); gap: 10px 16px }
 .report small, .report .method { font-size: 0.94em }
 .report .pairs figure { margin: 0 }
-.report .pairs :is(.room-label, .door-tag, .grid-lines, .mark.faint) { display: none }
+.report .pairs :is(.grid-lines, .mark.faint) { display: none }
 .report .pairs :is(.pin, .exit g) > * { scale: 1.7 }
 .report .warning-line { margin: 0 }
 .report section h3 { margin: 0 0 6px; font-size: 1.15em; break-after: avoid }

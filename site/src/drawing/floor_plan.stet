@@ -3,11 +3,14 @@ import ./attention
 import ./layers
 import ./paths
 
+// A summary marks the findings of every run, and a thumbnail is too small for labels.
+pub type Purpose = working | summary | thumbnail
+
 // One run of the check. `children` are drawn over the floor, and under the labels and marks.
 pub view FloorPlan(
   report: Inspection,
   blocked: Size?,
-  is_summary: Bool = false,
+  purpose: Purpose = :working,
   children: view(),
   ...svg,
 ) {
@@ -18,8 +21,8 @@ pub view FloorPlan(
     <layers.Routes site={report.site} run={report.run(blocked)}/>
     <layers.Exits site={report.site} blocked={blocked}/>
     children()
-    <layers.Labels site={report.site}/>
-    <attention.Marks report={report} blocked={blocked} is_summary={is_summary}/>
+    if purpose != :thumbnail { <layers.Labels site={report.site}/> }
+    <attention.Marks report={report} blocked={blocked} is_summary={purpose == :summary}/>
     <layers.ScaleBar scale={report.site.scale}/>
   </svg>
 }

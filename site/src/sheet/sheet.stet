@@ -39,7 +39,7 @@ view Run(report: Inspection, blocked: Size?) {
   <FloorPlan
     report={report}
     blocked={blocked}
-    is_summary={blocked is none}
+    purpose={if blocked is none { :summary } else { :thumbnail }}
     role="img"
     aria-label={wording.run_name(report, blocked)}
   >
