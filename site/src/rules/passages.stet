@@ -73,7 +73,8 @@ fn gaps_across(site: Building, direction: Direction) -> List<List<Square>> {
   gaps
 }
 
-// Those with the most dependents come first, and then the narrowest.
+// Those with the most dependents come first, then the narrowest, and then the nearest to an exit.
+// So a corridor is marked at its mouth.
 fn gaps_over(limit: Int, gaps: [List<Square>], site: Building, open: Routes) -> List<Passage> {
   traffic = headcount.count_traffic(site.occupants, open)
   var over = List<Passage>()
@@ -85,7 +86,11 @@ fn gaps_over(limit: Int, gaps: [List<Square>], site: Building, open: Routes) -> 
     if passage.dependents > limit { over.push(passage) }
   }
 
-  over.sort_by(passage => (-passage.dependents, passage.squares.size))
+  over.sort_by(passage => {
+    to_exit = open.at(passage.squares[0])?.length else 0
+    (-passage.dependents, passage.squares.size, to_exit)
+  })
+
   over
 }
 

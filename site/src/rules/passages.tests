@@ -32,7 +32,7 @@ test "two doors on a dead-end corridor are one way out, which is reported once" 
     D##D#####....#
     .............E
     """
-  expect over(picture, 10) == [(:gap(1, [grid.square_at(3, 5)]), 16)]
+  expect over(picture, 10) == [(:gap(1, [grid.square_at(8, 5)]), 16)]
 }
 
 test "a hole in a wall is a passage, even though no door is painted there" {
