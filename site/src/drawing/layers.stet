@@ -6,6 +6,7 @@ import ../rules/grid { Scale, Square }
 import ./paths { Point }
 import ./placement
 import ./streams
+import ./walkers
 
 const exit_colors = 6
 
@@ -44,11 +45,14 @@ pub view Routes(site: Building, run: Evacuation) {
   }
 }
 
-pub view People(site: Building, run: Evacuation) {
-  for exit, squares in streams.crowds(site, run) key exit {
-    <path class="people {color_of(exit)}" d={paths.dots(squares)}/>
+// Draws everyone as they are after walking this many millimeters.
+pub view People(site: Building, run: Evacuation, walked: Int = 0) {
+  live trapped = run.headcount.trapped.map(person => paths.middle(person.square))
+
+  for exit, points in walkers.after(walked, site, run) key exit {
+    <path class="people {color_of(exit)}" d={paths.dots(points)}/>
   }
-  <path class="people trapped" d={paths.dots(run.headcount.trapped.map(person => person.square))}/>
+  <path class="people trapped" d={paths.dots(@trapped)}/>
 }
 
 pub view Exits(site: Building, blocked: Size?) {

@@ -50,10 +50,10 @@ pub fn outline(squares: [Square]) -> Text {
   path
 }
 
-// A dot in the middle of each square, once it's stroked with round caps.
-pub fn dots(squares: [Square]) -> Text {
+// A dot at each point, once it's stroked with round caps.
+pub fn dots(points: [Point]) -> Text {
   var path = ""
-  for square in Set.of(squares) { path.add("M{middle(square).x} {middle(square).y}h0") }
+  for point in points { path.add("M{point.x} {point.y}h0") }
 
   path
 }
@@ -65,7 +65,7 @@ pub fn line(squares: [Square]) -> Text {
 
 expect fill([2, 0, 1, 4]) == "M0 0h30v10h-30zM40 0h10v10h-10z"
 expect fill([71, 72]) == "M710 0h10v10h-10zM0 10h10v10h-10z"
-expect dots([73, 73]) == "M15 15h0"
+expect dots([middle(73)]) == "M15 15h0"
 expect line([0, 73]) == "M5 5L15 15"
 expect hatch([1]) == "M10 0l10 10"
 expect outline([0, 1]) == "M0 0h10M0 10h10M0 0v10M10 0h10M20 0v10M10 10h10"

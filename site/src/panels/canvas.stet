@@ -7,6 +7,7 @@ import ../drawing/paths
 import ../rules/grid { Column, Row, Square }
 import ../rules/painting { Stroke }
 import ../state/document
+import ../state/drill
 import ../state/editor
 import ../state/review
 
@@ -60,7 +61,11 @@ pub view Canvas() {
       on.blur={editor.cancel()}
     >
       <FloorPlan report={document.report} blocked={review.blocked} aria-hidden="true">
-        <layers.People site={document.report.site} run={document.report.run(review.blocked)}/>
+        <layers.People
+          site={document.report.site}
+          run={document.report.run(review.blocked)}
+          walked={drill.millimeters}
+        />
         if review.picked is some(finding) {
           <attention.Spotlight report={document.report} place={finding.place}/>
         }

@@ -6,15 +6,19 @@ import ../rules/limits { Rule }
 import ../rules/painting { Stroke }
 import ../rules/wording
 import ../state/document
+import ../state/drill
 import ../state/editor
 import ../state/review
 import ./toolbar
 
 pub view Readout() {
-  <p class="readout" aria-live="polite">{describe() else toolbar.guide_to(editor.tool).hint}</p>
+  <p class="readout" aria-live={if drill.is_playing { "off" } else { "polite" }}>
+    {describe() else toolbar.guide_to(editor.tool).hint}
+  </p>
 }
 
 fn describe() -> Text? {
+  if drill.is_playing { return describe_drill() }
   stroke = try editor.stroke
   if stroke.tool == :inspect { return describe_walk(stroke.to) }
   if editor.is_painting and stroke.tool != :fill { describe_size(stroke) } else { none }
@@ -38,4 +42,9 @@ fn describe_walk(square: Square) -> Text? {
   walk = evacuation.walk_from(square, routes, site.scale) else return "{place}: no way out"
   exit = try headcount.exit_from(square, routes, site.exit_regions)
   "{place}: {Rule.walk.amount(walk.length)} to exit {site.exits[exit].tag}"
+}
+
+fn describe_drill() -> Text {
+  walking = drill.still_walking.with_noun("person is", "people are")
+  "After {Rule.walk.amount(drill.millimeters / 100)}, {walking} still walking."
 }
