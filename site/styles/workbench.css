@@ -23,12 +23,15 @@
 .plan-name:not(:hover, :focus) { border-color: transparent; background: var(--muted); box-shadow: none }
 .top-bar .end { margin-left: auto }
 .readout { flex: 1 1 16rem; margin: 0; overflow: hidden; color: var(--muted-foreground); text-overflow: ellipsis; white-space: nowrap }
-.canvas { width: min(100cqw, 150cqh); aspect-ratio: 3 / 2; touch-action: none; box-shadow: 0 0 0 1px var(--border) }
+.canvas { position: relative; overflow: clip; width: min(100cqw, 150cqh); aspect-ratio: 3 / 2; touch-action: none; box-shadow: 0 0 0 1px var(--border) }
+.canvas .tracing { position: absolute; top: 0; left: 0; max-width: none; max-height: none; opacity: 0.35; pointer-events: none }
+.tracing-controls > * { width: 100%; margin: 0 0 8px }
 .canvas.painting { cursor: crosshair }
 
-.palette-bar { display: grid; gap: 6px; padding: 8px 16px; border-bottom: 1px solid var(--border) }
+.palette-bar { display: grid; grid-template-columns: minmax(0, 1fr) auto; align-items: start; gap: 6px; padding: 8px 16px; border-bottom: 1px solid var(--border) }
 .tools, .uses { display: flex; flex-wrap: wrap; gap: 2px }
 .tools [aria-pressed="true"] { background: var(--primary); color: var(--primary-foreground) }
+.uses { grid-column: 1 / -1 }
 .uses button { display: flex; align-items: center; gap: 6px; width: auto; padding: 3px 8px; border-radius: 6px; font-size: 0.9em }
 .uses button:hover { background: var(--muted) }
 .uses [aria-pressed="true"] { box-shadow: 0 0 0 2px var(--primary) }

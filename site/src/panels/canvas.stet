@@ -10,6 +10,7 @@ import ../state/document
 import ../state/drill
 import ../state/editor
 import ../state/review
+import ./tracing
 
 // A pointer that's dragged off the paper stays on its nearest square.
 fn square_under(event: PointerEvent) -> Square {
@@ -77,6 +78,7 @@ pub view Canvas() {
           }
         }
       </FloorPlan>
+      <tracing.Overlay/>
     </div>
   </Zoomable>
 }

@@ -8,10 +8,11 @@ import ./canvas { Canvas }
 import ./readout { Readout }
 import ./run_tabs { RunTabs, Tally }
 import ./toolbar { Toolbar, UsePicker }
+import ./tracing
 
 pub view Stage() {
   <section class="stage" aria-label="Floor plan">
-    <div class="palette-bar"><Toolbar/><UsePicker/></div>
+    <div class="palette-bar"><Toolbar/><tracing.Controls/><UsePicker/></div>
     <div class="runs"><RunTabs/><DrillButton/></div>
     <tabs.Panel id="runs" class="easel"><Canvas/></tabs.Panel>
     <footer>

@@ -1,0 +1,50 @@
+// A picture of the architect's drawing, laid over the paper to trace. It isn't saved or printed.
+import icons { Icon }
+import uploads
+import widgets/menus
+import widgets/toasts
+import ../rules/grid
+import ../rules/limits { Meters }
+import ../state/document
+
+type PictureWidth = Meters where 1 <= it <= 500, "Enter a width from 1 to 500 m."
+
+var picture: File? = none
+
+// How much of the real floor the picture spans. Until that's entered, it spans the paper.
+var width: PictureWidth? = none
+
+live paper_millimeters = grid.columns * document.current.scale.millimeters
+
+live percent_of_paper =
+  @width.map(meters => F64(meters.units * 100 * 100) / F64(@paper_millimeters)) else 100.0
+
+fn show(file: File?) { (@picture, @width) = (file, none) }
+
+fn refuse() {
+  show(none)
+  toasts.show("That couldn't be shown as a picture. Try a PNG or a JPEG.", kind: :error)
+}
+
+pub view Controls() {
+  <menus.Popover class="ghost" popup_label="Trace a picture" popup_class="tracing-controls">
+    view label() { <Icon name={icons.image}/> "Trace" }
+    <p>"Lay a photo or a scan of the floor plan over the paper. It isn't saved or printed."</p>
+    <uploads.FileButton accept="image/*" multiple={false} on.files={show(value.first())}>
+      "Choose a picture"
+    </uploads.FileButton>
+    if @picture is not none {
+      <label>
+        "Width that it spans, in meters"
+        <input inputmode="decimal" placeholder="{@paper_millimeters / 1000}" value={edit @width}/>
+      </label>
+      <button on.click={show(none)}>"Remove the picture"</button>
+    }
+  </menus.Popover>
+}
+
+pub view Overlay() {
+  if @picture is some(file) {
+    <img class="tracing" alt="" file={file} style.width="{@percent_of_paper}%" on.error={refuse()}/>
+  }
+}

@@ -1,0 +1,41 @@
+import codec
+import test_tabs { BrowserTab, becomes_true, css, open_tab }
+import ../page_helpers { paint, verdict }
+
+with test_tabs
+
+const one_pixel =
+  "iVBORw0KGgoAAAANSUhEUgAAAAEAAAABCAYAAAAfFcSJAAAADUlEQVR42mNk+M9QDwADhgGAWjR9awAAAABJRU5ErkJggg=="
+
+fn choose(tab: BrowserTab, contents: [u8]) {
+  tab.click("Trace")
+  tab.add_file("scan.png", "image/png", contents)
+  tab.type(css(".tracing-controls input[type=file]"), "scan.png")
+}
+
+test "a picture is drawn to scale, and can be painted through" {
+  tab = open_tab("/")
+  choose(tab, codec.from_base64(one_pixel) else panic("unreadable"))
+  tab.type("Width that it spans, in meters", "18")
+  tab.press("escape")
+
+  // The paper is 36 m wide.
+  share = tab.bounding_box(css(".tracing")).width / tab.bounding_box(css(".canvas")).width
+  expect (share - 0.5).abs() < 0.01
+  paint(tab, "Exit", (4, 29), (4, 31))
+  expect verdict(tab) == "1 place needs attention"
+
+  tab.click("Trace")
+  tab.click("Remove the picture")
+  expect tab.count(css(".tracing")) == 0
+}
+
+test "a file that isn't a picture is refused" {
+  tab = open_tab("/")
+
+  // Asking for a size moves the test to Chromium, which really decodes pictures.
+  _ = tab.bounding_box(css(".canvas"))
+  choose(tab, "not a picture")
+  expect becomes_true(5s, () => tab.has_text(css(".toasts"), "couldn't be shown"))
+  expect tab.count(css(".tracing")) == 0
+}
