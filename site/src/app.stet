@@ -4,6 +4,7 @@ import widgets/shortcuts
 import widgets/toasts
 import widgets/tooltips
 import ./commands
+import ./panels/help { HelpDialog }
 import ./panels/side_panel { SidePanel }
 import ./panels/stage { Stage }
 import ./panels/top_bar { TopBar }
@@ -30,6 +31,7 @@ view Page() {
       <SidePanel/>
     </main>
     <div class="desk"><Sheet source={document.current} report={document.report}/></div>
+    <HelpDialog/>
     <toasts.ToastList/>
     <tooltips.Tooltips/>
   </div>

@@ -64,3 +64,25 @@ test "a floor that fills the paper is checked in full" with test_tabs {
   tab.click("Undo")
   expect tally(tab)[10] == "Trapped 0"
 }
+
+test "help opens from its key, and closes again" with test_tabs {
+  tab = open_tab("/")
+  tab.press("?")
+  expect tab.is_visible("How it works")
+  tab.click("Close")
+  expect not tab.is_visible("How it works")
+}
+
+test "every screen fits a phone" with test_tabs {
+  tab = open_tab("/")
+  tab.resize(390, 800)
+  for screen in ["Rooms", "Doors", "Limits", "Findings", "Printed sheet"] {
+    tab.click(screen)
+    expect not tab.overflows_horizontally(css("html"))
+  }
+}
+
+test "random use doesn't break the page" with test_tabs {
+  set_time_limit(2m)
+  open_tab("/").run_random_steps(80)
+}

@@ -1,11 +1,12 @@
 // The keyboard shortcuts.
 import widgets/shortcuts { Command }
+import ./panels/help
 import ./panels/toolbar
 import ./rules/painting { Tool }
 import ./state/document
 import ./state/editor
 
-pub type Action = pick(Tool) | cancel | undo | redo
+pub type Action = pick(Tool) | cancel | undo | redo | help
 
 pub fn all() -> List<Command<Action>> {
   tools = Tool.all.map(tool => {
@@ -17,6 +18,7 @@ pub fn all() -> List<Command<Action>> {
     Command { id: Action.cancel, label: "Cancel the stroke", keys: "escape" },
     Command { id: Action.undo, label: "Undo", keys: "mod+z" },
     Command { id: Action.redo, label: "Redo", keys: "mod+shift+z" },
+    Command { id: Action.help, label: "Help", keys: "?" },
   ]
 }
 
@@ -28,5 +30,6 @@ pub fn run(command: Action) {
     :cancel => {}
     :undo => document.go_back()
     :redo => document.go_forward()
+    :help => help.open()
   }
 }

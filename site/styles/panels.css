@@ -62,3 +62,8 @@ input:invalid { color: var(--attention) }
 .room-name-field input:not(:hover, :focus) { border-color: transparent; background: none; box-shadow: none }
 .width-field { width: 4.6rem; font-weight: 650; text-align: end }
 .width-field::placeholder { font-weight: 400 }
+
+.help { width: min(36rem, 100% - 32px) }
+.help h2 { outline: none }
+.help ol { padding-left: 20px }
+.help .shortcuts { display: grid; grid-template-columns: repeat(auto-fill, minmax(13rem, 1fr)); gap: 0 28px }

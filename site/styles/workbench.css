@@ -17,7 +17,7 @@
 .stage { display: flex; flex-direction: column; min-width: 0; min-height: 0 }
 .stage > footer { display: flex; flex-wrap: wrap; align-items: center; gap: 4px 16px; padding: 8px 16px; border-top: 1px solid var(--border) }
 .runs { display: flex; align-items: center; gap: 8px; padding: 0 16px }
-.runs [role="tablist"] { flex: 1; min-width: 0; overflow-x: auto }
+.runs [role="tablist"] { position: relative; flex: 1; min-width: 0; overflow-x: auto }
 .easel { container-type: size; height: calc(66.7vw + 48px); max-height: 80vh; margin: 0; padding: 0; background: var(--muted) }
 .plan-name { flex: 1 1 10rem; width: auto; min-width: 0; max-width: 24rem; margin-left: 12px }
 .plan-name:not(:hover, :focus) { border-color: transparent; background: var(--muted); box-shadow: none }
@@ -71,4 +71,22 @@
   .easel { flex: 1; height: auto; max-height: none }
   .workbench { grid-template-columns: minmax(0, 1fr) clamp(380px, 29vw, 480px); grid-template-rows: minmax(0, 1fr) }
   .side-panel { border-top: none; border-left: 1px solid var(--border) }
+}
+
+/* On a phone, buttons lose their words or stack them, and the uses scroll sideways. */
+@media screen and (max-width: 700px) {
+  .top-bar, .palette-bar, .runs, .stage > footer { padding-inline: 10px }
+  .top-bar { gap: 6px 2px }
+  .plan-name { flex-basis: calc(100% - 12.5rem) }
+  .top-bar .end { margin-left: 0 }
+  .top-bar .primary { margin-left: auto }
+  .top-bar .ghost { padding-inline: 8px }
+  .runs [role="tablist"] { gap: 0 }
+  .action-name { position: absolute; width: 1px; height: 1px; overflow: hidden; clip-path: inset(50%) }
+  .palette-bar { grid-template-columns: minmax(0, 8fr) minmax(0, 1fr); column-gap: 0 }
+  .tools { flex-wrap: nowrap; gap: 0 }
+  .tools button, .palette-bar > button { flex: 1; flex-direction: column; gap: 2px; min-width: 0; height: auto; padding: 6px 0; font-size: 11px }
+  .uses { flex-wrap: nowrap; padding: 2px; overflow-x: auto }
+  .uses button { flex: none; padding-block: 7px }
+  .readout { min-height: 3em; white-space: normal }
 }

@@ -38,7 +38,7 @@ pub view FindingsPanel() {
       <li class.picked={review.picked?.number == finding.number}>
         <FindingTitle report={document.report} finding={finding}/>
         for index, warning in finding.warnings key index {
-          <button class="plain warning-line" on.click={review.show(warning)}>
+          <button class="plain warning-line" on.click={show(warning)}>
             <WarningText report={document.report} warning={warning}/>
           </button>
         }
@@ -46,6 +46,12 @@ pub view FindingsPanel() {
     }
   </ol>
   <Legend/>
+}
+
+// On a phone the drawing is above the list, and may be out of sight.
+fn show(warning: Warning) {
+  review.show(warning)
+  Window.scroll_into_view("drawing-top")
 }
 
 pub view FindingTitle(report: Inspection, finding: Finding) {

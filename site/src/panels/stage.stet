@@ -13,7 +13,7 @@ import ./tracing
 pub view Stage() {
   <section class="stage" aria-label="Floor plan">
     <div class="palette-bar"><Toolbar/><tracing.Controls/><UsePicker/></div>
-    <div class="runs"><RunTabs/><DrillButton/></div>
+    <div class="runs" id="drawing-top"><RunTabs/><DrillButton/></div>
     <tabs.Panel id="runs" class="easel"><Canvas/></tabs.Panel>
     <footer>
       <Readout/>
@@ -29,6 +29,6 @@ view DrillButton() {
     on.click={drill.toggle()}
   >
     <Icon name={if drill.is_playing { icons.square } else { icons.play }}/>
-    if drill.is_playing { "Stop" } else { "Walk them out" }
+    <span class="action-name">if drill.is_playing { "Stop" } else { "Walk them out" }</span>
   </button>
 }

@@ -44,10 +44,13 @@ pub view TopBar() {
       on.files={for file in value { files.open(file) }}
     >
       <Icon name={icons.folder_open}/>
-      "Open"
+      <span class="action-name">"Open"</span>
     </uploads.FileButton>
     <button class="ghost" on.click={files.download()}>
-      <Icon name={icons.download}/>"Save a copy"
+      <Icon name={icons.download}/><span class="action-name">"Save a copy"</span>
+    </button>
+    <button class="ghost icon" aria-label="Help" data-tip="Help" on.click={commands.run(:help)}>
+      <Icon name={icons.circle_question_mark}/>
     </button>
     <preview.Buttons/>
   </header>
@@ -55,7 +58,7 @@ pub view TopBar() {
 
 view NewMenu() {
   <menus.Menu class="ghost">
-    view label() { <Icon name={icons.file_plus}/> "New" }
+    view label() { <Icon name={icons.file_plus}/> <span class="action-name">"New"</span> }
     <menus.MenuItem on.click={files.start_blank()}>"Blank floor"</menus.MenuItem>
     <menus.MenuItem on.click={files.start_from(samples.community_hall())}>
       "Sample: community hall"

@@ -7,7 +7,9 @@ pub fn close() { @is_open = false }
 
 pub view Buttons() {
   if @is_open {
-    <button on.click={close()}><Icon name={icons.arrow_left}/>"Back to the plan"</button>
+    <button on.click={close()}>
+      <Icon name={icons.arrow_left}/><span class="action-name">"Back to the plan"</span>
+    </button>
   }
   <button class="primary" on.click={if @is_open { Window.print() } else { @is_open = true }}>
     <Icon name={icons.printer}/>
