@@ -11,8 +11,13 @@ pub view HelpDialog() {
     <dialog.Dialog class="help" aria-label="How it works" on.close={@is_open = false}>
       <h2 tabindex="-1" autofocus>"How it works"</h2>
       <ol>
-        <li><b>"Paint the floor. "</b>"Drag out rooms, and then put doors between them and exits in the outside walls."</li>
-        <li><b>"Enter your limits, "</b>"and the floor area for each person, from your local code."</li>
+        <li>
+          <b>"Paint the floor. "</b>
+          "Drag out rooms, and then put doors between them and exits in the outside walls."
+        </li>
+        <li>
+          <b>"Enter your limits, "</b>"and the floor area for each person, from your local code."
+        </li>
         <li>
           <b>"Read the findings. "</b>
           "Everyone takes the shortest walk to an exit, and then again with each exit blocked."
@@ -24,7 +29,9 @@ pub view HelpDialog() {
         "Furniture, queues and smoke are left out. Your plan stays in this browser."
       </p>
       <h3>"Keys"</h3>
-      <p class="muted">"On the drawing, the arrow keys move, and Space starts and ends a stroke."</p>
+      <p class="muted">
+        "On the drawing, the arrow keys move, and Space starts and ends a stroke."
+      </p>
       <shortcuts.Sheet commands={commands.all()}/>
       <footer><button class="primary" on.click={@is_open = false}>"Close"</button></footer>
     </dialog.Dialog>

@@ -29,6 +29,8 @@ view DrillButton() {
     on.click={drill.toggle()}
   >
     <Icon name={if drill.is_playing { icons.square } else { icons.play }}/>
-    <span class="action-name">if drill.is_playing { "Stop" } else { "Walk them out" }</span>
+    <span class="action-name">
+      if drill.is_playing { "Stop" } else { "Walk them out" }
+    </span>
   </button>
 }

@@ -58,7 +58,9 @@ pub view TopBar() {
 
 view NewMenu() {
   <menus.Menu class="ghost">
-    view label() { <Icon name={icons.file_plus}/> <span class="action-name">"New"</span> }
+    view label() {
+      <Icon name={icons.file_plus}/> <span class="action-name">"New"</span>
+    }
     <menus.MenuItem on.click={files.start_blank()}>"Blank floor"</menus.MenuItem>
     <menus.MenuItem on.click={files.start_from(samples.community_hall())}>
       "Sample: community hall"

@@ -37,6 +37,8 @@ pub type Building {
   }
 
 pub fn survey(source: Plan) -> Building {
+  claim result.floor == source.floor
+
   room_regions = regions.find(source.floor, :room)
   door_regions = regions.find(source.floor, :door)
   exit_regions = regions.find(source.floor, :exit)

@@ -18,16 +18,33 @@ pub data Evacuation {
   longest_walks: List<Walk?>,
 }
 
-// Everyone whom the rooms hold is counted at an exit or is listed as trapped.
+// Each occupant is counted at the one exit where their route ends, or has no route and is listed as
+// trapped. Together they come to all the people that the rooms hold.
 pub spec fn accounts_for_everyone(run: Evacuation, site: Building) -> Bool {
-  run.headcount.at_exits.size == site.exits.size
-    and run.headcount.at_exits.sum() + run.headcount.trapped.size
-      == site.rooms.sum(room => room.people)
+  (at_exits, trapped) = (run.headcount.at_exits, run.headcount.trapped)
+  at_exits.size == site.exits.size
+    and at_exits.sum() + trapped.size == site.rooms.sum(room => room.people)
+    and trapped == site.occupants.filter(person => run.routes.at(person.square) is none)
+    and every exit, count in at_exits {
+      count == site.occupants.count(
+        person => headcount.exit_from(person.square, run.routes, site.exit_regions) == exit
+      )
+    }
+}
+
+// The routes are for the floor as it's painted, with the blocked exit walled up.
+pub spec fn is_on_the_painted_floor(run: Evacuation, site: Building) -> Bool {
+  every square: Square {
+    is_blocked =
+      run.blocked is some(exit) and exit < site.exits.size and site.exits[exit].squares.has(square)
+    run.routes.floor.at(square) == if is_blocked { :wall } else { site.floor.at(square) }
+  }
 }
 
 pub fn evacuate(site: Building, blocked: Size?) -> Evacuation {
   claim result.blocked == blocked
   claim accounts_for_everyone(result, site)
+  claim is_on_the_painted_floor(result, site)
 
   // A blocked exit is treated as a piece of wall.
   closed: [Square] = if blocked is some(exit) { site.exits[exit].squares } else { [] }

@@ -20,10 +20,12 @@ pub type Inspection {
   claim every exit, run in @blocked {
     run.blocked == exit and evacuation.accounts_for_everyone(run, @site)
   }
+  claim evacuation.is_on_the_painted_floor(@open, @site)
+  claim every run in @blocked { evacuation.is_on_the_painted_floor(run, @site) }
   claim every warning in @warnings { warning.limit == @limits.of(warning.reading.rule) }
 
 pub fn inspect(source: Plan) -> Inspection {
-  claim result.limits == source.limits
+  claim result.limits == source.limits and result.site.floor == source.floor
 
   site = building.survey(source)
   open = evacuation.evacuate(site, none)

@@ -85,3 +85,17 @@ pub proof fn never_squeezes(routes: Routes, from: Square) {
       and routes.floor.at(square_at(column_of(route.next), row_of(from))) != :wall
   }
 }
+
+spec fn length_of(walk: [Square]) -> Int {
+  if walk.size <= 1 { 0 } else { step_length(walk[0], walk[1]) + length_of(walk[1..]) }
+}
+
+// If there's any walk at all to an exit, then there's a route, and it's no longer than that walk.
+// So nobody is called trapped who could get out.
+pub proof fn is_shortest(routes: Routes, walk: [Square]) {
+  require walk.size > 0 and routes.floor.at(walk[walk.size - 1]) == :exit
+  require every i in 1..walk.size { routes.floor.allows_step(walk[i - 1], walk[i]) }
+  claim routes.at(walk[0]) is some(route) and route.length <= length_of(walk)
+
+  if walk.size > 1 { is_shortest(routes, walk[1..]) }
+}
