@@ -3,8 +3,10 @@ import widgets/shortcuts { Command }
 import ./panels/help
 import ./panels/toolbar
 import ./rules/painting { Tool }
+import ./sheet/preview
 import ./state/document
 import ./state/editor
+import ./state/review
 
 pub type Action = pick(Tool) | cancel | undo | redo | help
 
@@ -15,7 +17,7 @@ pub fn all() -> List<Command<Action>> {
   })
 
   tools + [
-    Command { id: Action.cancel, label: "Cancel the stroke", keys: "escape" },
+    Command { id: Action.cancel, label: "Cancel, or go back", keys: "escape" },
     Command { id: Action.undo, label: "Undo", keys: "mod+z" },
     Command { id: Action.redo, label: "Redo", keys: "mod+shift+z" },
     Command { id: Action.help, label: "Help", keys: "?" },
@@ -27,7 +29,10 @@ pub fn run(command: Action) {
   editor.cancel()
   match command {
     :pick(tool) => editor.pick_tool(tool)
-    :cancel => {}
+    :cancel => {
+      review.clear_pick()
+      preview.close()
+    }
     :undo => document.go_back()
     :redo => document.go_forward()
     :help => help.open()

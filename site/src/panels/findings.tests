@@ -27,4 +27,7 @@ test "choosing a warning shows the run that raised it, and what depends on a pas
   tab.click(css(".warning-line strong", text: "Only way out"))
   expect tab.count(css(".stage .exit.blocked")) == 0
   expect tab.attribute(css(".dependent"), "d") is some(path) and path.contains("M50 330h190")
+
+  tab.press("escape")
+  expect tab.count(css(".dependent")) == 0 and tab.count(css(".picked")) == 0
 }

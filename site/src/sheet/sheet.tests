@@ -43,3 +43,12 @@ test "the browser's Print command gives the sheet, without a preview" {
   expect tab.is_visible(css(".report")) and not tab.is_visible(css(".stage"))
   expect not tab.is_visible(css(".top-bar"))
 }
+
+test "Escape leaves the preview, and so does starting a blank floor" {
+  tab = open_tab("/")
+  tab.click("Printed sheet")
+  tab.press("escape")
+  expect tab.is_visible(css(".stage"))
+  for button in ["Printed sheet", "New", "Blank floor"] { tab.click(button) }
+  expect tab.is_visible(css(".stage"))
+}

@@ -3,6 +3,7 @@ import json
 import widgets/toasts
 import ../rules/floor { Floor }
 import ../rules/plan { Plan }
+import ../sheet/preview
 import ./document
 import ./editor
 import ./review
@@ -10,6 +11,7 @@ import ./review
 pub fn start_blank() {
   start_from(Plan { floor: Floor() })
   editor.pick_tool(:room)
+  preview.close()
 }
 
 pub fn start_from(template: Plan) { switch_to(template.with_figures_of(document.current)) }

@@ -17,8 +17,10 @@ fn exit_at(square: Square?) -> Size? { document.report.site.exit_regions.index_a
 
 pub fn block(exit: Size?) {
   @blocked_square = exit.map(index => document.report.site.exits[index].squares[0])
-  @picked_squares = []
+  clear_pick()
 }
+
+pub fn clear_pick() { @picked_squares = [] }
 
 // Goes to the run in which the warning arose.
 pub fn show(warning: Warning) {
