@@ -48,5 +48,6 @@ test "the red marks are on the places that are over a limit" {
     == ["1 Standing crowd 1 4 people", "2 Exit A Corridor", "3 Door 1 Standing crowd 1 / Corridor"]
   expect tab.count(css(".stage .ring[d^='M70 0']")) == 1
     and tab.count(css(".stage .ring[d^='M50 0']")) == 1
-  expect tab.texts(css(".runs [role=tab]")) == ["All exits open 3 over limit", "A blocked"]
+  expect tab.texts(css(".runs [role=tab]"))
+    == ["All exits open 3 over limit 1 trapped", "A blocked 5 trapped"]
 }

@@ -21,6 +21,7 @@ pub view RunTabs() {
 
 view RunLabel(report: Inspection, blocked: Size?) {
   live warnings = report.warnings_in(blocked).size
+  live trapped = report.run(blocked).headcount.trapped.size
 
   <span>
     if blocked is some(exit) { "{report.site.exits[exit].tag} blocked" } else { "All exits open" }
@@ -28,6 +29,7 @@ view RunLabel(report: Inspection, blocked: Size?) {
   if @warnings > 0 {
     <span class="badge danger">"{@warnings}"<span class="sr-only">" over limit"</span></span>
   }
+  if @trapped > 0 { <span class="badge danger">"{@trapped.with_commas()} trapped"</span> }
 }
 
 pub view Tally(report: Inspection, blocked: Size?) {
