@@ -43,7 +43,7 @@
 
 .stream { fill: none; stroke: var(--exit); stroke-linecap: round; opacity: 0.45 }
 .people { stroke: var(--exit); stroke-width: 3.8; stroke-linecap: round }
-.people.trapped { stroke: var(--attention); stroke-width: 5 }
+.people.trapped { stroke: var(--attention); stroke-width: 4.4 }
 
 .exit { fill: var(--exit) }
 .exit.blocked { fill: #868d96 }
@@ -57,7 +57,7 @@
 .scale-bar path { fill: none; stroke: var(--ink) }
 
 .too-far { stroke: var(--attention); stroke-width: 1.2; opacity: 0.55 }
-.sealed { fill: var(--attention); opacity: 0.25 }
+.sealed { fill: var(--attention); opacity: 0.15 }
 .dependent { fill: var(--attention); opacity: 0.16 }
 .spotlight { stroke: var(--attention); stroke-width: 4; stroke-linecap: round; opacity: 0.6 }
 .ring, .long-walk { fill: none; stroke: var(--attention); stroke-width: 2; stroke-linecap: round }

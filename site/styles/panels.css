@@ -52,7 +52,7 @@ button.warning-line:hover { background: var(--muted) }
 .setting .input > span { flex: none; width: 3.2em; color: var(--muted-foreground); white-space: nowrap }
 input:invalid { color: var(--attention) }
 
-.schedule { font-size: 0.94em }
+.schedule { margin-inline: 0; font-size: 0.94em }
 .schedule :is(th, td) { padding-inline: 6px; vertical-align: middle }
 .schedule small { display: block; color: var(--muted-foreground) }
 .schedule input { min-height: 0; height: 28px; padding: 2px 6px }

@@ -20,7 +20,7 @@
 .report .pairs :is(.pin, .exit g) > * { scale: 1.7 }
 .report .warning-line { margin: 0 }
 .report section h3 { margin: 0 0 6px; font-size: 1.15em; break-after: avoid }
-.report .schedule :is(th, td) { height: auto; padding-block: 3px; font-size: 12px }
+.report .schedule :is(th, td) { height: auto; padding-block: 3px; font-size: 12px; white-space: normal }
 .report .schedule small { display: inline; margin-left: 6px }
 .report .figures { break-inside: avoid }
 .report dl { display: block; margin: 0 }

@@ -25,7 +25,8 @@
 .readout { flex: 1 1 16rem; margin: 0; overflow: hidden; color: var(--muted-foreground); text-overflow: ellipsis; white-space: nowrap }
 .canvas { position: relative; overflow: clip; width: min(100cqw, 150cqh); aspect-ratio: 3 / 2; touch-action: none; box-shadow: 0 0 0 1px var(--border) }
 .canvas .tracing { position: absolute; top: 0; left: 0; max-width: none; max-height: none; opacity: 0.35; pointer-events: none }
-.tracing-controls > * { width: 100%; margin: 0 0 8px }
+.tracing-controls { width: 19rem }
+.tracing-controls > * + * { margin-top: 10px }
 .canvas.painting { cursor: crosshair }
 
 .palette-bar { display: grid; grid-template-columns: minmax(0, 1fr) auto; align-items: start; gap: 6px; padding: 8px 16px; border-bottom: 1px solid var(--border) }
@@ -81,7 +82,7 @@
   .top-bar .end { margin-left: 0 }
   .top-bar .primary { margin-left: auto }
   .top-bar .ghost { padding-inline: 8px }
-  .runs [role="tablist"] { gap: 0 }
+  .runs [role="tablist"] { gap: 14px }
   .action-name { position: absolute; width: 1px; height: 1px; overflow: hidden; clip-path: inset(50%) }
   .palette-bar { grid-template-columns: minmax(0, 8fr) minmax(0, 1fr); column-gap: 0 }
   .tools { flex-wrap: nowrap; gap: 0 }

@@ -29,7 +29,9 @@ view RunLabel(report: Inspection, blocked: Size?) {
   if @warnings > 0 {
     <span class="badge danger">"{@warnings}"<span class="sr-only">" over limit"</span></span>
   }
-  if @trapped > 0 { <span class="badge danger">"{@trapped.with_commas()} trapped"</span> }
+  if @trapped > 0 {
+    <span class="badge danger">"{@trapped.with_commas()} trapped"</span>
+  }
 }
 
 pub view Tally(report: Inspection, blocked: Size?) {

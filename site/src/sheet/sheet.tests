@@ -39,7 +39,9 @@ test "the sheet counts everyone in each run, and gives the figures that were use
 
 test "the browser's Print command gives the sheet, without a preview" {
   tab = open_tab("/")
+  tab.resize(703, 1000)  // The width of A4, less its margins.
   tab.set_printing(true)
+  expect not tab.overflows_horizontally(css("html"))
   expect tab.is_visible(css(".report")) and not tab.is_visible(css(".stage"))
   expect not tab.is_visible(css(".top-bar"))
 }

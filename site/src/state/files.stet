@@ -21,7 +21,7 @@ fn switch_to(next: Plan) {
   editor.cancel()
   review.block(none)
   document.change(it => it = copy next)
-  toasts.show("Undo brings back the floor that you had before.")
+  toasts.show("Undo brings back your last floor.")
 }
 
 pub action open(file: File) {
