@@ -29,6 +29,12 @@ test "pointing at the floor shows the walk from there" {
   point_at_square(tab, (17, 7))
   expect readout(tab) == "Main hall: 1.5 m to exit A"
   expect tab.attribute(css(".trail"), "d") == "M175 75L175 65L175 55L175 45"
+
+  // With the café's exit blocked, it's 4 diagonal steps and 44 straight ones from beside it.
+  tab.click(css("[role=tab] span", text: "B blocked"))
+  point_at_square(tab, (66, 11))
+  expect readout(tab) == "Café: 24.9 m to exit C"
+  expect tab.attribute(css(".trail"), "d") is some(trail) and trail.ends_with("L465 435")
 }
 
 test "a stroke shows its size, and Escape or another tool drops it" {

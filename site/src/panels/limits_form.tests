@@ -14,6 +14,7 @@ test "the warnings quote the limits that were entered" {
     enter(tab, limit_field(index + 1), limit)
   }
 
+  expect tab.is_visible("People per meter, or 3.8 mm each")
   found = measures(tab)
   expect found[..2] == [
     "266 people per meter, over your limit of 265 people per meter",

@@ -50,3 +50,13 @@ test "a room's new name shows on the drawing and in its finding" {
   expect tab.texts(css(".stage .room-name")).has("Gym")
   expect tab.texts(css(".side-panel .findings h3"))[1] == "2 Gym 95 people"
 }
+
+test "with an exit blocked, the tables go by the limits for that" {
+  tab = open_tab("/")
+  tab.click("Doors")
+  enter(tab, "Width of Door 2", "250")
+  tab.click(css("[role=tab] span", text: "B blocked"))
+  expect cells(tab, 4)[4] == "216" and tab.texts(css(".side-panel .over")) == ["266"]
+  tab.click("Rooms")
+  expect cells(tab, 4)[6] == "27.6 m" and tab.texts(css(".side-panel .over")) == []
+}

@@ -76,3 +76,13 @@ test "whoever depends on a busy gap is behind a passage that's reported" (dice: 
     if passage.dependents > 2 { expect reported.any(other => covers(other, passage, site)) }
   }
 }
+
+// Two crowds of 5 by 5 have a wall between them, with a hole of this many squares in it.
+fn gaps_with_hole(squares: Int) -> Int {
+  rows = List.filled_by(5, row => "sssss{if row < squares { "s" } else { "#" }}sssssE")
+  over(rows.join("\n"), 10).count(found => found.0 is :gap(_, _))
+}
+
+test "a gap of 3 m is a passage, and one of 4 m isn't" {
+  expect gaps_with_hole(3) == 1 and gaps_with_hole(4) == 0
+}

@@ -28,6 +28,8 @@ test "the sheet counts everyone in each run, and gives the figures that were use
   tab.click("Printed sheet")
   expect tab.texts(css(".report .exit.blocked text")) == ["A", "B", "C"]
   expect tab.texts(css(".report .tally .total")) == List.filled(4, Text("Total 458"))
+  expect tab.texts(css(".report .pairs figure:nth-child(2) .tally li"))[..2]
+    == ["Exit A 266", "Exit C 192"]
   expect tab.texts(css(".report .figures dd"))[..6]
     == ["25.0 m", "200 people per meter", "45.0 m", "250 people per meter", "60 people", "0.50 m²"]
 
@@ -53,4 +55,14 @@ test "Escape leaves the preview, and so does starting a blank floor" {
   expect tab.is_visible(css(".stage"))
   for button in ["Printed sheet", "New", "Blank floor"] { tab.click(button) }
   expect tab.is_visible(css(".stage"))
+}
+
+test "a walk that's only too long with an exit blocked is drawn as it is then" {
+  tab = open_tab("/")
+  tab.store(:local, "plan", `{"floor": ["Es.....E"], "limits": {"blocked_walk": 2}}`)
+  tab.reload()
+  tab.click("Printed sheet")
+  expect tab.texts(css(".report .measure")) == ["3.0 m, over your limit of 2.0 m"]
+  expect tab.attribute(css(".report > figure .mark .long-walk"), "d")
+    == "M15 5L25 5L35 5L45 5L55 5L65 5L75 5"
 }
