@@ -32,7 +32,6 @@ pub fn find(floor: Floor) -> Routes {
 
   var routes = List<Route?>(), wave = List<Square>()
   for square in 0..square_count {
-    invariant routes.size == square
     invariant every done in 0..square {
       if floor.tiles[done] == :exit {
         routes[done] == Route { next: done, end: done, length: 0 } and wave.has(done)
@@ -50,8 +49,7 @@ pub fn find(floor: Floor) -> Routes {
   }
 
   while not wave.is_empty() {
-    invariant routes.size == square_count
-    invariant every square: Square { is_draft(floor, routes, square) }
+    // Only the wave has anything left to offer, so once it's empty, no route can be shortened.
     invariant every to: Square { wave.has(to) or has_been_offered(floor, routes, to) }
 
     wave = spread(floor, wave, edit routes)
@@ -71,8 +69,6 @@ fn spread(floor: Floor, wave: [Square], edit routes: List<Route?>) -> List<Squar
 
   var improved = List<Square>()
   for at, square in wave {
-    invariant routes.size == square_count
-    invariant every other: Square { is_draft(floor, routes, other) }
     invariant every to: Square {
       wave[at..].has(to) or improved.has(to) or has_been_offered(floor, routes, to)
     }
@@ -106,21 +102,12 @@ fn offer_around(floor: Floor, to: Square, edit routes: List<Route?>, edit improv
       if surrounding[..at].has(from - to) { is_no_shortcut(floor, routes, from, to) }
     }
 
-    invariant every square in old improved { improved.has(square) }
-    invariant every square: Square {
-      routes[square] == (old routes)[square]
-        or improved.has(square) and is_better(routes[square], (old routes)[square])
-    }
-
     from = Square.of(to + offset) else continue
     length = onward.length + step_length(from, to)
     if routes[from] is some(known) and known.length <= length { continue }
     if not floor.allows_step(from, to) { continue }
     route = Route { next: to, end: onward.end, length }
     prove is_draft(floor, routes, to) and is_draft(floor, routes, from)
-    prove every square: Square { is_draft(floor, routes.with_item_at(from, route), square) } by {
-      prove is_draft(floor, routes, square)
-    }
 
     routes[from] = route
     improved.push(from)

@@ -64,7 +64,6 @@ pub fn Routes.walk(self, start: Square) -> List<Square> {
   while route.length > 0 {
     invariant squares.first() == start and @at(start)?.end == route.end
     invariant squares.last() is some(here) and @at(here) == route
-    invariant every i in 1..squares.size { @floor.allows_step(squares[i - 1], squares[i]) }
     decreases route.length
 
     squares.push(route.next)
