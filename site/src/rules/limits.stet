@@ -34,7 +34,16 @@ pub fn Limits.of(self, rule: Rule) -> Int {
   }
 }
 
+// How a measurement or a limit reads, digit by digit and with its unit.
+pub spec fn written(rule: Rule, value: Int) -> [u8] {
+  if rule is :walk | :blocked_walk { return "{value / 10}.{value % 10} m" }
+  people = decimal_with_commas(value) + if value == 1 { " person" } else { " people" }
+  if rule == :dependence { people } else { people + " per meter" }
+}
+
 pub fn Rule.amount(self, value: Int) -> Text {
+  claim if value >= 0 { result == written(self, value) }
+
   match self {
     :walk | :blocked_walk => "{Meters.units(value)} m"
     :crowding | :blocked_crowding => "{value.with_noun("person", "people")} per meter"
@@ -59,6 +68,16 @@ pub fn people_per_meter(people: Int, millimeters: Int) -> Int {
   (people * 1000).ceil_div(millimeters)
 }
 
+// The narrowest door, in millimeters, that lets these people through within the limit.
+pub fn width_needed(people: Int, limit: Int) -> Int {
+  require limit > 0
+  claim every millimeters: Size {
+    (millimeters >= result) == (people * 1000 <= limit * millimeters)
+  }
+
+  (people * 1000).ceil_div(limit)
+}
+
 // Each number is a position in the building's list of such places. A gap is a line across a room.
 pub type Place = room(Size) | door(Size) | exit(Size) | gap(room: Size, squares: List<Square>)
 
@@ -67,10 +86,14 @@ pub data Reading { place: Place, rule: Rule, measured: Int, blocked: Size? = non
 
 pub type Warning { pub readonly reading: Reading, pub readonly limit: Int }
   claim @reading.measured > @limit
+  claim @limit >= 0
 
 pub fn Warning.text(self) -> Text {
-  claim result.contains(@reading.rule.amount(@reading.measured))
-  claim result.contains(@reading.rule.amount(@limit))
+  // The measured value comes first, and it's the limit that's called the limit.
+  claim result
+    == written(@reading.rule, @reading.measured)
+      + ", over your limit of "
+      + written(@reading.rule, @limit)
 
   rule = @reading.rule
   "{rule.amount(@reading.measured)}, over your limit of {rule.amount(@limit)}"

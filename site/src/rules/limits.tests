@@ -24,6 +24,11 @@ test "each rule warns just above its own limit, and names both numbers" {
   }
 }
 
+test "large amounts are written in full" {
+  expect texts(:walk, 12_345) == ["1234.5 m, over your limit of 10.0 m"]
+  expect texts(:dependence, 12_345) == ["12,345 people, over your limit of 1 person"]
+}
+
 expect walk_in_tenths(10_000_000) == 100
 expect walk_in_tenths(10_000_001) == 101
 expect people_per_meter(170, 850) == 200

@@ -58,7 +58,7 @@ pub fn explanation(report: Inspection, warning: Warning) -> Text {
 fn crowding(load: Int, opening: Opening, limit: Int) -> Text {
   passing = "{people(load)} through {width(opening.width())}."
   if limit == 0 { return passing }
-  "{passing} It needs {width((load * 1000).ceil_div(limit))}."
+  "{passing} It needs {width(limits.width_needed(load, limit))}."
 }
 
 pub type Verdict = nobody_inside | no_exit | trapped(Int) | needs_attention(Int) | clear
