@@ -1,10 +1,10 @@
 // Finds the places where people depend on one passage, by closing each and seeing who is cut off.
 import ./building { Building }
+import ./flooding { flood }
 import ./floor { Floor }
 import ./grid { Direction, Square, square_count }
 import ./headcount
 import ./limits { Place }
-import ./regions
 import ./routes { Routes }
 
 // A stretch of floor counts as a passage if it's at most this many millimeters from wall to wall.
@@ -25,7 +25,7 @@ pub fn find(site: Building, open: Routes, limit: Int) -> List<Passage> {
   gaps = gaps_across(site, :east) + gaps_across(site, :south)
   narrow = marked(gaps.flat_map(gap => gap))
   for gap in gaps_over(limit, gaps, site, open) {
-    stretch = marked(regions.flood(gap.squares, grid.sides, square => {
+    stretch = marked(flood(gap.squares, grid.sides, square => {
       narrow[square] or site.floor.at(square) is :door | :exit
     }))
 
@@ -53,7 +53,7 @@ fn close(site: Building, open: Routes, place: Place, squares: [Square]) -> Passa
 // Diagonal steps can be left out, since two straight ones can always take the place of one.
 fn reach_from_exits(site: Building, closed: Floor) -> List<Square> {
   starts = site.exits.flat_map(exit => exit.squares).filter(square => closed.at(square) == :exit)
-  regions.flood(starts, grid.sides, square => closed.at(square).is_walkable())
+  flood(starts, grid.sides, square => closed.at(square).is_walkable())
 }
 
 // The straight lines of floor that run in this direction, and are short enough to be passages.

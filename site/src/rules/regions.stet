@@ -1,4 +1,5 @@
 // Gathers a floor's squares into rooms, doors and exits.
+import ./flooding { flood, is_next_to, next_to_is_touching }
 import ./floor { Floor, Tile }
 import ./grid { Direction, Square, square_count }
 
@@ -13,62 +14,144 @@ pub fn kind_of(tile: Tile) -> Kind? {
   }
 }
 
+// Squares are joined if they're painted alike and share a side. Exits also join at their corners,
+// or one in a slanting wall would pass for several that back each other up.
+pub spec fn are_joined(floor: Floor, a: Square, b: Square) -> Bool {
+  floor.at(a) == floor.at(b)
+    and grid.are_touching(a, b)
+    and (floor.at(a) == :exit or not grid.is_diagonal(a, b))
+}
+
+// Nothing outside the patch is joined to it.
+pub spec fn is_whole(floor: Floor, patch: [Square]) -> Bool {
+  every a in patch {
+    every b: Square {
+      if are_joined(floor, a, b) { patch.has(b) }
+    }
+  }
+}
+
+// A region is painted alike all over, leaves out nothing that's joined to it, and is in one piece,
+// since no whole patch has just a part of it.
+pub spec fn is_region(floor: Floor, squares: [Square]) -> Bool {
+  squares.size > 0
+    and squares.all_distinct(square => square)
+    and (every square in squares { floor.at(square) == floor.at(squares[0]) })
+    and is_whole(floor, squares)
+    and every patch: List<Square> {
+      if is_whole(floor, patch) {
+        every square in squares { patch.has(square) == patch.has(squares[0]) }
+      }
+    }
+}
+
 // All the regions of one kind, in the reading order of their first squares.
 pub type Regions { pub readonly all: List<List<Square>>, by_square: List<Size?> }
   claim @by_square.size == square_count
   claim every found in @by_square {
     if found is some(index) { index < @all.size }
   }
+  // No two regions share a square, and each square knows which one has it.
+  claim every index, squares in @all {
+    every square: Square { squares.has(square) == (@by_square[square] == index) }
+  }
 
 // Returns the position in `all` of the region that has this square.
 pub fn Regions.index_at(self, square: Square) -> Size? { @by_square[square] }
 
+// These are all the floor's regions of that kind, and no others.
+pub spec fn Regions.are_those_of(self, floor: Floor, kind: Kind) -> Bool {
+  (every square: Square {
+    (@index_at(square) is not none) == (kind_of(floor.at(square)) == kind)
+  }) and every squares in @all { is_region(floor, squares) }
+}
+
 pub fn find(floor: Floor, kind: Kind) -> Regions {
-  claim every square: Square {
-    if kind_of(floor.at(square)) == kind { result.index_at(square) is not none }
-  }
+  claim result.are_those_of(floor, kind)
 
   var all = List<List<Square>>(), by_square = List<Size?>.filled(square_count, none)
   for start in 0..square_count {
+    invariant by_square.size == square_count
+    invariant every squares in all { is_region(floor, squares) }
+    invariant every square: Square {
+      if by_square[square] is some(index) { index < all.size and kind_of(floor.at(square)) == kind }
+    }
+
+    invariant every square in 0..start {
+      if kind_of(floor.tiles[square]) == kind { by_square[square] is not none }
+    }
+
+    invariant every index, squares in all {
+      every square: Square { squares.has(square) == (by_square[square] == index) }
+    }
+
     if kind_of(floor.at(start)) != kind or by_square[start] is not none { continue }
     squares = region_around(floor, start)
-    by_square[start] = all.size
-    for square in squares { by_square[square] = all.size }
+    prove every square in squares { by_square[square] is none } by {
+      if by_square[square] is some(index) {
+        prove is_whole(floor, all[index]) and all[index].has(square)
+        prove all[index].has(start)
+      }
+    }
+
+    spec before = by_square
+    for at, square in squares {
+      invariant by_square.size == square_count
+      invariant every other: Square {
+        by_square[other] == if squares[..at].has(other) { some(all.size) } else { before[other] }
+      }
+
+      by_square[square] = all.size
+    }
+
     all.push(squares)
   }
 
   Regions { all, by_square }
 }
 
-// The squares that are painted like `start` and are joined to it, in reading order. Exits also join
-// at their corners, or one in a slanting wall would pass for several that back each other up.
+// The squares that are painted like `start` and are joined to it, in reading order.
 pub fn region_around(floor: Floor, start: Square) -> List<Square> {
+  claim result.has(start) and is_region(floor, result)
+
   tile = floor.at(start)
   directions: List<Direction> = if tile == :exit { Direction.all } else { grid.sides }
-  flood([start], directions, square => floor.at(square) == tile).sorted()
-}
-
-// The squares that can be reached from `starts`, which are among them.
-pub fn flood(
-  starts: [Square],
-  directions: [Direction],
-  can_enter: fn(Square) -> Bool,
-) -> List<Square> {
-  var reached: List<Square> = starts, is_reached = List.filled(square_count, false)
-  for start in starts { is_reached[start] = true }
-  var visited = 0
-  while visited < reached.size {
-    for direction in directions {
-      next = grid.neighbor(reached[visited], direction) else continue
-      if is_reached[next] or not can_enter(next) { continue }
-      is_reached[next] = true
-      reached.push(next)
+  reached = flood([start], directions, square => floor.at(square) == tile)
+  prove every a: Square {
+    every b: Square {
+      is_next_to(a, b, directions)
+        == (grid.are_touching(a, b) and (tile == :exit or not grid.is_diagonal(a, b)))
     }
-
-    visited += 1
+  } by {
+    next_to_is_touching(a, b)
   }
 
-  reached
+  prove every square in reached { floor.at(square) == tile }
+  prove is_whole(floor, reached)
+  prove every i in 1..reached.size {
+    any j in 0..i { are_joined(floor, reached[j], reached[i]) }
+  }
+
+  prove every patch: List<Square> {
+    if is_whole(floor, patch) {
+      every square in reached { patch.has(square) == patch.has(start) }
+    }
+  } by {
+    stays_together(floor, reached, patch)
+  }
+
+  reached.sorted()
+}
+
+proof fn stays_together(floor: Floor, reached: [Square], patch: [Square]) {
+  require is_whole(floor, patch)
+  require every i in 1..reached.size {
+    any j in 0..i { are_joined(floor, reached[j], reached[i]) }
+  }
+
+  claim every square in reached { patch.has(square) == patch.has(reached[0]) }
+
+  if reached.size > 1 { stays_together(floor, reached[..reached.size - 1], patch) }
 }
 
 // How many squares wide a door or an exit is. That goes by how many of its squares open toward each
