@@ -31,13 +31,56 @@ pub type Building {
   pub readonly exit_regions: Regions,
 }
   claim @occupants.size == @rooms.sum(room => room.people)
+  // It has every room, door and exit that's painted, and each is on its own squares.
+  claim @room_regions.are_those_of(@floor, :room)
+  claim @door_regions.are_those_of(@floor, :door)
+  claim @exit_regions.are_those_of(@floor, :exit)
+  claim @rooms.size == @room_regions.all.size
+  claim @doors.size == @door_regions.all.size
   claim @exits.size == @exit_regions.all.size
-  claim every square: Square {
-    if @floor.at(square) == :exit { @exit_regions.index_at(square) is not none }
+  claim every index, room in @rooms { room.squares == @room_regions.all[index] }
+  claim every index, door in @doors { door.squares == @door_regions.all[index] }
+  claim every index, exit in @exits { exit.squares == @exit_regions.all[index] }
+  claim are_in_their_rooms(@occupants, @rooms)
+
+// Each room has as many people as it holds, and they stand on its floor.
+pub spec fn are_in_their_rooms(people: [Occupant], rooms: [Room]) -> Bool {
+  (every index, room in rooms { people.count(person => person.room == index) == room.people })
+    and every person in people {
+      person.room < rooms.size and rooms[person.room].squares.has(person.square)
+    }
+}
+
+// A room holds the fewest people whose allowances, by the plan, add up to its whole area.
+pub spec fn is_filled_by_the_plan(room: Room, source: Plan) -> Bool {
+  side = source.scale.millimeters
+  if room.area != room.squares.size * side * side { return false }
+  if not every square in room.squares { source.floor.at(square) == :room(room.use) } {
+    return false
   }
 
+  allowance = source.allowance(room.use) else return room.people == 0
+  each = allowance.units * 10_000
+  (room.people - 1) * each < room.area <= room.people * each
+}
+
+// An opening is as wide as it was measured to be, and otherwise as wide as it's painted.
+pub spec fn is_as_wide_as_the_plan_says(opening: Opening, source: Plan) -> Bool {
+  if source.measured_width(opening.squares) is some(measured) { return opening.width() == measured }
+  opening.width()
+    == regions.squares_across(source.floor, opening.squares) * source.scale.millimeters
+}
+
+pub spec fn Building.follows(self, source: Plan) -> Bool {
+  @floor == source.floor
+    and @scale == source.scale
+    and (every room in @rooms { is_filled_by_the_plan(room, source) })
+    and (every door in @doors { is_as_wide_as_the_plan_says(door, source) })
+    and every exit in @exits { is_as_wide_as_the_plan_says(exit, source) }
+}
+
 pub fn survey(source: Plan) -> Building {
-  claim result.floor == source.floor
+  claim result.follows(source)
 
   room_regions = regions.find(source.floor, :room)
   door_regions = regions.find(source.floor, :door)
@@ -62,6 +105,9 @@ pub fn survey(source: Plan) -> Building {
 }
 
 fn room_on(source: Plan, squares: [Square]) -> Room {
+  claim result.squares == squares
+  claim if regions.is_region(source.floor, squares) { is_filled_by_the_plan(result, source) }
+
   :room(use) = source.floor.at(squares[0]) else panic("a room is made of floor")
   area = occupants.area_of(squares, source.scale)
   people = source.allowance(use).map(allowance => occupants.people_in(area, allowance)) else 0
@@ -70,6 +116,9 @@ fn room_on(source: Plan, squares: [Square]) -> Room {
 
 // Tells apart rooms that have the same name, as in "Office 1" and "Office 2".
 fn numbered(rooms: [Room]) -> List<Room> {
+  claim result.size == rooms.size
+  claim every index, room in result { room == Room { ..rooms[index], name: room.name } }
+
   var totals = Map<Text, Int>(), so_far = Map<Text, Int>()
   for room in rooms { totals.get_or_insert(room.name, 0) += 1 }
   rooms.map(room => {
@@ -84,9 +133,12 @@ fn numbered(rooms: [Room]) -> List<Room> {
 
 fn fill(rooms: [Room]) -> List<Occupant> {
   claim result.size == rooms.sum(room => room.people)
+  claim are_in_their_rooms(result, rooms)
 
   var everyone = List<Occupant>()
   for index, room in rooms {
+    invariant are_in_their_rooms(everyone, rooms[..index])
+
     everyone.append(occupants.spread_out(room.people, index, room.squares))
   }
 
@@ -94,6 +146,8 @@ fn fill(rooms: [Room]) -> List<Occupant> {
 }
 
 fn opening_on(source: Plan, squares: [Square], tag: Str, name: Str) -> Opening {
+  claim result.squares == squares and is_as_wide_as_the_plan_says(result, source)
+
   painted_width = regions.squares_across(source.floor, squares) * source.scale.millimeters
   Opening { tag, name, squares, painted_width, measured_width: source.measured_width(squares) }
 }

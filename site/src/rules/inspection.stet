@@ -25,7 +25,7 @@ pub type Inspection {
   claim every warning in @warnings { warning.limit == @limits.of(warning.reading.rule) }
 
 pub fn inspect(source: Plan) -> Inspection {
-  claim result.limits == source.limits and result.site.floor == source.floor
+  claim result.limits == source.limits and result.site.follows(source)
 
   site = building.survey(source)
   open = evacuation.evacuate(site, none)

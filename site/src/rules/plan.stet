@@ -45,6 +45,9 @@ table usual_allowance(use: Use) -> Allowance? {
 
 // It's none for a corridor, which people only pass through.
 pub fn Plan.allowance(self, use: Use) -> Allowance? {
+  claim (result is none) == (use == :corridor)
+  claim if use != :corridor and @allowances.get(use) is some(entered) { result == entered }
+
   usual = try usual_allowance(use)
   @allowances.get(use) else usual
 }
@@ -62,10 +65,20 @@ pub fn Plan.name_room(edit self, room: [Square], name: Str) {
 }
 
 pub fn Plan.measured_width(self, opening: [Square]) -> Millimeters? {
+  claim match result {
+    some(width) => any it in @widths { it.squares == opening and it.millimeters == width }
+    none => every it in @widths { it.squares != opening }
+  }
+
   @widths.first_where(it => it.squares == opening)?.millimeters
 }
 
 pub fn Plan.set_width(edit self, opening: [Square], width: Millimeters?) {
+  claim @measured_width(opening) == width
+  claim every other: List<Square> {
+    other == opening or @measured_width(other) == (old self).measured_width(other)
+  }
+
   @widths.retain(it => it.squares != opening)
   if width is some(millimeters) {
     @widths.push(MeasuredWidth { squares: opening, millimeters })

@@ -160,6 +160,9 @@ proof fn stays_together(floor: Floor, reached: [Square], patch: [Square]) {
 pub fn squares_across(floor: Floor, opening: [Square]) -> Int {
   claim result >= 1
 
+  // The part of an opening that has no floor beside it adds nothing to its width.
+  claim result <= max(opening.count(square => grid.sides.any(side => opens_toward(floor, square, side))), 1)
+
   tile = floor.at(opening[0])
   open_sides = grid.sides.map(side => opening.count(square => opens_toward(floor, square, side)))
   [_, _, second_widest, widest] = open_sides.sorted() else panic("a square has four sides")
