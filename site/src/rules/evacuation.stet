@@ -41,10 +41,19 @@ pub spec fn is_on_the_painted_floor(run: Evacuation, site: Building) -> Bool {
   }
 }
 
+pub spec fn loads_every_door(run: Evacuation, site: Building) -> Bool {
+  run.through_doors.size == site.doors.size and every door, count in run.through_doors {
+    count == site.occupants.count(
+      person => headcount.goes_through(person, site.doors[door].squares, run.routes)
+    )
+  }
+}
+
 pub fn evacuate(site: Building, blocked: Size?) -> Evacuation {
   claim result.blocked == blocked
   claim accounts_for_everyone(result, site)
   claim is_on_the_painted_floor(result, site)
+  claim loads_every_door(result, site)
 
   // A blocked exit is treated as a piece of wall.
   closed: [Square] = if blocked is some(exit) { site.exits[exit].squares } else { [] }

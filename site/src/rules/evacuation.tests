@@ -1,4 +1,5 @@
-import ./helpers { drawn, jumbled, plan_of }
+import ./helpers { drawn, generated_plan, jumbled, plan_of }
+import ./model
 
 fn site_of(picture: Str) -> Building { building.survey(plan_of(drawn(picture))) }
 
@@ -33,6 +34,23 @@ test "a blocked exit takes nobody, and the others lose nobody" (dice: [u8; 63]) 
     run = evacuate(site, exit)
     for other, count in run.headcount.at_exits {
       if other == exit { expect count == 0 } else { expect count >= open.headcount.at_exits[other] }
+    }
+  }
+}
+
+test "the load on each door and exit matches a slow model, in every run" (seed: u64) {
+  site = building.survey(generated_plan(seed))
+  people = site.occupants.map(person => Int(person.square))
+  openings = (site.exits + site.doors).map(opening => opening.squares.map(square => Int(square)))
+  for blocked in [none] + List.filled_by(site.exits.size, exit => some(exit)) {
+    run = evacuate(site, blocked)
+    tiles =
+      model.tiles_of(site.floor, walled: if blocked is some(exit) { openings[exit] } else { [] })
+    loads = run.headcount.at_exits + run.through_doors
+    expect loads.size == openings.size
+    for index, squares in openings {
+      (least, most) = model.load_between(tiles, squares, people)
+      expect least <= loads[index] <= most
     }
   }
 }

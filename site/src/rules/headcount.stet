@@ -38,15 +38,70 @@ pub fn count_out(people: [Occupant], routes: Routes, exits: Regions) -> Headcoun
   Headcount { at_exits, trapped }
 }
 
-// How many people pass through each of the doors.
+pub spec fn goes_through(person: Occupant, door: [Square], routes: Routes) -> Bool {
+  any square in door { routes.passes(person.square, square) }
+}
+
+// How many people pass through each of the doors. Each counts once, however thick the door is.
 pub fn count_through(people: [Occupant], routes: Routes, doors: Regions) -> List<Int> {
+  claim result.size == doors.all.size
+  claim every door, count in result {
+    count == people.count(person => goes_through(person, doors.all[door], routes))
+  }
+
   var counts = List.filled(doors.all.size, 0)
-  for person in people {
-    passed = routes.walk(person.square).filter_map(square => doors.index_at(square))
-    for door in Set.of(passed) { counts[door] += 1 }
+  for at, person in people {
+    invariant counts.size == doors.all.size
+    invariant every door, count in counts {
+      count == people[..at].count(person => goes_through(person, doors.all[door], routes))
+    }
+
+    passed = doors_passed(person, routes, doors)
+    spec before = counts
+    for door in passed {
+      invariant counts.size == before.size
+      invariant every other: Size {
+        if other < counts.size {
+          counts[other]
+            == before[other] + if passed.has(other) and not _rest.has(other) { 1 } else { 0 }
+        }
+      }
+
+      counts[door] += 1
+    }
   }
 
   counts
+}
+
+fn doors_passed(person: Occupant, routes: Routes, doors: Regions) -> Set<Size> {
+  claim every door, squares in doors.all {
+    result.has(door) == goes_through(person, squares, routes)
+  }
+
+  var passed = Set<Size>()
+  walk = routes.walk(person.square)
+  for at, square in walk {
+    invariant every door: Size {
+      passed.has(door) == any done in walk[..at] { doors.index_at(done) == door }
+    }
+
+    if doors.index_at(square) is some(door) { passed.add(door) }
+  }
+
+  prove every door, squares in doors.all {
+    every square in squares {
+      if walk.has(square) { passed.has(door) }
+    }
+  }
+
+  prove every door, squares in doors.all {
+    every square in walk {
+      if doors.index_at(square) == door { goes_through(person, squares, routes) }
+    }
+  }
+
+  passed
 }
 
 // How many people cross each square, including those who start there.

@@ -1,6 +1,10 @@
-import ./floor { Floor, Tile }
-import ./grid
-import ./plan { Plan }
+import random
+import ./building
+import ./floor { Floor, Tile, Use }
+import ./grid { Column, Row, Scale }
+import ./limits { Limits, Meters, PeopleLimit, WalkLimit }
+import ./occupants { Allowance, SquareMeters }
+import ./plan { Millimeters, Plan }
 
 pub fn drawn(picture: Str) -> Floor {
   Floor.from_lines(picture.lines().map(line => Text(line))) else panic("the picture can't be read")
@@ -29,4 +33,81 @@ pub fn plan_of(floor: Floor) -> Plan {
   var plan = Plan { floor, scale: :one_meter }
   plan.allowances[:standing] = 1
   plan
+}
+
+// Six rooms behind walls, one of which is two squares thick. Doors, exits and holes are knocked
+// through the walls at random, and a few odd squares are left about.
+fn partitioned(edit dice: random.Rng) -> Floor {
+  var floor = Floor()
+  paint_box(edit floor, (0, 0), (14, 9), :wall)
+  for left in [1, 5, 10] {
+    for top in [1, 5] {
+      use = [Use.corridor, :standing, :standing, :dining, :office][dice.below(5)]
+      paint_box(edit floor, (left, top), (3, 3), :room(use))
+      along = (dice.below(3), dice.below(3))
+      (across, down) = (1 + dice.below(3 - along.0), 1 + dice.below(3 - along.1))
+      outer: Tile = if dice.below(2) == 0 { :exit } else { :wall }
+      paint_box(edit floor, (left + along.0, if top == 1 { 0 } else { 8 }), (across, 1), outer)
+      if top == 1 {
+        paint_box(edit floor, (left + along.0, 4), (across, 1), inner(edit dice, use))
+      }
+
+      if left < 10 {
+        thickness = if left == 5 { 2 } else { 1 }
+        paint_box(edit floor, (left + 3, top + along.1), (thickness, down), inner(edit dice, use))
+      }
+    }
+  }
+
+  for _ in 0..dice.below(5) {
+    odd = [Tile.wall, :outside, :door, :exit, :room(:stage)][dice.below(5)]
+    paint_box(edit floor, (dice.below(14), dice.below(9)), (1, 1), odd)
+  }
+
+  floor
+}
+
+fn inner(edit dice: random.Rng, use: Use) -> Tile {
+  [Tile.door, :door, :door, :wall, :room(use)][dice.below(5)]
+}
+
+fn paint_box(edit floor: Floor, corner: (Int, Int), size: (Int, Int), tile: Tile) {
+  for row in corner.1..corner.1 + size.1 {
+    for column in corner.0..corner.0 + size.0 {
+      floor.paint(grid.square_at(Column(column), Row(row)), tile)
+    }
+  }
+}
+
+// A plan at any scale, with its own areas and some measured widths. Each limit is either out of
+// reach or near what such a floor measures, so that some plans are clear and some only just fail.
+pub fn generated_plan(seed: u64) -> Plan {
+  var dice = random.new(seed)
+  var plan = Plan { floor: partitioned(edit dice), scale: Scale.all[dice.below(3)] }
+  side = plan.scale.millimeters
+  for use in [Use.standing, :dining] {
+    plan.allowances[use] = Allowance(SquareMeters.units(10 + dice.below(side * side / 5000)))
+  }
+
+  site = building.survey(plan)
+  for opening in site.exits + site.doors {
+    if dice.below(3) == 0 {
+      plan.set_width(opening.squares, Millimeters(300 + dice.below(1500)))
+    }
+  }
+
+  people = 1 + site.occupants.size
+  plan.limits = Limits {
+    walk: WalkLimit(Meters.units(1 + near(edit dice, side / 8))),
+    blocked_walk: WalkLimit(Meters.units(1 + near(edit dice, side / 6))),
+    crowding: PeopleLimit(near(edit dice, people)),
+    blocked_crowding: PeopleLimit(near(edit dice, people)),
+    dependence: PeopleLimit(near(edit dice, people / 2 + 1)),
+  }
+
+  plan
+}
+
+fn near(edit dice: random.Rng, most: Int) -> Int {
+  if dice.below(3) == 0 { 9999 } else { dice.below(most) }
 }

@@ -161,7 +161,8 @@ pub fn squares_across(floor: Floor, opening: [Square]) -> Int {
   claim result >= 1
 
   // The part of an opening that has no floor beside it adds nothing to its width.
-  claim result <= max(opening.count(square => grid.sides.any(side => opens_toward(floor, square, side))), 1)
+  claim result
+    <= max(opening.count(square => grid.sides.any(side => opens_toward(floor, square, side))), 1)
 
   tile = floor.at(opening[0])
   open_sides = grid.sides.map(side => opening.count(square => opens_toward(floor, square, side)))

@@ -49,6 +49,14 @@ pub type Routes { pub readonly floor: Floor, pub readonly by_square: List<Route?
 // Returns none if there's no way out from the square.
 pub fn Routes.at(self, square: Square) -> Route? { @by_square[square] }
 
+// Whether someone who follows the route from `start` sets foot on the square.
+pub spec fn Routes.passes(self, start: Square, square: Square) -> Bool {
+  decreases @at(start)?.length else 0
+
+  route = @at(start) else return false
+  start == square or route.length > 0 and @passes(route.next, square)
+}
+
 // The squares that a person passes, from `start` to the exit. It's empty if there's no way out.
 pub fn Routes.walk(self, start: Square) -> List<Square> {
   claim result.is_empty() == (@at(start) is none)
@@ -57,6 +65,7 @@ pub fn Routes.walk(self, start: Square) -> List<Square> {
   }
 
   claim every i in 1..result.size { @floor.allows_step(result[i - 1], result[i]) }
+  claim every square: Square { result.has(square) == @passes(start, square) }
   claim terminates
 
   var route = @at(start) else return []
@@ -64,6 +73,11 @@ pub fn Routes.walk(self, start: Square) -> List<Square> {
   while route.length > 0 {
     invariant squares.first() == start and @at(start)?.end == route.end
     invariant squares.last() is some(here) and @at(here) == route
+    invariant every square: Square {
+      @passes(start, square)
+        == (squares.has(square) or route.length > 0 and @passes(route.next, square))
+    }
+
     decreases route.length
 
     squares.push(route.next)

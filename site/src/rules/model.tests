@@ -1,0 +1,70 @@
+// A slow, plain model of the check, written from README.md. It has its own geometry, and calls none
+// of the rules.
+import ./floor { Floor, Tile }
+
+// The painted squares. A square's number is 72 times its row, plus its column.
+pub type Tiles = Map<Int, Tile>
+
+pub fn tiles_of(floor: Floor, walled: [Int] = []) -> Tiles {
+  var tiles = Tiles()
+  for square, tile in floor.tiles {
+    if tile is not :outside | :wall and not walled.has(square) { tiles[square] = tile }
+  }
+
+  tiles
+}
+
+// Where someone can step, and how far that is in thousandths of a square.
+fn steps(tiles: Tiles, from: Int) -> List<(Int, Int)> {
+  var found = List<(Int, Int)>()
+  for across in -1..=1 {
+    for down in -1..=1 {
+      to = from + down * 72 + across
+      if to == from or not 0 <= from % 72 + across < 72 or not tiles.has(to) { continue }
+      if across == 0 or down == 0 {
+        found.push((to, 1000))
+      } else if [from + across, from + down * 72].all(it => tiles.get(it) is some(:room(_))) {
+        found.push((to, 1415))
+      }
+    }
+  }
+
+  found
+}
+
+// The length of the shortest walk from each square that has one, nearest first.
+pub fn lengths(tiles: Tiles) -> Map<Int, Int> {
+  var settled = Map<Int, Int>(), offered = Map<Int, Int>()
+  for square, tile in tiles {
+    if tile == :exit { offered[square] = 0 }
+  }
+
+  while offered.keys().min_by(square => offered[square]) is some(nearest) {
+    length = offered.swap_remove(nearest) else panic("it was just found")
+    settled[nearest] = length
+    for (to, step) in steps(tiles, nearest) {
+      if not settled.has(to) {
+        offered[to] = min(length + step, offered.get(to) else length + step)
+      }
+    }
+  }
+
+  settled
+}
+
+// A tie between walks may go either way. So this gives how many people have to use the opening,
+// since all their shortest walks do, and how many could.
+pub fn load_between(tiles: Tiles, opening: [Int], people: [Int]) -> (Int, Int) {
+  walks = lengths(tiles)
+  var have_to = Set<Int>(), could = Set<Int>()
+  for square, length in walks {
+    onward = steps(tiles, square).filter(((to, step)) => walks[to] + step == length).map(it => it.0)
+    if opening.has(square) or length > 0 and onward.all(to => have_to.has(to)) {
+      have_to.add(square)
+    }
+
+    if opening.has(square) or onward.any(to => could.has(to)) { could.add(square) }
+  }
+
+  (people.count(square => have_to.has(square)), people.count(square => could.has(square)))
+}
