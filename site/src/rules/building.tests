@@ -36,3 +36,9 @@ test "a door knows the rooms on each side of it" {
 }
 
 expect [0, 25, 26, 27, 702].map(letters) == ["A", "Z", "AA", "AB", "AAA"]
+
+test "no two exits share a letter, even on a sheet that's covered in them" {
+  site = survey(plan_of(drawn("{"E#".repeat(36)}\n\n".repeat(24))))
+  expect site.exits.size == 864 and Set.of(site.exits.map(exit => exit.tag)).size == 864
+  expect site.exits.all(exit => exit.name == "Exit {exit.tag}")
+}

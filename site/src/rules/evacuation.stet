@@ -41,6 +41,21 @@ pub spec fn is_on_the_painted_floor(run: Evacuation, site: Building) -> Bool {
   }
 }
 
+// What's walled up is the whole of the exit that the run names and nothing else, so that exit takes
+// nobody.
+pub spec fn blocks_just_its_exit(run: Evacuation, site: Building) -> Bool {
+  exit = run.blocked else return true
+  exit < run.headcount.at_exits.size
+    and run.headcount.at_exits[exit] == 0
+    and every square: Square {
+      if site.exit_regions.index_at(square) == exit {
+        site.floor.at(square) == :exit and run.routes.floor.at(square) == :wall
+      } else {
+        run.routes.floor.at(square) == site.floor.at(square)
+      }
+    }
+}
+
 pub spec fn loads_every_door(run: Evacuation, site: Building) -> Bool {
   run.through_doors.size == site.doors.size and every door, count in run.through_doors {
     count == site.occupants.count(
@@ -49,11 +64,15 @@ pub spec fn loads_every_door(run: Evacuation, site: Building) -> Bool {
   }
 }
 
+pub spec fn Evacuation.is_true_to(self, site: Building) -> Bool {
+  accounts_for_everyone(self, site)
+    and is_on_the_painted_floor(self, site)
+    and blocks_just_its_exit(self, site)
+    and loads_every_door(self, site)
+}
+
 pub fn evacuate(site: Building, blocked: Size?) -> Evacuation {
-  claim result.blocked == blocked
-  claim accounts_for_everyone(result, site)
-  claim is_on_the_painted_floor(result, site)
-  claim loads_every_door(result, site)
+  claim result.blocked == blocked and result.is_true_to(site)
 
   // A blocked exit is treated as a piece of wall.
   closed: [Square] = if blocked is some(exit) { site.exits[exit].squares } else { [] }

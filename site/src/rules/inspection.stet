@@ -15,13 +15,9 @@ pub type Inspection {
   pub readonly passages: List<Passage>,
   pub readonly warnings: List<Warning>,
 }
-  claim @open.blocked is none and evacuation.accounts_for_everyone(@open, @site)
+  claim @open.blocked is none and @open.is_true_to(@site)
   claim @blocked.size == @site.exits.size
-  claim every exit, run in @blocked {
-    run.blocked == exit and evacuation.accounts_for_everyone(run, @site)
-  }
-  claim evacuation.is_on_the_painted_floor(@open, @site)
-  claim every run in @blocked { evacuation.is_on_the_painted_floor(run, @site) }
+  claim every exit, run in @blocked { run.blocked == exit and run.is_true_to(@site) }
   claim every warning in @warnings { warning.limit == @limits.of(warning.reading.rule) }
 
 pub fn inspect(source: Plan) -> Inspection {
@@ -57,6 +53,8 @@ fn gather_readings(
 }
 
 pub fn Inspection.run(self, blocked: Size?) -> read Evacuation {
+  claim result.blocked == blocked and result.is_true_to(@site)
+
   if blocked is some(exit) { @blocked[exit] } else { @open }
 }
 
