@@ -1,9 +1,11 @@
 // One run of the check, with every exit open or with one of them blocked.
 import ./building { Building, Room }
+import ./floor { Floor }
 import ./grid { Scale, Square }
 import ./headcount { Headcount }
 import ./limits { Reading, Rule }
-import ./routes { Routes }
+import ./regions
+import ./routes { Route, Routes }
 
 // `length` is in tenths of a meter.
 pub data Walk { start: Square, length: Int }
@@ -64,11 +66,35 @@ pub spec fn loads_every_door(run: Evacuation, site: Building) -> Bool {
   }
 }
 
+// A route's length on the ground, rounded up to a tenth of a meter.
+pub spec fn in_tenths(route: Route, scale: Scale) -> Int {
+  (route.length * scale.millimeters + 99_999) / 100_000
+}
+
+// The walk is from the room's farthest square, and is only missing if no part of the room has a way
+// out.
+pub spec fn is_longest(walk: Walk?, room: Room, found: Routes, scale: Scale) -> Bool {
+  longest = walk else return every square in room.squares { found.at(square) is none }
+  farthest = found.at(longest.start) else return false
+  room.squares.has(longest.start)
+    and (every square in room.squares {
+      found.at(square) is some(route) and route.length <= farthest.length
+    })
+    and longest.length == in_tenths(farthest, scale)
+}
+
+pub spec fn walks_from_every_room(run: Evacuation, site: Building) -> Bool {
+  run.longest_walks.size == site.rooms.size and every room, walk in run.longest_walks {
+    is_longest(walk, site.rooms[room], run.routes, site.scale)
+  }
+}
+
 pub spec fn Evacuation.is_true_to(self, site: Building) -> Bool {
   accounts_for_everyone(self, site)
     and is_on_the_painted_floor(self, site)
     and blocks_just_its_exit(self, site)
     and loads_every_door(self, site)
+    and walks_from_every_room(self, site)
 }
 
 pub fn evacuate(site: Building, blocked: Size?) -> Evacuation {
@@ -77,6 +103,12 @@ pub fn evacuate(site: Building, blocked: Size?) -> Evacuation {
   // A blocked exit is treated as a piece of wall.
   closed: [Square] = if blocked is some(exit) { site.exits[exit].squares } else { [] }
   found = routes.find(site.floor.walled_off(closed))
+  prove every room in site.rooms { gets_out_together(room.squares, found) } by {
+    prove regions.is_region(site.floor, room.squares)
+    prove every square in room.squares { site.floor.at(square) is :room(_) }
+    prove every square in room.squares { found.floor.at(square) is :room(_) }
+    one_way_out_serves_all(site.floor, room.squares, found)
+  }
 
   Evacuation {
     blocked,
@@ -87,13 +119,51 @@ pub fn evacuate(site: Building, blocked: Size?) -> Evacuation {
   }
 }
 
+// Either every square has a way out, or none has.
+spec fn gets_out_together(squares: [Square], found: Routes) -> Bool {
+  every square in squares { (found.at(square) is none) == (found.at(squares[0]) is none) }
+}
+
+proof fn one_way_out_serves_all(painted: Floor, room: [Square], found: Routes) {
+  require regions.is_region(painted, room)
+  require every square in room {
+    painted.at(square) is :room(_) and found.floor.at(square) is :room(_)
+  }
+
+  claim gets_out_together(room, found)
+
+  spec with_a_route = room.filter(square => found.at(square) is not none)
+  prove every a in with_a_route {
+    every b: Square {
+      if regions.are_joined(painted, a, b) {
+        room.has(b) and found.floor.allows_step(b, a) and found.at(b) is not none
+      }
+    }
+  }
+
+  prove every square: Square {
+    with_a_route.has(square) == (room.has(square) and found.at(square) is not none)
+  }
+
+  prove regions.is_whole(painted, with_a_route)
+  prove not regions.splits(painted, with_a_route, room)
+}
+
 pub fn walk_from(start: Square, found: Routes, scale: Scale) -> Walk? {
+  claim match found.at(start) {
+    some(route) =>
+      result is some(walk) and walk.start == start and walk.length == in_tenths(route, scale)
+    none => result is none
+  }
+
   route = try found.at(start)
   Walk { start, length: limits.walk_in_tenths(route.length * scale.millimeters) }
 }
 
 // This starts at the room's farthest square, whether or not anyone happens to be drawn there.
 fn longest_walk(room: Room, found: Routes, scale: Scale) -> Walk? {
+  claim if gets_out_together(room.squares, found) { is_longest(result, room, found, scale) }
+
   walk_from(try room.squares.max_by(square => found.at(square)?.length else 0), found, scale)
 }
 

@@ -69,8 +69,26 @@ pub fn Inspection.warnings_in(self, blocked: Size?) -> List<Warning> {
 
 // The squares of occupied rooms from which the walk is over the limit.
 pub fn Inspection.too_far(self, blocked: Size?) -> List<Square> {
+  claim every square: Square {
+    limit = if blocked is none { @limits.walk } else { @limits.blocked_walk }
+    result.has(square)
+      == ((any room in @site.rooms { room.people > 0 and room.squares.has(square) })
+        and @run(blocked).routes.at(square) is some(route)
+        and evacuation.in_tenths(route, @site.scale) > limit.units)
+  }
+
   run = @run(blocked)
   occupied = @site.rooms.filter(room => room.people > 0).flat_map(room => room.squares)
+  prove every square in occupied {
+    any room in @site.rooms { room.people > 0 and room.squares.has(square) }
+  }
+
+  prove every room in @site.rooms {
+    if room.people > 0 {
+      every square in room.squares { occupied.has(square) }
+    }
+  }
+
   occupied.filter(square => {
     walk = evacuation.walk_from(square, run.routes, @site.scale) else return false
     walk.length > @limits.of(run.walk_rule())

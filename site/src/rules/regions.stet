@@ -31,18 +31,18 @@ pub spec fn is_whole(floor: Floor, patch: [Square]) -> Bool {
   }
 }
 
-// A region is painted alike all over, leaves out nothing that's joined to it, and is in one piece,
-// since no whole patch has just a part of it.
+// A region is painted alike all over, leaves out nothing that's joined to it, and is in one piece.
 pub spec fn is_region(floor: Floor, squares: [Square]) -> Bool {
   squares.size > 0
     and squares.all_distinct(square => square)
     and (every square in squares { floor.at(square) == floor.at(squares[0]) })
     and is_whole(floor, squares)
-    and every patch: List<Square> {
-      if is_whole(floor, patch) {
-        every square in squares { patch.has(square) == patch.has(squares[0]) }
-      }
-    }
+    and every patch: List<Square> { not splits(floor, patch, squares) }
+}
+
+// The patch is whole, and has some of the squares but not all.
+pub spec fn splits(floor: Floor, patch: [Square], squares: [Square]) -> Bool {
+  is_whole(floor, patch) and any square in squares { patch.has(square) != patch.has(squares[0]) }
 }
 
 // All the regions of one kind, in the reading order of their first squares.
@@ -90,7 +90,7 @@ pub fn find(floor: Floor, kind: Kind) -> Regions {
     prove every square in squares { by_square[square] is none } by {
       if by_square[square] is some(index) {
         prove is_whole(floor, all[index]) and all[index].has(square)
-        prove all[index].has(start)
+        prove not splits(floor, all[index], squares)
       }
     }
 
