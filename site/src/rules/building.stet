@@ -15,7 +15,7 @@ pub data Opening {
   squares: List<Square>,
   painted_width: Int,
   measured_width: plan.Millimeters?,
-}
+} where painted_width > 0
 
 pub fn Opening.width(self) -> Int { @measured_width else @painted_width }
 

@@ -1,9 +1,9 @@
 // One run of the check, with every exit open or with one of them blocked.
-import ./building { Building, Room }
+import ./building { Building, Opening, Room }
 import ./floor { Floor }
 import ./grid { Scale, Square }
 import ./headcount { Headcount }
-import ./limits { Reading, Rule }
+import ./limits { Place, Reading, Rule }
 import ./regions
 import ./routes { Route, Routes }
 
@@ -175,11 +175,51 @@ pub fn Evacuation.crowding_rule(self) -> Rule {
   if @blocked is none { :crowding } else { :blocked_crowding }
 }
 
-// Measures the crowding at each exit and door, and the longest walk from each room that holds
-// anyone.
+// What has to be judged at a place. That's the people per meter, rounded up, at every exit and
+// door, and the longest walk from every room that holds anyone and has a way out.
+pub spec fn Evacuation.figure_at(self, site: Building, place: Place) -> Int? {
+  match place {
+    :exit(exit) => per_meter(try @headcount.at_exits.get(exit), try site.exits.get(exit))
+    :door(door) => per_meter(try @through_doors.get(door), try site.doors.get(door))
+    :room(room) if (try site.rooms.get(room)).people > 0 => (try @longest_walks.get(room))?.length
+    else => none
+  }
+}
+
+pub spec fn per_meter(people: Int, opening: Opening) -> Int {
+  (people * 1000 + opening.width() - 1) / opening.width()
+}
+
+pub spec fn Evacuation.rule_at(self, place: Place) -> Rule {
+  match (place, @blocked) {
+    (:room(_), none) => :walk
+    (:room(_), some(_)) => :blocked_walk
+    (_, none) => :crowding
+    (_, some(_)) => :blocked_crowding
+  }
+}
+
+pub spec fn Evacuation.gives(self, site: Building, reading: Reading) -> Bool {
+  reading.blocked == @blocked
+    and reading.rule == @rule_at(reading.place)
+    and @figure_at(site, reading.place) == reading.measured
+}
+
+pub spec fn has_one_for(readings: [Reading], place: Place) -> Bool {
+  any reading in readings { reading.place == place }
+}
+
 pub fn Evacuation.readings(self, site: Building) -> List<Reading> {
+  claim every reading in result { @gives(site, reading) }
+  claim every place: Place {
+    @figure_at(site, place) is none or has_one_for(result, place)
+  }
+
   var readings = List<Reading>()
   for index, exit in site.exits {
+    invariant readings.size == index
+      and every done in 0..index { readings[done].place == :exit(done) }
+
     measured = limits.people_per_meter(@headcount.at_exits[index], exit.width())
     readings.push(Reading {
       place: :exit(index),
@@ -190,6 +230,10 @@ pub fn Evacuation.readings(self, site: Building) -> List<Reading> {
   }
 
   for index, door in site.doors {
+    invariant readings.size == site.exits.size + index
+    invariant every done in 0..site.exits.size { readings[done].place == :exit(done) }
+    invariant every done in 0..index { readings[site.exits.size + done].place == :door(done) }
+
     measured = limits.people_per_meter(@through_doors[index], door.width())
     readings.push(Reading {
       place: :door(index),
@@ -200,6 +244,12 @@ pub fn Evacuation.readings(self, site: Building) -> List<Reading> {
   }
 
   for index, room in site.rooms {
+    invariant every done in 0..site.exits.size { has_one_for(readings, :exit(done)) }
+    invariant every done in 0..site.doors.size { has_one_for(readings, :door(done)) }
+    invariant every done in 0..index {
+      @figure_at(site, :room(done)) is none or has_one_for(readings, :room(done))
+    }
+
     if room.people == 0 { continue }
     measured = @longest_walks[index]?.length else continue
     readings.push(Reading { place: :room(index), rule: @walk_rule(), measured, blocked: @blocked })

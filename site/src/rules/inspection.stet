@@ -2,7 +2,8 @@
 import ./building { Building }
 import ./evacuation { Evacuation }
 import ./grid { Square }
-import ./limits { Limits, Place, Reading, Warning }
+import ./judging { are_enough, is_about, was_taken }
+import ./limits { Limits, Place, Warning }
 import ./passages { Passage }
 import ./plan { Plan }
 
@@ -19,6 +20,17 @@ pub type Inspection {
   claim @blocked.size == @site.exits.size
   claim every exit, run in @blocked { run.blocked == exit and run.is_true_to(@site) }
   claim every warning in @warnings { warning.limit == @limits.of(warning.reading.rule) }
+  // Every run and every passage is judged in full, and no warning is made up.
+  claim are_enough(@warnings, @open, @site, @limits)
+  claim every run in @blocked { are_enough(@warnings, run, @site, @limits) }
+  claim every passage in @passages {
+    if passage.dependents > @limits.dependence {
+      any warning in @warnings { is_about(warning.reading, passage) }
+    }
+  }
+  claim every warning in @warnings {
+    was_taken(warning.reading, @site, @open, @blocked, @passages)
+  }
 
 pub fn inspect(source: Plan) -> Inspection {
   claim result.limits == source.limits and result.site.follows(source)
@@ -27,29 +39,9 @@ pub fn inspect(source: Plan) -> Inspection {
   open = evacuation.evacuate(site, none)
   blocked = List.filled_by(site.exits.size, exit => evacuation.evacuate(site, exit))
   found = passages.find(site, open.routes, source.limits.dependence)
-  readings = gather_readings(site, open, blocked, found, source.limits)
+  readings = judging.gather_readings(site, open, blocked, found, source.limits)
   warnings = limits.judge(readings, source.limits)
   Inspection { site, limits: source.limits, open, blocked, passages: found, warnings }
-}
-
-fn gather_readings(
-  site: Building,
-  open: Evacuation,
-  blocked: [Evacuation],
-  found: [Passage],
-  local: Limits,
-) -> List<Reading> {
-  usual = open.readings(site)
-  dependence =
-    found.map(it => Reading { place: it.place, rule: :dependence, measured: it.dependents })
-
-  // A warning isn't repeated for each blocked exit that makes no difference to it.
-  told = Set.of(limits.judge(usual, local).map(it => (it.reading.place, it.reading.measured)))
-  changed = blocked
-    .flat_map(run => run.readings(site))
-    .filter(it => not told.has((copy it.place, it.measured)))
-
-  usual + dependence + changed
 }
 
 pub fn Inspection.run(self, blocked: Size?) -> read Evacuation {
@@ -60,6 +52,11 @@ pub fn Inspection.run(self, blocked: Size?) -> read Evacuation {
 
 // All that's over a limit in one run, including what `warnings` doesn't repeat.
 pub fn Inspection.warnings_in(self, blocked: Size?) -> List<Warning> {
+  claim are_enough(result, @run(blocked), @site, @limits)
+  claim every warning in result {
+    warning.reading.blocked == blocked and warning.limit == @limits.of(warning.reading.rule)
+  }
+
   if blocked is none {
     return @warnings.filter(warning => warning.reading.blocked is none)
   }

@@ -1,4 +1,5 @@
 import ./helpers { drawn, plan_of }
+import ./limits { Reading }
 
 // Three people are 1, 2 and 3 m from exit A, and 8, 7 and 6 m from exit B, which is through a door.
 fn readings(local: Limits) -> List<Reading> {

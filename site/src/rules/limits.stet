@@ -63,6 +63,7 @@ pub fn walk_in_tenths(micrometers: Size) -> Int {
 
 pub fn people_per_meter(people: Int, millimeters: Int) -> Int {
   require people >= 0 and millimeters > 0
+  claim result == (people * 1000 + millimeters - 1) / millimeters
   claim every limit: PeopleLimit { (result > limit) == (people * 1000 > limit * millimeters) }
 
   (people * 1000).ceil_div(millimeters)

@@ -1,6 +1,7 @@
 // Puts an inspection into words, for the page and for the printed sheet.
 import ./building { Opening }
 import ./inspection { Inspection }
+import ./judging { keeps_within }
 import ./limits { Place, Warning }
 
 pub fn people(count: Int) -> Text { count.with_noun("person", "people") }
@@ -65,8 +66,17 @@ pub type Verdict = nobody_inside | no_exit | trapped(Int) | needs_attention(Int)
 
 pub fn verdict(report: Inspection) -> Verdict {
   // The floor is never called clear while a warning stands or someone can't get out.
+  claim (result == :clear)
+    == (report.warnings.is_empty()
+      and report.open.headcount.trapped.is_empty()
+      and not report.site.occupants.is_empty())
+
+  // Nor while any walk or load is over its limit, whichever exit is blocked.
   claim if result == :clear {
-    report.warnings.is_empty() and report.open.headcount.trapped.is_empty()
+    (site, local) = (report.site, report.limits)
+    keeps_within(report.open, site, local.walk, local.crowding) and every run in report.blocked {
+      keeps_within(run, site, local.blocked_walk, local.blocked_crowding)
+    }
   }
 
   trapped = report.open.headcount.trapped.size
@@ -74,6 +84,13 @@ pub fn verdict(report: Inspection) -> Verdict {
   if report.site.exits.is_empty() { return :no_exit }
   if trapped > 0 { return :trapped(trapped) }
   if not report.warnings.is_empty() { return :needs_attention(report.findings().size) }
+  proof judging.no_warning_means_within(report.open, report.site, report.limits)
+  prove every run in report.blocked {
+    keeps_within(run, report.site, report.limits.blocked_walk, report.limits.blocked_crowding)
+  } by {
+    judging.no_warning_means_within(run, report.site, report.limits)
+  }
+
   :clear
 }
 

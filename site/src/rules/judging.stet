@@ -1,0 +1,176 @@
+// Which readings go to be judged, and what it means for none to be missed.
+import ./building { Building }
+import ./evacuation { Evacuation }
+import ./limits { Limits, PeopleLimit, Place, Reading, WalkLimit, Warning }
+import ./passages { Passage }
+
+// Wherever the run is over a limit, there's a warning.
+pub spec fn are_enough(
+  warnings: [Warning],
+  run: Evacuation,
+  site: Building,
+  local: Limits,
+) -> Bool {
+  every place: Place {
+    if run.figure_at(site, place) is some(figure) and figure > local.of(run.rule_at(place)) {
+      any warning in warnings { speaks_for(warning.reading, run, site, place) }
+    }
+  }
+}
+
+// The reading has this run's figure for the place. It's from that run, or else from the one with
+// all exits open.
+pub spec fn speaks_for(reading: Reading, run: Evacuation, site: Building, place: Place) -> Bool {
+  reading.place == place
+    and reading.rule != :dependence
+    and run.figure_at(site, place) == reading.measured
+    and (reading.blocked == run.blocked or reading.blocked is none)
+}
+
+pub spec fn is_about(reading: Reading, passage: Passage) -> Bool {
+  reading.place == passage.place
+    and reading.rule == :dependence
+    and reading.measured == passage.dependents
+    and reading.blocked is none
+}
+
+pub spec fn was_taken(
+  reading: Reading,
+  site: Building,
+  open: Evacuation,
+  blocked: [Evacuation],
+  found: [Passage],
+) -> Bool {
+  open.gives(site, reading)
+    or (any run in blocked { run.gives(site, reading) })
+    or any passage in found { is_about(reading, passage) }
+}
+
+pub spec fn has_all_over(
+  readings: [Reading],
+  run: Evacuation,
+  site: Building,
+  local: Limits,
+) -> Bool {
+  every place: Place {
+    if run.figure_at(site, place) is some(figure) and figure > local.of(run.rule_at(place)) {
+      any reading in readings {
+        speaks_for(reading, run, site, place) and reading.measured > local.of(reading.rule)
+      }
+    }
+  }
+}
+
+// In exact lengths and counts, with nothing rounded: no door or exit has more people than its width
+// allows, and no spot in an occupied room has too long a walk.
+pub spec fn keeps_within(
+  run: Evacuation,
+  site: Building,
+  walk: WalkLimit,
+  crowding: PeopleLimit,
+) -> Bool {
+  (every index, exit in site.exits {
+    run.headcount.at_exits.get(index) is some(load) and load * 1000 <= crowding * exit.width()
+  })
+    and (every index, door in site.doors {
+      run.through_doors.get(index) is some(load) and load * 1000 <= crowding * door.width()
+    })
+    and every room in site.rooms {
+      every square in room.squares {
+        if room.people > 0 and run.routes.at(square) is some(route) {
+          route.length * site.scale.millimeters <= walk.units * 100_000
+        }
+      }
+    }
+}
+
+pub proof fn no_warning_means_within(run: Evacuation, site: Building, local: Limits) {
+  require run.is_true_to(site) and are_enough([], run, site, local)
+  claim if run.blocked is none {
+    keeps_within(run, site, local.walk, local.crowding)
+  } else {
+    keeps_within(run, site, local.blocked_walk, local.blocked_crowding)
+  }
+
+  spec walk = if run.blocked is none { local.walk } else { local.blocked_walk }
+  spec crowding = if run.blocked is none { local.crowding } else { local.blocked_crowding }
+  prove every index, exit in site.exits {
+    run.headcount.at_exits[index] * 1000 <= crowding * exit.width()
+  } by {
+    prove run.figure_at(site, :exit(index)) is some(figure) and figure <= crowding
+  }
+
+  prove every index, door in site.doors {
+    run.through_doors[index] * 1000 <= crowding * door.width()
+  } by {
+    prove run.figure_at(site, :door(index)) is some(figure) and figure <= crowding
+  }
+
+  prove every index, room in site.rooms {
+    every square in room.squares {
+      if room.people > 0 and run.routes.at(square) is some(route) {
+        route.length * site.scale.millimeters <= walk.units * 100_000
+      }
+    }
+  } by {
+    prove evacuation.is_longest(run.longest_walks[index], room, run.routes, site.scale)
+    prove run.figure_at(site, :room(index)) is some(figure) and figure <= walk.units
+  }
+}
+
+pub fn gather_readings(
+  site: Building,
+  open: Evacuation,
+  blocked: [Evacuation],
+  found: [Passage],
+  local: Limits,
+) -> List<Reading> {
+  proved require open.blocked is none
+  claim has_all_over(result, open, site, local)
+  claim every run in blocked { has_all_over(result, run, site, local) }
+  claim every passage in found {
+    any reading in result { is_about(reading, passage) }
+  }
+
+  claim every reading in result { was_taken(reading, site, open, blocked, found) }
+
+  usual = open.readings(site)
+  dependence =
+    found.map(it => Reading { place: it.place, rule: :dependence, measured: it.dependents })
+  prove every at, reading in dependence { is_about(reading, found[at]) }
+  prove every reading in dependence { was_taken(reading, site, open, blocked, found) }
+
+  told = told_of(usual, local)
+  var changed = List<Reading>()
+  for at, run in blocked {
+    invariant every done in blocked[..at] { has_all_over(usual + changed, done, site, local) }
+    invariant every reading in changed { was_taken(reading, site, open, blocked, found) }
+
+    changed.append(untold(run, site, told))
+  }
+
+  usual + dependence + changed
+}
+
+fn told_of(usual: [Reading], local: Limits) -> Set<(Place, Int)> {
+  claim every (place, measured) in result {
+    any reading in usual {
+      reading.place == place and reading.measured == measured and measured > local.of(reading.rule)
+    }
+  }
+
+  Set.of(limits.judge(usual, local).map(it => (it.reading.place, it.reading.measured)))
+}
+
+// A warning isn't repeated for each blocked exit that makes no difference to it.
+fn untold(run: Evacuation, site: Building, told: Set<(Place, Int)>) -> List<Reading> {
+  claim every reading in result { run.gives(site, reading) }
+  claim every place: Place {
+    if run.figure_at(site, place) is some(figure) {
+      evacuation.has_one_for(result, place)
+        or any (at, measured) in told { at == place and measured == figure }
+    }
+  }
+
+  run.readings(site).filter(it => not told.has((copy it.place, it.measured)))
+}
