@@ -258,8 +258,27 @@ pub fn Evacuation.readings(self, site: Building) -> List<Reading> {
   readings
 }
 
+// A room's people are trapped all together or not at all.
+pub proof fn traps_whole_rooms(run: Evacuation, site: Building, room: Size) {
+  require run.is_true_to(site) and room < site.rooms.size
+  claim run.headcount.trapped.count(person => person.room == room)
+    == if run.longest_walks[room] is none { site.rooms[room].people } else { 0 }
+
+  prove is_longest(run.longest_walks[room], site.rooms[room], run.routes, site.scale)
+  prove every person in site.occupants {
+    if person.room == room {
+      (run.routes.at(person.square) is none) == (run.longest_walks[room] is none)
+    }
+  }
+}
+
 // Only has the rooms in which someone is trapped.
 pub fn Evacuation.trapped_by_room(self) -> Map<Size, Int> {
+  claim every room: Size {
+    trapped = @headcount.trapped.count(person => person.room == room)
+    result.get(room) == if trapped > 0 { some(trapped) } else { none }
+  }
+
   var counts = Map<Size, Int>()
   for person in @headcount.trapped { counts.get_or_insert(person.room, 0) += 1 }
 

@@ -96,13 +96,34 @@ pub fn Inspection.too_far(self, blocked: Size?) -> List<Square> {
 pub data Finding { key number: Int, place: Place, warnings: List<Warning> }
 
 pub fn Inspection.findings(self) -> List<Finding> {
+  // Every warning is listed under its own place, and no place has two numbers.
+  claim every warning in @warnings {
+    any finding in result { finding.place == warning.reading.place }
+  }
+
+  claim every index, finding in result {
+    finding.number == index + 1
+      and not finding.warnings.is_empty()
+      and finding.warnings == @warnings.filter(warning => warning.reading.place == finding.place)
+  }
+
+  claim result.all_distinct(finding => finding.place)
+
   var by_place = Map<Place, List<Warning>>()
-  for warning in @warnings {
+  for at, warning in @warnings {
+    invariant every done in @warnings[..at] { by_place.has(done.reading.place) }
+    invariant every place, listed in by_place {
+      not listed.is_empty() and listed == @warnings[..at].filter(it => it.reading.place == place)
+    }
+
     by_place.get_or_insert(warning.reading.place, []).push(warning)
   }
 
   var findings = List<Finding>()
   for place, warnings in by_place {
+    invariant findings.all_distinct(finding => finding.place)
+    invariant every finding in findings { not _rest.has(finding.place) }
+
     findings.push(Finding { number: findings.size + 1, place, warnings })
   }
 
