@@ -4,8 +4,13 @@ import ./evacuation { Evacuation }
 import ./grid { Square }
 import ./judging { are_enough, is_about, was_taken }
 import ./limits { Limits, Place, Warning }
+import ./occupants { Occupant }
 import ./passages { Passage }
 import ./plan { Plan }
+import ./regions
+import ./routes { Routes }
+
+part proofs/inspection
 
 // `blocked` has a run for each exit.
 pub type Inspection {
@@ -19,6 +24,8 @@ pub type Inspection {
   claim @open.blocked is none and @open.is_true_to(@site)
   claim @blocked.size == @site.exits.size
   claim every exit, run in @blocked { run.blocked == exit and run.is_true_to(@site) }
+  claim passages.has_every_opening(@passages, @site)
+  claim every passage in @passages { passage.is_true_to(@site, @open.routes) }
   claim every warning in @warnings { warning.limit == @limits.of(warning.reading.rule) }
   // Every run and every passage is judged in full, and no warning is made up.
   claim are_enough(@warnings, @open, @site, @limits)

@@ -7,6 +7,8 @@ import ./headcount
 import ./limits { Place }
 import ./routes { Routes }
 
+part proofs/passages
+
 // A stretch of floor counts as a passage if it's at most this many millimeters from wall to wall.
 pub const widest_gap = 3000
 
@@ -14,9 +16,46 @@ pub const widest_gap = 3000
 // `dependents` is the number of people on them. Someone who stands in the passage isn't behind it.
 pub data Passage { place: Place, squares: List<Square>, cut_off: List<Square>, dependents: Int }
 
+pub spec fn is_closed_in(passage: Passage, site: Building, after: Routes) -> Bool {
+  every square: Square {
+    after.floor.at(square)
+      == if passage.squares.has(square) { :wall } else { site.floor.at(square) }
+  }
+}
+
+// The passage cuts off just the squares that have a route, and would have none if it were closed.
+pub spec fn Passage.is_true_to(self, site: Building, open: Routes) -> Bool {
+  @dependents == site.occupants.count(person => @cut_off.has(person.square))
+    and every after: Routes {
+      if is_closed_in(self, site, after) {
+        every square: Square {
+          @cut_off.has(square)
+            == (open.at(square) is not none
+              and after.at(square) is none
+              and after.floor.at(square) != :wall)
+        }
+      }
+    }
+}
+
+// The exits come first, and then the doors.
+pub spec fn has_every_opening(found: [Passage], site: Building) -> Bool {
+  found.size >= site.exits.size + site.doors.size
+    and (every index, exit in site.exits {
+      found[index].place == :exit(index) and found[index].squares == exit.squares
+    })
+    and every index, door in site.doors {
+      passage = found[site.exits.size + index]
+      passage.place == :door(index) and passage.squares == door.squares
+    }
+}
+
 // Returns every exit and door, and the gaps on which more than `limit` people depend. `open` has
 // the routes with nothing blocked.
 pub fn find(site: Building, open: Routes, limit: Int) -> List<Passage> {
+  claim has_every_opening(result, site)
+  claim every passage in result { passage.is_true_to(site, open) }
+
   var found = List<Passage>()
   for index, exit in site.exits { found.push(close(site, open, :exit(index), exit.squares)) }
   for index, door in site.doors { found.push(close(site, open, :door(index), door.squares)) }
@@ -37,10 +76,20 @@ pub fn find(site: Building, open: Routes, limit: Int) -> List<Passage> {
 }
 
 fn close(site: Building, open: Routes, place: Place, squares: [Square]) -> Passage {
+  claim result.place == place and result.squares == squares and result.is_true_to(site, open)
+
   closed = site.floor.walled_off(squares)
   has_way_out = marked(reach_from_exits(site, closed))
   var cut_off = List<Square>()
   for square in 0..square_count {
+    invariant every other: Square {
+      cut_off.has(other)
+        == (other < square
+          and not has_way_out[other]
+          and closed.at(other) != :wall
+          and open.at(other) is not none)
+    }
+
     if has_way_out[square] or closed.at(square) == :wall { continue }
     if open.at(square) is not none { cut_off.push(square) }
   }
@@ -52,8 +101,38 @@ fn close(site: Building, open: Routes, place: Place, squares: [Square]) -> Passa
 
 // Diagonal steps can be left out, since two straight ones can always take the place of one.
 fn reach_from_exits(site: Building, closed: Floor) -> List<Square> {
+  proved require every square: Square {
+    if closed.at(square) == :exit { site.floor.at(square) == :exit }
+  }
+
+  claim every after: Routes {
+    if every square: Square { after.floor.at(square) == closed.at(square) } {
+      every square: Square { result.has(square) == (after.at(square) is not none) }
+    }
+  }
+
   starts = site.exits.flat_map(exit => exit.squares).filter(square => closed.at(square) == :exit)
-  flood(starts, grid.sides, square => closed.at(square).is_walkable())
+  prove every square: Square { starts.has(square) == (closed.at(square) == :exit) } by {
+    if closed.at(square) == :exit and site.exit_regions.index_at(square) is some(exit) {
+      prove site.exits[exit].squares.has(square)
+    }
+  }
+
+  reached = flood(starts, grid.sides, square => closed.at(square).is_walkable())
+  prove every after: Routes {
+    if every square: Square { after.floor.at(square) == closed.at(square) } {
+      every square: Square { reached.has(square) == (after.at(square) is not none) }
+    }
+  } by {
+    the_reached_have_routes(after, reached, starts.size)
+    prove every square: Square {
+      if after.at(square) is not none { reached.has(square) }
+    } by {
+      a_route_is_reached(after, reached, square)
+    }
+  }
+
+  reached
 }
 
 // The straight lines of floor that run in this direction, and are short enough to be passages.
@@ -76,6 +155,8 @@ fn gaps_across(site: Building, direction: Direction) -> List<List<Square>> {
 // Those with the most dependents come first, then the narrowest, and then the nearest to an exit.
 // So a corridor is marked at its mouth.
 fn gaps_over(limit: Int, gaps: [List<Square>], site: Building, open: Routes) -> List<Passage> {
+  claim every passage in result { passage.is_true_to(site, open) }
+
   traffic = headcount.count_traffic(site.occupants, open)
   var over = List<Passage>()
   for gap in gaps {
@@ -101,6 +182,9 @@ fn covers(outer: Passage, inner: Passage, site: Building) -> Bool {
 }
 
 fn marked(squares: [Square]) -> List<Bool> {
+  claim result.size == square_count
+  claim every square: Square { result[square] == squares.has(square) }
+
   var marks = List.filled(square_count, false)
   for square in squares { marks[square] = true }
 

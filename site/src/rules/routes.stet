@@ -112,3 +112,18 @@ pub proof fn is_shortest(routes: Routes, walk: [Square]) {
 
   if walk.size > 1 { is_shortest(routes, walk[1..]) }
 }
+
+// Adding walls never gives anyone a way out.
+pub proof fn walls_open_no_route(before: Routes, after: Routes, from: Square) {
+  require every square: Square {
+    after.floor.at(square) == before.floor.at(square) or after.floor.at(square) == :wall
+  }
+
+  claim if after.at(from) is not none { before.at(from) is not none }
+  decreases after.at(from)?.length else 0
+
+  if after.at(from) is some(route) and route.length > 0 {
+    walls_open_no_route(before, after, route.next)
+    prove before.floor.allows_step(from, route.next)
+  }
+}

@@ -80,6 +80,11 @@ pub fn verdict(report: Inspection) -> Verdict {
     }
   }
 
+  // Nor while one blocked exit would trap more people than may depend on one passage.
+  claim if result == :clear {
+    every run in report.blocked { run.headcount.trapped.size <= report.limits.dependence }
+  }
+
   trapped = report.open.headcount.trapped.size
   if report.site.occupants.is_empty() { return :nobody_inside }
   if report.site.exits.is_empty() { return :no_exit }
@@ -90,6 +95,12 @@ pub fn verdict(report: Inspection) -> Verdict {
     keeps_within(run, report.site, report.limits.blocked_walk, report.limits.blocked_crowding)
   } by {
     judging.no_warning_means_within(run, report.site, report.limits)
+  }
+
+  prove every exit, run in report.blocked {
+    run.headcount.trapped.size <= report.limits.dependence
+  } by {
+    inspection.blocking_traps_its_dependents(report, exit)
   }
 
   :clear
