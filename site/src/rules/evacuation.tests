@@ -1,4 +1,4 @@
-import ./helpers { drawn, generated_plan, jumbled, plan_of }
+import ./helpers { drawn, generated_plan, jumbled, numbers, plan_of }
 import ./model
 
 fn site_of(picture: Str) -> Building { building.survey(plan_of(drawn(picture))) }
@@ -41,7 +41,7 @@ test "a blocked exit takes nobody, and the others lose nobody" (dice: [u8; 63]) 
 test "the load on each door and exit matches a slow model, in every run" (seed: u64) {
   site = building.survey(generated_plan(seed))
   people = site.occupants.map(person => Int(person.square))
-  openings = (site.exits + site.doors).map(opening => opening.squares.map(square => Int(square)))
+  openings = (site.exits + site.doors).map(opening => numbers(opening.squares))
   for blocked in [none] + List.filled_by(site.exits.size, exit => some(exit)) {
     run = evacuate(site, blocked)
     tiles =

@@ -1,7 +1,7 @@
 import random
 import ./building
 import ./floor { Floor, Tile, Use }
-import ./grid { Column, Row, Scale }
+import ./grid { Column, Row, Scale, Square }
 import ./limits { Limits, Meters, PeopleLimit, WalkLimit }
 import ./occupants { Allowance, SquareMeters }
 import ./plan { Millimeters, Plan }
@@ -34,6 +34,9 @@ pub fn plan_of(floor: Floor) -> Plan {
   plan.allowances[:standing] = 1
   plan
 }
+
+// The model knows squares only as numbers.
+pub fn numbers(squares: [Square]) -> List<Int> { squares.map(square => Int(square)) }
 
 // Six rooms behind walls, one of which is two squares thick. Doors, exits and holes are knocked
 // through the walls at random, and a few odd squares are left about.

@@ -1,5 +1,6 @@
-import ./helpers { drawn, plan_of }
-import ./limits { Reading }
+import ./helpers { drawn, generated_plan, numbers, plan_of }
+import ./limits { Reading, Rule }
+import ./model
 
 // Three people are 1, 2 and 3 m from exit A, and 8, 7 and 6 m from exit B, which is through a door.
 fn readings(local: Limits) -> List<Reading> {
@@ -46,4 +47,76 @@ test "a run's own warnings and distant squares go by the limits for that run" {
     inspect(Plan { ..plan_of(drawn("EsssD....E")), limits: Limits { walk: 2, blocked_walk: 2.5 } })
   expect report.warnings_in(1).map(warning => warning.text()) == ["3.0 m, over your limit of 2.5 m"]
   expect report.too_far(none) == [3] and report.too_far(0) == [1, 2, 3]
+}
+
+// A warning, with its place given by its squares.
+data Told { squares: List<Int>, blocked: Int?, rule: Rule, measured: Int, limit: Int }
+
+// The least whole number of units that holds this much.
+fn rounded_up(amount: Int, unit: Int) -> Int {
+  if amount % unit == 0 { amount / unit } else { amount / unit + 1 }
+}
+
+// Measures one run by the model. The loads and the painted widths come from the report, since other
+// tests check those.
+fn model_run(source: Plan, report: Inspection, blocked: Size?) -> List<Told> {
+  (tiles, local) = (model.tiles_of(source.floor), source.limits)
+  exits = model.patches(tiles, tile => tile == :exit)
+  walled: List<Int> = if blocked is some(exit) { exits[exit] } else { [] }
+  (crowding, most, walk, longest) = if blocked is none {
+    (Rule.crowding, local.crowding, Rule.walk, local.walk.units)
+  } else {
+    (Rule.blocked_crowding, local.blocked_crowding, Rule.blocked_walk, local.blocked_walk.units)
+  }
+
+  var all = List<Told>()
+  loads = report.run(blocked).headcount.at_exits + report.run(blocked).through_doors
+  painted = (report.site.exits + report.site.doors).map(opening => opening.painted_width)
+  for index, squares in exits + model.patches(tiles, tile => tile == :door) {
+    taped = source.widths.first_where(it => numbers(it.squares) == squares)?.millimeters
+    measured = rounded_up(loads[index] * 1000, taped else painted[index])
+    all.push(Told { squares, blocked, rule: crowding, measured, limit: most })
+  }
+
+  lengths = model.lengths(model.tiles_of(source.floor, walled: walled))
+  for squares in model.patches(tiles, tile => tile is :room(use) and use != :corridor) {
+    farthest = squares.filter_map(square => lengths.get(square)).max() else continue
+    measured = rounded_up(farthest * source.scale.millimeters, 100_000)
+    all.push(Told { squares, blocked, rule: walk, measured, limit: longest })
+  }
+
+  all.filter(it => it.measured > it.limit)
+}
+
+fn told(report: Inspection, warnings: [Warning]) -> List<Told> {
+  warnings.map(warning => {
+    Reading { place, rule, measured, blocked } = copy warning.reading
+    Told {
+      squares: numbers(report.squares_of(place)),
+      blocked,
+      rule,
+      measured,
+      limit: warning.limit,
+    }
+  })
+}
+
+test "the warnings are just those of a slow model, in every run" (seed: u64) {
+  source = generated_plan(seed)
+  report = inspect(source)
+  usual = model_run(source, report, none)
+  expect told(report, report.warnings_in(none)).filter(it => it.rule != :dependence) == usual
+
+  var listed = copy usual
+  for exit in 0..report.site.exits.size {
+    over = model_run(source, report, exit)
+    expect told(report, report.warnings_in(exit)) == over
+    listed.append(
+      over.filter(
+        it => not usual.any(first => (first.squares, first.measured) == (it.squares, it.measured))
+      )
+    )
+  }
+
+  expect told(report, report.warnings).filter(it => it.rule != :dependence) == listed
 }

@@ -68,3 +68,48 @@ pub fn load_between(tiles: Tiles, opening: [Int], people: [Int]) -> (Int, Int) {
 
   (people.count(square => have_to.has(square)), people.count(square => could.has(square)))
 }
+
+// The joined patches of one tile, each in reading order, and ordered by their first squares.
+pub fn patches(tiles: Tiles, is_wanted: fn(Tile) -> Bool) -> List<List<Int>> {
+  var found = List<List<Int>>()
+  for start, tile in tiles {
+    if not is_wanted(tile) or found.any(patch => patch.has(start)) { continue }
+    var patch: List<Int> = [start]
+    while tiles.keys().first_where(it => joins(tiles, patch, it)) is some(next) { patch.push(next) }
+    found.push(patch.sorted())
+  }
+
+  found
+}
+
+fn joins(tiles: Tiles, patch: [Int], square: Int) -> Bool {
+  if patch.has(square) or tiles[square] != tiles[patch[0]] { return false }
+  patch.any(other => {
+    apart = (square % 72 - other % 72).pow(2) + (square / 72 - other / 72).pow(2)
+    apart == 1 or apart == 2 and tiles[square] == :exit
+  })
+}
+
+// The lines of floor along a row or a column that are at most 3 m from end to end.
+pub fn gaps(tiles: Tiles, millimeters: Int) -> List<List<Int>> {
+  var found = List<List<Int>>()
+  for start in tiles.keys() {
+    for stride in [1, 72] {
+      if tiles.get(start - stride) is some(:room(_)) { continue }
+      var line = List<Int>()
+      while tiles.get(start + line.size * stride) is some(:room(_)) {
+        line.push(start + line.size * stride)
+      }
+
+      if 0 < line.size * millimeters <= 3000 { found.push(line) }
+    }
+  }
+
+  found
+}
+
+// The people who have a way out, and lose it if these squares are walled up.
+pub fn stranded(floor: Floor, closed: [Int], people: [Int]) -> List<Int> {
+  (before, after) = (lengths(tiles_of(floor)), lengths(tiles_of(floor, walled: closed)))
+  people.filter(square => before.has(square) and not after.has(square) and not closed.has(square))
+}

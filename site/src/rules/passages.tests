@@ -1,5 +1,8 @@
 import ./building
-import ./helpers { drawn, jumbled, plan_of }
+import ./grid { Scale }
+import ./helpers { drawn, generated_plan, jumbled, numbers, plan_of }
+import ./model
+import ./plan { Plan }
 
 fn passages_of(floor: Floor, limit: Int) -> List<Passage> {
   site = building.survey(plan_of(floor))
@@ -85,4 +88,41 @@ fn gaps_with_hole(squares: Int) -> Int {
 
 test "a gap of 3 m is a passage, and one of 4 m isn't" {
   expect gaps_with_hole(3) == 1 and gaps_with_hole(4) == 0
+}
+
+test "3 m is the widest passage at every scale" (scale: Scale) {
+  widest = 3000 / scale.millimeters
+  for hole in [widest, widest + 1] {
+    rows =
+      List.filled_by(15, row => "sssssssssssss{if row < hole { "." } else { "#" }}.............E")
+    site = building.survey(Plan { floor: drawn(rows.join("\n")), scale })
+    found = find(site, routes.find(site.floor), 10).filter(passage => passage.place is :gap(_, _))
+    expect found.map(passage => Int(passage.squares.size))
+      == if hole == widest { [hole] } else { [] }
+  }
+}
+
+test "by a slow model, each gap that's reported is one, and none goes unspoken for" (seed: u64) {
+  source = generated_plan(seed)
+  (site, limit) = (building.survey(source), source.limits.dependence)
+  people = site.occupants.map(person => Int(person.square))
+  gaps = model.gaps(model.tiles_of(site.floor), source.scale.millimeters)
+  var spoken_for = List<List<Int>>()
+  for passage in find(site, routes.find(site.floor), limit) {
+    behind = model.stranded(site.floor, numbers(passage.squares), people)
+    expect passage.dependents == behind.size
+    if passage.place is :gap(room, squares) {
+      expect squares == passage.squares and site.rooms[room].squares.has(squares[0])
+      expect gaps.has(numbers(squares)) and behind.size > limit
+    }
+
+    spoken_for.push(behind)
+  }
+
+  for gap in gaps {
+    behind = model.stranded(site.floor, gap, people)
+    if behind.size > limit {
+      expect spoken_for.any(others => behind.all(it => others.has(it)))
+    }
+  }
 }

@@ -39,3 +39,27 @@ test "each square is in just one region, which knows it" (dice: [u8; 63], kind: 
     expect squares.all(square => regions.index_at(square) == index)
   }
 }
+
+// An opening through a wall, with floor above it, and for a door below it too. `behind` of its
+// squares have wall in front of them.
+fn opening_in_wall(symbol: Str, wide: Int, thick: Int, behind: Int) -> List<Text> {
+  front = "#{"#".repeat(behind)}{".".repeat(wide - behind)}#"
+  back = (if symbol == "D" { "." } else { " " }).repeat(wide + 2)
+  [front] + List.filled(thick, "#{symbol.repeat(wide)}#") + [back]
+}
+
+fn turned(lines: [Text]) -> List<Text> {
+  List.filled_by(lines[0].size, column => lines.reversed().map(line => line[column]).utf8_lossy())
+}
+
+test "an opening in a wall is as wide as its clear part, whichever way it faces" {
+  (wide, thick, behind) = (each(1..=4), each(1..=3), each(0..=2))
+  if behind >= wide { return }
+  for (symbol, kind) in [("D", Kind.door), ("E", :exit)] {
+    var lines = opening_in_wall(symbol, wide, thick, behind)
+    for _ in 0..4 {
+      expect width(lines.join("\n"), kind) == wide - behind
+      lines = turned(lines)
+    }
+  }
+}
