@@ -1,5 +1,6 @@
 import ./floor { Floor }
-import ./helpers { drawn }
+import ./building
+import ./helpers { drawn, generated_plan }
 
 // Puts one person on each square of a standing crowd.
 fn crowd_on(floor: Floor) -> List<Occupant> {
@@ -32,4 +33,20 @@ test "a door counts each person once, even in a thick wall" {
 test "traffic builds up toward the exit" {
   floor = drawn("s.ss.E#s")
   expect count_traffic(crowd_on(floor), routes.find(floor))[..8] == [1, 1, 2, 3, 3, 3, 0, 0]
+}
+
+test "whoever crosses a square started there or came from a square before it" (seed: u64) {
+  site = building.survey(generated_plan(seed))
+  found = routes.find(site.floor)
+  traffic = count_traffic(site.occupants, found)
+  var arrivals = List.filled(grid.square_count, 0)
+  for person in site.occupants {
+    if found.at(person.square) is not none { arrivals[person.square] += 1 }
+  }
+
+  for square, route in found.by_square {
+    if route is some(step) and step.length > 0 { arrivals[step.next] += traffic[square] }
+  }
+
+  expect traffic == arrivals
 }

@@ -1,5 +1,5 @@
 import ./building
-import ./helpers { drawn, plan_of }
+import ./helpers { drawn, generated_plan, plan_of }
 
 fn stroke(tool: Tool, from: (Column, Row), to: (Column, Row)) -> Stroke {
   Stroke { tool, use: :office, from: square_at(from.0, from.1), to: square_at(to.0, to.1) }
@@ -54,4 +54,30 @@ test "a measured width is forgotten when its opening is repainted, and only then
   expect target.widths.size == 1
   apply(edit target, stroke(:exit, (2, 0), (2, 0)))
   expect target.widths == []
+}
+
+// A stroke's ends are kept to the corner of the paper that a generated plan is in.
+fn in_the_corner(square: Square) -> Square { square_at(square % 15, square / 15 % 10) }
+
+test "no stroke loses an opening's measured width, or hands it to another" (
+  seed: u64,
+  strokes: [Stroke; 4],
+) {
+  var target = generated_plan(seed)
+  for painted in strokes {
+    before = building.survey(target)
+    apply(edit target, Stroke {
+      ..painted,
+      from: in_the_corner(painted.from),
+      to: in_the_corner(painted.to),
+    })
+
+    now = building.survey(target)
+    for (openings, earlier) in [(now.doors, before.doors), (now.exits, before.exits)] {
+      for opening in openings {
+        expect opening.measured_width
+          == earlier.first_where(it => it.squares == opening.squares)?.measured_width
+      }
+    }
+  }
 }

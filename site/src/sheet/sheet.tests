@@ -1,5 +1,9 @@
+import json
 import test_tabs { css, open_tab }
 import ../page_helpers { enter, measures }
+import ../rules/helpers { generated_plan }
+import ../rules/inspection
+import ../rules/wording
 
 with test_tabs
 
@@ -65,4 +69,31 @@ test "a walk that's only too long with an exit blocked is drawn as it is then" {
   expect tab.texts(css(".report .measure")) == ["3.0 m, over your limit of 2.0 m"]
   expect tab.attribute(css(".report > figure .mark .long-walk"), "d")
     == "M15 5L25 5L35 5L45 5L55 5L65 5L75 5"
+}
+
+test "the page and the sheet show every warning, count and trapped room of a generated plan" {
+  source = generated_plan(u64(each(0..8)))
+  report = inspection.inspect(source)
+  tab = open_tab("/")
+  tab.store(:local, "plan", json.encode(source))
+  tab.reload()
+  texts = report.warnings.map(warning => warning.text()).sorted()
+  expect measures(tab).sorted() == texts
+  expect tab.count(css(".side-panel .trapped-list li")) == wording.trapped_list(report).size
+
+  tab.click("Printed sheet")
+  expect tab.texts(css(".report .measure")).sorted() == texts
+  expect tab.count(css(".report .trapped-list li")) == wording.trapped_list(report).size
+  expect tab.count(css(".report > figure .mark:not(.faint) .pin")) == report.findings().size
+
+  var tallies = List<Text>()
+  for run in [report.open] + report.blocked {
+    for index, exit in report.site.exits {
+      if run.blocked != index { tallies.push("{exit.name} {run.headcount.at_exits[index]}") }
+    }
+
+    tallies.extend(["Trapped {run.headcount.trapped.size}", "Total {report.site.occupants.size}"])
+  }
+
+  expect tab.texts(css(".report .tally li")) == tallies
 }
