@@ -137,8 +137,6 @@ fn fill(rooms: [Room]) -> List<Occupant> {
 
   var everyone = List<Occupant>()
   for index, room in rooms {
-    invariant are_in_their_rooms(everyone, rooms[..index])
-
     everyone.append(occupants.spread_out(room.people, index, room.squares))
   }
 

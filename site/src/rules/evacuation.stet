@@ -7,6 +7,8 @@ import ./limits { Place, Reading, Rule }
 import ./regions
 import ./routes { Route, Routes }
 
+part proofs/evacuation
+
 // `length` is in tenths of a meter.
 pub data Walk { start: Square, length: Int }
 
@@ -58,6 +60,7 @@ pub spec fn blocks_just_its_exit(run: Evacuation, site: Building) -> Bool {
     }
 }
 
+// A door's load is the number of people whose routes go through it.
 pub spec fn loads_every_door(run: Evacuation, site: Building) -> Bool {
   run.through_doors.size == site.doors.size and every door, count in run.through_doors {
     count == site.occupants.count(
@@ -119,36 +122,6 @@ pub fn evacuate(site: Building, blocked: Size?) -> Evacuation {
   }
 }
 
-// Either every square has a way out, or none has.
-spec fn gets_out_together(squares: [Square], found: Routes) -> Bool {
-  every square in squares { (found.at(square) is none) == (found.at(squares[0]) is none) }
-}
-
-proof fn one_way_out_serves_all(painted: Floor, room: [Square], found: Routes) {
-  require regions.is_region(painted, room)
-  require every square in room {
-    painted.at(square) is :room(_) and found.floor.at(square) is :room(_)
-  }
-
-  claim gets_out_together(room, found)
-
-  spec with_a_route = room.filter(square => found.at(square) is not none)
-  prove every a in with_a_route {
-    every b: Square {
-      if regions.are_joined(painted, a, b) {
-        room.has(b) and found.floor.allows_step(b, a) and found.at(b) is not none
-      }
-    }
-  }
-
-  prove every square: Square {
-    with_a_route.has(square) == (room.has(square) and found.at(square) is not none)
-  }
-
-  prove regions.is_whole(painted, with_a_route)
-  prove not regions.splits(painted, with_a_route, room)
-}
-
 pub fn walk_from(start: Square, found: Routes, scale: Scale) -> Walk? {
   claim match found.at(start) {
     some(route) =>
@@ -199,6 +172,7 @@ pub spec fn Evacuation.rule_at(self, place: Place) -> Rule {
   }
 }
 
+// The reading is this run's figure for its place, under the right rule.
 pub spec fn Evacuation.gives(self, site: Building, reading: Reading) -> Bool {
   reading.blocked == @blocked
     and reading.rule == @rule_at(reading.place)
@@ -231,8 +205,6 @@ pub fn Evacuation.readings(self, site: Building) -> List<Reading> {
 
   for index, door in site.doors {
     invariant readings.size == site.exits.size + index
-    invariant every done in 0..site.exits.size { readings[done].place == :exit(done) }
-    invariant every done in 0..index { readings[site.exits.size + done].place == :door(done) }
 
     measured = limits.people_per_meter(@through_doors[index], door.width())
     readings.push(Reading {
@@ -256,20 +228,6 @@ pub fn Evacuation.readings(self, site: Building) -> List<Reading> {
   }
 
   readings
-}
-
-// A room's people are trapped all together or not at all.
-pub proof fn traps_whole_rooms(run: Evacuation, site: Building, room: Size) {
-  require run.is_true_to(site) and room < site.rooms.size
-  claim run.headcount.trapped.count(person => person.room == room)
-    == if run.longest_walks[room] is none { site.rooms[room].people } else { 0 }
-
-  prove is_longest(run.longest_walks[room], site.rooms[room], run.routes, site.scale)
-  prove every person in site.occupants {
-    if person.room == room {
-      (run.routes.at(person.square) is none) == (run.longest_walks[room] is none)
-    }
-  }
 }
 
 // Only has the rooms in which someone is trapped.

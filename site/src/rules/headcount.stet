@@ -51,7 +51,6 @@ pub fn count_through(people: [Occupant], routes: Routes, doors: Regions) -> List
 
   var counts = List.filled(doors.all.size, 0)
   for at, person in people {
-    invariant counts.size == doors.all.size
     invariant every door, count in counts {
       count == people[..at].count(person => goes_through(person, doors.all[door], routes))
     }
@@ -59,7 +58,6 @@ pub fn count_through(people: [Occupant], routes: Routes, doors: Regions) -> List
     passed = doors_passed(person, routes, doors)
     spec before = counts
     for door in passed {
-      invariant counts.size == before.size
       invariant every other: Size {
         if other < counts.size {
           counts[other]

@@ -4,11 +4,9 @@ import ./evacuation { Evacuation }
 import ./grid { Square }
 import ./judging { are_enough, is_about, was_taken }
 import ./limits { Limits, Place, Warning }
-import ./occupants { Occupant }
 import ./passages { Passage }
 import ./plan { Plan }
-import ./regions
-import ./routes { Routes }
+import ./routes
 
 part proofs/inspection
 

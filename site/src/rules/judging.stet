@@ -4,6 +4,8 @@ import ./evacuation { Evacuation }
 import ./limits { Limits, PeopleLimit, Place, Reading, WalkLimit, Warning }
 import ./passages { Passage }
 
+part proofs/judging
+
 // Wherever the run is over a limit, there's a warning.
 pub spec fn are_enough(
   warnings: [Warning],
@@ -34,6 +36,7 @@ pub spec fn is_about(reading: Reading, passage: Passage) -> Bool {
     and reading.blocked is none
 }
 
+// The reading is a figure from one of the runs, or the number who depend on one of the passages.
 pub spec fn was_taken(
   reading: Reading,
   site: Building,
@@ -46,6 +49,7 @@ pub spec fn was_taken(
     or any passage in found { is_about(reading, passage) }
 }
 
+// Judging these readings would give enough warnings for the run.
 pub spec fn has_all_over(
   readings: [Reading],
   run: Evacuation,
@@ -84,40 +88,6 @@ pub spec fn keeps_within(
     }
 }
 
-pub proof fn no_warning_means_within(run: Evacuation, site: Building, local: Limits) {
-  require run.is_true_to(site) and are_enough([], run, site, local)
-  claim if run.blocked is none {
-    keeps_within(run, site, local.walk, local.crowding)
-  } else {
-    keeps_within(run, site, local.blocked_walk, local.blocked_crowding)
-  }
-
-  spec walk = if run.blocked is none { local.walk } else { local.blocked_walk }
-  spec crowding = if run.blocked is none { local.crowding } else { local.blocked_crowding }
-  prove every index, exit in site.exits {
-    run.headcount.at_exits[index] * 1000 <= crowding * exit.width()
-  } by {
-    prove run.figure_at(site, :exit(index)) is some(figure) and figure <= crowding
-  }
-
-  prove every index, door in site.doors {
-    run.through_doors[index] * 1000 <= crowding * door.width()
-  } by {
-    prove run.figure_at(site, :door(index)) is some(figure) and figure <= crowding
-  }
-
-  prove every index, room in site.rooms {
-    every square in room.squares {
-      if room.people > 0 and run.routes.at(square) is some(route) {
-        route.length * site.scale.millimeters <= walk.units * 100_000
-      }
-    }
-  } by {
-    prove evacuation.is_longest(run.longest_walks[index], room, run.routes, site.scale)
-    prove run.figure_at(site, :room(index)) is some(figure) and figure <= walk.units
-  }
-}
-
 pub fn gather_readings(
   site: Building,
   open: Evacuation,
@@ -152,6 +122,7 @@ pub fn gather_readings(
   usual + dependence + changed
 }
 
+// The places that have a warning with all exits open, and the figure that each one names.
 fn told_of(usual: [Reading], local: Limits) -> Set<(Place, Int)> {
   claim every (place, measured) in result {
     any reading in usual {

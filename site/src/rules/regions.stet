@@ -71,32 +71,23 @@ pub fn find(floor: Floor, kind: Kind) -> Regions {
 
   var all = List<List<Square>>(), by_square = List<Size?>.filled(square_count, none)
   for start in 0..square_count {
-    invariant by_square.size == square_count
     invariant every squares in all { is_region(floor, squares) }
-    invariant every square: Square {
-      if by_square[square] is some(index) { index < all.size and kind_of(floor.at(square)) == kind }
-    }
 
-    invariant every square in 0..start {
-      if kind_of(floor.tiles[square]) == kind { by_square[square] is not none }
-    }
-
+    // Each square that's been gathered knows its region.
     invariant every index, squares in all {
       every square: Square { squares.has(square) == (by_square[square] == index) }
     }
 
     if kind_of(floor.at(start)) != kind or by_square[start] is not none { continue }
     squares = region_around(floor, start)
+
+    // An earlier region that had one of these squares would have had `start` too.
     prove every square in squares { by_square[square] is none } by {
-      if by_square[square] is some(index) {
-        prove is_whole(floor, all[index]) and all[index].has(square)
-        prove not splits(floor, all[index], squares)
-      }
+      if by_square[square] is some(index) { prove not splits(floor, all[index], squares) }
     }
 
     spec before = by_square
     for at, square in squares {
-      invariant by_square.size == square_count
       invariant every other: Square {
         by_square[other] == if squares[..at].has(other) { some(all.size) } else { before[other] }
       }
@@ -117,15 +108,6 @@ pub fn region_around(floor: Floor, start: Square) -> List<Square> {
   tile = floor.at(start)
   directions: List<Direction> = if tile == :exit { Direction.all } else { grid.sides }
   reached = flood([start], directions, square => floor.at(square) == tile)
-  prove every a: Square {
-    every b: Square {
-      is_next_to(a, b, directions)
-        == (grid.are_touching(a, b) and (tile == :exit or not grid.is_diagonal(a, b)))
-    }
-  } by {
-    next_to_is_touching(a, b)
-  }
-
   prove every square in reached { floor.at(square) == tile }
   prove is_whole(floor, reached)
   prove every i in 1..reached.size {
@@ -136,22 +118,9 @@ pub fn region_around(floor: Floor, start: Square) -> List<Square> {
     if is_whole(floor, patch) {
       every square in reached { patch.has(square) == patch.has(start) }
     }
-  } by {
-    stays_together(floor, reached, patch)
   }
 
   reached.sorted()
-}
-
-proof fn stays_together(floor: Floor, reached: [Square], patch: [Square]) {
-  require is_whole(floor, patch)
-  require every i in 1..reached.size {
-    any j in 0..i { are_joined(floor, reached[j], reached[i]) }
-  }
-
-  claim every square in reached { patch.has(square) == patch.has(reached[0]) }
-
-  if reached.size > 1 { stays_together(floor, reached[..reached.size - 1], patch) }
 }
 
 // How many squares wide a door or an exit is. That goes by how many of its squares open toward each

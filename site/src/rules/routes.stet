@@ -124,6 +124,5 @@ pub proof fn walls_open_no_route(before: Routes, after: Routes, from: Square) {
 
   if after.at(from) is some(route) and route.length > 0 {
     walls_open_no_route(before, after, route.next)
-    prove before.floor.allows_step(from, route.next)
   }
 }

@@ -91,12 +91,6 @@ pub fn verdict(report: Inspection) -> Verdict {
   if trapped > 0 { return :trapped(trapped) }
   if not report.warnings.is_empty() { return :needs_attention(report.findings().size) }
   proof judging.no_warning_means_within(report.open, report.site, report.limits)
-  prove every run in report.blocked {
-    keeps_within(run, report.site, report.limits.blocked_walk, report.limits.blocked_crowding)
-  } by {
-    judging.no_warning_means_within(run, report.site, report.limits)
-  }
-
   prove every exit, run in report.blocked {
     run.headcount.trapped.size <= report.limits.dependence
   } by {

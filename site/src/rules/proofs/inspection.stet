@@ -12,8 +12,6 @@ pub proof fn blocking_traps_its_dependents(report: Inspection, exit: Size) {
   prove passage.is_true_to(report.site, open) and passages.is_closed_in(passage, report.site, after)
   prove every person in report.site.occupants {
     report.site.floor.at(person.square) is :room(_) and after.floor.at(person.square) != :wall
-  } by {
-    prove regions.is_region(report.site.floor, report.site.rooms[person.room].squares)
   }
 
   prove every person in report.site.occupants {
@@ -28,22 +26,5 @@ pub proof fn blocking_traps_its_dependents(report: Inspection, exit: Size) {
   }
 
   spec people = report.site.occupants
-  prove report.blocked[exit].headcount.trapped.size
-    == people.count(person => after.at(person.square) is none)
   prove report.open.headcount.trapped.size == people.count(person => open.at(person.square) is none)
-  counts_add_up(people, open, after, passage.cut_off)
-}
-
-proof fn counts_add_up(people: [Occupant], open: Routes, after: Routes, cut_off: [Square]) {
-  require every person in people {
-    if open.at(person.square) is none {
-      after.at(person.square) is none and not cut_off.has(person.square)
-    } else {
-      cut_off.has(person.square) == (after.at(person.square) is none)
-    }
-  }
-
-  claim people.count(person => after.at(person.square) is none)
-    == people.count(person => open.at(person.square) is none)
-      + people.count(person => cut_off.has(person.square))
 }

@@ -10,15 +10,7 @@ proof fn the_reached_have_routes(after: Routes, reached: [Square], exits: Size) 
   claim every square in reached { after.at(square) is not none }
 
   if reached.size > 0 {
-    last = reached[reached.size - 1]
     the_reached_have_routes(after, reached[..reached.size - 1], exits)
-    prove every earlier in reached[..reached.size - 1] {
-      if flooding.is_next_to(earlier, last, grid.sides) {
-        after.floor.allows_step(last, earlier) and after.at(last) is not none
-      }
-    } by {
-      flooding.next_to_is_touching(earlier, last)
-    }
   }
 }
 
@@ -42,8 +34,6 @@ proof fn a_route_is_reached(after: Routes, reached: [Square], square: Square) {
     a_route_is_reached(after, reached, route.next)
     corner = grid.square_at(grid.column_of(square), grid.row_of(route.next))
     flooding.next_to_is_touching(route.next, square)
-    flooding.next_to_is_touching(route.next, corner)
     flooding.next_to_is_touching(corner, square)
-    prove if grid.is_diagonal(square, route.next) { reached.has(corner) }
   }
 }
