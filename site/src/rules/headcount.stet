@@ -8,6 +8,10 @@ pub data Headcount { at_exits: List<Int>, trapped: List<Occupant> }
 
 // The exit that's reached from a square, as a position in `exits.all`.
 pub fn exit_from(square: Square, routes: Routes, exits: Regions) -> Size? {
+  claim every exit, squares in exits.all {
+    (result == exit) == (routes.at(square) is some(route) and squares.has(route.end))
+  }
+
   exits.index_at((try routes.at(square)).end)
 }
 

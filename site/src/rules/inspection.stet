@@ -62,6 +62,10 @@ pub fn Inspection.warnings_in(self, blocked: Size?) -> List<Warning> {
     warning.reading.blocked == blocked and warning.limit == @limits.of(warning.reading.rule)
   }
 
+  claim every warning in result {
+    warning.reading.rule == :dependence or @run(blocked).gives(@site, warning.reading)
+  }
+
   if blocked is none {
     return @warnings.filter(warning => warning.reading.blocked is none)
   }

@@ -25,6 +25,12 @@ pub table Rule     | label: Str {
 }
 
 pub fn Limits.of(self, rule: Rule) -> Int {
+  claim if rule == :walk { result == @walk.units }
+  claim if rule == :blocked_walk { result == @blocked_walk.units }
+  claim if rule == :crowding { result == @crowding }
+  claim if rule == :blocked_crowding { result == @blocked_crowding }
+  claim if rule == :dependence { result == @dependence }
+
   match rule {
     :walk => @walk.units
     :blocked_walk => @blocked_walk.units

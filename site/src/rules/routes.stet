@@ -13,6 +13,13 @@ const diagonal_step = 1415
 pub data Route { next: Square, end: Square, length: Int }
 
 fn step_length(from: Square, to: Square) -> Int {
+  // It's the distance between the squares' middles, by Pythagoras.
+  claim if grid.are_touching(from, to) {
+    (across, down) = (column_of(from) - column_of(to), row_of(from) - row_of(to))
+    squared = (across * across + down * down) * 1_000_000
+    result > 0 and (result - 1) * (result - 1) < squared <= result * result
+  }
+
   if grid.is_diagonal(from, to) { diagonal_step } else { straight_step }
 }
 
