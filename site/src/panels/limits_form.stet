@@ -2,7 +2,7 @@
 import ../rules/floor { Use }
 import ../rules/grid { Scale }
 import ../rules/limits { Rule }
-import ../rules/passages
+import ../rules/lines
 import ../rules/wording
 import ../state/document
 import ./toolbar { Swatch }
@@ -48,7 +48,7 @@ pub view LimitsForm() {
     <Setting
       label={Rule.dependence.label}
       unit="people"
-      hint="A door, an exit, or a gap up to {wording.meters(passages.widest_gap)} wide"
+      hint="A door, an exit, or a gap up to {wording.meters(lines.widest_gap)} wide"
     >
       <input
         inputmode="numeric"

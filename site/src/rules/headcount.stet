@@ -108,6 +108,12 @@ fn doors_passed(person: Occupant, routes: Routes, doors: Regions) -> Set<Size> {
 
 // How many people cross each square, including those who start there.
 pub fn count_traffic(people: [Occupant], routes: Routes) -> List<Int> {
+  // It's at least that many, which is what the search for passages relies on.
+  claim result.size == grid.square_count
+  claim every square: Square {
+    result[square] >= people.count(person => routes.passes(person.square, square))
+  }
+
   var traffic = List.filled(grid.square_count, 0)
   for person in people {
     for square in routes.walk(person.square) { traffic[square] += 1 }

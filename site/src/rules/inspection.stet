@@ -4,9 +4,10 @@ import ./evacuation { Evacuation }
 import ./grid { Square }
 import ./judging { are_enough, is_about, was_taken }
 import ./limits { Limits, Place, Warning }
+import ./lines
 import ./passages { Passage }
 import ./plan { Plan }
-import ./routes
+import ./routes { Routes }
 
 part proofs/inspection
 
@@ -23,6 +24,7 @@ pub type Inspection {
   claim @blocked.size == @site.exits.size
   claim every exit, run in @blocked { run.blocked == exit and run.is_true_to(@site) }
   claim passages.has_every_opening(@passages, @site)
+  claim passages.misses_no_gap(@passages, @site, @open.routes, @limits.dependence)
   claim every passage in @passages { passage.is_true_to(@site, @open.routes) }
   claim every warning in @warnings { warning.limit == @limits.of(warning.reading.rule) }
   // Every run and every passage is judged in full, and no warning is made up.

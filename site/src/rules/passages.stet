@@ -2,38 +2,36 @@
 import ./building { Building }
 import ./flooding { flood }
 import ./floor { Floor }
-import ./grid { Direction, Square, square_count }
+import ./grid { Square, square_count }
 import ./headcount
 import ./limits { Place }
+import ./lines { gaps_across, is_gap }
+import ./occupants { Occupant }
 import ./routes { Routes }
 
 part proofs/passages
-
-// A stretch of floor counts as a passage if it's at most this many millimeters from wall to wall.
-pub const widest_gap = 3000
 
 // `cut_off` has the squares that lose their last way out when this passage is closed, and
 // `dependents` is the number of people on them. Someone who stands in the passage isn't behind it.
 pub data Passage { place: Place, squares: List<Square>, cut_off: List<Square>, dependents: Int }
 
-pub spec fn is_closed_in(passage: Passage, site: Building, after: Routes) -> Bool {
+// These are the routes with those squares walled up.
+pub spec fn is_closed_in(squares: [Square], site: Building, after: Routes) -> Bool {
   every square: Square {
-    after.floor.at(square)
-      == if passage.squares.has(square) { :wall } else { site.floor.at(square) }
+    after.floor.at(square) == if squares.has(square) { :wall } else { site.floor.at(square) }
   }
+}
+
+pub spec fn is_stranded(square: Square, open: Routes, after: Routes) -> Bool {
+  open.at(square) is not none and after.at(square) is none and after.floor.at(square) != :wall
 }
 
 // The passage cuts off just the squares that have a route, and would have none if it were closed.
 pub spec fn Passage.is_true_to(self, site: Building, open: Routes) -> Bool {
   @dependents == site.occupants.count(person => @cut_off.has(person.square))
     and every after: Routes {
-      if is_closed_in(self, site, after) {
-        every square: Square {
-          @cut_off.has(square)
-            == (open.at(square) is not none
-              and after.at(square) is none
-              and after.floor.at(square) != :wall)
-        }
+      if is_closed_in(@squares, site, after) {
+        every square: Square { @cut_off.has(square) == is_stranded(square, open, after) }
       }
     }
 }
@@ -50,10 +48,42 @@ pub spec fn has_every_opening(found: [Passage], site: Building) -> Bool {
     }
 }
 
+pub spec fn strands_over(limit: Int, site: Building, open: Routes, after: Routes) -> Bool {
+  site.occupants.count(person => is_stranded(person.square, open, after)) > limit
+}
+
+pub spec fn Passage.speaks_for(self, site: Building, open: Routes, after: Routes) -> Bool {
+  every person in site.occupants {
+    if is_stranded(person.square, open, after) { @cut_off.has(person.square) }
+  }
+}
+
+// If closing the line would strand more than `limit` people, then they're all behind one of these.
+pub spec fn is_spoken_for(
+  line: [Square],
+  found: [Passage],
+  site: Building,
+  open: Routes,
+  limit: Int,
+) -> Bool {
+  every after: Routes {
+    if is_closed_in(line, site, after) and strands_over(limit, site, open, after) {
+      any passage in found { passage.speaks_for(site, open, after) }
+    }
+  }
+}
+
+pub spec fn misses_no_gap(found: [Passage], site: Building, open: Routes, limit: Int) -> Bool {
+  every line: List<Square> {
+    if is_gap(site, line) { is_spoken_for(line, found, site, open, limit) }
+  }
+}
+
 // Returns every exit and door, and the gaps on which more than `limit` people depend. `open` has
 // the routes with nothing blocked.
 pub fn find(site: Building, open: Routes, limit: Int) -> List<Passage> {
-  claim has_every_opening(result, site)
+  proved require is_closed_in([], site, open)
+  claim has_every_opening(result, site) and misses_no_gap(result, site, open, limit)
   claim every passage in result { passage.is_true_to(site, open) }
 
   var found = List<Passage>()
@@ -63,13 +93,26 @@ pub fn find(site: Building, open: Routes, limit: Int) -> List<Passage> {
   // A corridor is a long row of gaps, so only the first that speaks for its people is kept.
   gaps = gaps_across(site, :east) + gaps_across(site, :south)
   narrow = marked(gaps.flat_map(gap => gap))
-  for gap in gaps_over(limit, gaps, site, open) {
+  over = gaps_over(limit, gaps, site, open)
+  for at, gap in over {
+    invariant every done in over[..at] {
+      any other in found { is_behind(other, done, site) }
+    }
+
     stretch = marked(flood(gap.squares, grid.sides, square => {
       narrow[square] or site.floor.at(square) is :door | :exit
     }))
 
     is_told = found.any(other => stretch[other.squares[0]] and covers(other, gap, site))
     if not is_told { found.push(gap) }
+  }
+
+  prove every line in gaps { is_spoken_for(line, found, site, open, limit) } by {
+    prove is_spoken_for(line, over, site, open, limit)
+  }
+
+  prove every line: List<Square> {
+    if is_gap(site, line) { gaps.has(line) }
   }
 
   found
@@ -135,35 +178,39 @@ fn reach_from_exits(site: Building, closed: Floor) -> List<Square> {
   reached
 }
 
-// The straight lines of floor that run in this direction, and are short enough to be passages.
-fn gaps_across(site: Building, direction: Direction) -> List<List<Square>> {
-  var gaps = List<List<Square>>(), is_seen = List.filled(square_count, false)
-  for start in 0..square_count {
-    var line = List<Square>(), next: Square? = start
-    while next is some(square) and not is_seen[square] and site.floor.at(square) is :room(_) {
-      is_seen[square] = true
-      line.push(square)
-      next = grid.neighbor(square, direction)
-    }
-
-    if 0 < line.size * site.scale.millimeters <= widest_gap { gaps.push(line) }
-  }
-
-  gaps
-}
-
 // Those with the most dependents come first, then the narrowest, and then the nearest to an exit.
 // So a corridor is marked at its mouth.
 fn gaps_over(limit: Int, gaps: [List<Square>], site: Building, open: Routes) -> List<Passage> {
+  proved require is_closed_in([], site, open) and every gap in gaps { is_gap(site, gap) }
   claim every passage in result { passage.is_true_to(site, open) }
+  claim every gap in gaps { is_spoken_for(gap, result, site, open, limit) }
 
   traffic = headcount.count_traffic(site.occupants, open)
   var over = List<Passage>()
-  for gap in gaps {
+  for at, gap in gaps {
+    invariant every done in gaps[..at] { is_spoken_for(done, over, site, open, limit) }
+
+    prove every after: Routes {
+      if is_closed_in(gap, site, after) {
+        site.occupants.count(person => is_stranded(person.square, open, after))
+          <= gap.sum(square => traffic[square])
+      }
+    } by {
+      dependents_make_traffic(site, open, after, gap, traffic)
+    }
+
     // Whoever depends on a gap walks through it, so a quiet one needn't be tried.
     if gap.sum(square => traffic[square]) <= limit { continue }
     room = site.room_regions.index_at(gap[0]) else panic("all floor is in a room")
     passage = close(site, open, :gap(room, gap), gap)
+    prove every after: Routes {
+      if is_closed_in(gap, site, after) {
+        passage.speaks_for(site, open, after)
+          and passage.dependents
+            == site.occupants.count(person => is_stranded(person.square, open, after))
+      }
+    }
+
     if passage.dependents > limit { over.push(passage) }
   }
 
@@ -175,8 +222,16 @@ fn gaps_over(limit: Int, gaps: [List<Square>], site: Building, open: Routes) -> 
   over
 }
 
+spec fn is_behind(outer: Passage, inner: Passage, site: Building) -> Bool {
+  every person in site.occupants {
+    if inner.cut_off.has(person.square) { outer.cut_off.has(person.square) }
+  }
+}
+
 // Whether everyone who depends on `inner` depends on `outer` too.
 fn covers(outer: Passage, inner: Passage, site: Building) -> Bool {
+  claim result == is_behind(outer, inner, site)
+
   (behind_outer, behind_inner) = (marked(outer.cut_off), marked(inner.cut_off))
   site.occupants.all(person => behind_outer[person.square] or not behind_inner[person.square])
 }

@@ -1,4 +1,4 @@
-// The proof that the blocked runs and the passages agree on who is trapped.
+// What follows from an inspection's claims, for the people who depend on one passage.
 part of inspection
 
 // Blocking an exit traps just the people who depend on it, beside those who were trapped anyway.
@@ -9,7 +9,8 @@ pub proof fn blocking_traps_its_dependents(report: Inspection, exit: Size) {
 
   spec (open, after, passage) =
     (report.open.routes, report.blocked[exit].routes, report.passages[exit])
-  prove passage.is_true_to(report.site, open) and passages.is_closed_in(passage, report.site, after)
+  prove passage.is_true_to(report.site, open)
+    and passages.is_closed_in(passage.squares, report.site, after)
   prove every person in report.site.occupants {
     report.site.floor.at(person.square) is :room(_) and after.floor.at(person.square) != :wall
   }
@@ -27,4 +28,28 @@ pub proof fn blocking_traps_its_dependents(report: Inspection, exit: Size) {
 
   spec people = report.site.occupants
   prove report.open.headcount.trapped.size == people.count(person => open.at(person.square) is none)
+}
+
+// If closing a gap would strand too many people, then they're all behind a passage that has a
+// warning.
+pub proof fn a_gap_over_the_limit_is_warned_of(
+  report: Inspection,
+  gap: List<Square>,
+  after: Routes,
+) {
+  require lines.is_gap(report.site, gap) and passages.is_closed_in(gap, report.site, after)
+  require passages.strands_over(report.limits.dependence, report.site, report.open.routes, after)
+  claim any passage in report.passages {
+    passage.speaks_for(report.site, report.open.routes, after)
+      and any warning in report.warnings { is_about(warning.reading, passage) }
+  }
+
+  prove passages.is_spoken_for(
+    gap, report.passages, report.site, report.open.routes, report.limits.dependence,
+  )
+  prove every passage in report.passages {
+    if passage.speaks_for(report.site, report.open.routes, after) {
+      passage.dependents > report.limits.dependence
+    }
+  }
 }
