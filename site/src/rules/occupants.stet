@@ -53,3 +53,11 @@ test "each half of a room gets about half of its people" (people: u8) {
   top = crowd.count(occupant => grid.row_of(occupant.square) < 10)
   expect (left - people / 2).abs() <= 3 and (top - people / 2).abs() <= 3
 }
+
+test "no square has two more people than another, however crowded the room is" (people: u8) {
+  squares = List.filled_by(12, index => grid.square_at(index % 4, index / 4))
+  crowd = spread_out(people, 0, squares)
+  for square in squares {
+    expect crowd.count(occupant => occupant.square == square) - people / 12 is 0 | 1
+  }
+}

@@ -81,3 +81,10 @@ test "no stroke loses an opening's measured width, or hands it to another" (
     }
   }
 }
+
+test "a door that's painted over an exit doesn't take its measured width" {
+  var target = plan_of(drawn("EE##\nssss"))
+  target.set_width([0, 1], 850)
+  apply(edit target, stroke(:door, (0, 0), (1, 0)))
+  expect target.widths == []
+}

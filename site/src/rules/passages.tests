@@ -126,3 +126,38 @@ test "by a slow model, each gap that's reported is one, and none goes unspoken f
     }
   }
 }
+
+test "a gap is reported from one person over the limit" {
+  picture = """
+    ssss#....E
+    ssss.....#
+    ssss#....#
+    ssss#....E
+    """
+  expect over(picture, 15) == [(:gap(1, [grid.square_at(4, 1)]), 16)]
+  expect over(picture, 16) == []
+}
+
+test "a corridor to a door isn't reported beside that door" {
+  picture = """
+    ssss####....E
+    ssss...D....#
+    ssss####....#
+    ssss####....E
+    """
+  expect over(picture, 10) == [(:door(0), 16)]
+}
+
+test "a corridor is marked where most people depend on it, and then where it's narrowest" {
+  picture = """
+    ssss#####....E
+    ssss.........#
+    ssss###......#
+    ssss#####....E
+    """
+  expect over(picture, 10) == [(:gap(1, [grid.square_at(6, 1)]), 16)]
+
+  // One more person stands where it's wider, so all 17 only depend on its mouth.
+  [(:gap(_, squares), 17)] = over(picture.replace("###..", "###s."), 10) else panic("one gap")
+  expect squares == [grid.square_at(8, 1), grid.square_at(8, 2)]
+}

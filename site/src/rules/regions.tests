@@ -63,3 +63,7 @@ test "an opening in a wall is as wide as its clear part, whichever way it faces"
     }
   }
 }
+
+test "a door that opens straight onto an exit is as wide as they both are" {
+  expect width("#EEE#\n#DDD#\n.....", :door) == 3 and width("#EEE#\n#DDD#\n.....", :exit) == 3
+}

@@ -54,3 +54,13 @@ test "the verdict counts places, and not warnings" {
   report = report_on("Esss", Limits { walk: 2, crowding: 2, dependence: 2 })
   expect report.warnings.size == 3 and verdict(report) == :needs_attention(2)
 }
+
+test "the verdict counts trapped people, and not their rooms" {
+  expect verdict(report_on("sss#ss#sE")) == :trapped(5)
+}
+
+test "a gap is named for the room that it's in" {
+  report = report_on("ssss#....E\nssss.....#\nssss#....#\nssss#....E", Limits { dependence: 15 })
+  expect spoken(report) == ["Passage in Corridor. Only way out. They have no route that avoids it."]
+  expect place_detail(report, report.warnings[0].reading.place) == "1 m wide"
+}
