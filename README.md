@@ -20,20 +20,46 @@ Press `?` for the keys.
 
 ## The rules that it keeps
 
-**Each occupant is counted at exactly one exit, or is listed as trapped.** It's proved, with all exits open and with each one blocked, that a person is counted at the exit where their route ends, that the trapped are just those who have no route, and that together they come to all the people that the rooms hold. It's also proved that someone has a route whenever allowed steps could take them to an exit, and that it's the shortest. Gathering squares into rooms, doors and exits is only tested.
+"Every run" means with all exits open, and with each one blocked in turn.
+
+**Each occupant is counted at exactly one exit, or is listed as trapped.** It's proved that in every run a person is counted at the exit where their route ends, that the trapped are just those who have no route, and that together they come to all the people that the rooms hold. The list of the trapped leaves none of them out. Someone has a route whenever allowed steps could take them to an exit, and it's the shortest.
 
 **Routes never squeeze diagonally between touching walls.** It's proved that each step of a route goes to one of the eight squares around it, and never into a wall or diagonally past one.
 
-**Every warning names the measured value and the user's limit that it exceeds.** It's proved that a warning's value is over its limit, that the limit comes from the plan, and that its text has both. It's proved too that rounding a walk or a load never hides an excess or invents one, and that the floor is never called clear while there's a warning, or while someone is trapped with all exits open. Picking the right limit for each kind of warning, and writing out its numbers, are only tested.
+**Every warning names the measured value and the user's limit that it exceeds.** It's proved that a warning's text is the measured value, "over your limit of", and then the limit, each with the right digits and unit. The value is one that was measured at that place in that run, and it's over the plan's limit for that kind of warning. Rounding a walk or a load never hides an excess or invents one.
 
-These are also only tested: the loads on inner doors, painted widths, each room's longest walk, finding the single passages, that every measurement gets judged, painting, saving, and all that the page draws and prints. Page tests read its figures and drawings back, and generated floors compare the routes with a slow model, and the passages with the routes.
+**The figures come from the plan.** These are proved:
+
+- Every square of floor, door or exit is in exactly one room, door or exit. Each of those is in one piece, and leaves out nothing that's joined to it.
+- A room holds its area at the plan's scale, divided by the plan's area for each person and rounded up. Its people stand on its floor.
+- A door or an exit has its measured width if there is one, and otherwise its painted width at the plan's scale. Counting how many squares wide it's painted is only tested.
+- A door's load is the number of people whose routes go through it.
+- A room's walk is the route from its farthest square, at the plan's scale.
+- A blocked run walls up all of the exit that it names and nothing else, and that exit takes nobody.
+- The people who depend on a passage are just those who'd lose their last route if it were closed, apart from any who stand in it.
+
+**Nothing that's over a limit goes without a warning.** It's proved that in every run each door, each exit and each occupied room with a way out is judged, and that an excess has a warning, from that run or with the same value from the run with all exits open. If too many people depend on a door, an exit or a gap, they're all behind a passage that has a warning. Each warning is listed under its own place's number. So the floor is only called clear if no walk or load is over its limit in any run, nobody is trapped with all exits open, and no blocked exit traps more people than may depend on one passage. It is called clear if it has people, none is trapped with all exits open, and there's no warning.
+
+### Where the proofs stop
+
+They start from a plan, and end at the figures, the lists and a warning's text. They're about a check that finishes. That it does finish, without a panic, is only tested, on floors up to the full size of the paper. A number that's typed in, or read from a file, is checked against its range at run time.
+
+These are only tested:
+
+- Painting, undo, saving and opening files.
+- Painted widths, spreading people evenly, and the names and letters of places.
+- Which steps are allowed, beyond the rule on walls above.
+- That a warning isn't repeated, that a corridor is reported once and at its mouth, and that a reported gap is at most 3 m wide.
+- The tables, each warning's heading and explanation, the verdict's wording and counts, and all that the page draws and prints.
+
+Page tests read the figures and drawings back. On generated plans, with their own scales, areas, widths and limits, the loads, the gaps and the warnings are compared with a slow model, and the tables and the sheet with the check's results.
 
 ## Where the brief was silent
 
 - **Paper.** It's 72 by 48 squares of 0.25, 0.5 or 1 m, for one floor. Units are metric. A stair is painted as an exit.
 - **People.** A room is a joined patch of one use. It holds its area divided by the area for each person, rounded up, and they're spread evenly. A corridor holds nobody, and walks from it aren't judged.
 - **Walks.** Everyone takes the shortest walk, however crowded it is, and a tie goes to whichever route is found first. Steps are straight or diagonal, doors are entered head on, and nobody walks on bare paper. So a walk across open floor can come out about 8% longer than a taut string. A room's walk is from its farthest square. Furniture, queues and smoke are left out.
-- **Doors.** A load is in people per meter of width, and is only checked at doors and exits. Only the part of an opening that has floor beside it counts as its width. Repainting an opening to another size forgets its measured width. Exits that touch, even at a corner, are one exit.
+- **Doors.** A load is in people per meter of width, and is only checked at doors and exits. Only the part of an opening that has floor beside it counts as its width. An opening is measured as a whole, so one that's painted to jut out into a room can come out wider than the hole in the wall. Paint it along the wall, or enter its measured width. Repainting an opening to another size forgets its measured width. Exits that touch, even at a corner, are one exit.
 - **Blocked exits** have their own limits for walks and loads. The list doesn't repeat a warning for a blocked exit that leaves its value the same.
 - **One passage.** That's a door, an exit, or a line of floor along a row or a column, up to 3 m from wall to wall. People depend on it if closing it leaves them no way out. A corridor is reported once, and not at all if the door or exit at its end already speaks for the same people.
 - **Trapped people** are always listed, apart from the warnings, since no limit makes them acceptable. If they're only trapped when an exit is blocked, that raises a warning when they're more than may depend on one passage.
@@ -41,6 +67,6 @@ These are also only tested: the loads on inner doors, painted widths, each room'
 
 ## The code
 
-In site/src, rules/ has no vars or views, and holds every claim. Start at rules/inspection.stet. state/ is what the page remembers, drawing/ is the floor plan, panels/ is the rest of the screen, and sheet/ is the printout.
+In site/src, rules/ has no vars or views, and holds every claim. Start at rules/inspection.stet. The longer lemmas are in rules/proofs/, and the slow model is rules/model.tests. state/ is what the page remembers, drawing/ is the floor plan, panels/ is the rest of the screen, and sheet/ is the printout.
 
 It uses Stet's look, data_table, zoomable, undo, uploads, icons, tabs, menus, dialog, toasts, tooltips and shortcuts. It leaves out panes, since the drawing has a fixed shape and zooms, and on a phone the side panel goes below it.
