@@ -73,6 +73,11 @@ pub fn find(floor: Floor, kind: Kind) -> Regions {
   for start in 0..square_count {
     invariant every squares in all { is_region(floor, squares) }
 
+    // Only squares of this kind are gathered, and only into regions that have been found.
+    invariant every square: Square {
+      if by_square[square] is some(index) { index < all.size and kind_of(floor.at(square)) == kind }
+    }
+
     // Each square that's been gathered knows its region.
     invariant every index, squares in all {
       every square: Square { squares.has(square) == (by_square[square] == index) }
