@@ -40,6 +40,22 @@ test "a place's warnings share one number" {
   expect found == [(1, :exit(0), 2), (2, :room(0), 1)]
 }
 
+test "a wide door in a slanting wall is one door, on which the room behind it depends" {
+  picture = """
+    #.......E
+    s#......#
+    ssD.....#
+    sssD....#
+    ssssD...#
+    sssss#..#
+    ssssss#.E
+    """
+  report = inspect(Plan { ..plan_of(drawn(picture)), limits: Limits { dependence: 20 } })
+  expect report.site.doors.map(door => door.width()) == [3000]
+  expect report.warnings.map(warning => warning.reading)
+    == [Reading { place: :door(0), rule: :dependence, measured: 21 }]
+}
+
 test "an empty sheet has nothing to report" { expect inspect(plan_of(drawn(""))).findings() == [] }
 
 test "a run's own warnings and distant squares go by the limits for that run" {
