@@ -4,6 +4,7 @@ import ./floor { Floor, Tile, Use }
 import ./grid { Column, Row, Scale, Square }
 import ./limits { Limits, Meters, PeopleLimit, WalkLimit }
 import ./occupants { Allowance, SquareMeters }
+import ./painting { Stroke, Tool }
 import ./plan { Millimeters, Plan }
 
 pub fn drawn(picture: Str) -> Floor {
@@ -113,4 +114,33 @@ pub fn generated_plan(seed: u64) -> Plan {
 
 fn near(edit dice: random.Rng, most: Int) -> Int {
   if dice.below(3) == 0 { 9999 } else { dice.below(most) }
+}
+
+// A crowd, which a wall shuts off from a lobby with two exits. `middle` has ten of that wall's
+// squares in order, well away from its ends.
+pub data Divided { plan: Plan, middle: List<Square> }
+
+pub type HoleSize = Int where 1 <= it <= 10
+
+// The wall runs along a row, down a column, or at any angle between.
+pub fn divided(seed: u64) -> Divided {
+  var dice = random.new(seed)
+  is_turned = dice.chance(0.5)
+  left = dice.between(8, 31)
+  right = if dice.chance(0.25) { left } else { dice.between(8, 31) }
+
+  var plan = plan_of(Floor())
+  painting.apply(edit plan, stroke(:room, (0, 0), (23, 39), is_turned))
+  wall = stroke(:wall, (0, left), (23, right), is_turned)
+  painting.apply(edit plan, wall)
+  painting.apply(edit plan, Stroke { ..stroke(:fill, (1, 38), (1, 38), is_turned), use: :corridor })
+  painting.apply(edit plan, stroke(:exit, (1, 39), (4, 39), is_turned))
+  painting.apply(edit plan, stroke(:exit, (19, 39), (22, 39), is_turned))
+  Divided { middle: wall.tiles(plan.floor).keys()[7..17], plan }
+}
+
+fn stroke(tool: Tool, from: (Int, Int), to: (Int, Int), is_turned: Bool) -> Stroke {
+  [start, end] = [from, to].map(((x, y)) => Square(if is_turned { x * 72 + y } else { y * 72 + x }))
+    else panic("a stroke has two ends")
+  Stroke { tool, use: :standing, from: start, to: end }
 }

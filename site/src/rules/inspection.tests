@@ -1,4 +1,4 @@
-import ./helpers { drawn, generated_plan, numbers, plan_of }
+import ./helpers { HoleSize, divided, drawn, generated_plan, numbers, plan_of }
 import ./limits { Reading, Rule }
 import ./model
 
@@ -54,6 +54,21 @@ test "a wide door in a slanting wall is one door, on which the room behind it de
   expect report.site.doors.map(door => door.width()) == [3000]
   expect report.warnings.map(warning => warning.reading)
     == [Reading { place: :door(0), rule: :dependence, measured: 21 }]
+}
+
+test "a doorway at any angle is one door, and its whole width takes the whole crowd" (
+  seed: u64,
+  size: HoleSize,
+) {
+  var hall = divided(seed)
+  for square in hall.middle[..size] { hall.plan.floor.paint(square, :door) }
+  report = inspect(hall.plan)
+  crowd = report.site.occupants.size
+  expect report.site.doors.map(door => door.width()) == [size * 1000]
+  expect report.open.through_doors == [crowd]
+  expect report.warnings.any(
+    warning => warning.reading == Reading { place: :door(0), rule: :dependence, measured: crowd }
+  )
 }
 
 test "an empty sheet has nothing to report" { expect inspect(plan_of(drawn(""))).findings() == [] }
