@@ -10,10 +10,17 @@ pub proof fn next_to_is_touching(a: Square, b: Square) {
   claim is_next_to(a, b, grid.sides) == (grid.are_touching(a, b) and not grid.is_diagonal(a, b))
 }
 
-// Each square after the first `count` is next to one that comes before it.
-pub spec fn spreads(reached: [Square], count: Size, directions: [Direction]) -> Bool {
+// Each square after the first `count` is a step from one that comes before it.
+pub spec fn spreads(
+  reached: [Square],
+  count: Size,
+  directions: [Direction],
+  can_step: fn(Square, Square) -> Bool,
+) -> Bool {
   every i in count..reached.size {
-    any j in 0..i { is_next_to(reached[j], reached[i], directions) }
+    any j in 0..i {
+      is_next_to(reached[j], reached[i], directions) and can_step(reached[j], reached[i])
+    }
   }
 }
 
@@ -21,16 +28,15 @@ pub spec fn spreads(reached: [Square], count: Size, directions: [Direction]) -> 
 pub fn flood(
   starts: [Square],
   directions: [Direction],
-  can_enter: fn(Square) -> Bool,
+  can_step: fn(Square, Square) -> Bool,
 ) -> List<Square> {
-  claim starts.is_prefix_of(result) and spreads(result, starts.size, directions)
-  claim every i in starts.size..result.size { can_enter(result[i]) }
+  claim starts.is_prefix_of(result) and spreads(result, starts.size, directions, can_step)
   claim if starts.all_distinct(square => square) { result.all_distinct(square => square) }
 
   // It only stops where it can't go on.
   claim every from in result {
     every to: Square {
-      if is_next_to(from, to, directions) and can_enter(to) { result.has(to) }
+      if is_next_to(from, to, directions) and can_step(from, to) { result.has(to) }
     }
   }
 
@@ -44,11 +50,11 @@ pub fn flood(
   var visited = 0
   while visited < reached.size {
     invariant every square: Square { is_reached[square] == reached.has(square) }
-    invariant spreads(reached, starts.size, directions)
+    invariant spreads(reached, starts.size, directions, can_step)
     invariant if starts.all_distinct(square => square) { reached.all_distinct(square => square) }
     invariant every from in reached[..visited] {
       every to: Square {
-        if is_next_to(from, to, directions) and can_enter(to) { reached.has(to) }
+        if is_next_to(from, to, directions) and can_step(from, to) { reached.has(to) }
       }
     }
 
@@ -56,14 +62,14 @@ pub fn flood(
     for at, direction in directions {
       invariant before.is_prefix_of(reached)
       invariant every square: Square { is_reached[square] == reached.has(square) }
-      invariant spreads(reached, starts.size, directions)
+      invariant spreads(reached, starts.size, directions, can_step)
       invariant if starts.all_distinct(square => square) { reached.all_distinct(square => square) }
       invariant every tried in directions[..at] {
-        if grid.neighbor(reached[visited], tried) is some(to) and can_enter(to) { reached.has(to) }
+        if grid.neighbor(reached[visited], tried) is some(to) and can_step(reached[visited], to) { reached.has(to) }
       }
 
       next = grid.neighbor(reached[visited], direction) else continue
-      if is_reached[next] or not can_enter(next) { continue }
+      if is_reached[next] or not can_step(reached[visited], next) { continue }
       prove is_next_to(reached[visited], next, directions)
 
       is_reached[next] = true

@@ -86,7 +86,8 @@ fn joins(tiles: Tiles, patch: [Int], square: Int) -> Bool {
   if patch.has(square) or tiles[square] != tiles[patch[0]] { return false }
   patch.any(other => {
     apart = (square % 72 - other % 72).pow(2) + (square / 72 - other / 72).pow(2)
-    apart == 1 or apart == 2 and tiles[square] == :exit
+    is_one_doorway = tiles[square] == :door and steps(tiles, square).any(it => it.0 == other)
+    apart == 1 or apart == 2 and (tiles[square] == :exit or is_one_doorway)
   })
 }
 

@@ -99,7 +99,7 @@ pub fn find(site: Building, open: Routes, limit: Int) -> List<Passage> {
       any other in found { is_behind(other, done, site) }
     }
 
-    stretch = marked(flood(gap.squares, grid.sides, square => {
+    stretch = marked(flood(gap.squares, grid.sides, (_, square) => {
       narrow[square] or site.floor.at(square) is :door | :exit
     }))
 
@@ -161,7 +161,7 @@ fn reach_from_exits(site: Building, closed: Floor) -> List<Square> {
     }
   }
 
-  reached = flood(starts, grid.sides, square => closed.at(square).is_walkable())
+  reached = flood(starts, grid.sides, (_, square) => closed.at(square).is_walkable())
   prove every after: Routes {
     if every square: Square { after.floor.at(square) == closed.at(square) } {
       every square: Square { reached.has(square) == (after.at(square) is not none) }

@@ -15,11 +15,14 @@ pub fn kind_of(tile: Tile) -> Kind? {
 }
 
 // Squares are joined if they're painted alike and share a side. Exits also join at their corners,
-// or one in a slanting wall would pass for several that back each other up.
+// or one in a slanting wall would pass for several that back each other up. So do doors that have
+// floor on both sides of the corner. Where a wall meets them there, they belong to different rooms.
 pub spec fn are_joined(floor: Floor, a: Square, b: Square) -> Bool {
-  floor.at(a) == floor.at(b)
-    and grid.are_touching(a, b)
-    and (floor.at(a) == :exit or not grid.is_diagonal(a, b))
+  if floor.at(a) != floor.at(b) or not grid.are_touching(a, b) { return false }
+  if floor.at(a) == :exit or not grid.is_diagonal(a, b) { return true }
+  floor.at(a) == :door
+    and floor.at(grid.square_at(grid.column_of(a), grid.row_of(b))) is :room(_)
+    and floor.at(grid.square_at(grid.column_of(b), grid.row_of(a))) is :room(_)
 }
 
 // Nothing outside the patch is joined to it.
@@ -111,8 +114,11 @@ pub fn region_around(floor: Floor, start: Square) -> List<Square> {
   claim result.has(start) and is_region(floor, result)
 
   tile = floor.at(start)
-  directions: List<Direction> = if tile == :exit { Direction.all } else { grid.sides }
-  reached = flood([start], directions, square => floor.at(square) == tile)
+  directions: List<Direction> = if tile is :exit | :door { Direction.all } else { grid.sides }
+  reached = flood([start], directions, (from, to) => {
+    floor.at(to) == tile and (tile != :door or floor.allows_step(from, to))
+  })
+
   prove every square in reached { floor.at(square) == tile }
   prove is_whole(floor, reached)
   prove every i in 1..reached.size {

@@ -14,9 +14,10 @@ test "a room ends at a wall, a door or another use" {
   expect sizes("s#\n#s", :room) == [1, 1]
 }
 
-test "exits join at a corner, and doors don't" {
-  expect sizes("E.\n.E", :exit) == [2]
-  expect sizes("D.\n.D", :door) == [1, 1]
+test "exits join at a corner, and so do doors unless a wall meets them there" {
+  expect sizes("E.\n.E", :exit) == [2] and sizes("E#\n.E", :exit) == [2]
+  expect sizes("D.\n.D", :door) == [2] and sizes("D#\n.D", :door) == [1, 1]
+  expect sizes("s.\n.s", :room) == [1, 1, 1, 1]
 }
 
 test "an opening is measured across, however thick its wall is" {

@@ -3,7 +3,10 @@
 part of passages
 
 proof fn the_reached_have_routes(after: Routes, reached: [Square], exits: Size) {
-  require flooding.spreads(reached, exits, grid.sides)
+  require every i in exits..reached.size {
+    any j in 0..i { flooding.is_next_to(reached[j], reached[i], grid.sides) }
+  }
+
   require every i, square in reached {
     if i < exits { after.floor.at(square) == :exit } else { after.floor.at(square).is_walkable() }
   }
