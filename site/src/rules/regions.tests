@@ -31,6 +31,16 @@ test "the part of an opening that faces a wall isn't counted" {
   expect width("....\nDDDD\n..##", :door) == 2
 }
 
+test "an opening that juts into a room is only as wide as its hole" {
+  expect width(".D.\n#D#\n.D.", :door) == 1
+  expect width(" E \n#E#\n.E.\n.E.\n.E.", :exit) == 1
+}
+
+test "an opening that two rooms share is only as wide as the narrower share" {
+  expect width("ss#ooo\nDDDDDD\n......", :door) == 2
+  expect width("#ss#ooo#\n#EEEEEE#", :exit) == 2
+}
+
 test "each square is in just one region, which knows it" (dice: [u8; 63], kind: Kind) {
   floor = jumbled(dice)
   regions = find(floor, kind)
