@@ -1,4 +1,5 @@
-import ./helpers { drawn, plan_of }
+import ./floor { Tile }
+import ./helpers { HoleSize, divided, drawn, plan_of }
 
 test "a room holds its area divided by its allowance, rounded up" {
   var source = Plan { floor: drawn("sss#ttt.\nsss#ttt.") }
@@ -28,6 +29,34 @@ test "a measured width stands in for the painted one" {
     == [("Exit A", 850), ("Exit B", 1500)]
   source.set_width([0, 1], none)
   expect survey(source).exits[0].width() == 1000
+}
+
+// How far a stroke runs on from a hole, and which way.
+data Overrun { from: u8, direction: u8, length: u8 }
+
+test "however an opening is painted over a wall, it's no wider than the hole that it makes" (
+  seed: u64,
+  size: HoleSize,
+  overruns: [Overrun; 3],
+  is_exit: Bool,
+) {
+  var hall = divided(seed)
+  walls = hall.plan.floor.tiles.count(tile => tile == :wall)
+  tile: Tile = if is_exit { :exit } else { :door }
+  for square in hall.middle[..size] { hall.plan.floor.paint(square, tile) }
+  for overrun in overruns {
+    var square = hall.middle[overrun.from % size]
+    for _ in 0..overrun.length % 6 {
+      square = grid.neighbor(square, grid.sides[overrun.direction % 4])
+        else panic("it's far from the edge")
+      hall.plan.floor.paint(square, tile)
+    }
+  }
+
+  hole = walls - hall.plan.floor.tiles.count(it => it == :wall)
+  site = survey(hall.plan)
+  opening = (site.doors + site.exits).first_where(it => it.squares.has(hall.middle[0]))
+  expect opening is some(found) and found.width() <= hole * 1000
 }
 
 test "a door knows the rooms on each side of it" {

@@ -75,6 +75,18 @@ test "an opening in a wall is as wide as its clear part, whichever way it faces"
   }
 }
 
+test "no room is given more of an opening's width than opens on it, whichever way it faces" {
+  shares = [each(1..=4), each(1..=4), each(2, 5)]
+  front = "#{shares.map(share => "s".repeat(share)).join("#")}#"
+  for (symbol, behind, kind) in [("D", ".", Kind.door), ("E", " ", :exit)] {
+    var lines: List<Text> = [front, "#{symbol.repeat(front.size - 2)}#", behind.repeat(front.size)]
+    for _ in 0..4 {
+      expect width(lines.join("\n"), kind) == shares.min()
+      lines = turned(lines)
+    }
+  }
+}
+
 test "a door that opens straight onto an exit is as wide as they both are" {
   expect width("#EEE#\n#DDD#\n.....", :door) == 3 and width("#EEE#\n#DDD#\n.....", :exit) == 3
 }
