@@ -2,6 +2,7 @@
 import ./flooding { flood, is_next_to, next_to_is_touching }
 import ./floor { Floor, Tile }
 import ./grid { Direction, Square, square_count }
+import ./jambs
 
 pub type Kind = room | door | exit
 
@@ -136,7 +137,8 @@ pub fn region_around(floor: Floor, start: Square) -> List<Square> {
 
 // How many squares wide a door or an exit is. That goes by how many of its squares open toward each
 // side, so one in a thick wall isn't measured along the passage. An exit is as wide as its widest
-// side. A door needs a way in and a way out, so it's as wide as its second widest.
+// side. A door needs a way in and a way out, so it's as wide as its second widest. Neither is wider
+// than its narrowest point between walls, since its whole load may have to get through there.
 pub fn squares_across(floor: Floor, opening: [Square]) -> Int {
   claim result >= 1
 
@@ -147,7 +149,8 @@ pub fn squares_across(floor: Floor, opening: [Square]) -> Int {
   tile = floor.at(opening[0])
   open_sides = grid.sides.map(side => opening.count(square => opens_toward(floor, square, side)))
   [_, _, second_widest, widest] = open_sides.sorted() else panic("a square has four sides")
-  max(if tile == :exit { widest } else { second_widest }, 1)
+  facing = if tile == :exit { widest } else { second_widest }
+  max(min(facing, jambs.narrowest(floor, opening) else facing), 1)
 }
 
 fn opens_toward(floor: Floor, square: Square, side: Direction) -> Bool {

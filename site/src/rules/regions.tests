@@ -36,6 +36,14 @@ test "an opening that juts into a room is only as wide as its hole" {
   expect width(" E \n#E#\n.E.\n.E.\n.E.", :exit) == 1
 }
 
+test "a stair is as wide as it's painted, in the open or against a wall" {
+  expect width(".....\n.EEE.\n.....", :exit) == 3 and width("#####\n#EEE.\n.....", :exit) == 3
+}
+
+test "an opening that's dragged on past the corner of its room keeps its width" {
+  expect width("#sss#\n#EEEEE", :exit) == 3 and width("#sss#\n#DDDDD\n#...#", :door) == 3
+}
+
 test "an opening that two rooms share is only as wide as the narrower share" {
   expect width("ss#ooo\nDDDDDD\n......", :door) == 2
   expect width("#ss#ooo#\n#EEEEEE#", :exit) == 2
