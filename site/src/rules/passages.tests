@@ -48,6 +48,39 @@ test "a hole in a wall is a passage, even though no door is painted there" {
   expect over(picture, 10) == [(:exit(0), 33), (:gap(0, [grid.square_at(4, 1)]), 16)]
 }
 
+test "a hole in a slanting wall is a passage, and so is one in a room's corner" {
+  slanting = """
+    #.......E
+    s#......#
+    ss#.....#
+    sss.....#
+    ssss#...#
+    sssss#..#
+    ssssss#.E
+    """
+  corner = """
+    ssss#...E
+    ssss#...#
+    ssss#...#
+    sss.....#
+    ###.....#
+    ........#
+    ........E
+    """
+  expect over(slanting, 10).map(found => found.1) == [21]
+  expect over(corner, 10).map(found => found.1) == [15]
+}
+
+test "a hole is still a passage when a door is painted over part of it" {
+  picture = """
+    ssss#....E
+    ssssD....#
+    ssss.....#
+    ssss#....E
+    """
+  expect over(picture, 10).map(found => found.1) == [16]
+}
+
 test "a corridor to a lone exit isn't reported beside that exit" {
   expect over("sss.....E", 1) == [(:exit(0), 3)]
 }
