@@ -1,6 +1,6 @@
 import ./building
 import ./grid { Scale }
-import ./helpers { drawn, generated_plan, jumbled, numbers, plan_of }
+import ./helpers { divided, drawn, generated_plan, jumbled, numbers, plan_of }
 import ./model
 import ./plan { Plan }
 
@@ -133,6 +133,29 @@ test "3 m is the widest passage at every scale" (scale: Scale) {
     expect found.map(passage => Int(passage.squares.size))
       == if hole == widest { [hole] } else { [] }
   }
+}
+
+type Breach = List<Bool> where 1 <= it.size <= 8
+
+test "a crowd's one way out is reported once if it's at most 3 m wide, whatever its angle" (
+  seed: u64,
+  has_door: Breach,
+  scale: Scale,
+) {
+  var hall = divided(seed)
+  for at, is_door in has_door {
+    hall.plan.floor.paint(hall.middle[1 + at], if is_door { :door } else { :room(:corridor) })
+  }
+
+  // By Pythagoras, between the nearest corners of the wall's two ends.
+  (one, other) = (Int(hall.middle[0]), Int(hall.middle[has_door.size + 1]))
+  clear = [one % 72 - other % 72, one / 72 - other / 72].map(apart => max(apart.abs() - 1, 0))
+  is_narrow = clear.sum(squares => (squares * scale.millimeters).pow(2)) <= 3000 * 3000
+
+  site = building.survey(Plan { ..hall.plan, scale })
+  most = site.occupants.size * 3 / 4
+  found = find(site, routes.find(site.floor), most).filter(passage => passage.dependents > most)
+  expect found.size == if is_narrow or not has_door.has(false) { 1 } else { 0 }
 }
 
 test "by a slow model, each gap that's reported is one, and none goes unspoken for" (seed: u64) {
