@@ -38,7 +38,7 @@ Press `?` for the keys.
 - A blocked run walls up all of the exit that it names and nothing else, and that exit takes nobody.
 - The people who depend on a passage are just those who'd lose their last route if it were closed, apart from any who stand in it.
 
-**Nothing that's over a limit goes without a warning.** It's proved that in every run each door, each exit and each occupied room with a way out is judged, and that an excess has a warning, from that run or with the same value from the run with all exits open. If too many people depend on a door, an exit or a gap, they're all behind a passage that has a warning. Each warning is listed under its own place's number. So the floor is only called clear if no walk or load is over its limit in any run, nobody is trapped with all exits open, and no blocked exit traps more people than may depend on one passage. It is called clear if it has people, none is trapped with all exits open, and there's no warning.
+**Nothing that's over a limit goes without a warning.** It's proved that in every run each door, each exit and each occupied room with a way out is judged, and that an excess has a warning, from that run or with the same value from the run with all exits open. If too many people depend on a door, an exit, or a gap of bare floor along a row or a column, they're all behind a passage that has a warning. Each warning is listed under its own place's number. So the floor is only called clear if no walk or load is over its limit in any run, nobody is trapped with all exits open, and no blocked exit traps more people than may depend on one passage. It is called clear if it has people, none is trapped with all exits open, and there's no warning.
 
 ### Where the proofs stop
 
@@ -49,6 +49,7 @@ These are only tested:
 - Painting, undo, saving and opening files.
 - Painted widths, spreading people evenly, and the names and letters of places.
 - Which steps are allowed, beyond the rule on walls above.
+- Finding a gap that slants, or that's partly a door.
 - That a warning isn't repeated, that a corridor is reported once and at its mouth, and that a reported gap is at most 3 m wide.
 - The tables, each warning's heading and explanation, the verdict's wording and counts, and all that the page draws and prints.
 
@@ -61,7 +62,7 @@ Page tests read the figures and drawings back. On generated plans, with their ow
 - **Walks.** Everyone takes the shortest walk, however crowded it is, and a tie goes to whichever route is found first. Steps are straight or diagonal, doors are entered head on, and nobody walks on bare paper. So a walk across open floor can come out about 8% longer than a taut string. A room's walk is from its farthest square. Furniture, queues and smoke are left out.
 - **Doors.** A load is in people per meter of width, and is only checked at doors and exits. Only the part of an opening that has floor beside it counts as its width. It's never wider than its narrowest point between two walls. So one that juts into a room is as wide as its hole, and one that runs past a partition or a pillar is as wide as its narrowest part. Paint that as two openings, or enter its measured width. Repainting an opening to another size forgets its measured width. Exits that touch, even at a corner, are one exit. So are doors, as in a slanting wall, unless a wall meets them at that corner.
 - **Blocked exits** have their own limits for walks and loads. The list doesn't repeat a warning for a blocked exit that leaves its value the same.
-- **One passage.** That's a door, an exit, or a line of floor along a row or a column, up to 3 m from wall to wall. People depend on it if closing it leaves them no way out. A corridor is reported once, and not at all if the door or exit at its end already speaks for the same people.
+- **One passage.** That's a door, an exit, or a gap of up to 3 m from wall to wall. A gap may lie at any angle, and a door may fill part of it. People depend on a passage if closing it leaves them no way out. A corridor is reported once, and not at all if the door or exit at its end already speaks for the same people. A gap that slants, or is partly a door, is left out if any other passage speaks for them.
 - **Trapped people** are always listed, apart from the warnings, since no limit makes them acceptable. If they're only trapped when an exit is blocked, that raises a warning when they're more than may depend on one passage.
 - **A new floor or a sample** keeps your limits and areas, and an opened file brings its own. Undo takes back any of these, until the page is reloaded or another tab changes the plan.
 

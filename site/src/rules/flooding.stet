@@ -65,7 +65,9 @@ pub fn flood(
       invariant spreads(reached, starts.size, directions, can_step)
       invariant if starts.all_distinct(square => square) { reached.all_distinct(square => square) }
       invariant every tried in directions[..at] {
-        if grid.neighbor(reached[visited], tried) is some(to) and can_step(reached[visited], to) { reached.has(to) }
+        if grid.neighbor(reached[visited], tried) is some(to) and can_step(reached[visited], to) {
+          reached.has(to)
+        }
       }
 
       next = grid.neighbor(reached[visited], direction) else continue

@@ -42,6 +42,20 @@ pub fn is_diagonal(a: Square, b: Square) -> Bool {
   column_of(a) != column_of(b) and row_of(a) != row_of(b)
 }
 
+// The squares on a straight line, including both ends. Each touches the next.
+pub fn line(from: Square, to: Square) -> List<Square> {
+  (across, down) = (column_of(to) - column_of(from), row_of(to) - row_of(from))
+  steps = max(across.abs(), down.abs())
+  if steps == 0 { return [from] }
+  List.filled_by(
+    steps + 1,
+    step => square_at(
+      Column(column_of(from) + (2 * across * step + steps).floor_div(2 * steps)),
+      Row(row_of(from) + (2 * down * step + steps).floor_div(2 * steps)),
+    ),
+  )
+}
+
 // The length of a square's side.
 pub table Scale | millimeters: Int {
   quarter_meter | 250

@@ -150,7 +150,7 @@ pub fn Inspection.squares_of(self, place: Place) -> List<Square> {
     :room(index) => @site.rooms[index].squares
     :door(index) => @site.doors[index].squares
     :exit(index) => @site.exits[index].squares
-    :gap(_, squares) => squares
+    :gap(_, squares, _) => squares
   }
 }
 

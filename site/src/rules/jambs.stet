@@ -1,12 +1,13 @@
-// Measures a door or an exit between its jambs, which are the separate pieces of wall that touch it.
+// Measures a door or an exit between its jambs, which are the separate pieces of wall that touch
+// it.
 import ./floor { Floor }
 import ./grid { Column, Direction, Row, Square }
 
 // A column and a row, which may be off the paper.
 data Spot { column: Int, row: Int }
 
-// The fewest of the opening's squares that reach from one jamb to another. It's none if there aren't
-// two jambs, as with a stair in the middle of a room.
+// The fewest of the opening's squares that reach from one jamb to another. It's none if there
+// aren't two jambs, as with a stair in the middle of a room.
 pub fn narrowest(floor: Floor, opening: [Square]) -> Int? {
   spots = opening.map(square => Spot { column: grid.column_of(square), row: grid.row_of(square) })
   is_exit = floor.at(opening[0]) == :exit

@@ -85,8 +85,13 @@ pub fn width_needed(people: Int, limit: Int) -> Int {
   (people * 1000).ceil_div(limit)
 }
 
-// Each number is a position in the building's list of such places. A gap is a line across a room.
-pub type Place = room(Size) | door(Size) | exit(Size) | gap(room: Size, squares: List<Square>)
+// Each number is a position in the building's list of such places. A gap is a line across a room,
+// and its width is in millimeters.
+pub type Place =
+  | room(Size)
+  | door(Size)
+  | exit(Size)
+  | gap(room: Size, squares: List<Square>, width: Int)
 
 // `blocked` is the exit that was blocked when this was measured.
 pub data Reading { place: Place, rule: Rule, measured: Int, blocked: Size? = none }

@@ -109,6 +109,31 @@ pub fn gaps(tiles: Tiles, millimeters: Int) -> List<List<Int>> {
   found
 }
 
+// Whether the squares go from one wall to another by the fewest steps, where those walls are
+// `width` apart, to the next 50 mm.
+pub fn spans(tiles: Tiles, squares: [Int], width: Int, millimeters: Int) -> Bool {
+  if not squares.all(square => tiles.get(square) is some(:room(_) | :door)) { return false }
+  for at in 1..squares.size {
+    if not surrounding(squares[at - 1]).has(squares[at]) { return false }
+  }
+
+  for one in surrounding(squares[0]).filter(square => not tiles.has(square)) {
+    for other in surrounding(squares[squares.size - 1]).filter(square => not tiles.has(square)) {
+      clear = [one % 72 - other % 72, one / 72 - other / 72].map(apart => max(apart.abs() - 1, 0))
+      squared = clear.sum(count => (count * millimeters).pow(2))
+      if clear.max() == squares.size and (width - 50).pow(2) < squared <= width.pow(2) {
+        return true
+      }
+    }
+  }
+
+  false
+}
+
+fn surrounding(square: Int) -> List<Int> {
+  [-73, -72, -71, -1, 1, 71, 72, 73].map(offset => square + offset)
+}
+
 // The people who have a way out, and lose it if these squares are walled up.
 pub fn stranded(floor: Floor, closed: [Int], people: [Int]) -> List<Int> {
   (before, after) = (lengths(tiles_of(floor)), lengths(tiles_of(floor, walled: closed)))

@@ -1,6 +1,6 @@
 // What each tool does to a plan.
 import ./floor { Floor, Tile, Use }
-import ./grid { Column, Row, Square, column_of, row_of, square_at }
+import ./grid { Square, column_of, row_of, square_at }
 import ./plan { Plan, RoomName }
 import ./regions
 
@@ -13,9 +13,9 @@ pub fn Stroke.tiles(self, painted: Floor) -> Map<Square, Tile> {
   match @tool {
     :inspect => Map()
     :room => room_tiles(@from, @to, @use, painted)
-    :wall => all_of(:wall, line(@from, @to))
-    :door => all_of(:door, line(@from, squared_up(@from, @to)))
-    :exit => all_of(:exit, line(@from, squared_up(@from, @to)))
+    :wall => all_of(:wall, grid.line(@from, @to))
+    :door => all_of(:door, grid.line(@from, squared_up(@from, @to)))
+    :exit => all_of(:exit, grid.line(@from, squared_up(@from, @to)))
     :area => all_of(:room(@use), box(@from, @to))
     :fill => all_of(:room(@use), fillable(@to, painted))
     :erase => all_of(:outside, box(@from, @to))
@@ -59,19 +59,6 @@ fn box(from: Square, to: Square) -> List<Square> {
   }
 
   squares
-}
-
-fn line(from: Square, to: Square) -> List<Square> {
-  (across, down) = (column_of(to) - column_of(from), row_of(to) - row_of(from))
-  steps = max(across.abs(), down.abs())
-  if steps == 0 { return [from] }
-  List.filled_by(
-    steps + 1,
-    step => square_at(
-      Column(column_of(from) + (2 * across * step + steps).floor_div(2 * steps)),
-      Row(row_of(from) + (2 * down * step + steps).floor_div(2 * steps)),
-    ),
-  )
 }
 
 // Moves `to` into the row or the column of `from`, whichever is nearer.

@@ -1,4 +1,5 @@
 import ./building
+import ./grid { Column, Row }
 import ./helpers { drawn, generated_plan, plan_of }
 
 fn stroke(tool: Tool, from: (Column, Row), to: (Column, Row)) -> Stroke {
@@ -24,7 +25,7 @@ test "a wall may slant, and a door or an exit is straight" {
 }
 
 test "a wall at any angle has no holes" (from: Square, to: Square) {
-  squares = line(from, to)
+  squares = grid.line(from, to)
   expect squares.first() == from and squares.last() == to
   for index in 1..squares.size { expect grid.are_touching(squares[index - 1], squares[index]) }
 }

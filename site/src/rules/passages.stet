@@ -7,6 +7,7 @@ import ./headcount
 import ./limits { Place }
 import ./lines { gaps_across, is_gap }
 import ./occupants { Occupant }
+import ./pinches
 import ./routes { Routes }
 
 part proofs/passages
@@ -92,8 +93,10 @@ pub fn find(site: Building, open: Routes, limit: Int) -> List<Passage> {
 
   // A corridor is a long row of gaps, so only the first that speaks for its people is kept.
   gaps = gaps_across(site, :east) + gaps_across(site, :south)
-  narrow = marked(gaps.flat_map(gap => gap))
-  over = gaps_over(limit, gaps, site, open)
+  straight = Set.of(gaps)
+  pinched = pinches_over(limit, straight, site, open)
+  narrow = marked(gaps.flat_map(gap => gap) + pinched.flat_map(pinch => pinch.squares))
+  over = by_rank(gaps_over(limit, gaps, site, open) + pinched, open)
   for at, gap in over {
     invariant every done in over[..at] {
       any other in found { is_behind(other, done, site) }
@@ -103,7 +106,12 @@ pub fn find(site: Building, open: Routes, limit: Int) -> List<Passage> {
       narrow[square] or site.floor.at(square) is :door | :exit
     }))
 
-    is_told = found.any(other => stretch[other.squares[0]] and covers(other, gap, site))
+    // The pinches along a slanting corridor needn't touch, so any passage may speak for one.
+    is_pinch = not straight.has(gap.squares)
+    is_told = found.any(
+      other => (is_pinch or other.squares.any(square => stretch[square]))
+        and covers(other, gap, site)
+    )
     if not is_told { found.push(gap) }
   }
 
@@ -178,8 +186,6 @@ fn reach_from_exits(site: Building, closed: Floor) -> List<Square> {
   reached
 }
 
-// Those with the most dependents come first, then the narrowest, and then the nearest to an exit.
-// So a corridor is marked at its mouth.
 fn gaps_over(limit: Int, gaps: [List<Square>], site: Building, open: Routes) -> List<Passage> {
   proved require is_closed_in([], site, open) and every gap in gaps { is_gap(site, gap) }
   claim every passage in result { passage.is_true_to(site, open) }
@@ -202,7 +208,7 @@ fn gaps_over(limit: Int, gaps: [List<Square>], site: Building, open: Routes) -> 
     // Whoever depends on a gap walks through it, so a quiet one needn't be tried.
     if gap.sum(square => traffic[square]) <= limit { continue }
     room = site.room_regions.index_at(gap[0]) else panic("all floor is in a room")
-    passage = close(site, open, :gap(room, gap), gap)
+    passage = close(site, open, :gap(room, gap, gap.size * site.scale.millimeters), gap)
     prove every after: Routes {
       if is_closed_in(gap, site, after) {
         passage.speaks_for(site, open, after)
@@ -214,12 +220,38 @@ fn gaps_over(limit: Int, gaps: [List<Square>], site: Building, open: Routes) -> 
     if passage.dependents > limit { over.push(passage) }
   }
 
-  over.sort_by(passage => {
+  over
+}
+
+// Leaves out the pinches that are tried as straight gaps.
+fn pinches_over(
+  limit: Int,
+  straight: Set<List<Square>>,
+  site: Building,
+  open: Routes,
+) -> List<Passage> {
+  claim every passage in result { passage.is_true_to(site, open) }
+
+  var over = List<Passage>()
+  for pinch in pinches.find(site) {
+    if straight.has(pinch.squares) { continue }
+    passage = close(site, open, :gap(pinch.room, pinch.squares, pinch.width), pinch.squares)
+    if passage.dependents > limit { over.push(passage) }
+  }
+
+  over
+}
+
+// Those with the most dependents come first, then the narrowest, and then the nearest to an exit.
+// So a corridor is marked at its mouth.
+fn by_rank(found: [Passage], open: Routes) -> List<Passage> {
+  claim every passage in found { result.has(passage) }
+  claim every passage in result { found.has(passage) }
+
+  found.sorted_by(passage => {
     to_exit = open.at(passage.squares[0])?.length else 0
     (-passage.dependents, passage.squares.size, to_exit)
   })
-
-  over
 }
 
 spec fn is_behind(outer: Passage, inner: Passage, site: Building) -> Bool {

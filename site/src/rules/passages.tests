@@ -35,7 +35,7 @@ test "two doors on a dead-end corridor are one way out, which is reported once" 
     D##D#####....#
     .............E
     """
-  expect over(picture, 10) == [(:gap(1, [grid.square_at(8, 5)]), 16)]
+  expect over(picture, 10) == [(:gap(1, [grid.square_at(8, 5)], 1000), 16)]
 }
 
 test "a hole in a wall is a passage, even though no door is painted there" {
@@ -45,7 +45,7 @@ test "a hole in a wall is a passage, even though no door is painted there" {
     ssss#ssss#
     ssss#ssss#
     """
-  expect over(picture, 10) == [(:exit(0), 33), (:gap(0, [grid.square_at(4, 1)]), 16)]
+  expect over(picture, 10) == [(:exit(0), 33), (:gap(0, [grid.square_at(4, 1)], 1000), 16)]
 }
 
 test "a hole in a slanting wall is a passage, and so is one in a room's corner" {
@@ -79,6 +79,22 @@ test "a hole is still a passage when a door is painted over part of it" {
     ssss#....E
     """
   expect over(picture, 10).map(found => found.1) == [16]
+}
+
+test "a slanting corridor is reported once, with its width from wall to wall" {
+  (run, wide, width) = each((1, 4, 2250), (2, 4, 2850), (3, 4, 3000), (1, 2, 1000))
+  crowd = List.filled(8, Text("#{"s".repeat(40)}#"))
+  slant =
+    List.filled_by(12, row => "{"#".repeat(2 + row / run)}{".".repeat(wide)}".pad_end(42, '#'))
+  lobby = List.filled(8, Text("#{".".repeat(40)}#")) + ["#E{"#".repeat(38)}E#"]
+  [(:gap(_, _, found), 320)] = over((crowd + slant + lobby).join("\n"), 10) else panic("one gap")
+  expect found == width
+}
+
+test "a hole is found between walls that only the paper's edge joins" {
+  row = "ssss#{".".repeat(66)}E\n"
+  hole = "ssssD{".".repeat(67)}\nssss{".".repeat(68)}\n"
+  expect over(row.repeat(23) + hole + row.repeat(23), 100).map(found => found.1) == [4 * 48]
 }
 
 test "a corridor to a lone exit isn't reported beside that exit" {
@@ -116,7 +132,7 @@ test "whoever depends on a busy gap is behind a passage that's reported" (dice: 
 // Two crowds of 5 by 5 have a wall between them, with a hole of this many squares in it.
 fn gaps_with_hole(squares: Int) -> Int {
   rows = List.filled_by(5, row => "sssss{if row < squares { "s" } else { "#" }}sssssE")
-  over(rows.join("\n"), 10).count(found => found.0 is :gap(_, _))
+  over(rows.join("\n"), 10).count(found => found.0 is :gap(_, _, _))
 }
 
 test "a gap of 3 m is a passage, and one of 4 m isn't" {
@@ -129,7 +145,8 @@ test "3 m is the widest passage at every scale" (scale: Scale) {
     rows =
       List.filled_by(15, row => "sssssssssssss{if row < hole { "." } else { "#" }}.............E")
     site = building.survey(Plan { floor: drawn(rows.join("\n")), scale })
-    found = find(site, routes.find(site.floor), 10).filter(passage => passage.place is :gap(_, _))
+    found =
+      find(site, routes.find(site.floor), 10).filter(passage => passage.place is :gap(_, _, _))
     expect found.map(passage => Int(passage.squares.size))
       == if hole == widest { [hole] } else { [] }
   }
@@ -162,14 +179,21 @@ test "by a slow model, each gap that's reported is one, and none goes unspoken f
   source = generated_plan(seed)
   (site, limit) = (building.survey(source), source.limits.dependence)
   people = site.occupants.map(person => Int(person.square))
-  gaps = model.gaps(model.tiles_of(site.floor), source.scale.millimeters)
+  (tiles, side) = (model.tiles_of(site.floor), source.scale.millimeters)
+  gaps = model.gaps(tiles, side)
   var spoken_for = List<List<Int>>()
   for passage in find(site, routes.find(site.floor), limit) {
     behind = model.stranded(site.floor, numbers(passage.squares), people)
     expect passage.dependents == behind.size
-    if passage.place is :gap(room, squares) {
-      expect squares == passage.squares and site.rooms[room].squares.has(squares[0])
-      expect gaps.has(numbers(squares)) and behind.size > limit
+    if passage.place is :gap(room, squares, width) {
+      first = squares.first_where(square => site.floor.at(square) != :door) else panic("no floor")
+      expect squares == passage.squares and site.rooms[room].squares.has(first)
+      expect width <= 3000 and behind.size > limit
+      if gaps.has(numbers(squares)) {
+        expect width == squares.size * side
+      } else {
+        expect model.spans(tiles, numbers(squares), width, side)
+      }
     }
 
     spoken_for.push(behind)
@@ -190,7 +214,7 @@ test "a gap is reported from one person over the limit" {
     ssss#....#
     ssss#....E
     """
-  expect over(picture, 15) == [(:gap(1, [grid.square_at(4, 1)]), 16)]
+  expect over(picture, 15) == [(:gap(1, [grid.square_at(4, 1)], 1000), 16)]
   expect over(picture, 16) == []
 }
 
@@ -211,9 +235,9 @@ test "a corridor is marked where most people depend on it, and then where it's n
     ssss###......#
     ssss#####....E
     """
-  expect over(picture, 10) == [(:gap(1, [grid.square_at(6, 1)]), 16)]
+  expect over(picture, 10) == [(:gap(1, [grid.square_at(6, 1)], 1000), 16)]
 
   // One more person stands where it's wider, so all 17 only depend on its mouth.
-  [(:gap(_, squares), 17)] = over(picture.replace("###..", "###s."), 10) else panic("one gap")
+  [(:gap(_, squares, _), 17)] = over(picture.replace("###..", "###s."), 10) else panic("one gap")
   expect squares == [grid.square_at(8, 1), grid.square_at(8, 2)]
 }

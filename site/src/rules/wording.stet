@@ -16,7 +16,7 @@ pub fn place_name(report: Inspection, place: Place) -> Text {
     :room(index) => report.site.rooms[index].name
     :door(index) => report.site.doors[index].name
     :exit(index) => report.site.exits[index].name
-    :gap(room, _) => "Passage in {report.site.rooms[room].name}"
+    :gap(room, _, _) => "Passage in {report.site.rooms[room].name}"
   }
 }
 
@@ -27,7 +27,7 @@ pub fn place_detail(report: Inspection, place: Place) -> Text {
     :room(index) => people(site.rooms[index].people)
     :door(index) => site.rooms_beside(site.doors[index]).join(" / ")
     :exit(index) => site.rooms_beside(site.exits[index]).join(" / ")
-    :gap(_, squares) => "{meters(squares.size * site.scale.millimeters)} wide"
+    :gap(_, _, millimeters) => "{meters(millimeters)} wide"
   }
 }
 

@@ -1,0 +1,87 @@
+// Finds where two walls come close at any angle, as the ends of a broken wall do.
+import ./building { Building }
+import ./flooding { flood }
+import ./floor { Floor }
+import ./grid { Direction, Square, column_of, row_of, square_count }
+import ./lines { widest_gap }
+
+// A straight line from one wall to the other. Doors may fill part of it, but not all. `room` is one
+// that it's in, and `width` is in millimeters.
+pub data Pinch { room: Size, squares: List<Square>, width: Int }
+
+// Only a pinch between two parts of the same wall can shut anyone in, so the many between pillars
+// and tables are left out.
+pub fn find(site: Building) -> List<Pinch> {
+  var found = List<Pinch>()
+  for wall in walls_of(site.floor) {
+    faces =
+      wall.filter(square => around(square).any(next => site.floor.at(next).is_walkable())).sorted()
+    for at, one in faces {
+      for other in faces[at + 1..] {
+        if (row_of(other) - row_of(one) - 1) * site.scale.millimeters > widest_gap { break }
+        if between(one, other, site) is some(pinch) { found.push(pinch) }
+      }
+    }
+  }
+
+  found
+}
+
+// The joined pieces of wall and bare paper. The paper's edge stops people too, so it joins all
+// those that reach it.
+fn walls_of(floor: Floor) -> List<List<Square>> {
+  solid = List
+    .filled_by(square_count, square => Square(square))
+    .filter(square => not floor.at(square).is_walkable())
+  var walls = List<List<Square>>(), seen = Set<Square>()
+  for start in solid {
+    if seen.has(start) { continue }
+    var wall = wall_from([start], floor)
+    if wall.any(is_at_edge) { wall = wall_from(solid.filter(is_at_edge), floor) }
+    for square in wall { seen.add(square) }
+    walls.push(wall)
+  }
+
+  walls
+}
+
+fn is_at_edge(square: Square) -> Bool { around(square).size < 8 }
+
+fn wall_from(starts: [Square], floor: Floor) -> List<Square> {
+  flood(starts, Direction.all, (_, to) => not floor.at(to).is_walkable())
+}
+
+fn between(one: Square, other: Square, site: Building) -> Pinch? {
+  width = clear_width(one, other, site.scale.millimeters)
+  if not 0 < width <= widest_gap { return none }
+  if comes_closer(site.floor, one, other) or comes_closer(site.floor, other, one) { return none }
+  line = grid.line(one, other)
+  squares: List<Square> = line[1..line.size - 1]
+  if squares.any(square => site.floor.at(square) is not :room(_) | :door) { return none }
+  room = try squares.filter_map(square => site.room_regions.index_at(square)).first()
+  Pinch { room, squares, width }
+}
+
+// Between the two squares' nearest corners, rounded up to 50 mm.
+fn clear_width(one: Square, other: Square, side: Int) -> Int {
+  across = max((column_of(one) - column_of(other)).abs() - 1, 0)
+  down = max((row_of(one) - row_of(other)).abs() - 1, 0)
+  exact = F64(across * across + down * down).sqrt() * F64(side)
+  ((exact / 50.0).ceil().to_int() else panic("the paper is finite")) * 50
+}
+
+// Whether the wall at `square` goes on toward `target`, so that it's narrower further along.
+fn comes_closer(floor: Floor, square: Square, target: Square) -> Bool {
+  around(square).any(next => {
+    not floor.at(next).is_walkable()
+      and squared_distance(next, target) < squared_distance(square, target)
+  })
+}
+
+fn squared_distance(a: Square, b: Square) -> Int {
+  (column_of(a) - column_of(b)).pow(2) + (row_of(a) - row_of(b)).pow(2)
+}
+
+fn around(square: Square) -> List<Square> {
+  Direction.all.filter_map(direction => grid.neighbor(square, direction))
+}
