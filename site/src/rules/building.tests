@@ -22,6 +22,12 @@ test "rooms take the name of their use until they're given one" {
   expect survey(source).rooms[2].name == "Office 3"
 }
 
+test "a room's number skips a name that another room was given" {
+  var source = plan_of(drawn("o#o#o"))
+  source.name_room([4], "Office 1")
+  expect survey(source).rooms.map(room => room.name) == ["Office 2", "Office 3", "Office 1"]
+}
+
 test "a measured width stands in for the painted one" {
   var source = Plan { floor: drawn("EE#EEE\n......") }
   source.set_width([0, 1], 850)
