@@ -42,6 +42,8 @@ pub type Building {
   claim every index, door in @doors { door.squares == @door_regions.all[index] }
   claim every index, exit in @exits { exit.squares == @exit_regions.all[index] }
   claim are_in_their_rooms(@occupants, @rooms)
+  // The lists and tables tell rooms apart by name.
+  claim @rooms.all_distinct(room => room.name)
 
 // Each room has as many people as it holds, and they stand on its floor.
 pub spec fn are_in_their_rooms(people: [Occupant], rooms: [Room]) -> Bool {
