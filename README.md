@@ -31,7 +31,7 @@ Press `?` for the keys.
 **The figures come from the plan.** These are proved:
 
 - Every square of floor, door or exit is in exactly one room, door or exit. Each of those is in one piece, and leaves out nothing that's joined to it.
-- A room holds its area at the plan's scale, divided by the plan's area for each person and rounded up. Its people stand on its floor.
+- A room holds its area at the plan's scale, divided by the plan's area for each person and rounded up. Its people stand on its floor. No two rooms have the same name.
 - A door or an exit has its measured width if there is one, and otherwise its painted width at the plan's scale. Counting how many squares wide it's painted is only tested.
 - A door's load is the number of people whose routes go through it.
 - A room's walk is the route from its farthest square, at the plan's scale.
@@ -47,7 +47,7 @@ They start from a plan, and end at the figures, the lists and a warning's text. 
 These are only tested:
 
 - Painting, undo, saving and opening files.
-- Painted widths, spreading people evenly, and the names and letters of places.
+- Painted widths, spreading people evenly, and which name or letter each place gets.
 - Which steps are allowed, beyond the rule on walls above.
 - Finding a gap that slants, or that's partly a door.
 - That a warning isn't repeated, that a corridor is reported once and at its mouth, and that a reported gap is at most 3 m wide.

@@ -116,21 +116,32 @@ fn room_on(source: Plan, squares: [Square]) -> Room {
   Room { name: source.name_of(squares) else use.label, use, squares, area, people }
 }
 
-// Tells apart rooms that have the same name, as in "Office 1" and "Office 2".
+// Tells apart rooms that have the same name, as in "Office 1" and "Office 2". A number is
+// skipped if it would give a room another's name.
 fn numbered(rooms: [Room]) -> List<Room> {
   claim result.size == rooms.size
   claim every index, room in result { room == Room { ..rooms[index], name: room.name } }
+  claim result.all_distinct(room => room.name)
 
   var totals = Map<Text, Int>(), so_far = Map<Text, Int>()
   for room in rooms { totals.get_or_insert(room.name, 0) += 1 }
-  rooms.map(room => {
-    so_far.get_or_insert(room.name, 0) += 1
-    if totals[room.name] == 1 {
-      room
-    } else {
-      Room { ..room, name: "{room.name} {so_far[room.name]}" }
+  var named = List<Room>(), used = Set<Text>()
+  for room in rooms {
+    invariant every done in named { used.has(done.name) }
+    invariant named.all_distinct(done => done.name)
+
+    var name = room.name, is_wanted_by_another = totals[room.name] > 1
+    while is_wanted_by_another or used.has(name) {
+      so_far.get_or_insert(room.name, 0) += 1
+      name = "{room.name} {so_far[room.name]}"
+      is_wanted_by_another = totals.has(name)
     }
-  })
+
+    used.add(name)
+    named.push(Room { ..room, name })
+  }
+
+  named
 }
 
 fn fill(rooms: [Room]) -> List<Occupant> {
