@@ -1,5 +1,6 @@
 import test_tabs { css, open_tab }
 import ../page_helpers { enter, measures, tally, verdict }
+import ../rules/limits { Rule }
 
 with test_tabs
 
@@ -45,6 +46,21 @@ test "an entry that isn't a usable number changes nothing" {
     tab.click("Limits")
     expect tab.value(field) == before and tab.is_disabled("Undo")
   }
+}
+
+test "a refused entry's notice names its limit" {
+  (index, rule) = each(
+    (1, Rule.walk),
+    (2, :blocked_walk),
+    (3, :crowding),
+    (4, :blocked_crowding),
+    (5, :dependence),
+  )
+  tab = open_tab("/")
+  tab.click("Limits")
+  tab.type(limit_field(index), "15.24")
+  tab.press("tab")
+  expect tab.has_text(css("body"), "{rule.label}: ")
 }
 
 test "the area for each person and the scale set how many there are" {
