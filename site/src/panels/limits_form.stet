@@ -15,6 +15,7 @@ pub view LimitsForm() {
     <legend>"Limits"</legend>
     <Setting label={Rule.walk.label} unit="m">
       <input
+        aria-label={Rule.walk.label}
         inputmode="decimal"
         value={@local.walk}
         on.change={document.change(it => it.limits.walk = value)}
@@ -22,6 +23,7 @@ pub view LimitsForm() {
     </Setting>
     <Setting label={Rule.blocked_walk.label} unit="m">
       <input
+        aria-label={Rule.blocked_walk.label}
         inputmode="decimal"
         value={@local.blocked_walk}
         on.change={document.change(it => it.limits.blocked_walk = value)}
@@ -29,6 +31,7 @@ pub view LimitsForm() {
     </Setting>
     <Setting label={Rule.crowding.label} unit="per m" hint={crowding_hint(@local.crowding)}>
       <input
+        aria-label={Rule.crowding.label}
         inputmode="numeric"
         value={@local.crowding}
         on.change={document.change(it => it.limits.crowding = value)}
@@ -40,6 +43,7 @@ pub view LimitsForm() {
       hint={crowding_hint(@local.blocked_crowding)}
     >
       <input
+        aria-label={Rule.blocked_crowding.label}
         inputmode="numeric"
         value={@local.blocked_crowding}
         on.change={document.change(it => it.limits.blocked_crowding = value)}
@@ -51,6 +55,7 @@ pub view LimitsForm() {
       hint="A door, an exit, or a gap up to {wording.meters(lines.widest_gap)} wide"
     >
       <input
+        aria-label={Rule.dependence.label}
         inputmode="numeric"
         value={@local.dependence}
         on.change={document.change(it => it.limits.dependence = value)}
