@@ -38,6 +38,20 @@ test "a blocked exit takes nobody, and the others lose nobody" (dice: [u8; 63]) 
   }
 }
 
+test "someone who's as near to one exit as another keeps theirs when a third is blocked" {
+  site = site_of("""
+    ED#.sDs#s
+    ..##.Es.E
+    Ds.##.D..
+    sDs#E...#
+    ..s#sDss#
+    DED#.sDs#
+    s..##..s#
+    """)
+  tied = grid.square_at(7, 4)
+  expect evacuate(site, 1).routes.at(tied)?.end == evacuate(site, none).routes.at(tied)?.end
+}
+
 test "the load on each door and exit matches a slow model, in every run" (seed: u64) {
   site = building.survey(generated_plan(seed))
   people = site.occupants.map(person => Int(person.square))
