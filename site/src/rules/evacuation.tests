@@ -38,6 +38,24 @@ test "a blocked exit takes nobody, and the others lose nobody" (dice: [u8; 63]) 
   }
 }
 
+test "blocking an exit changes no step of anyone who wasn't going there" (
+  dice: [u8; 63],
+  seed: u64,
+) {
+  for source in [plan_of(jumbled(dice)), generated_plan(seed)] {
+    site = building.survey(source)
+    open = evacuate(site, none)
+    for index, exit in site.exits {
+      run = evacuate(site, index)
+      for square, usual in open.routes.by_square {
+        if usual is some(route) and not exit.squares.has(route.end) {
+          expect run.routes.by_square[square] == route
+        }
+      }
+    }
+  }
+}
+
 test "someone who's as near to one exit as another keeps theirs when a third is blocked" {
   site = site_of("""
     ED#.sDs#s

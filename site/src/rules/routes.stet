@@ -40,10 +40,14 @@ spec fn is_sound(floor: Floor, routes: [Route?], square: Square) -> Bool {
 }
 
 // Stepping from `from` to `to` opens no way out, and no shorter one, than `from` already has.
+// Of two that are equally long, it has the one whose end comes first in reading order, so a tie
+// doesn't depend on what else is on the floor.
 spec fn is_no_shortcut(floor: Floor, routes: [Route?], from: Square, to: Square) -> Bool {
   if not floor.allows_step(from, to) { return true }
   onward = routes[to] else return true
-  routes[from] is some(route) and route.length <= onward.length + step_length(from, to)
+  route = routes[from] else return false
+  length = onward.length + step_length(from, to)
+  route.length < length or route.length == length and route.end <= onward.end
 }
 
 pub type Routes { pub readonly floor: Floor, pub readonly by_square: List<Route?> }
