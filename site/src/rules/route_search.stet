@@ -1,8 +1,8 @@
 // The search that finds the routes, with the proof that it finds the shortest.
 part of routes
 
-// While the search runs, a route may be longer than it need be, if the one that it leads on to has
-// since improved.
+// While the search runs, a route may be longer than it need be, or name the wrong end, if the one
+// that it leads on to has since improved.
 spec fn is_draft(floor: Floor, routes: [Route?], square: Square) -> Bool {
   route = routes[square] else return floor.at(square) != :exit
   if floor.at(square) == :exit {
@@ -14,7 +14,7 @@ spec fn is_draft(floor: Floor, routes: [Route?], square: Square) -> Bool {
   floor.allows_step(square, route.next)
     and floor.at(route.end) == :exit
     and onward.length >= 0
-    and (route.length > least or route.length == least and route.end == onward.end)
+    and (route.length > least or route.length == least and route.end >= onward.end)
 }
 
 spec fn has_been_offered(floor: Floor, routes: [Route?], to: Square) -> Bool {
@@ -22,7 +22,15 @@ spec fn has_been_offered(floor: Floor, routes: [Route?], to: Square) -> Bool {
 }
 
 spec fn is_better(route: Route?, before: Route?) -> Bool {
-  route is some(found) and (before is none or before is some(known) and found.length < known.length)
+  found = route else return false
+  known = before else return true
+  found.length < known.length or found.length == known.length and found.end <= known.end
+}
+
+// The route that ranks lowest is taken. No two rank alike, so the order of the search doesn't
+// matter. Between equal walks to one square, a person takes their diagonal steps first.
+fn rank(route: Route, from: Square) -> (Int, Int, Bool, Int) {
+  (route.length, route.end, not grid.is_diagonal(from, route.next), -route.next)
 }
 
 // Spreads outward from all the exits at once. Whenever a square's route improves, it's offered to
@@ -103,10 +111,9 @@ fn offer_around(floor: Floor, to: Square, edit routes: List<Route?>, edit improv
     }
 
     from = Square.of(to + offset) else continue
-    length = onward.length + step_length(from, to)
-    if routes[from] is some(known) and known.length <= length { continue }
+    route = Route { next: to, end: onward.end, length: onward.length + step_length(from, to) }
+    if routes[from] is some(known) and rank(known, from) <= rank(route, from) { continue }
     if not floor.allows_step(from, to) { continue }
-    route = Route { next: to, end: onward.end, length }
     prove is_draft(floor, routes, to) and is_draft(floor, routes, from)
 
     routes[from] = route
