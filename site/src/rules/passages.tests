@@ -170,8 +170,10 @@ test "a crowd's one way out is reported once if it's at most 3 m wide, whatever 
   is_narrow = clear.sum(squares => (squares * scale.millimeters).pow(2)) <= 3000 * 3000
 
   site = building.survey(Plan { ..hall.plan, scale })
-  most = site.occupants.size * 3 / 4
-  found = find(site, routes.find(site.floor), most).filter(passage => passage.dependents > most)
+  found = find(site, routes.find(site.floor), site.occupants.size * 3 / 4).filter(passage => {
+    site.occupants.all(it => passage.cut_off.has(it.square) or passage.squares.has(it.square))
+  })
+
   expect found.size == if is_narrow or not has_door.has(false) { 1 } else { 0 }
 }
 
