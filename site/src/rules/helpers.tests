@@ -144,3 +144,40 @@ fn stroke(tool: Tool, from: (Int, Int), to: (Int, Int), is_turned: Bool) -> Stro
     else panic("a stroke has two ends")
   Stroke { tool, use: :standing, from: start, to: end }
 }
+
+// A box of one tile, from its first column and row to its last.
+pub data Patch { tile: Tile, from: (Int, Int), to: (Int, Int) }
+
+// Paints the patches in order, at 0.5 m a square, and puts walls round all their floor.
+pub fn walled_plan(patches: [Patch]) -> Plan {
+  var floor = Floor()
+  for patch in patches.filter(it => it.tile is :room(_)) {
+    size = (patch.to.0 - patch.from.0 + 3, patch.to.1 - patch.from.1 + 3)
+    paint_box(edit floor, (patch.from.0 - 1, patch.from.1 - 1), size, :wall)
+  }
+
+  for patch in patches {
+    size = (patch.to.0 - patch.from.0 + 1, patch.to.1 - patch.from.1 + 1)
+    paint_box(edit floor, patch.from, size, patch.tile)
+  }
+
+  Plan { floor, limits: Limits { walk: 30 } }
+}
+
+// A corridor that's 3.5 m wide and begins at this column, with two exits on its far side.
+pub fn lobby_from(column: Int) -> List<Patch> {
+  [
+    Patch { tile: :room(:corridor), from: (column, 4), to: (51, 23) },
+    Patch { tile: :exit, from: (52, 5), to: (52, 9) },
+    Patch { tile: :exit, from: (52, 18), to: (52, 22) },
+  ]
+}
+
+// 400 people leave a hall by two holes of 0.5 m.
+pub fn hall_with_holes() -> Plan {
+  walled_plan(lobby_from(45) + [
+    Patch { tile: :room(:standing), from: (4, 4), to: (43, 23) },
+    Patch { tile: :room(:corridor), from: (44, 8), to: (44, 8) },
+    Patch { tile: :room(:corridor), from: (44, 19), to: (44, 19) },
+  ])
+}

@@ -1,7 +1,7 @@
 import json
 import test_tabs { css, open_tab }
 import ../page_helpers { enter, measures }
-import ../rules/helpers { generated_plan }
+import ../rules/helpers { generated_plan, hall_with_holes }
 import ../rules/inspection
 import ../rules/wording
 
@@ -25,6 +25,30 @@ test "the sheet has the same warnings as the page, with a mark for each place" {
 
   tab.click("Back to the plan")
   expect tab.is_visible(css(".stage"))
+}
+
+test "overloaded holes are numbered on the page and on the sheet" {
+  tab = open_tab("/")
+  tab.store(:local, "plan", json.encode(hall_with_holes()))
+  tab.reload()
+  for part in [".workbench", ".report"] {
+    expect tab.texts(css("{part} .verdict h2")) == ["2 places need attention"]
+    expect tab.texts(css("{part} .findings h3"))
+      == ["1 Passage in Corridor 0.5 m wide", "2 Passage in Corridor 0.5 m wide"]
+    expect tab.texts(css("{part} .measure")) == [
+      "402 people per meter, over your limit of 200 people per meter",
+      "742 people per meter, over your limit of 250 people per meter",
+      "398 people per meter, over your limit of 200 people per meter",
+      "742 people per meter, over your limit of 250 people per meter",
+    ]
+    tab.click(if part == ".report" { "Back to the plan" } else { "Printed sheet" })
+  }
+
+  expect tab.texts(css(".stage .mark:not(.faint) text")) == ["1", "2"]
+  expect tab.count(css(".stage .ring[d^='M440 80']")) == 1
+  tab.click("Printed sheet")
+  expect tab.texts(css(".report > figure .mark:not(.faint) text")) == ["1", "2"]
+  expect tab.texts(css(".report .pairs figure:nth-child(1) .mark:not(.faint) text")) == ["2"]
 }
 
 test "the sheet counts everyone in each run, and gives the figures that were used" {
