@@ -112,6 +112,23 @@ pub fn generated_plan(seed: u64) -> Plan {
   plan
 }
 
+// One crowd, which runs to the paper's edge, with pillars, doors and exits scattered through it.
+pub fn pillared_plan(seed: u64) -> Plan {
+  var dice = random.new(seed)
+  var plan = Plan { floor: Floor(), scale: Scale.all[dice.below(3)] }
+  paint_box(edit plan.floor, (0, 0), (12, 8), :room(:standing))
+  for (tile, count) in [(Tile.wall, dice.below(20)), (Tile.door, dice.below(4)), (Tile.exit, 2)] {
+    for _ in 0..count {
+      size = (1 + dice.below(2), 1 + dice.below(2))
+      paint_box(edit plan.floor, (dice.below(12), dice.below(8)), size, tile)
+    }
+  }
+
+  plan.allowances[:standing] = Allowance(SquareMeters.units(10 + dice.below(plan.scale.millimeters / 5)))
+  plan.limits = Limits { crowding: PeopleLimit(dice.below(30)), blocked_crowding: PeopleLimit(dice.below(30)) }
+  plan
+}
+
 fn near(edit dice: random.Rng, most: Int) -> Int {
   if dice.below(3) == 0 { 9999 } else { dice.below(most) }
 }

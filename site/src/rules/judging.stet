@@ -1,6 +1,9 @@
 // Which readings go to be judged, and what it means for none to be missed.
 import ./building { Building }
 import ./evacuation { Evacuation }
+import ./gaps
+import ./grid { Square }
+import ./headcount
 import ./limits { Limits, PeopleLimit, Place, Reading, WalkLimit, Warning }
 import ./passages { Passage }
 
@@ -86,6 +89,16 @@ pub spec fn keeps_within(
         }
       }
     }
+}
+
+// In exact counts: no gap along a row or a column has more people than its width allows.
+pub spec fn spares_every_gap(run: Evacuation, site: Building, crowding: PeopleLimit) -> Bool {
+  every line: List<Square> {
+    if gaps.is_straight(site, line) {
+      site.occupants.count(person => headcount.goes_through(person, line, run.routes)) * 1000
+        <= crowding * line.size * site.scale.millimeters
+    }
+  }
 }
 
 pub fn gather_readings(

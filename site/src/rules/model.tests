@@ -139,3 +139,69 @@ pub fn stranded(floor: Floor, closed: [Int], people: [Int]) -> List<Int> {
   (before, after) = (lengths(tiles_of(floor)), lengths(tiles_of(floor, walled: closed)))
   people.filter(square => before.has(square) and not after.has(square) and not closed.has(square))
 }
+
+// A line from wall to wall, and its width in millimeters.
+pub data Span { squares: List<Int>, width: Int }
+
+fn is_wall(tiles: Tiles, x: Int, y: Int) -> Bool { not 0 <= x < 72 or not tiles.has(y * 72 + x) }
+
+// Every line of up to 3 m from wall to wall, over floor or over floor and doors, on a floor in the
+// paper's top left corner. One that slants is measured where its two walls come closest.
+pub fn wall_to_wall(tiles: Tiles, millimeters: Int) -> List<Span> {
+  var walls = List<(Int, Int)>(), found = List<Span>()
+  for y in -1..=9 {
+    for x in -1..=14 {
+      if is_wall(tiles, x, y) { walls.push((x, y)) }
+    }
+  }
+
+  for at, (x, y) in walls {
+    for (u, v) in walls[at + 1..] {
+      count = max((u - x).abs(), v - y)
+      squared = [u - x, v - y].sum(apart => (max(apart.abs() - 1, 0) * millimeters).pow(2))
+      if not 0 < squared <= 3000 * 3000 { continue }
+      if u != x and v != y and not are_closest(tiles, (x, y), (u, v)) { continue }
+      spots = List.filled_by(count - 1, step => {
+        (nearest(x, u, step + 1, count), nearest(y, v, step + 1, count))
+      })
+
+      if spots.any(((column, row)) => is_wall(tiles, column, row)) { continue }
+      squares = spots.map(((column, row)) => row * 72 + column)
+      if squares.any(it => tiles[it] == :exit) or squares.all(it => tiles[it] == :door) { continue }
+      var width = 50
+      while width * width < squared { width += 50 }
+      found.push(Span { squares, width })
+    }
+  }
+
+  found
+}
+
+// The whole number that's nearest to a point on the way. A half is rounded up.
+fn nearest(from: Int, to: Int, step: Int, count: Int) -> Int {
+  (2 * (from * (count - step) + to * step) + count).floor_div(2 * count)
+}
+
+fn are_closest(tiles: Tiles, one: (Int, Int), other: (Int, Int)) -> Bool {
+  for ((x, y), (u, v)) in [(one, other), (other, one)] {
+    for column in x - 1..=x + 1 {
+      for row in y - 1..=y + 1 {
+        is_nearer = (column - u).pow(2) + (row - v).pow(2) < (x - u).pow(2) + (y - v).pow(2)
+        if is_nearer and is_wall(tiles, column, row) { return false }
+      }
+    }
+  }
+
+  true
+}
+
+// Whether the walk sets foot on the line, or steps diagonally between two of its squares.
+pub fn crosses(walk: [Int], line: [Int]) -> Bool {
+  for at, here in walk {
+    next = walk.get(at + 1) else here
+    if line.has(here / 72 * 72 + next % 72) and line.has(next / 72 * 72 + here % 72) { return true }
+    if line.has(here) { return true }
+  }
+
+  false
+}

@@ -1,8 +1,12 @@
-import ./grid
-import ./helpers { Patch, hall_with_holes, lobby_from, walled_plan }
-import ./inspection
+import ./evacuation { Evacuation }
+import ./grid { Scale }
+import ./helpers { Patch, divided, hall_with_holes, lobby_from, numbers, walled_plan }
+import ./inspection { Inspection }
+import ./limits { Limits, PeopleLimit, Warning }
+import ./model { Span }
 import ./plan { Plan }
 import ./wording
+import ./building
 
 // Each warning's number, the first column and row of its place, and its words.
 fn told(source: Plan) -> List<Text> {
@@ -63,4 +67,126 @@ test "a line from a door to an exit isn't a gap, however many walk along it" {
     person => report.open.routes.walk(person.square).has(grid.square_at(35, 11))
   ) == 123
   expect not told(source).any(line => line.contains("Overloaded"))
+}
+
+type Hole = List<Bool> where 1 <= it.size <= 8
+
+test "a crowd's one hole is judged by the whole crowd and its width, whatever its angle" (
+  seed: u64,
+  has_door: Hole,
+  scale: Scale,
+) {
+  var hall = divided(seed)
+  for at, is_door in has_door {
+    hall.plan.floor.paint(hall.middle[1 + at], if is_door { :door } else { :room(:corridor) })
+  }
+
+  // By Pythagoras, between the nearest corners of the wall's two ends.
+  (one, other) = (Int(hall.middle[0]), Int(hall.middle[has_door.size + 1]))
+  clear = [one % 72 - other % 72, one / 72 - other / 72].map(apart => max(apart.abs() - 1, 0))
+  squared = clear.sum(squares => (squares * scale.millimeters).pow(2))
+  if squared > 3000 * 3000 or not has_door.has(false) { return }
+  var width = 50
+  while width * width < squared { width += 50 }
+
+  hall.plan.scale = scale
+  crowd = building.survey(hall.plan).occupants.size
+  load = (crowd * 1000).ceil_div(width)
+  hall.plan.limits = Limits {
+    crowding: PeopleLimit(load - 1),
+    blocked_crowding: PeopleLimit(load - 1),
+  }
+
+  report = inspection.inspect(hall.plan)
+  for run in [report.open] + report.blocked {
+    expect report.warnings_in(run.blocked).any(warning => {
+      squares = report.squares_of(warning.reading.place)
+      warning.reading.rule == run.crowding_rule()
+        and warning.reading.measured >= load
+        and report.site.occupants.all(
+          it => model.crosses(numbers(run.routes.walk(it.square)), numbers(squares))
+        )
+    })
+  }
+}
+
+// An overloaded place by the model. `people` are positions in the list of occupants.
+data Overload { span: Span, is_gap: Bool, people: List<Int>, per_meter: Int, to_exit: Int }
+
+// The routes come from the report, since other tests check those.
+fn model_overloads(report: Inspection, run: Evacuation, gaps: [Span]) -> List<Overload> {
+  limit = if run.blocked is none { report.limits.crowding } else { report.limits.blocked_crowding }
+  walks = report.site.occupants.map(person => numbers(run.routes.walk(person.square)))
+  openings = (report.site.exits + report.site.doors).map(opening => {
+    Span { squares: numbers(opening.squares), width: opening.width() }
+  })
+
+  var over = List<Overload>()
+  for index, span in openings + gaps {
+    is_gap = index >= openings.size
+    people = List.filled_by(walks.size, person => Int(person)).filter(person => {
+      walk = walks[person]
+      if is_gap { model.crosses(walk, span.squares) } else { walk.any(it => span.squares.has(it)) }
+    })
+
+    if people.size * 1000 <= limit * span.width { continue }
+    to_exit = span.squares.filter_map(square => run.routes.by_square[square]?.length).min()
+      else panic("someone gets out")
+    per_meter = (people.size * 1000).ceil_div(span.width)
+    over.push(Overload { span, is_gap, people, per_meter, to_exit })
+  }
+
+  over
+}
+
+fn speaks_for(outer: Overload, inner: Overload) -> Bool {
+  outer.per_meter >= inner.per_meter and inner.people.all(person => outer.people.has(person))
+}
+
+fn is_preferred(outer: Overload, inner: Overload) -> Bool {
+  if not speaks_for(outer, inner) { return false }
+  not speaks_for(inner, outer) or not outer.is_gap or outer.to_exit < inner.to_exit
+}
+
+fn at_gaps(warnings: [Warning]) -> List<Warning> {
+  warnings.filter(it => it.reading.place is :gap(_, _, _) and it.reading.rule != :dependence)
+}
+
+fn expect_as_the_model(source: Plan) {
+  report = inspection.inspect(source)
+  gaps = model.wall_to_wall(model.tiles_of(source.floor), source.scale.millimeters)
+  usual = at_gaps(report.warnings_in(none))
+  var listed = copy usual
+  for run in [report.open] + report.blocked {
+    over = model_overloads(report, run, gaps)
+    var kept = over.filter(it => not it.is_gap)
+    for warning in at_gaps(report.warnings_in(run.blocked)) {
+      :gap(_, squares, width) = warning.reading.place else panic("it's at a gap")
+      gap = over.first_where(it => it.span == Span { squares: numbers(squares), width })
+        else panic("it isn't an overloaded gap")
+      expect warning.reading.measured == gap.per_meter
+      expect wording.explanation(report, warning).starts_with(wording.people(gap.people.size))
+      expect not over.any(other => is_preferred(other, gap))
+      expect not kept.any(other => speaks_for(other, gap))
+      kept.push(gap)
+
+      is_told = usual.any(it => {
+        it.reading.place == warning.reading.place and it.reading.measured == gap.per_meter
+      })
+
+      if not is_told { listed.push(warning) }
+    }
+
+    for gap in over { expect kept.any(other => speaks_for(other, gap)) }
+  }
+
+  expect at_gaps(report.warnings) == listed
+}
+
+test "the overloaded gaps among rooms are just those of a slow model, in every run" (seed: u64) {
+  expect_as_the_model(helpers.generated_plan(seed))
+}
+
+test "the overloaded gaps among pillars are just those of a slow model, in every run" (seed: u64) {
+  expect_as_the_model(helpers.pillared_plan(seed))
 }

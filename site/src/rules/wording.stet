@@ -2,7 +2,7 @@
 import ./building { Opening }
 import ./evacuation { Evacuation }
 import ./inspection { Inspection }
-import ./judging { keeps_within }
+import ./judging { keeps_within, spares_every_gap }
 import ./limits { Place, Warning }
 
 pub fn people(count: Int) -> Text { count.with_noun("person", "people") }
@@ -77,6 +77,14 @@ pub fn verdict(report: Inspection) -> Verdict {
     (site, local) = (report.site, report.limits)
     keeps_within(report.open, site, local.walk, local.crowding) and every run in report.blocked {
       keeps_within(run, site, local.blocked_walk, local.blocked_crowding)
+    }
+  }
+
+  // Nor while more people cross a gap than its width allows.
+  claim if result == :clear {
+    (site, local) = (report.site, report.limits)
+    spares_every_gap(report.open, site, local.crowding) and every run in report.blocked {
+      spares_every_gap(run, site, local.blocked_crowding)
     }
   }
 
