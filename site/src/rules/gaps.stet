@@ -1,7 +1,9 @@
-// The gaps whose loads are judged.
+// Finds the gaps whose loads are judged, which run from wall to wall at any angle.
 import ./building { Building }
 import ./floor { Floor }
-import ./grid { Direction, Square }
+import ./grid { Direction, Square, square_count }
+import ./lines { Gap, widest_gap }
+import ./pinches
 
 // Bare paper and the paper's edge stop people as a wall does.
 pub fn is_wall_beside(floor: Floor, square: Square, direction: Direction) -> Bool {
@@ -9,7 +11,12 @@ pub fn is_wall_beside(floor: Floor, square: Square, direction: Direction) -> Boo
 }
 
 // Each square is floor or door and is next to the one before, and there's a wall at each end.
-pub spec fn is_wall_to_wall(floor: Floor, line: [Square], ahead: Direction, back: Direction) -> Bool {
+pub spec fn is_wall_to_wall(
+  floor: Floor,
+  line: [Square],
+  ahead: Direction,
+  back: Direction,
+) -> Bool {
   line.size > 0
     and (every square in line { floor.at(square) is :room(_) | :door })
     and (every i in 1..line.size { grid.neighbor(line[i - 1], ahead) == line[i] })
@@ -23,4 +30,53 @@ pub spec fn is_straight(site: Building, line: [Square]) -> Bool {
     and (any square in line { site.floor.at(square) is :room(_) })
     and (is_wall_to_wall(site.floor, line, :east, :west)
       or is_wall_to_wall(site.floor, line, :south, :north))
+}
+
+pub spec fn has_one_on(line: [Square], found: [Gap], site: Building) -> Bool {
+  any gap in found {
+    gap.squares == line and gap.width == line.size * site.scale.millimeters
+  }
+}
+
+pub spec fn has_every_straight_one(found: [Gap], site: Building) -> Bool {
+  every line: List<Square> {
+    if is_straight(site, line) { has_one_on(line, found, site) }
+  }
+}
+
+// A line along a row or a column counts even where the walls come closer beside it. One that slants
+// only counts where they come closest, or every corner of a room would have some.
+pub fn find(site: Building) -> List<Gap> {
+  claim has_every_straight_one(result, site)
+
+  straight = straight_ones(site, :east, :west) + straight_ones(site, :south, :north)
+  known = Set.of(straight)
+  straight + pinches.all(site).filter(pinch => not known.has(pinch))
+}
+
+fn straight_ones(site: Building, ahead: Direction, back: Direction) -> List<Gap> {
+  var found = List<Gap>()
+  for start in 0..square_count {
+    if not site.floor.at(start).is_walkable() or not is_wall_beside(site.floor, start, back) {
+      continue
+    }
+
+    squares = up_to_wall(site.floor, start, ahead)
+    width = squares.size * site.scale.millimeters
+    if width > widest_gap or squares.any(square => site.floor.at(square) == :exit) { continue }
+    room = squares.filter_map(square => site.room_regions.index_at(square)).first() else continue
+    found.push(Gap { room, squares, width })
+  }
+
+  found
+}
+
+fn up_to_wall(floor: Floor, start: Square, ahead: Direction) -> List<Square> {
+  var squares: List<Square> = [start], here = start
+  while grid.neighbor(here, ahead) is some(next) and floor.at(next).is_walkable() {
+    squares.push(next)
+    here = next
+  }
+
+  squares
 }

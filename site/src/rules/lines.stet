@@ -1,11 +1,18 @@
 // Finds the narrow lines across the floor, any of which may be a passage.
 import ./building { Building }
 import ./grid { Direction, Square, square_count }
+import ./limits { Place }
 
 part proofs/lines
 
 // A stretch of floor counts as a passage if it's at most this many millimeters from wall to wall.
 pub const widest_gap = 3000
+
+// A straight line from one wall to the other. Doors may fill part of it, but not all. `room` is one
+// that it's in, and `width` is in millimeters.
+pub data Gap { room: Size, squares: List<Square>, width: Int } where width > 0
+
+pub fn Gap.place(self) -> Place { :gap(@room, @squares, @width) }
 
 // Both squares are floor, and one is the next after the other.
 pub spec fn leads_on(site: Building, from: Square, to: Square, direction: Direction) -> Bool {

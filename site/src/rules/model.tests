@@ -182,12 +182,19 @@ fn nearest(from: Int, to: Int, step: Int, count: Int) -> Int {
   (2 * (from * (count - step) + to * step) + count).floor_div(2 * count)
 }
 
+// A wall that's on the paper, and has floor or a door beside it.
+fn is_facing_wall(tiles: Tiles, x: Int, y: Int) -> Bool {
+  x >= 0 and y >= 0 and is_wall(tiles, x, y)
+    and surrounding(y * 72 + x).any(square => tiles.get(square) is some(:room(_) | :door))
+}
+
 fn are_closest(tiles: Tiles, one: (Int, Int), other: (Int, Int)) -> Bool {
   for ((x, y), (u, v)) in [(one, other), (other, one)] {
+    if not is_facing_wall(tiles, x, y) { return false }
     for column in x - 1..=x + 1 {
       for row in y - 1..=y + 1 {
         is_nearer = (column - u).pow(2) + (row - v).pow(2) < (x - u).pow(2) + (y - v).pow(2)
-        if is_nearer and is_wall(tiles, column, row) { return false }
+        if is_nearer and is_facing_wall(tiles, column, row) { return false }
       }
     }
   }

@@ -233,9 +233,9 @@ fn pinches_over(
   claim every passage in result { passage.is_true_to(site, open) }
 
   var over = List<Passage>()
-  for pinch in pinches.find(site) {
+  for pinch in pinches.within_walls(site) {
     if straight.has(pinch.squares) { continue }
-    passage = close(site, open, :gap(pinch.room, pinch.squares, pinch.width), pinch.squares)
+    passage = close(site, open, pinch.place(), pinch.squares)
     if passage.dependents > limit { over.push(passage) }
   }
 

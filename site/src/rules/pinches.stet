@@ -3,36 +3,48 @@ import ./building { Building }
 import ./flooding { flood }
 import ./floor { Floor }
 import ./grid { Direction, Square, column_of, row_of, square_count }
-import ./lines { widest_gap }
-
-// A straight line from one wall to the other. Doors may fill part of it, but not all. `room` is one
-// that it's in, and `width` is in millimeters.
-pub data Pinch { room: Size, squares: List<Square>, width: Int }
+import ./lines { Gap, widest_gap }
 
 // Only a pinch between two parts of the same wall can shut anyone in, so the many between pillars
 // and tables are left out.
-pub fn find(site: Building) -> List<Pinch> {
-  var found = List<Pinch>()
-  for wall in walls_of(site.floor) {
-    faces =
-      wall.filter(square => around(square).any(next => site.floor.at(next).is_walkable())).sorted()
-    for at, one in faces {
-      for other in faces[at + 1..] {
-        if (row_of(other) - row_of(one) - 1) * site.scale.millimeters > widest_gap { break }
-        if between(one, other, site) is some(pinch) { found.push(pinch) }
-      }
+pub fn within_walls(site: Building) -> List<Gap> {
+  walls_of(site.floor).flat_map(wall => among(wall, site))
+}
+
+// The paper behind an exit is no side of a gap, so it mustn't hide one that ends at the exit's jamb.
+pub fn all(site: Building) -> List<Gap> {
+  walls = solid_squares(site.floor).filter(square => {
+    around(square).any(next => site.floor.at(next) is :room(_) | :door)
+  })
+
+  among(walls, site)
+}
+
+fn among(walls: [Square], site: Building) -> List<Gap> {
+  var found = List<Gap>()
+  is_wall = Set.of(walls)
+  faces =
+    walls.filter(square => around(square).any(next => site.floor.at(next).is_walkable())).sorted()
+  for at, one in faces {
+    for other in faces[at + 1..] {
+      if (row_of(other) - row_of(one) - 1) * site.scale.millimeters > widest_gap { break }
+      if between(one, other, is_wall, site) is some(pinch) { found.push(pinch) }
     }
   }
 
   found
 }
 
+fn solid_squares(floor: Floor) -> List<Square> {
+  List
+    .filled_by(square_count, square => Square(square))
+    .filter(square => not floor.at(square).is_walkable())
+}
+
 // The joined pieces of wall and bare paper. The paper's edge stops people too, so it joins all
 // those that reach it.
 fn walls_of(floor: Floor) -> List<List<Square>> {
-  solid = List
-    .filled_by(square_count, square => Square(square))
-    .filter(square => not floor.at(square).is_walkable())
+  solid = solid_squares(floor)
   var walls = List<List<Square>>(), seen = Set<Square>()
   for start in solid {
     if seen.has(start) { continue }
@@ -51,15 +63,15 @@ fn wall_from(starts: [Square], floor: Floor) -> List<Square> {
   flood(starts, Direction.all, (_, to) => not floor.at(to).is_walkable())
 }
 
-fn between(one: Square, other: Square, site: Building) -> Pinch? {
+fn between(one: Square, other: Square, walls: Set<Square>, site: Building) -> Gap? {
   width = clear_width(one, other, site.scale.millimeters)
   if not 0 < width <= widest_gap { return none }
-  if comes_closer(site.floor, one, other) or comes_closer(site.floor, other, one) { return none }
+  if comes_closer(walls, one, other) or comes_closer(walls, other, one) { return none }
   line = grid.line(one, other)
   squares: List<Square> = line[1..line.size - 1]
   if squares.any(square => site.floor.at(square) is not :room(_) | :door) { return none }
   room = try squares.filter_map(square => site.room_regions.index_at(square)).first()
-  Pinch { room, squares, width }
+  Gap { room, squares, width }
 }
 
 // Between the two squares' nearest corners, rounded up to 50 mm.
@@ -71,10 +83,9 @@ fn clear_width(one: Square, other: Square, side: Int) -> Int {
 }
 
 // Whether the wall at `square` goes on toward `target`, so that it's narrower further along.
-fn comes_closer(floor: Floor, square: Square, target: Square) -> Bool {
+fn comes_closer(walls: Set<Square>, square: Square, target: Square) -> Bool {
   around(square).any(next => {
-    not floor.at(next).is_walkable()
-      and squared_distance(next, target) < squared_distance(square, target)
+    walls.has(next) and squared_distance(next, target) < squared_distance(square, target)
   })
 }
 
