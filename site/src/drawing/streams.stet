@@ -10,7 +10,7 @@ pub data Stream { exit: Size, thickness: F64, path: Text }
 
 pub fn streams(site: Building, run: Evacuation) -> List<Stream> {
   var by_look = Map<(Size, Int), Text>()
-  for square, people in headcount.count_traffic(site.occupants, run.routes) {
+  for square, people in run.traffic {
     if people == 0 { continue }
     route = run.routes.at(square) else continue
     exit = site.exit_regions.index_at(route.end) else continue

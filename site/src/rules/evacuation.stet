@@ -3,7 +3,9 @@ import ./building { Building, Opening, Room }
 import ./floor { Floor }
 import ./grid { Scale, Square }
 import ./headcount { Headcount }
-import ./limits { Place, Reading, Rule }
+import ./limits { Limits, Place, Reading, Rule }
+import ./lines { Gap }
+import ./overloads { GapLoad }
 import ./regions
 import ./routes { Route, Routes }
 
@@ -13,13 +15,16 @@ part proofs/evacuation
 pub data Walk { start: Square, length: Int }
 
 // `through_doors` has a count for each door, and `longest_walks` has a walk for each room, which
-// is none if the room has no way out.
+// is none if the room has no way out. `traffic` has how many people pass each square.
+// `overloaded_gaps` leaves out those that another place speaks for.
 pub data Evacuation {
   blocked: Size?,
   routes: Routes,
   headcount: Headcount,
   through_doors: List<Int>,
   longest_walks: List<Walk?>,
+  traffic: List<Int>,
+  overloaded_gaps: List<GapLoad>,
 }
 
 // Each occupant is counted at the one exit where their route ends, or has no route and is listed as
@@ -100,7 +105,7 @@ pub spec fn Evacuation.is_true_to(self, site: Building) -> Bool {
     and walks_from_every_room(self, site)
 }
 
-pub fn evacuate(site: Building, blocked: Size?) -> Evacuation {
+pub fn evacuate(site: Building, blocked: Size?, gaps: [Gap], local: Limits) -> Evacuation {
   claim result.blocked == blocked and result.is_true_to(site)
 
   // A blocked exit is treated as a piece of wall.
@@ -113,11 +118,15 @@ pub fn evacuate(site: Building, blocked: Size?) -> Evacuation {
     one_way_out_serves_all(site.floor, room.squares, found)
   }
 
+  traffic = headcount.count_traffic(site.occupants, found)
+  limit = if blocked is none { local.crowding } else { local.blocked_crowding }
   Evacuation {
     blocked,
     headcount: headcount.count_out(site.occupants, found, site.exit_regions),
     through_doors: headcount.count_through(site.occupants, found, site.door_regions),
     longest_walks: site.rooms.map(room => longest_walk(room, found, site.scale)),
+    overloaded_gaps: overloads.find(gaps, site.exits + site.doors, found, traffic, limit),
+    traffic,
     routes: found,
   }
 }
@@ -148,13 +157,20 @@ pub fn Evacuation.crowding_rule(self) -> Rule {
   if @blocked is none { :crowding } else { :blocked_crowding }
 }
 
+// It's none unless the place is one of the overloaded gaps.
+pub fn Evacuation.through_gap(self, place: Place) -> Int? {
+  @overloaded_gaps.first_where(load => load.gap.place() == place)?.people
+}
+
 // What has to be judged at a place. That's the people per meter, rounded up, at every exit and
-// door, and the longest walk from every room that holds anyone and has a way out.
+// door and at the overloaded gaps, and the longest walk from every room that holds anyone and has a
+// way out.
 pub spec fn Evacuation.figure_at(self, site: Building, place: Place) -> Int? {
   match place {
     :exit(exit) => per_meter(try @headcount.at_exits.get(exit), try site.exits.get(exit))
     :door(door) => per_meter(try @through_doors.get(door), try site.doors.get(door))
     :room(room) if (try site.rooms.get(room)).people > 0 => (try @longest_walks.get(room))?.length
+    :gap(_, _, width) => ((try @through_gap(place)) * 1000 + width - 1) / width
     else => none
   }
 }
@@ -209,6 +225,16 @@ pub fn Evacuation.readings(self, site: Building) -> List<Reading> {
     measured = limits.people_per_meter(@through_doors[index], door.width())
     readings.push(Reading {
       place: :door(index),
+      rule: @crowding_rule(),
+      measured,
+      blocked: @blocked,
+    })
+  }
+
+  for load in @overloaded_gaps {
+    measured = limits.people_per_meter(load.people, load.gap.width)
+    readings.push(Reading {
+      place: load.gap.place(),
       rule: @crowding_rule(),
       measured,
       blocked: @blocked,

@@ -1,21 +1,26 @@
+import ./gaps
 import ./helpers { drawn, generated_plan, jumbled, numbers, plan_of }
 import ./model
 
 fn site_of(picture: Str) -> Building { building.survey(plan_of(drawn(picture))) }
 
+fn run_of(site: Building, blocked: Size?) -> Evacuation {
+  evacuate(site, blocked, gaps.find(site), Limits {})
+}
+
 test "blocking an exit sends its people to the next nearest" {
   site = site_of("EsssDs...E")
-  open = evacuate(site, none)
+  open = run_of(site, none)
   expect open.headcount.at_exits == [3, 1] and open.through_doors == [0]
   expect open.longest_walks.map(walk => walk?.length) == [30, 40, 30]
 
-  blocked = evacuate(site, 0)
+  blocked = run_of(site, 0)
   expect blocked.headcount.at_exits == [0, 4] and blocked.through_doors == [3]
   expect blocked.longest_walks[0] == Walk { start: 1, length: 80 }
 }
 
 test "nobody walks through a blocked exit to reach another" {
-  run = evacuate(site_of("ssEsE"), 0)
+  run = run_of(site_of("ssEsE"), 0)
   expect run.headcount.at_exits == [0, 1]
   expect run.trapped_by_room().map((room, count) => (room, count)) == [(0, 2)]
   expect run.longest_walks[0] is none
@@ -23,15 +28,15 @@ test "nobody walks through a blocked exit to reach another" {
 
 test "an empty room's walk isn't measured" {
   site = site_of("..ssDE")
-  measured = evacuate(site, none).readings(site).map(it => (it.place, it.rule, it.measured))
+  measured = run_of(site, none).readings(site).map(it => (it.place, it.rule, it.measured))
   expect measured == [(:exit(0), :crowding, 2), (:door(0), :crowding, 2), (:room(1), :walk, 30)]
 }
 
 test "a blocked exit takes nobody, and the others lose nobody" (dice: [u8; 63]) {
   site = building.survey(plan_of(jumbled(dice)))
-  open = evacuate(site, none)
+  open = run_of(site, none)
   for exit in 0..site.exits.size {
-    run = evacuate(site, exit)
+    run = run_of(site, exit)
     for other, count in run.headcount.at_exits {
       if other == exit { expect count == 0 } else { expect count >= open.headcount.at_exits[other] }
     }
@@ -44,9 +49,9 @@ test "blocking an exit changes no step of anyone who wasn't going there" (
 ) {
   for source in [plan_of(jumbled(dice)), generated_plan(seed)] {
     site = building.survey(source)
-    open = evacuate(site, none)
+    open = run_of(site, none)
     for index, exit in site.exits {
-      run = evacuate(site, index)
+      run = run_of(site, index)
       for square, usual in open.routes.by_square {
         if usual is some(route) and not exit.squares.has(route.end) {
           expect run.routes.by_square[square] == route
@@ -67,7 +72,7 @@ test "someone who's as near to one exit as another keeps theirs when a third is 
     s..##..s#
     """)
   tied = grid.square_at(7, 4)
-  expect evacuate(site, 1).routes.at(tied)?.end == evacuate(site, none).routes.at(tied)?.end
+  expect run_of(site, 1).routes.at(tied)?.end == run_of(site, none).routes.at(tied)?.end
 }
 
 test "the load on each door and exit matches a slow model, in every run" (seed: u64) {
@@ -75,7 +80,7 @@ test "the load on each door and exit matches a slow model, in every run" (seed: 
   people = site.occupants.map(person => Int(person.square))
   openings = (site.exits + site.doors).map(opening => numbers(opening.squares))
   for blocked in [none] + List.filled_by(site.exits.size, exit => some(exit)) {
-    run = evacuate(site, blocked)
+    run = run_of(site, blocked)
     tiles =
       model.tiles_of(site.floor, walled: if blocked is some(exit) { openings[exit] } else { [] })
     loads = run.headcount.at_exits + run.through_doors

@@ -56,6 +56,16 @@ pub fn line(from: Square, to: Square) -> List<Square> {
   )
 }
 
+pub fn marked(squares: [Square]) -> List<Bool> {
+  claim result.size == square_count
+  claim every square: Square { result[square] == squares.has(square) }
+
+  var marks = List.filled(square_count, false)
+  for square in squares { marks[square] = true }
+
+  marks
+}
+
 // The length of a square's side.
 pub table Scale | millimeters: Int {
   quarter_meter | 250

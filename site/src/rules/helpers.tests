@@ -124,8 +124,13 @@ pub fn pillared_plan(seed: u64) -> Plan {
     }
   }
 
-  plan.allowances[:standing] = Allowance(SquareMeters.units(10 + dice.below(plan.scale.millimeters / 5)))
-  plan.limits = Limits { crowding: PeopleLimit(dice.below(30)), blocked_crowding: PeopleLimit(dice.below(30)) }
+  plan.allowances[:standing] =
+    Allowance(SquareMeters.units(10 + dice.below(plan.scale.millimeters / 5)))
+  plan.limits = Limits {
+    crowding: PeopleLimit(dice.below(30)),
+    blocked_crowding: PeopleLimit(dice.below(30)),
+  }
+
   plan
 }
 
@@ -192,9 +197,11 @@ pub fn lobby_from(column: Int) -> List<Patch> {
 
 // 400 people leave a hall by two holes of 0.5 m.
 pub fn hall_with_holes() -> Plan {
-  walled_plan(lobby_from(45) + [
-    Patch { tile: :room(:standing), from: (4, 4), to: (43, 23) },
-    Patch { tile: :room(:corridor), from: (44, 8), to: (44, 8) },
-    Patch { tile: :room(:corridor), from: (44, 19), to: (44, 19) },
-  ])
+  walled_plan(
+    lobby_from(45) + [
+      Patch { tile: :room(:standing), from: (4, 4), to: (43, 23) },
+      Patch { tile: :room(:corridor), from: (44, 8), to: (44, 8) },
+      Patch { tile: :room(:corridor), from: (44, 19), to: (44, 19) },
+    ]
+  )
 }

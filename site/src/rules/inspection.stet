@@ -1,6 +1,7 @@
 // The whole check: every exit open, then each one blocked in turn, then the single passages.
 import ./building { Building }
 import ./evacuation { Evacuation }
+import ./gaps
 import ./grid { Square }
 import ./judging { are_enough, is_about, was_taken }
 import ./limits { Limits, Place, Warning }
@@ -43,8 +44,10 @@ pub fn inspect(source: Plan) -> Inspection {
   claim result.limits == source.limits and result.site.follows(source)
 
   site = building.survey(source)
-  open = evacuation.evacuate(site, none)
-  blocked = List.filled_by(site.exits.size, exit => evacuation.evacuate(site, exit))
+  narrow = gaps.find(site)
+  open = evacuation.evacuate(site, none, narrow, source.limits)
+  blocked =
+    List.filled_by(site.exits.size, exit => evacuation.evacuate(site, exit, narrow, source.limits))
   found = passages.find(site, open.routes, source.limits.dependence)
   readings = judging.gather_readings(site, open, blocked, found, source.limits)
   warnings = limits.judge(readings, source.limits)

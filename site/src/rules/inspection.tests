@@ -119,8 +119,9 @@ fn model_run(source: Plan, report: Inspection, blocked: Size?) -> List<Told> {
   all.filter(it => it.measured > it.limit)
 }
 
+// Gaps have their own model, in overloads.tests.
 fn told(report: Inspection, warnings: [Warning]) -> List<Told> {
-  warnings.map(warning => {
+  warnings.filter(warning => warning.reading.place is not :gap(_, _, _)).map(warning => {
     Reading { place, rule, measured, blocked } = copy warning.reading
     Told {
       squares: numbers(report.squares_of(place)),

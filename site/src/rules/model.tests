@@ -184,7 +184,9 @@ fn nearest(from: Int, to: Int, step: Int, count: Int) -> Int {
 
 // A wall that's on the paper, and has floor or a door beside it.
 fn is_facing_wall(tiles: Tiles, x: Int, y: Int) -> Bool {
-  x >= 0 and y >= 0 and is_wall(tiles, x, y)
+  x >= 0
+    and y >= 0
+    and is_wall(tiles, x, y)
     and surrounding(y * 72 + x).any(square => tiles.get(square) is some(:room(_) | :door))
 }
 

@@ -7,6 +7,7 @@ import ./model { Span }
 import ./plan { Plan }
 import ./wording
 import ./building
+import ./samples
 
 // Each warning's number, the first column and row of its place, and its words.
 fn told(source: Plan) -> List<Text> {
@@ -67,6 +68,54 @@ test "a line from a door to an exit isn't a gap, however many walk along it" {
     person => report.open.routes.walk(person.square).has(grid.square_at(35, 11))
   ) == 123
   expect not told(source).any(line => line.contains("Overloaded"))
+}
+
+test "both samples keep their findings" {
+  (hall, club) = (told(samples.community_hall()), told(samples.cellar_club()))
+  expect hall.map(line => line.cut(':').0) == [
+    "1 at 17,4. Overloaded",
+    "1 at 17,4. Overloaded with exit C blocked",
+    "2 at 5,33. Long walk",
+    "3 at 41,29. Only way out",
+  ]
+  expect club.map(line => line.cut(':').0) == [
+    "1 at 44,8. Overloaded",
+    "1 at 44,8. Overloaded with exit B blocked",
+    "2 at 37,15. Only way out",
+  ]
+}
+
+test "a gap beside a pillar is judged, though there's a way round the other side" {
+  source = walled_plan(
+    lobby_from(44) + [
+      crowd_of_300,
+      Patch { tile: :room(:corridor), from: (34, 12), to: (43, 15) },
+      Patch { tile: :wall, from: (38, 13), to: (38, 14) },
+    ]
+  )
+  report = inspection.inspect(source)
+  loads = report.open.overloaded_gaps
+  expect loads.map(load => load.gap.squares).sorted()
+    == [[grid.square_at(38, 12)], [grid.square_at(38, 15)]]
+  expect loads.sum(load => load.people) == 300
+}
+
+test "a slanting corridor is overloaded once, and no blocked exit moves that along" {
+  ((across, down), wide) = (each((1, 1), (1, 2), (1, 3), (2, 3), (3, 2), (-1, 2)), each(3..=5))
+  crowd = List.filled(12, Text("#{"s".repeat(40)}#"))
+  slant = List.filled_by(
+    7,
+    row => "{"#".repeat(12 + row * across / down)}{".".repeat(wide)}".pad_end(42, '#'),
+  )
+  exit = "E".repeat(10)
+  lobby = List.filled(14, Text("#{".".repeat(40)}#")) + ["#{exit}{"#".repeat(20)}{exit}#"]
+  report = inspection.inspect(Plan {
+    floor: helpers.drawn((crowd + slant + lobby).join("\n")),
+    limits: Limits { crowding: 70, blocked_crowding: 70 },
+  })
+
+  [warning] = at_gaps(report.warnings) else panic("there should be one")
+  expect wording.explanation(report, warning).starts_with("240 people through")
 }
 
 type Hole = List<Bool> where 1 <= it.size <= 8

@@ -2,7 +2,7 @@
 import ./building { Building }
 import ./flooding { flood }
 import ./floor { Floor }
-import ./grid { Square, square_count }
+import ./grid { Square, marked, square_count }
 import ./headcount
 import ./limits { Place }
 import ./lines { gaps_across, is_gap }
@@ -266,14 +266,4 @@ fn covers(outer: Passage, inner: Passage, site: Building) -> Bool {
 
   (behind_outer, behind_inner) = (marked(outer.cut_off), marked(inner.cut_off))
   site.occupants.all(person => behind_outer[person.square] or not behind_inner[person.square])
-}
-
-fn marked(squares: [Square]) -> List<Bool> {
-  claim result.size == square_count
-  claim every square: Square { result[square] == squares.has(square) }
-
-  var marks = List.filled(square_count, false)
-  for square in squares { marks[square] = true }
-
-  marks
 }

@@ -11,7 +11,8 @@ pub fn within_walls(site: Building) -> List<Gap> {
   walls_of(site.floor).flat_map(wall => among(wall, site))
 }
 
-// The paper behind an exit is no side of a gap, so it mustn't hide one that ends at the exit's jamb.
+// The paper behind an exit is no side of a gap, so it mustn't hide one that ends at the exit's
+// jamb.
 pub fn all(site: Building) -> List<Gap> {
   walls = solid_squares(site.floor).filter(square => {
     around(square).any(next => site.floor.at(next) is :room(_) | :door)
@@ -22,7 +23,7 @@ pub fn all(site: Building) -> List<Gap> {
 
 fn among(walls: [Square], site: Building) -> List<Gap> {
   var found = List<Gap>()
-  is_wall = Set.of(walls)
+  is_wall = grid.marked(walls)
   faces =
     walls.filter(square => around(square).any(next => site.floor.at(next).is_walkable())).sorted()
   for at, one in faces {
@@ -63,10 +64,10 @@ fn wall_from(starts: [Square], floor: Floor) -> List<Square> {
   flood(starts, Direction.all, (_, to) => not floor.at(to).is_walkable())
 }
 
-fn between(one: Square, other: Square, walls: Set<Square>, site: Building) -> Gap? {
+fn between(one: Square, other: Square, is_wall: [Bool], site: Building) -> Gap? {
   width = clear_width(one, other, site.scale.millimeters)
   if not 0 < width <= widest_gap { return none }
-  if comes_closer(walls, one, other) or comes_closer(walls, other, one) { return none }
+  if comes_closer(is_wall, one, other) or comes_closer(is_wall, other, one) { return none }
   line = grid.line(one, other)
   squares: List<Square> = line[1..line.size - 1]
   if squares.any(square => site.floor.at(square) is not :room(_) | :door) { return none }
@@ -83,9 +84,10 @@ fn clear_width(one: Square, other: Square, side: Int) -> Int {
 }
 
 // Whether the wall at `square` goes on toward `target`, so that it's narrower further along.
-fn comes_closer(walls: Set<Square>, square: Square, target: Square) -> Bool {
-  around(square).any(next => {
-    walls.has(next) and squared_distance(next, target) < squared_distance(square, target)
+fn comes_closer(is_wall: [Bool], square: Square, target: Square) -> Bool {
+  Direction.all.any(direction => {
+    next = grid.neighbor(square, direction) else return false
+    is_wall[next] and squared_distance(next, target) < squared_distance(square, target)
   })
 }
 

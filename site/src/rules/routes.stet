@@ -68,6 +68,17 @@ pub spec fn Routes.passes(self, start: Square, square: Square) -> Bool {
   start == square or route.length > 0 and @passes(route.next, square)
 }
 
+// It only follows the route as far as the square could be.
+pub fn Routes.leads_to(self, start: Square, square: Square) -> Bool {
+  claim result == @passes(start, square)
+
+  length = @at(square)?.length else return false
+  var here = start
+  while @at(here) is some(route) and route.length > length { here = route.next }
+
+  here == square
+}
+
 // The squares that a person passes, from `start` to the exit. It's empty if there's no way out.
 pub fn Routes.walk(self, start: Square) -> List<Square> {
   claim result.is_empty() == (@at(start) is none)

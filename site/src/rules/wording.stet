@@ -1,5 +1,4 @@
 // Puts an inspection into words, for the page and for the printed sheet.
-import ./building { Opening }
 import ./evacuation { Evacuation }
 import ./inspection { Inspection }
 import ./judging { keeps_within, spares_every_gap }
@@ -51,14 +50,20 @@ pub fn explanation(report: Inspection, warning: Warning) -> Text {
   run = report.run(warning.reading.blocked)
   match warning.reading.place {
     _ if warning.reading.rule == :dependence => "They have no route that avoids it."
-    :door(index) => crowding(run.through_doors[index], report.site.doors[index], warning.limit)
-    :exit(index) => crowding(run.headcount.at_exits[index], report.site.exits[index], warning.limit)
-    else => "From the farthest spot to the nearest open exit."
+    :door(index) =>
+      crowding(run.through_doors[index], report.site.doors[index].width(), warning.limit)
+    :exit(index) =>
+      crowding(run.headcount.at_exits[index], report.site.exits[index].width(), warning.limit)
+    :gap(_, _, millimeters) => {
+      load = run.through_gap(warning.reading.place) else panic("it's overloaded in that run")
+      crowding(load, millimeters, warning.limit)
+    }
+    :room(_) => "From the farthest spot to the nearest open exit."
   }
 }
 
-fn crowding(load: Int, opening: Opening, limit: Int) -> Text {
-  passing = "{people(load)} through {width(opening.width())}."
+fn crowding(load: Int, millimeters: Int, limit: Int) -> Text {
+  passing = "{people(load)} through {width(millimeters)}."
   if limit == 0 { return passing }
   "{passing} It needs {width(limits.width_needed(load, limit))}."
 }
@@ -83,9 +88,8 @@ pub fn verdict(report: Inspection) -> Verdict {
   // Nor while more people cross a gap than its width allows.
   claim if result == :clear {
     (site, local) = (report.site, report.limits)
-    spares_every_gap(report.open, site, local.crowding) and every run in report.blocked {
-      spares_every_gap(run, site, local.blocked_crowding)
-    }
+    spares_every_gap(report.open, site, local.crowding)
+      and every run in report.blocked { spares_every_gap(run, site, local.blocked_crowding) }
   }
 
   // Nor while one blocked exit would trap more people than may depend on one passage.
