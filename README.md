@@ -62,7 +62,7 @@ Page tests read the figures and drawings back. On generated plans, with their ow
 - **Walks.** Everyone takes the shortest walk, however crowded it is, and a tie goes to the exit that's nearer the top of the paper, and then the left. Blocking an exit changes nobody's route but those who were going there. Steps are straight or diagonal, doors are entered head on, and nobody walks on bare paper. So a walk across open floor can come out about 8% longer than a taut string. A room's walk is from its farthest square. Furniture, queues and smoke are left out.
 - **Doors.** A load is in people per meter of width. Only the part of an opening that has floor beside it counts as its width. It's never wider than its narrowest point between two walls. So one that juts into a room is as wide as its hole, and one that runs past a partition or a pillar is as wide as its narrowest part. Paint that as two openings, or enter its measured width. Repainting an opening to another size forgets its measured width. Exits that touch, even at a corner, are one exit. Doors that touch at a corner, as in a slanting wall, are one door unless a wall meets them there.
 - **Gaps** are judged by the limits for doors, in every run. A gap is a line of up to 3 m from wall to wall, at any angle, even if there's another way round, as beside a pillar. **The load on a corridor that's wider than 3 m isn't judged.** A door may fill part of a gap, and then counts as it's painted. A line that ends at a door or an exit isn't a gap, even while that exit is blocked. A slanting gap is measured where its walls come closest, and rounded up to 50 mm. Its load is the people whose routes set foot on it or step diagonally through it, each counted once.
-- **A gap is left out** of a run if another overloaded place takes all the same people, with at least as many per meter, as those figures are shown. Between equals, a door or an exit is kept, and else the gap nearest an exit. So a corridor is reported once, at its worst point, unless more people join it further on.
+- **A gap is left out** of a run if another overloaded place takes all the same people, with at least as many per meter, as those figures are shown. Between equals, a door or an exit is kept, and else the gap nearest an exit. So a corridor is reported once, at its worst point, unless more people join it further on. A gap takes the number of any "Only way out" gap with which it shares a square.
 - **Blocked exits** have their own limits for walks and loads. The list doesn't repeat a warning for a blocked exit that leaves its value the same.
 - **One passage.** That's a door, an exit, or a gap of up to 3 m from wall to wall. A gap may lie at any angle, and a door may fill part of it. People depend on a passage if closing it leaves them no way out. A corridor is reported once, and not at all if the door or exit at its end already speaks for the same people. A gap that slants, or is partly a door, is left out if any other passage speaks for them.
 - **Trapped people** are always listed, apart from the warnings, since no limit makes them acceptable. If they're only trapped when an exit is blocked, that raises a warning when they're more than may depend on one passage.

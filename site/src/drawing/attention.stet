@@ -17,7 +17,7 @@ pub view Shading(report: Inspection, blocked: Size?) {
 
 // Numbers each finding. Those that only arise in another run are faint, unless `is_summary`.
 pub view Marks(report: Inspection, blocked: Size?, is_summary: Bool) {
-  live current = report.warnings_in(blocked).map(warning => warning.reading.place)
+  live current = report.warnings_in(blocked).map(warning => report.spot_of(warning.reading.place))
 
   for finding in report.findings() {
     is_current = @current.has(finding.place)
@@ -33,7 +33,7 @@ pub view Marks(report: Inspection, blocked: Size?, is_summary: Bool) {
           }
         }
         else => {
-          squares = report.squares_of(finding.place)
+          squares = finding.warnings.flat_map(warning => report.squares_of(warning.reading.place))
           <path class="ring" d={paths.outline(squares)}/>
           <Number number={finding.number} at={placement.along(squares, 16)}/>
         }

@@ -38,7 +38,7 @@ pub fn hatch(squares: [Square]) -> Text {
 pub fn outline(squares: [Square]) -> Text {
   members = Set.of(squares)
   var path = ""
-  for square in squares {
+  for square in members {
     for direction in grid.sides {
       if grid.neighbor(square, direction) is some(next) and members.has(next) { continue }
       x = middle(square).x + (if direction == :east { side } else { -side }) / 2

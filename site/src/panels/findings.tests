@@ -1,4 +1,6 @@
+import json
 import test_tabs { css, open_tab }
+import ../rules/helpers { hall_with_slanting_hole }
 
 with test_tabs
 
@@ -30,4 +32,14 @@ test "choosing a warning shows the run that raised it, and what depends on a pas
 
   tab.press("escape")
   expect tab.count(css(".dependent")) == 0 and tab.count(css(".picked")) == 0
+}
+
+test "a gap's overload and the Only way out across it are picked and ringed as one place" {
+  tab = open_tab("/")
+  tab.store(:local, "plan", json.encode(hall_with_slanting_hole()))
+  tab.reload()
+  tab.click(css(".side-panel .warning-line strong", text: "Overloaded"))
+  expect tab.texts(css(".picked .warning-line strong")) == ["Overloaded", "Only way out"]
+  ring = tab.attribute(css(".stage .ring"), "d") else panic("there should be one ring")
+  expect ring.contains("M140 120h10") and ring.contains("M150 130h10")
 }

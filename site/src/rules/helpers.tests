@@ -205,3 +205,12 @@ pub fn hall_with_holes() -> Plan {
     ]
   )
 }
+
+// 240 people leave by a hole in a thick wall, and 3 more stand in it. It's narrowest on a slant.
+pub fn hall_with_slanting_hole() -> Plan {
+  crowd = List.filled(12, Text("#{"s".repeat(40)}#"))
+  hole = [12, 13].map(left => "{"#".repeat(left)}sss".pad_end(42, '#'))
+  exit = "E".repeat(10)
+  lobby = List.filled(14, Text("#{".".repeat(40)}#")) + ["#{exit}{"#".repeat(20)}{exit}#"]
+  Plan { floor: drawn((crowd + hole + lobby).join("\n")) }
+}

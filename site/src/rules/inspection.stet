@@ -109,28 +109,42 @@ pub fn Inspection.too_far(self, blocked: Size?) -> List<Square> {
 // A place that needs attention. Its number is the one on the drawing.
 pub data Finding { key number: Int, place: Place, warnings: List<Warning> }
 
+// The place whose number a warning is listed under. That's its own, unless it's an overloaded gap
+// that lies across one on which people depend, as a slanting one may.
+pub fn Inspection.spot_of(self, place: Place) -> Place {
+  claim result == place or are_overlapping_gaps(place, result) and @passage_at(place) is none
+
+  if @passage_at(place) is not none { return place }
+  @passages.first_where(passage => are_overlapping_gaps(place, passage.place))?.place else place
+}
+
+fn are_overlapping_gaps(one: Place, other: Place) -> Bool {
+  (:gap(_, these, _), :gap(_, those, _)) = (one, other) else return false
+  these.any(square => those.has(square))
+}
+
 pub fn Inspection.findings(self) -> List<Finding> {
-  // Every warning is listed under its own place, and no place has two numbers.
+  // Every warning is listed under its own spot, and no spot has two numbers.
   claim every warning in @warnings {
-    any finding in result { finding.place == warning.reading.place }
+    any finding in result { finding.place == @spot_of(warning.reading.place) }
   }
 
   claim every index, finding in result {
     finding.number == index + 1
       and not finding.warnings.is_empty()
-      and finding.warnings == @warnings.filter(warning => warning.reading.place == finding.place)
+      and finding.warnings == @warnings.filter(warning => @spot_of(warning.reading.place) == finding.place)
   }
 
   claim result.all_distinct(finding => finding.place)
 
   var by_place = Map<Place, List<Warning>>()
   for at, warning in @warnings {
-    invariant every done in @warnings[..at] { by_place.has(done.reading.place) }
+    invariant every done in @warnings[..at] { by_place.has(@spot_of(done.reading.place)) }
     invariant every place, listed in by_place {
-      not listed.is_empty() and listed == @warnings[..at].filter(it => it.reading.place == place)
+      not listed.is_empty() and listed == @warnings[..at].filter(it => @spot_of(it.reading.place) == place)
     }
 
-    by_place.get_or_insert(warning.reading.place, []).push(warning)
+    by_place.get_or_insert(@spot_of(warning.reading.place), []).push(warning)
   }
 
   var findings = List<Finding>()

@@ -118,6 +118,13 @@ test "a slanting corridor is overloaded once, and no blocked exit moves that alo
   expect wording.explanation(report, warning).starts_with("240 people through")
 }
 
+test "an overload shares its number with an Only way out that lies across it" {
+  expect told(helpers.hall_with_slanting_hole()) == [
+    "1 at 14,12. Overloaded: 243 over 200. 243 people through 1,000 mm. It needs 1,215 mm.",
+    "1 at 13,13. Only way out: 242 over 60. They have no route that avoids it.",
+  ]
+}
+
 type Hole = List<Bool> where 1 <= it.size <= 8
 
 test "a crowd's one hole is judged by the whole crowd and its width, whatever its angle" (

@@ -25,5 +25,5 @@ pub fn clear_pick() { @picked_squares = [] }
 // Goes to the run in which the warning arose.
 pub fn show(warning: Warning) {
   block(warning.reading.blocked)
-  @picked_squares = document.report.squares_of(warning.reading.place)
+  @picked_squares = document.report.squares_of(document.report.spot_of(warning.reading.place))
 }
