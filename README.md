@@ -34,11 +34,14 @@ Press `?` for the keys.
 - A room holds its area at the plan's scale, divided by the plan's area for each person and rounded up. Its people stand on its floor. No two rooms have the same name.
 - A door or an exit has its measured width if there is one, and otherwise its painted width at the plan's scale. Counting how many squares wide it's painted is only tested.
 - A door's load is the number of people whose routes go through it.
+- A gap's load is the number of people whose routes start in it or cross it, each counted once.
 - A room's walk is the route from its farthest square, at the plan's scale.
 - A blocked run walls up all of the exit that it names and nothing else, and that exit takes nobody.
 - The people who depend on a passage are just those who'd lose their last route if it were closed, apart from any who stand in it.
 
-**Nothing that's over a limit goes without a warning.** It's proved that in every run each door, each exit and each occupied room with a way out is judged, and that an excess has a warning, from that run or with the same value from the run with all exits open. If too many people depend on a door, an exit, or a gap of bare floor along a row or a column, they're all behind a passage that has a warning. Each warning is listed under its own place's number. So the floor is only called clear if no walk or load is over its limit in any run, nobody is trapped with all exits open, and no blocked exit traps more people than may depend on one passage. It is called clear if it has people, none is trapped with all exits open, and there's no warning.
+**Nothing that's over a limit goes without a warning.** It's proved that in every run each door, each exit and each occupied room with a way out is judged, and that an excess has a warning, from that run or with the same value from the run with all exits open. If too many people depend on a door, an exit, or a gap of bare floor along a row or a column, they're all behind a passage that has a warning. Each warning is listed under its own place's number, or under that of a gap that overlaps its own. So the floor is only called clear if no walk, door or exit is over its limit in any run, nobody is trapped with all exits open, and no blocked exit traps more people than may depend on one passage. It is called clear if it has people, none is trapped with all exits open, and there's no warning.
+
+**A floor is never called clear while a gap is overloaded, whichever exit is blocked.** That's proved for every gap along a row or a column, and for each slanting one that's found. Finding and measuring those that slant is only tested. It's also proved that an overloaded gap either has a warning, or that a door, an exit or another gap has one for at least as many people per meter in that run. That this place takes the same people is only tested.
 
 ### Where the proofs stop
 
@@ -49,7 +52,8 @@ These are only tested:
 - Painting, undo, saving and opening files.
 - Painted widths, spreading people evenly, and which name or letter each place gets.
 - Which steps are allowed, beyond the rule on walls above, and that a blocked exit changes nobody else's route.
-- Finding a gap that slants, or that's partly a door.
+- Finding a gap that slants, and an "Only way out" at a gap that's partly a door.
+- Which overloaded gaps are left out.
 - That a warning isn't repeated, that a corridor is reported once and at its mouth, and that a reported gap is at most 3 m wide.
 - The tables, each warning's heading and explanation, the verdict's wording and counts, and all that the page draws and prints.
 

@@ -1,11 +1,12 @@
 // One run of the check, with every exit open or with one of them blocked.
 import ./building { Building, Opening, Room }
+import ./crossings
 import ./floor { Floor }
 import ./grid { Scale, Square }
 import ./headcount { Headcount }
 import ./limits { Limits, Place, Reading, Rule }
 import ./lines { Gap }
-import ./overloads { GapLoad }
+import ./overloads { per_meter }
 import ./regions
 import ./routes { Route, Routes }
 
@@ -16,7 +17,7 @@ pub data Walk { start: Square, length: Int }
 
 // `through_doors` has a count for each door, and `longest_walks` has a walk for each room, which
 // is none if the room has no way out. `traffic` has how many people pass each square.
-// `overloaded_gaps` leaves out those that another place speaks for.
+// `overloaded_gaps` has the people through each one that no other place speaks for.
 pub data Evacuation {
   blocked: Size?,
   routes: Routes,
@@ -24,7 +25,7 @@ pub data Evacuation {
   through_doors: List<Int>,
   longest_walks: List<Walk?>,
   traffic: List<Int>,
-  overloaded_gaps: List<GapLoad>,
+  overloaded_gaps: Map<Place, Int>,
 }
 
 // Each occupant is counted at the one exit where their route ends, or has no route and is listed as
@@ -105,8 +106,24 @@ pub spec fn Evacuation.is_true_to(self, site: Building) -> Bool {
     and walks_from_every_room(self, site)
 }
 
+// Each gap that's kept has its true load. For each one that's over the limit, the run has a figure
+// that's at least as high, there or at a door, an exit or another gap.
+pub spec fn Evacuation.answers_for(self, gaps: [Gap], site: Building, limit: Int) -> Bool {
+  overloads.are_true_loads(@overloaded_gaps, gaps, site, @routes) and every gap in gaps {
+    figure = per_meter(crossings.load_on(gap.squares, site.occupants, @routes), gap.width)
+    figure <= limit or @reaches(figure, site)
+  }
+}
+
+pub spec fn Evacuation.reaches(self, figure: Int, site: Building) -> Bool {
+  any place: Place {
+    place is not :room(_) and @figure_at(site, place) is some(there) and there >= figure
+  }
+}
+
 pub fn evacuate(site: Building, blocked: Size?, gaps: [Gap], local: Limits) -> Evacuation {
   claim result.blocked == blocked and result.is_true_to(site)
+  claim result.answers_for(gaps, site, local.of(result.crowding_rule()))
 
   // A blocked exit is treated as a piece of wall.
   closed: [Square] = if blocked is some(exit) { site.exits[exit].squares } else { [] }
@@ -120,15 +137,33 @@ pub fn evacuate(site: Building, blocked: Size?, gaps: [Gap], local: Limits) -> E
 
   traffic = headcount.count_traffic(site.occupants, found)
   limit = if blocked is none { local.crowding } else { local.blocked_crowding }
-  Evacuation {
+  run = Evacuation {
     blocked,
     headcount: headcount.count_out(site.occupants, found, site.exit_regions),
     through_doors: headcount.count_through(site.occupants, found, site.door_regions),
     longest_walks: site.rooms.map(room => longest_walk(room, found, site.scale)),
-    overloaded_gaps: overloads.find(gaps, site.exits + site.doors, found, traffic, limit),
+    overloaded_gaps: overloads.find(gaps, site, found, traffic, limit),
     traffic,
     routes: found,
   }
+
+  prove every person in site.occupants {
+    blocked is none or headcount.exit_from(person.square, run.routes, site.exit_regions) != blocked
+  }
+
+  prove run.is_true_to(site)
+  prove every gap in gaps {
+    figure = per_meter(crossings.load_on(gap.squares, site.occupants, run.routes), gap.width)
+    figure <= limit or run.reaches(figure, site)
+  } by {
+    a_reached_figure_has_a_place(
+      run,
+      site,
+      per_meter(crossings.load_on(gap.squares, site.occupants, run.routes), gap.width),
+    )
+  }
+
+  run
 }
 
 pub fn walk_from(start: Square, found: Routes, scale: Scale) -> Walk? {
@@ -157,26 +192,17 @@ pub fn Evacuation.crowding_rule(self) -> Rule {
   if @blocked is none { :crowding } else { :blocked_crowding }
 }
 
-// It's none unless the place is one of the overloaded gaps.
-pub fn Evacuation.through_gap(self, place: Place) -> Int? {
-  @overloaded_gaps.first_where(load => load.gap.place() == place)?.people
-}
-
 // What has to be judged at a place. That's the people per meter, rounded up, at every exit and
 // door and at the overloaded gaps, and the longest walk from every room that holds anyone and has a
 // way out.
 pub spec fn Evacuation.figure_at(self, site: Building, place: Place) -> Int? {
   match place {
-    :exit(exit) => per_meter(try @headcount.at_exits.get(exit), try site.exits.get(exit))
-    :door(door) => per_meter(try @through_doors.get(door), try site.doors.get(door))
+    :exit(exit) => per_meter(try @headcount.at_exits.get(exit), (try site.exits.get(exit)).width())
+    :door(door) => per_meter(try @through_doors.get(door), (try site.doors.get(door)).width())
     :room(room) if (try site.rooms.get(room)).people > 0 => (try @longest_walks.get(room))?.length
-    :gap(_, _, width) => ((try @through_gap(place)) * 1000 + width - 1) / width
+    :gap(_, _, width) if width > 0 => per_meter(try @overloaded_gaps.get(place), width)
     else => none
   }
-}
-
-pub spec fn per_meter(people: Int, opening: Opening) -> Int {
-  (people * 1000 + opening.width() - 1) / opening.width()
 }
 
 pub spec fn Evacuation.rule_at(self, place: Place) -> Rule {
@@ -231,19 +257,20 @@ pub fn Evacuation.readings(self, site: Building) -> List<Reading> {
     })
   }
 
-  for load in @overloaded_gaps {
-    measured = limits.people_per_meter(load.people, load.gap.width)
-    readings.push(Reading {
-      place: load.gap.place(),
-      rule: @crowding_rule(),
-      measured,
-      blocked: @blocked,
-    })
+  for place, people in @overloaded_gaps {
+    invariant every done in 0..site.exits.size { has_one_for(readings, :exit(done)) }
+    invariant every done in 0..site.doors.size { has_one_for(readings, :door(done)) }
+    invariant every done, _ in @overloaded_gaps { _rest.has(done) or has_one_for(readings, done) }
+
+    :gap(_, _, width) = place else panic("only gaps are listed")
+    measured = limits.people_per_meter(people, width)
+    readings.push(Reading { place, rule: @crowding_rule(), measured, blocked: @blocked })
   }
 
   for index, room in site.rooms {
     invariant every done in 0..site.exits.size { has_one_for(readings, :exit(done)) }
     invariant every done in 0..site.doors.size { has_one_for(readings, :door(done)) }
+    invariant every done, _ in @overloaded_gaps { has_one_for(readings, done) }
     invariant every done in 0..index {
       @figure_at(site, :room(done)) is none or has_one_for(readings, :room(done))
     }

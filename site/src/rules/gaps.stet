@@ -24,10 +24,15 @@ pub spec fn is_wall_to_wall(
     and is_wall_beside(floor, line[line.size - 1], ahead)
 }
 
-// A gap along a row or a column. It's up to 3 m from wall to wall, and doors may fill part of it.
-pub spec fn is_straight(site: Building, line: [Square]) -> Bool {
+// It's up to 3 m long, and isn't all door.
+pub spec fn is_narrow(site: Building, line: [Square]) -> Bool {
   line.size * site.scale.millimeters <= 3000
-    and (any square in line { site.floor.at(square) is :room(_) })
+    and any square in line { site.floor.at(square) is :room(_) }
+}
+
+// A gap along a row or a column.
+pub spec fn is_straight(site: Building, line: [Square]) -> Bool {
+  is_narrow(site, line)
     and (is_wall_to_wall(site.floor, line, :east, :west)
       or is_wall_to_wall(site.floor, line, :south, :north))
 }
@@ -55,13 +60,37 @@ pub fn find(site: Building) -> List<Gap> {
 }
 
 fn straight_ones(site: Building, ahead: Direction, back: Direction) -> List<Gap> {
+  claim every line: List<Square> {
+    if is_narrow(site, line) and is_wall_to_wall(site.floor, line, ahead, back) {
+      has_one_on(line, result, site)
+    }
+  }
+
   var found = List<Gap>()
   for start in 0..square_count {
+    invariant every line: List<Square> {
+      if is_narrow(site, line)
+          and is_wall_to_wall(site.floor, line, ahead, back)
+          and line[0] < start {
+        has_one_on(line, found, site)
+      }
+    }
+
     if not site.floor.at(start).is_walkable() or not is_wall_beside(site.floor, start, back) {
       continue
     }
 
     squares = up_to_wall(site.floor, start, ahead)
+    prove every line: List<Square> {
+      if is_wall_to_wall(site.floor, line, ahead, back) and line[0] == start { line == squares }
+    } by {
+      prove every i in 0..min(line.size, squares.size) {
+        if is_wall_to_wall(site.floor, line, ahead, back) and line[0] == start {
+          line[i] == squares[i]
+        }
+      }
+    }
+
     width = squares.size * site.scale.millimeters
     if width > widest_gap or squares.any(square => site.floor.at(square) == :exit) { continue }
     room = squares.filter_map(square => site.room_regions.index_at(square)).first() else continue
@@ -72,8 +101,18 @@ fn straight_ones(site: Building, ahead: Direction, back: Direction) -> List<Gap>
 }
 
 fn up_to_wall(floor: Floor, start: Square, ahead: Direction) -> List<Square> {
+  claim result.first() == start and is_wall_beside(floor, result[result.size - 1], ahead)
+  claim every i in 1..result.size {
+    grid.neighbor(result[i - 1], ahead) == result[i] and floor.at(result[i]).is_walkable()
+  }
+
   var squares: List<Square> = [start], here = start
   while grid.neighbor(here, ahead) is some(next) and floor.at(next).is_walkable() {
+    invariant squares.first() == start and squares.last() == here
+    invariant every i in 1..squares.size {
+      grid.neighbor(squares[i - 1], ahead) == squares[i] and floor.at(squares[i]).is_walkable()
+    }
+
     squares.push(next)
     here = next
   }

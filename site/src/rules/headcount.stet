@@ -107,17 +107,41 @@ fn doors_passed(person: Occupant, routes: Routes, doors: Regions) -> Set<Size> {
 }
 
 // How many people cross each square, including those who start there.
-pub fn count_traffic(people: [Occupant], routes: Routes) -> List<Int> {
-  // It's at least that many, which is what the search for passages relies on.
-  claim result.size == grid.square_count
-  claim every square: Square {
-    result[square] >= people.count(person => routes.passes(person.square, square))
+pub spec fn is_traffic_of(traffic: [Int], people: [Occupant], routes: Routes) -> Bool {
+  traffic.size == grid.square_count and every square: Square {
+    traffic[square] == people.count(person => routes.passes(person.square, square))
   }
+}
+
+pub fn count_traffic(people: [Occupant], routes: Routes) -> List<Int> {
+  claim is_traffic_of(result, people, routes)
 
   var traffic = List.filled(grid.square_count, 0)
-  for person in people {
-    for square in routes.walk(person.square) { traffic[square] += 1 }
+  for at, person in people {
+    invariant is_traffic_of(traffic, people[..at], routes)
+
+    walk = routes.walk(person.square)
+    spec before = traffic
+    for step, square in walk {
+      invariant every other: Square {
+        traffic[other] == before[other] + if walk[..step].has(other) { 1 } else { 0 }
+      }
+
+      traffic[square] += 1
+    }
   }
 
   traffic
+}
+
+pub proof fn crossings_add_up(people: [Occupant], open: Routes, gap: [Square], traffic: [Int]) {
+  require traffic.size == grid.square_count
+  require every square: Square {
+    traffic[square] >= people.count(person => open.passes(person.square, square))
+  }
+
+  claim people.count(person => goes_through(person, gap, open))
+    <= gap.sum(square => traffic[square])
+
+  if gap.size > 0 { crossings_add_up(people, open, gap[..gap.size - 1], traffic) }
 }

@@ -5,7 +5,7 @@ import ./gaps
 import ./grid { Square }
 import ./judging { are_enough, is_about, was_taken }
 import ./limits { Limits, Place, Warning }
-import ./lines
+import ./lines { Gap }
 import ./passages { Passage }
 import ./plan { Plan }
 import ./routes { Routes }
@@ -16,6 +16,7 @@ part proofs/inspection
 pub type Inspection {
   pub readonly site: Building,
   pub readonly limits: Limits,
+  pub readonly gaps: List<Gap>,
   pub readonly open: Evacuation,
   pub readonly blocked: List<Evacuation>,
   pub readonly passages: List<Passage>,
@@ -24,6 +25,9 @@ pub type Inspection {
   claim @open.blocked is none and @open.is_true_to(@site)
   claim @blocked.size == @site.exits.size
   claim every exit, run in @blocked { run.blocked == exit and run.is_true_to(@site) }
+  claim gaps.has_every_straight_one(@gaps, @site)
+  claim @open.answers_for(@gaps, @site, @limits.crowding)
+  claim every run in @blocked { run.answers_for(@gaps, @site, @limits.blocked_crowding) }
   claim passages.has_every_opening(@passages, @site)
   claim passages.misses_no_gap(@passages, @site, @open.routes, @limits.dependence)
   claim every passage in @passages { passage.is_true_to(@site, @open.routes) }
@@ -51,7 +55,7 @@ pub fn inspect(source: Plan) -> Inspection {
   found = passages.find(site, open.routes, source.limits.dependence)
   readings = judging.gather_readings(site, open, blocked, found, source.limits)
   warnings = limits.judge(readings, source.limits)
-  Inspection { site, limits: source.limits, open, blocked, passages: found, warnings }
+  Inspection { site, limits: source.limits, gaps: narrow, open, blocked, passages: found, warnings }
 }
 
 pub fn Inspection.run(self, blocked: Size?) -> read Evacuation {
@@ -132,7 +136,8 @@ pub fn Inspection.findings(self) -> List<Finding> {
   claim every index, finding in result {
     finding.number == index + 1
       and not finding.warnings.is_empty()
-      and finding.warnings == @warnings.filter(warning => @spot_of(warning.reading.place) == finding.place)
+      and finding.warnings
+        == @warnings.filter(warning => @spot_of(warning.reading.place) == finding.place)
   }
 
   claim result.all_distinct(finding => finding.place)
@@ -141,7 +146,8 @@ pub fn Inspection.findings(self) -> List<Finding> {
   for at, warning in @warnings {
     invariant every done in @warnings[..at] { by_place.has(@spot_of(done.reading.place)) }
     invariant every place, listed in by_place {
-      not listed.is_empty() and listed == @warnings[..at].filter(it => @spot_of(it.reading.place) == place)
+      not listed.is_empty()
+        and listed == @warnings[..at].filter(it => @spot_of(it.reading.place) == place)
     }
 
     by_place.get_or_insert(@spot_of(warning.reading.place), []).push(warning)
@@ -150,6 +156,10 @@ pub fn Inspection.findings(self) -> List<Finding> {
   var findings = List<Finding>()
   for place, warnings in by_place {
     invariant findings.all_distinct(finding => finding.place)
+    invariant every done, _ in by_place {
+      _rest.has(done) or any finding in findings { finding.place == done }
+    }
+
     invariant every finding in findings { not _rest.has(finding.place) }
 
     findings.push(Finding { number: findings.size + 1, place, warnings })

@@ -1,10 +1,12 @@
 // Which readings go to be judged, and what it means for none to be missed.
 import ./building { Building }
+import ./crossings
 import ./evacuation { Evacuation }
 import ./gaps
 import ./grid { Square }
 import ./headcount
 import ./limits { Limits, PeopleLimit, Place, Reading, WalkLimit, Warning }
+import ./lines { Gap }
 import ./passages { Passage }
 
 part proofs/judging
@@ -91,14 +93,23 @@ pub spec fn keeps_within(
     }
 }
 
-// In exact counts: no gap along a row or a column has more people than its width allows.
-pub spec fn spares_every_gap(run: Evacuation, site: Building, crowding: PeopleLimit) -> Bool {
-  every line: List<Square> {
-    if gaps.is_straight(site, line) {
-      site.occupants.count(person => headcount.goes_through(person, line, run.routes)) * 1000
-        <= crowding * line.size * site.scale.millimeters
+// In exact counts, no gap has more people than its width allows. That goes for those that were
+// found, and for any that there is along a row or a column.
+pub spec fn spares_every_gap(
+  run: Evacuation,
+  site: Building,
+  found: [Gap],
+  crowding: PeopleLimit,
+) -> Bool {
+  (every gap in found {
+    crossings.load_on(gap.squares, site.occupants, run.routes) * 1000 <= crowding * gap.width
+  })
+    and every line: List<Square> {
+      if gaps.is_straight(site, line) {
+        site.occupants.count(person => headcount.goes_through(person, line, run.routes)) * 1000
+          <= crowding * line.size * site.scale.millimeters
+      }
     }
-  }
 }
 
 pub fn gather_readings(

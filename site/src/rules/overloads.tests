@@ -95,9 +95,9 @@ test "a gap beside a pillar is judged, though there's a way round the other side
   )
   report = inspection.inspect(source)
   loads = report.open.overloaded_gaps
-  expect loads.map(load => load.gap.squares).sorted()
+  expect loads.keys().map(place => report.squares_of(place)).sorted()
     == [[grid.square_at(38, 12)], [grid.square_at(38, 15)]]
-  expect loads.sum(load => load.people) == 300
+  expect loads.values().sum() == 300
 }
 
 test "a slanting corridor is overloaded once, and no blocked exit moves that along" {

@@ -6,7 +6,6 @@ import ./grid { Square, marked, square_count }
 import ./headcount
 import ./limits { Place }
 import ./lines { gaps_across, is_gap }
-import ./occupants { Occupant }
 import ./pinches
 import ./routes { Routes }
 

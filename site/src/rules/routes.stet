@@ -72,10 +72,16 @@ pub spec fn Routes.passes(self, start: Square, square: Square) -> Bool {
 pub fn Routes.leads_to(self, start: Square, square: Square) -> Bool {
   claim result == @passes(start, square)
 
+  proof passing_gets_nearer(self, start, square)
   length = @at(square)?.length else return false
   var here = start
-  while @at(here) is some(route) and route.length > length { here = route.next }
+  while @at(here) is some(route) and route.length > length {
+    invariant @passes(here, square) == @passes(start, square)
 
+    here = route.next
+  }
+
+  proof passing_gets_nearer(self, here, square)
   here == square
 }
 
@@ -88,6 +94,7 @@ pub fn Routes.walk(self, start: Square) -> List<Square> {
 
   claim every i in 1..result.size { @floor.allows_step(result[i - 1], result[i]) }
   claim every square: Square { result.has(square) == @passes(start, square) }
+  claim result.all_distinct(square => square)
   claim terminates
 
   var route = @at(start) else return []
@@ -100,6 +107,10 @@ pub fn Routes.walk(self, start: Square) -> List<Square> {
         == (squares.has(square) or route.length > 0 and @passes(route.next, square))
     }
 
+    invariant every passed in squares {
+      @at(passed) is some(earlier) and earlier.length >= route.length
+    }
+
     decreases route.length
 
     squares.push(route.next)
@@ -107,6 +118,23 @@ pub fn Routes.walk(self, start: Square) -> List<Square> {
   }
 
   squares
+}
+
+// Whatever a route passes is on the way to the same end, and nearer to it.
+pub proof fn passing_gets_nearer(routes: Routes, start: Square, square: Square) {
+  claim if routes.passes(start, square) {
+    routes.at(start) is some(route)
+      and routes.at(square) is some(onward)
+      and onward.end == route.end
+      and (square == start or onward.length < route.length)
+  }
+
+  claim if routes.at(start) is some(route) { routes.passes(start, route.end) }
+  decreases routes.at(start)?.length else 0
+
+  if routes.at(start) is some(route) and route.length > 0 {
+    passing_gets_nearer(routes, route.next, square)
+  }
 }
 
 // Nobody walks through a wall, or cuts diagonally past one, let alone between two.

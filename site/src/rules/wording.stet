@@ -55,7 +55,8 @@ pub fn explanation(report: Inspection, warning: Warning) -> Text {
     :exit(index) =>
       crowding(run.headcount.at_exits[index], report.site.exits[index].width(), warning.limit)
     :gap(_, _, millimeters) => {
-      load = run.through_gap(warning.reading.place) else panic("it's overloaded in that run")
+      load =
+        run.overloaded_gaps.get(warning.reading.place) else panic("it's overloaded in that run")
       crowding(load, millimeters, warning.limit)
     }
     :room(_) => "From the farthest spot to the nearest open exit."
@@ -88,8 +89,10 @@ pub fn verdict(report: Inspection) -> Verdict {
   // Nor while more people cross a gap than its width allows.
   claim if result == :clear {
     (site, local) = (report.site, report.limits)
-    spares_every_gap(report.open, site, local.crowding)
-      and every run in report.blocked { spares_every_gap(run, site, local.blocked_crowding) }
+    spares_every_gap(report.open, site, report.gaps, local.crowding)
+      and every run in report.blocked {
+        spares_every_gap(run, site, report.gaps, local.blocked_crowding)
+      }
   }
 
   // Nor while one blocked exit would trap more people than may depend on one passage.
@@ -103,6 +106,13 @@ pub fn verdict(report: Inspection) -> Verdict {
   if trapped > 0 { return :trapped(trapped) }
   if not report.warnings.is_empty() { return :needs_attention(report.findings().size) }
   proof judging.no_warning_means_within(report.open, report.site, report.limits)
+  proof judging.no_warning_spares_gaps(report.open, report.site, report.gaps, report.limits)
+  prove every run in report.blocked {
+    spares_every_gap(run, report.site, report.gaps, report.limits.blocked_crowding)
+  } by {
+    judging.no_warning_spares_gaps(run, report.site, report.gaps, report.limits)
+  }
+
   prove every exit, run in report.blocked {
     run.headcount.trapped.size <= report.limits.dependence
   } by {

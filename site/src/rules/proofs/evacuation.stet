@@ -43,3 +43,41 @@ pub proof fn traps_whole_rooms(run: Evacuation, site: Building, room: Size) {
     }
   }
 }
+
+// Nobody sets foot on an exit but those who are counted at it.
+proof fn an_exit_takes_whoever_reaches_it(run: Evacuation, site: Building, exit: Size) {
+  require run.is_true_to(site) and exit < site.exits.size
+
+  spec squares = site.exits[exit].squares
+  claim site.occupants.count(person => headcount.goes_through(person, squares, run.routes))
+    <= run.headcount.at_exits[exit]
+
+  prove every person in site.occupants {
+    every square in squares {
+      if run.routes.passes(person.square, square) {
+        headcount.exit_from(person.square, run.routes, site.exit_regions) == exit
+      }
+    }
+  } by {
+    routes.passing_gets_nearer(run.routes, person.square, square)
+    prove site.exit_regions.index_at(square) == exit and site.floor.at(square) == :exit
+  }
+}
+
+proof fn a_reached_figure_has_a_place(run: Evacuation, site: Building, figure: Int) {
+  require run.is_true_to(site)
+  claim if overloads.is_reached(figure, run.overloaded_gaps, site, run.routes) {
+    run.reaches(figure, site)
+  }
+
+  prove every index, exit in site.exits {
+    run.figure_at(site, :exit(index)) is some(there)
+      and there >= overloads.crowding_at(exit, site, run.routes)
+  } by {
+    an_exit_takes_whoever_reaches_it(run, site, index)
+  }
+
+  prove every index, door in site.doors {
+    run.figure_at(site, :door(index)) == overloads.crowding_at(door, site, run.routes)
+  }
+}

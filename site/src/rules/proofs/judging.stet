@@ -33,3 +33,21 @@ pub proof fn no_warning_means_within(run: Evacuation, site: Building, local: Lim
     prove run.figure_at(site, :room(index)) is some(figure) and figure <= walk.units
   }
 }
+
+pub proof fn no_warning_spares_gaps(run: Evacuation, site: Building, found: [Gap], local: Limits) {
+  spec crowding = if run.blocked is none { local.crowding } else { local.blocked_crowding }
+
+  require gaps.has_every_straight_one(found, site)
+  require run.answers_for(found, site, crowding) and are_enough([], run, site, local)
+
+  claim spares_every_gap(run, site, found, crowding)
+
+  prove every gap in found {
+    crossings.load_on(gap.squares, site.occupants, run.routes) * 1000 <= crowding * gap.width
+  }
+
+  prove every gap in found {
+    site.occupants.count(person => headcount.goes_through(person, gap.squares, run.routes))
+      <= crossings.load_on(gap.squares, site.occupants, run.routes)
+  }
+}

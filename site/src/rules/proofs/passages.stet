@@ -78,18 +78,6 @@ proof fn dependents_cross(
   }
 }
 
-proof fn crossings_add_up(people: [Occupant], open: Routes, gap: [Square], traffic: [Int]) {
-  require traffic.size == square_count
-  require every square: Square {
-    traffic[square] >= people.count(person => open.passes(person.square, square))
-  }
-
-  claim people.count(person => headcount.goes_through(person, gap, open))
-    <= gap.sum(square => traffic[square])
-
-  if gap.size > 0 { crossings_add_up(people, open, gap[..gap.size - 1], traffic) }
-}
-
 proof fn dependents_make_traffic(
   site: Building,
   open: Routes,
@@ -123,6 +111,6 @@ proof fn dependents_make_traffic(
       dependents_cross(site, open, after, gap, person.square)
     }
 
-    crossings_add_up(site.occupants, open, gap, traffic)
+    headcount.crossings_add_up(site.occupants, open, gap, traffic)
   }
 }
