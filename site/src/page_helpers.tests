@@ -1,4 +1,6 @@
-import test_tabs { BrowserTab, css }
+import json
+import test_tabs { BrowserTab, css, open_tab }
+import ./rules/helpers { Patch, walled_plan }
 
 pub fn point_at_square(tab: BrowserTab, square: (Int, Int)) {
   side = tab.bounding_box(css(".canvas")).width / 72.0
@@ -26,4 +28,28 @@ pub fn enter(tab: BrowserTab, field: Str, text: Str) {
 pub fn measures(tab: BrowserTab) -> List<Text> {
   tab.click("Findings")
   tab.texts(css(".side-panel .measure"))
+}
+
+pub fn notices(tab: BrowserTab) -> List<Text> { tab.texts(css(".toast > span")) }
+
+// Opens the page on the annex, and enters 600 mm for its exit A.
+pub fn open_annex() -> BrowserTab {
+  tab = open_tab("/")
+  tab.store(:local, "plan", json.encode(walled_plan([
+    Patch { tile: :room(:standing), from: (4, 4), to: (23, 23) },
+    Patch { tile: :exit, from: (3, 13), to: (3, 14) },
+    Patch { tile: :exit, from: (24, 13), to: (24, 14) },
+  ])))
+  tab.reload()
+  enter(tab, "Name of this floor", "Annex")
+  tab.click("Doors")
+  enter(tab, "Width of Exit A", "600")
+  tab
+}
+
+pub const annex_warning = "334 people per meter, over your limit of 250 people per meter"
+
+pub fn width_of_exit_a(tab: BrowserTab) -> Text {
+  tab.click("Doors")
+  tab.value("Width of Exit A")
 }
