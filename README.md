@@ -43,6 +43,8 @@ Press `?` for the keys.
 
 **A floor is never called clear while a gap is overloaded, whichever exit is blocked.** That's proved for every gap along a row or a column, and for each slanting one that's found. Finding and measuring those that slant is only tested. It's also proved that an overloaded gap either has a warning, or that a door, an exit or another gap has one for at least as many people per meter in that run. That this place takes the same people is only tested.
 
+**Painting never drops a measured width without saying so.** It's proved that the openings picked for a notice are just those whose measured widths the plan no longer has. That each stroke shows those notices is only tested.
+
 ### Where the proofs stop
 
 They start from a plan, and end at the figures, the lists and a warning's text. They're about a check that finishes. That it does finish, without a panic, is only tested, on floors up to the full size of the paper. A number that's typed in, or read from a file, is checked against its range at run time.
@@ -64,7 +66,7 @@ Page tests read the figures and drawings back. On generated plans, with their ow
 - **Paper.** It's 72 by 48 squares of 0.25, 0.5 or 1 m, for one floor. Units are metric. A stair is painted as an exit.
 - **People.** A room is a joined patch of one use. It holds its area divided by the area for each person, rounded up, and they're spread evenly. A corridor holds nobody, and walks from it aren't judged.
 - **Walks.** Everyone takes the shortest walk, however crowded it is, and a tie goes to the exit that's nearer the top of the paper, and then the left. Blocking an exit changes nobody's route but those who were going there. Steps are straight or diagonal, doors are entered head on, and nobody walks on bare paper. So a walk across open floor can come out about 8% longer than a taut string. A room's walk is from its farthest square. Furniture, queues and smoke are left out.
-- **Doors.** A load is in people per meter of width. Only the part of an opening that has floor beside it counts as its width. It's never wider than its narrowest point between two walls. So one that juts into a room is as wide as its hole, and one that runs past a partition or a pillar is as wide as its narrowest part. Paint that as two openings, or enter its measured width. Repainting an opening to another size forgets its measured width. Exits that touch, even at a corner, are one exit. Doors that touch at a corner, as in a slanting wall, are one door unless a wall meets them there.
+- **Doors.** A load is in people per meter of width. Only the part of an opening that has floor beside it counts as its width. It's never wider than its narrowest point between two walls. So one that juts into a room is as wide as its hole, and one that runs past a partition or a pillar is as wide as its narrowest part. Paint that as two openings, or enter its measured width. Repainting an opening to another size drops its measured width, with a notice that names it as it was called before the stroke. Undo brings the width back. Exits that touch, even at a corner, are one exit. Doors that touch at a corner, as in a slanting wall, are one door unless a wall meets them there.
 - **Gaps** are judged by the limits for doors, in every run. A gap is a line of up to 3 m from wall to wall, at any angle, even if there's another way round, as beside a pillar. **The load on a corridor that's wider than 3 m isn't judged.** A door may fill part of a gap, and then counts as it's painted. A line that ends at a door or an exit isn't a gap, even while that exit is blocked. A slanting gap is measured where its walls come closest, and rounded up to 50 mm. Its load is the people whose routes set foot on it or step diagonally through it, each counted once.
 - **A gap is left out** of a run if another overloaded place takes all the same people, with at least as many per meter, as those figures are shown. Between equals, a door or an exit is kept, and else the gap nearest an exit. So a corridor is reported once, at its worst point, unless more people join it further on. A gap takes the number of any "Only way out" gap with which it shares a square.
 - **Blocked exits** have their own limits for walks and loads. The list doesn't repeat a warning for a blocked exit that leaves its value the same.

@@ -169,6 +169,20 @@ fn letters(index: Int) -> Text {
   if index < 26 { last } else { letters(index / 26 - 1) + last }
 }
 
+// The exits and doors whose measured widths the changed plan no longer has.
+pub fn Building.widths_dropped_by(self, changed: Plan) -> List<Opening> {
+  claim every opening: Opening {
+    result.has(opening)
+      == ((@exits.has(opening) or @doors.has(opening))
+        and opening.measured_width is not none
+        and every width in changed.widths { width.squares != opening.squares })
+  }
+
+  (@exits + @doors).filter(opening => {
+    opening.measured_width is not none and changed.measured_width(opening.squares) is none
+  })
+}
+
 // The names of the rooms that a door or an exit opens on.
 pub fn Building.rooms_beside(self, opening: Opening) -> List<Text> {
   beside =

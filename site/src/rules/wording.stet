@@ -1,4 +1,5 @@
 // Puts an inspection into words, for the page and for the printed sheet.
+import ./building { Opening }
 import ./evacuation { Evacuation }
 import ./inspection { Inspection }
 import ./judging { keeps_within, spares_every_gap }
@@ -67,6 +68,10 @@ fn crowding(load: Int, millimeters: Int, limit: Int) -> Text {
   passing = "{people(load)} through {width(millimeters)}."
   if limit == 0 { return passing }
   "{passing} It needs {width(limits.width_needed(load, limit))}."
+}
+
+pub fn dropped_width(opening: Opening) -> Text {
+  "{opening.name} was repainted, so its measured width of {width(opening.width())} no longer applies."
 }
 
 pub type Verdict = nobody_inside | no_exit | trapped(Int) | needs_attention(Int) | clear

@@ -3,6 +3,7 @@ import widgets/toasts
 import ../rules/floor { Use }
 import ../rules/grid { Direction, Square }
 import ../rules/painting { Stroke, Tool }
+import ../rules/wording
 import ./document
 
 pub var tool = Tool.inspect
@@ -49,5 +50,12 @@ pub fn finish() {
     toasts.show("Fill works inside a room, or in a space that walls close in.")
   }
 
+  before = copy document.report.site
   document.change(it => painting.apply(edit it, finished))
+
+  // The newest notice goes on top. They're warnings, since only three plain ones show at once.
+  dropped = before.widths_dropped_by(document.current)
+  for opening in dropped.reversed() {
+    toasts.show(wording.dropped_width(opening), kind: :warning, duration: 5s * dropped.size)
+  }
 }

@@ -64,7 +64,7 @@ test "any stroke names just the openings whose widths it drops, as they were cal
     paint(tab, brush, (dice.below(14), dice.below(9)), (dice.below(14), dice.below(9)))
     said = notices(tab).filter(notice => not notice.starts_with("Fill works"))
     expect said == expected_notices(before, saved_plan(tab))
-    wait(1m)
+    wait(2m)
   }
 }
 
