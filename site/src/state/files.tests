@@ -1,5 +1,9 @@
+import json
 import test_tabs { BrowserTab, css, open_tab }
-import ../page_helpers { enter, measures, paint, tally, verdict }
+import ../page_helpers {
+  annex_warning, enter, measures, open_annex, paint, tally, verdict, width_of_exit_a,
+}
+import ../rules/helpers { hall_with_holes }
 
 with test_tabs
 
@@ -42,6 +46,44 @@ test "a new floor keeps the local figures, and Undo brings back the old floor" {
   expect tab.value("Area for each person: Office") == "5"
   tab.click("Undo")
   expect tab.value("Name of this floor") == "Alder Street Community Hall"
+}
+
+// What New offers, apart from a blank floor and the samples.
+fn offered(tab: BrowserTab) -> List<Text> {
+  tab.click("New")
+  items = tab.texts(css("[role=menuitem]"))
+  tab.press("escape")
+  items.filter(item => item != "Blank floor" and not item.starts_with("Sample: "))
+}
+
+test "a floor that New replaced is offered after a reload, past a blank floor and a sample" {
+  tab = open_annex()
+  start(tab, "Blank floor")
+  start(tab, "Sample: cellar club")
+  tab.click("Limits")
+  enter(tab, "Door load with an exit blocked", "400")
+  tab.reload()
+  expect offered(tab) == ["Previous floor: Annex"]
+
+  start(tab, "Previous floor: Annex")
+  expect tab.value("Name of this floor") == "Annex"
+  expect width_of_exit_a(tab) == "600" and measures(tab) == [annex_warning]
+  expect offered(tab) == []
+}
+
+test "going from the first sample to a blank floor leaves no previous floor" {
+  tab = open_tab("/")
+  expect offered(tab) == []
+  start(tab, "Blank floor")
+  expect offered(tab) == []
+}
+
+test "a floor that Open replaced is offered after a reload, and swaps with the one in hand" {
+  tab = open_annex()
+  open_file(tab, json.encode(Plan { ..hall_with_holes(), name: "Depot" }))
+  tab.reload()
+  start(tab, "Previous floor: Annex")
+  expect width_of_exit_a(tab) == "600" and offered(tab) == ["Previous floor: Depot"]
 }
 
 test "a saved copy opens as it was in another browser" {
