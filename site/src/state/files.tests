@@ -1,4 +1,5 @@
 import json
+import random
 import test_tabs { BrowserTab, css, open_tab }
 import ../page_helpers {
   annex_warning, enter, measures, open_annex, paint, tally, verdict, width_of_exit_a,
@@ -129,4 +130,90 @@ test "a damaged save is reported" {
   tab.store(:local, "plan", "\{")
   tab.reload()
   expect tab.has_text(css(".alert"), "couldn't be read")
+}
+
+type Move = blank | sample | open | previous | work | set_limit | undo | redo | reload
+
+// A floor as the page shows it. `is_work` says whether it's been painted, and isn't just a sample.
+data Known { name: Text, limit: Text, is_painted: Bool, is_work: Bool }
+data Floors { in_hand: Known, kept: Known? }
+
+fn Floors.replaced_by(self, next: Known) -> Floors {
+  Floors { in_hand: next, kept: if @in_hand.is_work { @in_hand } else { @kept } }
+}
+
+// Makes a move that changes the floors, and returns what they should be then.
+fn make(move: Move, tab: BrowserTab, label: Text, before: Floors) -> Floors {
+  in_hand = before.in_hand
+  match move {
+    :blank => {
+      start(tab, "Blank floor")
+      before.replaced_by(Known { ..in_hand, name: "", is_painted: false, is_work: false })
+    }
+    :sample => {
+      start(tab, "Sample: cellar club")
+      name = "The Vault, cellar level"
+      before.replaced_by(Known { ..in_hand, name, is_painted: true, is_work: false })
+    }
+    :open => {
+      open_file(tab, `{"floor": ["ssE"], "name": "` + label + `"}`)
+      before.replaced_by(Known { name: label, limit: "200", is_painted: true, is_work: true })
+    }
+    :previous if before.kept is some(kept) => {
+      start(tab, "Previous floor: {kept.name}")
+      Floors { ..before, kept: none }.replaced_by(kept)
+    }
+    :work => {
+      enter(tab, "Name of this floor", label)
+      Floors { ..before, in_hand: Known { ..in_hand, name: label, is_work: in_hand.is_painted } }
+    }
+    :set_limit => {
+      enter(tab, "Door load", label)
+      Floors { ..before, in_hand: Known { ..in_hand, limit: label } }
+    }
+    else => before
+  }
+}
+
+test "the last floor that was worked on is kept, through any moves, undos and reloads" {
+  set_time_limit(2m)
+  var dice = random.new(u64(each(0..6)))
+  tab = open_tab("/")
+  first = Known {
+    name: "Alder Street Community Hall",
+    limit: "200",
+    is_painted: true,
+    is_work: false,
+  }
+
+  var floors = Floors { in_hand: first, kept: none }, past = List<Floors>(), future = List<Floors>()
+  for step in 0..30 {
+    tab.click("Limits")
+    match Move.all[dice.below(Move.all.size)] {
+      :undo => if past.pop() is some(earlier) {
+        tab.click("Undo")
+        future.push(replace(edit floors, earlier))
+      }
+      :redo => if future.pop() is some(later) {
+        tab.click("Redo")
+        past.push(replace(edit floors, later))
+      }
+      :reload => {
+        tab.reload()
+        tab.click("Limits")
+        (past, future) = ([], [])
+      }
+      move => {
+        next = make(move, tab, "{300 + step}", floors)
+        if next != floors {
+          past.push(replace(edit floors, next))
+          future.clear()
+        }
+      }
+    }
+
+    expect tab.value("Name of this floor") == floors.in_hand.name
+    expect tab.value("Door load") == floors.in_hand.limit
+    expect offered(tab).first() == floors.kept.map(kept => "Previous floor: {kept.name}")
+  }
 }
