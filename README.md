@@ -14,7 +14,7 @@ It's a web page with no server, written in Stet. Stet's pages are experimental, 
 1. **Paint.** It opens on a sample. Choose New for a blank floor, drag out rooms, and put doors and exits in their walls. Trace lays a picture of the architect's drawing over the paper.
 2. **Enter the local figures** under Limits. The starting ones are only examples. Under Doors you can enter widths that you've measured, and under Rooms, names.
 3. **Read the findings.** Each is numbered on the drawing. The tabs above it show the check with each exit blocked, and "Walk them out" plays it.
-4. **Print the sheet.** The browser keeps the plan, and "Save a copy" gives you a file.
+4. **Print the sheet.** The browser keeps the plan and the one that it replaced, and "Save a copy" gives you a file.
 
 Press `?` for the keys.
 
@@ -45,6 +45,8 @@ Press `?` for the keys.
 
 **Painting never drops a measured width without saying so.** It's proved that the openings picked for a notice are just those whose measured widths the plan no longer has. That each stroke shows those notices is only tested.
 
+**One New or Open never loses a floor that you've worked on, even after a reload.** It's proved that such a floor becomes the previous one, whole, that no other floor does, and that a swap loses neither. Telling which floors you've worked on, and keeping them in the browser, are only tested.
+
 ### Where the proofs stop
 
 They start from a plan, and end at the figures, the lists and a warning's text. They're about a check that finishes. That it does finish, without a panic, is only tested, on floors up to the full size of the paper. A number that's typed in, or read from a file, is checked against its range at run time.
@@ -73,6 +75,7 @@ Page tests read the figures and drawings back. On generated plans, with their ow
 - **One passage.** That's a door, an exit, or a gap of up to 3 m from wall to wall. A gap may lie at any angle, and a door may fill part of it. People depend on a passage if closing it leaves them no way out. A corridor is reported once, and not at all if the door or exit at its end already speaks for the same people. A gap that slants, or is partly a door, is left out if any other passage speaks for them.
 - **Trapped people** are always listed, apart from the warnings, since no limit makes them acceptable. If they're only trapped when an exit is blocked, that raises a warning when they're more than may depend on one passage.
 - **A new floor or a sample** keeps your limits and areas, and an opened file brings its own. Undo takes back any of these, until the page is reloaded or another tab changes the plan.
+- **The previous floor** is the last one that New or Open replaced. The browser keeps it whole, and New offers it. A floor with nothing painted, or a sample that's unchanged but for limits and areas, never takes its place. Choosing it swaps it with the floor in hand, so if that's such a floor, none is kept afterward. Undo puts both floors back as they were. If the browser can't save, the page says so, and then a reload may lose either.
 
 ## The code
 

@@ -3,6 +3,7 @@ import uploads
 import widgets/menus
 import ../commands
 import ../rules/samples
+import ../rules/wording
 import ../sheet/preview
 import ../state/document
 import ../state/files
@@ -68,5 +69,10 @@ view NewMenu() {
     <menus.MenuItem on.click={files.start_from(samples.cellar_club())}>
       "Sample: cellar club"
     </menus.MenuItem>
+    if document.previous is some(previous) {
+      <menus.MenuItem on.click={files.bring_back_previous()}>
+        "Previous floor: {wording.floor_name(previous)}"
+      </menus.MenuItem>
+    }
   </menus.Menu>
 }

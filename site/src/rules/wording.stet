@@ -4,12 +4,17 @@ import ./evacuation { Evacuation }
 import ./inspection { Inspection }
 import ./judging { keeps_within, spares_every_gap }
 import ./limits { Place, Warning }
+import ./plan { Plan }
 
 pub fn people(count: Int) -> Text { count.with_noun("person", "people") }
 
 pub fn width(millimeters: Int) -> Text { "{millimeters.with_commas()} mm" }
 
 pub fn meters(millimeters: Int) -> Text { "{F64(millimeters) / 1000.0} m" }
+
+pub fn floor_name(source: Plan) -> Text {
+  if source.name.is_blank() { "Unnamed floor" } else { source.name }
+}
 
 pub fn place_name(report: Inspection, place: Place) -> Text {
   match place {

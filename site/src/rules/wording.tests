@@ -1,6 +1,5 @@
 import ./helpers { drawn, plan_of }
 import ./limits { Limits }
-import ./plan { Plan }
 
 fn report_on(picture: Str, local: Limits = Limits {}) -> Inspection {
   inspection.inspect(Plan { ..plan_of(drawn(picture)), limits: local })

@@ -15,9 +15,7 @@ pub view Sheet(source: Plan, report: Inspection) {
     <header>
       <hgroup>
         <p>"Floor Exit Check"</p>
-        <h2>
-          if source.name.is_blank() { "Unnamed floor" } else { "{source.name}" }
-        </h2>
+        <h2>{wording.floor_name(source)}</h2>
       </hgroup>
       <div class="blanks"><span>"Inspector"</span><span>"Date of visit"</span></div>
     </header>

@@ -1,6 +1,7 @@
 // Starting another plan, and moving plans in and out as files.
 import json
 import widgets/toasts
+import ../rules/desk { Desk }
 import ../rules/floor { Floor }
 import ../rules/plan { Plan }
 import ../sheet/preview
@@ -17,10 +18,15 @@ pub fn start_blank() {
 pub fn start_from(template: Plan) { switch_to(template.with_figures_of(document.current)) }
 
 fn switch_to(next: Plan) {
-  if next == document.current { return }
+  if next != document.current { change_floor(it => it.switch_to(next)) }
+}
+
+pub fn bring_back_previous() { change_floor(it => it.bring_back_previous()) }
+
+fn change_floor(make_change: fn(edit Desk)) {
   editor.cancel()
   review.block(none)
-  document.change(it => it = copy next)
+  document.change_desk(make_change)
   toasts.show("Undo brings back your last floor.")
 }
 

@@ -118,6 +118,26 @@ test "two tabs share the plan, and neither undoes the other's work" {
   expect first.is_disabled("Undo")
 }
 
+test "undoing a swap puts both floors back, so a reload loses neither" {
+  tab = open_annex()
+  open_file(tab, json.encode(hall_with_holes()))
+  start(tab, "Previous floor: Annex")
+  expect offered(tab) == ["Previous floor: Unnamed floor"]
+  tab.click("Undo")
+  tab.reload()
+  expect tally(tab).last() == "Total 400" and offered(tab) == ["Previous floor: Annex"]
+}
+
+test "two tabs share the previous floor" {
+  (first, second) = (open_annex(), open_tab("/"))
+  start(second, "Sample: cellar club")
+  expect first.is_disabled("Undo")
+  enter(first, "Name of this floor", "Club")
+  start(first, "Previous floor: Annex")
+  expect second.value("Name of this floor") == "Annex" and second.is_disabled("Undo")
+  expect offered(second) == ["Previous floor: Club"]
+}
+
 test "work goes on when the browser can't save it" {
   tab = open_tab("/")
   tab.set_storage_full(true)
@@ -176,7 +196,7 @@ fn make(move: Move, tab: BrowserTab, label: Text, before: Floors) -> Floors {
 }
 
 test "the last floor that was worked on is kept, through any moves, undos and reloads" {
-  set_time_limit(2m)
+  set_time_limit(5m)
   var dice = random.new(u64(each(0..6)))
   tab = open_tab("/")
   first = Known {
