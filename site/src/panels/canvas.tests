@@ -108,3 +108,32 @@ test "the blocked exit stays blocked when a new one takes its letter" {
   paint(tab, "Wall", (17, 4), (18, 4))
   expect tab.count(css(".stage .exit.blocked")) == 0
 }
+
+fn is_cursor_in_view(tab: BrowserTab) -> Bool {
+  (frame, cursor) = (tab.bounding_box(css(".easel")), tab.bounding_box(css(".stage .cursor")))
+  slack = 0.5  // Layout is rounded to part of a pixel.
+  frame.x - slack <= cursor.x
+    and cursor.x + cursor.width <= frame.x + frame.width + slack
+    and frame.y - slack <= cursor.y
+    and cursor.y + cursor.height <= frame.y + frame.height + slack
+}
+
+test "the view follows the arrow keys when zoomed in, and only when it has to" {
+  tab = open_tab("/")
+  tab.click("Zoom in")
+  test_tabs.wait(1s)
+  point_at_square(tab, (36, 24))
+  tab.pointer_down()
+  tab.pointer_up()
+  width = tab.bounding_box(css(".canvas")).width
+  for _ in 0..30 {
+    tab.press("right")
+    expect is_cursor_in_view(tab)
+  }
+
+  paper = tab.bounding_box(css(".canvas"))
+  expect (paper.width - width).abs() < 0.01
+  expect tab.attribute(css(".stage .cursor"), "d") is some(path) and path.starts_with("M660 240")
+  tab.press("left")
+  expect tab.bounding_box(css(".canvas")) == paper
+}
