@@ -1,4 +1,4 @@
-import test_tabs { BrowserTab, css, open_tab }
+import test_tabs { BoundingBox, BrowserTab, css, open_tab }
 import ../page_helpers { paint, point_at_square, tally, verdict }
 
 with test_tabs
@@ -136,4 +136,44 @@ test "the view follows the arrow keys when zoomed in, and only when it has to" {
   expect tab.attribute(css(".stage .cursor"), "d") is some(path) and path.starts_with("M660 240")
   tab.press("left")
   expect tab.bounding_box(css(".canvas")) == paper
+}
+
+test "at any zoom and in any window, the view moves just when the cursor would be hidden" {
+  set_time_limit(3m)
+  (window, zooms) = each(((1280, 800), 2), ((1600, 600), 1), ((390, 800), 1), ((1000, 900), 0))
+  tab = open_tab("/")
+  tab.resize(window.0, window.1)
+  tab.press("w")
+  for _ in 0..zooms { tab.click("Zoom in") }
+  test_tabs.wait(1s)
+  tab.focus(css(".canvas"))
+  tab.press("up")
+  frame = tab.bounding_box(css(".easel"))
+  for (key, presses) in [("down", 14), ("right", 37), ("up", 32), ("left", 45), ("down", 3)] {
+    for _ in 0..presses {
+      before = tab.bounding_box(css(".canvas"))
+      tab.press(key)
+      (after, cursor) = (tab.bounding_box(css(".canvas")), tab.bounding_box(css(".stage .cursor")))
+      expect is_cursor_in_view(tab) and (after.width - before.width).abs() < 0.01
+
+      // Where the cursor would be if the view hadn't moved.
+      unmoved = BoundingBox {
+        ..cursor,
+        x: cursor.x + before.x - after.x,
+        y: cursor.y + before.y - after.y,
+      }
+
+      is_inside = frame.x + 1.0 < unmoved.x
+        and unmoved.x + unmoved.width < frame.x + frame.width - 1.0
+        and frame.y + 1.0 < unmoved.y
+        and unmoved.y + unmoved.height < frame.y + frame.height - 1.0
+      expect not is_under_buttons(tab, cursor)
+      if is_inside and not is_under_buttons(tab, unmoved) { expect after == before }
+    }
+  }
+}
+
+fn is_under_buttons(tab: BrowserTab, box: BoundingBox) -> Bool {
+  first = tab.bounding_box("Zoom in")
+  box.x + box.width > first.x + 0.5 and box.y + box.height > first.y + 0.5
 }
