@@ -16,7 +16,7 @@ It's a web page with no server, written in Stet. Stet's pages are experimental, 
 3. **Read the findings.** Each is numbered on the drawing. The tabs above it show the check with each exit blocked, and "Walk them out" plays it.
 4. **Print the sheet.** The browser keeps the plan and the one that it replaced, and "Save a copy" gives you a file.
 
-Press `?` for the keys.
+Press `?` for the keys. When you're zoomed in, the view follows the arrow keys' cursor, and moves only if it would be out of the frame or under the zoom's buttons.
 
 ## The rules that it keeps
 
@@ -53,7 +53,7 @@ They start from a plan, and end at the figures, the lists and a warning's text. 
 
 These are only tested:
 
-- Painting, undo, saving and opening files.
+- Painting, zooming, undo, saving and opening files.
 - Painted widths, spreading people evenly, and which name or letter each place gets.
 - Which steps are allowed, beyond the rule on walls above, and that a blocked exit changes nobody else's route.
 - Finding a gap that slants, and an "Only way out" at a gap that's partly a door.

@@ -1,16 +1,20 @@
 // The drawing as something to paint on, with a pointer or the keys.
-import extra/zoomable { Zoomable }
+import page
+import extra/zoomable { Zoom, Zoomable }
 import ../drawing/attention
 import ../drawing/floor_plan { FloorPlan }
 import ../drawing/layers
 import ../drawing/paths
-import ../rules/grid { Column, Row, Square }
+import ../rules/grid { Column, Direction, Row, Square }
 import ../rules/painting { Stroke }
 import ../state/document
 import ../state/drill
 import ../state/editor
 import ../state/review
+import ./following
 import ./tracing
+
+var zoom = Zoom()
 
 // A pointer that's dragged off the paper stays on its nearest square.
 fn square_under(event: PointerEvent) -> Square {
@@ -30,12 +34,20 @@ fn press(event: PointerEvent) {
   if editor.is_painting and event.touch { editor.cancel() } else { editor.begin() }
 }
 
+fn step(direction: Direction) {
+  editor.step(direction)
+  square = editor.cursor else return
+  frame = page.rect(".easel .zoomable-frame") else return
+  buttons = page.rect(".easel .zoomable-buttons") else return
+  @zoom = following.showing(square, @zoom, frame, buttons)
+}
+
 fn press_key(event: KeyEvent) {
   match event.key {
-    "ArrowUp" => editor.step(:north)
-    "ArrowRight" => editor.step(:east)
-    "ArrowDown" => editor.step(:south)
-    "ArrowLeft" => editor.step(:west)
+    "ArrowUp" => step(:north)
+    "ArrowRight" => step(:east)
+    "ArrowDown" => step(:south)
+    "ArrowLeft" => step(:west)
     " " | "Enter" if event.repeat => {}
     " " | "Enter" => if editor.is_painting { editor.finish() } else { editor.begin() }
     else => return
@@ -46,7 +58,7 @@ fn press_key(event: KeyEvent) {
 }
 
 pub view Canvas() {
-  <Zoomable label="Zoomable floor plan" fills most={4.0}>
+  <Zoomable label="Zoomable floor plan" zoom={edit @zoom} fills most={4.0}>
     <div
       class="canvas"
       class.painting={editor.tool != :inspect}

@@ -173,6 +173,16 @@ test "at any zoom and in any window, the view moves just when the cursor would b
   }
 }
 
+test "the whole paper stays put while it isn't zoomed in, even in the buttons' corner" {
+  tab = open_tab("/")
+  paper = tab.bounding_box(css(".canvas"))
+  tab.focus(css(".canvas"))
+  point_at_square(tab, (68, 42))
+  for _ in 0..5 { tab.press("down") }
+  expect tab.attribute(css(".stage .cursor"), "d") is some(path) and path.starts_with("M680 470")
+  expect tab.bounding_box(css(".canvas")) == paper
+}
+
 fn is_under_buttons(tab: BrowserTab, box: BoundingBox) -> Bool {
   first = tab.bounding_box("Zoom in")
   box.x + box.width > first.x + 0.5 and box.y + box.height > first.y + 0.5
