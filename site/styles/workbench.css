@@ -22,6 +22,7 @@
 .plan-name { flex: 1 1 10rem; width: auto; min-width: 0; max-width: 24rem; margin-left: 12px }
 .plan-name:not(:hover, :focus) { border-color: transparent; background: var(--muted); box-shadow: none }
 .top-bar .end { margin-left: auto }
+[role="menuitem"].previous-floor { height: auto; max-width: 22rem; white-space: normal; overflow-wrap: anywhere }
 .readout { flex: 1 1 16rem; margin: 0; overflow: hidden; color: var(--muted-foreground); text-overflow: ellipsis; white-space: nowrap }
 .canvas { position: relative; overflow: clip; width: min(100cqw, 150cqh); aspect-ratio: 3 / 2; touch-action: none; box-shadow: 0 0 0 1px var(--border) }
 .canvas .tracing { position: absolute; top: 0; left: 0; max-width: none; max-height: none; opacity: 0.35; pointer-events: none }

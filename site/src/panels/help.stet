@@ -25,7 +25,7 @@ pub view HelpDialog() {
         <li><b>"Print the sheet, "</b>"and take it on your visit."</li>
       </ol>
       <p class="muted">
-        "Loads are checked at doors, at exits, and at gaps of up to 3 m from wall to wall. Nothing wider is judged. "
+        "Loads are checked at doors, at exits, and at gaps of up to 3 m from wall to wall. A wider corridor's load isn't judged. "
         "Furniture, queues and smoke are left out. Your plan stays in this browser."
       </p>
       <h3>"Keys"</h3>

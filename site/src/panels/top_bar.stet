@@ -70,7 +70,7 @@ view NewMenu() {
       "Sample: cellar club"
     </menus.MenuItem>
     if document.previous is some(previous) {
-      <menus.MenuItem on.click={files.bring_back_previous()}>
+      <menus.MenuItem class="previous-floor" on.click={files.bring_back_previous()}>
         "Previous floor: {wording.floor_name(previous)}"
       </menus.MenuItem>
     }
