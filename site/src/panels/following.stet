@@ -23,7 +23,14 @@ pub fn showing(square: Square, now: Zoom, frame: Rect, buttons: Rect) -> Zoom {
 
 // One way, the middle that puts `size` pixels from the point `start` within the frame's first
 // `room` pixels.
-fn middle_showing(start: F64, size: F64, room: F64, middle: F64, scale: F64, extent: Extent) -> F64 {
+fn middle_showing(
+  start: F64,
+  size: F64,
+  room: F64,
+  middle: F64,
+  scale: F64,
+  extent: Extent,
+) -> F64 {
   drawn = drawn_at(start, middle, scale, extent)
   hidden = if drawn < 0.0 { drawn } else { max(drawn + size - room, 0.0) }
   if hidden == 0.0 { middle } else { point_at(extent.frame / 2.0 + hidden, middle, scale, extent) }

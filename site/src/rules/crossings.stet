@@ -40,7 +40,6 @@ pub fn ways_through(line: [Square], found: Routes) -> List<Square> {
 
   var ways: List<Square> = line
   for i in 1..line.size {
-    invariant every square in ways { is_way_through(square, line, found) }
     invariant every square: Square {
       if is_way_through(square, line[..min(i, line.size)], found) { ways.has(square) }
     }

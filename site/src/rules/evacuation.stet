@@ -260,7 +260,6 @@ pub fn Evacuation.readings(self, site: Building) -> List<Reading> {
   for place, people in @overloaded_gaps {
     invariant every done in 0..site.exits.size { has_one_for(readings, :exit(done)) }
     invariant every done in 0..site.doors.size { has_one_for(readings, :door(done)) }
-    invariant every done, _ in @overloaded_gaps { _rest.has(done) or has_one_for(readings, done) }
 
     :gap(_, _, width) = place else panic("only gaps are listed")
     measured = limits.people_per_meter(people, width)

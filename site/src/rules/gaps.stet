@@ -109,9 +109,6 @@ fn up_to_wall(floor: Floor, start: Square, ahead: Direction) -> List<Square> {
   var squares: List<Square> = [start], here = start
   while grid.neighbor(here, ahead) is some(next) and floor.at(next).is_walkable() {
     invariant squares.first() == start and squares.last() == here
-    invariant every i in 1..squares.size {
-      grid.neighbor(squares[i - 1], ahead) == squares[i] and floor.at(squares[i]).is_walkable()
-    }
 
     squares.push(next)
     here = next

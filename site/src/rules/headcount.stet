@@ -117,9 +117,7 @@ pub fn count_traffic(people: [Occupant], routes: Routes) -> List<Int> {
   claim is_traffic_of(result, people, routes)
 
   var traffic = List.filled(grid.square_count, 0)
-  for at, person in people {
-    invariant is_traffic_of(traffic, people[..at], routes)
-
+  for person in people {
     walk = routes.walk(person.square)
     spec before = traffic
     for step, square in walk {

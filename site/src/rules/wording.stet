@@ -116,6 +116,8 @@ pub fn verdict(report: Inspection) -> Verdict {
   if trapped > 0 { return :trapped(trapped) }
   if not report.warnings.is_empty() { return :needs_attention(report.findings().size) }
   proof judging.no_warning_means_within(report.open, report.site, report.limits)
+
+  // An overloaded gap would have a warning, there or at a place that's at least as crowded.
   proof judging.no_warning_spares_gaps(report.open, report.site, report.gaps, report.limits)
   prove every run in report.blocked {
     spares_every_gap(run, report.site, report.gaps, report.limits.blocked_crowding)

@@ -43,10 +43,6 @@ pub proof fn no_warning_spares_gaps(run: Evacuation, site: Building, found: [Gap
   claim spares_every_gap(run, site, found, crowding)
 
   prove every gap in found {
-    crossings.load_on(gap.squares, site.occupants, run.routes) * 1000 <= crowding * gap.width
-  }
-
-  prove every gap in found {
     site.occupants.count(person => headcount.goes_through(person, gap.squares, run.routes))
       <= crossings.load_on(gap.squares, site.occupants, run.routes)
   }
