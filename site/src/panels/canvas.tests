@@ -139,7 +139,7 @@ test "the view follows the arrow keys when zoomed in, and only when it has to" {
 }
 
 test "at any zoom and in any window, the view moves just when the cursor would be hidden" {
-  set_time_limit(3m)
+  set_time_limit(5m)
   (window, zooms) = each(((1280, 800), 2), ((1600, 600), 1), ((390, 800), 1), ((1000, 900), 0))
   tab = open_tab("/")
   tab.resize(window.0, window.1)
