@@ -12,9 +12,10 @@ It's a web page with no server, written in Stet. Stet's pages are experimental, 
 ## Using it
 
 1. **Paint.** It opens on a sample. Choose New for a blank floor, drag out rooms, and put doors and exits in their walls. Trace lays a picture of the architect's drawing over the paper.
-2. **Enter the local figures** under Limits. The starting ones are only examples. Under Doors you can enter widths that you've measured, and under Rooms, names.
+2. **Enter the local figures** under Limits. The starting ones are only examples. Under Doors you can enter widths that you've measured, and under Rooms, names and head counts.
 3. **Read the findings.** Each is numbered on the drawing. The tabs above it show the check with each exit blocked, and "Walk them out" plays it.
-4. **Print the sheet.** The browser keeps the plan and the one that it replaced, and "Save a copy" gives you a file.
+4. **See how many it may hold** under Capacity. Choose a room that's cut to see what holds it back. "Use these figures" enters them as counts.
+5. **Print the sheet.** The browser keeps the plan and the one that it replaced, and "Save a copy" gives you a file.
 
 Press `?` for the keys. When you're zoomed in, the view follows the arrow keys' cursor, and moves only if it would be out of the frame or under the zoom's buttons.
 
@@ -67,6 +68,10 @@ Page tests read the figures and drawings back. On generated plans, with their ow
 
 - **Paper.** It's 72 by 48 squares of 0.25, 0.5 or 1 m, for one floor. Units are metric. A stair is painted as an exit.
 - **People.** A room is a joined patch of one use. It holds its area divided by the area for each person, rounded up, and they're spread evenly. A corridor holds nobody, and walks from it aren't judged.
+- **Head counts.** Any room but a corridor can have one, which replaces its area's figure until it's blanked. It's a whole number from 0, and all of them together are at most 50,000. Adding a person never moves the others, and an empty room's walk isn't judged. A count above the area's figure raises "Too many for its area". Counts belong to the floor, in saves, Undo and the previous floor.
+- **A count follows its room** through repainting, unless the stroke splits the room, joins it to another or replaces all of it. Then it's dropped, with a notice that names the room as it was called before the stroke. A room that takes in the whole of another, as when its neighbor is filled with the same use, has been joined to it. One that's only painted over part of its neighbor hasn't.
+- **Capacity** starts empty, and lets in one person at a time. Rooms with counts fill first, and then the rest. The next person goes to the room with the smallest fraction of its people in, and a tie to the one that's listed first. A room stops when all its people are in, or when the next would exceed its area's figure, overload a door, exit or gap in any run, or put too many behind one passage. Gaps that the findings leave out count too. A room with no way out may hold nobody. Long walks change no figure, and Capacity names the rooms in which one would remain. It follows a change a moment later, and is never shown or printed out of date.
+- **"Use these figures"** enters the figure of each room that's cut as its count, in one step of Undo, and leaves alone a room with no way out. Afterward only long walks and rooms with no way out need attention, and one more person in any room that it changed would break a limit.
 - **Walks.** Everyone takes the shortest walk, however crowded it is, and a tie goes to the exit that's nearer the top of the paper, and then the left. Blocking an exit changes nobody's route but those who were going there. Steps are straight or diagonal, doors are entered head on, and nobody walks on bare paper. So a walk across open floor can come out about 8% longer than a taut string. A room's walk is from its farthest square. Furniture, queues and smoke are left out.
 - **Doors.** A load is in people per meter of width. Only the part of an opening that has floor beside it counts as its width. It's never wider than its narrowest point between two walls. So one that juts into a room is as wide as its hole, and one that runs past a partition or a pillar is as wide as its narrowest part. Paint that as two openings, or enter its measured width. Repainting an opening to another size drops its measured width, with a notice that names it as it was called before the stroke. Undo brings the width back. Exits that touch, even at a corner, are one exit. Doors that touch at a corner, as in a slanting wall, are one door unless a wall meets them there.
 - **Gaps** are judged by the limits for doors, in every run. A gap is a line of up to 3 m from wall to wall, at any angle, even if there's another way round, as beside a pillar. **The load on a corridor that's wider than 3 m isn't judged.** A door may fill part of a gap, and then counts as it's painted. A line that ends at a door or an exit isn't a gap, even while that exit is blocked. A slanting gap is measured where its walls come closest, and rounded up to 50 mm. Its load is the people whose routes set foot on it or step diagonally through it, each counted once.
