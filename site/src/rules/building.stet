@@ -5,8 +5,16 @@ import ./occupants { Occupant }
 import ./plan { Plan }
 import ./regions { Regions }
 
-// `area` is in square millimeters.
-pub data Room { name: Text, use: Use, squares: List<Square>, area: Int, people: Size }
+// `area` is in square millimeters. `people` is the count that was entered, or else `area_holds`.
+pub data Room {
+  name: Text,
+  use: Use,
+  squares: List<Square>,
+  area: Int,
+  area_holds: Size,
+  people: Size,
+  is_counted: Bool,
+}
 
 // A door or an exit. `tag` is its short name on the drawing, and its widths are in millimeters.
 pub data Opening {
@@ -53,7 +61,8 @@ pub spec fn are_in_their_rooms(people: [Occupant], rooms: [Room]) -> Bool {
     }
 }
 
-// A room holds the fewest people whose allowances, by the plan, add up to its whole area.
+// An area holds the fewest people whose allowances, by the plan, add up to all of it. A room has
+// that many, unless the plan has a count for it. A corridor has nobody.
 pub spec fn is_filled_by_the_plan(room: Room, source: Plan) -> Bool {
   side = source.scale.millimeters
   if room.area != room.squares.size * side * side { return false }
@@ -61,9 +70,12 @@ pub spec fn is_filled_by_the_plan(room: Room, source: Plan) -> Bool {
     return false
   }
 
-  allowance = source.allowance(room.use) else return room.people == 0
-  each = allowance.units * 10_000
-  (room.people - 1) * each < room.area <= room.people * each
+  allowance = source.allowance(room.use)
+    else return room.people == 0 and room.area_holds == 0 and not room.is_counted
+  (each, count) = (allowance.units * 10_000, source.count_of(room.squares))
+  (room.area_holds - 1) * each < room.area <= room.area_holds * each
+    and room.is_counted == (count is not none)
+    and room.people == (count else room.area_holds)
 }
 
 // An opening is as wide as it was measured to be, and otherwise as wide as it's painted.
@@ -112,8 +124,17 @@ fn room_on(source: Plan, squares: [Square]) -> Room {
 
   :room(use) = source.floor.at(squares[0]) else panic("a room is made of floor")
   area = occupants.area_of(squares, source.scale)
-  people = source.allowance(use).map(allowance => occupants.people_in(area, allowance)) else 0
-  Room { name: source.name_of(squares) else use.label, use, squares, area, people }
+  area_holds = source.allowance(use).map(allowance => occupants.people_in(area, allowance)) else 0
+  count = if use == :corridor { none } else { source.count_of(squares) }
+  Room {
+    name: source.name_of(squares) else use.label,
+    use,
+    squares,
+    area,
+    area_holds,
+    people: count else area_holds,
+    is_counted: count is not none,
+  }
 }
 
 // Tells apart rooms that have the same name, as in "Office 1" and "Office 2". A number is

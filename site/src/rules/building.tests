@@ -13,6 +13,18 @@ test "a room holds its area divided by its allowance, rounded up" {
   ) == 9
 }
 
+test "a count stands in for the area's figure until it's blanked, but never in a corridor" {
+  var source = plan_of(drawn("sss#ss."))
+  expect source.set_count([0, 1, 2], 7) and source.set_count([4, 5], 0) and source.set_count([6], 9)
+  found = survey(source)
+  expect found.rooms.map(room => (Int(room.people), Int(room.area_holds), room.is_counted))
+    == [(7, 3, true), (0, 2, true), (0, 0, false)]
+  expect found.occupants.size == 7
+
+  expect source.set_count([0, 1, 2], none)
+  expect survey(source).rooms[0].people == 3 and not survey(source).rooms[0].is_counted
+}
+
 test "rooms take the name of their use until they're given one" {
   var source = plan_of(drawn("o#o#oo#s"))
   source.name_room([4, 5], " Manager ")

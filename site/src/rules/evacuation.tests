@@ -1,5 +1,5 @@
 import ./gaps
-import ./helpers { drawn, generated_plan, jumbled, numbers, plan_of }
+import ./helpers { drawn, generated_plan, jumbled, numbers, plan_of, with_counts }
 import ./model
 
 fn site_of(picture: Str) -> Building { building.survey(plan_of(drawn(picture))) }
@@ -90,4 +90,22 @@ test "the load on each door and exit matches a slow model, in every run" (seed: 
       expect least <= loads[index] <= most
     }
   }
+}
+
+test "whatever the counts, each person is at one exit or trapped, in every run" (seed: u64) {
+  source = with_counts(generated_plan(seed), seed)
+  site = building.survey(source)
+  entered = source.counts.sum(count => Int(count.people))
+  everyone = entered + site.rooms.filter(room => not room.is_counted).sum(room => room.area_holds)
+  for blocked in [none] + List.filled_by(site.exits.size, exit => some(exit)) {
+    run = run_of(site, blocked)
+    expect run.headcount.at_exits.sum() + run.headcount.trapped.size == everyone
+  }
+}
+
+test "a room whose count is 0 has no walk to judge" {
+  var source = plan_of(drawn("ssE"))
+  expect source.set_count([0, 1], 0)
+  site = building.survey(source)
+  expect run_of(site, none).readings(site).map(it => it.place) == [:exit(0)]
 }

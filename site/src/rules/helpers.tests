@@ -5,7 +5,7 @@ import ./grid { Column, Row, Scale, Square }
 import ./limits { Limits, Meters, PeopleLimit, WalkLimit }
 import ./occupants { Allowance, SquareMeters }
 import ./painting { Stroke, Tool }
-import ./plan { Millimeters, Plan }
+import ./plan { Count, Millimeters, Plan }
 
 pub fn drawn(picture: Str) -> Floor {
   Floor.from_lines(picture.lines().map(line => Text(line))) else panic("the picture can't be read")
@@ -134,6 +134,18 @@ pub fn pillared_plan(seed: u64) -> Plan {
   plan
 }
 
+// Enters a count for some of the rooms. It may be 0, or more than the area holds.
+pub fn with_counts(take source: Plan, seed: u64) -> Plan {
+  var dice = random.new(seed)
+  for room in building.survey(source).rooms {
+    if room.use == :corridor or dice.chance(0.5) { continue }
+    people = if dice.chance(0.2) { 0 } else { dice.below(room.area_holds * 3 / 2 + 2) }
+    expect source.set_count(room.squares, Count(people))
+  }
+
+  source
+}
+
 fn near(edit dice: random.Rng, most: Int) -> Int {
   if dice.below(3) == 0 { 9999 } else { dice.below(most) }
 }
@@ -184,6 +196,40 @@ pub fn walled_plan(patches: [Patch]) -> Plan {
   }
 
   Plan { floor, limits: Limits { walk: 30 } }
+}
+
+// 200 people, with an exit of 1 m on each side.
+pub fn annex() -> Plan {
+  plan = walled_plan([
+    Patch { tile: :room(:standing), from: (4, 4), to: (23, 23) },
+    Patch { tile: :exit, from: (3, 13), to: (3, 14) },
+    Patch { tile: :exit, from: (24, 13), to: (24, 14) },
+  ])
+
+  Plan { ..plan, limits: Limits {} }
+}
+
+// 150 people reach a room of 200 by a hole of 0.5 m, and that room has the only exit.
+pub fn rooms_in_a_row() -> Plan {
+  plan = walled_plan([
+    Patch { tile: :room(:standing), from: (4, 4), to: (18, 23) },
+    Patch { tile: :room(:standing), from: (20, 4), to: (39, 23) },
+    Patch { tile: :room(:corridor), from: (19, 13), to: (19, 13) },
+    Patch { tile: :exit, from: (40, 13), to: (40, 14) },
+  ])
+
+  Plan { ..plan, limits: Limits { dependence: 1000 } }
+}
+
+// Enters counts for the rooms that have these names.
+pub fn counted(take source: Plan, counts: [(Str, Count)]) -> Plan {
+  rooms = building.survey(source).rooms
+  for (name, people) in counts {
+    room = rooms.first_where(it => it.name == name) else panic("there's no such room")
+    expect source.set_count(room.squares, people)
+  }
+
+  source
 }
 
 // A corridor that's 3.5 m wide and begins at this column, with two exits on its far side.

@@ -61,3 +61,8 @@ test "no square has two more people than another, however crowded the room is" (
     expect crowd.count(occupant => occupant.square == square) - people / 12 is 0 | 1
   }
 }
+
+test "adding a person never moves the others" (people: u8) {
+  squares = List.filled_by(35, index => grid.square_at(index % 7, index / 7))
+  expect spread_out(people, 0, squares) == spread_out(Size(people) + 1, 0, squares)[..people]
+}

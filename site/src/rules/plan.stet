@@ -13,6 +13,16 @@ pub data RoomName { square: Square, name: Text }
 // A width from a tape measure, for the door or exit that's painted on exactly these squares.
 pub data MeasuredWidth { squares: List<Square>, millimeters: Millimeters }
 
+// The most people that all of a floor's counts may come to.
+pub const most_counted = 50_000
+
+pub type Count = Int where 0 <= it <= most_counted
+
+// A number of people that was entered. It belongs to whichever room has its square.
+pub data RoomCount { square: Square, people: Count }
+
+pub type Counts = List<RoomCount> where it.sum(count => Int(count.people)) <= most_counted
+
 pub data Plan {
   name: Text = "",
   floor: Floor,
@@ -21,6 +31,7 @@ pub data Plan {
   allowances: Map<Use, Allowance> = Map(),
   room_names: List<RoomName> = [],
   widths: List<MeasuredWidth> = [],
+  counts: Counts = [],
 }
 
 pub Plan is Json
@@ -62,6 +73,30 @@ pub fn Plan.name_room(edit self, room: [Square], name: Str) {
   if not name.is_blank() {
     @room_names.push(RoomName { square: room[0], name: name.trim() })
   }
+}
+
+pub fn Plan.count_of(self, room: [Square]) -> Count? {
+  claim match result {
+    some(people) => any it in @counts { room.has(it.square) and it.people == people }
+    none => every it in @counts { not room.has(it.square) }
+  }
+
+  @counts.first_where(it => room.has(it.square))?.people
+}
+
+// Returns false, and changes nothing, if the floor's counts would come to too many.
+pub fn Plan.set_count(edit self, room: [Square], count: Count?) -> Bool {
+  require room.size > 0
+  spec others = (old @counts).filter(it => not room.has(it.square))
+  claim result == (others.sum(it => Int(it.people)) + (count else 0) <= 50_000)
+  claim if result { @count_of(room) == count } else { identical(self, old self) }
+  claim @counts.filter(it => not room.has(it.square)) == others
+  claim identical(self, Plan { ..old self, counts: @counts })
+
+  var counts = @counts.filter(it => not room.has(it.square))
+  if count is some(people) { counts.push(RoomCount { square: room[0], people }) }
+  @counts = Counts.of(counts) else return false
+  true
 }
 
 pub fn Plan.measured_width(self, opening: [Square]) -> Millimeters? {

@@ -1,13 +1,30 @@
-import ./helpers { generated_plan }
+import ./helpers { drawn, generated_plan, plan_of, with_counts }
 
 test "a saved plan reads back with all its figures" (seed: u64, name: Text, room_name: RoomName) {
-  saved = Plan { ..generated_plan(seed), name, room_names: [room_name] }
+  saved = Plan { ..with_counts(generated_plan(seed), seed), name, room_names: [room_name] }
   expect json.try_decode<Plan>(json.encode(saved)) == saved
 }
 
 test "a new floor takes the limits and areas of the last, and nothing else" (seed: u64, next: u64) {
-  (last, fresh) = (generated_plan(seed), generated_plan(next))
+  (last, fresh) = (with_counts(generated_plan(seed), seed), generated_plan(next))
   kept = fresh.with_figures_of(last)
   expect kept.limits == last.limits and kept.allowances == last.allowances
   expect kept.floor == fresh.floor and kept.scale == fresh.scale and kept.widths == fresh.widths
+  expect kept.counts == []
+}
+
+test "all the counts together are at most 50,000, and a room's own makes way for its new one" {
+  var source = plan_of(drawn("s#s"))
+  expect source.set_count([0], 30_000) and source.set_count([2], 20_000)
+  expect not source.set_count([2], 20_001) and source.count_of([2]) == 20_000
+  expect source.set_count([0], 29_999) and source.set_count([2], 20_001)
+}
+
+test "a file from before there were counts has none, and one with too many can't be read" {
+  expect json.try_decode<Plan>(`{"floor": ["s#s"]}`) is some(opened) and opened.counts == []
+
+  (second, is_read) = each(("20000", true), ("20001", false), ("-1", false))
+  counts = `[{"square": 0, "people": 30000}, {"square": 2, "people": ` + second + "}]"
+  text = `{"floor": ["s#s"], "counts": ` + counts + "}"
+  expect (json.try_decode<Plan>(text) is not none) == is_read
 }
