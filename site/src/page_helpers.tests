@@ -1,6 +1,7 @@
 import json
 import test_tabs { BrowserTab, css, open_tab }
 import ./rules/helpers { Patch, walled_plan }
+import ./rules/plan { Plan }
 
 pub fn point_at_square(tab: BrowserTab, square: (Int, Int)) {
   side = tab.bounding_box(css(".canvas")).width / 72.0
@@ -31,6 +32,13 @@ pub fn measures(tab: BrowserTab) -> List<Text> {
 }
 
 pub fn notices(tab: BrowserTab) -> List<Text> { tab.texts(css(".toast > span")) }
+
+pub fn open_plan(source: Plan) -> BrowserTab {
+  tab = open_tab("/")
+  tab.store(:local, "plan", json.encode(source))
+  tab.reload()
+  tab
+}
 
 // Opens the page on the annex, and enters 600 mm for its exit A.
 pub fn open_annex() -> BrowserTab {

@@ -1,6 +1,6 @@
 // The red marks on the floor plan.
 import ../rules/inspection { Finding, Inspection }
-import ../rules/limits { Place }
+import ../rules/limits { Place, Warning }
 import ./layers
 import ./paths { Point }
 import ./placement
@@ -17,19 +17,29 @@ pub view Shading(report: Inspection, blocked: Size?) {
 
 // Numbers each finding. Those that only arise in another run are faint, unless `is_summary`.
 pub view Marks(report: Inspection, blocked: Size?, is_summary: Bool) {
-  live current = report.warnings_in(blocked).map(warning => report.spot_of(warning.reading.place))
+  live in_run = report.warnings_in(blocked)
+  live current = @in_run.map(warning => report.spot_of(warning.reading.place))
 
   for finding in report.findings() {
     is_current = @current.has(finding.place)
     <g class="mark" class.faint={not is_current and not is_summary}>
       match finding.place {
         :room(room) => {
-          run = report.run(if is_current { blocked } else { finding.warnings[0].reading.blocked })
-          if run.longest_walks[room] is some(walk) {
-            if is_current or is_summary {
+          squares = report.squares_of(finding.place)
+          if finding.warnings.any(warning => warning.reading.rule is :area(_)) {
+            <path class="ring" d={paths.outline(squares)}/>
+          }
+
+          // A long walk is drawn as it is in this run, or else in the first that has one.
+          long = (@in_run + finding.warnings).first_where(warning => is_walk_from(room, warning))
+          run = report.run(long?.reading.blocked)
+          if long is not none and run.longest_walks[room] is some(walk) {
+            if run.blocked == blocked or is_summary {
               <path class="long-walk" d={paths.line(run.routes.walk(walk.start))}/>
             }
             <Number number={finding.number} at={paths.middle(walk.start)}/>
+          } else {
+            <Number number={finding.number} at={paths.middle(squares[0])}/>
           }
         }
         else => {
@@ -40,6 +50,10 @@ pub view Marks(report: Inspection, blocked: Size?, is_summary: Bool) {
       }
     </g>
   }
+}
+
+fn is_walk_from(room: Size, warning: Warning) -> Bool {
+  warning.reading.place == :room(room) and warning.reading.rule is :walk | :blocked_walk
 }
 
 view Number(number: Int, at: Point) {

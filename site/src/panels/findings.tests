@@ -1,6 +1,7 @@
-import json
 import test_tabs { css, open_tab }
-import ../rules/helpers { hall_with_slanting_hole }
+import ../page_helpers { open_plan }
+import ../rules/helpers { annex, counted, hall_with_slanting_hole }
+import ../rules/samples
 
 with test_tabs
 
@@ -35,11 +36,32 @@ test "choosing a warning shows the run that raised it, and what depends on a pas
 }
 
 test "a gap's overload and the Only way out across it are picked and ringed as one place" {
-  tab = open_tab("/")
-  tab.store(:local, "plan", json.encode(hall_with_slanting_hole()))
-  tab.reload()
+  tab = open_plan(hall_with_slanting_hole())
   tab.click(css(".side-panel .warning-line strong", text: "Overloaded"))
   expect tab.texts(css(".picked .warning-line strong")) == ["Overloaded", "Only way out"]
   ring = tab.attribute(css(".stage .ring"), "d") else panic("there should be one ring")
   expect ring.contains("M140 120h10") and ring.contains("M150 130h10")
+}
+
+test "a room with too many for its area is numbered and ringed, and has no long walk drawn" {
+  tab = open_plan(counted(annex(), [("Standing crowd", 201)]))
+  expect tab.texts(css(".side-panel .findings h3")) == ["1 Standing crowd 201 people"]
+  expect tab.texts(css(".side-panel .warning-line strong")) == ["Too many for its area"]
+  expect tab.texts(css(".stage .mark:not(.faint) text")) == ["1"]
+  expect tab.count(css(".stage .ring[d^='M40 40']")) == 1
+  expect tab.count(css(".mark .long-walk")) == 0
+}
+
+test "a room with too many is numbered even if it has no way out" {
+  tab = open_plan(counted(samples.cellar_club(), [("Keg store", 2)]))
+  number = tab.texts(css(".side-panel .findings h3")).first_where(it => it.contains("Keg store"))
+  expect number is some(title) and tab.texts(css(".stage .mark text")).has(title[..1])
+}
+
+test "a room that has too many and a long walk has one number for both" {
+  tab = open_plan(counted(samples.community_hall(), [("Dance studio", 96)]))
+  tab.click(css(".side-panel .warning-line strong", text: "Too many for its area"))
+  expect tab.texts(css(".picked .warning-line strong")) == ["Long walk", "Too many for its area"]
+  expect tab.texts(css(".stage .mark text")) == ["1", "2", "3"]
+  expect tab.count(css(".stage .mark .long-walk")) == 1
 }

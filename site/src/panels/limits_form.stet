@@ -1,7 +1,7 @@
 // The local limits, the floor area for each person, and the paper's scale.
 import ../rules/floor { Use }
 import ../rules/grid { Scale }
-import ../rules/limits { Rule }
+import ../rules/limits
 import ../rules/lines
 import ../rules/wording
 import ../state/document
@@ -13,49 +13,49 @@ pub view LimitsForm() {
   <p class="muted">"The starting values are only examples. Enter those from your local code."</p>
   <fieldset class="settings">
     <legend>"Limits"</legend>
-    <Setting label={Rule.walk.label} unit="m">
+    <Setting label={limits.label(:walk)} unit="m">
       <input
-        aria-label={Rule.walk.label}
+        aria-label={limits.label(:walk)}
         inputmode="decimal"
         value={@local.walk}
         on.change={document.change(it => it.limits.walk = value)}
       />
     </Setting>
-    <Setting label={Rule.blocked_walk.label} unit="m">
+    <Setting label={limits.label(:blocked_walk)} unit="m">
       <input
-        aria-label={Rule.blocked_walk.label}
+        aria-label={limits.label(:blocked_walk)}
         inputmode="decimal"
         value={@local.blocked_walk}
         on.change={document.change(it => it.limits.blocked_walk = value)}
       />
     </Setting>
-    <Setting label={Rule.crowding.label} unit="per m" hint={crowding_hint(@local.crowding)}>
+    <Setting label={limits.label(:crowding)} unit="per m" hint={crowding_hint(@local.crowding)}>
       <input
-        aria-label={Rule.crowding.label}
+        aria-label={limits.label(:crowding)}
         inputmode="numeric"
         value={@local.crowding}
         on.change={document.change(it => it.limits.crowding = value)}
       />
     </Setting>
     <Setting
-      label={Rule.blocked_crowding.label}
+      label={limits.label(:blocked_crowding)}
       unit="per m"
       hint={crowding_hint(@local.blocked_crowding)}
     >
       <input
-        aria-label={Rule.blocked_crowding.label}
+        aria-label={limits.label(:blocked_crowding)}
         inputmode="numeric"
         value={@local.blocked_crowding}
         on.change={document.change(it => it.limits.blocked_crowding = value)}
       />
     </Setting>
     <Setting
-      label={Rule.dependence.label}
+      label={limits.label(:dependence)}
       unit="people"
       hint="A door, an exit, or a gap up to {wording.meters(lines.widest_gap)} wide"
     >
       <input
-        aria-label={Rule.dependence.label}
+        aria-label={limits.label(:dependence)}
         inputmode="numeric"
         value={@local.dependence}
         on.change={document.change(it => it.limits.dependence = value)}

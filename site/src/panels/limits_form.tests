@@ -60,7 +60,7 @@ test "a refused entry's notice names its limit" {
   tab.click("Limits")
   tab.type(limit_field(index), "15.24")
   tab.press("tab")
-  expect tab.has_text(css("body"), "{rule.label}: ")
+  expect tab.has_text(css("body"), "{limits.label(rule)}: ")
 }
 
 test "the area for each person and the scale set how many there are" {

@@ -3,7 +3,7 @@ import ./building { Building }
 import ./evacuation { Evacuation }
 import ./gaps
 import ./grid { Square }
-import ./judging { are_enough, is_about, was_taken }
+import ./judging { are_enough, is_about, is_count_of, was_taken }
 import ./limits { Limits, Place, Warning }
 import ./lines { Gap }
 import ./passages { Passage }
@@ -32,12 +32,17 @@ pub type Inspection {
   claim passages.misses_no_gap(@passages, @site, @open.routes, @limits.dependence)
   claim every passage in @passages { passage.is_true_to(@site, @open.routes) }
   claim every warning in @warnings { warning.limit == @limits.of(warning.reading.rule) }
-  // Every run and every passage is judged in full, and no warning is made up.
+  // Every run, every passage and every count is judged in full, and no warning is made up.
   claim are_enough(@warnings, @open, @site, @limits)
   claim every run in @blocked { are_enough(@warnings, run, @site, @limits) }
   claim every passage in @passages {
     if passage.dependents > @limits.dependence {
       any warning in @warnings { is_about(warning.reading, passage) }
+    }
+  }
+  claim every index, room in @site.rooms {
+    if room.people > room.area_holds {
+      any warning in @warnings { is_count_of(warning.reading, @site, index) }
     }
   }
   claim every warning in @warnings {
@@ -72,7 +77,9 @@ pub fn Inspection.warnings_in(self, blocked: Size?) -> List<Warning> {
   }
 
   claim every warning in result {
-    warning.reading.rule == :dependence or @run(blocked).gives(@site, warning.reading)
+    warning.reading.rule == :dependence
+      or warning.reading.place is :room(index) and is_count_of(warning.reading, @site, index)
+      or @run(blocked).gives(@site, warning.reading)
   }
 
   if blocked is none {

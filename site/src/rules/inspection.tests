@@ -1,4 +1,4 @@
-import ./helpers { HoleSize, divided, drawn, generated_plan, numbers, plan_of }
+import ./helpers { HoleSize, divided, drawn, generated_plan, numbers, plan_of, with_counts }
 import ./limits { Reading, Rule }
 import ./model
 
@@ -111,12 +111,30 @@ fn model_run(source: Plan, report: Inspection, blocked: Size?) -> List<Told> {
 
   lengths = model.lengths(model.tiles_of(source.floor, walled: walled))
   for squares in model.patches(tiles, tile => tile is :room(use) and use != :corridor) {
+    if model_count(source, squares) == 0 { continue }
     farthest = squares.filter_map(square => lengths.get(square)).max() else continue
     measured = rounded_up(farthest * source.scale.millimeters, 100_000)
     all.push(Told { squares, blocked, rule: walk, measured, limit: longest })
   }
 
+  if blocked is none { all.append(model_counts(source)) }
   all.filter(it => it.measured > it.limit)
+}
+
+fn model_count(source: Plan, room: [Int]) -> Int? {
+  source.counts.first_where(it => room.has(it.square)).map(it => Int(it.people))
+}
+
+// Each count, set against its room's area.
+fn model_counts(source: Plan) -> List<Told> {
+  tiles = model.tiles_of(source.floor)
+  model.patches(tiles, tile => tile is :room(_)).filter_map(squares => {
+    measured = try model_count(source, squares)
+    :room(use) = tiles[squares[0]] else return none
+    each = (try source.allowance(use)).units * 10_000
+    limit = rounded_up(squares.size * source.scale.millimeters.pow(2), each)
+    Told { squares, blocked: none, rule: :area(Size(limit)), measured, limit }
+  })
 }
 
 // Gaps have their own model, in overloads.tests.
@@ -134,7 +152,22 @@ fn told(report: Inspection, warnings: [Warning]) -> List<Told> {
 }
 
 test "the warnings are just those of a slow model, in every run" (seed: u64) {
-  source = generated_plan(seed)
+  expect_as_the_model(generated_plan(seed))
+}
+
+test "with counts, the warnings are still just those of the slow model" (seed: u64) {
+  expect_as_the_model(with_counts(generated_plan(seed), seed))
+}
+
+test "a count that's too many doesn't hide a long walk that has the same digits" {
+  var source = Plan { ..plan_of(drawn("EsssD....E")), limits: Limits { blocked_walk: 7 } }
+  source.limits.dependence = 100
+  expect source.set_count([1, 2, 3], 80)
+  expect inspect(source).warnings.map(warning => warning.text())
+    == ["80 people, over your limit of 3 people", "8.0 m, over your limit of 7.0 m"]
+}
+
+fn expect_as_the_model(source: Plan) {
   report = inspect(source)
   usual = model_run(source, report, none)
   expect told(report, report.warnings_in(none)).filter(it => it.rule != :dependence) == usual
@@ -143,11 +176,9 @@ test "the warnings are just those of a slow model, in every run" (seed: u64) {
   for exit in 0..report.site.exits.size {
     over = model_run(source, report, exit)
     expect told(report, report.warnings_in(exit)) == over
-    listed.append(
-      over.filter(
-        it => not usual.any(first => (first.squares, first.measured) == (it.squares, it.measured))
-      )
-    )
+    listed.append(over.filter(it => not usual.any(first => {
+      first.rule is not :area(_) and (first.squares, first.measured) == (it.squares, it.measured)
+    })))
   }
 
   expect told(report, report.warnings).filter(it => it.rule != :dependence) == listed

@@ -29,7 +29,7 @@ pub spec fn are_enough(
 // all exits open.
 pub spec fn speaks_for(reading: Reading, run: Evacuation, site: Building, place: Place) -> Bool {
   reading.place == place
-    and reading.rule != :dependence
+    and reading.rule is not :dependence | :area(_)
     and run.figure_at(site, place) == reading.measured
     and (reading.blocked == run.blocked or reading.blocked is none)
 }
@@ -41,7 +41,18 @@ pub spec fn is_about(reading: Reading, passage: Passage) -> Bool {
     and reading.blocked is none
 }
 
-// The reading is a figure from one of the runs, or the number who depend on one of the passages.
+// The reading sets the people in a room against what its area holds.
+pub spec fn is_count_of(reading: Reading, site: Building, index: Int) -> Bool {
+  reading.place is :room(at)
+    and at == index
+    and site.rooms.get(at) is some(room)
+    and reading.rule == :area(room.area_holds)
+    and reading.measured == room.people
+    and reading.blocked is none
+}
+
+// The reading is a figure from one of the runs, the number who depend on one of the passages, or
+// the number in one of the rooms.
 pub spec fn was_taken(
   reading: Reading,
   site: Building,
@@ -51,7 +62,8 @@ pub spec fn was_taken(
 ) -> Bool {
   open.gives(site, reading)
     or (any run in blocked { run.gives(site, reading) })
-    or any passage in found { is_about(reading, passage) }
+    or (any passage in found { is_about(reading, passage) })
+    or reading.place is :room(index) and is_count_of(reading, site, index)
 }
 
 // Judging these readings would give enough warnings for the run.
@@ -126,6 +138,10 @@ pub fn gather_readings(
     any reading in result { is_about(reading, passage) }
   }
 
+  claim every index in 0..site.rooms.size {
+    any reading in result { is_count_of(reading, site, index) }
+  }
+
   claim every reading in result { was_taken(reading, site, open, blocked, found) }
 
   usual = open.readings(site)
@@ -133,6 +149,11 @@ pub fn gather_readings(
     found.map(it => Reading { place: it.place, rule: :dependence, measured: it.dependents })
   prove every at, reading in dependence { is_about(reading, found[at]) }
   prove every reading in dependence { was_taken(reading, site, open, blocked, found) }
+
+  counts = List.filled_by(site.rooms.size, index => {
+    room = site.rooms[index]
+    Reading { place: :room(index), rule: :area(room.area_holds), measured: room.people }
+  })
 
   told = told_of(usual, local)
   var changed = List<Reading>()
@@ -143,7 +164,7 @@ pub fn gather_readings(
     changed.append(untold(run, site, told))
   }
 
-  usual + dependence + changed
+  usual + dependence + counts + changed
 }
 
 // The places that have a warning with all exits open, and the figure that each one names.

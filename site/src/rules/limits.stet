@@ -15,13 +15,22 @@ pub data Limits {
 }
 
 // A walk is measured in tenths of a meter, crowding in people per meter of a door's width, and
-// dependence in people who have no other way out.
-pub table Rule     | label: Str {
-  walk             | "Longest walk"
-  crowding         | "Door load"
-  blocked_walk     | "Longest walk with an exit blocked"
-  blocked_crowding | "Door load with an exit blocked"
-  dependence       | "People who depend on one passage"
+// dependence in people who have no other way out. The limit on a room's people is its own, and is
+// as many as its area holds.
+pub type Rule = walk | crowding | blocked_walk | blocked_crowding | dependence | area(holds: Size)
+
+// The rules that have one limit for the whole floor.
+pub const floor_rules: List<Rule> = [
+  :walk, :crowding, :blocked_walk, :blocked_crowding, :dependence,
+]
+
+pub table label(rule: Rule) -> Str {
+  :walk             => "Longest walk"
+  :crowding         => "Door load"
+  :blocked_walk     => "Longest walk with an exit blocked"
+  :blocked_crowding => "Door load with an exit blocked"
+  :dependence       => "People who depend on one passage"
+  :area(_)          => "Floor area for each person"
 }
 
 pub fn Limits.of(self, rule: Rule) -> Int {
@@ -30,6 +39,7 @@ pub fn Limits.of(self, rule: Rule) -> Int {
   claim if rule == :crowding { result == @crowding }
   claim if rule == :blocked_crowding { result == @blocked_crowding }
   claim if rule == :dependence { result == @dependence }
+  claim if rule is :area(holds) { result == holds }
 
   match rule {
     :walk => @walk.units
@@ -37,6 +47,7 @@ pub fn Limits.of(self, rule: Rule) -> Int {
     :crowding => @crowding
     :blocked_crowding => @blocked_crowding
     :dependence => @dependence
+    :area(holds) => holds
   }
 }
 
@@ -44,7 +55,7 @@ pub fn Limits.of(self, rule: Rule) -> Int {
 pub spec fn written(rule: Rule, value: Int) -> [u8] {
   if rule is :walk | :blocked_walk { return "{value / 10}.{value % 10} m" }
   people = decimal_with_commas(value) + if value == 1 { " person" } else { " people" }
-  if rule == :dependence { people } else { people + " per meter" }
+  if rule is :dependence | :area(_) { people } else { people + " per meter" }
 }
 
 pub fn Rule.amount(self, value: Int) -> Text {
@@ -53,7 +64,7 @@ pub fn Rule.amount(self, value: Int) -> Text {
   match self {
     :walk | :blocked_walk => "{Meters.units(value)} m"
     :crowding | :blocked_crowding => "{value.with_noun("person", "people")} per meter"
-    :dependence => value.with_noun("person", "people")
+    :dependence | :area(_) => value.with_noun("person", "people")
   }
 }
 

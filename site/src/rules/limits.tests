@@ -17,6 +17,7 @@ test "each rule warns just above its own limit, and names both numbers" {
     (:crowding, 3, "4 people per meter, over your limit of 3 people per meter"),
     (:blocked_crowding, 4, "5 people per meter, over your limit of 4 people per meter"),
     (:dependence, 1, "2 people, over your limit of 1 person"),
+    (:area(200), 200, "201 people, over your limit of 200 people"),
   ]
   for (rule, limit, text) in cases {
     expect texts(rule, limit) == []

@@ -45,6 +45,7 @@ pub fn heading(report: Inspection, warning: Warning) -> Text {
     :walk | :blocked_walk => "Long walk"
     :crowding | :blocked_crowding => "Overloaded"
     :dependence => "Only way out"
+    :area(_) => "Too many for its area"
   }
 
   exit = warning.reading.blocked else return problem
@@ -56,6 +57,8 @@ pub fn explanation(report: Inspection, warning: Warning) -> Text {
   run = report.run(warning.reading.blocked)
   match warning.reading.place {
     _ if warning.reading.rule == :dependence => "They have no route that avoids it."
+    _ if warning.reading.rule is :area(_) =>
+      "Its count is more than it holds at your floor area for each person."
     :door(index) =>
       crowding(run.through_doors[index], report.site.doors[index].width(), warning.limit)
     :exit(index) =>
@@ -110,6 +113,11 @@ pub fn verdict(report: Inspection) -> Verdict {
     every run in report.blocked { run.headcount.trapped.size <= report.limits.dependence }
   }
 
+  // Nor while a room has more people than its area holds.
+  claim if result == :clear {
+    every room in report.site.rooms { room.people <= room.area_holds }
+  }
+
   trapped = report.open.headcount.trapped.size
   if report.site.occupants.is_empty() { return :nobody_inside }
   if report.site.exits.is_empty() { return :no_exit }
@@ -146,6 +154,10 @@ pub fn Verdict.headline(self) -> Text {
 
 pub fn summary(report: Inspection) -> Text {
   site = report.site
+  if site.occupants.is_empty() and site.rooms.any(room => room.is_counted) {
+    return "Every count is 0. Change or clear one under Rooms."
+  }
+
   if site.occupants.is_empty() { return "Draw a room, and then put an exit in its wall." }
   if site.exits.is_empty() {
     return "Paint an exit on an outside wall, or where a stair begins."

@@ -3,7 +3,7 @@ import extra/data_table { column }
 import ../panels/tables { DoorCell, RoomCell }
 import ../rules/floor { Use }
 import ../rules/inspection { Inspection }
-import ../rules/limits { Rule }
+import ../rules/limits
 import ../rules/plan { Plan }
 import ../rules/schedule
 import ../rules/wording
@@ -53,8 +53,8 @@ pub view Figures(source: Plan) {
     <div>
       <h3>"Your limits"</h3>
       <dl>
-        for rule in Rule.all {
-          <div><dt>{rule.label}</dt><dd>{rule.amount(source.limits.of(rule))}</dd></div>
+        for index, rule in limits.floor_rules key index {
+          <div><dt>{limits.label(rule)}</dt><dd>{rule.amount(source.limits.of(rule))}</dd></div>
         }
       </dl>
     </div>
