@@ -204,6 +204,18 @@ pub fn Building.widths_dropped_by(self, changed: Plan) -> List<Opening> {
   })
 }
 
+// The rooms whose counts the changed plan no longer has.
+pub fn Building.counts_dropped_by(self, changed: Plan) -> List<Room> {
+  claim every room: Room {
+    result.has(room)
+      == (@rooms.has(room)
+        and room.is_counted
+        and every count in changed.counts { not room.squares.has(count.square) })
+  }
+
+  @rooms.filter(room => room.is_counted and changed.count_of(room.squares) is none)
+}
+
 // The names of the rooms that a door or an exit opens on.
 pub fn Building.rooms_beside(self, opening: Opening) -> List<Text> {
   beside =

@@ -1,8 +1,9 @@
 // What each tool does to a plan.
 import ./floor { Floor, Tile, Use }
 import ./grid { Square, column_of, row_of, square_at }
-import ./plan { Plan, RoomName }
+import ./plan { Counts, Plan, RoomName }
 import ./regions
+import ./repainted
 
 pub type Tool = inspect | room | wall | door | exit | area | fill | erase
 
@@ -85,6 +86,7 @@ pub fn apply(edit target: Plan, stroke: Stroke) {
   for square, tile in stroke.tiles(before) { target.floor.paint(square, tile) }
   after = copy target.floor
   target.room_names = target.room_names.filter_map(name => followed(name, before, after))
+  target.counts = Counts(repainted.counts_kept(target.counts, before, after))
 
   // A width that was measured for one opening says nothing about a repainted one.
   target.widths.retain(width => {

@@ -1,5 +1,5 @@
 // Puts an inspection into words, for the page and for the printed sheet.
-import ./building { Opening }
+import ./building { Opening, Room }
 import ./evacuation { Evacuation }
 import ./inspection { Inspection }
 import ./judging { keeps_within, spares_every_gap }
@@ -80,6 +80,10 @@ fn crowding(load: Int, millimeters: Int, limit: Int) -> Text {
 
 pub fn dropped_width(opening: Opening) -> Text {
   "{opening.name} was repainted, so its measured width of {width(opening.width())} no longer applies."
+}
+
+pub fn dropped_count(room: Room) -> Text {
+  "{room.name} was repainted, so its count of {people(room.people)} no longer applies."
 }
 
 pub type Verdict = nobody_inside | no_exit | trapped(Int) | needs_attention(Int) | clear

@@ -54,8 +54,9 @@ pub fn finish() {
   document.change(it => painting.apply(edit it, finished))
 
   // The newest notice goes on top. They're warnings, since only three plain ones show at once.
-  dropped = before.widths_dropped_by(document.current)
-  for opening in dropped.reversed() {
-    toasts.show(wording.dropped_width(opening), kind: :warning, duration: 5s * dropped.size)
+  dropped = before.widths_dropped_by(document.current).map(wording.dropped_width)
+    + before.counts_dropped_by(document.current).map(wording.dropped_count)
+  for notice in dropped.reversed() {
+    toasts.show(notice, kind: :warning, duration: 5s * dropped.size)
   }
 }

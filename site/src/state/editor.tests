@@ -1,11 +1,11 @@
 import json
 import random
-import test_tabs { BrowserTab, open_tab, wait }
+import test_tabs { BrowserTab, css, open_tab, wait }
 import ../page_helpers {
-  annex_warning, enter, measures, notices, open_annex, paint, width_of_exit_a,
+  annex_warning, enter, measures, notices, open_annex, open_plan, paint, tally, width_of_exit_a,
 }
 import ../rules/building
-import ../rules/helpers { generated_plan }
+import ../rules/helpers { annex, counted, generated_plan, rooms_in_a_row }
 import ../rules/plan { Millimeters, Plan }
 
 with test_tabs
@@ -74,4 +74,45 @@ test "erasing the whole floor names every measured opening, however many there a
   for door in 1..=6 { enter(tab, "Width of Door {door}", "900") }
   paint(tab, "Erase", (0, 0), (71, 47))
   expect notices(tab).map(notice => Text(notice[..6])) == List.filled_by(6, at => "Door {at + 1}")
+}
+
+const annex_notice = "Standing crowd was repainted, so its count of 120 people no longer applies."
+
+test "a count outlasts a wall in a corner but not one that splits its room, until Undo" {
+  tab = open_plan(counted(annex(), [("Standing crowd", 120)]))
+  paint(tab, "Wall", (4, 4), (4, 4))
+  expect notices(tab) == [] and tally(tab).last() == "Total 120"
+
+  paint(tab, "Wall", (13, 4), (13, 23))
+  expect notices(tab) == [annex_notice]
+  expect tab.texts(css(".stage .room-label text"))
+    == ["Standing crowd 1", "90 people", "Standing crowd 2", "100 people"]
+  tab.click("Undo")
+  expect tally(tab).last() == "Total 120"
+}
+
+test "filling a room with another use drops its count" {
+  tab = open_plan(counted(annex(), [("Standing crowd", 120)]))
+  tab.click("Tables")
+  paint(tab, "Fill", (10, 10), (10, 10))
+  expect notices(tab) == [annex_notice] and tally(tab).last() == "Total 72"
+}
+
+test "joining two rooms gives a notice for each count" {
+  tab = open_plan(counted(rooms_in_a_row(), [("Standing crowd 1", 150), ("Standing crowd 2", 0)]))
+  paint(tab, "Floor", (19, 13), (19, 13))
+  expect notices(tab) == [
+    "Standing crowd 1 was repainted, so its count of 150 people no longer applies.",
+    "Standing crowd 2 was repainted, so its count of 0 people no longer applies.",
+  ]
+  expect tally(tab).last() == "Total 351"
+}
+
+test "a stroke that drops a width and a count names both" {
+  var source = counted(annex(), [("Standing crowd", 120)])
+  source.set_width([939, 1011], 600)
+  tab = open_plan(source)
+  paint(tab, "Erase", (0, 0), (30, 30))
+  expect notices(tab)
+    == ["Exit A was repainted, so its measured width of 600 mm no longer applies.", annex_notice]
 }
