@@ -31,6 +31,11 @@ pub fn measures(tab: BrowserTab) -> List<Text> {
   tab.texts(css(".side-panel .measure"))
 }
 
+pub fn enter_count(tab: BrowserTab, room: Str, count: Str) {
+  tab.click("Rooms")
+  enter(tab, "Count of {room}", count)
+}
+
 pub fn notices(tab: BrowserTab) -> List<Text> { tab.texts(css(".toast > span")) }
 
 pub fn open_plan(source: Plan) -> BrowserTab {

@@ -60,8 +60,8 @@ input:invalid { color: var(--attention) }
 .room-name-field { display: flex; align-items: center; gap: 4px }
 .room-name-field input { width: 100%; min-width: 7rem }
 .room-name-field input:not(:hover, :focus) { border-color: transparent; background: none; box-shadow: none }
-.width-field { width: 4.6rem; font-weight: 650; text-align: end }
-.width-field::placeholder { font-weight: 400 }
+.width-field, .count-field { width: 4.6rem; font-weight: 650; text-align: end }
+:is(.width-field, .count-field)::placeholder { font-weight: 400 }
 
 .help { width: min(36rem, 100% - 32px) }
 .help h2 { outline: none }

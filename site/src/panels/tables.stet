@@ -1,8 +1,9 @@
-// The tables of rooms and doors, in which names and measured widths are entered.
+// The tables of rooms and doors, in which names, counts and measured widths are entered.
 import extra/data_table { column }
 import ../rules/grid
 import ../rules/schedule { DoorRow, RoomRow }
 import ../rules/wording
+import ../state/counts
 import ../state/document
 import ../state/review
 import ./toolbar { Swatch }
@@ -24,7 +25,7 @@ pub view RoomsPanel() {
 
   <p class="muted">
     <b>"{wording.run_name(document.report, review.blocked)}. "</b>
-    "The walk is from a room's farthest spot. Type over a name to change it."
+    "The walk is from a room's farthest spot. Type over a name to change it, or over the people to enter a count."
   </p>
   <data_table.Table
     table={@table}
@@ -34,7 +35,11 @@ pub view RoomsPanel() {
     class="schedule"
   >
     view cell(row, field) {
-      if field == "name" { <NameField row={row}/> } else { <RoomCell row={row} field={field}/> }
+      match field {
+        "name" => <NameField row={row}/>
+        "people" if row.use != :corridor => <CountField row={row}/>
+        else => <RoomCell row={row} field={field}/>
+      }
     }
   </data_table.Table>
 }
@@ -54,10 +59,33 @@ view NameField(row: RoomRow) {
   </span>
 }
 
+// The field takes text, since one that takes a number can't say what's allowed.
+view CountField(row: RoomRow) {
+  room = document.report.site.rooms.get(row.index) else return
+
+  <input
+    key={room.squares[0]}
+    class="count-field"
+    aria-label="Count of {row.name}"
+    inputmode="numeric"
+    placeholder="{room.area_holds}"
+    value={if room.is_counted { "{room.people}" } else { "" }}
+    on.change={counts.enter(room, value)}
+  />
+  if room.is_counted { <EnteredMark/> }
+}
+
+pub view People(count: Int, is_counted: Bool) {
+  "{count.with_commas()}"
+  if is_counted { " " <EnteredMark/> }
+}
+
+view EnteredMark() { <small class="entered">"entered"</small> }
+
 pub view RoomCell(row: RoomRow, field: Str) {
   match field {
     "area" => "{row.area.to_fixed(1)}"
-    "people" => "{row.people.with_commas()}"
+    "people" => <People count={row.people} is_counted={row.is_counted}/>
     "walk" if row.people == 0 => "–"
     "walk" => <span class.over={row.is_over}>
       if row.walk is some(walk) { "{walk} m" } else { "No way out" }

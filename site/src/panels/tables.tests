@@ -7,11 +7,20 @@ fn cells(tab: BrowserTab, position: Int) -> List<Text> {
   tab.texts(css(".side-panel tbody tr > :nth-child({position})"))
 }
 
+// A room's area's figure is in its blank field, and a corridor has no field.
+fn people_shown(tab: BrowserTab) -> List<Text> {
+  texts = cells(tab, 3)
+  List.filled_by(texts.size, row => {
+    field = css(".side-panel tbody tr:nth-child({row + 1}) .count-field")
+    if tab.count(field) == 0 { texts[row] } else { tab.attribute(field, "placeholder") else "" }
+  })
+}
+
 test "the rooms' areas and people are those worked out by hand" {
   tab = open_tab("/")
   tab.click("Rooms")
   expect cells(tab, 2) == ["40.3", "166.8", "94.3", "68.0", "25.0", "15.0", "47.5", "40.0", "42.5"]
-  expect cells(tab, 3) == ["27", "257", "0", "49", "4", "1", "95", "20", "5"]
+  expect people_shown(tab) == ["27", "257", "0", "49", "4", "1", "95", "20", "5"]
 
   // The stage's far corner is 12 diagonal steps and 11 straight ones from exit A.
   expect cells(tab, 4)[0] == "14.0 m"

@@ -18,6 +18,13 @@ pub const most_counted = 50_000
 
 pub type Count = Int where 0 <= it <= most_counted
 
+// Reads a count as it's typed, with or without a comma for the thousands.
+pub fn read_count(typed: Str) -> Count? {
+  digits = typed.trim()
+  number = try digits.replace(",", "").parse_digits(10)
+  if digits.has(',') and digits != number.with_commas() { none } else { Count.of(number) }
+}
+
 // A number of people that was entered. It belongs to whichever room has its square.
 pub data RoomCount { square: Square, people: Count }
 

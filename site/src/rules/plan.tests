@@ -28,3 +28,10 @@ test "a file from before there were counts has none, and one with too many can't
   text = `{"floor": ["s#s"], "counts": ` + counts + "}"
   expect (json.try_decode<Plan>(text) is not none) == is_read
 }
+
+test "a count is a whole number from 0 to 50,000" {
+  expect ["0", " 007 ", "1,200", "50000"].map(read_count) == [0, 7, 1200, 50_000]
+  for typed in ["", "12.5", "12,5", ",", "-1", "50001", "1e2", "1 2", "lots", "9".repeat(30)] {
+    expect read_count(typed) is none
+  }
+}

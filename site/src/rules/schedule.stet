@@ -14,6 +14,7 @@ pub data RoomRow {
   use: Use,
   area: F64,
   people: Int,
+  is_counted: Bool,
   walk: Meters?,
   is_over: Bool,
 }
@@ -45,6 +46,7 @@ pub fn rooms(report: Inspection, run: Evacuation) -> List<RoomRow> {
       use: room.use,
       area: F64(room.area) / 1_000_000.0,
       people: room.people,
+      is_counted: room.is_counted,
       walk: walk.map(tenths => Meters.units(tenths)),
       is_over: room.people > 0
         and (walk is none or (walk else 0) > report.limits.of(run.walk_rule())),

@@ -86,6 +86,12 @@ pub fn dropped_count(room: Room) -> Text {
   "{room.name} was repainted, so its count of {people(room.people)} no longer applies."
 }
 
+const all_counts_rule = "All counts together may be at most {plan.most_counted.with_commas()}."
+
+pub fn refused_count(room: Room) -> Text {
+  "Count of {room.name}: Enter a whole number from 0, or leave it blank. {all_counts_rule}"
+}
+
 pub type Verdict = nobody_inside | no_exit | trapped(Int) | needs_attention(Int) | clear
 
 pub fn verdict(report: Inspection) -> Verdict {

@@ -2,9 +2,10 @@ import json
 import random
 import test_tabs { BrowserTab, css, open_tab }
 import ../page_helpers {
-  annex_warning, enter, measures, open_annex, paint, tally, verdict, width_of_exit_a,
+  annex_warning, enter, enter_count, measures, open_annex, paint, tally, verdict, width_of_exit_a,
 }
 import ../rules/helpers { hall_with_holes }
+import ../rules/samples
 
 with test_tabs
 
@@ -100,6 +101,34 @@ test "a saved copy opens as it was in another browser" {
   open_file(other, file.body)
   expect other.value("Name of this floor") == "Annex"
   expect measures(other)[0] == "313 people per meter, over your limit of 200 people per meter"
+}
+
+fn count_of_main_hall(tab: BrowserTab) -> Text {
+  tab.click("Rooms")
+  tab.value("Count of Main hall")
+}
+
+test "a count comes back with the previous floor, and goes with a saved copy" {
+  tab = open_tab("/")
+  enter_count(tab, "Main hall", "180")
+  start(tab, "Blank floor")
+  tab.reload()
+  start(tab, "Previous floor: Alder Street Community Hall")
+  expect count_of_main_hall(tab) == "180" and tally(tab).last() == "Total 381"
+
+  tab.click("Save a copy")
+  other = open_tab("/", browser: "laptop")
+  open_file(other, tab.downloads()[0].body)
+  expect count_of_main_hall(other) == "180" and tally(other).last() == "Total 381"
+}
+
+test "a copy that was saved before there were counts opens with none" {
+  tab = open_tab("/")
+  enter_count(tab, "Main hall", "180")
+  older = json.encode(samples.community_hall()).replace(`,"counts":[]`, "")
+  expect not older.contains("counts")
+  open_file(tab, older)
+  expect count_of_main_hall(tab) == "" and tally(tab).last() == "Total 458"
 }
 
 test "a file that isn't a plan changes nothing" {
