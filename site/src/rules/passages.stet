@@ -125,6 +125,16 @@ pub fn find(site: Building, open: Routes, limit: Int) -> List<Passage> {
   found
 }
 
+// Every gap on which more than `limit` people depend, including those that another speaks for.
+pub fn all_gaps_over(limit: Int, site: Building, open: Routes) -> List<Passage> {
+  proved require is_closed_in([], site, open)
+  claim misses_no_gap(result, site, open, limit)
+  claim every passage in result { passage.is_true_to(site, open) }
+
+  gaps = gaps_across(site, :east) + gaps_across(site, :south)
+  by_rank(gaps_over(limit, gaps, site, open) + pinches_over(limit, Set.of(gaps), site, open), open)
+}
+
 fn close(site: Building, open: Routes, place: Place, squares: [Square]) -> Passage {
   claim result.place == place and result.squares == squares and result.is_true_to(site, open)
 
