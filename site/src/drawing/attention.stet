@@ -1,6 +1,6 @@
 // The red marks on the floor plan.
 import ../rules/inspection { Finding, Inspection }
-import ../rules/limits { Place, Warning }
+import ../rules/limits { Place }
 import ./layers
 import ./paths { Point }
 import ./placement
@@ -31,7 +31,7 @@ pub view Marks(report: Inspection, blocked: Size?, is_summary: Bool) {
           }
 
           // A long walk is drawn as it is in this run, or else in the first that has one.
-          long = (@in_run + finding.warnings).first_where(warning => is_walk_from(room, warning))
+          long = (@in_run + finding.warnings).first_where(warning => warning.is_long_walk_from(room))
           run = report.run(long?.reading.blocked)
           if long is not none and run.longest_walks[room] is some(walk) {
             if run.blocked == blocked or is_summary {
@@ -50,10 +50,6 @@ pub view Marks(report: Inspection, blocked: Size?, is_summary: Bool) {
       }
     </g>
   }
-}
-
-fn is_walk_from(room: Size, warning: Warning) -> Bool {
-  warning.reading.place == :room(room) and warning.reading.rule is :walk | :blocked_walk
 }
 
 view Number(number: Int, at: Point) {

@@ -122,6 +122,10 @@ pub fn Warning.text(self) -> Text {
   "{rule.amount(@reading.measured)}, over your limit of {rule.amount(@limit)}"
 }
 
+pub fn Warning.is_long_walk_from(self, room: Size) -> Bool {
+  @reading.place == :room(room) and @reading.rule is :walk | :blocked_walk
+}
+
 pub fn judge(readings: [Reading], limits: Limits) -> List<Warning> {
   claim result.map(warning => warning.reading)
     == readings.filter(reading => reading.measured > limits.of(reading.rule))
