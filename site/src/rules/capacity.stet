@@ -4,6 +4,7 @@ import ./building { Building, Room }
 import ./inspection { Inspection }
 import ./limits { Reading, Warning }
 import ./occupants { Occupant }
+import ./plan { Count, Plan }
 
 // What keeps a room's next person out. A limit comes as the warning that they would raise.
 pub type Hold = no_way_out | limit(Warning)
@@ -100,4 +101,25 @@ pub fn Capacity.long_walks(self, report: Inspection) -> List<Size> {
   List.filled_by(@shares.size, room => Size(room)).filter(room => {
     @shares[room].may_hold > 0 and report.warnings.any(warning => warning.is_long_walk_from(room))
   })
+}
+
+// The rooms that a limit holds back. One with no way out isn't among them, since a count of 0 there
+// would hide its trapped people.
+pub fn Capacity.to_enter(self) -> List<Size> {
+  List
+    .filled_by(@shares.size, room => Size(room))
+    .filter(room => { @shares[room].held_by is some(:limit(_)) })
+}
+
+// The plan with those rooms' figures as their counts. It's none if the counts would then come to
+// too many, which takes a huge one in a room with no way out.
+pub fn Capacity.entered_in(self, take source: Plan, site: Building) -> Plan? {
+  // The old counts go first, so that they don't add to the total on the way.
+  for room in @to_enter() { _ = source.set_count(site.rooms[room].squares, none) }
+  for room in @to_enter() {
+    figure = try Count.of(@shares[room].may_hold)
+    if not source.set_count(site.rooms[room].squares, figure) { return none }
+  }
+
+  source
 }

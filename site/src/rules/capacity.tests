@@ -1,6 +1,11 @@
-import ./helpers { annex, counted, drawn, plan_of, rooms_in_a_row }
+import ./grid { Square }
+import ./helpers {
+  annex, counted, drawn, generated_plan, numbers, pillared_plan, plan_of, rooms_in_a_row,
+  with_counts,
+}
 import ./limits { Limits, Place, Rule }
-import ./plan { Plan }
+import ./model
+import ./pinches
 import ./samples { cellar_club, community_hall }
 
 fn figures(source: Plan) -> List<Int> {
@@ -79,4 +84,159 @@ test "a long walk changes no figure, and doesn't remain in a room that may hold 
   source.set_width([8], 100)
   report = inspection.inspect(source)
   expect figures(source) == [3, 0] and work_out(report).long_walks(report) == [0]
+}
+
+// A limit by the model: the people on these squares count toward it, and it allows `allowed` of
+// them for each thousand.
+data Check { starts: Set<Int>, allowed: Int }
+
+// The routes and widths come from the report, and so do the slanting gaps that people may depend
+// on, since other tests check those.
+fn model_checks(source: Plan, report: Inspection) -> List<Check> {
+  (site, tiles) = (report.site, model.tiles_of(source.floor))
+  (openings, starts) = (site.exits + site.doors, tiles.keys())
+  spans = model.wall_to_wall(tiles, source.scale.millimeters)
+  var checks = List<Check>()
+  for run in [report.open] + report.blocked {
+    limit = if run.blocked is none {
+      source.limits.crowding
+    } else {
+      source.limits.blocked_crowding
+    }
+
+    walks = Map.of(starts, start => (start, numbers(run.routes.walk(Square(start)))))
+    for opening in openings {
+      users = starts.filter(start => opening.squares.any(square => walks[start].has(square)))
+      checks.push(Check { starts: Set.of(users), allowed: limit * opening.width() })
+    }
+
+    for span in spans {
+      users = starts.filter(start => model.crosses(walks[start], span.squares))
+      checks.push(Check { starts: Set.of(users), allowed: limit * span.width })
+    }
+  }
+
+  passages = openings.map(opening => numbers(opening.squares))
+    + model.gaps(tiles, source.scale.millimeters)
+    + pinches.within_walls(site).map(pinch => numbers(pinch.squares))
+  for closed in passages {
+    behind = model.stranded(source.floor, closed, starts)
+    checks.push(Check { starts: Set.of(behind), allowed: source.limits.dependence * 1000 })
+  }
+
+  checks
+}
+
+// The rule as the ticket words it, with every limit counted afresh for each person.
+fn model_figures(source: Plan) -> List<Int> {
+  report = inspection.inspect(source)
+  (rooms, checks) = (report.site.rooms, model_checks(source, report))
+  ways_out = model.lengths(model.tiles_of(source.floor))
+  var let_in = List.filled(rooms.size, 0), crowd = List<Int>()
+  for has_count in [true, false] {
+    var going = List.filled_by(rooms.size, room => Int(room)).filter(room => {
+      rooms[room].is_counted == has_count and rooms[room].people > 0
+    })
+
+    while going.min_by(it => let_in[it] * 1_000_000_000_000 / rooms[it].people) is some(room) {
+      spread = occupants.spread_out(Size(let_in[room] + 1), Size(room), rooms[room].squares)
+      start = Int(spread[let_in[room]].square)
+      is_refused = not ways_out.has(start)
+        or let_in[room] + 1 > rooms[room].area_holds
+        or checks.any(check => {
+          check.starts.has(start)
+            and (crowd.count(other => check.starts.has(other)) + 1) * 1000 > check.allowed
+        })
+
+      if not is_refused {
+        let_in[room] += 1
+        crowd.push(start)
+      }
+
+      if is_refused or let_in[room] == rooms[room].people { going.retain(it => it != room) }
+    }
+  }
+
+  let_in
+}
+
+test "the figures among rooms are those of a slow model" (seed: u64) {
+  set_time_limit(2m)
+  source = with_counts(generated_plan(seed), seed)
+  expect figures(source) == model_figures(source)
+}
+
+test "the figures among pillars are those of a slow model" (seed: u64) {
+  set_time_limit(2m)
+  source = pillared_plan(seed)
+  expect figures(source) == model_figures(source)
+}
+
+// The warnings that a smaller crowd could mend.
+fn broken_limits(report: Inspection) -> List<Warning> {
+  report.warnings.filter(warning => match warning.reading.place {
+    :room(room) => warning.reading.rule is :area(_) and report.open.longest_walks[room] is not none
+    else => true
+  })
+}
+
+// Enters the figures, and has the whole check made again.
+fn expect_figures_to_hold(source: Plan) {
+  report = inspection.inspect(source)
+  found = work_out(report)
+  entered = found.entered_in(source, report.site) else panic("the counts are small")
+  after = inspection.inspect(entered)
+  expect broken_limits(after) == [] and work_out(after).to_enter() == []
+  expect after.open.headcount.trapped == report.open.headcount.trapped
+  expect Set.of(found.long_walks(report)) == Set.of(after.warnings.filter_map(warning => {
+    :room(room) = warning.reading.place else return none
+    if warning.reading.rule is :area(_) { none } else { room }
+  }))
+
+  for index, share in found.shares {
+    (was, now) = (report.site.rooms[index], after.site.rooms[index])
+    some(:limit(named)) = share.held_by else {
+      expect now == was and share.may_hold == if share.held_by is none { was.people } else { 0 }
+      continue
+    }
+
+    expect now.is_counted and now.people == share.may_hold and share.may_hold < was.people
+    var one_more = copy entered
+    expect one_more.set_count(now.squares, Count(share.may_hold + 1))
+    expect_to_be_named(named, inspection.inspect(one_more))
+  }
+}
+
+// The findings have that very warning, unless it's at a gap that another place speaks for.
+fn expect_to_be_named(named: Warning, report: Inspection) {
+  expect not broken_limits(report).is_empty()
+  raised = report.warnings_in(named.reading.blocked)
+  if named.reading.place is not :gap(_, _, _) { expect raised.has(named) }
+  expect raised.any(it => {
+    it.reading.rule == named.reading.rule and it.reading.measured >= named.reading.measured
+  })
+}
+
+test "once the figures are used no limit is broken, and one more in a cut room breaks one" (
+  seed: u64,
+) {
+  set_time_limit(2m)
+  for source in [generated_plan(seed), pillared_plan(seed)] {
+    expect_figures_to_hold(source)
+    expect_figures_to_hold(with_counts(source, seed))
+  }
+}
+
+test "the figures of the samples hold too" {
+  for source in [community_hall(), cellar_club(), rooms_in_a_row()] {
+    expect_figures_to_hold(source)
+  }
+}
+
+test "the figures aren't entered if that would take the counts past 50,000, and only then" {
+  (sealed, crowded, is_entered) = each((49_998, 0, true), (49_999, 0, false), (0, 50_000, true))
+  var source = Plan { ..plan_of(drawn("sssE#s#sE")), limits: Limits { crowding: 2 } }
+  expect source.set_count([5], Count(sealed)) and source.set_count([7], Count(crowded))
+  report = inspection.inspect(source)
+  expect (work_out(report).entered_in(source, report.site) is not none) == is_entered
 }
