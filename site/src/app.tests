@@ -76,7 +76,7 @@ test "help opens from its key, and closes again" with test_tabs {
 test "every screen fits a phone" with test_tabs {
   tab = open_tab("/")
   tab.resize(390, 800)
-  for screen in ["Rooms", "Doors", "Limits", "Findings", "Printed sheet"] {
+  for screen in ["Rooms", "Doors", "Capacity", "Limits", "Findings", "Printed sheet"] {
     tab.click(screen)
     expect not tab.overflows_horizontally(css("html"))
   }

@@ -36,6 +36,16 @@ pub fn enter_count(tab: BrowserTab, room: Str, count: Str) {
   enter(tab, "Count of {room}", count)
 }
 
+// The rows of the table of capacity, in the side panel or on the sheet.
+pub fn shares(tab: BrowserTab, part: Str) -> List<Text> {
+  names = tab.texts(css("{part} .shares .share-name"))
+  people = tab.texts(css("{part} .shares tbody tr > :nth-child(2)"))
+  figures = tab.texts(css("{part} .shares tbody tr > :nth-child(3)"))
+  List.filled_by(names.size, row => "{names[row]}: {figures[row]} of {people[row]}")
+}
+
+pub fn held_by(tab: BrowserTab, part: Str) -> List<Text> { tab.texts(css("{part} .held-by")) }
+
 pub fn notices(tab: BrowserTab) -> List<Text> { tab.texts(css(".toast > span")) }
 
 pub fn open_plan(source: Plan) -> BrowserTab {

@@ -42,6 +42,10 @@ button.warning-line:hover { background: var(--muted) }
 .trapped-list h3 { margin: 0 0 4px; color: var(--attention); font-size: 1em }
 .trapped-list ul { margin: 0; padding-left: 18px }
 
+.capacity { padding: 12px 14px; border-radius: var(--radius); background: var(--muted); break-inside: avoid }
+.capacity h2 { margin: 0; font-size: 1.1rem }
+.capacity p { margin: 2px 0 0; font-size: 0.92em }
+
 .settings { display: grid; gap: 6px; min-width: 0; margin: 0; padding: 0; border: none }
 .settings legend { margin-bottom: 6px; padding: 0; font-size: 1.05em; font-weight: 650 }
 .setting { grid-template-columns: minmax(0, 1fr) 8.2rem; align-items: center; gap: 12px; font-weight: 400 }

@@ -1,4 +1,5 @@
 import widgets/tabs
+import ./capacity_panel { CapacityPanel }
 import ./findings { FindingsPanel }
 import ./limits_form { LimitsForm }
 import ./tables { DoorsPanel, RoomsPanel }
@@ -7,6 +8,7 @@ table Section | label: Str {
   findings    | "Findings"
   rooms       | "Rooms"
   doors       | "Doors"
+  capacity    | "Capacity"
   limits      | "Limits"
 }
 
@@ -28,6 +30,7 @@ pub view SidePanel() {
         :findings => <FindingsPanel/>
         :rooms => <RoomsPanel/>
         :doors => <DoorsPanel/>
+        :capacity => <CapacityPanel/>
         :limits => <LimitsForm/>
       }
     </tabs.Panel>

@@ -1,6 +1,7 @@
-// The rows of the tables of rooms and doors.
+// The rows of the tables of rooms, doors and capacity.
 import fields
 import ./building { Opening }
+import ./capacity { Capacity }
 import ./evacuation { Evacuation }
 import ./floor { Use }
 import ./inspection { Inspection }
@@ -35,6 +36,32 @@ pub data DoorRow {
 }
 
 pub DoorRow is fields.Fields
+
+// `held_by` is none unless the room is cut.
+pub data ShareRow {
+  index: Int,
+  name: Text,
+  people: Int,
+  is_counted: Bool,
+  may_hold: Int,
+  held_by: Text?,
+}
+
+pub ShareRow is fields.Fields
+
+pub fn shares(report: Inspection, found: Capacity) -> List<ShareRow> {
+  List.filled_by(found.shares.size, index => {
+    (room, share) = (report.site.rooms[index], found.shares[index])
+    ShareRow {
+      index,
+      name: room.name,
+      people: room.people,
+      is_counted: room.is_counted,
+      may_hold: share.may_hold,
+      held_by: share.held_by.map(hold => wording.held_by(report, hold)),
+    }
+  })
+}
 
 pub fn rooms(report: Inspection, run: Evacuation) -> List<RoomRow> {
   List.filled_by(report.site.rooms.size, index => {

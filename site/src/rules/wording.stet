@@ -1,5 +1,6 @@
 // Puts an inspection into words, for the page and for the printed sheet.
 import ./building { Opening, Room }
+import ./capacity { Capacity, Hold }
 import ./evacuation { Evacuation }
 import ./inspection { Inspection }
 import ./judging { keeps_within, spares_every_gap }
@@ -90,6 +91,30 @@ const all_counts_rule = "All counts together may be at most {plan.most_counted.w
 
 pub fn refused_count(room: Room) -> Text {
   "Count of {room.name}: Enter a whole number from 0, or leave it blank. {all_counts_rule}"
+}
+
+pub fn capacity_headline(report: Inspection, found: Capacity) -> Text {
+  "This floor may hold {found.total().with_commas()} of its {people(report.site.occupants.size)}"
+}
+
+pub fn long_walks_left(report: Inspection, found: Capacity) -> Text? {
+  names = found.long_walks(report).map(room => report.site.rooms[room].name)
+  if names.is_empty() { return none }
+  "{names.size.with_noun("long walk", "long walks")} would remain, from {names.join(", ")}."
+}
+
+pub fn held_by(report: Inspection, hold: Hold) -> Text {
+  :limit(warning) = hold else return "No way out"
+  reading = warning.reading
+  var cause = match reading.place {
+    :room(_) => "its area"
+    :gap(_, _, _) => "{place_name(report, reading.place)} ({place_detail(report, reading.place)})"
+    else => place_name(report, reading.place)
+  }
+
+  if reading.rule == :dependence { cause.add(" as the only way out") }
+  if reading.blocked is some(exit) { cause.add(" with exit {report.site.exits[exit].tag} blocked") }
+  "Held back by {cause}. One more makes {warning.text()}."
 }
 
 pub type Verdict = nobody_inside | no_exit | trapped(Int) | needs_attention(Int) | clear

@@ -1,0 +1,56 @@
+// How many people the floor may hold, and what holds back each room that's cut.
+import extra/data_table { column }
+import ../rules/capacity { Capacity }
+import ../rules/inspection { Inspection }
+import ../rules/schedule { ShareRow }
+import ../rules/wording
+import ../state/document
+import ../state/figures
+import ./tables { People }
+
+pub view CapacityPanel() {
+  <CapacitySummary report={document.report} found={figures.current}/>
+  if figures.current is some(found) { <Shares found={found}/> }
+}
+
+pub view CapacitySummary(report: Inspection, found: Capacity?) {
+  <div class="capacity" role="status">
+    if found is some(known) {
+      <h2>{wording.capacity_headline(report, known)}</h2>
+      if wording.long_walks_left(report, known) is some(text) { <p>{text}</p> }
+    } else {
+      <h2 class="muted">"Working out how many it may hold…"</h2>
+    }
+  </div>
+}
+
+view Shares(found: Capacity) {
+  live columns = [
+    column("name", "Room", sortable: false, cell_class: "wrap"),
+    column("people", "People", sortable: false),
+    column("may_hold", "May hold", sortable: false),
+  ]
+  live rows = schedule.shares(document.report, found)
+  live table = data_table.table(@rows, row => "{row.index}", @columns, tables.one_page)
+
+  <data_table.Table
+    table={@table}
+    label="Capacity of each room"
+    empty="No rooms are painted yet."
+    cards={false}
+    class="schedule shares"
+  >
+    view cell(row, field) { <ShareCell row={row} field={field}/> }
+  </data_table.Table>
+}
+
+pub view ShareCell(row: ShareRow, field: Str) {
+  match field {
+    "people" => <People count={row.people} is_counted={row.is_counted}/>
+    "may_hold" => <span class.over={row.held_by is not none}>{row.may_hold.with_commas()}</span>
+    else => {
+      <span class="share-name">{row.name}</span>
+      if row.held_by is some(reason) { " " <small class="held-by">{reason}</small> }
+    }
+  }
+}

@@ -1,0 +1,116 @@
+import test_tabs { BrowserTab, css, open_tab, wait }
+import ../page_helpers { enter, enter_count, held_by, open_annex, open_plan, shares }
+import ../rules/helpers { annex, rooms_in_a_row }
+import ../rules/samples
+
+with test_tabs
+
+// Goes to the tab, and waits for its figures.
+fn headline(tab: BrowserTab) -> Text {
+  tab.click("Capacity")
+  wait(1s)
+  tab.texts(css(".side-panel .capacity h2")).join("")
+}
+
+const by_exit_a = "Held back by Exit A with exit C blocked. One more makes 251 people per meter, over your limit of 250 people per meter."
+
+test "the community hall's figures are given room by room, with what holds each back" {
+  tab = open_tab("/")
+  expect headline(tab) == "This floor may hold 309 of its 458 people"
+  expect tab.texts(css(".side-panel .capacity p"))
+    == ["1 long walk would remain, from Dance studio."]
+  expect shares(tab, ".side-panel") == [
+    "Stage: 18 of 27",
+    "Main hall: 172 of 257",
+    "Foyer: 0 of 0",
+    "Café: 49 of 49",
+    "Kitchen: 4 of 4",
+    "Storage: 1 of 1",
+    "Dance studio: 49 of 95",
+    "Classroom: 11 of 20",
+    "Office: 5 of 5",
+  ]
+
+  by_passage = "Held back by Passage in Foyer (1.5 m wide) as the only way out. One more makes 61 people, over your limit of 60 people."
+  expect held_by(tab, ".side-panel") == [by_exit_a, by_exit_a, by_passage, by_passage]
+}
+
+test "counts are let in first, and are marked" {
+  tab = open_tab("/")
+  enter_count(tab, "Main hall", "180")
+  expect headline(tab) == "This floor may hold 309 of its 381 people"
+  expect shares(tab, ".side-panel")[..2] == ["Stage: 14 of 27", "Main hall: 180 of 180 entered"]
+
+  enter_count(tab, "Main hall", "")
+  for (room, count) in [("Stage", "10"), ("Dance studio", "30"), ("Classroom", "20")] {
+    enter_count(tab, room, count)
+  }
+
+  expect headline(tab) == "This floor may hold 309 of its 376 people"
+  expect shares(tab, ".side-panel")[1] == "Main hall: 190 of 257"
+}
+
+test "a room may be held back by a narrow exit, or by its area" {
+  expect headline(open_annex()) == "This floor may hold 150 of its 200 people"
+
+  tab = open_plan(annex())
+  expect headline(tab) == "This floor may hold 200 of its 200 people"
+  expect held_by(tab, ".side-panel") == [] and tab.count(css(".side-panel .capacity p")) == 0
+  enter_count(tab, "Standing crowd", "260")
+  expect headline(tab) == "This floor may hold 200 of its 260 people"
+  expect held_by(tab, ".side-panel")
+    == ["Held back by its area. One more makes 201 people, over your limit of 200 people."]
+}
+
+test "a room may be held back by its only door, or have no way out" {
+  tab = open_plan(samples.cellar_club())
+  expect headline(tab) == "This floor may hold 117 of its 378 people"
+  by_door = "Held back by Door 1 as the only way out. One more makes 61 people, over your limit of 60 people."
+  expect held_by(tab, ".side-panel") == [by_door, by_door, "No way out"]
+  expect shares(tab, ".side-panel")[3] == "Keg store: 0 of 1"
+}
+
+test "a room may be held back by a gap that the findings leave out" {
+  tab = open_plan(rooms_in_a_row())
+  enter_count(tab, "Standing crowd 1", "150")
+  enter_count(tab, "Standing crowd 2", "0")
+  expect headline(tab) == "This floor may hold 100 of its 150 people"
+  expect held_by(tab, ".side-panel") == [
+    "Held back by Passage in Corridor (0.5 m wide). One more makes 202 people per meter, over your limit of 200 people per meter.",
+  ]
+}
+
+test "the last plan's figures are never shown, whether this tab or another changes it" {
+  tab = open_annex()
+  expect headline(tab) == "This floor may hold 150 of its 200 people"
+  tab.click("Undo")
+  expect tab.is_visible("Working out how many it may hold…") and shares(tab, ".side-panel") == []
+  expect headline(tab) == "This floor may hold 200 of its 200 people"
+
+  other = open_tab("/")
+  other.click("Doors")
+  enter(other, "Width of Exit B", "400")
+  expect tab.is_visible("Working out how many it may hold…")
+  expect headline(tab) == "This floor may hold 100 of its 200 people"
+}
+
+test "an answer that's overtaken by a change isn't shown" {
+  tab = open_annex()
+  tab.click("Capacity")
+  wait(Duration.from_ms(each(50, 100, 105, 110)))
+  tab.click("Undo")
+  for _ in 0..30 {
+    expect shares(tab, ".side-panel").all(row => row == "Standing crowd: 200 of 200")
+    wait(5ms)
+  }
+
+  expect shares(tab, ".side-panel").size == 1
+}
+
+test "a blank floor has nobody to let in" {
+  tab = open_tab("/")
+  expect headline(tab) == "This floor may hold 309 of its 458 people"
+  for button in ["New", "Blank floor"] { tab.click(button) }
+  expect headline(tab) == "This floor may hold 0 of its 0 people"
+  expect tab.is_visible("No rooms are painted yet.")
+}
