@@ -45,6 +45,15 @@ button.warning-line:hover { background: var(--muted) }
 .capacity { padding: 12px 14px; border-radius: var(--radius); background: var(--muted); break-inside: avoid }
 .capacity h2 { margin: 0; font-size: 1.1rem }
 .capacity p { margin: 2px 0 0; font-size: 0.92em }
+.use-figures { display: flex; align-items: center; gap: 12px }
+.use-figures button { flex: none }
+
+/* A cut room is chosen by a click anywhere in its row. */
+.cut-room { position: static; display: block; width: 100%; text-align: start; white-space: normal }
+.cut-room::after { content: ""; position: absolute; inset: 0 }
+.shares tr:has(.cut-room) { position: relative }
+.shares tr:has(.cut-room:hover) { --row-background: var(--muted) }
+.shares tr:has([aria-pressed="true"]) { --row-background: color-mix(in srgb, var(--attention) 9%, var(--background)) }
 
 .settings { display: grid; gap: 6px; min-width: 0; margin: 0; padding: 0; border: none }
 .settings legend { margin-bottom: 6px; padding: 0; font-size: 1.05em; font-weight: 650 }

@@ -82,6 +82,9 @@ pub view Canvas() {
         if review.picked is some(finding) {
           <attention.Spotlight report={document.report} place={finding.place}/>
         }
+        if review.holding_place is some(place) {
+          <attention.Spotlight report={document.report} place={place}/>
+        }
         if editor.stroke is some(stroke) {
           if stroke.tool == :inspect {
             <Trail from={stroke.to}/>

@@ -4,12 +4,20 @@ import ../rules/capacity { Capacity }
 import ../rules/inspection { Inspection }
 import ../rules/schedule { ShareRow }
 import ../rules/wording
+import ../state/counts
 import ../state/document
 import ../state/figures
+import ../state/review
 import ./tables { People }
 
 pub view CapacityPanel() {
   <CapacitySummary report={document.report} found={figures.current}/>
+  <div class="use-figures">
+    <button class="primary" disabled={not counts.can_use_figures} on.click={counts.use_figures()}>
+      "Use these figures"
+    </button>
+    <small class="muted">"Enters them as counts in the rooms that a limit holds back."</small>
+  </div>
   if figures.current is some(found) { <Shares found={found}/> }
 }
 
@@ -40,8 +48,26 @@ view Shares(found: Capacity) {
     cards={false}
     class="schedule shares"
   >
-    view cell(row, field) { <ShareCell row={row} field={field}/> }
+    view cell(row, field) {
+      if field == "name" and row.held_by is not none {
+        <button
+          class="plain cut-room"
+          aria-pressed={review.cut_room == row.index and review.holding_place is not none}
+          on.click={show(Size(row.index))}
+        >
+          <ShareCell row={row} field={field}/>
+        </button>
+      } else {
+        <ShareCell row={row} field={field}/>
+      }
+    }
   </data_table.Table>
+}
+
+// On a phone the drawing is above the table, and may be out of sight.
+fn show(room: Size) {
+  review.show_cut_room(room)
+  Window.scroll_into_view("drawing-top")
 }
 
 pub view ShareCell(row: ShareRow, field: Str) {

@@ -1,6 +1,9 @@
 import test_tabs { BrowserTab, css, open_tab, wait }
-import ../page_helpers { enter, enter_count, held_by, open_annex, open_plan, shares }
-import ../rules/helpers { annex, rooms_in_a_row }
+import ../page_helpers {
+  enter, enter_count, held_by, measures, notices, open_annex, open_plan, shares, tally, verdict,
+  width_of_exit_a,
+}
+import ../rules/helpers { annex, counted, rooms_in_a_row }
 import ../rules/samples
 
 with test_tabs
@@ -113,4 +116,89 @@ test "a blank floor has nobody to let in" {
   for button in ["New", "Blank floor"] { tab.click(button) }
   expect headline(tab) == "This floor may hold 0 of its 0 people"
   expect tab.is_visible("No rooms are painted yet.")
+}
+
+fn use_figures(tab: BrowserTab) {
+  _ = headline(tab)
+  tab.click("Use these figures")
+}
+
+test "the figures are entered as counts, and one Undo takes back just those" {
+  tab = open_annex()
+  use_figures(tab)
+  expect tally(tab) == ["Exit A 77", "Exit B 73", "Trapped 0", "Total 150"]
+  expect headline(tab) == "This floor may hold 150 of its 150 people"
+  expect tab.is_disabled("Use these figures")
+  expect measures(tab) == [] and verdict(tab) == "Nothing is over your limits"
+
+  tab.click("Undo")
+  expect tally(tab).last() == "Total 200" and width_of_exit_a(tab) == "600"
+}
+
+test "the figures can't be used if no room is cut, or while they're out of date" {
+  tab = open_annex()
+  _ = headline(tab)
+  expect not tab.is_disabled("Use these figures")
+  tab.click("Undo")
+  expect tab.is_disabled("Use these figures")
+  expect headline(tab) == "This floor may hold 200 of its 200 people"
+  expect tab.is_disabled("Use these figures")
+}
+
+test "with its figures, the community hall has only a long walk" {
+  tab = open_tab("/")
+  use_figures(tab)
+  expect tally(tab) == ["Exit A 177", "Exit B 54", "Exit C 78", "Trapped 0", "Total 309"]
+  expect measures(tab) == ["27.6 m, over your limit of 25.0 m"]
+  expect tab.texts(css(".side-panel .findings h3")) == ["1 Dance studio 49 people"]
+  tab.click("Undo")
+  expect tally(tab).last() == "Total 458" and tab.is_disabled("Undo")
+}
+
+test "a room with no way out is left alone, and its people stay listed" {
+  tab = open_plan(samples.cellar_club())
+  use_figures(tab)
+  expect tally(tab) == ["Exit A 112", "Exit B 5", "Trapped 1", "Total 118"]
+  expect headline(tab) == "This floor may hold 117 of its 118 people"
+  expect tab.is_disabled("Use these figures") and measures(tab) == []
+  expect tab.texts(css(".side-panel .trapped-list li")).has("1 person in Keg store")
+}
+
+test "figures that would take the counts past 50,000 are refused" {
+  set_time_limit(2m)
+  tab = open_plan(counted(samples.cellar_club(), [("Keg store", 49_941)]))
+  use_figures(tab)
+  expect notices(tab) == [
+    "These figures can't be entered. All counts together may be at most 50,000. Lower the count of a room with no way out.",
+  ]
+  expect tab.is_disabled("Undo")
+}
+
+fn spotlight(tab: BrowserTab) -> Text { tab.attribute(css(".stage .spotlight"), "d") else "" }
+
+test "choosing a cut room shows what holds it back, in that run" {
+  tab = open_tab("/")
+  _ = headline(tab)
+  tab.click(css(".cut-room .share-name", text: "Main hall"))
+  expect tab.texts(css(".stage .exit.blocked text")) == ["C"]
+  expect spotlight(tab).starts_with("M170 40h10")
+  expect tab.texts(css(".cut-room[aria-pressed=true] .share-name")) == ["Main hall"]
+
+  tab.click(css(".cut-room .share-name", text: "Classroom"))
+  expect tab.count(css(".stage .exit.blocked")) == 0 and spotlight(tab).starts_with("M410 290h10")
+  tab.press("escape")
+  expect tab.count(css(".spotlight")) == 0 and tab.count(css(".cut-room[aria-pressed=true]")) == 0
+}
+
+test "a gap with no finding is shown too, and so is a room with no way out" {
+  tab = open_plan(counted(rooms_in_a_row(), [("Standing crowd 1", 150)]))
+  _ = headline(tab)
+  tab.click(css(".cut-room .share-name", text: "Standing crowd 1"))
+  expect spotlight(tab).starts_with("M190 130h10")
+
+  for button in ["New", "Sample: cellar club"] { tab.click(button) }
+  _ = headline(tab)
+  expect tab.count(css(".spotlight")) == 0
+  tab.click(css(".cut-room .share-name", text: "Keg store"))
+  expect spotlight(tab).starts_with("M560 90h10")
 }

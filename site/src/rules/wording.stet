@@ -93,6 +93,10 @@ pub fn refused_count(room: Room) -> Text {
   "Count of {room.name}: Enter a whole number from 0, or leave it blank. {all_counts_rule}"
 }
 
+pub fn refused_figures() -> Text {
+  "These figures can't be entered. {all_counts_rule} Lower the count of a room with no way out."
+}
+
 pub fn capacity_headline(report: Inspection, found: Capacity) -> Text {
   "This floor may hold {found.total().with_commas()} of its {people(report.site.occupants.size)}"
 }

@@ -1,17 +1,34 @@
-// Which run of the check is shown, and which finding is picked out.
+// Which run of the check is shown, and which finding or cut room is picked out.
 import ../rules/grid { Square }
-import ../rules/limits { Warning }
+import ../rules/limits { Place, Warning }
 import ./document
+import ./figures
 
-// Both are remembered by their squares, since painting changes the numbers of exits and findings.
+// All are remembered by their squares, since painting changes the numbers of places and findings.
 var blocked_square: Square? = none
 var picked_squares: List<Square> = []
+var cut_room_square: Square? = none
 
 pub live blocked = exit_at(@blocked_square)
 pub live findings = document.report.findings()
 
 pub live picked =
   @findings.first_where(it => document.report.squares_of(it.place) == @picked_squares)
+
+pub live cut_room = room_at(@cut_room_square)
+
+// What holds that room back, as long as it does so in the run that's shown.
+pub live holding_place = place_holding(@cut_room)
+
+fn room_at(square: Square?) -> Size? { document.report.site.room_regions.index_at(try square) }
+
+fn place_holding(room: Size?) -> Place? {
+  index = try room
+  match try (try figures.current).shares[index].held_by {
+    :no_way_out => :room(index)
+    :limit(warning) => if warning.reading.blocked == @blocked { warning.reading.place } else { none }
+  }
+}
 
 fn exit_at(square: Square?) -> Size? { document.report.site.exit_regions.index_at(try square) }
 
@@ -20,10 +37,17 @@ pub fn block(exit: Size?) {
   clear_pick()
 }
 
-pub fn clear_pick() { @picked_squares = [] }
+pub fn clear_pick() { (@picked_squares, @cut_room_square) = ([], none) }
 
 // Goes to the run in which the warning arose.
 pub fn show(warning: Warning) {
   block(warning.reading.blocked)
   @picked_squares = document.report.squares_of(document.report.spot_of(warning.reading.place))
+}
+
+// Goes to the run in which the room is held back.
+pub fn show_cut_room(room: Size) {
+  hold = (figures.current else return).shares[room].held_by else return
+  block(if hold is :limit(warning) { warning.reading.blocked } else { none })
+  @cut_room_square = document.report.site.rooms[room].squares[0]
 }
