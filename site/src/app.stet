@@ -11,6 +11,7 @@ import ./panels/top_bar { TopBar }
 import ./sheet/preview
 import ./sheet/sheet { Sheet }
 import ./state/document
+import ./state/figures
 
 view Page() {
   var listener = shortcuts.Listener()
@@ -30,7 +31,7 @@ view Page() {
       <Stage/>
       <SidePanel/>
     </main>
-    <div class="desk"><Sheet source={document.current} report={document.report}/></div>
+    <div class="desk"><Sheet source={document.current} report={document.report} found={figures.current}/></div>
     <HelpDialog/>
     <toasts.ToastList/>
     <tooltips.Tooltips/>

@@ -9,6 +9,8 @@
 .report .blanks { display: flex; gap: 14px }
 .report .blanks span { width: 9.5em; margin-top: 22px; border-top: 1px solid; color: var(--muted-foreground) }
 .report .verdict { padding: 8px 12px; print-color-adjust: exact }
+.report .capacity { padding: 8px 12px; break-after: avoid; print-color-adjust: exact }
+.report .shares :is(th, td):not(:first-child) { white-space: nowrap }
 .report figure { margin-inline: 0; break-inside: avoid }
 .report figcaption { display: grid; gap: 4px; margin: 6px 0; color: inherit; font-size: 1em }
 .report .drawing { border: 1px solid var(--border) }

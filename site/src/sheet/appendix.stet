@@ -1,6 +1,8 @@
 // The sheet's tables, and the figures that the check was made with.
 import extra/data_table { column }
+import ../panels/capacity_panel { ShareCell }
 import ../panels/tables { DoorCell, RoomCell }
+import ../rules/capacity { Capacity }
 import ../rules/floor { Use }
 import ../rules/inspection { Inspection }
 import ../rules/limits
@@ -46,6 +48,16 @@ pub view Rooms(report: Inspection) {
       view cell(row, field) { <RoomCell row={row} field={field}/> }
     </data_table.Table>
   </section>
+}
+
+pub view Shares(report: Inspection, found: Capacity) {
+  live columns = [fixed("name", "Room"), fixed("people", "People"), fixed("may_hold", "May hold")]
+  live rows = schedule.shares(report, found)
+  live table = data_table.table(@rows, row => "{row.index}", @columns, tables.one_page)
+
+  <data_table.Table table={@table} label="Capacity of all rooms" empty="None." cards={false} class="schedule shares">
+    view cell(row, field) { <ShareCell row={row} field={field}/> }
+  </data_table.Table>
 }
 
 pub view Figures(source: Plan) {

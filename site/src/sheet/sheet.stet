@@ -3,14 +3,16 @@
 import ../drawing/floor_plan { FloorPlan }
 import ../drawing/layers
 import ../drawing/legend { Legend }
+import ../panels/capacity_panel { CapacitySummary }
 import ../panels/findings { FindingTitle, TrappedList, Verdict, WarningText }
 import ../panels/run_tabs { Tally }
+import ../rules/capacity { Capacity }
 import ../rules/inspection { Inspection }
 import ../rules/plan { Plan }
 import ../rules/wording
 import ./appendix
 
-pub view Sheet(source: Plan, report: Inspection) {
+pub view Sheet(source: Plan, report: Inspection, found: Capacity?) {
   <article class="report light" aria-label="Printed sheet">
     <header>
       <hgroup>
@@ -26,6 +28,10 @@ pub view Sheet(source: Plan, report: Inspection) {
     </figure>
     <TrappedList report={report}/>
     <Findings report={report}/>
+    <section class="capacity-section">
+      <CapacitySummary report={report} found={found}/>
+      if found is some(known) { <appendix.Shares report={report} found={known}/> }
+    </section>
     <BlockedRuns report={report}/>
     <appendix.Doors report={report}/>
     <appendix.Rooms report={report}/>

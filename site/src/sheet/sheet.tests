@@ -1,6 +1,6 @@
 import json
-import test_tabs { css, open_tab }
-import ../page_helpers { enter, measures }
+import test_tabs { css, open_tab, wait }
+import ../page_helpers { enter, enter_count, held_by, measures, shares }
 import ../rules/helpers { generated_plan, hall_with_holes }
 import ../rules/inspection
 import ../rules/wording
@@ -120,4 +120,29 @@ test "the page and the sheet show every warning, count and trapped room of a gen
   }
 
   expect tab.texts(css(".report .tally li")) == tallies
+}
+
+test "the sheet has the same capacity as the page" {
+  tab = open_tab("/")
+  tab.click("Capacity")
+  wait(1s)
+  on_screen = (shares(tab, ".side-panel"), held_by(tab, ".side-panel"))
+  tab.click("Printed sheet")
+  expect tab.texts(css(".report .capacity > *"))
+    == ["This floor may hold 309 of its 458 people", "1 long walk would remain, from Dance studio."]
+  expect (shares(tab, ".report"), held_by(tab, ".report")) == on_screen
+  expect on_screen.0[1] == "Main hall: 172 of 257"
+}
+
+test "a sheet that's printed just after a change has the new capacity" {
+  tab = open_tab("/")
+  wait(1s)
+  enter_count(tab, "Main hall", "180")
+  tab.click("Printed sheet")
+  expect tab.texts(css(".report .capacity h2")) == ["Working out how many it may hold…"]
+  expect shares(tab, ".report") == []
+
+  each(tab.click("Print"), tab.set_printing(true))
+  expect tab.texts(css(".report .capacity h2")) == ["This floor may hold 309 of its 381 people"]
+  expect shares(tab, ".report")[1] == "Main hall: 180 of 180 entered"
 }

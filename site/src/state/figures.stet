@@ -24,7 +24,15 @@ task follow_the_plan {
   }
 }
 
-// Works it out on this thread, for when there's no worker.
-fn catch_up() {
+// The browser's Print command doesn't wait for a worker.
+task be_ready_to_print {
+  loop {
+    await Window.wait_for(["beforeprint"])
+    catch_up()
+  }
+}
+
+// Works it out on this thread, if the answer hasn't come.
+pub fn catch_up() {
   if @current is none { @latest = (document.current, capacity.work_out(document.report)) }
 }
