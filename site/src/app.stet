@@ -31,7 +31,9 @@ view Page() {
       <Stage/>
       <SidePanel/>
     </main>
-    <div class="desk"><Sheet source={document.current} report={document.report} found={figures.current}/></div>
+    <div class="desk">
+      <Sheet source={document.current} report={document.report} found={figures.current}/>
+    </div>
     <HelpDialog/>
     <toasts.ToastList/>
     <tooltips.Tooltips/>

@@ -48,12 +48,8 @@ button.warning-line:hover { background: var(--muted) }
 .use-figures { display: flex; align-items: center; gap: 12px }
 .use-figures button { flex: none }
 
-/* A cut room is chosen by a click anywhere in its row. */
 .cut-room { position: static; display: block; width: 100%; text-align: start; white-space: normal }
-.cut-room::after { content: ""; position: absolute; inset: 0 }
-.shares tr:has(.cut-room) { position: relative }
-.shares tr:has(.cut-room:hover) { --row-background: var(--muted) }
-.shares tr:has([aria-pressed="true"]) { --row-background: color-mix(in srgb, var(--attention) 9%, var(--background)) }
+.cut-room > * { position: relative; z-index: 1 }
 
 .settings { display: grid; gap: 6px; min-width: 0; margin: 0; padding: 0; border: none }
 .settings legend { margin-bottom: 6px; padding: 0; font-size: 1.05em; font-weight: 650 }

@@ -31,9 +31,9 @@ pub view Marks(report: Inspection, blocked: Size?, is_summary: Bool) {
           }
 
           // A long walk is drawn as it is in this run, or else in the first that has one.
-          long = (@in_run + finding.warnings).first_where(warning => warning.is_long_walk_from(room))
-          run = report.run(long?.reading.blocked)
-          if long is not none and run.longest_walks[room] is some(walk) {
+          long = (@in_run + finding.warnings).filter(warning => warning.is_long_walk_from(room))
+          run = report.run(long.first()?.reading.blocked)
+          if not long.is_empty() and run.longest_walks[room] is some(walk) {
             if run.blocked == blocked or is_summary {
               <path class="long-walk" d={paths.line(run.routes.walk(walk.start))}/>
             }

@@ -51,8 +51,14 @@ view Shares(found: Capacity) {
     view cell(row, field) {
       if field == "name" and row.held_by is not none {
         <button
-          class="plain cut-room"
-          aria-pressed={review.cut_room == row.index and review.holding_place is not none}
+          class="plain row-link cut-room"
+          aria-current={
+            if review.cut_room == row.index and review.holding_place is not none {
+              "true"
+            } else {
+              none
+            }
+          }
           on.click={show(Size(row.index))}
         >
           <ShareCell row={row} field={field}/>

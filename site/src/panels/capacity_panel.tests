@@ -182,12 +182,12 @@ test "choosing a cut room shows what holds it back, in that run" {
   tab.click(css(".cut-room .share-name", text: "Main hall"))
   expect tab.texts(css(".stage .exit.blocked text")) == ["C"]
   expect spotlight(tab).starts_with("M170 40h10")
-  expect tab.texts(css(".cut-room[aria-pressed=true] .share-name")) == ["Main hall"]
+  expect tab.texts(css(".cut-room[aria-current] .share-name")) == ["Main hall"]
 
   tab.click(css(".cut-room .share-name", text: "Classroom"))
   expect tab.count(css(".stage .exit.blocked")) == 0 and spotlight(tab).starts_with("M410 290h10")
   tab.press("escape")
-  expect tab.count(css(".spotlight")) == 0 and tab.count(css(".cut-room[aria-pressed=true]")) == 0
+  expect tab.count(css(".spotlight")) == 0 and tab.count(css(".cut-room[aria-current]")) == 0
 }
 
 test "a gap with no finding is shown too, and so is a room with no way out" {

@@ -117,7 +117,10 @@ pub fn held_by(report: Inspection, hold: Hold) -> Text {
   }
 
   if reading.rule == :dependence { cause.add(" as the only way out") }
-  if reading.blocked is some(exit) { cause.add(" with exit {report.site.exits[exit].tag} blocked") }
+  if reading.blocked is some(exit) {
+    cause.add(" with exit {report.site.exits[exit].tag} blocked")
+  }
+
   "Held back by {cause}. One more makes {warning.text()}."
 }
 

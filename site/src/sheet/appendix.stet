@@ -55,7 +55,13 @@ pub view Shares(report: Inspection, found: Capacity) {
   live rows = schedule.shares(report, found)
   live table = data_table.table(@rows, row => "{row.index}", @columns, tables.one_page)
 
-  <data_table.Table table={@table} label="Capacity of all rooms" empty="None." cards={false} class="schedule shares">
+  <data_table.Table
+    table={@table}
+    label="Capacity of all rooms"
+    empty="None."
+    cards={false}
+    class="schedule shares"
+  >
     view cell(row, field) { <ShareCell row={row} field={field}/> }
   </data_table.Table>
 }

@@ -9,8 +9,11 @@ import ./document
 var latest: (Plan, Capacity)? = none
 
 // It's none from the moment that the plan changes until its own answer has come.
-pub live current: Capacity? =
-  if @latest is some((source, found)) and source == document.current { found } else { none }
+pub live current: Capacity? = if @latest is some((source, found)) and source == document.current {
+  found
+} else {
+  none
+}
 
 task follow_the_plan {
   restart on document.current
@@ -34,5 +37,7 @@ task be_ready_to_print {
 
 // Works it out on this thread, if the answer hasn't come.
 pub fn catch_up() {
-  if @current is none { @latest = (document.current, capacity.work_out(document.report)) }
+  if @current is none {
+    @latest = (document.current, capacity.work_out(document.report))
+  }
 }

@@ -26,7 +26,11 @@ fn place_holding(room: Size?) -> Place? {
   index = try room
   match try (try figures.current).shares[index].held_by {
     :no_way_out => :room(index)
-    :limit(warning) => if warning.reading.blocked == @blocked { warning.reading.place } else { none }
+    :limit(warning) => if warning.reading.blocked == @blocked {
+      warning.reading.place
+    } else {
+      none
+    }
   }
 }
 
