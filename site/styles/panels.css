@@ -42,7 +42,7 @@ button.warning-line:hover { background: var(--muted) }
 .trapped-list h3 { margin: 0 0 4px; color: var(--attention); font-size: 1em }
 .trapped-list ul { margin: 0; padding-left: 18px }
 
-.capacity { padding: 12px 14px; border-radius: var(--radius); background: var(--muted); break-inside: avoid }
+.capacity { padding: 12px 14px; border-radius: var(--radius); background: var(--muted); overflow-wrap: anywhere; break-inside: avoid }
 .capacity h2 { margin: 0; font-size: 1.1rem }
 .capacity p { margin: 2px 0 0; font-size: 0.92em }
 .use-figures { display: flex; align-items: center; gap: 12px }
@@ -65,9 +65,15 @@ input:invalid { color: var(--attention) }
 .schedule :is(th, td) { padding-inline: 6px; vertical-align: middle }
 .schedule small { display: block; color: var(--muted-foreground) }
 .schedule input { min-height: 0; height: 28px; padding: 2px 6px }
+
+/* In the side panel the first column takes what the figures leave, and wraps its text. */
+.side-panel .schedule :is(th, td) { min-width: 0; padding-inline: 4px }
+.side-panel .schedule :is(th, td):first-child { width: 100%; overflow-wrap: anywhere }
+.side-panel .schedule td { white-space: normal }
+
 .over { color: var(--attention); font-weight: 700 }
 .room-name-field { display: flex; align-items: center; gap: 4px }
-.room-name-field input { width: 100%; min-width: 7rem }
+.room-name-field input { width: 100%; min-width: 0; text-overflow: ellipsis }
 .room-name-field input:not(:hover, :focus) { border-color: transparent; background: none; box-shadow: none }
 .width-field, .count-field { width: 4.6rem; font-weight: 650; text-align: end }
 :is(.width-field, .count-field)::placeholder { font-weight: 400 }

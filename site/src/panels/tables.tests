@@ -1,5 +1,8 @@
-import test_tabs { BrowserTab, css, open_tab }
-import ../page_helpers { enter, measures }
+import test_tabs { BrowserTab, css, open_tab, wait }
+import ../page_helpers { enter, measures, open_plan }
+import ../rules/building
+import ../rules/helpers { counted }
+import ../rules/samples
 
 with test_tabs
 
@@ -68,4 +71,30 @@ test "with an exit blocked, the tables go by the limits for that" {
   expect cells(tab, 4)[4] == "216" and tab.texts(css(".side-panel .over")) == ["266"]
   tab.click("Rooms")
   expect cells(tab, 4)[6] == "27.6 m" and tab.texts(css(".side-panel .over")) == []
+}
+
+// At 1,280 px the panel is 380 px wide. The narrower window leaves it less than a scroll bar would.
+test "every table fits the side panel, even with long names and large figures" {
+  set_time_limit(2m)
+  var source = counted(samples.cellar_club(), [("Dance floor", 10_000)])
+  source.scale = :one_meter
+  site = building.survey(source)
+  source.name_room(site.rooms[1].squares, "W".repeat(40))
+  source.set_width(site.doors[0].squares, 100)
+  tab = open_plan(each(samples.community_hall(), source))
+  tab.click(css("[role=tab] span", text: "A blocked"))
+  wait(1s)
+  for width in [1280, 360] {
+    tab.resize(width, 800)
+    for section in ["Rooms", "Doors", "Capacity"] {
+      tab.click(section)
+      (panel, drawn) =
+        (tab.bounding_box(css(".side-body")), tab.bounding_box(css(".side-body table")))
+      expect drawn.x + drawn.width <= panel.x + panel.width
+      expect not tab.overflows_horizontally(css(".side-panel .schedule"))
+      expect not tab.overflows_horizontally(css(".side-body"))
+    }
+
+    expect not tab.overflows_horizontally(css(".side-panel > [role=tablist]"))
+  }
 }
