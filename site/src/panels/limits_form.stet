@@ -1,8 +1,10 @@
 // The local limits, the floor area for each person, and the paper's scale.
+import widgets/toasts
 import ../rules/floor { Use }
 import ../rules/grid { Scale }
 import ../rules/limits
 import ../rules/lines
+import ../rules/occupants { Allowance, SquareMeters }
 import ../rules/wording
 import ../state/document
 import ./toolbar { Swatch }
@@ -72,25 +74,36 @@ fn crowding_hint(limit: Int) -> Text {
   "People per meter, or {(1000.0 / F64(limit)).to_fixed(1)} mm each"
 }
 
+// The field takes any area, since its own notice can't say which are allowed.
+fn set_allowance(use: Use, area: SquareMeters) {
+  if Allowance.of(area) is some(allowance) {
+    document.change(it => it.allowances[use] = allowance)
+  } else {
+    toasts.show("Area for each person: {use.label}: {occupants.allowed_areas}", kind: :error)
+  }
+}
+
 view Allowances() {
   <fieldset class="settings">
     <legend>"Floor area for each person"</legend>
     for use in Use.all {
-      allowance = document.current.allowance(use) else continue
+      area: SquareMeters = document.current.allowance(use) else continue
       <label class="setting">
         <span><Swatch use={use}/>{use.label}</span>
         <span class="input">
           <input
             aria-label="Area for each person: {use.label}"
             inputmode="decimal"
-            value={allowance}
-            on.change={document.change(it => it.allowances[use] = value)}
+            value={area}
+            on.change={set_allowance(use, value)}
           />
           <span>"m²"</span>
         </span>
       </label>
     }
-    <small class="muted">"A corridor holds nobody. People only pass through it."</small>
+    <small class="muted">
+      "{occupants.allowed_areas} A corridor holds nobody. People only pass through it."
+    </small>
   </fieldset>
 }
 

@@ -1,5 +1,5 @@
 import test_tabs { css, open_tab }
-import ../page_helpers { enter, measures, tally, verdict }
+import ../page_helpers { enter, measures, notices, tally, verdict }
 import ../rules/limits { Rule }
 
 with test_tabs
@@ -61,6 +61,14 @@ test "a refused entry's notice names its limit" {
   tab.type(limit_field(index), "15.24")
   tab.press("tab")
   expect tab.has_text(css("body"), "{limits.label(rule)}: ")
+}
+
+test "an area that's out of range is refused, and the notice says what's allowed" {
+  tab = open_tab("/")
+  tab.click("Limits")
+  enter(tab, "Area for each person: Office", each("0", "0.09", "-1", "1000.01"))
+  expect notices(tab) == ["Area for each person: Office: Enter an area from 0.1 to 1,000 m²."]
+  expect tab.value("Area for each person: Office") == "10.00" and tab.is_disabled("Undo")
 }
 
 test "the area for each person and the scale set how many there are" {

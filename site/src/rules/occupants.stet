@@ -4,7 +4,9 @@ import ./grid { Scale, Square }
 pub type SquareMeters = Decimal(2)
 
 // The floor area that's allowed for each person.
-pub type Allowance = SquareMeters where 0.1 <= it <= 1000, "Enter an area from 0.1 to 1,000 m²."
+pub type Allowance = SquareMeters where 0.1 <= it <= 1000
+
+pub const allowed_areas = "Enter an area from 0.1 to 1,000 m²."
 
 // `room` is a position in the floor's list of rooms.
 pub data Occupant { room: Size, square: Square }
