@@ -69,6 +69,8 @@ test "help opens from its key, and closes again" with test_tabs {
   tab = open_tab("/")
   tab.press("?")
   expect tab.is_visible("How it works")
+  expect tab.texts(css(".help li b"))[2..5]
+    == ["Enter any head counts", "Read the findings.", "See how many it may hold"]
   tab.click("Close")
   expect not tab.is_visible("How it works")
 }

@@ -19,8 +19,17 @@ pub view HelpDialog() {
           <b>"Enter your limits, "</b>"and the floor area for each person, from your local code."
         </li>
         <li>
+          <b>"Enter any head counts "</b>
+          "under Rooms, such as fixed seats. A count replaces the area's figure until you blank it, or a stroke splits, joins or replaces its room."
+        </li>
+        <li>
           <b>"Read the findings. "</b>
           "Everyone takes the shortest walk to an exit, and then again with each exit blocked."
+        </li>
+        <li>
+          <b>"See how many it may hold "</b>
+          "under Capacity. Rooms with counts fill first, and the rest fill evenly, each until one more person would break a limit. Long walks change no figure. "
+          "Choose a room that's cut to see what holds it back. “Use these figures” enters them as counts."
         </li>
         <li><b>"Print the sheet, "</b>"and take it on your visit."</li>
       </ol>
