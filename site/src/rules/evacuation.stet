@@ -104,6 +104,7 @@ pub spec fn Evacuation.is_true_to(self, site: Building) -> Bool {
     and blocks_just_its_exit(self, site)
     and loads_every_door(self, site)
     and walks_from_every_room(self, site)
+    and headcount.is_traffic_of(@traffic, site.occupants, @routes)
 }
 
 // Each gap that's kept has its true load. For each one that's over the limit, the run has a figure

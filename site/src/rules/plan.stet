@@ -97,7 +97,10 @@ pub fn Plan.set_count(edit self, room: [Square], count: Count?) -> Bool {
   spec others = (old @counts).filter(it => not room.has(it.square))
   claim result == (others.sum(it => Int(it.people)) + (count else 0) <= 50_000)
   claim if result { @count_of(room) == count } else { identical(self, old self) }
-  claim @counts.filter(it => not room.has(it.square)) == others
+  claim every other: List<Square> {
+    (any square in other { room.has(square) }) or @count_of(other) == (old self).count_of(other)
+  }
+
   claim identical(self, Plan { ..old self, counts: @counts })
 
   var counts = @counts.filter(it => not room.has(it.square))
