@@ -61,47 +61,6 @@ pub spec fn Bottleneck.is_true_to(self, report: Inspection) -> Bool {
     }
 }
 
-pub spec fn Bottleneck.is_at(self, place: Place, run: Evacuation) -> Bool {
-  @place == place and @blocked == run.blocked and @rule != :dependence
-}
-
-// The place is one of these, unless it takes everyone.
-pub spec fn watches(all: [Bottleneck], place: Place, run: Evacuation, report: Inspection) -> Bool {
-  is_within(report.site.occupants, place, run, report) or any it in all { it.is_at(place, run) }
-}
-
-pub spec fn watches_run(all: [Bottleneck], run: Evacuation, report: Inspection) -> Bool {
-  every place: Place { watches(all, place, run, report) }
-}
-
-// If too many have no route in `after`, then they're all behind one of these.
-pub spec fn watches_the_stranded(all: [Bottleneck], after: Routes, report: Inspection) -> Bool {
-  not passages.strands_over(report.limits.dependence, report.site, report.open.routes, after)
-    or any it in all {
-      it.rule == :dependence and every person in report.site.occupants {
-        if is_stranded(person.square, report.open.routes, after) { it.squares.has(person.square) }
-      }
-    }
-}
-
-pub spec fn watches_every_passage(all: [Bottleneck], report: Inspection) -> Bool {
-  every squares: List<Square> {
-    every after: Routes {
-      if fitting.is_passage(squares, report.site) and is_closed_in(squares, report.site, after) {
-        watches_the_stranded(all, after, report)
-      }
-    }
-  }
-}
-
-// None is made up, and none is missed.
-pub spec fn are_all_of(all: [Bottleneck], report: Inspection) -> Bool {
-  (every it in all { it.is_true_to(report) })
-    and watches_run(all, report.open, report)
-    and (every run in report.blocked { watches_run(all, run, report) })
-    and watches_every_passage(all, report)
-}
-
 // The reading is the place's own, with that many people.
 pub spec fn Bottleneck.gives(self, reading: Reading, people: Int) -> Bool {
   reading.place == @place
@@ -123,8 +82,8 @@ pub fn Bottleneck.reading(self, people: Int) -> Reading {
 }
 
 // Doors and exits come before gaps, so the first that's full is the easiest to find on site.
-// `behind` has those that depend on standing on each square, and `on_the_way` those that are met
-// there in each run. Both are positions in `all`.
+// `behind` has the passages that each square depends on, and `on_the_way` has, for each run, the
+// places that are met on each square. Both give positions in `all`.
 pub type Bottlenecks {
   pub readonly all: List<Bottleneck>,
   behind: List<List<Size>>,
@@ -229,7 +188,6 @@ fn loaded_in(run: Evacuation, report: Inspection) -> List<Bottleneck> {
   places = judged_places(report)
   var found = List<Bottleneck>()
   for at, (place, width) in places {
-    invariant every it in found { it.is_true_to(report) }
     invariant every (done, _) in places[..at] { watches(found, done, run, report) }
 
     if loaded(place, width, report, run) is some(it) { found.push(it) }
@@ -249,8 +207,6 @@ fn judged_places(report: Inspection) -> List<(Place, Int)> {
   at_exits = List.filled_by(exits.size, exit => (Place.exit(exit), exits[exit].width()))
   at_doors = List.filled_by(doors.size, door => (Place.door(door), doors[door].width()))
   at_gaps = report.gaps.map(gap => (gap.place(), gap.width))
-  prove every exit in 0..exits.size { at_exits[exit].0 == :exit(exit) }
-  prove every door in 0..doors.size { at_doors[door].0 == :door(door) }
   at_exits + at_doors + at_gaps
 }
 
@@ -290,6 +246,7 @@ fn indexed(take all: List<Bottleneck>, runs: Size) -> Bottlenecks {
 
   var behind = List.filled(square_count, List<Size>()), on_the_way = List.filled(runs, behind)
   for at, bottleneck in all {
+    // Each index has just its own share of the bottlenecks so far.
     invariant is_index(behind, all[..at], none) and on_the_way.size == runs
     invariant every run, by_square in on_the_way { is_index(by_square, all[..at], run) }
 
@@ -343,10 +300,6 @@ pub fn Bottlenecks.met_from(self, start: Square, report: Inspection) -> Set<Size
   }
 
   met
-}
-
-spec fn is_met_before(run: Int, it: Bottleneck, start: Square, report: Inspection) -> Bool {
-  it.is_met_from(start, report) and (it.rule == :dependence or run_number(it.blocked) < run)
 }
 
 fn add_those_on(walk: [Square], by_square: [List<Size>], edit met: Set<Size>) {

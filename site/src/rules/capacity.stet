@@ -175,7 +175,6 @@ fn by_room(site: Building) -> List<List<Occupant>> {
 
   var queues = List.filled(site.rooms.size, List<Occupant>())
   for at, person in site.occupants {
-    invariant queues.size == site.rooms.size
     invariant every room, queue in queues { queue == in_room(site.occupants[..at], room) }
 
     queues[person.room].push(person)

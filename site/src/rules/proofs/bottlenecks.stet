@@ -1,5 +1,47 @@
-// The proof that a crowd that every bottleneck takes is within all the limits.
+// What it means for no bottleneck to be missed, and the proof that a crowd that they all take is
+// then within the limits.
 part of bottlenecks
+
+pub spec fn Bottleneck.is_at(self, place: Place, run: Evacuation) -> Bool {
+  @place == place and @blocked == run.blocked and @rule != :dependence
+}
+
+// The place is one of these, unless it takes everyone.
+pub spec fn watches(all: [Bottleneck], place: Place, run: Evacuation, report: Inspection) -> Bool {
+  is_within(report.site.occupants, place, run, report) or any it in all { it.is_at(place, run) }
+}
+
+pub spec fn watches_run(all: [Bottleneck], run: Evacuation, report: Inspection) -> Bool {
+  every place: Place { watches(all, place, run, report) }
+}
+
+// If too many have no route in `after`, then they're all behind one of these.
+pub spec fn watches_the_stranded(all: [Bottleneck], after: Routes, report: Inspection) -> Bool {
+  not passages.strands_over(report.limits.dependence, report.site, report.open.routes, after)
+    or any it in all {
+      it.rule == :dependence and every person in report.site.occupants {
+        if is_stranded(person.square, report.open.routes, after) { it.squares.has(person.square) }
+      }
+    }
+}
+
+pub spec fn watches_every_passage(all: [Bottleneck], report: Inspection) -> Bool {
+  every squares: List<Square> {
+    every after: Routes {
+      if fitting.is_passage(squares, report.site) and is_closed_in(squares, report.site, after) {
+        watches_the_stranded(all, after, report)
+      }
+    }
+  }
+}
+
+// None is made up, and none is missed.
+pub spec fn are_all_of(all: [Bottleneck], report: Inspection) -> Bool {
+  (every it in all { it.is_true_to(report) })
+    and watches_run(all, report.open, report)
+    and (every run in report.blocked { watches_run(all, run, report) })
+    and watches_every_passage(all, report)
+}
 
 pub proof fn a_crowd_that_is_taken_fits(crowd: [Occupant], all: [Bottleneck], report: Inspection) {
   require fitting.is_part_of(crowd, report.site) and are_all_of(all, report)
@@ -67,6 +109,10 @@ proof fn few_are_stranded(crowd: [Occupant], after: Routes, all: [Bottleneck], r
     it => is_stranded(it.square, report.open.routes, after),
   )
   fitting.a_part_has_no_strangers(crowd, report.site)
+}
+
+spec fn is_met_before(run: Int, it: Bottleneck, start: Square, report: Inspection) -> Bool {
+  it.is_met_from(start, report) and (it.rule == :dependence or run_number(it.blocked) < run)
 }
 
 // A run's index has a bottleneck somewhere along a walk just if that walk adds to it.
