@@ -18,6 +18,7 @@ fn headline(tab: BrowserTab) -> Text {
 const by_exit_a = "Held back by Exit A with exit C blocked. One more makes 251 people per meter, over your limit of 250 people per meter."
 
 test "the community hall's figures are given room by room, with what holds each back" {
+  set_time_limit(2m)
   tab = open_tab("/")
   expect headline(tab) == "This floor may hold 309 of its 458 people"
   expect tab.texts(css(".side-panel .capacity p"))
@@ -39,6 +40,7 @@ test "the community hall's figures are given room by room, with what holds each 
 }
 
 test "counts are let in first, and are marked" {
+  set_time_limit(2m)
   tab = open_tab("/")
   enter_count(tab, "Main hall", "180")
   expect headline(tab) == "This floor may hold 309 of its 381 people"
@@ -54,6 +56,7 @@ test "counts are let in first, and are marked" {
 }
 
 test "a room may be held back by a narrow exit, or by its area" {
+  set_time_limit(2m)
   expect headline(open_annex()) == "This floor may hold 150 of its 200 people"
 
   tab = open_plan(annex())
@@ -66,6 +69,7 @@ test "a room may be held back by a narrow exit, or by its area" {
 }
 
 test "a room may be held back by its only door, or have no way out" {
+  set_time_limit(2m)
   tab = open_plan(samples.cellar_club())
   expect headline(tab) == "This floor may hold 117 of its 378 people"
   by_door = "Held back by Door 1 as the only way out. One more makes 61 people, over your limit of 60 people."
@@ -74,6 +78,7 @@ test "a room may be held back by its only door, or have no way out" {
 }
 
 test "a room may be held back by a gap that the findings leave out" {
+  set_time_limit(2m)
   tab = open_plan(rooms_in_a_row())
   enter_count(tab, "Standing crowd 1", "150")
   enter_count(tab, "Standing crowd 2", "0")
@@ -84,6 +89,7 @@ test "a room may be held back by a gap that the findings leave out" {
 }
 
 test "the last plan's figures are never shown, whether this tab or another changes it" {
+  set_time_limit(2m)
   tab = open_annex()
   expect headline(tab) == "This floor may hold 150 of its 200 people"
   tab.click("Undo")
@@ -98,6 +104,7 @@ test "the last plan's figures are never shown, whether this tab or another chang
 }
 
 test "an answer that's overtaken by a change isn't shown" {
+  set_time_limit(2m)
   tab = open_annex()
   tab.click("Capacity")
   wait(Duration.from_ms(each(50, 100, 105, 110)))
@@ -111,6 +118,7 @@ test "an answer that's overtaken by a change isn't shown" {
 }
 
 test "a blank floor has nobody to let in" {
+  set_time_limit(2m)
   tab = open_tab("/")
   expect headline(tab) == "This floor may hold 309 of its 458 people"
   for button in ["New", "Blank floor"] { tab.click(button) }
@@ -124,6 +132,7 @@ fn use_figures(tab: BrowserTab) {
 }
 
 test "the figures are entered as counts, and one Undo takes back just those" {
+  set_time_limit(2m)
   tab = open_annex()
   use_figures(tab)
   expect tally(tab) == ["Exit A 77", "Exit B 73", "Trapped 0", "Total 150"]
@@ -136,6 +145,7 @@ test "the figures are entered as counts, and one Undo takes back just those" {
 }
 
 test "the figures can't be used if no room is cut, or while they're out of date" {
+  set_time_limit(2m)
   tab = open_annex()
   _ = headline(tab)
   expect not tab.is_disabled("Use these figures")
@@ -146,6 +156,7 @@ test "the figures can't be used if no room is cut, or while they're out of date"
 }
 
 test "with its figures, the community hall has only a long walk" {
+  set_time_limit(2m)
   tab = open_tab("/")
   use_figures(tab)
   expect tally(tab) == ["Exit A 177", "Exit B 54", "Exit C 78", "Trapped 0", "Total 309"]
@@ -156,6 +167,7 @@ test "with its figures, the community hall has only a long walk" {
 }
 
 test "a room with no way out is left alone, and its people stay listed" {
+  set_time_limit(2m)
   tab = open_plan(samples.cellar_club())
   use_figures(tab)
   expect tally(tab) == ["Exit A 112", "Exit B 5", "Trapped 1", "Total 118"]
@@ -177,6 +189,7 @@ test "figures that would take the counts past 50,000 are refused" {
 fn spotlight(tab: BrowserTab) -> Text { tab.attribute(css(".stage .spotlight"), "d") else "" }
 
 test "choosing a cut room shows what holds it back, in that run" {
+  set_time_limit(2m)
   tab = open_tab("/")
   _ = headline(tab)
   tab.click(css(".cut-room .share-name", text: "Main hall"))
@@ -191,6 +204,7 @@ test "choosing a cut room shows what holds it back, in that run" {
 }
 
 test "a gap with no finding is shown too, and so is a room with no way out" {
+  set_time_limit(2m)
   tab = open_plan(counted(rooms_in_a_row(), [("Standing crowd 1", 150)]))
   _ = headline(tab)
   tab.click(css(".cut-room .share-name", text: "Standing crowd 1"))

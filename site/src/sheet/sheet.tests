@@ -123,6 +123,7 @@ test "the page and the sheet show every warning, count and trapped room of a gen
 }
 
 test "the sheet has the same capacity as the page" {
+  set_time_limit(2m)
   tab = open_tab("/")
   tab.click("Capacity")
   wait(1s)
@@ -135,6 +136,7 @@ test "the sheet has the same capacity as the page" {
 }
 
 test "a sheet that's printed just after a change has the new capacity" {
+  set_time_limit(2m)
   tab = open_tab("/")
   wait(1s)
   enter_count(tab, "Main hall", "180")

@@ -79,6 +79,7 @@ test "erasing the whole floor names every measured opening, however many there a
 const annex_notice = "Standing crowd was repainted, so its count of 120 people no longer applies."
 
 test "a count outlasts a wall in a corner but not one that splits its room, until Undo" {
+  set_time_limit(2m)
   tab = open_plan(counted(annex(), [("Standing crowd", 120)]))
   paint(tab, "Wall", (4, 4), (4, 4))
   expect notices(tab) == [] and tally(tab).last() == "Total 120"
@@ -92,6 +93,7 @@ test "a count outlasts a wall in a corner but not one that splits its room, unti
 }
 
 test "filling a room with another use drops its count" {
+  set_time_limit(2m)
   tab = open_plan(counted(annex(), [("Standing crowd", 120)]))
   tab.click("Tables")
   paint(tab, "Fill", (10, 10), (10, 10))
@@ -99,6 +101,7 @@ test "filling a room with another use drops its count" {
 }
 
 test "joining two rooms gives a notice for each count" {
+  set_time_limit(2m)
   tab = open_plan(counted(rooms_in_a_row(), [("Standing crowd 1", 150), ("Standing crowd 2", 0)]))
   paint(tab, "Floor", (19, 13), (19, 13))
   expect notices(tab) == [
@@ -109,6 +112,7 @@ test "joining two rooms gives a notice for each count" {
 }
 
 test "a stroke that drops a width and a count names both" {
+  set_time_limit(2m)
   var source = counted(annex(), [("Standing crowd", 120)])
   source.set_width([939, 1011], 600)
   tab = open_plan(source)

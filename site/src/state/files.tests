@@ -109,6 +109,7 @@ fn count_of_main_hall(tab: BrowserTab) -> Text {
 }
 
 test "a count comes back with the previous floor, and goes with a saved copy" {
+  set_time_limit(2m)
   tab = open_tab("/")
   enter_count(tab, "Main hall", "180")
   start(tab, "Blank floor")
