@@ -1,6 +1,6 @@
 # Floor Exit Check
 
-Paint a floor's walls, exits and room uses, and see its long escape walks, its overloaded doors and gaps, and the places where everyone depends on one passage. It's for a building inspector to use before a visit. It shows where to look, and doesn't certify a building.
+Paint a floor's walls, exits and room uses, and see its long escape walks, its overloaded doors and gaps, and the places where everyone depends on one passage. It also says how many people the floor may hold. It's for a building inspector to use before a visit. It shows where to look, and doesn't certify a building.
 
 It's a web page with no server, written in Stet. Stet's pages are experimental, and this one has only been tried in Chromium.
 
@@ -23,16 +23,16 @@ Press `?` for the keys. When you're zoomed in, the view follows the arrow keys' 
 
 "Every run" means with all exits open, and with each one blocked in turn.
 
-**Each occupant is counted at exactly one exit, or is listed as trapped.** It's proved that in every run a person is counted at the exit where their route ends, that the trapped are just those who have no route, and that together they come to all the people that the rooms hold. The list of the trapped leaves none of them out. Someone has a route whenever allowed steps could take them to an exit, and it's the shortest.
+**Each occupant is counted at exactly one exit, or is listed as trapped,** whatever counts you enter. It's proved that in every run a person is counted at the exit where their route ends, that the trapped are just those who have no route, and that together they come to all the people that the rooms hold. The list of the trapped leaves none of them out. Someone has a route whenever allowed steps could take them to an exit, and it's the shortest.
 
 **Routes never squeeze diagonally between touching walls.** It's proved that each step of a route goes to one of the eight squares around it, and never into a wall or diagonally past one.
 
-**Every warning names the measured value and the user's limit that it exceeds.** It's proved that a warning's text is the measured value, "over your limit of", and then the limit, each with the right digits and unit. The value is one that was measured at that place in that run, and it's over the plan's limit for that kind of warning. Rounding a walk or a load never hides an excess or invents one.
+**Every warning names the measured value and the user's limit that it exceeds.** It's proved that a warning's text is the measured value, "over your limit of", and then the limit, each with the right digits and unit. The value is one that was measured at that place in that run, and it's over the plan's limit for that kind of warning, which for a count is what the room's area holds. Rounding a walk or a load never hides an excess or invents one.
 
 **The figures come from the plan.** These are proved:
 
 - Every square of floor, door or exit is in exactly one room, door or exit. Each of those is in one piece, and leaves out nothing that's joined to it.
-- A room holds its area at the plan's scale, divided by the plan's area for each person and rounded up. Its people stand on its floor. No two rooms have the same name.
+- A room has its count if it has one, and otherwise its area at the plan's scale, divided by the plan's area for each person and rounded up. A corridor has nobody. A room's people stand on its floor. No two rooms have the same name.
 - A door or an exit has its measured width if there is one, and otherwise its painted width at the plan's scale. Counting how many squares wide it's painted is only tested.
 - A door's load is the number of people whose routes go through it.
 - A gap's load is the number of people whose routes start in it or cross it, each counted once.
@@ -40,11 +40,22 @@ Press `?` for the keys. When you're zoomed in, the view follows the arrow keys' 
 - A blocked run walls up all of the exit that it names and nothing else, and that exit takes nobody.
 - The people who depend on a passage are just those who'd lose their last route if it were closed, apart from any who stand in it.
 
-**Nothing that's over a limit goes without a warning.** It's proved that in every run each door, each exit and each occupied room with a way out is judged, and that an excess has a warning, from that run or with the same value from the run with all exits open. If too many people depend on a door, an exit, or a gap of bare floor along a row or a column, they're all behind a passage that has a warning. Each warning is listed under its own place's number, or under that of a gap that overlaps its own. So the floor is only called clear if no walk, door or exit is over its limit in any run, nobody is trapped with all exits open, and no blocked exit traps more people than may depend on one passage. It is called clear if it has people, none is trapped with all exits open, and there's no warning.
+**Nothing that's over a limit goes without a warning.** It's proved that in every run each door, each exit and each occupied room with a way out is judged, and that an excess has a warning, from that run or with the same value from the run with all exits open. If too many people depend on a door, an exit, or a gap of bare floor along a row or a column, they're all behind a passage that has a warning. A count above the area's figure has a warning. Each warning is listed under its own place's number, or under that of a gap that overlaps its own. So the floor is only called clear if no walk, door or exit is over its limit in any run, no room has too many for its area, nobody is trapped with all exits open, and no blocked exit traps more people than may depend on one passage. It is called clear if it has people, none is trapped with all exits open, and there's no warning.
 
 **A floor is never called clear while a gap is overloaded, whichever exit is blocked.** That's proved for every gap along a row or a column, and for each slanting one that's found. Finding and measuring those that slant is only tested. It's also proved that an overloaded gap either has a warning, or that a door, an exit or another gap has one for at least as many people per meter in that run. That this place takes the same people is only tested.
 
 **Painting never drops a measured width without saying so.** It's proved that the openings picked for a notice are just those whose measured widths the plan no longer has. That each stroke shows those notices is only tested.
+
+**Painting never drops a count without saying so.** It's proved that the rooms picked for a notice are just those that had a count, and now have none on any of their squares. It's also proved that a count that's kept has the same number, and is on unchanged floor of the room that had it. Telling whether a room was split, joined or replaced, and that each stroke shows the notices, are only tested.
+
+**After "Use these figures", only long walks and rooms with no way out need attention, and one more person in any room that it changed would break a limit.** These are proved of the figures, on the routes of the floor as it stands:
+
+- With that many in each room, everyone has a way out, no room is above its area's figure, and no door, exit or gap that was found is overloaded in any run. Not too many depend on a door, an exit, or a gap of bare floor along a row or a column.
+- Each room has all its people in, or its next person has no way out, or that person would go over the limit that's named, by the value that's given. For a passage, it's only tested that the place that's named is the one that was closed.
+- Each turn goes to the room that the rule picks: counts first, then the smallest fraction, then the first that's listed.
+- Using the figures makes them the counts of the rooms that a limit holds back, and changes nothing else. That it's only refused for passing 50,000 is tested.
+
+That a fresh check of the new counts then agrees, and the limit on those who depend on a gap that slants or is partly a door, are only tested. So is the whole rule's result, against a slow model.
 
 **One New or Open never loses a floor that you've worked on, even after a reload.** It's proved that such a floor becomes the previous one, whole, that no other floor does, and that a swap loses neither. Telling which floors you've worked on, and keeping them in the browser, are only tested.
 
@@ -59,10 +70,11 @@ These are only tested:
 - Which steps are allowed, beyond the rule on walls above, and that a blocked exit changes nobody else's route.
 - Finding a gap that slants, and an "Only way out" at a gap that's partly a door.
 - Which overloaded gaps are left out.
+- That adding a person moves nobody, which long walks would remain, and that Capacity is never shown or printed out of date.
 - That a warning isn't repeated, that a corridor is reported once and at its mouth, and that a reported gap is at most 3 m wide.
 - The tables, each warning's heading and explanation, the verdict's wording and counts, and all that the page draws and prints.
 
-Page tests read the figures and drawings back. On generated plans, with their own scales, areas, widths and limits, the loads, the gaps and the warnings are compared with a slow model, and the tables and the sheet with the check's results.
+Page tests read the figures and drawings back. On generated plans, with their own scales, areas, widths and limits, the loads, the gaps, the warnings and the capacity are compared with a slow model, and the tables and the sheet with the check's results.
 
 ## Where the brief was silent
 
@@ -71,7 +83,8 @@ Page tests read the figures and drawings back. On generated plans, with their ow
 - **Head counts.** Any room but a corridor can have one, which replaces its area's figure until it's blanked. It's a whole number from 0, and all of them together are at most 50,000. Adding a person never moves the others, and an empty room's walk isn't judged. A count above the area's figure raises "Too many for its area". Counts belong to the floor, in saves, Undo and the previous floor.
 - **A count follows its room** through repainting, unless the stroke splits the room, joins it to another or replaces all of it. Then it's dropped, with a notice that names the room as it was called before the stroke. A room that takes in the whole of another, as when its neighbor is filled with the same use, has been joined to it. One that's only painted over part of its neighbor hasn't.
 - **Capacity** starts empty, and lets in one person at a time. Rooms with counts fill first, and then the rest. The next person goes to the room with the smallest fraction of its people in, and a tie to the one that's listed first. A room stops when all its people are in, or when the next would exceed its area's figure, overload a door, exit or gap in any run, or put too many behind one passage. Gaps that the findings leave out count too. A room with no way out may hold nobody. Long walks change no figure, and Capacity names the rooms in which one would remain. It follows a change a moment later, and is never shown or printed out of date.
-- **"Use these figures"** enters the figure of each room that's cut as its count, in one step of Undo, and leaves alone a room with no way out. Afterward only long walks and rooms with no way out need attention, and one more person in any room that it changed would break a limit.
+- **"Use these figures"** enters the figure of each room that's cut as its count, in one step of Undo, and leaves alone a room with no way out. Afterward only long walks and rooms with no way out need attention, and one more person in any room that it changed would break a limit. It's refused, with a notice, if the counts would then pass 50,000, which takes a huge count in a room with no way out.
+- **What holds a room back** is what stopped it. If several things did at once, its area is named first, and then a door or an exit before a gap. A room with several long walks counts as one. Capacity lists corridors too, with nobody in them. Printing doesn't wait for the figures to follow, but works them out on the spot.
 - **Walks.** Everyone takes the shortest walk, however crowded it is, and a tie goes to the exit that's nearer the top of the paper, and then the left. Blocking an exit changes nobody's route but those who were going there. Steps are straight or diagonal, doors are entered head on, and nobody walks on bare paper. So a walk across open floor can come out about 8% longer than a taut string. A room's walk is from its farthest square. Furniture, queues and smoke are left out.
 - **Doors.** A load is in people per meter of width. Only the part of an opening that has floor beside it counts as its width. It's never wider than its narrowest point between two walls. So one that juts into a room is as wide as its hole, and one that runs past a partition or a pillar is as wide as its narrowest part. Paint that as two openings, or enter its measured width. Repainting an opening to another size drops its measured width, with a notice that names it as it was called before the stroke. Undo brings the width back. Exits that touch, even at a corner, are one exit. Doors that touch at a corner, as in a slanting wall, are one door unless a wall meets them there.
 - **Gaps** are judged by the limits for doors, in every run. A gap is a line of up to 3 m from wall to wall, at any angle, even if there's another way round, as beside a pillar. **The load on a corridor that's wider than 3 m isn't judged.** A door may fill part of a gap, and then counts as it's painted. A line that ends at a door or an exit isn't a gap, even while that exit is blocked. A slanting gap is measured where its walls come closest, and rounded up to 50 mm. Its load is the people whose routes set foot on it or step diagonally through it, each counted once.
@@ -84,6 +97,6 @@ Page tests read the figures and drawings back. On generated plans, with their ow
 
 ## The code
 
-In site/src, rules/ has no vars or views, and holds every claim. Start at rules/inspection.stet. The longer lemmas are in rules/proofs/, and the slow model is rules/model.tests. state/ is what the page remembers, drawing/ is the floor plan, panels/ is the rest of the screen, and sheet/ is the printout.
+In site/src, rules/ has no vars or views, and holds every claim. Start at rules/inspection.stet, and then rules/capacity.stet, which the page runs in a worker. The longer lemmas are in rules/proofs/, and the slow models are in rules/model.tests and rules/capacity.tests. state/ is what the page remembers, drawing/ is the floor plan, panels/ is the rest of the screen, and sheet/ is the printout.
 
 It uses Stet's look, data_table, zoomable, undo, uploads, icons, tabs, menus, dialog, toasts, tooltips and shortcuts. It leaves out panes, since the drawing has a fixed shape and zooms, and on a phone the side panel goes below it.
