@@ -78,7 +78,7 @@ Page tests read the figures and drawings back. On generated plans, with their ow
 
 ## Where the brief was silent
 
-- **Paper.** It's 72 by 48 squares of 0.25, 0.5 or 1 m, for one floor. Units are metric. A stair is painted as an exit.
+- **Paper.** It's 72 by 48 squares of 0.25, 0.5 or 1 m, for one floor. Units are metric, unless you choose feet for walks. A stair is painted as an exit.
 - **People.** A room is a joined patch of one use. It holds its area divided by the area for each person, rounded up, and they're spread evenly. A corridor holds nobody, and walks from it aren't judged.
 - **Head counts.** Any room but a corridor can have one, which replaces its area's figure until it's blanked. It's a whole number from 0, and all of them together are at most 50,000. Adding a person never moves the others, and an empty room's walk isn't judged. A count above the area's figure raises "Too many for its area". Counts belong to the floor, in saves, Undo and the previous floor.
 - **A count follows its room** through repainting, unless the stroke splits the room, joins it to another or replaces all of it. Then it's dropped, with a notice that names the room as it was called before the stroke. A room that takes in the whole of another, as when its neighbor is filled with the same use, has been joined to it. One that's only painted over part of its neighbor hasn't.
@@ -86,10 +86,13 @@ Page tests read the figures and drawings back. On generated plans, with their ow
 - **"Use these figures"** enters the figure of each room that's cut as its count, in one step of Undo, and leaves alone a room with no way out. Afterward only long walks and rooms with no way out need attention, and one more person in any room that it changed would break a limit. It's refused, with a notice, if the counts would then pass 50,000, which takes a huge count in a room with no way out.
 - **What holds a room back** is what stopped it. If several things did at once, its area is named first, and then a door or an exit before a gap. A room with several long walks counts as one. Capacity lists corridors too, with nobody in them. Printing doesn't wait for the figures to follow, but works them out on the spot.
 - **Walks.** Everyone takes the shortest walk, however crowded it is, and a tie goes to the exit that's nearer the top of the paper, and then the left. Blocking an exit changes nobody's route but those who were going there. Steps are straight or diagonal, doors are entered head on, and nobody walks on bare paper. So a walk across open floor can come out about 8% longer than a taut string. A room's walk is from its farthest square. Furniture, queues and smoke are left out.
+- **"Walks in"** chooses meters or feet for every walk and both walk limits, and for nothing else. It's one of your limits, so it goes with them in saves, Undo, New and the previous floor, and an older save opens in meters. A walk is judged by its exact length against the exact length that you typed, so switching never adds or removes a warning, and a limit reads as you typed it whenever its unit is chosen. With Feet, both are shown to the nearest foot of 304.8 mm, a half going up, and a limit is a whole number from 1 to 32,805. With Meters, a walk is rounded up to 0.1 m, and a limit that was typed in feet is shown to the nearest 0.1 m. Typing over a limit with the figure that it already shows makes that its exact length.
+- **Where that rounding would hide an excess or invent one,** the figures give way. A warning never reads "90 ft, over your limit of 90 ft". It has one more digit where it needs one, with the walk rounded up and the limit down, as in "90.5 ft, over your limit of 90 ft" or "22.9 m, over your limit of 22.86 m". A walk that's within its limit is never shown above it, so 27.42 m reads 27.4 m under a limit of 90 ft. Rooms and the line under the drawing give the same figure as a warning would.
+- **An entry that's refused** changes nothing, and a notice says what's allowed. That goes for every limit, width and area, and for a limit or an area that's left blank. A comma before three digits marks thousands, and one before fewer is a decimal mark.
 - **Doors.** A load is in people per meter of width. Only the part of an opening that has floor beside it counts as its width. It's never wider than its narrowest point between two walls. So one that juts into a room is as wide as its hole, and one that runs past a partition or a pillar is as wide as its narrowest part. Paint that as two openings, or enter its measured width. Repainting an opening to another size drops its measured width, with a notice that names it as it was called before the stroke. Undo brings the width back. Exits that touch, even at a corner, are one exit. Doors that touch at a corner, as in a slanting wall, are one door unless a wall meets them there.
 - **Gaps** are judged by the limits for doors, in every run. A gap is a line of up to 3 m from wall to wall, at any angle, even if there's another way round, as beside a pillar. **The load on a corridor that's wider than 3 m isn't judged.** A door may fill part of a gap, and then counts as it's painted. A line that ends at a door or an exit isn't a gap, even while that exit is blocked. A slanting gap is measured where its walls come closest, and rounded up to 50 mm. Its load is the people whose routes set foot on it or step diagonally through it, each counted once.
 - **A gap is left out** of a run if another overloaded place takes all the same people, with at least as many per meter, as those figures are shown. Between equals, a door or an exit is kept, and else the gap nearest an exit. So a corridor is reported once, at its worst point, unless more people join it further on. A gap takes the number of any "Only way out" gap with which it shares a square.
-- **Blocked exits** have their own limits for walks and loads. The list doesn't repeat a warning for a blocked exit that leaves its value the same.
+- **Blocked exits** have their own limits for walks and loads. The list doesn't repeat a warning for a blocked exit that leaves its value the same. For a walk that means the same when rounded up to 0.1 m, whichever unit is chosen.
 - **One passage.** That's a door, an exit, or a gap of up to 3 m from wall to wall. A gap may lie at any angle, and a door may fill part of it. People depend on a passage if closing it leaves them no way out. A corridor is reported once, and not at all if the door or exit at its end already speaks for the same people. A gap that slants, or is partly a door, is left out if any other passage speaks for them.
 - **Trapped people** are always listed, apart from the warnings, since no limit makes them acceptable. If they're only trapped when an exit is blocked, that raises a warning when they're more than may depend on one passage.
 - **A new floor or a sample** keeps your limits and areas, and an opened file brings its own. Undo takes back any of these, until the page is reloaded or another tab changes the plan.
