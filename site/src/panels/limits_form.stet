@@ -1,12 +1,12 @@
 // The local limits, the floor area for each person, and the paper's scale.
-import widgets/toasts
 import ../rules/floor { Use }
 import ../rules/grid { Scale }
-import ../rules/limits
+import ../rules/limits { PeopleLimit, Rule, WalkLimit }
 import ../rules/lines
-import ../rules/occupants { Allowance, SquareMeters }
+import ../rules/occupants
 import ../rules/wording
 import ../state/document
+import ./number_field { NumberField }
 import ./toolbar { Swatch }
 
 pub view LimitsForm() {
@@ -15,57 +15,63 @@ pub view LimitsForm() {
   <p class="muted">"The starting values are only examples. Enter those from your local code."</p>
   <fieldset class="settings">
     <legend>"Limits"</legend>
-    <Setting label={limits.label(:walk)} unit="m">
-      <input
-        aria-label={limits.label(:walk)}
-        inputmode="decimal"
-        value={@local.walk}
-        on.change={document.change(it => it.limits.walk = value)}
-      />
-    </Setting>
-    <Setting label={limits.label(:blocked_walk)} unit="m">
-      <input
-        aria-label={limits.label(:blocked_walk)}
-        inputmode="decimal"
-        value={@local.blocked_walk}
-        on.change={document.change(it => it.limits.blocked_walk = value)}
-      />
-    </Setting>
-    <Setting label={limits.label(:crowding)} unit="per m" hint={crowding_hint(@local.crowding)}>
-      <input
-        aria-label={limits.label(:crowding)}
-        inputmode="numeric"
-        value={@local.crowding}
-        on.change={document.change(it => it.limits.crowding = value)}
-      />
-    </Setting>
-    <Setting
-      label={limits.label(:blocked_crowding)}
+    <WalkSetting
+      rule={:walk}
+      limit={@local.walk}
+      on.enter={document.change(it => it.limits.walk = value)}
+    />
+    <WalkSetting
+      rule={:blocked_walk}
+      limit={@local.blocked_walk}
+      on.enter={document.change(it => it.limits.blocked_walk = value)}
+    />
+    <PeopleSetting
+      rule={:crowding}
+      unit="per m"
+      hint={crowding_hint(@local.crowding)}
+      on.enter={document.change(it => it.limits.crowding = value)}
+    />
+    <PeopleSetting
+      rule={:blocked_crowding}
       unit="per m"
       hint={crowding_hint(@local.blocked_crowding)}
-    >
-      <input
-        aria-label={limits.label(:blocked_crowding)}
-        inputmode="numeric"
-        value={@local.blocked_crowding}
-        on.change={document.change(it => it.limits.blocked_crowding = value)}
-      />
-    </Setting>
-    <Setting
-      label={limits.label(:dependence)}
+      on.enter={document.change(it => it.limits.blocked_crowding = value)}
+    />
+    <PeopleSetting
+      rule={:dependence}
       unit="people"
       hint="A door, an exit, or a gap up to {wording.meters(lines.widest_gap)} wide"
-    >
-      <input
-        aria-label={limits.label(:dependence)}
-        inputmode="numeric"
-        value={@local.dependence}
-        on.change={document.change(it => it.limits.dependence = value)}
-      />
-    </Setting>
+      on.enter={document.change(it => it.limits.dependence = value)}
+    />
   </fieldset>
   <Allowances/>
   <ScaleChoice/>
+}
+
+view WalkSetting(rule: Rule, limit: WalkLimit, on.enter: WalkLimit) {
+  <Setting label={limits.label(rule)} unit="m">
+    <NumberField
+      label={limits.label(rule)}
+      inputmode="decimal"
+      shown="{limit}"
+      read={limits.read_walk}
+      allowed={limits.allowed_walks}
+      on.enter={on.enter(value)}
+    />
+  </Setting>
+}
+
+view PeopleSetting(rule: Rule, unit: Str, hint: Str, on.enter: PeopleLimit) {
+  <Setting label={limits.label(rule)} unit={unit} hint={hint}>
+    <NumberField
+      label={limits.label(rule)}
+      inputmode="numeric"
+      shown="{document.current.limits.of(rule)}"
+      read={limits.read_people}
+      allowed={limits.allowed_people}
+      on.enter={on.enter(value)}
+    />
+  </Setting>
 }
 
 // Many codes give this limit the other way up, as a width for each person.
@@ -74,28 +80,21 @@ fn crowding_hint(limit: Int) -> Text {
   "People per meter, or {(1000.0 / F64(limit)).to_fixed(1)} mm each"
 }
 
-// The field takes any area, since its own notice can't say which are allowed.
-fn set_allowance(use: Use, area: SquareMeters) {
-  if Allowance.of(area) is some(allowance) {
-    document.change(it => it.allowances[use] = allowance)
-  } else {
-    toasts.show("Area for each person: {use.label}: {occupants.allowed_areas}", kind: :error)
-  }
-}
-
 view Allowances() {
   <fieldset class="settings">
     <legend>"Floor area for each person"</legend>
     for use in Use.all {
-      area: SquareMeters = document.current.allowance(use) else continue
+      area = document.current.allowance(use) else continue
       <label class="setting">
         <span><Swatch use={use}/>{use.label}</span>
         <span class="input">
-          <input
-            aria-label="Area for each person: {use.label}"
+          <NumberField
+            label="Area for each person: {use.label}"
             inputmode="decimal"
-            value={area}
-            on.change={set_allowance(use, value)}
+            shown="{area}"
+            read={occupants.read_allowance}
+            allowed={occupants.allowed_areas}
+            on.enter={document.change(it => it.allowances[use] = value)}
           />
           <span>"m²"</span>
         </span>

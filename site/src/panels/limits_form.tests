@@ -67,8 +67,57 @@ test "an area that's out of range is refused, and the notice says what's allowed
   tab = open_tab("/")
   tab.click("Limits")
   enter(tab, "Area for each person: Office", each("0", "0.09", "-1", "1000.01"))
-  expect notices(tab) == ["Area for each person: Office: Enter an area from 0.1 to 1,000 m²."]
+  expect notices(tab) == [
+    "Area for each person: Office: Enter an area from 0.1 to 1,000 m², with at most two decimals.",
+  ]
   expect tab.value("Area for each person: Office") == "10.00" and tab.is_disabled("Undo")
+}
+
+test "each kind of limit, width and area says what's allowed when it's refused" {
+  set_time_limit(2m)
+  (section, field, entries, allowed) = each(
+    (
+      "Limits",
+      "Longest walk",
+      ["0", "9999.1", "15.24", ""],
+      "a distance from 0.1 to 9,999 m, with at most one decimal",
+    ),
+    ("Limits", "Door load", ["-1", "1000000", "1.5", ""], "a whole number from 0 to 999,999"),
+    (
+      "Doors",
+      "Width of Exit A",
+      ["50", "100000", "850.5", "wide"],
+      "a whole number from 100 to 99,999 mm, or leave it blank",
+    ),
+    (
+      "Limits",
+      "Area for each person: Office",
+      ["lots", "0.125", "1 2", ""],
+      "an area from 0.1 to 1,000 m², with at most two decimals",
+    ),
+  )
+  tab = open_tab("/")
+  tab.click(section)
+  before = tab.value(field)
+  for entry in entries {
+    enter(tab, field, entry)
+    expect notices(tab) == ["{field}: Enter {allowed}."]
+    expect tab.value(field) == before and tab.is_disabled("Undo")
+    tab.click("Dismiss")
+  }
+
+  expect not tab.has_text(css("body"), "isn't valid")
+}
+
+test "an entry stays as it was spelled, until Undo takes it back" {
+  tab = open_tab("/")
+  tab.click("Limits")
+  enter(tab, "Longest walk", "27,5")
+  expect tab.value("Longest walk") == "27,5"
+  tab.click("Undo")
+  expect tab.value("Longest walk") == "25.0"
+  tab.click("Redo")
+  expect measures(tab).has("27.6 m, over your limit of 27.5 m")
 }
 
 test "the area for each person and the scale set how many there are" {

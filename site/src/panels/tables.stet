@@ -1,11 +1,13 @@
 // The tables of rooms and doors, in which names, counts and measured widths are entered.
 import extra/data_table { column }
 import ../rules/grid
+import ../rules/plan
 import ../rules/schedule { DoorRow, RoomRow }
 import ../rules/wording
 import ../state/counts
 import ../state/document
 import ../state/review
+import ./number_field { NumberField }
 import ./toolbar { Swatch }
 
 // No floor has more rooms or doors than squares, so this page has them all.
@@ -127,14 +129,16 @@ pub view DoorsPanel() {
 view WidthField(row: DoorRow) {
   opening = schedule.opening_at(document.report, row.index)
 
-  <input
+  <NumberField
     key={opening.squares}
     class="width-field"
-    aria-label="Width of {row.name}"
+    label="Width of {row.name}"
     inputmode="numeric"
     placeholder="{opening.painted_width}"
-    value={opening.measured_width}
-    on.change={document.change(it => it.set_width(opening.squares, value))}
+    shown={if opening.measured_width is some(width) { "{width}" } else { "" }}
+    read={plan.read_width}
+    allowed={plan.allowed_widths}
+    on.enter={document.change(it => it.set_width(opening.squares, value))}
   />
 }
 

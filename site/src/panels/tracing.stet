@@ -5,21 +5,38 @@ import widgets/menus
 import widgets/toasts
 import ../rules/grid
 import ../rules/limits { Meters }
+import ../rules/numbers
 import ../state/document
+import ./number_field
 
-type PictureWidth = Meters where 1 <= it <= 500, "Enter a width from 1 to 500 m."
+type PictureWidth = Meters where 1 <= it <= 500
+
+const width_label = "Width that it spans, in meters"
+const allowed_widths = "Enter a width from 1 to 500 m, with at most one decimal, or leave it blank."
 
 var picture: File? = none
 
 // How much of the real floor the picture spans. Until that's entered, it spans the paper.
-var width: PictureWidth? = none
+var typed_width = ""
+live width = read_width(@typed_width)
 
 live paper_millimeters = grid.columns * document.current.scale.millimeters
 
 live percent_of_paper =
   @width.map(meters => F64(meters.units * 100 * 100) / F64(@paper_millimeters)) else 100.0
 
-fn show(file: File?) { (@picture, @width) = (file, none) }
+fn show(file: File?) { (@picture, @typed_width) = (file, "") }
+
+fn read_width(typed: Str) -> PictureWidth? {
+  PictureWidth.of(Meters.units(try numbers.read(typed, places: 1)))
+}
+
+// The picture follows each key, so a width is only refused once it's finished.
+fn check_width() {
+  if @width is not none or @typed_width.is_blank() { return }
+  @typed_width = ""
+  number_field.refuse(width_label, allowed_widths)
+}
 
 fn refuse() {
   show(none)
@@ -35,8 +52,13 @@ pub view Controls() {
     </uploads.FileButton>
     if @picture is not none {
       <label>
-        "Width that it spans, in meters"
-        <input inputmode="decimal" placeholder="{@paper_millimeters / 1000}" value={edit @width}/>
+        {width_label}
+        <input
+          inputmode="decimal"
+          placeholder="{@paper_millimeters / 1000}"
+          value={edit @typed_width}
+          on.change={check_width()}
+        />
       </label>
       <button on.click={show(none)}>"Remove the picture"</button>
     }

@@ -1,6 +1,6 @@
 import codec
 import test_tabs { BrowserTab, becomes_true, css, open_tab }
-import ../page_helpers { paint, verdict }
+import ../page_helpers { enter, notices, paint, verdict }
 
 with test_tabs
 
@@ -28,6 +28,16 @@ test "a picture is drawn to scale, and can be painted through" {
   tab.click("Trace")
   tab.click("Remove the picture")
   expect tab.count(css(".tracing")) == 0
+}
+
+test "a picture's width that's refused says what's allowed" {
+  tab = open_tab("/")
+  choose(tab, codec.from_base64(one_pixel) else panic("unreadable"))
+  enter(tab, width_label, each("0.9", "501", "wide"))
+  expect notices(tab) == [
+    "Width that it spans, in meters: Enter a width from 1 to 500 m, with at most one decimal, or leave it blank.",
+  ]
+  expect tab.value(width_label) == ""
 }
 
 test "a file that isn't a picture is refused" {

@@ -1,9 +1,19 @@
 // The local limits, and the warnings that a measurement over one of them raises.
 import ./grid { Square }
+import ./numbers
 
 pub type Meters = Decimal(1)
-pub type WalkLimit = Meters where 0.1 <= it <= 9999, "Enter a distance from 0.1 to 9,999 m."
-pub type PeopleLimit = Int where 0 <= it <= 999_999, "Enter a whole number from 0 to 999,999."
+pub type WalkLimit = Meters where 0.1 <= it <= 9999
+pub type PeopleLimit = Int where 0 <= it <= 999_999
+
+pub const allowed_walks = "Enter a distance from 0.1 to 9,999 m, with at most one decimal."
+pub const allowed_people = "Enter a whole number from 0 to 999,999."
+
+pub fn read_walk(typed: Str) -> WalkLimit? {
+  WalkLimit.of(Meters.units(try numbers.read(typed, places: 1)))
+}
+
+pub fn read_people(typed: Str) -> PeopleLimit? { PeopleLimit.of(try numbers.read(typed)) }
 
 // The defaults are examples, and aren't taken from any one code.
 pub data Limits {

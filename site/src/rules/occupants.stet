@@ -1,12 +1,17 @@
 // How many people a room holds, and where they stand.
 import ./grid { Scale, Square }
+import ./numbers
 
 pub type SquareMeters = Decimal(2)
 
 // The floor area that's allowed for each person.
 pub type Allowance = SquareMeters where 0.1 <= it <= 1000
 
-pub const allowed_areas = "Enter an area from 0.1 to 1,000 m²."
+pub const allowed_areas = "Enter an area from 0.1 to 1,000 m², with at most two decimals."
+
+pub fn read_allowance(typed: Str) -> Allowance? {
+  Allowance.of(SquareMeters.units(try numbers.read(typed, places: 2)))
+}
 
 // `room` is a position in the floor's list of rooms.
 pub data Occupant { room: Size, square: Square }

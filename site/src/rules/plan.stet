@@ -3,9 +3,18 @@ import json { Json }
 import ./floor { Floor, Use }
 import ./grid { Scale, Square }
 import ./limits { Limits }
+import ./numbers
 import ./occupants { Allowance }
 
-pub type Millimeters = Int where 100 <= it <= 99_999, "Enter a width from 100 to 99,999 mm."
+pub type Millimeters = Int where 100 <= it <= 99_999
+
+pub const allowed_widths = "Enter a whole number from 100 to 99,999 mm, or leave it blank."
+
+// A blank is allowed, and means that no width was measured.
+pub fn read_width(typed: Str) -> Millimeters?? {
+  if typed.is_blank() { return some(none) }
+  some(some(try Millimeters.of(try numbers.read(typed))))
+}
 
 // A name belongs to whichever room has its square.
 pub data RoomName { square: Square, name: Text }
