@@ -1,9 +1,10 @@
 // The local limits, the floor area for each person, and the paper's scale.
 import ../rules/floor { Use }
 import ../rules/grid { Scale }
-import ../rules/limits { PeopleLimit, Rule, WalkLimit }
+import ../rules/limits { PeopleLimit, Rule }
 import ../rules/lines
 import ../rules/occupants
+import ../rules/walks { Meters, WalkLimit }
 import ../rules/wording
 import ../state/document
 import ./number_field { NumberField }
@@ -53,9 +54,9 @@ view WalkSetting(rule: Rule, limit: WalkLimit, on.enter: WalkLimit) {
     <NumberField
       label={limits.label(rule)}
       inputmode="decimal"
-      shown="{limit}"
-      read={limits.read_walk}
-      allowed={limits.allowed_walks}
+      shown="{Meters.units(limit.units / 1000)}"
+      read={walks.read_meters}
+      allowed={walks.allowed_meters}
       on.enter={on.enter(value)}
     />
   </Setting>

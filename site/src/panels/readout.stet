@@ -46,5 +46,5 @@ fn describe_walk(square: Square) -> Text? {
 
 fn describe_drill() -> Text {
   walking = drill.still_walking.with_noun("person is", "people are")
-  "After {Rule.walk.amount(drill.millimeters / 100)}, {walking} still walking."
+  "After {Rule.walk.amount(drill.millimeters / 100 * 100_000)}, {walking} still walking."
 }

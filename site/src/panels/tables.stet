@@ -1,6 +1,7 @@
 // The tables of rooms and doors, in which names, counts and measured widths are entered.
 import extra/data_table { column }
 import ../rules/grid
+import ../rules/limits { Rule }
 import ../rules/plan
 import ../rules/schedule { DoorRow, RoomRow }
 import ../rules/wording
@@ -90,7 +91,7 @@ pub view RoomCell(row: RoomRow, field: Str) {
     "people" => <People count={row.people} is_counted={row.is_counted}/>
     "walk" if row.people == 0 => "–"
     "walk" => <span class.over={row.is_over}>
-      if row.walk is some(walk) { "{walk} m" } else { "No way out" }
+      if row.walk is some(walk) { {Rule.walk.amount(walk)} } else { "No way out" }
     </span>
     "use" => "{row.use.label}"
     else => "{row.name}"

@@ -4,8 +4,8 @@ import uploads
 import widgets/menus
 import widgets/toasts
 import ../rules/grid
-import ../rules/limits { Meters }
 import ../rules/numbers
+import ../rules/walks { Meters }
 import ../state/document
 import ./number_field
 

@@ -12,7 +12,7 @@ import ./routes { Route, Routes }
 
 part proofs/evacuation
 
-// `length` is in tenths of a meter.
+// `length` is in micrometers.
 pub data Walk { start: Square, length: Int }
 
 // `through_doors` has a count for each door, and `longest_walks` has a walk for each room, which
@@ -75,10 +75,8 @@ pub spec fn loads_every_door(run: Evacuation, site: Building) -> Bool {
   }
 }
 
-// A route's length on the ground, rounded up to a tenth of a meter.
-pub spec fn in_tenths(route: Route, scale: Scale) -> Int {
-  (route.length * scale.millimeters + 99_999) / 100_000
-}
+// A route's exact length on the ground.
+pub spec fn in_micrometers(route: Route, scale: Scale) -> Int { route.length * scale.millimeters }
 
 // The walk is from the room's farthest square, and is only missing if no part of the room has a way
 // out.
@@ -89,7 +87,7 @@ pub spec fn is_longest(walk: Walk?, room: Room, found: Routes, scale: Scale) -> 
     and (every square in room.squares {
       found.at(square) is some(route) and route.length <= farthest.length
     })
-    and longest.length == in_tenths(farthest, scale)
+    and longest.length == in_micrometers(farthest, scale)
 }
 
 pub spec fn walks_from_every_room(run: Evacuation, site: Building) -> Bool {
@@ -170,12 +168,12 @@ pub fn evacuate(site: Building, blocked: Size?, gaps: [Gap], local: Limits) -> E
 pub fn walk_from(start: Square, found: Routes, scale: Scale) -> Walk? {
   claim match found.at(start) {
     some(route) =>
-      result is some(walk) and walk.start == start and walk.length == in_tenths(route, scale)
+      result is some(walk) and walk.start == start and walk.length == in_micrometers(route, scale)
     none => result is none
   }
 
   route = try found.at(start)
-  Walk { start, length: limits.walk_in_tenths(route.length * scale.millimeters) }
+  Walk { start, length: route.length * scale.millimeters }
 }
 
 // This starts at the room's farthest square, whether or not anyone happens to be drawn there.

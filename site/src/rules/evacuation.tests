@@ -12,11 +12,11 @@ test "blocking an exit sends its people to the next nearest" {
   site = site_of("EsssDs...E")
   open = run_of(site, none)
   expect open.headcount.at_exits == [3, 1] and open.through_doors == [0]
-  expect open.longest_walks.map(walk => walk?.length) == [30, 40, 30]
+  expect open.longest_walks.map(walk => walk?.length) == [3_000_000, 4_000_000, 3_000_000]
 
   blocked = run_of(site, 0)
   expect blocked.headcount.at_exits == [0, 4] and blocked.through_doors == [3]
-  expect blocked.longest_walks[0] == Walk { start: 1, length: 80 }
+  expect blocked.longest_walks[0] == Walk { start: 1, length: 8_000_000 }
 }
 
 test "nobody walks through a blocked exit to reach another" {
@@ -29,7 +29,8 @@ test "nobody walks through a blocked exit to reach another" {
 test "an empty room's walk isn't measured" {
   site = site_of("..ssDE")
   measured = run_of(site, none).readings(site).map(it => (it.place, it.rule, it.measured))
-  expect measured == [(:exit(0), :crowding, 2), (:door(0), :crowding, 2), (:room(1), :walk, 30)]
+  expect measured
+    == [(:exit(0), :crowding, 2), (:door(0), :crowding, 2), (:room(1), :walk, 3_000_000)]
 }
 
 test "a blocked exit takes nobody, and the others lose nobody" (dice: [u8; 63]) {

@@ -2,10 +2,11 @@ import random
 import ./building
 import ./floor { Floor, Tile, Use }
 import ./grid { Column, Row, Scale, Square }
-import ./limits { Limits, Meters, PeopleLimit, WalkLimit }
+import ./limits { Limits, PeopleLimit }
 import ./occupants { Allowance, SquareMeters }
 import ./painting { Stroke, Tool }
 import ./plan { Count, Millimeters, Plan }
+import ./walks { ExactMeters, WalkLimit }
 
 pub fn drawn(picture: Str) -> Floor {
   Floor.from_lines(picture.lines().map(line => Text(line))) else panic("the picture can't be read")
@@ -102,8 +103,8 @@ pub fn generated_plan(seed: u64) -> Plan {
 
   people = 1 + site.occupants.size
   plan.limits = Limits {
-    walk: WalkLimit(Meters.units(1 + near(edit dice, side / 8))),
-    blocked_walk: WalkLimit(Meters.units(1 + near(edit dice, side / 6))),
+    walk: WalkLimit(ExactMeters.units(1000 * (1 + near(edit dice, side / 8)))),
+    blocked_walk: WalkLimit(ExactMeters.units(1000 * (1 + near(edit dice, side / 6)))),
     crowding: PeopleLimit(near(edit dice, people)),
     blocked_crowding: PeopleLimit(near(edit dice, people)),
     dependence: PeopleLimit(near(edit dice, people / 2 + 1)),

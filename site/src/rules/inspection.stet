@@ -96,7 +96,7 @@ pub fn Inspection.too_far(self, blocked: Size?) -> List<Square> {
     result.has(square)
       == ((any room in @site.rooms { room.people > 0 and room.squares.has(square) })
         and @run(blocked).routes.at(square) is some(route)
-        and evacuation.in_tenths(route, @site.scale) > limit.units)
+        and evacuation.in_micrometers(route, @site.scale) > limit.units * 100)
   }
 
   run = @run(blocked)

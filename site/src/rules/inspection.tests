@@ -22,16 +22,37 @@ test "each exit is blocked in turn, and judged by the limits for that" {
   expect readings(Limits { blocked_walk: 7.9, blocked_crowding: 2 }) == [
     Reading { place: :exit(1), rule: :blocked_crowding, measured: 3, blocked: 0 },
     Reading { place: :door(0), rule: :blocked_crowding, measured: 3, blocked: 0 },
-    Reading { place: :room(0), rule: :blocked_walk, measured: 80, blocked: 0 },
+    Reading { place: :room(0), rule: :blocked_walk, measured: 8_000_000, blocked: 0 },
     Reading { place: :exit(0), rule: :blocked_crowding, measured: 3, blocked: 1 },
   ]
 }
 
 test "a warning isn't repeated for a blocked exit that doesn't change it" {
   expect readings(Limits { walk: 2, blocked_walk: 2 }) == [
-    Reading { place: :room(0), rule: :walk, measured: 30 },
-    Reading { place: :room(0), rule: :blocked_walk, measured: 80, blocked: 0 },
+    Reading { place: :room(0), rule: :walk, measured: 3_000_000 },
+    Reading { place: :room(0), rule: :blocked_walk, measured: 8_000_000, blocked: 0 },
   ]
+}
+
+test "nor is a long walk that a blocked exit leaves the same to a tenth of a meter" {
+  // It's 7 straight steps to exit A, and 5 diagonal ones to exit B.
+  picture = """
+    s......E
+    ......##
+    ......##
+    ......##
+    ......##
+    .....E##
+    """
+  source = Plan {
+    ..plan_of(drawn(picture)),
+    scale: :quarter_meter,
+    limits: Limits { walk: 1, blocked_walk: 1 },
+  }
+
+  report = inspect(source)
+  expect report.warnings_in(0).map(warning => warning.reading.measured) == [1_768_750]
+  expect report.warnings.map(warning => warning.reading.measured) == [1_750_000]
 }
 
 test "a place's warnings share one number" {
@@ -95,9 +116,14 @@ fn model_run(source: Plan, report: Inspection, blocked: Size?) -> List<Told> {
   exits = model.patches(tiles, tile => tile == :exit)
   walled: List<Int> = if blocked is some(exit) { exits[exit] } else { [] }
   (crowding, most, walk, longest) = if blocked is none {
-    (Rule.crowding, local.crowding, Rule.walk, local.walk.units)
+    (Rule.crowding, local.crowding, Rule.walk, local.walk.units * 100)
   } else {
-    (Rule.blocked_crowding, local.blocked_crowding, Rule.blocked_walk, local.blocked_walk.units)
+    (
+      Rule.blocked_crowding,
+      local.blocked_crowding,
+      Rule.blocked_walk,
+      local.blocked_walk.units * 100,
+    )
   }
 
   var all = List<Told>()
@@ -113,7 +139,7 @@ fn model_run(source: Plan, report: Inspection, blocked: Size?) -> List<Told> {
   for squares in model.patches(tiles, tile => tile is :room(use) and use != :corridor) {
     if model_count(source, squares) == 0 { continue }
     farthest = squares.filter_map(square => lengths.get(square)).max() else continue
-    measured = rounded_up(farthest * source.scale.millimeters, 100_000)
+    measured = farthest * source.scale.millimeters
     all.push(Told { squares, blocked, rule: walk, measured, limit: longest })
   }
 
@@ -167,6 +193,10 @@ test "a count that's too many doesn't hide a long walk that has the same digits"
     == ["80 people, over your limit of 3 people", "8.0 m, over your limit of 7.0 m"]
 }
 
+fn as_listed(warning: Told) -> Int {
+  rounded_up(warning.measured, if warning.rule is :walk | :blocked_walk { 100_000 } else { 1 })
+}
+
 fn expect_as_the_model(source: Plan) {
   report = inspect(source)
   usual = model_run(source, report, none)
@@ -177,7 +207,8 @@ fn expect_as_the_model(source: Plan) {
     over = model_run(source, report, exit)
     expect told(report, report.warnings_in(exit)) == over
     listed.append(over.filter(it => not usual.any(first => {
-      first.rule is not :area(_) and (first.squares, first.measured) == (it.squares, it.measured)
+      first.rule is not :area(_)
+        and (first.squares, as_listed(first)) == (it.squares, as_listed(it))
     })))
   }
 

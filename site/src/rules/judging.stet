@@ -5,9 +5,10 @@ import ./evacuation { Evacuation }
 import ./gaps
 import ./grid { Square }
 import ./headcount
-import ./limits { Limits, PeopleLimit, Place, Reading, WalkLimit, Warning }
+import ./limits { Limits, PeopleLimit, Place, Reading, Warning }
 import ./lines { Gap }
 import ./passages { Passage }
+import ./walks { WalkLimit }
 
 part proofs/judging
 
@@ -25,13 +26,18 @@ pub spec fn are_enough(
   }
 }
 
-// The reading has this run's figure for the place. It's from that run, or else from the one with
-// all exits open.
+// The reading has this run's figure for the place. Or else it's from the run with all exits open,
+// and has the same figure, which for a walk means the same when rounded up to a tenth of a meter.
 pub spec fn speaks_for(reading: Reading, run: Evacuation, site: Building, place: Place) -> Bool {
   reading.place == place
     and reading.rule is not :dependence | :area(_)
-    and run.figure_at(site, place) == reading.measured
-    and (reading.blocked == run.blocked or reading.blocked is none)
+    and run.figure_at(site, place) is some(figure)
+    and (reading.blocked == run.blocked and figure == reading.measured
+      or reading.blocked is none and roughly(place, figure) == roughly(place, reading.measured))
+}
+
+pub spec fn roughly(place: Place, figure: Int) -> Int {
+  if place is :room(_) { (figure + 99_999) / 100_000 } else { figure }
 }
 
 pub spec fn is_about(reading: Reading, passage: Passage) -> Bool {
@@ -99,7 +105,7 @@ pub spec fn keeps_within(
     and every room in site.rooms {
       every square in room.squares {
         if room.people > 0 and run.routes.at(square) is some(route) {
-          route.length * site.scale.millimeters <= walk.units * 100_000
+          route.length * site.scale.millimeters <= walk.units * 100
         }
       }
     }
@@ -169,13 +175,22 @@ pub fn gather_readings(
 
 // The places that have a warning with all exits open, and the figure that each one names.
 fn told_of(usual: [Reading], local: Limits) -> Set<(Place, Int)> {
-  claim every (place, measured) in result {
+  claim every (place, figure) in result {
     any reading in usual {
-      reading.place == place and reading.measured == measured and measured > local.of(reading.rule)
+      reading.place == place
+        and roughly(place, reading.measured) == figure
+        and reading.measured > local.of(reading.rule)
     }
   }
 
-  Set.of(limits.judge(usual, local).map(it => (it.reading.place, it.reading.measured)))
+  Set.of(limits.judge(usual, local).map(it => gist_of(it.reading)))
+}
+
+// Two readings with the same gist say the same thing. Walks go by tenths of a meter, whichever unit
+// they're shown in, or else switching it could add a warning.
+fn gist_of(reading: Reading) -> (Place, Int) {
+  is_walk = reading.place is :room(_)
+  (reading.place, if is_walk { walks.in_tenths(Size(reading.measured)) } else { reading.measured })
 }
 
 // A warning isn't repeated for each blocked exit that makes no difference to it.
@@ -184,9 +199,9 @@ fn untold(run: Evacuation, site: Building, told: Set<(Place, Int)>) -> List<Read
   claim every place: Place {
     if run.figure_at(site, place) is some(figure) {
       evacuation.has_one_for(result, place)
-        or any (at, measured) in told { at == place and measured == figure }
+        or any (at, measured) in told { at == place and measured == roughly(place, figure) }
     }
   }
 
-  run.readings(site).filter(it => not told.has((copy it.place, it.measured)))
+  run.readings(site).filter(it => not told.has(gist_of(it)))
 }

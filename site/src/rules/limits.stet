@@ -1,17 +1,12 @@
 // The local limits, and the warnings that a measurement over one of them raises.
+import json { Json }
 import ./grid { Square }
 import ./numbers
+import ./walks { ExactMeters, Meters, WalkLimit }
 
-pub type Meters = Decimal(1)
-pub type WalkLimit = Meters where 0.1 <= it <= 9999
 pub type PeopleLimit = Int where 0 <= it <= 999_999
 
-pub const allowed_walks = "Enter a distance from 0.1 to 9,999 m, with at most one decimal."
 pub const allowed_people = "Enter a whole number from 0 to 999,999."
-
-pub fn read_walk(typed: Str) -> WalkLimit? {
-  WalkLimit.of(Meters.units(try numbers.read(typed, places: 1)))
-}
 
 pub fn read_people(typed: Str) -> PeopleLimit? { PeopleLimit.of(try numbers.read(typed)) }
 
@@ -24,7 +19,34 @@ pub data Limits {
   dependence: PeopleLimit = 60,
 }
 
-// A walk is measured in tenths of a meter, crowding in people per meter of a door's width, and
+pub Limits is Json {
+  version = 2
+
+  fn upgrade(take old: LimitsV1) -> Limits {
+    Limits {
+      walk: ExactMeters.units(old.walk.units * 1000),
+      blocked_walk: ExactMeters.units(old.blocked_walk.units * 1000),
+      crowding: old.crowding,
+      blocked_crowding: old.blocked_crowding,
+      dependence: old.dependence,
+    }
+  }
+}
+
+// The limits as they were saved while a walk's had only one decimal.
+data LimitsV1 {
+  walk: WalkLimitV1 = 25,
+  blocked_walk: WalkLimitV1 = 45,
+  crowding: PeopleLimit = 200,
+  blocked_crowding: PeopleLimit = 250,
+  dependence: PeopleLimit = 60,
+}
+
+type WalkLimitV1 = Meters where 0.1 <= it <= 9999
+
+pub LimitsV1 is Json
+
+// A walk is measured in micrometers, crowding in people per meter of a door's width, and
 // dependence in people who have no other way out. The limit on a room's people is its own, and is
 // as many as its area holds.
 pub type Rule = walk | crowding | blocked_walk | blocked_crowding | dependence | area(holds: Size)
@@ -44,16 +66,16 @@ pub table label(rule: Rule) -> Str {
 }
 
 pub fn Limits.of(self, rule: Rule) -> Int {
-  claim if rule == :walk { result == @walk.units }
-  claim if rule == :blocked_walk { result == @blocked_walk.units }
+  claim if rule == :walk { result == @walk.units * 100 }
+  claim if rule == :blocked_walk { result == @blocked_walk.units * 100 }
   claim if rule == :crowding { result == @crowding }
   claim if rule == :blocked_crowding { result == @blocked_crowding }
   claim if rule == :dependence { result == @dependence }
   claim if rule is :area(holds) { result == holds }
 
   match rule {
-    :walk => @walk.units
-    :blocked_walk => @blocked_walk.units
+    :walk => walks.micrometers_in(@walk)
+    :blocked_walk => walks.micrometers_in(@blocked_walk)
     :crowding => @crowding
     :blocked_crowding => @blocked_crowding
     :dependence => @dependence
@@ -63,7 +85,11 @@ pub fn Limits.of(self, rule: Rule) -> Int {
 
 // How a measurement or a limit reads, digit by digit and with its unit.
 pub spec fn written(rule: Rule, value: Int) -> [u8] {
-  if rule is :walk | :blocked_walk { return "{value / 10}.{value % 10} m" }
+  if rule is :walk | :blocked_walk {
+    tenths = (value + 99_999) / 100_000
+    return "{tenths / 10}.{tenths % 10} m"
+  }
+
   people = decimal_with_commas(value) + if value == 1 { " person" } else { " people" }
   if rule is :dependence | :area(_) { people } else { people + " per meter" }
 }
@@ -72,22 +98,14 @@ pub fn Rule.amount(self, value: Int) -> Text {
   claim if value >= 0 { result == written(self, value) }
 
   match self {
-    :walk | :blocked_walk => "{Meters.units(value)} m"
+    :walk | :blocked_walk => "{Meters.units(walks.in_tenths(Size(value)))} m"
     :crowding | :blocked_crowding => "{value.with_noun("person", "people")} per meter"
     :dependence | :area(_) => value.with_noun("person", "people")
   }
 }
 
-// Measurements are rounded up to the last digit that a limit can have. So one is shown as over its
-// limit exactly when it really is.
-pub fn walk_in_tenths(micrometers: Size) -> Int {
-  claim every limit: WalkLimit {
-    (result > limit.units) == (micrometers > limit.units * 100_000)
-  }
-
-  micrometers.ceil_div(100_000)
-}
-
+// A load is rounded up to a whole person. So it's shown as over its limit exactly when it really
+// is.
 pub fn people_per_meter(people: Int, millimeters: Int) -> Int {
   require people >= 0 and millimeters > 0
   claim result == (people * 1000 + millimeters - 1) / millimeters

@@ -50,7 +50,7 @@ pub data Plan {
   counts: Counts = [],
 }
 
-pub Plan is Json
+pub Plan is Json { is_saved = true }
 
 // The local figures stay the same from one building to the next, so a new floor keeps them.
 pub fn Plan.with_figures_of(self, other: Plan) -> Plan {

@@ -29,6 +29,13 @@ test "a file from before there were counts has none, and one with too many can't
   expect (json.try_decode<Plan>(text) is not none) == is_read
 }
 
+test "a file from before walks were exact keeps its limits" {
+  older = `{"floor": [], "limits": {"walk": 27.5, "blocked_walk": 9999.0, "crowding": 1, "blocked_crowding": 2, "dependence": 3}}`
+  expect json.try_decode<Plan>(older)?.limits
+    == Limits { walk: 27.5, blocked_walk: 9999, crowding: 1, blocked_crowding: 2, dependence: 3 }
+  expect json.try_decode<Plan>(older.replace("27.5", "27.55")) is none
+}
+
 test "a count is a whole number from 0 to 50,000" {
   expect ["0", " 007 ", "1,200", "50000"].map(read_count) == [0, 7, 1200, 50_000]
   for typed in ["", "12.5", "12,5", ",", "-1", "50001", "1e2", "1 2", "lots", "9".repeat(30)] {

@@ -5,10 +5,10 @@ import ./capacity { Capacity }
 import ./evacuation { Evacuation }
 import ./floor { Use }
 import ./inspection { Inspection }
-import ./limits { Meters, Place }
+import ./limits { Place }
 import ./wording
 
-// `walk` is none if the room has no way out.
+// `walk` is in micrometers, and is none if the room has no way out.
 pub data RoomRow {
   index: Int,
   name: Text,
@@ -16,7 +16,7 @@ pub data RoomRow {
   area: F64,
   people: Int,
   is_counted: Bool,
-  walk: Meters?,
+  walk: Int?,
   is_over: Bool,
 }
 
@@ -74,7 +74,7 @@ pub fn rooms(report: Inspection, run: Evacuation) -> List<RoomRow> {
       area: F64(room.area) / 1_000_000.0,
       people: room.people,
       is_counted: room.is_counted,
-      walk: walk.map(tenths => Meters.units(tenths)),
+      walk,
       is_over: room.people > 0
         and (walk is none or (walk else 0) > report.limits.of(run.walk_rule())),
     }

@@ -35,7 +35,7 @@ test "a table marks a figure just when its run warns of it, and shows the same o
       warned = warning_at(:room(Size(row.index)), warnings)
       is_sealed = run.headcount.trapped.any(person => person.room == row.index)
       expect row.is_over == (warned is not none or is_sealed)
-      if row.is_over { expect row.walk?.units == warned }
+      if row.is_over { expect row.walk == warned }
     }
   }
 }

@@ -26,11 +26,11 @@ pub proof fn no_warning_means_within(run: Evacuation, site: Building, local: Lim
   prove every index, room in site.rooms {
     every square in room.squares {
       if room.people > 0 and run.routes.at(square) is some(route) {
-        route.length * site.scale.millimeters <= walk.units * 100_000
+        route.length * site.scale.millimeters <= walk.units * 100
       }
     }
   } by {
-    prove run.figure_at(site, :room(index)) is some(figure) and figure <= walk.units
+    prove run.figure_at(site, :room(index)) is some(figure) and figure <= walk.units * 100
   }
 }
 
