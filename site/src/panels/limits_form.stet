@@ -4,7 +4,7 @@ import ../rules/grid { Scale }
 import ../rules/limits { PeopleLimit, Rule }
 import ../rules/lines
 import ../rules/occupants
-import ../rules/walks { Meters, WalkLimit }
+import ../rules/walks { WalkLimit, WalkUnit }
 import ../rules/wording
 import ../state/document
 import ./number_field { NumberField }
@@ -54,9 +54,9 @@ view WalkSetting(rule: Rule, limit: WalkLimit, on.enter: WalkLimit) {
     <NumberField
       label={limits.label(rule)}
       inputmode="decimal"
-      shown="{Meters.units(limit.units / 1000)}"
-      read={walks.read_meters}
-      allowed={walks.allowed_meters}
+      shown={WalkUnit.meters.limit(walks.micrometers_in(limit)).number()}
+      read={WalkUnit.read(:meters, _)}
+      allowed={WalkUnit.meters.allowed}
       on.enter={on.enter(value)}
     />
   </Setting>

@@ -189,8 +189,8 @@ fn told_of(usual: [Reading], local: Limits) -> Set<(Place, Int)> {
 // Two readings with the same gist say the same thing. Walks go by tenths of a meter, whichever unit
 // they're shown in, or else switching it could add a warning.
 fn gist_of(reading: Reading) -> (Place, Int) {
-  is_walk = reading.place is :room(_)
-  (reading.place, if is_walk { walks.in_tenths(Size(reading.measured)) } else { reading.measured })
+  if reading.place is not :room(_) { return (reading.place, reading.measured) }
+  (reading.place, walks.rounded_up(Size(reading.measured), :decimeter).count)
 }
 
 // A warning isn't repeated for each blocked exit that makes no difference to it.

@@ -98,7 +98,7 @@ pub fn Rule.amount(self, value: Int) -> Text {
   claim if value >= 0 { result == written(self, value) }
 
   match self {
-    :walk | :blocked_walk => "{Meters.units(walks.in_tenths(Size(value)))} m"
+    :walk | :blocked_walk => walks.WalkUnit.meters.walk(Size(value)).text()
     :crowding | :blocked_crowding => "{value.with_noun("person", "people")} per meter"
     :dependence | :area(_) => value.with_noun("person", "people")
   }

@@ -30,7 +30,5 @@ test "large amounts are written in full" {
   expect texts(:dependence, 12_345) == ["12,345 people, over your limit of 1 person"]
 }
 
-expect walks.in_tenths(10_000_000) == 100
-expect walks.in_tenths(10_000_001) == 101
 expect people_per_meter(170, 850) == 200
 expect people_per_meter(171, 850) == 202

@@ -7,7 +7,89 @@ pub type Meters = Decimal(1)
 pub type ExactMeters = Decimal(4)
 pub type WalkLimit = ExactMeters where 0.1 <= it <= 9999
 
-pub const allowed_meters = "Enter a distance from 0.1 to 9,999 m, with at most one decimal."
+// What a figure's last digit counts.
+pub table Step  | micrometers: Size | places: Size | symbol: Str {
+  decimeter     | 100_000           | 1            | "m"
+  centimeter    | 10_000            | 2            | "m"
+  foot          | 304_800           | 0            | "ft"
+  tenth_of_foot | 30_480            | 1            | "ft"
+}
+
+pub table WalkUnit | label: Str | step: Step | allowed: Str {
+  meters           | "Meters"   | :decimeter | "Enter a distance from 0.1 to 9,999 m, with at most one decimal."
+  feet             | "Feet"     | :foot      | "Enter a whole number from 1 to 32,805 ft."
+}
+
+// A length as it's shown.
+pub data Figure { count: Size, step: Step }
+
+pub spec fn Figure.length(self) -> Int { @count * @step.micrometers }
+
+// How a figure reads, digit by digit and with its unit.
+pub spec fn Figure.written(self) -> [u8] {
+  match @step {
+    :decimeter => "{@count / 10}.{@count % 10} m"
+    :centimeter => "{@count / 100}.{@count % 100 / 10}{@count % 10} m"
+    :foot => "{@count} ft"
+    :tenth_of_foot => "{@count / 10}.{@count % 10} ft"
+  }
+}
+
+pub fn Figure.number(self) -> Text {
+  match @step {
+    :foot => "{@count}"
+    :decimeter | :tenth_of_foot => "{@count / 10}.{@count % 10}"
+    :centimeter => "{@count / 100}.{@count / 10 % 10}{@count % 10}"
+  }
+}
+
+pub fn Figure.text(self) -> Text {
+  claim result == @written()
+
+  "{@number()} {@step.symbol}"
+}
+
+pub fn rounded_up(micrometers: Size, step: Step) -> Figure {
+  claim result.step == step and 0 <= result.length() - micrometers < step.micrometers
+
+  Figure { count: micrometers.ceil_div(step.micrometers), step }
+}
+
+pub fn rounded_down(micrometers: Size, step: Step) -> Figure {
+  claim result.step == step and 0 <= micrometers - result.length() < step.micrometers
+
+  Figure { count: micrometers / step.micrometers, step }
+}
+
+// A half goes up.
+pub fn nearest(micrometers: Size, step: Step) -> Figure {
+  claim result.step == step
+  claim -step.micrometers < 2 * (result.length() - micrometers) <= step.micrometers
+
+  Figure { count: (Int(micrometers) + step.micrometers / 2) / step.micrometers, step }
+}
+
+// A walk by itself. In meters it's rounded up, so that it's never understated.
+pub fn WalkUnit.walk(self, micrometers: Size) -> Figure {
+  claim match self {
+    :meters => result == Figure { count: (micrometers + 99_999) / 100_000, step: :decimeter }
+    :feet => result == Figure { count: (micrometers + 152_400) / 304_800, step: :foot }
+  }
+
+  match self {
+    :meters => rounded_up(micrometers, @step)
+    :feet => nearest(micrometers, @step)
+  }
+}
+
+pub fn WalkUnit.limit(self, micrometers: Size) -> Figure {
+  claim match self {
+    :meters => result == Figure { count: (micrometers + 50_000) / 100_000, step: :decimeter }
+    :feet => result == Figure { count: (micrometers + 152_400) / 304_800, step: :foot }
+  }
+
+  nearest(micrometers, @step)
+}
 
 pub fn micrometers_in(limit: WalkLimit) -> Size {
   claim result == limit.units * 100
@@ -15,14 +97,19 @@ pub fn micrometers_in(limit: WalkLimit) -> Size {
   limit.units * 100
 }
 
-pub fn read_meters(typed: Str) -> WalkLimit? {
-  tenths = try numbers.read(typed, places: 1)
-  WalkLimit.of(ExactMeters.units(try tenths.checked_mul(1000)))
+// The limit that's this many feet, or tenths of a meter.
+pub fn WalkUnit.limit_of(self, count: Int) -> WalkLimit? {
+  claim (result is not none) == (1 <= count <= if self == :feet { 32_805 } else { 99_990 })
+
+  // It keeps the length that was typed, and reads as it was typed.
+  claim if result is some(limit) {
+    limit.units * 100 == count * (if self == :feet { 304_800 } else { 100_000 })
+      and @limit(micrometers_in(limit)).count == count
+  }
+
+  WalkLimit.of(ExactMeters.units(try count.checked_mul(@step.micrometers / 100)))
 }
 
-// A walk in meters is rounded up, so that it's never understated.
-pub fn in_tenths(micrometers: Size) -> Int {
-  claim (result - 1) * 100_000 < micrometers <= result * 100_000
-
-  micrometers.ceil_div(100_000)
+pub fn WalkUnit.read(self, typed: Str) -> WalkLimit? {
+  @limit_of(try numbers.read(typed, places: @step.places))
 }
