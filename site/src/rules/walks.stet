@@ -113,3 +113,61 @@ pub fn WalkUnit.limit_of(self, count: Int) -> WalkLimit? {
 pub fn WalkUnit.read(self, typed: Str) -> WalkLimit? {
   @limit_of(try numbers.read(typed, places: @step.places))
 }
+
+// A walk that's over its limit, and that limit, as a warning names them. Where the usual figures
+// wouldn't show the excess, they get one more digit, and are rounded away from each other.
+pub fn WalkUnit.excess(self, walk: Size, limit: Size) -> (Figure, Figure) {
+  require walk > limit
+  claim result.0.length() > result.1.length()
+  claim if @walk(walk).count > @limit(limit).count { result == (@walk(walk), @limit(limit)) }
+
+  // Both are in this unit, and neither is as much as one of its steps from the truth.
+  claim result.0.is_close_to(walk, self) and result.1.is_close_to(limit, self)
+
+  // A limit that was typed in this unit reads as it was typed.
+  claim if limit % @step.micrometers == 0 { result.1 == @limit(limit) }
+
+  usual = (@walk(walk), @limit(limit))
+  if usual.0.count > usual.1.count { return usual }
+  match self {
+    :meters => (usual.0, rounded_down(limit, :centimeter))
+    :feet => {
+      is_whole = limit % @step.micrometers == 0
+      (
+        rounded_up(walk, :tenth_of_foot),
+        rounded_down(limit, if is_whole { :foot } else { :tenth_of_foot }),
+      )
+    }
+  }
+}
+
+pub spec fn Figure.is_close_to(self, micrometers: Int, unit: WalkUnit) -> Bool {
+  (@step is :foot | :tenth_of_foot) == (unit == :feet)
+    and -unit.step.micrometers < @length() - micrometers < unit.step.micrometers
+}
+
+// A walk that's judged by this limit. It has its warning's figure if it's over, and otherwise is
+// never shown above the limit.
+pub fn WalkUnit.judged(self, walk: Size, limit: Size) -> Figure {
+  claim result.is_close_to(walk, self)
+  claim if walk > limit {
+    result == @excess(walk, limit).0
+  } else {
+    result.length() <= @limit(limit).length()
+  }
+
+  claim if (walk > limit) == (@walk(walk).count > @limit(limit).count) { result == @walk(walk) }
+
+  if walk > limit { return @excess(walk, limit).0 }
+  Figure { count: min(@walk(walk).count, @limit(limit).count), step: @step }
+}
+
+// For someone who never chooses Feet, a walk is always rounded up to a tenth of a meter, and a
+// limit is just what was typed.
+pub proof fn meters_alone_need_no_more_digits(walk: Size, limit: Size) {
+  require limit % 100_000 == 0
+  claim WalkUnit.meters.judged(walk, limit) == rounded_up(walk, :decimeter)
+  claim if walk > limit {
+    WalkUnit.meters.excess(walk, limit).1 == Figure { count: limit / 100_000, step: :decimeter }
+  }
+}

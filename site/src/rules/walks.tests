@@ -30,3 +30,26 @@ test "a limit in feet is a whole number from 1 to 32,805" {
     expect WalkUnit.feet.read(typed) is none
   }
 }
+
+test "an excess gets one more digit only where the usual figures would hide it" {
+  cases: List<(WalkUnit, Size, Size, Text)> = [
+    (:feet, 27_584_400, 27_432_000, "91 ft > 90 ft"),
+    (:feet, 27_584_399, 27_432_000, "90.5 ft > 90 ft"),
+    (:feet, 27_432_001, 27_432_000, "90.1 ft > 90 ft"),
+    (:feet, 45_050_000, 45_000_000, "147.9 ft > 147.6 ft"),
+    (:meters, 22_900_001, 22_860_000, "23.0 m > 22.9 m"),
+    (:meters, 22_870_000, 22_860_000, "22.9 m > 22.86 m"),
+    (:meters, 3_070_000, 3_050_000, "3.1 m > 3.05 m"),
+  ]
+  for (unit, walk, limit, text) in cases {
+    (over, most) = unit.excess(walk, limit)
+    expect "{over.text()} > {most.text()}" == text and unit.judged(walk, limit) == over
+  }
+}
+
+test "a walk that's within its limit isn't shown above it" {
+  // The limit is 90 ft, which reads 27.4 m.
+  expect [27_300_001, 27_432_000, 27_432_001].map(
+    walk => WalkUnit.meters.judged(Size(walk), 27_432_000).text()
+  ) == ["27.4 m", "27.4 m", "27.5 m"]
+}
