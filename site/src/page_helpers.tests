@@ -31,6 +31,18 @@ pub fn measures(tab: BrowserTab) -> List<Text> {
   tab.texts(css(".side-panel .measure"))
 }
 
+// The unit is "meters" or "feet".
+pub fn choose_walks_in(tab: BrowserTab, unit: Str) {
+  tab.click("Limits")
+  tab.type("Walks in", unit)
+}
+
+// The unit that's chosen, and what's in the fields of the two walk limits.
+pub fn walk_limits(tab: BrowserTab) -> List<Text> {
+  tab.click("Limits")
+  ["Walks in", "Longest walk", "Longest walk with an exit blocked"].map(field => tab.value(field))
+}
+
 pub fn enter_count(tab: BrowserTab, room: Str, count: Str) {
   tab.click("Rooms")
   enter(tab, "Count of {room}", count)

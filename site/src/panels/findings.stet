@@ -64,7 +64,7 @@ pub view FindingTitle(report: Inspection, finding: Finding) {
 
 pub view WarningText(report: Inspection, warning: Warning) {
   <strong>{wording.heading(report, warning)}</strong>
-  <span class="measure">{warning.text()}</span>
+  <span class="measure">{warning.text(report.limits.walks_in)}</span>
   <small>{wording.explanation(report, warning)}</small>
 }
 

@@ -16,6 +16,7 @@ pub view LimitsForm() {
   <p class="muted">"The starting values are only examples. Enter those from your local code."</p>
   <fieldset class="settings">
     <legend>"Limits"</legend>
+    <UnitChoice/>
     <WalkSetting
       rule={:walk}
       limit={@local.walk}
@@ -49,14 +50,29 @@ pub view LimitsForm() {
   <ScaleChoice/>
 }
 
+view UnitChoice() {
+  <label class="setting">
+    <span>"Walks in"</span>
+    <select
+      value={document.current.limits.walks_in}
+      on.change={document.change(it => it.limits.walks_in = value)}
+    >
+      for unit in WalkUnit.all { <option value={unit.name}>{unit.label}</option> }
+    </select>
+  </label>
+}
+
 view WalkSetting(rule: Rule, limit: WalkLimit, on.enter: WalkLimit) {
-  <Setting label={limits.label(rule)} unit="m">
+  live unit = document.current.limits.walks_in
+
+  <Setting label={limits.label(rule)} unit={@unit.step.symbol}>
     <NumberField
+      key={@unit}
       label={limits.label(rule)}
-      inputmode="decimal"
-      shown={WalkUnit.meters.limit(walks.micrometers_in(limit)).number()}
-      read={WalkUnit.read(:meters, _)}
-      allowed={WalkUnit.meters.allowed}
+      inputmode={if @unit == :feet { "numeric" } else { "decimal" }}
+      shown={@unit.limit(walks.micrometers_in(limit)).number()}
+      read={WalkUnit.read(@unit, _)}
+      allowed={@unit.allowed}
       on.enter={on.enter(value)}
     />
   </Setting>

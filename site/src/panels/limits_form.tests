@@ -4,8 +4,9 @@ import ../rules/limits { Rule }
 
 with test_tabs
 
+// The choice of unit comes before the first.
 fn limit_field(position: Int) -> Text {
-  css(".settings:first-of-type label:nth-of-type({position}) input")
+  css(".settings:first-of-type label:nth-of-type({position + 1}) input")
 }
 
 test "the warnings quote the limits that were entered" {

@@ -2,8 +2,8 @@
 import ../rules/evacuation
 import ../rules/grid { Square }
 import ../rules/headcount
-import ../rules/limits { Rule }
 import ../rules/painting { Stroke }
+import ../rules/walks
 import ../rules/wording
 import ../state/document
 import ../state/drill
@@ -37,14 +37,22 @@ fn describe_size(stroke: Stroke) -> Text {
 }
 
 fn describe_walk(square: Square) -> Text? {
-  (site, routes) = (document.report.site, document.report.run(review.blocked).routes)
-  place = wording.place_name(document.report, try document.report.place_at(square))
-  walk = evacuation.walk_from(square, routes, site.scale) else return "{place}: no way out"
-  exit = try headcount.exit_from(square, routes, site.exit_regions)
-  "{place}: {Rule.walk.amount(walk.length)} to exit {site.exits[exit].tag}"
+  (site, run) = (document.report.site, document.report.run(review.blocked))
+  place = try document.report.place_at(square)
+  name = wording.place_name(document.report, place)
+  walk = evacuation.walk_from(square, run.routes, site.scale) else return "{name}: no way out"
+  exit = try headcount.exit_from(square, run.routes, site.exit_regions)
+  length = wording.walk(document.report, run, place, Size(walk.length))
+  "{name}: {length} to exit {site.exits[exit].tag}"
 }
 
 fn describe_drill() -> Text {
+  micrometers = Size(drill.millimeters * 1000)
+  walked = match document.current.limits.walks_in {
+    :meters => walks.rounded_down(micrometers, :decimeter)
+    :feet => walks.nearest(micrometers, :foot)
+  }
+
   walking = drill.still_walking.with_noun("person is", "people are")
-  "After {Rule.walk.amount(drill.millimeters / 100 * 100_000)}, {walking} still walking."
+  "After {walked.text()}, {walking} still walking."
 }

@@ -1,7 +1,6 @@
 // The tables of rooms and doors, in which names, counts and measured widths are entered.
 import extra/data_table { column }
 import ../rules/grid
-import ../rules/limits { Rule }
 import ../rules/plan
 import ../rules/schedule { DoorRow, RoomRow }
 import ../rules/wording
@@ -90,9 +89,7 @@ pub view RoomCell(row: RoomRow, field: Str) {
     "area" => "{row.area.to_fixed(1)}"
     "people" => <People count={row.people} is_counted={row.is_counted}/>
     "walk" if row.people == 0 => "–"
-    "walk" => <span class.over={row.is_over}>
-      if row.walk is some(walk) { {Rule.walk.amount(walk)} } else { "No way out" }
-    </span>
+    "walk" => <span class.over={row.is_over}>{row.walk_text}</span>
     "use" => "{row.use.label}"
     else => "{row.name}"
   }

@@ -97,7 +97,8 @@ test "an empty sheet has nothing to report" { expect inspect(plan_of(drawn("")))
 test "a run's own warnings and distant squares go by the limits for that run" {
   report =
     inspect(Plan { ..plan_of(drawn("EsssD....E")), limits: Limits { walk: 2, blocked_walk: 2.5 } })
-  expect report.warnings_in(1).map(warning => warning.text()) == ["3.0 m, over your limit of 2.5 m"]
+  expect report.warnings_in(1).map(warning => warning.text(:meters))
+    == ["3.0 m, over your limit of 2.5 m"]
   expect report.too_far(none) == [3] and report.too_far(0) == [1, 2, 3]
 }
 
@@ -189,7 +190,7 @@ test "a count that's too many doesn't hide a long walk that has the same digits"
   var source = Plan { ..plan_of(drawn("EsssD....E")), limits: Limits { blocked_walk: 7 } }
   source.limits.dependence = 100
   expect source.set_count([1, 2, 3], 80)
-  expect inspect(source).warnings.map(warning => warning.text())
+  expect inspect(source).warnings.map(warning => warning.text(:meters))
     == ["80 people, over your limit of 3 people", "8.0 m, over your limit of 7.0 m"]
 }
 

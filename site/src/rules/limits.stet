@@ -2,7 +2,7 @@
 import json { Json }
 import ./grid { Square }
 import ./numbers
-import ./walks { ExactMeters, Meters, WalkLimit }
+import ./walks { ExactMeters, Meters, WalkLimit, WalkUnit }
 
 pub type PeopleLimit = Int where 0 <= it <= 999_999
 
@@ -10,13 +10,15 @@ pub const allowed_people = "Enter a whole number from 0 to 999,999."
 
 pub fn read_people(typed: Str) -> PeopleLimit? { PeopleLimit.of(try numbers.read(typed)) }
 
-// The defaults are examples, and aren't taken from any one code.
+// The defaults are examples, and aren't taken from any one code. `walks_in` is only for
+// showing and typing lengths, and plays no part in judging them.
 pub data Limits {
   walk: WalkLimit = 25,
   blocked_walk: WalkLimit = 45,
   crowding: PeopleLimit = 200,
   blocked_crowding: PeopleLimit = 250,
   dependence: PeopleLimit = 60,
+  walks_in: WalkUnit = :meters,
 }
 
 pub Limits is Json {
@@ -83,24 +85,24 @@ pub fn Limits.of(self, rule: Rule) -> Int {
   }
 }
 
-// How a measurement or a limit reads, digit by digit and with its unit.
+// How a number of people reads, digit by digit and with its unit.
 pub spec fn written(rule: Rule, value: Int) -> [u8] {
-  if rule is :walk | :blocked_walk {
-    tenths = (value + 99_999) / 100_000
-    return "{tenths / 10}.{tenths % 10} m"
-  }
-
   people = decimal_with_commas(value) + if value == 1 { " person" } else { " people" }
   if rule is :dependence | :area(_) { people } else { people + " per meter" }
 }
 
-pub fn Rule.amount(self, value: Int) -> Text {
+fn Rule.people(self, value: Int) -> Text {
   claim if value >= 0 { result == written(self, value) }
 
-  match self {
-    :walk | :blocked_walk => walks.WalkUnit.meters.walk(Size(value)).text()
-    :crowding | :blocked_crowding => "{value.with_noun("person", "people")} per meter"
-    :dependence | :area(_) => value.with_noun("person", "people")
+  people = value.with_noun("person", "people")
+  if self is :dependence | :area(_) { people } else { "{people} per meter" }
+}
+
+pub fn Limits.text_of(self, rule: Rule) -> Text {
+  if rule is :walk | :blocked_walk {
+    @walks_in.limit(Size(@of(rule))).text()
+  } else {
+    rule.people(@of(rule))
   }
 }
 
@@ -139,15 +141,25 @@ pub type Warning { pub readonly reading: Reading, pub readonly limit: Int }
   claim @reading.measured > @limit
   claim @limit >= 0
 
-pub fn Warning.text(self) -> Text {
+pub fn Warning.text(self, walks_in: WalkUnit) -> Text {
   // The measured value comes first, and it's the limit that's called the limit.
-  claim result
-    == written(@reading.rule, @reading.measured)
-      + ", over your limit of "
-      + written(@reading.rule, @limit)
+  claim if @reading.rule is :walk | :blocked_walk {
+    (walk, limit) = walks_in.excess(Size(@reading.measured), Size(@limit))
+    result == walk.written() + ", over your limit of " + limit.written()
+  } else {
+    result
+      == written(@reading.rule, @reading.measured)
+        + ", over your limit of "
+        + written(@reading.rule, @limit)
+  }
 
   rule = @reading.rule
-  "{rule.amount(@reading.measured)}, over your limit of {rule.amount(@limit)}"
+  if rule is :walk | :blocked_walk {
+    (walk, limit) = walks_in.excess(Size(@reading.measured), Size(@limit))
+    return "{walk.text()}, over your limit of {limit.text()}"
+  }
+
+  "{rule.people(@reading.measured)}, over your limit of {rule.people(@limit)}"
 }
 
 pub fn Warning.is_long_walk_from(self, room: Size) -> Bool {

@@ -7,7 +7,7 @@ const limits = Limits {
 }
 
 fn texts(rule: Rule, measured: Int) -> List<Text> {
-  judge([Reading { place: :room(0), rule, measured }], limits).map(warning => warning.text())
+  judge([Reading { place: :room(0), rule, measured }], limits).map(warning => warning.text(:meters))
 }
 
 test "each rule warns just above its own limit, and names both numbers" {

@@ -8,7 +8,7 @@ import ./inspection { Inspection }
 import ./limits { Place }
 import ./wording
 
-// `walk` is in micrometers, and is none if the room has no way out.
+// `walk` is in micrometers, to sort by, and is none if the room has no way out.
 pub data RoomRow {
   index: Int,
   name: Text,
@@ -17,6 +17,7 @@ pub data RoomRow {
   people: Int,
   is_counted: Bool,
   walk: Int?,
+  walk_text: Text,
   is_over: Bool,
 }
 
@@ -75,6 +76,11 @@ pub fn rooms(report: Inspection, run: Evacuation) -> List<RoomRow> {
       people: room.people,
       is_counted: room.is_counted,
       walk,
+      walk_text: if walk is some(length) {
+        wording.walk(report, run, :room(index), Size(length))
+      } else {
+        "No way out"
+      },
       is_over: room.people > 0
         and (walk is none or (walk else 0) > report.limits.of(run.walk_rule())),
     }

@@ -13,6 +13,16 @@ pub fn width(millimeters: Int) -> Text { "{millimeters.with_commas()} mm" }
 
 pub fn meters(millimeters: Int) -> Text { "{F64(millimeters) / 1000.0} m" }
 
+// A walk from this place, in that run. Only one from a room with people in it is judged.
+pub fn walk(report: Inspection, run: Evacuation, from: Place, micrometers: Size) -> Text {
+  unit = report.limits.walks_in
+  if from is :room(index) and report.site.rooms[index].people > 0 {
+    unit.judged(micrometers, Size(report.limits.of(run.walk_rule()))).text()
+  } else {
+    unit.walk(micrometers).text()
+  }
+}
+
 pub fn floor_name(source: Plan) -> Text {
   if source.name.is_blank() { "Unnamed floor" } else { source.name }
 }
@@ -121,7 +131,7 @@ pub fn held_by(report: Inspection, hold: Hold) -> Text {
     cause.add(" with exit {report.site.exits[exit].tag} blocked")
   }
 
-  "Held back by {cause}. One more makes {warning.text()}."
+  "Held back by {cause}. One more makes {warning.text(report.limits.walks_in)}."
 }
 
 pub type Verdict = nobody_inside | no_exit | trapped(Int) | needs_attention(Int) | clear

@@ -72,7 +72,7 @@ pub view Figures(source: Plan) {
       <h3>"Your limits"</h3>
       <dl>
         for index, rule in limits.floor_rules key index {
-          <div><dt>{limits.label(rule)}</dt><dd>{rule.amount(source.limits.of(rule))}</dd></div>
+          <div><dt>{limits.label(rule)}</dt><dd>{source.limits.text_of(rule)}</dd></div>
         }
       </dl>
     </div>

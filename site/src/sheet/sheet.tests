@@ -101,7 +101,7 @@ test "the page and the sheet show every warning, count and trapped room of a gen
   tab = open_tab("/")
   tab.store(:local, "plan", json.encode(source))
   tab.reload()
-  texts = report.warnings.map(warning => warning.text()).sorted()
+  texts = report.warnings.map(warning => warning.text(source.limits.walks_in)).sorted()
   expect measures(tab).sorted() == texts
   expect tab.count(css(".side-panel .trapped-list li")) == wording.trapped_list(report).size
 
