@@ -156,3 +156,23 @@ test "a walk that's over by less than half a foot still reads as over" {
   choose_walks_in(tab, "meters")
   expect long_walks(tab) == ["27.6 m, over your limit of 27.4 m"]
 }
+
+test "typing the figure that a limit shows makes that its length, and passing through doesn't" {
+  set_time_limit(2m)
+  tab = open_in_feet()
+
+  // Asking for a size moves the test to Chromium, which decides when a field has changed.
+  _ = tab.bounding_box(css(".canvas"))
+  field = "Longest walk with an exit blocked"
+  key = each("enter", "tab")
+  tab.focus(field)
+  tab.press(key)
+  choose_walks_in(tab, "meters")
+  expect tab.value(field) == "45.0"
+
+  choose_walks_in(tab, "feet")
+  tab.type(field, "148")
+  tab.press(key)
+  choose_walks_in(tab, "meters")
+  expect tab.value(field) == "45.1"
+}

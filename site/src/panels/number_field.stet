@@ -10,19 +10,32 @@ pub view NumberField<T: Copy + Owned + Equal>(
   on.enter: T,
   ...input,
 ) {
+  var draft: Text? = none
+
   // An entry stays as it was spelled, for as long as it's the value.
   var accepted: Text? = none
+  live settled = if @accepted is some(typed) and read(typed) == read(shown) {
+    Text(typed)
+  } else {
+    Text(shown)
+  }
 
-  fn enter(typed: Str) {
+  fn finish() {
+    typed = @draft.take() else return
     entry = read(typed) else return refuse(label, allowed)
-    @accepted = Text(typed)
+    @accepted = typed
     on.enter(entry)
   }
 
+  // The browser tells of no change if what's typed is what was shown. But that may have been
+  // rounded from another unit, and then typing it does change the value.
   <input
     aria-label={label}
-    value={if @accepted is some(typed) and read(typed) == read(shown) { typed } else { shown }}
-    on.change={enter(value)}
+    value={@draft else @settled}
+    on.input={@draft = value}
+    on.change={finish()}
+    on.keydown.enter={finish()}
+    on.blur={finish()}
     ...
   />
 }
