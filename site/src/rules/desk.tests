@@ -1,5 +1,5 @@
 import ./floor { Floor }
-import ./helpers { generated_plan }
+import ./helpers { generated_plan, in_feet }
 
 test "a sample or a blank floor isn't the inspector's work, whatever its figures" (seed: u64) {
   for source in [
@@ -8,6 +8,7 @@ test "a sample or a blank floor isn't the inspector's work, whatever its figures
     Plan { name: "Annex", floor: Floor() },
   ] {
     expect not is_own_work(source.with_figures_of(generated_plan(seed)))
+    expect not is_own_work(in_feet(source, seed))
   }
 }
 

@@ -147,6 +147,18 @@ pub fn with_counts(take source: Plan, seed: u64) -> Plan {
   source
 }
 
+// Chooses Feet, and may enter either walk limit in them, near what such a floor measures.
+pub fn in_feet(take source: Plan, seed: u64) -> Plan {
+  var dice = random.new(seed)
+  most = source.scale.millimeters / 20
+  source.limits.walks_in = :feet
+  if dice.chance(0.7) { source.limits.walk = feet(1 + dice.below(most / 2)) }
+  if dice.chance(0.7) { source.limits.blocked_walk = feet(1 + dice.below(most)) }
+  source
+}
+
+fn feet(count: Int) -> WalkLimit { WalkLimit(ExactMeters.units(count * 3048)) }
+
 fn near(edit dice: random.Rng, most: Int) -> Int {
   if dice.below(3) == 0 { 9999 } else { dice.below(most) }
 }

@@ -1,4 +1,6 @@
-import ./helpers { HoleSize, divided, drawn, generated_plan, numbers, plan_of, with_counts }
+import ./helpers {
+  HoleSize, divided, drawn, generated_plan, in_feet, numbers, plan_of, with_counts,
+}
 import ./limits { Reading, Rule }
 import ./model
 
@@ -184,6 +186,22 @@ test "the warnings are just those of a slow model, in every run" (seed: u64) {
 
 test "with counts, the warnings are still just those of the slow model" (seed: u64) {
   expect_as_the_model(with_counts(generated_plan(seed), seed))
+}
+
+test "with limits in feet, the warnings are still just those of the slow model" (seed: u64) {
+  expect_as_the_model(in_feet(generated_plan(seed), seed))
+}
+
+test "switching between Meters and Feet never adds or removes a warning" (seed: u64) {
+  var source = in_feet(with_counts(generated_plan(seed), seed), seed)
+  before = inspect(source)
+  source.limits.walks_in = :meters
+  after = inspect(source)
+  expect after.warnings == before.warnings
+  for run in [after.open] + after.blocked {
+    expect after.warnings_in(run.blocked) == before.warnings_in(run.blocked)
+    expect after.too_far(run.blocked) == before.too_far(run.blocked)
+  }
 }
 
 test "a count that's too many doesn't hide a long walk that has the same digits" {

@@ -1,8 +1,10 @@
-import ./helpers { drawn, generated_plan, plan_of, with_counts }
+import ./helpers { drawn, generated_plan, in_feet, plan_of, with_counts }
 
 test "a saved plan reads back with all its figures" (seed: u64, name: Text, room_name: RoomName) {
   saved = Plan { ..with_counts(generated_plan(seed), seed), name, room_names: [room_name] }
-  expect json.try_decode<Plan>(json.encode(saved)) == saved
+  for source in [saved, in_feet(saved, seed)] {
+    expect json.try_decode<Plan>(json.encode(source)) == source
+  }
 }
 
 test "a new floor takes the limits and areas of the last, and nothing else" (seed: u64, next: u64) {

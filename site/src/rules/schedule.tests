@@ -1,4 +1,4 @@
-import ./helpers { generated_plan }
+import ./helpers { generated_plan, in_feet }
 import ./limits { Warning }
 
 fn warning_at(place: Place, warnings: [Warning]) -> Int? {
@@ -36,6 +36,28 @@ test "a table marks a figure just when its run warns of it, and shows the same o
       is_sealed = run.headcount.trapped.any(person => person.room == row.index)
       expect row.is_over == (warned is not none or is_sealed)
       if row.is_over { expect row.walk == warned }
+    }
+  }
+}
+
+fn number_in(figure: Str) -> F64 { figure.cut(' ').0.to_float() else panic("it isn't a figure") }
+
+test "in either unit, a room's walk reads as its warning does, and as over just when it is" (
+  seed: u64,
+) {
+  var source = in_feet(generated_plan(seed), seed)
+  source.limits.walks_in = each(:meters, :feet)
+  report = inspection.inspect(source)
+  for run in [report.open] + report.blocked {
+    warnings = report.warnings_in(run.blocked)
+    for row in rooms(report, run).filter(it => it.people > 0 and it.walk is not none) {
+      if warnings.first_where(it => it.is_long_walk_from(Size(row.index))) is some(warning) {
+        text = warning.text(source.limits.walks_in)
+        (walk, limit) = text.cut_text(", over your limit of ")
+        expect row.walk_text == walk and number_in(walk) > number_in(limit else "")
+      } else {
+        expect number_in(row.walk_text) <= number_in(source.limits.text_of(run.walk_rule()))
+      }
     }
   }
 }

@@ -2,7 +2,8 @@ import json
 import random
 import test_tabs { BrowserTab, css, open_tab }
 import ../page_helpers {
-  annex_warning, enter, enter_count, measures, open_annex, paint, tally, verdict, width_of_exit_a,
+  annex_warning, choose_walks_in, enter, enter_count, measures, open_annex, paint, tally, verdict,
+  walk_limits, width_of_exit_a,
 }
 import ../rules/helpers { hall_with_holes }
 import ../rules/samples
@@ -130,6 +131,49 @@ test "a copy that was saved before there were counts opens with none" {
   expect not older.contains("counts")
   open_file(tab, older)
   expect count_of_main_hall(tab) == "" and tally(tab).last() == "Total 458"
+}
+
+test "Feet and a limit in them go with New and with a saved copy" {
+  set_time_limit(2m)
+  tab = open_tab("/")
+  choose_walks_in(tab, "feet")
+  enter(tab, "Longest walk", "75")
+  tab.click("Save a copy")
+  start(tab, "Sample: cellar club")
+  expect walk_limits(tab) == ["feet", "75", "148"] and offered(tab) == []
+
+  other = open_tab("/", browser: "laptop")
+  open_file(other, tab.downloads()[0].body)
+  expect walk_limits(other) == ["feet", "75", "148"]
+}
+
+test "the previous floor comes back in its own unit" {
+  set_time_limit(2m)
+  tab = open_annex()
+  choose_walks_in(tab, "feet")
+  enter(tab, "Longest walk", "75")
+  start(tab, "Blank floor")
+  choose_walks_in(tab, "meters")
+  tab.reload()
+  start(tab, "Previous floor: Annex")
+  expect walk_limits(tab) == ["feet", "75", "148"]
+}
+
+test "a plan that was saved before there were feet opens in meters, with its limits" {
+  set_time_limit(2m)
+  older = `{"name":"Shed","floor":["ssE"],"scale":"half_meter","limits":{"walk":27.5,"blocked_walk":40.0,"crowding":200,"blocked_crowding":250,"dependence":60},"allowances":[],"room_names":[],"widths":[],"counts":[]}`
+  tab = open_tab("/")
+  choose_walks_in(tab, "feet")
+  match each("file", "plan", "previous_plan") {
+    "file" => open_file(tab, older)
+    key => {
+      tab.store(:local, key, older)
+      tab.reload()
+      if key == "previous_plan" { start(tab, "Previous floor: Shed") }
+    }
+  }
+
+  expect walk_limits(tab) == ["meters", "27.5", "40.0"]
 }
 
 test "a file that isn't a plan changes nothing" {
