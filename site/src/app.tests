@@ -71,6 +71,7 @@ test "help opens from its key, and closes again" with test_tabs {
   expect tab.is_visible("How it works")
   expect tab.texts(css(".help li b"))[2..5]
     == ["Enter any head counts", "Read the findings.", "See how many it may hold"]
+  expect tab.has_text(css(".help"), "choose Feet for “Walks in”")
   tab.click("Close")
   expect not tab.is_visible("How it works")
 }

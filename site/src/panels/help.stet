@@ -16,7 +16,9 @@ pub view HelpDialog() {
           "Drag out rooms, and then put doors between them and exits in the outside walls."
         </li>
         <li>
-          <b>"Enter your limits, "</b>"and the floor area for each person, from your local code."
+          <b>"Enter your limits, "</b>"and the floor area for each person, from your local code. "
+          "If it gives walks in feet, choose Feet for “Walks in”. Widths, areas and loads stay metric. "
+          "Switching changes no warning, and one that's only just over its limit has one more digit."
         </li>
         <li>
           <b>"Enter any head counts "</b>
