@@ -54,7 +54,7 @@ button.warning-line:hover { background: var(--muted) }
 .settings { display: grid; gap: 6px; min-width: 0; margin: 0; padding: 0; border: none }
 .settings legend { margin-bottom: 6px; padding: 0; font-size: 1.05em; font-weight: 650 }
 .setting { grid-template-columns: minmax(0, 1fr) 8.2rem; align-items: center; gap: 12px; font-weight: 400 }
-.setting > .input { grid-column: 2 }
+.setting > :is(.input, select) { grid-column: 2 }
 .setting small { display: block; color: var(--muted-foreground) }
 .setting .swatch { margin-right: 8px; vertical-align: -2px }
 .setting input { width: 100%; min-width: 0; text-align: end }

@@ -17,8 +17,7 @@ pub view HelpDialog() {
         </li>
         <li>
           <b>"Enter your limits, "</b>"and the floor area for each person, from your local code. "
-          "If it gives walks in feet, choose Feet for “Walks in”. Widths, areas and loads stay metric. "
-          "Switching changes no warning, and one that's only just over its limit has one more digit."
+          "If it gives walks in feet, choose Feet for “Walks in”. The rest stays metric."
         </li>
         <li>
           <b>"Enter any head counts "</b>
