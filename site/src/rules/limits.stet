@@ -99,6 +99,13 @@ fn Rule.people(self, value: Int) -> Text {
 }
 
 pub fn Limits.text_of(self, rule: Rule) -> Text {
+  claim result
+    == if rule is :walk | :blocked_walk {
+      @walks_in.limit(Size(@of(rule))).written()
+    } else {
+      written(rule, @of(rule))
+    }
+
   if rule is :walk | :blocked_walk {
     @walks_in.limit(Size(@of(rule))).text()
   } else {
@@ -178,4 +185,9 @@ pub fn judge(readings: [Reading], limits: Limits) -> List<Warning> {
   }
 
   warnings
+}
+
+// The same measurements raise the same warnings, whichever unit is chosen.
+pub proof fn the_unit_changes_no_warning(readings: [Reading], limits: Limits, unit: WalkUnit) {
+  claim judge(readings, Limits { ..limits, walks_in: unit }) == judge(readings, limits)
 }

@@ -91,11 +91,7 @@ pub fn WalkUnit.limit(self, micrometers: Size) -> Figure {
   nearest(micrometers, @step)
 }
 
-pub fn micrometers_in(limit: WalkLimit) -> Size {
-  claim result == limit.units * 100
-
-  limit.units * 100
-}
+pub fn micrometers_in(limit: WalkLimit) -> Size { limit.units * 100 }
 
 // The limit that's this many feet, or tenths of a meter.
 pub fn WalkUnit.limit_of(self, count: Int) -> WalkLimit? {
