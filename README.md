@@ -12,7 +12,7 @@ It's a web page with no server, written in Stet. Stet's pages are experimental, 
 ## Using it
 
 1. **Paint.** It opens on a sample. Choose New for a blank floor, drag out rooms, and put doors and exits in their walls. Trace lays a picture of the architect's drawing over the paper.
-2. **Enter the local figures** under Limits. The starting ones are only examples. Under Doors you can enter widths that you've measured, and under Rooms, names and head counts.
+2. **Enter the local figures** under Limits. The starting ones are only examples, and "Walks in" chooses meters or feet. Under Doors you can enter widths that you've measured, and under Rooms, names and head counts.
 3. **Read the findings.** Each is numbered on the drawing. The tabs above it show the check with each exit blocked, and "Walk them out" plays it.
 4. **See how many it may hold** under Capacity. Choose a room that's cut to see what holds it back. "Use these figures" enters them as counts.
 5. **Print the sheet.** The browser keeps the plan and the one that it replaced, and "Save a copy" gives you a file.
@@ -27,7 +27,11 @@ Press `?` for the keys. When you're zoomed in, the view follows the arrow keys' 
 
 **Routes never squeeze diagonally between touching walls.** It's proved that each step of a route goes to one of the eight squares around it, and never into a wall or diagonally past one.
 
-**Every warning names the measured value and the user's limit that it exceeds.** It's proved that a warning's text is the measured value, "over your limit of", and then the limit, each with the right digits and unit. The value is one that was measured at that place in that run, and it's over the plan's limit for that kind of warning, which for a count is what the room's area holds. Rounding a walk or a load never hides an excess or invents one.
+**Every warning names the measured value and the user's limit that it exceeds.** It's proved that a warning's text is the measured value, "over your limit of", and then the limit, each with the right digits and unit. The value is one that was measured at that place in that run, and it's over the plan's limit for that kind of warning, which for a count is what the room's area holds. Rounding a walk or a load never hides an excess or invents one. In either unit, a warning's walk reads as more than its limit, and each is within 1 ft or 0.1 m of its exact length.
+
+**Switching between Meters and Feet never adds or removes a warning.** It's proved that walks are judged by their exact lengths, and that the same measurements raise the same warnings in either unit. That the whole check comes out the same, down to which repeats it leaves out, is only tested.
+
+**A limit reads as you typed it whenever its unit is chosen.** It's proved that each allowed number of feet, or of tenths of a meter, becomes exactly that length, and is shown in that unit as the same number, in a warning too. Reading the keys that you typed, and keeping the limit through a switch, a save or a reload, are only tested.
 
 **The figures come from the plan.** These are proved:
 
@@ -40,7 +44,7 @@ Press `?` for the keys. When you're zoomed in, the view follows the arrow keys' 
 - A blocked run walls up all of the exit that it names and nothing else, and that exit takes nobody.
 - The people who depend on a passage are just those who'd lose their last route if it were closed, apart from any who stand in it.
 
-**Nothing that's over a limit goes without a warning.** It's proved that in every run each door, each exit and each occupied room with a way out is judged, and that an excess has a warning, from that run or with the same value from the run with all exits open. If too many people depend on a door, an exit, or a gap of bare floor along a row or a column, they're all behind a passage that has a warning. A count above the area's figure has a warning. Each warning is listed under its own place's number, or under that of a gap that overlaps its own. So the floor is only called clear if no walk, door or exit is over its limit in any run, no room has too many for its area, nobody is trapped with all exits open, and no blocked exit traps more people than may depend on one passage. It is called clear if it has people, none is trapped with all exits open, and there's no warning.
+**Nothing that's over a limit goes without a warning.** It's proved that in every run each door, each exit and each occupied room with a way out is judged, and that an excess has a warning, from that run or with the same value from the run with all exits open, which for a walk means the same to 0.1 m. If too many people depend on a door, an exit, or a gap of bare floor along a row or a column, they're all behind a passage that has a warning. A count above the area's figure has a warning. Each warning is listed under its own place's number, or under that of a gap that overlaps its own. So the floor is only called clear if no walk, door or exit is over its limit in any run, no room has too many for its area, nobody is trapped with all exits open, and no blocked exit traps more people than may depend on one passage. It is called clear if it has people, none is trapped with all exits open, and there's no warning.
 
 **A floor is never called clear while a gap is overloaded, whichever exit is blocked.** That's proved for every gap along a row or a column, and for each slanting one that's found. Finding and measuring those that slant is only tested. It's also proved that an overloaded gap either has a warning, or that a door, an exit or another gap has one for at least as many people per meter in that run. That this place takes the same people is only tested.
 
@@ -72,6 +76,7 @@ These are only tested:
 - Which overloaded gaps are left out.
 - That adding a person moves nobody, which long walks would remain, and that Capacity is never shown or printed out of date.
 - That a warning isn't repeated, that a corridor is reported once and at its mouth, and that a reported gap is at most 3 m wide.
+- That each part of the page uses the unit that's chosen, and which entries are refused, apart from the range of a walk limit.
 - The tables, each warning's heading and explanation, the verdict's wording and counts, and all that the page draws and prints.
 
 Page tests read the figures and drawings back. On generated plans, with their own scales, areas, widths and limits, the loads, the gaps, the warnings and the capacity are compared with a slow model, and the tables and the sheet with the check's results.
