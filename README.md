@@ -92,7 +92,7 @@ Page tests read the figures and drawings back. On generated plans, with their ow
 - **What holds a room back** is what stopped it. If several things did at once, its area is named first, and then a door or an exit before a gap. A room with several long walks counts as one. Capacity lists corridors too, with nobody in them. Printing doesn't wait for the figures to follow, but works them out on the spot.
 - **Walks.** Everyone takes the shortest walk, however crowded it is, and a tie goes to the exit that's nearer the top of the paper, and then the left. Blocking an exit changes nobody's route but those who were going there. Steps are straight or diagonal, doors are entered head on, and nobody walks on bare paper. So a walk across open floor can come out about 8% longer than a taut string. A room's walk is from its farthest square. Furniture, queues and smoke are left out.
 - **"Walks in"** chooses meters or feet for every walk and both walk limits, and for nothing else. It's one of your limits, so it goes with them in saves, Undo, New and the previous floor, and an older save opens in meters. A walk is judged by its exact length against the exact length that you typed, so switching never adds or removes a warning, and a limit reads as you typed it whenever its unit is chosen. With Feet, both are shown to the nearest foot of 304.8 mm, a half going up, and a limit is a whole number from 1 to 32,805. With Meters, a walk is rounded up to 0.1 m, and a limit that was typed in feet is shown to the nearest 0.1 m. Typing over a limit with the figure that it already shows makes that its exact length.
-- **Where that rounding would hide an excess or invent one,** the figures give way. A warning never reads "90 ft, over your limit of 90 ft". It has one more digit where it needs one, with the walk rounded up and the limit down, as in "90.5 ft, over your limit of 90 ft" or "22.9 m, over your limit of 22.86 m". A walk that's within its limit is never shown above it, so 27.42 m reads 27.4 m under a limit of 90 ft. Rooms and the line under the drawing give the same figure as a warning would.
+- **Where that rounding would hide an excess or invent one,** the figures give way. A warning never reads "90 ft, over your limit of 90 ft". It has one more digit where it needs one, with the walk rounded up and the limit down, as in "90.5 ft, over your limit of 90 ft" or "22.9 m, over your limit of 22.86 m". A walk that's within its limit is never shown above it, so 27.42 m reads 27.4 m under a limit of 90 ft. Rooms and the line under the drawing give the same figure as a warning would. Limits and the sheet's list of limits always have the usual figures.
 - **An entry that's refused** changes nothing, and a notice says what's allowed. That goes for every limit, width and area, and for a limit or an area that's left blank. A comma before three digits marks thousands, and one before fewer is a decimal mark.
 - **Doors.** A load is in people per meter of width. Only the part of an opening that has floor beside it counts as its width. It's never wider than its narrowest point between two walls. So one that juts into a room is as wide as its hole, and one that runs past a partition or a pillar is as wide as its narrowest part. Paint that as two openings, or enter its measured width. Repainting an opening to another size drops its measured width, with a notice that names it as it was called before the stroke. Undo brings the width back. Exits that touch, even at a corner, are one exit. Doors that touch at a corner, as in a slanting wall, are one door unless a wall meets them there.
 - **Gaps** are judged by the limits for doors, in every run. A gap is a line of up to 3 m from wall to wall, at any angle, even if there's another way round, as beside a pillar. **The load on a corridor that's wider than 3 m isn't judged.** A door may fill part of a gap, and then counts as it's painted. A line that ends at a door or an exit isn't a gap, even while that exit is blocked. A slanting gap is measured where its walls come closest, and rounded up to 50 mm. Its load is the people whose routes set foot on it or step diagonally through it, each counted once.
