@@ -21,61 +21,70 @@ Press `?` for the keys. When you're zoomed in, the view follows the arrow keys' 
 
 ## The rules that it keeps
 
-"Every run" means with all exits open, and with each one blocked in turn.
+"Every run" means with all exits open, and with each one blocked in turn. A *gap* is a line of up to 3 m from wall to wall, and a *straight* one lies along a row or a column. A *passage* is a door, an exit or a gap.
 
-**Each occupant is counted at exactly one exit, or is listed as trapped,** whatever counts you enter. It's proved that in every run a person is counted at the exit where their route ends, that the trapped are just those who have no route, and that together they come to all the people that the rooms hold. The list of the trapped leaves none of them out. Someone has a route whenever allowed steps could take them to an exit, and it's the shortest.
+**Each occupant is counted at exactly one exit, or is listed as trapped,** whatever counts you enter. That's proved for every run. So is that a person is only trapped if no allowed steps lead to an exit, and otherwise is counted where their shortest route ends.
 
-**Routes never squeeze diagonally between touching walls.** It's proved that each step of a route goes to one of the eight squares around it, and never into a wall or diagonally past one.
+**Routes never squeeze diagonally between touching walls.** It's proved that each step goes to one of the eight squares around it, and never into a wall or diagonally past one.
 
-**Every warning names the measured value and the user's limit that it exceeds.** It's proved that a warning's text is the measured value, "over your limit of", and then the limit, each with the right digits and unit. The value is one that was measured at that place in that run, and it's over the plan's limit for that kind of warning, which for a count is what the room's area holds. Rounding a walk or a load never hides an excess or invents one. In either unit, a warning's walk reads as more than its limit, and each is within 1 ft or 0.1 m of its exact length.
+**Every warning names the measured value and the user's limit that it exceeds.** It's proved that the value was measured at that place in that run, that it's over your limit, and that the text gives both with the right digits and unit. For a count, the limit is what the room's area holds. In either unit, a long walk reads as more than its limit, and each figure is within 1 ft or 0.1 m of its exact length.
 
-**Switching between Meters and Feet never adds or removes a warning.** It's proved that walks are judged by their exact lengths, and that the same measurements raise the same warnings in either unit. That the whole check comes out the same, down to which repeats it leaves out, is only tested.
+**Nothing that's over a limit goes without a warning.** It's proved that each of these has one:
 
-**A limit reads as you typed it whenever its unit is chosen.** It's proved that each allowed number of feet, or of tenths of a meter, becomes exactly that length, and is shown in that unit as the same number, in a warning too. Reading the keys that you typed, and keeping the limit through a switch, a save or a reload, are only tested.
+- An overloaded door or exit, or a long walk from a room with people in it, in any run. The warning isn't repeated for a blocked exit that leaves its value the same, which for a walk means to 0.1 m.
+- A count above what the room's area holds.
+- Too many people who depend on a door, an exit, or a straight gap of bare floor. The warning may be at another passage that they all depend on.
+
+It's also proved that the floor is called clear just when it has people, there's no warning, and nobody is trapped with all exits open. A blocked exit can still trap people on a clear floor, but no more than may depend on one passage.
+
+**A floor is never called clear while a gap is overloaded, whichever exit is blocked.** That's proved for every straight gap, and for each slanting one that's found. The warning may be at another place with at least as many people per meter in that run. That it takes the same people is only tested.
+
+**Switching between Meters and Feet never adds or removes a warning.** It's proved that walks are judged by their exact lengths, and that the same measurements raise the same warnings in either unit. That the whole list of findings comes out the same is only tested.
+
+**A limit reads as you typed it whenever its unit is chosen.** It's proved that each allowed number of feet, or of tenths of a meter, becomes exactly that length, and is shown in that unit as the same number, in a warning too. Reading what you typed, and keeping it through a switch, a save or a reload, are only tested.
 
 **The figures come from the plan.** These are proved:
 
 - Every square of floor, door or exit is in exactly one room, door or exit. Each of those is in one piece, and leaves out nothing that's joined to it.
-- A room has its count if it has one, and otherwise its area at the plan's scale, divided by the plan's area for each person and rounded up. A corridor has nobody. A room's people stand on its floor. No two rooms have the same name.
-- A door or an exit has its measured width if there is one, and otherwise its painted width at the plan's scale. Counting how many squares wide it's painted is only tested.
-- A door's load is the number of people whose routes go through it.
-- A gap's load is the number of people whose routes start in it or cross it, each counted once.
-- A room's walk is the route from its farthest square, at the plan's scale.
-- A blocked run walls up all of the exit that it names and nothing else, and that exit takes nobody.
+- A room has the count that you entered, or else its area divided by your area for each person, rounded up. Its people stand on its floor, and a corridor has nobody. No two rooms have the same name.
+- A door or an exit has its measured width if there is one, and otherwise its painted width.
+- The load on a door or a gap is the number of people whose routes start in it or cross it, each counted once. Rounding it to whole people per meter never hides an excess or invents one.
+- A room's walk is the route from its farthest square.
+- Blocking an exit walls up all of it and nothing else, so it takes nobody.
 - The people who depend on a passage are just those who'd lose their last route if it were closed, apart from any who stand in it.
 
-**Nothing that's over a limit goes without a warning.** It's proved that in every run each door, each exit and each occupied room with a way out is judged, and that an excess has a warning, from that run or with the same value from the run with all exits open, which for a walk means the same to 0.1 m. If too many people depend on a door, an exit, or a gap of bare floor along a row or a column, they're all behind a passage that has a warning. A count above the area's figure has a warning. Each warning is listed under its own place's number, or under that of a gap that overlaps its own. So the floor is only called clear if no walk, door or exit is over its limit in any run, no room has too many for its area, nobody is trapped with all exits open, and no blocked exit traps more people than may depend on one passage. It is called clear if it has people, none is trapped with all exits open, and there's no warning.
+**Painting never drops a measured width or a count without saying so.** It's proved that a notice is due for just those that a stroke takes out of the plan, and that a count that's kept has the same number and stays in its own room. It's only tested that a stroke takes out each one that no longer applies, and shows the notices.
 
-**A floor is never called clear while a gap is overloaded, whichever exit is blocked.** That's proved for every gap along a row or a column, and for each slanting one that's found. Finding and measuring those that slant is only tested. It's also proved that an overloaded gap either has a warning, or that a door, an exit or another gap has one for at least as many people per meter in that run. That this place takes the same people is only tested.
+**After "Use these figures", only long walks and rooms with no way out need attention, and one more person in any room that it changed would break a limit.** These are proved:
 
-**Painting never drops a measured width without saying so.** It's proved that the openings picked for a notice are just those whose measured widths the plan no longer has. That each stroke shows those notices is only tested.
+- With Capacity's figure in each room, everyone has a way out, and no room is above its area's figure. No door, exit or gap that was found is overloaded in any run, and not too many depend on a door, an exit, or a straight gap of bare floor.
+- A room is only cut if its next person has no way out, or would go over the limit that's named, by the value that's given.
+- Using the figures makes them the counts of the rooms that a limit holds back, and changes nothing else.
 
-**Painting never drops a count without saying so.** It's proved that the rooms picked for a notice are just those that had a count, and now have none on any of their squares. It's also proved that a count that's kept has the same number, and is on unchanged floor of the room that had it. Telling whether a room was split, joined or replaced, and that each stroke shows the notices, are only tested.
+It's only tested that a fresh check of the new counts agrees, that rooms fill in the order given under "Capacity" below, and that the right passage is named as an only way out.
 
-**After "Use these figures", only long walks and rooms with no way out need attention, and one more person in any room that it changed would break a limit.** These are proved of the figures, on the routes of the floor as it stands:
-
-- With that many in each room, everyone has a way out, no room is above its area's figure, and no door, exit or gap that was found is overloaded in any run. Not too many depend on a door, an exit, or a gap of bare floor along a row or a column.
-- Each room has all its people in, or its next person has no way out, or that person would go over the limit that's named, by the value that's given. For a passage, it's only tested that the place that's named is the one that was closed.
-- Each turn goes to the room that the rule picks: counts first, then the smallest fraction, then the first that's listed.
-- Using the figures makes them the counts of the rooms that a limit holds back, and changes nothing else. That it's only refused for passing 50,000 is tested.
-
-That a fresh check of the new counts then agrees, and the limit on those who depend on a gap that slants or is partly a door, are only tested. So is the whole rule's result, against a slow model.
-
-**One New or Open never loses a floor that you've worked on, even after a reload.** It's proved that such a floor becomes the previous one, whole, that no other floor does, and that a swap loses neither. Telling which floors you've worked on, and keeping them in the browser, are only tested.
+**One New or Open never loses a floor that you've worked on, even after a reload.** It's proved that such a floor becomes the previous one, whole, that no other floor does, and that a swap loses neither. Telling which floors you've worked on, and keeping them in the browser, are only tested. Limits and areas alone don't count as work, so Open can lose those that you entered on a sample.
 
 ### Where the proofs stop
 
-They start from a plan, and end at the figures, the lists and a warning's text. They're about a check that finishes. That it does finish, without a panic, is only tested, on floors up to the full size of the paper. A number that's typed in, or read from a file, is checked against its range at run time.
+**A clear floor may still have a bottleneck.** The proofs only cover the gaps that are judged, so not a corridor that's wider than 3 m, nor the load on the way past a blocked exit. Finding and measuring a slanting gap is only tested, and its width is rounded up, which can hide a small overload. "Only way out" is only tested at a gap that slants or is partly a door.
 
-These are only tested:
+**"Only way out" has three known faults,** with cases in REVIEWS.md. The first two change Capacity's figures too.
+
+- It can miss a slanting gap that ends beside an exit, and call the floor clear.
+- It can take the floor between two facing doors or exits for a passage.
+- It reports a corridor again at each bend.
+
+The proofs start from a plan, and end at the figures, the lists and a warning's text. That the check finishes, without a panic, is only tested, on floors up to the full size of the paper. A number that's typed in, or read from a file, is checked against its range at run time.
+
+These are only tested too:
 
 - Painting, zooming, undo, saving and opening files.
 - Painted widths, spreading people evenly, and which name or letter each place gets.
 - Which steps are allowed, beyond the rule on walls above, and that a blocked exit changes nobody else's route.
-- Finding a gap that slants, and an "Only way out" at a gap that's partly a door.
 - Which overloaded gaps are left out.
 - That adding a person moves nobody, which long walks would remain, and that Capacity is never shown or printed out of date.
-- That a warning isn't repeated, that a corridor is reported once and at its mouth, and that a reported gap is at most 3 m wide.
+- That a warning isn't repeated, that a corridor is reported at its mouth, and that a reported gap is at most 3 m wide.
 - That each part of the page uses the unit that's chosen, and which entries are refused, apart from the range of a walk limit.
 - The tables, each warning's heading and explanation, the verdict's wording and counts, and all that the page draws and prints.
 
