@@ -51,3 +51,60 @@ These follow README.md, but each could hurt a user.
 - Full-paper floors with 50,000 people, 140 rooms or 68 exits. Each loaded, with its capacity, in under 2 seconds.
 
 Touch, Trace and other browsers weren't tried.
+
+## 2027-01-09, at 8bb72cd
+
+A second review of the same code, which looked where the first didn't. It found five more bugs, each seen in the built page, in Chromium. The first review's three are still open. Cases are given as they are above.
+
+### Bugs, worst first
+
+**1. A floor is called clear while a slanting gap in front of an exit is overloaded.**
+
+- **Input.** A standing crowd fills columns 4–33, rows 4–33 (450 people). One exit is in column 3, rows 16–21. The other is in row 34, columns 31–36, so half of it is behind a recess of corridor on row 33, columns 34–36.
+- **Right answer.** With exit A blocked, the crowd passes through 1.6 m, between the walls at column 30, row 34 and column 34, row 32. That's about 281 per meter against 250, so the floor may hold about 400. README.md counts a line of up to 3 m from wall to wall as a gap, at any angle, and says that a floor is never called clear while one is overloaded.
+- **What it did.** It says "Nothing is over your limits" and "This floor may hold 450 of its 450 people".
+- **To compare.** Upside down, with that exit in row 3 and the recess on row 4, it warns of "449 people through 1,600 mm" and allows 401.
+- **A wider gap is missed either way up.** Put the exits on rows 15–22 and columns 30–37, run the recess to column 37, and allow 0.4 m² each. Then 563 people through 2.1 m, about 268 per meter, are called clear.
+
+**2. A wall across most of a measured exit or door goes unnoticed, depending on which side it's on.**
+
+- **Input.** A standing crowd fills columns 4–23, rows 4–23, with exits in columns 3 and 24, on rows 12–15. Enter 1,900 mm for Exit B. Then paint a wall on column 23, rows 12–14, which leaves 0.5 m of that exit clear.
+- **Right answer.** With exit A blocked, 199 people pass through 500 mm. That's 398 per meter against 250, and the floor may hold 125. Failing that, the width should be dropped with a notice, as one that no longer applies.
+- **What it did.** It keeps 1,900 mm with no notice, says "Nothing is over your limits", and allows all 199.
+- **To compare.** The mirror image, with Exit A measured and the wall on column 4, gives the right answer, at a gap of 0.5 m.
+- **Doors do it too.** Give the same crowd one door of 1,900 mm, in column 24, rows 12–15. It opens on a corridor on columns 25–34, rows 4–23, with exits in column 35, on rows 4–9 and 18–23. Let 300 depend on one passage. With the wall on column 23 the floor is clear, and with it on column 25 it's cut to 100.
+
+**3. People who only walk past a door in a narrow slanting corridor are counted through it.**
+
+- **Input.** Squares are 1 m, the longest walk is 45 m, and 300 may depend on one passage. A standing crowd fills columns 4–18, rows 4–9 (180 people). On each row from 10 to 17, a corridor has the column of that number and the next. The exit is in row 18, columns 17–18. A storeroom on columns 11–12, rows 14–15, has its only door at column 13, row 14. Enter 800 mm for that door.
+- **Right answer.** The door takes the storeroom's one person, since it leads nowhere else. Nothing is over the limits, and the floor may hold 181.
+- **What it did.** It calls Door 1 overloaded, with "181 people through 800 mm. It needs 905 mm", and cuts the floor to 160.
+- **To compare.** With the storeroom across the corridor, on columns 17–18, rows 13–14, and its door at column 16, row 14, the door takes 1 and the floor is clear. A door on such a corridor that's three squares wide takes 1 too.
+
+**4. Two or three fingers can paint or erase the floor.**
+
+- **Input.** On a touch screen, open the community hall and pick Erase. Put fingers on column 15, row 12 and column 30, row 20, as if to pinch. Lift the second and put it back, move the first to column 12, row 10, and lift both.
+- **Right answer.** Nothing changes, as when both fingers stay down. The page's own test says that a touch that's joined by a second finger paints nothing.
+- **What it did.** It erased columns 12–30, rows 10–20, which is the box between the two fingers, and the total fell from 458 to 378. A swipe with three fingers erases too. Undo takes it back.
+
+**5. Trace shows nothing for an SVG or a PDF, and doesn't say so.**
+
+- **Input.** Under Trace, choose a drawing that's saved as SVG, which the picker offers and Chromium can show. A PDF does the same, if it's picked past the filter.
+- **Right answer.** The picture, or else "That couldn't be shown as a picture. Try a PNG or a JPEG.", as a broken PNG or TIFF gets.
+- **What it did.** There's no picture and no notice, yet it asks for the picture's width and offers "Remove the picture".
+
+### For the owner to decide
+
+1. **A traced picture can't be moved or turned.** It's fixed at the paper's top left corner, and what doesn't fit is cut off without a word. An upright A4 scan shows only its top 47% at first. Entering a smaller width brings the rest in, but a floor that's traced at that size has too few people and walks that are too short.
+2. **A split room's name can go to a scrap of it.** On the community hall, paint a wall from column 7, row 33 to column 5, row 35. "Dance studio" is now a corner of 0.8 m², and the other 46 m² become "Standing crowd", with no notice.
+
+### What was tried, and held
+
+- Emulated touch on a phone's screen: a tap to inspect, a stroke, two fingers held down, a pinch to zoom, painting while zoomed, and each side panel's fit.
+- Trace with a PNG: its width in meters, with a decimal comma, through a change of scale and New. Broken pictures are refused.
+- The sample's sheet, printed to PDF in dark mode, was light and whole on four pages. On 1,100 random floors, no finding's number was drawn on top of another.
+- On 500 floors with a storeroom behind a slanting wall of an open hall, its door never took the hall's crowd.
+- Full-paper floors with up to 693 pillars, or with slanting rows of walls, on squares of 0.25 and 0.5 m. Each loaded, with its capacity, in under half a second.
+- Blocking an exit, erasing one and choosing New during "Walk them out"; entering a count in a sorted table; keys with nothing focused, in a drop-down list and behind Help; and a stored plan that can't be read.
+
+A real touch screen, a pen and other browsers weren't tried.
