@@ -33,6 +33,17 @@ pub fn neighbor(square: Square, direction: Direction) -> Square? {
   square_at(column, row)
 }
 
+// A column and a row, which may be off the paper.
+pub data Spot { column: Int, row: Int }
+
+pub fn spot_of(square: Square) -> Spot { Spot { column: column_of(square), row: row_of(square) } }
+
+pub fn Spot.square(self) -> Square? { square_at(try Column.of(@column), try Row.of(@row)) }
+
+pub fn Spot.toward(self, direction: Direction) -> Spot {
+  Spot { column: @column + direction.across, row: @row + direction.down }
+}
+
 // Whether two different squares share a side or a corner.
 pub fn are_touching(a: Square, b: Square) -> Bool {
   a != b and (column_of(a) - column_of(b)).abs() <= 1 and (row_of(a) - row_of(b)).abs() <= 1

@@ -1,15 +1,12 @@
 // Measures a door or an exit between its jambs, which are the separate pieces of wall that touch
 // it.
 import ./floor { Floor }
-import ./grid { Column, Direction, Row, Square }
-
-// A column and a row, which may be off the paper.
-data Spot { column: Int, row: Int }
+import ./grid { Direction, Spot, Square }
 
 // The fewest of the opening's squares that reach from one jamb to another. It's none if there
 // aren't two jambs, as with a stair in the middle of a room.
 pub fn narrowest(floor: Floor, opening: [Square]) -> Int? {
-  spots = opening.map(square => Spot { column: grid.column_of(square), row: grid.row_of(square) })
+  spots = opening.map(grid.spot_of)
   is_exit = floor.at(opening[0]) == :exit
   var walls = spots.flat_map(around).filter(spot => is_in_the_way(spot, floor, is_exit))
   var spans = List<Int>()
@@ -27,15 +24,11 @@ pub fn narrowest(floor: Floor, opening: [Square]) -> Int? {
 
 // Nobody walks on bare paper, but it's what an exit lets them out on.
 fn is_in_the_way(spot: Spot, floor: Floor, is_exit: Bool) -> Bool {
-  column = Column.of(spot.column) else return not is_exit
-  row = Row.of(spot.row) else return not is_exit
-  tile = floor.at(grid.square_at(column, row))
+  tile = floor.at(spot.square() else return not is_exit)
   tile == :wall or tile == :outside and not is_exit
 }
 
-fn around(spot: Spot) -> List<Spot> {
-  Direction.all.map(way => Spot { column: spot.column + way.across, row: spot.row + way.down })
-}
+fn around(spot: Spot) -> List<Spot> { Direction.all.map(way => spot.toward(way)) }
 
 // How many steps, straight or diagonal, it takes to each spot that can be reached.
 fn steps_from(starts: [Spot], allowed: Set<Spot>) -> Map<Spot, Int> {
