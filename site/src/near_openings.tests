@@ -1,0 +1,100 @@
+// Floors whose narrowest place is right beside a door or an exit.
+import test_tabs { BrowserTab, css, wait }
+import ./page_helpers { enter, open_plan, paint }
+import ./rules/helpers { Patch, walled_plan }
+import ./rules/limits { Limits }
+import ./rules/plan { Plan }
+
+with test_tabs
+
+fn floor_of(patches: [Patch]) -> Plan { Plan { ..walled_plan(patches), limits: Limits {} } }
+
+// The findings, the drawing's numbers and the capacity, which the page and the sheet both have.
+// `finding` is the one place's title and then its warning's lines, and is empty on a clear floor.
+fn expect_shown(tab: BrowserTab, finding: [Str], may_hold: Str) {
+  verdict = if finding.is_empty() {
+    "Nothing is over your limits"
+  } else {
+    "1 place needs attention"
+  }
+
+  numbers: List<Text> = if finding.is_empty() { [] } else { ["1"] }
+  for (part, drawing) in [(".side-panel", ".stage"), (".report", ".report > figure")] {
+    tab.click(if part == ".report" { "Printed sheet" } else { "Findings" })
+    expect tab.texts(css("{part} .verdict h2")) == [verdict]
+    expect tab.texts(css("{part} .findings h3, {part} .warning-line > *"))
+      == finding.map(it => Text(it))
+    expect tab.texts(css("{drawing} .mark text")) == numbers
+    if part == ".side-panel" { tab.click("Capacity") }
+    wait(1s)
+    expect tab.texts(css("{part} .capacity h2")) == ["This floor may hold {may_hold} people"]
+  }
+}
+
+fn measure(tab: BrowserTab, opening: Str, millimeters: Str) {
+  tab.click("Doors")
+  enter(tab, "Width of {opening}", millimeters)
+}
+
+const crowd = Patch { tile: :room(:standing), from: (4, 4), to: (23, 23) }
+
+test "a wall across a measured exit leaves a gap that's judged, on either side of the hall" {
+  set_time_limit(2m)
+  (exit, column, other) = each(("Exit B", 23, "A"), ("Exit A", 4, "B"))
+  tab = open_plan(floor_of([
+    crowd,
+    Patch { tile: :exit, from: (3, 12), to: (3, 15) },
+    Patch { tile: :exit, from: (24, 12), to: (24, 15) },
+  ]))
+
+  measure(tab, exit, "1,900")
+  paint(tab, "Wall", (column, 12), (column, 14))
+  expect_shown(
+    tab,
+    [
+      "1 Passage in Standing crowd 0.5 m wide",
+      "Overloaded with exit {other} blocked",
+      "398 people per meter, over your limit of 250 people per meter",
+      "199 people through 500 mm. It needs 796 mm.",
+    ],
+    "125 of its 199",
+  )
+}
+
+test "so does a wall across a measured door" {
+  set_time_limit(2m)
+  var source = floor_of([
+    crowd,
+    Patch { tile: :room(:corridor), from: (25, 4), to: (34, 23) },
+    Patch { tile: :door, from: (24, 12), to: (24, 15) },
+    Patch { tile: :exit, from: (35, 4), to: (35, 9) },
+    Patch { tile: :exit, from: (35, 18), to: (35, 23) },
+  ])
+
+  source.limits.dependence = 300
+  tab = open_plan(source)
+  measure(tab, "Door 1", "1,900")
+  paint(tab, "Wall", (23, 12), (23, 14))
+  expect_shown(
+    tab,
+    [
+      "1 Passage in Standing crowd 0.5 m wide",
+      "Overloaded",
+      "398 people per meter, over your limit of 200 people per meter",
+      "199 people through 500 mm. It needs 995 mm.",
+    ],
+    "100 of its 199",
+  )
+}
+
+test "exits that no wall narrows are as wide as they were measured" {
+  set_time_limit(2m)
+  tab = open_plan(floor_of([
+    crowd,
+    Patch { tile: :exit, from: (3, 13), to: (3, 13) },
+    Patch { tile: :exit, from: (24, 13), to: (24, 13) },
+  ]))
+
+  for exit in ["Exit A", "Exit B"] { measure(tab, exit, "900") }
+  expect_shown(tab, [], "200 of its 200")
+}
