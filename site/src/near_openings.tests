@@ -98,3 +98,47 @@ test "exits that no wall narrows are as wide as they were measured" {
   for exit in ["Exit A", "Exit B"] { measure(tab, exit, "900") }
   expect_shown(tab, [], "200 of its 200")
 }
+
+// Half of the exit in the hall's corner is behind a recess. `wide` adds a square to each end of
+// both exits.
+fn hall_with_recess(is_upside_down: Bool, wide: Int) -> Plan {
+  (recess, exit) = if is_upside_down { (4, 3) } else { (33, 34) }
+  floor_of([
+    Patch { tile: :room(:standing), from: (4, 4), to: (33, 33) },
+    Patch { tile: :room(:corridor), from: (34, recess), to: (36 + wide, recess) },
+    Patch { tile: :exit, from: (3, 16 - wide), to: (3, 21 + wide) },
+    Patch { tile: :exit, from: (31 - wide, exit), to: (36 + wide, exit) },
+  ])
+}
+
+test "a slanting gap in front of an exit is judged, either way up" {
+  set_time_limit(2m)
+  (is_upside_down, other) = each((false, "A"), (true, "B"))
+  expect_shown(
+    open_plan(hall_with_recess(is_upside_down, 0)),
+    [
+      "1 Passage in Standing crowd 1.6 m wide",
+      "Overloaded with exit {other} blocked",
+      "282 people per meter, over your limit of 250 people per meter",
+      "450 people through 1,600 mm. It needs 1,800 mm.",
+    ],
+    "400 of its 450",
+  )
+}
+
+test "so is a shallower one" {
+  set_time_limit(2m)
+  (is_upside_down, other) = each((false, "A"), (true, "B"))
+  var source = hall_with_recess(is_upside_down, 1)
+  source.allowances[:standing] = 0.4
+  expect_shown(
+    open_plan(source),
+    [
+      "1 Passage in Standing crowd 2.1 m wide",
+      "Overloaded with exit {other} blocked",
+      "269 people per meter, over your limit of 250 people per meter",
+      "563 people through 2,100 mm. It needs 2,252 mm.",
+    ],
+    "525 of its 563",
+  )
+}
