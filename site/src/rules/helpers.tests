@@ -273,3 +273,50 @@ pub fn hall_with_slanting_hole() -> Plan {
   lobby = List.filled(14, Text("#{".".repeat(40)}#")) + ["#{exit}{"#".repeat(20)}{exit}#"]
   Plan { floor: drawn((crowd + hole + lobby).join("\n")) }
 }
+
+// One of the eight ways to lay a floor on the paper. Only its first 48 columns can be turned.
+pub data Turn { is_on_its_side: Bool, is_mirrored: Bool, is_upside_down: Bool }
+
+pub fn Turn.of(self, square: Square) -> Square {
+  var column = Int(square % 72), row = Int(square / 72)
+  if @is_on_its_side { (column, row) = (row, column) }
+  if @is_mirrored { column = 71 - column }
+  if @is_upside_down { row = 47 - row }
+  grid.square_at(Column(column), Row(row))
+}
+
+pub fn turned(source: Plan, turn: Turn) -> Plan {
+  var result = Plan { ..source, floor: Floor(), widths: [] }
+  for square, tile in source.floor.tiles {
+    if tile != :outside { result.floor.paint(turn.of(square), tile) }
+  }
+
+  for width in source.widths {
+    result.set_width(width.squares.map(square => turn.of(square)).sorted(), width.millimeters)
+  }
+
+  result
+}
+
+// By Pythagoras, the millimeters between two corners that are this many squares apart, rounded up to
+// the next 50.
+pub fn width_across(across: Int, down: Int, scale: Scale) -> Int {
+  var width = 50
+  while width.pow(2) < (across.pow(2) + down.pow(2)) * scale.millimeters.pow(2) { width += 50 }
+
+  width
+}
+
+pub type Few = Int where 1 <= it <= 8
+
+// A hall with a corridor off its top right corner, which is `deep` squares wide. An exit in the top
+// wall begins `early` squares before that corner, and is `long` squares long. Nobody stands between
+// the exit's jamb and the corner, so the whole crowd is behind that gap.
+pub fn hall_with_nook(early: Few, deep: Few, long: Int) -> List<Patch> {
+  [
+    Patch { tile: :room(:standing), from: (4, 4), to: (27, 27) },
+    Patch { tile: :room(:corridor), from: (27 - early, 4), to: (27, 5 + deep) },
+    Patch { tile: :room(:corridor), from: (28, 4), to: (44, 3 + deep) },
+    Patch { tile: :exit, from: (28 - early, 3), to: (27 - early + long, 3) },
+  ]
+}

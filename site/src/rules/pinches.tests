@@ -1,0 +1,102 @@
+import ./building
+import ./gaps
+import ./grid { Scale }
+import ./helpers {
+  Few, HoleSize, Patch, Turn, divided, generated_plan, hall_with_nook, pillared_plan, turned,
+  walled_plan, width_across,
+}
+import ./inspection
+import ./limits { Limits, PeopleLimit }
+import ./plan { Plan }
+
+// Each gap's squares once they're turned, and its width.
+fn judged(found: [Gap], turn: Turn) -> List<(List<Square>, Int)> {
+  found.map(gap => (gap.squares.map(square => turn.of(square)).sorted(), gap.width)).sorted()
+}
+
+const as_it_is = Turn { is_on_its_side: false, is_mirrored: false, is_upside_down: false }
+
+test "the same gaps are judged, at the same widths, however the floor is flipped or turned" (
+  seed: u64,
+  turn: Turn,
+) {
+  for source in [generated_plan(seed), pillared_plan(seed)] {
+    (before, after) = (building.survey(source), building.survey(turned(source, turn)))
+    expect judged(gaps.find(after), as_it_is) == judged(gaps.find(before), turn)
+    expect judged(within_walls(after), as_it_is) == judged(within_walls(before), turn)
+  }
+}
+
+// The widths of the gaps that are overloaded with all exits open, if the limit is one less than the
+// whole crowd would make through `width`.
+fn overloaded_widths(take source: Plan, width: Int) -> List<Int> {
+  load = (building.survey(source).occupants.size * 1000).ceil_div(width)
+  source.limits = Limits { crowding: PeopleLimit(load - 1) }
+  inspection.inspect(source).warnings.filter_map(warning => {
+    :gap(_, _, found) = warning.reading.place else return none
+    if warning.reading.rule == :crowding { found } else { none }
+  })
+}
+
+fn with_measured_openings(take source: Plan) -> Plan {
+  site = building.survey(source)
+  for opening in site.exits + site.doors { source.set_width(opening.squares, 9000) }
+
+  source
+}
+
+type Across = exit | near_side_of_door | far_side_of_door
+
+test "what a wall leaves of a measured opening is judged as a gap, wherever that wall is" (
+  across: Across,
+  covered: Few,
+  clear: Few,
+  scale: Scale,
+  turn: Turn,
+) {
+  width = clear * scale.millimeters
+  if width > 3000 { return }
+  last = 11 + covered + clear
+  var patches: List<Patch> = [Patch { tile: :room(:standing), from: (4, 4), to: (19, 40) }]
+  if across != :exit {
+    patches.push(Patch { tile: :room(:corridor), from: (21, 4), to: (36, 40) })
+    patches.push(Patch { tile: :exit, from: (37, 4), to: (37, 40) })
+  }
+
+  column = if across == :far_side_of_door { 21 } else { 19 }
+  patches.push(Patch {
+    tile: if across == :exit { :exit } else { :door },
+    from: (20, 12),
+    to: (20, last),
+  })
+
+  patches.push(Patch { tile: :wall, from: (column, 12), to: (column, 11 + covered) })
+  source = with_measured_openings(Plan { ..walled_plan(patches), scale })
+  expect overloaded_widths(turned(source, turn), width) == [width]
+}
+
+test "an opening that no wall narrows is judged by its measured width alone, at any angle" (
+  seed: u64,
+  size: HoleSize,
+  is_exit: Bool,
+  scale: Scale,
+) {
+  var hall = divided(seed)
+  for square in hall.middle[..size] {
+    hall.plan.floor.paint(square, if is_exit { :exit } else { :door })
+  }
+
+  expect overloaded_widths(with_measured_openings(Plan { ..hall.plan, scale }), 3000) == []
+}
+
+test "a slanting gap in front of an exit is judged by its width, at any angle" (
+  early: Few,
+  deep: Few,
+  scale: Scale,
+  turn: Turn,
+) {
+  width = width_across(early, deep, scale)
+  if width > 3000 { return }
+  source = Plan { ..walled_plan(hall_with_nook(early, deep, early + 16)), scale }
+  expect overloaded_widths(turned(source, turn), width) == [width]
+}
