@@ -31,7 +31,7 @@ test "there's a gap between an exit's jamb and a partition that stops short of t
     #..#.......#
     """
   site = building.survey(plan.Plan { floor: drawn(picture) })
-  expect find(site).any(gap => numbers(gap.squares) == [150, 149, 220] and gap.width == 1600)
+  expect find(site).any(gap => numbers(gap.squares) == [150, 149, 148, 220] and gap.width == 1600)
 }
 
 test "there's a gap between two pillars, at any angle" {

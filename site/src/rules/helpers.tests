@@ -298,8 +298,8 @@ pub fn turned(source: Plan, turn: Turn) -> Plan {
   result
 }
 
-// By Pythagoras, the millimeters between two corners that are this many squares apart, rounded up to
-// the next 50.
+// By Pythagoras, the millimeters between two corners that are this many squares apart, rounded up
+// to the next 50.
 pub fn width_across(across: Int, down: Int, scale: Scale) -> Int {
   var width = 50
   while width.pow(2) < (across.pow(2) + down.pow(2)) * scale.millimeters.pow(2) { width += 50 }

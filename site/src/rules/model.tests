@@ -155,19 +155,16 @@ pub fn wall_to_wall(tiles: Tiles, millimeters: Int) -> List<Span> {
     }
   }
 
+  openings = patches(tiles, tile => tile is :door | :exit)
   for at, (x, y) in walls {
     for (u, v) in walls[at + 1..] {
-      count = max((u - x).abs(), v - y)
       squared = [u - x, v - y].sum(apart => (max(apart.abs() - 1, 0) * millimeters).pow(2))
       if not 0 < squared <= 3000 * 3000 { continue }
-      if u != x and v != y and not are_closest(tiles, (x, y), (u, v)) { continue }
-      spots = List.filled_by(count - 1, step => {
-        (nearest(x, u, step + 1, count), nearest(y, v, step + 1, count))
-      })
-
-      if spots.any(((column, row)) => is_wall(tiles, column, row)) { continue }
-      squares = spots.map(((column, row)) => row * 72 + column)
-      if squares.any(it => tiles[it] == :exit) or squares.all(it => tiles[it] == :door) { continue }
+      is_slanting = u != x and v != y
+      if is_slanting and not are_closest(tiles, (x, y), (u, v)) { continue }
+      if is_slanting and openings.any(it => is_just_between(it, (x, y), (u, v))) { continue }
+      squares = line_between(tiles, (x, y), (u, v)) else continue
+      if squares.all(it => tiles[it] == :door) { continue }
       var width = 50
       while width * width < squared { width += 50 }
       found.push(Span { squares, width })
@@ -177,10 +174,50 @@ pub fn wall_to_wall(tiles: Tiles, millimeters: Int) -> List<Span> {
   found
 }
 
-// The whole number that's nearest to a point on the way. A half is rounded up.
-fn nearest(from: Int, to: Int, step: Int, count: Int) -> Int {
-  (2 * (from * (count - step) + to * step) + count).floor_div(2 * count)
+// It joins the walls' middles if it can, and else their nearest corners, which are half a square
+// in.
+fn line_between(tiles: Tiles, one: (Int, Int), other: (Int, Int)) -> List<Int>? {
+  ((x, y), (u, v)) = (one, other)
+  (right, down) = ((u - x).clamp(-1, 1), (v - y).clamp(-1, 1))
+  var box = List<(Int, Int)>()
+  for across in 0..=(u - x).abs() {
+    for along in 0..=v - y { box.push((x + across * right, y + along * down)) }
+  }
+
+  for inset in [0, 1] {
+    from = (2 * x + inset * right, 2 * y + inset * down)
+    to = (2 * u - inset * right, 2 * v - inset * down)
+    steps = List.filled_by(steps_apart(one, other) - 1, step => {
+      abreast = box.filter(
+        it => step + 1 == if v - y > (u - x).abs() { it.1 - y } else { (it.0 - x).abs() }
+      )
+      least = abreast.map(it => off_line(it, from, to).abs()).min()
+      abreast.filter(it => off_line(it, from, to).abs() == least)
+    })
+
+    if steps.any(step => step.any(it => is_wall(tiles, it.0, it.1))) { continue }
+    floor = steps.map(step => step.map(it => it.1 * 72 + it.0).filter(it => tiles[it] != :exit))
+    if floor.all(step => not step.is_empty()) { return floor.flat_map(step => step) }
+  }
+
+  none
 }
+
+// This grows with a square's distance from a line, and changes sign across it. The line's ends are
+// in half squares.
+fn off_line(square: (Int, Int), from: (Int, Int), to: (Int, Int)) -> Int {
+  (2 * square.0 - from.0) * (to.1 - from.1) - (2 * square.1 - from.1) * (to.0 - from.0)
+}
+
+// Whether a door or an exit reaches from one wall to the other, and goes past neither.
+fn is_just_between(opening: [Int], one: (Int, Int), other: (Int, Int)) -> Bool {
+  [one, other].all(wall => {
+    distances = opening.map(square => steps_apart((square % 72, square / 72), wall))
+    distances.has(1) and distances.all(it => it < steps_apart(one, other))
+  })
+}
+
+fn steps_apart(a: (Int, Int), b: (Int, Int)) -> Int { max((a.0 - b.0).abs(), (a.1 - b.1).abs()) }
 
 // A wall that's on the paper, and has floor or a door beside it.
 fn is_facing_wall(tiles: Tiles, x: Int, y: Int) -> Bool {

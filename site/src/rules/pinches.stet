@@ -2,13 +2,18 @@
 import ./building { Building }
 import ./flooding { flood }
 import ./floor { Floor }
-import ./grid { Direction, Square, column_of, row_of, square_count }
+import ./grid { Column, Direction, Row, Spot, Square, row_of, spot_of, square_count }
 import ./lines { Gap, widest_gap }
+import ./regions
 
-// Only a pinch between two parts of the same wall can shut anyone in, so the many between pillars
-// and tables are left out.
-pub fn within_walls(site: Building) -> List<Gap> {
-  walls_of(site.floor).flat_map(wall => among(wall, site))
+// Two walls, and the line between them. At each step, `abreast` has the square that's nearest to
+// the line, or both if two are equally near. So it's the same however the floor is turned.
+data Pinch { width: Int, abreast: List<List<Square>> }
+
+// It's none if the squares are all door.
+fn Pinch.gap_on(self, squares: [Square], site: Building) -> Gap? {
+  room = try squares.filter_map(square => site.room_regions.index_at(square)).first()
+  Gap { room, squares, width: @width }
 }
 
 // The paper behind an exit is no side of a gap, so it mustn't hide one that ends at the exit's
@@ -18,18 +23,31 @@ pub fn all(site: Building) -> List<Gap> {
     around(square).any(next => site.floor.at(next) is :room(_) | :door)
   })
 
-  among(walls, site)
+  among(walls, site).filter_map(pinch => {
+    pinch.gap_on(pinch.abreast.flat_map(squares => squares), site)
+  })
 }
 
-fn among(walls: [Square], site: Building) -> List<Gap> {
-  var found = List<Gap>()
+// Only a pinch between two parts of the same wall can shut anyone in, so the many between pillars
+// and tables are left out. Each gap here is one square thick, since whoever stands on the near one
+// of two squares abreast has yet to cross it.
+pub fn within_walls(site: Building) -> List<Gap> {
+  walls_of(site.floor).flat_map(wall => among(wall, site)).flat_map(pinch => {
+    (one, other) = (pinch.abreast.map(it => it[0]), pinch.abreast.map(it => it[it.size - 1]))
+    lines: List<List<Square>> = if one == other { [one] } else { [one, other] }
+    lines.filter_map(squares => pinch.gap_on(squares, site))
+  })
+}
+
+fn among(walls: [Square], site: Building) -> List<Pinch> {
+  var found = List<Pinch>()
   is_wall = grid.marked(walls)
   faces =
     walls.filter(square => around(square).any(next => site.floor.at(next).is_walkable())).sorted()
   for at, one in faces {
     for other in faces[at + 1..] {
       if (row_of(other) - row_of(one) - 1) * site.scale.millimeters > widest_gap { break }
-      if between(one, other, is_wall, site) is some(pinch) { found.push(pinch) }
+      if between(spot_of(one), spot_of(other), is_wall, site) is some(pinch) { found.push(pinch) }
     }
   }
 
@@ -64,36 +82,89 @@ fn wall_from(starts: [Square], floor: Floor) -> List<Square> {
   flood(starts, Direction.all, (_, to) => not floor.at(to).is_walkable())
 }
 
-fn between(one: Square, other: Square, is_wall: [Bool], site: Building) -> Gap? {
+fn between(one: Spot, other: Spot, is_wall: [Bool], site: Building) -> Pinch? {
   width = clear_width(one, other, site.scale.millimeters)
   if not 0 < width <= widest_gap { return none }
   if comes_closer(is_wall, one, other) or comes_closer(is_wall, other, one) { return none }
-  line = grid.line(one, other)
-  squares: List<Square> = line[1..line.size - 1]
-  if squares.any(square => site.floor.at(square) is not :room(_) | :door) { return none }
-  room = try squares.filter_map(square => site.room_regions.index_at(square)).first()
-  Gap { room, squares, width }
+  floor = site.floor
+
+  // A shallow line from a wall's middle sets out along that wall's own row, where an exit may be.
+  abreast = squares_abreast(:middles, one, other, floor)
+    else try squares_abreast(:corners, one, other, floor)
+  if are_jambs(one, other, floor) { return none }
+  Pinch { width, abreast }
+}
+
+// A line joins the middles of two walls, or their nearest corners.
+type Ends = middles | corners
+
+// It's none if a wall or an exit is in the way. An exit that's abreast of floor isn't, since the
+// line only runs along it.
+fn squares_abreast(ends: Ends, one: Spot, other: Spot, floor: Floor) -> List<List<Square>>? {
+  (across, down) = (other.column - one.column, other.row - one.row)
+  (long, short) = (max(across.abs(), down.abs()), min(across.abs(), down.abs()))
+  var line = List<List<Square>>()
+  for step in 1..long {
+    // By this step, the line is `part / whole` squares to the side.
+    (part, whole) = match ends {
+      :corners if short > 0 => (long - 1 + (short - 1) * (2 * step - 1), 2 * (long - 1))
+      else => (short * step, long)
+    }
+
+    var nearest = List<Square>()
+    for aside in (2 * part - whole).ceil_div(2 * whole)..=(2 * part + whole) / (2 * whole) {
+      (x, y) = if across.abs() == long { (step, aside) } else { (aside, step) }
+      square = grid.square_at(
+        Column(one.column + x * across.clamp(-1, 1)),
+        Row(one.row + y * down.clamp(-1, 1)),
+      )
+
+      if not floor.at(square).is_walkable() { return none }
+      if floor.at(square) != :exit { nearest.push(square) }
+    }
+
+    if nearest.is_empty() { return none }
+    line.push(nearest)
+  }
+
+  line
+}
+
+// Whether a whole door or exit lies between the two walls, and touches both. They don't narrow it
+// then, so it's judged by its own width.
+fn are_jambs(one: Spot, other: Spot, floor: Floor) -> Bool {
+  Direction.all.any(direction => {
+    start = one.toward(direction).square() else return false
+    if floor.at(start) is not :door | :exit { return false }
+    opening = regions.region_around(floor, start).map(spot_of)
+    opening.any(spot => steps(spot, other) == 1)
+      and opening.all(spot => max(steps(spot, one), steps(spot, other)) < steps(one, other))
+  })
 }
 
 // Between the two squares' nearest corners, rounded up to 50 mm.
-fn clear_width(one: Square, other: Square, side: Int) -> Int {
-  across = max((column_of(one) - column_of(other)).abs() - 1, 0)
-  down = max((row_of(one) - row_of(other)).abs() - 1, 0)
+fn clear_width(one: Spot, other: Spot, side: Int) -> Int {
+  across = max((one.column - other.column).abs() - 1, 0)
+  down = max((one.row - other.row).abs() - 1, 0)
   exact = F64(across * across + down * down).sqrt() * F64(side)
   ((exact / 50.0).ceil().to_int() else panic("the paper is finite")) * 50
 }
 
-// Whether the wall at `square` goes on toward `target`, so that it's narrower further along.
-fn comes_closer(is_wall: [Bool], square: Square, target: Square) -> Bool {
+// Whether the wall at `spot` goes on toward `target`, so that it's narrower further along.
+fn comes_closer(is_wall: [Bool], spot: Spot, target: Spot) -> Bool {
   Direction.all.any(direction => {
-    next = grid.neighbor(square, direction) else return false
-    is_wall[next] and squared_distance(next, target) < squared_distance(square, target)
+    next = spot.toward(direction)
+    is_wall[next.square() else return false]
+      and squared_distance(next, target) < squared_distance(spot, target)
   })
 }
 
-fn squared_distance(a: Square, b: Square) -> Int {
-  (column_of(a) - column_of(b)).pow(2) + (row_of(a) - row_of(b)).pow(2)
+fn squared_distance(a: Spot, b: Spot) -> Int {
+  (a.column - b.column).pow(2) + (a.row - b.row).pow(2)
 }
+
+// Straight or diagonal.
+fn steps(a: Spot, b: Spot) -> Int { max((a.column - b.column).abs(), (a.row - b.row).abs()) }
 
 fn around(square: Square) -> List<Square> {
   Direction.all.filter_map(direction => grid.neighbor(square, direction))

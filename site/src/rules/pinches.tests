@@ -79,8 +79,9 @@ test "an opening that no wall narrows is judged by its measured width alone, at 
   seed: u64,
   size: HoleSize,
   is_exit: Bool,
-  scale: Scale,
 ) {
+  // On smaller squares, the hall or the lobby may itself be a gap.
+  scale = each(Scale.half_meter, :one_meter)
   var hall = divided(seed)
   for square in hall.middle[..size] {
     hall.plan.floor.paint(square, if is_exit { :exit } else { :door })
