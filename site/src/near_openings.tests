@@ -142,3 +142,25 @@ test "so is a shallower one" {
     "525 of its 563",
   )
 }
+
+test "a slanting gap with both exits beyond it is the only way out, even right beside one" {
+  set_time_limit(2m)
+  (column, width) = each((14, "2.25"), (15, "1.85"))
+  tab = open_plan(floor_of([
+    Patch { tile: :room(:standing), from: (4, 4), to: (17, 21) },
+    Patch { tile: :room(:corridor), from: (18, 4), to: (30, 5) },
+    Patch { tile: :exit, from: (31, 4), to: (31, 5) },
+    Patch { tile: :exit, from: (column, 3), to: (17, 3) },
+  ]))
+
+  expect_shown(
+    tab,
+    [
+      "1 Passage in Standing crowd {width} m wide",
+      "Only way out",
+      "124 people, over your limit of 60 people",
+      "They have no route that avoids it.",
+    ],
+    "61 of its 126",
+  )
+}
