@@ -101,3 +101,40 @@ test "a slanting gap in front of an exit is judged by its width, at any angle" (
   source = Plan { ..walled_plan(hall_with_nook(early, deep, early + 16)), scale }
   expect overloaded_widths(turned(source, turn), width) == [width]
 }
+
+test "a slanting gap beside an exit is an only way out, whatever is behind that exit" (
+  early: Few,
+  deep: Few,
+  long: Few,
+  has_room_behind: Bool,
+  scale: Scale,
+  turn: Turn,
+) {
+  width = width_across(early, deep, scale)
+  if width > 3000 { return }
+  var patches = hall_with_nook(early, deep, long)
+  patches.push(Patch { tile: :exit, from: (45, 4), to: (45, 3 + deep) })
+  if has_room_behind {
+    patches.push(Patch { tile: :room(:corridor), from: (4, 1), to: (44, 1) })
+  }
+
+  var source = turned(Plan { ..walled_plan(patches), scale }, turn)
+  source.limits = Limits { dependence: PeopleLimit(building.survey(source).occupants.size - 1) }
+  warned = inspection.inspect(source).warnings.filter(it => it.reading.rule == :dependence)
+  [:gap(_, _, found)] = warned.map(it => it.reading.place) else panic("there should be one gap")
+  expect found == width
+}
+
+test "the same gaps are judged when a floor is moved away from the paper's edge" (seed: u64) {
+  shift = grid.square_at(5, 5)
+  for source in [generated_plan(seed), pillared_plan(seed)] {
+    var moved = Plan { floor: Floor(), scale: source.scale }
+    for square, tile in source.floor.tiles {
+      if tile != :outside { moved.floor.paint(Square(square + shift), tile) }
+    }
+
+    (before, after) = (gaps.find(building.survey(source)), gaps.find(building.survey(moved)))
+    expect after.map(gap => (gap.squares, gap.width))
+      == before.map(gap => (gap.squares.map(square => Square(square + shift)), gap.width))
+  }
+}
