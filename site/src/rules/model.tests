@@ -219,26 +219,26 @@ fn is_just_between(opening: [Int], one: (Int, Int), other: (Int, Int)) -> Bool {
 
 fn steps_apart(a: (Int, Int), b: (Int, Int)) -> Int { max((a.0 - b.0).abs(), (a.1 - b.1).abs()) }
 
-// A wall that's on the paper, and has floor or a door beside it.
-fn is_facing_wall(tiles: Tiles, x: Int, y: Int) -> Bool {
-  x >= 0
-    and y >= 0
-    and is_wall(tiles, x, y)
-    and surrounding(y * 72 + x).any(square => tiles.get(square) is some(:room(_) | :door))
+fn is_floor(tiles: Tiles, x: Int, y: Int) -> Bool {
+  not is_wall(tiles, x, y) and tiles[y * 72 + x] != :exit
 }
 
+// Neither wall goes on beside the same floor to a square that's nearer the other.
 fn are_closest(tiles: Tiles, one: (Int, Int), other: (Int, Int)) -> Bool {
   for ((x, y), (u, v)) in [(one, other), (other, one)] {
-    if not is_facing_wall(tiles, x, y) { return false }
-    for column in x - 1..=x + 1 {
-      for row in y - 1..=y + 1 {
-        is_nearer = (column - u).pow(2) + (row - v).pow(2) < (x - u).pow(2) + (y - v).pow(2)
-        if is_nearer and is_facing_wall(tiles, column, row) { return false }
-      }
+    floor = touching((x, y)).filter(it => is_floor(tiles, it.0, it.1))
+    for (column, row) in touching((x, y)) {
+      is_nearer = (column - u).pow(2) + (row - v).pow(2) < (x - u).pow(2) + (y - v).pow(2)
+      goes_on = is_wall(tiles, column, row) and floor.any(it => steps_apart(it, (column, row)) == 1)
+      if is_nearer and goes_on { return false }
     }
   }
 
   true
+}
+
+fn touching(spot: (Int, Int)) -> List<(Int, Int)> {
+  [-1, 0, 1].flat_map(across => [-1, 0, 1].map(down => (spot.0 + across, spot.1 + down)))
 }
 
 // Whether the walk sets foot on the line, or steps diagonally between two of its squares.

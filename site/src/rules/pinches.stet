@@ -1,7 +1,7 @@
 // Finds where two walls come close at any angle, as the ends of a broken wall do.
 import ./building { Building }
 import ./flooding { flood }
-import ./floor { Floor }
+import ./floor { Floor, Tile }
 import ./grid { Column, Direction, Row, Spot, Square, row_of, spot_of, square_count }
 import ./lines { Gap, widest_gap }
 import ./regions
@@ -16,14 +16,8 @@ fn Pinch.gap_on(self, squares: [Square], site: Building) -> Gap? {
   Gap { room, squares, width: @width }
 }
 
-// The paper behind an exit is no side of a gap, so it mustn't hide one that ends at the exit's
-// jamb.
 pub fn all(site: Building) -> List<Gap> {
-  walls = solid_squares(site.floor).filter(square => {
-    around(square).any(next => site.floor.at(next) is :room(_) | :door)
-  })
-
-  among(walls, site).filter_map(pinch => {
+  among(solid_squares(site.floor), site).filter_map(pinch => {
     pinch.gap_on(pinch.abreast.flat_map(squares => squares), site)
   })
 }
@@ -41,13 +35,11 @@ pub fn within_walls(site: Building) -> List<Gap> {
 
 fn among(walls: [Square], site: Building) -> List<Pinch> {
   var found = List<Pinch>()
-  is_wall = grid.marked(walls)
-  faces =
-    walls.filter(square => around(square).any(next => site.floor.at(next).is_walkable())).sorted()
+  faces = walls.filter(square => around(square).any(next => is_floor(site.floor.at(next)))).sorted()
   for at, one in faces {
     for other in faces[at + 1..] {
       if (row_of(other) - row_of(one) - 1) * site.scale.millimeters > widest_gap { break }
-      if between(spot_of(one), spot_of(other), is_wall, site) is some(pinch) { found.push(pinch) }
+      if between(spot_of(one), spot_of(other), site) is some(pinch) { found.push(pinch) }
     }
   }
 
@@ -82,11 +74,11 @@ fn wall_from(starts: [Square], floor: Floor) -> List<Square> {
   flood(starts, Direction.all, (_, to) => not floor.at(to).is_walkable())
 }
 
-fn between(one: Spot, other: Spot, is_wall: [Bool], site: Building) -> Pinch? {
+fn between(one: Spot, other: Spot, site: Building) -> Pinch? {
   width = clear_width(one, other, site.scale.millimeters)
   if not 0 < width <= widest_gap { return none }
-  if comes_closer(is_wall, one, other) or comes_closer(is_wall, other, one) { return none }
   floor = site.floor
+  if comes_closer(floor, one, other) or comes_closer(floor, other, one) { return none }
 
   // A shallow line from a wall's middle sets out along that wall's own row, where an exit may be.
   abreast = squares_abreast(:middles, one, other, floor)
@@ -150,14 +142,24 @@ fn clear_width(one: Spot, other: Spot, side: Int) -> Int {
   ((exact / 50.0).ceil().to_int() else panic("the paper is finite")) * 50
 }
 
-// Whether the wall at `spot` goes on toward `target`, so that it's narrower further along.
-fn comes_closer(is_wall: [Bool], spot: Spot, target: Spot) -> Bool {
+// Whether the wall at `spot` goes on toward `target`, so that it's narrower further along. It has
+// to go on beside the floor, since whatever is behind an exit narrows nothing.
+fn comes_closer(floor: Floor, spot: Spot, target: Spot) -> Bool {
   Direction.all.any(direction => {
     next = spot.toward(direction)
-    is_wall[next.square() else return false]
-      and squared_distance(next, target) < squared_distance(spot, target)
+    if squared_distance(next, target) >= squared_distance(spot, target) { return false }
+    if tile_at(next, floor).is_walkable() { return false }
+    next.column == spot.column
+      or next.row == spot.row
+      or is_floor(tile_at(Spot { ..spot, row: next.row }, floor))
+      or is_floor(tile_at(Spot { ..next, row: spot.row }, floor))
   })
 }
+
+// The paper's edge stops people as bare paper does.
+fn tile_at(spot: Spot, floor: Floor) -> Tile { floor.at(spot.square() else return :outside) }
+
+fn is_floor(tile: Tile) -> Bool { tile is :room(_) | :door }
 
 fn squared_distance(a: Spot, b: Spot) -> Int {
   (a.column - b.column).pow(2) + (a.row - b.row).pow(2)
