@@ -1,6 +1,7 @@
 // Floors whose narrowest place is right beside a door or an exit.
 import test_tabs { BrowserTab, css, wait }
 import ./page_helpers { enter, open_plan, paint }
+import ./rules/floor { Tile }
 import ./rules/helpers { Patch, walled_plan }
 import ./rules/limits { Limits }
 import ./rules/plan { Plan }
@@ -163,4 +164,50 @@ test "a slanting gap with both exits beyond it is the only way out, even right b
     ],
     "61 of its 126",
   )
+}
+
+// Two classrooms of 40 open on a corridor that has an exit at its west end. The upper door is in
+// column 14.
+fn school(lower_door: Int, east_end: Tile) -> Plan {
+  source = floor_of([
+    Patch { tile: :room(:classroom), from: (10, 4), to: (19, 11) },
+    Patch { tile: :room(:classroom), from: (10, 16), to: (19, 23) },
+    Patch { tile: :room(:corridor), from: (4, 13), to: (25, 14) },
+    Patch { tile: :exit, from: (3, 13), to: (3, 14) },
+    Patch { tile: east_end, from: (26, 13), to: (26, 14) },
+    Patch { tile: :door, from: (14, 12), to: (14, 12) },
+    Patch { tile: :door, from: (lower_door, 15), to: (lower_door, 15) },
+  ])
+
+  Plan { ..source, scale: :one_meter }
+}
+
+test "nobody depends on the floor between two doors that face each other, or nearly do" {
+  set_time_limit(2m)
+  expect_shown(open_plan(school(each(14, 15, 16), :exit)), [], "80 of its 80")
+}
+
+test "with one end of that corridor walled up, its exit alone is the only way out" {
+  set_time_limit(2m)
+  expect_shown(
+    open_plan(school(14, :wall)),
+    [
+      "1 Exit A Corridor",
+      "Only way out",
+      "80 people, over your limit of 60 people",
+      "They have no route that avoids it.",
+    ],
+    "60 of its 80",
+  )
+}
+
+test "nobody depends on the floor between two exits that face each other" {
+  set_time_limit(2m)
+  source = floor_of([
+    Patch { tile: :room(:standing), from: (4, 4), to: (18, 6) },
+    Patch { tile: :exit, from: (11, 3), to: (11, 3) },
+    Patch { tile: :exit, from: (11, 7), to: (11, 7) },
+  ])
+
+  expect_shown(open_plan(Plan { ..source, scale: :one_meter }), [], "90 of its 90")
 }
