@@ -5,7 +5,6 @@ import ./helpers {
 }
 import ./limits { Limits, Place, Rule }
 import ./model
-import ./pinches
 import ./samples { cellar_club, community_hall }
 
 fn figures(source: Plan) -> List<Int> {
@@ -90,8 +89,7 @@ test "a long walk changes no figure, and doesn't remain in a room that may hold 
 // them for each thousand.
 data Check { starts: Set<Int>, allowed: Int }
 
-// The routes and widths come from the report, and so do the slanting gaps that people may depend
-// on, since other tests check those.
+// The routes and widths come from the report, since other tests check those.
 fn model_checks(source: Plan, report: Inspection) -> List<Check> {
   (site, tiles) = (report.site, model.tiles_of(source.floor))
   (openings, starts) = (site.exits + site.doors, tiles.keys())
@@ -116,12 +114,10 @@ fn model_checks(source: Plan, report: Inspection) -> List<Check> {
     }
   }
 
-  passages = openings.map(opening => numbers(opening.squares))
-    + model.gaps(tiles, source.scale.millimeters)
-    + pinches.within_walls(site).map(pinch => numbers(pinch.squares))
-  for closed in passages {
-    behind = model.stranded(source.floor, closed, starts)
-    checks.push(Check { starts: Set.of(behind), allowed: source.limits.dependence * 1000 })
+  cut_off = openings.map(it => Set.of(model.stranded(source.floor, numbers(it.squares), starts)))
+    + model.crossings(tiles, source.scale.millimeters).map(it => it.behind)
+  for behind in cut_off {
+    checks.push(Check { starts: behind, allowed: source.limits.dependence * 1000 })
   }
 
   checks

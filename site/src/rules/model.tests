@@ -91,49 +91,6 @@ fn joins(tiles: Tiles, patch: [Int], square: Int) -> Bool {
   })
 }
 
-// The lines of floor along a row or a column that are at most 3 m from end to end.
-pub fn gaps(tiles: Tiles, millimeters: Int) -> List<List<Int>> {
-  var found = List<List<Int>>()
-  for start in tiles.keys() {
-    for stride in [1, 72] {
-      if tiles.get(start - stride) is some(:room(_)) { continue }
-      var line = List<Int>()
-      while tiles.get(start + line.size * stride) is some(:room(_)) {
-        line.push(start + line.size * stride)
-      }
-
-      if 0 < line.size * millimeters <= 3000 { found.push(line) }
-    }
-  }
-
-  found
-}
-
-// Whether the squares go from one wall to another by the fewest steps, where those walls are
-// `width` apart, to the next 50 mm.
-pub fn spans(tiles: Tiles, squares: [Int], width: Int, millimeters: Int) -> Bool {
-  if not squares.all(square => tiles.get(square) is some(:room(_) | :door)) { return false }
-  for at in 1..squares.size {
-    if not surrounding(squares[at - 1]).has(squares[at]) { return false }
-  }
-
-  for one in surrounding(squares[0]).filter(square => not tiles.has(square)) {
-    for other in surrounding(squares[squares.size - 1]).filter(square => not tiles.has(square)) {
-      clear = [one % 72 - other % 72, one / 72 - other / 72].map(apart => max(apart.abs() - 1, 0))
-      squared = clear.sum(count => (count * millimeters).pow(2))
-      if clear.max() == squares.size and (width - 50).pow(2) < squared <= width.pow(2) {
-        return true
-      }
-    }
-  }
-
-  false
-}
-
-fn surrounding(square: Int) -> List<Int> {
-  [-73, -72, -71, -1, 1, 71, 72, 73].map(offset => square + offset)
-}
-
 // The people who have a way out, and lose it if these squares are walled up.
 pub fn stranded(floor: Floor, closed: [Int], people: [Int]) -> List<Int> {
   (before, after) = (lengths(tiles_of(floor)), lengths(tiles_of(floor, walled: closed)))
@@ -145,10 +102,59 @@ pub data Span { squares: List<Int>, width: Int }
 
 fn is_wall(tiles: Tiles, x: Int, y: Int) -> Bool { not 0 <= x < 72 or not tiles.has(y * 72 + x) }
 
-// Every line of up to 3 m from wall to wall, over floor or over floor and doors, on a floor in the
-// paper's top left corner. One that slants is measured where its two walls come closest.
+// At each step between two walls, the one or two squares that are nearest to the line.
+data Line { one: (Int, Int), other: (Int, Int), width: Int, steps: List<List<Int>> }
+
+// The gaps whose loads are judged, over floor or over floor and doors.
 pub fn wall_to_wall(tiles: Tiles, millimeters: Int) -> List<Span> {
-  var walls = List<(Int, Int)>(), found = List<Span>()
+  lines(tiles, millimeters)
+    .map(line => Span { squares: line.steps.flat_map(step => step), width: line.width })
+    .filter(span => span.squares.any(it => tiles[it] != :door))
+}
+
+// A gap that's one square thick, and the squares from which people must cross it.
+pub data Crossing { span: Span, behind: Set<Int> }
+
+pub fn crossings(tiles: Tiles, millimeters: Int) -> List<Crossing> {
+  var found = List<Crossing>()
+  with_way_out = lengths(tiles).keys()
+  for line in lines(tiles, millimeters) {
+    for squares in Set.of([line.steps.map(it => it[0]), line.steps.map(it => it[it.size - 1])]) {
+      if squares.all(it => tiles[it] == :door) { continue }
+      free = out_without_crossing(tiles, line, squares)
+      behind = Set.of(with_way_out.filter(it => not free.has(it) and not squares.has(it)))
+      found.push(Crossing { span: Span { squares, width: line.width }, behind })
+    }
+  }
+
+  found
+}
+
+// Walks back from the exits. Whoever steps onto the line has to step off it on the same side.
+fn out_without_crossing(tiles: Tiles, line: Line, squares: [Int]) -> Set<Int> {
+  from = (2 * line.one.0, 2 * line.one.1)
+  to = (2 * line.other.0, 2 * line.other.1)
+  sides = Map.of(tiles.keys(), it => (it, off_line((it % 72, it / 72), from, to) > 0))
+  var waiting = tiles.keys().filter(it => tiles[it] == :exit).map(it => (it, sides[it]))
+  var seen = Set.of(waiting)
+  while waiting.pop() is some((here, side)) {
+    for (next, length) in steps(tiles, here) {
+      if length != 1000 { continue }
+      if squares.has(here) and not squares.has(next) and sides[next] != side { continue }
+      onward = (next, if squares.has(next) { side } else { sides[next] })
+      if seen.has(onward) { continue }
+      seen.add(onward)
+      waiting.push(onward)
+    }
+  }
+
+  Set.of(tiles.keys().filter(it => seen.has((it, sides[it]))))
+}
+
+// Every line of up to 3 m from wall to wall, on a floor in the paper's top left corner. One that
+// slants is measured where its two walls come closest.
+fn lines(tiles: Tiles, millimeters: Int) -> List<Line> {
+  var walls = List<(Int, Int)>(), found = List<Line>()
   for y in -1..=9 {
     for x in -1..=14 {
       if is_wall(tiles, x, y) { walls.push((x, y)) }
@@ -163,11 +169,10 @@ pub fn wall_to_wall(tiles: Tiles, millimeters: Int) -> List<Span> {
       is_slanting = u != x and v != y
       if is_slanting and not are_closest(tiles, (x, y), (u, v)) { continue }
       if is_slanting and openings.any(it => is_just_between(it, (x, y), (u, v))) { continue }
-      squares = line_between(tiles, (x, y), (u, v)) else continue
-      if squares.all(it => tiles[it] == :door) { continue }
+      between = line_between(tiles, (x, y), (u, v)) else continue
       var width = 50
       while width * width < squared { width += 50 }
-      found.push(Span { squares, width })
+      found.push(Line { one: (x, y), other: (u, v), width, steps: between })
     }
   }
 
@@ -176,7 +181,7 @@ pub fn wall_to_wall(tiles: Tiles, millimeters: Int) -> List<Span> {
 
 // It joins the walls' middles if it can, and else their nearest corners, which are half a square
 // in.
-fn line_between(tiles: Tiles, one: (Int, Int), other: (Int, Int)) -> List<Int>? {
+fn line_between(tiles: Tiles, one: (Int, Int), other: (Int, Int)) -> List<List<Int>>? {
   ((x, y), (u, v)) = (one, other)
   (right, down) = ((u - x).clamp(-1, 1), (v - y).clamp(-1, 1))
   var box = List<(Int, Int)>()
@@ -187,7 +192,7 @@ fn line_between(tiles: Tiles, one: (Int, Int), other: (Int, Int)) -> List<Int>? 
   for inset in [0, 1] {
     from = (2 * x + inset * right, 2 * y + inset * down)
     to = (2 * u - inset * right, 2 * v - inset * down)
-    steps = List.filled_by(steps_apart(one, other) - 1, step => {
+    nearest = List.filled_by(steps_apart(one, other) - 1, step => {
       abreast = box.filter(
         it => step + 1 == if v - y > (u - x).abs() { it.1 - y } else { (it.0 - x).abs() }
       )
@@ -195,9 +200,9 @@ fn line_between(tiles: Tiles, one: (Int, Int), other: (Int, Int)) -> List<Int>? 
       abreast.filter(it => off_line(it, from, to).abs() == least)
     })
 
-    if steps.any(step => step.any(it => is_wall(tiles, it.0, it.1))) { continue }
-    floor = steps.map(step => step.map(it => it.1 * 72 + it.0).filter(it => tiles[it] != :exit))
-    if floor.all(step => not step.is_empty()) { return floor.flat_map(step => step) }
+    if nearest.any(step => step.any(it => is_wall(tiles, it.0, it.1))) { continue }
+    floor = nearest.map(step => step.map(it => it.1 * 72 + it.0).filter(it => tiles[it] != :exit))
+    if floor.all(step => not step.is_empty()) { return floor }
   }
 
   none

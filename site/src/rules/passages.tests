@@ -1,7 +1,11 @@
 import ./building
-import ./grid { Scale }
-import ./helpers { divided, drawn, generated_plan, jumbled, numbers, plan_of }
-import ./model
+import ./floor { Tile }
+import ./grid { Row, Scale }
+import ./helpers {
+  Few, Patch, Turn, divided, drawn, generated_plan, jumbled, numbers, pillared_plan, plan_of,
+  turned, walled_plan,
+}
+import ./model { Span }
 import ./plan { Plan }
 
 fn passages_of(floor: Floor, limit: Int) -> List<Passage> {
@@ -107,25 +111,17 @@ test "people who are trapped anyway depend on nothing" {
   expect over("sss#sE", 0) == [(:exit(0), 1)]
 }
 
-test "dependents are those whom the route finder strands" (dice: [u8; 63]) {
+test "the dependents of a door or an exit are those whom the route finder strands" (
+  dice: [u8; 63],
+) {
   floor = jumbled(dice)
   people = building.survey(plan_of(floor)).occupants
   before = routes.find(floor)
-  for passage in passages_of(floor, 1) {
+  for passage in passages_of(floor, 1).filter(it => it.place is not :gap(_, _, _)) {
     after = routes.find(floor.walled_off(passage.squares))
     others = people.filter(it => not passage.squares.has(it.square))
     expect passage.dependents
       == others.count(it => before.at(it.square) is not none and after.at(it.square) is none)
-  }
-}
-
-test "whoever depends on a busy gap is behind a passage that's reported" (dice: [u8; 63]) {
-  site = building.survey(plan_of(jumbled(dice)))
-  open = routes.find(site.floor)
-  reported = find(site, open, 2)
-  for gap in gaps_across(site, :east) + gaps_across(site, :south) {
-    passage = close(site, open, :room(0), gap)
-    if passage.dependents > 2 { expect reported.any(other => covers(other, passage, site)) }
   }
 }
 
@@ -177,35 +173,85 @@ test "a crowd's one way out is reported once if it's at most 3 m wide, whatever 
   expect found.size == if is_narrow or not has_door.has(false) { 1 } else { 0 }
 }
 
-test "by a slow model, each gap that's reported is one, and none goes unspoken for" (seed: u64) {
-  source = generated_plan(seed)
-  (site, limit) = (building.survey(source), source.limits.dependence)
+// Each gap that's reported runs from wall to wall, and has just the people who must cross it. No
+// gap that too many must cross goes unspoken for.
+fn expect_as_the_model(source: Plan, limit: Int) {
+  site = building.survey(source)
   people = site.occupants.map(person => Int(person.square))
-  (tiles, side) = (model.tiles_of(site.floor), source.scale.millimeters)
-  gaps = model.gaps(tiles, side)
-  var spoken_for = List<List<Int>>()
-  for passage in find(site, routes.find(site.floor), limit) {
-    behind = model.stranded(site.floor, numbers(passage.squares), people)
+  crossings = model.crossings(model.tiles_of(site.floor), source.scale.millimeters)
+  found = find(site, routes.find(site.floor), limit)
+  for passage in found {
+    behind = people.filter(it => passage.cut_off.has(Square(it)))
     expect passage.dependents == behind.size
-    if passage.place is :gap(room, squares, width) {
-      first = squares.first_where(square => site.floor.at(square) != :door) else panic("no floor")
-      expect squares == passage.squares and site.rooms[room].squares.has(first)
-      expect width <= 3000 and behind.size > limit
-      if gaps.has(numbers(squares)) {
-        expect width == squares.size * side
-      } else {
-        expect model.spans(tiles, numbers(squares), width, side)
-      }
+    :gap(room, squares, width) = passage.place else {
+      expect behind == model.stranded(site.floor, numbers(passage.squares), people)
+      continue
     }
 
-    spoken_for.push(behind)
+    first = squares.first_where(square => site.floor.at(square) != :door) else panic("no floor")
+    expect squares == passage.squares and site.rooms[room].squares.has(first)
+    expect width <= 3000 and behind.size > limit
+    expect crossings.any(gap => {
+      gap.span == Span { squares: numbers(squares), width }
+        and behind == people.filter(it => gap.behind.has(it))
+    })
   }
 
-  for gap in gaps {
-    behind = model.stranded(site.floor, gap, people)
+  for gap in crossings {
+    behind = people.filter(it => gap.behind.has(it))
     if behind.size > limit {
-      expect spoken_for.any(others => behind.all(it => others.has(it)))
+      expect found.any(passage => behind.all(it => passage.cut_off.has(Square(it))))
     }
+  }
+}
+
+test "the passages among rooms are those of a slow model" (seed: u64) {
+  source = generated_plan(seed)
+  expect_as_the_model(source, source.limits.dependence)
+}
+
+test "the passages among pillars are those of a slow model" (seed: u64) {
+  expect_as_the_model(pillared_plan(seed), 2)
+}
+
+test "the passages among jumbled tiles are those of a slow model" (dice: [u8; 63]) {
+  expect_as_the_model(plan_of(jumbled(dice)), 2)
+}
+
+// `along` is how far it is from the corridor's west end.
+data Doorway { along: Few, is_double: Bool, is_exit: Bool }
+
+test "nobody must cross a corridor that leads out both ways, wherever doors and exits open on it" (
+  wide: Few,
+  above: List<Doorway>,
+  below: List<Doorway>,
+  scale: Scale,
+  turn: Turn,
+) {
+  var patches: List<Patch> = [
+    Patch { tile: :room(:standing), from: (4, 2), to: (17, 14) },
+    Patch { tile: :room(:standing), from: (4, 16), to: (17, 15 + wide) },
+    Patch { tile: :room(:standing), from: (4, 17 + wide), to: (17, 29 + wide) },
+    Patch { tile: :exit, from: (3, 16), to: (3, 15 + wide) },
+    Patch { tile: :exit, from: (18, 16), to: (18, 15 + wide) },
+  ]
+
+  for (row, doorways) in [(15, above), (16 + wide, below)] {
+    for it in doorways {
+      tile: Tile = if it.is_exit { :exit } else { :door }
+      patches.push(Patch {
+        tile,
+        from: (5 + it.along, row),
+        to: (5 + it.along + Int(it.is_double), row),
+      })
+    }
+  }
+
+  site = building.survey(turned(Plan { ..walled_plan(patches), scale }, turn))
+  corridor =
+    List.filled_by(14 * wide, at => turn.of(grid.square_at(4 + at % 14, Row(16 + at / 14))))
+  for passage in all_gaps_over(0, site, routes.find(site.floor)) {
+    expect not passage.squares.any(square => corridor.has(square))
   }
 }
 
