@@ -1,7 +1,7 @@
 // Finds the gaps whose loads are judged, which run from wall to wall at any angle.
 import ./building { Building }
 import ./floor { Floor }
-import ./grid { Direction, Square, square_count }
+import ./grid { Direction, Square, spot_of, square_count }
 import ./lines { Gap, widest_gap }
 import ./pinches
 
@@ -37,6 +37,20 @@ pub spec fn is_straight(site: Building, line: [Square]) -> Bool {
       or is_wall_to_wall(site.floor, line, :south, :north))
 }
 
+// The gap is on such a line, and has that line's own walls, width and first room.
+pub spec fn is_along(gap: Gap, ahead: Direction, back: Direction, site: Building) -> Bool {
+  is_narrow(site, gap.squares)
+    and is_wall_to_wall(site.floor, gap.squares, ahead, back)
+    and gap.from == spot_of(gap.squares[0]).toward(back)
+    and gap.to == spot_of(gap.squares[gap.squares.size - 1]).toward(ahead)
+    and gap.width == gap.squares.size * site.scale.millimeters
+    and gap.squares.filter_map(square => site.room_regions.index_at(square)).first() == gap.room
+}
+
+pub spec fn is_straight_gap(gap: Gap, site: Building) -> Bool {
+  is_along(gap, :east, :west, site) or is_along(gap, :south, :north, site)
+}
+
 pub spec fn has_one_on(line: [Square], found: [Gap], site: Building) -> Bool {
   any gap in found {
     gap.squares == line and gap.width == line.size * site.scale.millimeters
@@ -54,9 +68,16 @@ pub spec fn has_every_straight_one(found: [Gap], site: Building) -> Bool {
 pub fn find(site: Building) -> List<Gap> {
   claim has_every_straight_one(result, site)
 
-  straight = straight_ones(site, :east, :west) + straight_ones(site, :south, :north)
-  known = Set.of(straight)
-  straight + pinches.all(site).filter(pinch => not known.has(pinch))
+  found = straight(site)
+  known = Set.of(found)
+  found + pinches.all(site).filter(pinch => not known.has(pinch))
+}
+
+pub fn straight(site: Building) -> List<Gap> {
+  claim has_every_straight_one(result, site)
+  claim every gap: Gap { result.has(gap) == is_straight_gap(gap, site) }
+
+  straight_ones(site, :east, :west) + straight_ones(site, :south, :north)
 }
 
 fn straight_ones(site: Building, ahead: Direction, back: Direction) -> List<Gap> {
@@ -66,6 +87,8 @@ fn straight_ones(site: Building, ahead: Direction, back: Direction) -> List<Gap>
     }
   }
 
+  claim every gap: Gap { result.has(gap) == is_along(gap, ahead, back, site) }
+
   var found = List<Gap>()
   for start in 0..square_count {
     invariant every line: List<Square> {
@@ -74,6 +97,10 @@ fn straight_ones(site: Building, ahead: Direction, back: Direction) -> List<Gap>
           and line[0] < start {
         has_one_on(line, found, site)
       }
+    }
+
+    invariant every gap: Gap {
+      found.has(gap) == (is_along(gap, ahead, back, site) and gap.squares[0] < start)
     }
 
     if not site.floor.at(start).is_walkable() or not is_wall_beside(site.floor, start, back) {
@@ -94,7 +121,8 @@ fn straight_ones(site: Building, ahead: Direction, back: Direction) -> List<Gap>
     width = squares.size * site.scale.millimeters
     if width > widest_gap or squares.any(square => site.floor.at(square) == :exit) { continue }
     room = squares.filter_map(square => site.room_regions.index_at(square)).first() else continue
-    found.push(Gap { room, squares, width })
+    (from, to) = (spot_of(start).toward(back), spot_of(squares[squares.size - 1]).toward(ahead))
+    found.push(Gap { room, squares, width, from, to })
   }
 
   found

@@ -1,6 +1,6 @@
 // Finds the narrow lines across the floor, any of which may be a passage.
 import ./building { Building }
-import ./grid { Direction, Square, square_count }
+import ./grid { Direction, Spot, Square, square_count }
 import ./limits { Place }
 
 part proofs/lines
@@ -8,9 +8,15 @@ part proofs/lines
 // A stretch of floor counts as a passage if it's at most this many millimeters from wall to wall.
 pub const widest_gap = 3000
 
-// A straight line from one wall to the other. Doors may fill part of it, but not all. `room` is one
-// that it's in, and `width` is in millimeters.
-pub data Gap { room: Size, squares: List<Square>, width: Int } where width > 0
+// A straight line `from` one wall `to` another. Doors may fill part of it, but not all. `room` is
+// one that it's in, and `width` is in millimeters.
+pub data Gap { room: Size, squares: List<Square>, width: Int, from: Spot, to: Spot }
+  where width > 0 and is_by_the_paper(from) and is_by_the_paper(to)
+
+// The paper's edge counts as a wall, which is just off it.
+fn is_by_the_paper(spot: Spot) -> Bool {
+  -1 <= spot.column <= grid.columns and -1 <= spot.row <= grid.rows
+}
 
 pub fn Gap.place(self) -> Place { :gap(@room, @squares, @width) }
 

@@ -8,12 +8,12 @@ import ./regions
 
 // Two walls, and the line between them. At each step, `abreast` has the square that's nearest to
 // the line, or both if two are equally near. So it's the same however the floor is turned.
-data Pinch { width: Int, abreast: List<List<Square>> }
+data Pinch { from: Spot, to: Spot, width: Int, abreast: List<List<Square>> }
 
 // It's none if the squares are all door.
 fn Pinch.gap_on(self, squares: [Square], site: Building) -> Gap? {
   room = try squares.filter_map(square => site.room_regions.index_at(square)).first()
-  Gap { room, squares, width: @width }
+  Gap { room, squares, width: @width, from: @from, to: @to }
 }
 
 pub fn all(site: Building) -> List<Gap> {
@@ -84,7 +84,7 @@ fn between(one: Spot, other: Spot, site: Building) -> Pinch? {
   abreast = squares_abreast(:middles, one, other, floor)
     else try squares_abreast(:corners, one, other, floor)
   if are_jambs(one, other, floor) { return none }
-  Pinch { width, abreast }
+  Pinch { from: one, to: other, width, abreast }
 }
 
 // A line joins the middles of two walls, or their nearest corners.
