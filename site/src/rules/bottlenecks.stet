@@ -1,11 +1,14 @@
 // The places that can't take everyone, and which of them each person would add to.
 import ./crossings
+import ./dependence { must_cross }
 import ./evacuation { Evacuation }
 import ./fitting { is_way_into, is_within, load_limit, width_at }
+import ./gaps
 import ./grid { Square, square_count }
 import ./headcount
 import ./inspection { Inspection }
 import ./limits { Place, Reading, Rule }
+import ./lines { Gap }
 import ./occupants { Occupant }
 import ./overloads
 import ./passages { Passage, is_closed_in, is_stranded }
@@ -145,24 +148,35 @@ fn depended_on_anywhere(report: Inspection) -> List<Bottleneck> {
     found[report.site.exits.size + index].squares == door.squares
   }
 
+  all = depended_on(found, report)
+  prove every gap: Gap {
+    every passage in found {
+      if passage.speaks_for(gap, report.site, report.open.routes) {
+        watches_those_who(square => must_cross(square, gap, report.open.routes), all, report)
+      }
+    }
+  } by {
+    passages.speaks_for_as_many(passage, gap, report.site, report.open.routes)
+  }
+
   prove every passage in found {
     every after: Routes {
-      if is_closed_in(passage.squares, report.site, after) {
-        passage.speaks_for(report.site, report.open.routes, after)
+      if passage.place is :exit(_) | :door(_)
+          and is_closed_in(passage.squares, report.site, after) {
+        watches_those_who(square => is_stranded(square, report.open.routes, after), all, report)
       }
     }
   }
 
-  depended_on(found, report)
+  all
 }
 
 fn depended_on(found: [Passage], report: Inspection) -> List<Bottleneck> {
   proved require every passage in found { passage.is_true_to(report.site, report.open.routes) }
   claim every it in result { it.is_true_to(report) }
-  claim every after: Routes {
-    if any passage in found { passage.speaks_for(report.site, report.open.routes, after) } {
-      watches_the_stranded(result, after, report)
-    }
+  claim every passage in found {
+    passage.dependents <= report.limits.dependence
+      or any it in result { it.rule == :dependence and it.squares == passage.cut_off }
   }
 
   most = report.limits.dependence

@@ -1,11 +1,13 @@
 // What it means for some of a floor's people to fit within its limits, in exact counts.
 import ./building { Building }
 import ./crossings
+import ./dependence { must_cross }
 import ./evacuation { Evacuation }
+import ./gaps
 import ./grid { Square }
 import ./inspection { Inspection }
 import ./limits { Limits, Place }
-import ./lines
+import ./lines { Gap }
 import ./occupants { Occupant }
 import ./passages { is_closed_in, is_stranded }
 import ./routes { Routes }
@@ -61,22 +63,27 @@ pub spec fn is_within(
     <= load_limit(run.blocked, report.limits) * width
 }
 
-// An exit, a door, or a gap of bare floor along a row or a column.
-pub spec fn is_passage(squares: [Square], site: Building) -> Bool {
+pub spec fn is_opening(squares: [Square], site: Building) -> Bool {
   (any exit in site.exits { exit.squares == squares })
-    or (any door in site.doors { door.squares == squares })
-    or lines.is_gap(site, squares)
+    or any door in site.doors { door.squares == squares }
 }
 
-// No door, exit or gap is overloaded in any run, and closing no passage strands too many.
+// No door, exit or gap is overloaded in any run. Closing no door or exit strands too many, and not
+// too many must cross a gap along a row or a column.
 pub spec fn fits(crowd: [Occupant], report: Inspection) -> Bool {
   (every place: Place { is_within(crowd, place, report.open, report) })
     and (every run in report.blocked {
       every place: Place { is_within(crowd, place, run, report) }
     })
+    and (every gap: Gap {
+      if gaps.is_straight_gap(gap, report.site) {
+        crowd.count(person => must_cross(person.square, gap, report.open.routes))
+          <= report.limits.dependence
+      }
+    })
     and every squares: List<Square> {
       every after: Routes {
-        if is_passage(squares, report.site) and is_closed_in(squares, report.site, after) {
+        if is_opening(squares, report.site) and is_closed_in(squares, report.site, after) {
           crowd.count(person => is_stranded(person.square, report.open.routes, after))
             <= report.limits.dependence
         }

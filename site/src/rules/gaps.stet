@@ -68,9 +68,7 @@ pub spec fn has_every_straight_one(found: [Gap], site: Building) -> Bool {
 pub fn find(site: Building) -> List<Gap> {
   claim has_every_straight_one(result, site)
 
-  found = straight(site)
-  known = Set.of(found)
-  found + pinches.all(site).filter(pinch => not known.has(pinch))
+  straight(site) + pinches.all(site)
 }
 
 pub fn straight(site: Building) -> List<Gap> {

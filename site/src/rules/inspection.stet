@@ -1,5 +1,6 @@
 // The whole check: every exit open, then each one blocked in turn, then the single passages.
 import ./building { Building }
+import ./dependence
 import ./evacuation { Evacuation }
 import ./gaps
 import ./grid { Square }

@@ -130,7 +130,8 @@ pub fn crossings(tiles: Tiles, millimeters: Int) -> List<Crossing> {
   found
 }
 
-// Walks back from the exits. Whoever steps onto the line has to step off it on the same side.
+// Walks back from the exits. Whoever steps onto the line may go along it, but has to step off it on
+// the same side.
 fn out_without_crossing(tiles: Tiles, line: Line, squares: [Int]) -> Set<Int> {
   from = (2 * line.one.0, 2 * line.one.1)
   to = (2 * line.other.0, 2 * line.other.1)
@@ -138,8 +139,8 @@ fn out_without_crossing(tiles: Tiles, line: Line, squares: [Int]) -> Set<Int> {
   var waiting = tiles.keys().filter(it => tiles[it] == :exit).map(it => (it, sides[it]))
   var seen = Set.of(waiting)
   while waiting.pop() is some((here, side)) {
-    for (next, length) in steps(tiles, here) {
-      if length != 1000 { continue }
+    beside = steps(tiles, here).filter(it => it.1 == 1000).map(it => it.0)
+    for next in if squares.has(here) { beside + squares } else { beside } {
       if squares.has(here) and not squares.has(next) and sides[next] != side { continue }
       onward = (next, if squares.has(next) { side } else { sides[next] })
       if seen.has(onward) { continue }

@@ -1,18 +1,20 @@
-// Finds the places where people depend on one passage, by closing each and seeing who is cut off.
+// Finds the places where people depend on one passage, by seeing who is cut off without it.
 import ./building { Building }
+import ./dependence { must_cross }
 import ./flooding { flood }
 import ./floor { Floor }
+import ./gaps { is_straight_gap }
 import ./grid { Square, marked, square_count }
 import ./headcount
 import ./limits { Place }
-import ./lines { gaps_across, is_gap }
+import ./lines { Gap, narrow_across }
 import ./pinches
 import ./routes { Routes }
 
 part proofs/passages
 
-// `cut_off` has the squares that lose their last way out when this passage is closed, and
-// `dependents` is the number of people on them. Someone who stands in the passage isn't behind it.
+// `cut_off` has the squares that have no way out but through this passage, and `dependents` is the
+// number of people on them. Someone who stands in the passage isn't behind it.
 pub data Passage { place: Place, squares: List<Square>, cut_off: List<Square>, dependents: Int }
 
 // These are the routes with those squares walled up.
@@ -26,14 +28,25 @@ pub spec fn is_stranded(square: Square, open: Routes, after: Routes) -> Bool {
   open.at(square) is not none and after.at(square) is none and after.floor.at(square) != :wall
 }
 
-// The passage cuts off just the squares that have a route, and would have none if it were closed.
+// A door or an exit cuts off just the squares that have a route, and would have none if it were
+// closed. A gap cuts off just those from which people must cross it.
 pub spec fn Passage.is_true_to(self, site: Building, open: Routes) -> Bool {
   @dependents == site.occupants.count(person => @cut_off.has(person.square))
-    and every after: Routes {
-      if is_closed_in(@squares, site, after) {
-        every square: Square { @cut_off.has(square) == is_stranded(square, open, after) }
+    and if @place is :gap(_, _, _) {
+      any gap: Gap { @is_at(gap, open) }
+    } else {
+      every after: Routes {
+        if is_closed_in(@squares, site, after) {
+          every square: Square { @cut_off.has(square) == is_stranded(square, open, after) }
+        }
       }
     }
+}
+
+pub spec fn Passage.is_at(self, gap: Gap, open: Routes) -> Bool {
+  @place == gap.place()
+    and @squares == gap.squares
+    and every square: Square { @cut_off.has(square) == must_cross(square, gap, open) }
 }
 
 // The exits come first, and then the doors.
@@ -48,34 +61,27 @@ pub spec fn has_every_opening(found: [Passage], site: Building) -> Bool {
     }
 }
 
-pub spec fn strands_over(limit: Int, site: Building, open: Routes, after: Routes) -> Bool {
-  site.occupants.count(person => is_stranded(person.square, open, after)) > limit
-}
-
-pub spec fn Passage.speaks_for(self, site: Building, open: Routes, after: Routes) -> Bool {
-  every person in site.occupants {
-    if is_stranded(person.square, open, after) { @cut_off.has(person.square) }
-  }
-}
-
-// If closing the line would strand more than `limit` people, then they're all behind one of these.
+// If more than `limit` people must cross the gap, then they're all behind one of these.
 pub spec fn is_spoken_for(
-  line: [Square],
+  gap: Gap,
   found: [Passage],
   site: Building,
   open: Routes,
   limit: Int,
 ) -> Bool {
-  every after: Routes {
-    if is_closed_in(line, site, after) and strands_over(limit, site, open, after) {
-      any passage in found { passage.speaks_for(site, open, after) }
-    }
+  site.occupants.count(person => must_cross(person.square, gap, open)) <= limit
+    or any passage in found { passage.speaks_for(gap, site, open) }
+}
+
+pub spec fn Passage.speaks_for(self, gap: Gap, site: Building, open: Routes) -> Bool {
+  every person in site.occupants {
+    if must_cross(person.square, gap, open) { @cut_off.has(person.square) }
   }
 }
 
 pub spec fn misses_no_gap(found: [Passage], site: Building, open: Routes, limit: Int) -> Bool {
-  every line: List<Square> {
-    if is_gap(site, line) { is_spoken_for(line, found, site, open, limit) }
+  every gap: Gap {
+    if is_straight_gap(gap, site) { is_spoken_for(gap, found, site, open, limit) }
   }
 }
 
@@ -90,12 +96,12 @@ pub fn find(site: Building, open: Routes, limit: Int) -> List<Passage> {
   for index, exit in site.exits { found.push(close(site, open, :exit(index), exit.squares)) }
   for index, door in site.doors { found.push(close(site, open, :door(index), door.squares)) }
 
-  // A corridor is a long row of gaps, so only the first that speaks for its people is kept.
-  gaps = gaps_across(site, :east) + gaps_across(site, :south)
-  straight = Set.of(gaps)
-  pinched = pinches_over(limit, straight, site, open)
-  narrow = marked(gaps.flat_map(gap => gap) + pinched.flat_map(pinch => pinch.squares))
-  over = by_rank(gaps_over(limit, gaps, site, open) + pinched, open)
+  // A corridor is a long row of gaps, so only the first that speaks for its people is kept. It goes
+  // on past a door in its side, though there's no gap there.
+  over = all_gaps_over(limit, site, open)
+  across = narrow_across(site, :east) + narrow_across(site, :south)
+  straight = Set.of(across)
+  narrow = marked(across.flat_map(line => line) + over.flat_map(gap => gap.squares))
   for at, gap in over {
     invariant every done in over[..at] {
       any other in found { is_behind(other, done, site) }
@@ -114,14 +120,6 @@ pub fn find(site: Building, open: Routes, limit: Int) -> List<Passage> {
     if not is_told { found.push(gap) }
   }
 
-  prove every line in gaps { is_spoken_for(line, found, site, open, limit) } by {
-    prove is_spoken_for(line, over, site, open, limit)
-  }
-
-  prove every line: List<Square> {
-    if is_gap(site, line) { gaps.has(line) }
-  }
-
   found
 }
 
@@ -131,11 +129,29 @@ pub fn all_gaps_over(limit: Int, site: Building, open: Routes) -> List<Passage> 
   claim misses_no_gap(result, site, open, limit)
   claim every passage in result { passage.is_true_to(site, open) }
 
-  gaps = gaps_across(site, :east) + gaps_across(site, :south)
-  by_rank(gaps_over(limit, gaps, site, open) + pinches_over(limit, Set.of(gaps), site, open), open)
+  pinched = pinches.within_walls(site).map(pinch => cross(pinch, site, open))
+  by_rank(straight_over(limit, site, open) + pinched.filter(it => it.dependents > limit), open)
+}
+
+fn Passage.width(self) -> Int {
+  :gap(_, _, width) = @place else panic("only gaps are ranked")
+  width
+}
+
+fn cross(gap: Gap, site: Building, open: Routes) -> Passage {
+  claim result.is_at(gap, open) and result.is_true_to(site, open)
+
+  counted(gap.place(), gap.squares, dependence.behind(gap, open), site)
+}
+
+fn counted(place: Place, squares: [Square], take cut_off: List<Square>, site: Building) -> Passage {
+  is_cut_off = marked(cut_off)
+  dependents = site.occupants.count(person => is_cut_off[person.square])
+  Passage { place, squares, cut_off, dependents }
 }
 
 fn close(site: Building, open: Routes, place: Place, squares: [Square]) -> Passage {
+  proved require place is :exit(_) | :door(_)
   claim result.place == place and result.squares == squares and result.is_true_to(site, open)
 
   closed = site.floor.walled_off(squares)
@@ -154,9 +170,7 @@ fn close(site: Building, open: Routes, place: Place, squares: [Square]) -> Passa
     if open.at(square) is not none { cut_off.push(square) }
   }
 
-  is_cut_off = marked(cut_off)
-  dependents = site.occupants.count(person => is_cut_off[person.square])
-  Passage { place, squares, cut_off, dependents }
+  counted(place, squares, cut_off, site)
 }
 
 // Diagonal steps can be left out, since two straight ones can always take the place of one.
@@ -195,56 +209,25 @@ fn reach_from_exits(site: Building, closed: Floor) -> List<Square> {
   reached
 }
 
-fn gaps_over(limit: Int, gaps: [List<Square>], site: Building, open: Routes) -> List<Passage> {
-  proved require is_closed_in([], site, open) and every gap in gaps { is_gap(site, gap) }
+fn straight_over(limit: Int, site: Building, open: Routes) -> List<Passage> {
   claim every passage in result { passage.is_true_to(site, open) }
-  claim every gap in gaps { is_spoken_for(gap, result, site, open, limit) }
+  claim misses_no_gap(result, site, open, limit)
 
-  traffic = headcount.count_traffic(site.occupants, open)
+  (straight, traffic) = (gaps.straight(site), headcount.count_traffic(site.occupants, open))
   var over = List<Passage>()
-  for at, gap in gaps {
-    invariant every done in gaps[..at] { is_spoken_for(done, over, site, open, limit) }
+  for at, gap in straight {
+    invariant every done in straight[..at] { is_spoken_for(done, over, site, open, limit) }
 
-    prove every after: Routes {
-      if is_closed_in(gap, site, after) {
-        site.occupants.count(person => is_stranded(person.square, open, after))
-          <= gap.sum(square => traffic[square])
-      }
-    } by {
-      dependents_make_traffic(site, open, after, gap, traffic)
+    // Whoever must cross a gap walks through it, so a quiet one needn't be tried.
+    proof dependence.dependents_make_traffic(gap, site, open, traffic)
+    if gap.squares.sum(square => traffic[square]) <= limit { continue }
+    passage = cross(gap, site, open)
+    prove every person in site.occupants {
+      passage.cut_off.has(person.square) == must_cross(person.square, gap, open)
     }
 
-    // Whoever depends on a gap walks through it, so a quiet one needn't be tried.
-    if gap.sum(square => traffic[square]) <= limit { continue }
-    room = site.room_regions.index_at(gap[0]) else panic("all floor is in a room")
-    passage = close(site, open, :gap(room, gap, gap.size * site.scale.millimeters), gap)
-    prove every after: Routes {
-      if is_closed_in(gap, site, after) {
-        passage.speaks_for(site, open, after)
-          and passage.dependents
-            == site.occupants.count(person => is_stranded(person.square, open, after))
-      }
-    }
-
-    if passage.dependents > limit { over.push(passage) }
-  }
-
-  over
-}
-
-// Leaves out the pinches that are tried as straight gaps.
-fn pinches_over(
-  limit: Int,
-  straight: Set<List<Square>>,
-  site: Building,
-  open: Routes,
-) -> List<Passage> {
-  claim every passage in result { passage.is_true_to(site, open) }
-
-  var over = List<Passage>()
-  for pinch in pinches.within_walls(site) {
-    if straight.has(pinch.squares) { continue }
-    passage = close(site, open, pinch.place(), pinch.squares)
+    prove passage.speaks_for(gap, site, open)
+      and passage.dependents == site.occupants.count(person => must_cross(person.square, gap, open))
     if passage.dependents > limit { over.push(passage) }
   }
 
@@ -259,7 +242,7 @@ fn by_rank(found: [Passage], open: Routes) -> List<Passage> {
 
   found.sorted_by(passage => {
     to_exit = open.at(passage.squares[0])?.length else 0
-    (-passage.dependents, passage.squares.size, to_exit)
+    (-passage.dependents, passage.width(), to_exit)
   })
 }
 

@@ -250,9 +250,8 @@ test "nobody must cross a corridor that leads out both ways, wherever doors and 
   site = building.survey(turned(Plan { ..walled_plan(patches), scale }, turn))
   corridor =
     List.filled_by(14 * wide, at => turn.of(grid.square_at(4 + at % 14, Row(16 + at / 14))))
-  for passage in all_gaps_over(0, site, routes.find(site.floor)) {
-    expect not passage.squares.any(square => corridor.has(square))
-  }
+  found = all_gaps_over(0, site, routes.find(site.floor)).map(passage => passage.squares)
+  expect found.filter(squares => squares.any(square => corridor.has(square))) == []
 }
 
 test "a gap is reported from one person over the limit" {

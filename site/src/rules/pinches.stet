@@ -1,4 +1,4 @@
-// Finds where two walls come close at any angle, as the ends of a broken wall do.
+// Finds where two walls come close on a slant, as the ends of a broken wall do.
 import ./building { Building }
 import ./flooding { flood }
 import ./floor { Floor, Tile }
@@ -75,6 +75,7 @@ fn wall_from(starts: [Square], floor: Floor) -> List<Square> {
 }
 
 fn between(one: Spot, other: Spot, site: Building) -> Pinch? {
+  if one.column == other.column or one.row == other.row { return none }
   width = clear_width(one, other, site.scale.millimeters)
   if not 0 < width <= widest_gap { return none }
   floor = site.floor
@@ -99,8 +100,8 @@ fn squares_abreast(ends: Ends, one: Spot, other: Spot, floor: Floor) -> List<Lis
   for step in 1..long {
     // By this step, the line is `part / whole` squares to the side.
     (part, whole) = match ends {
-      :corners if short > 0 => (long - 1 + (short - 1) * (2 * step - 1), 2 * (long - 1))
-      else => (short * step, long)
+      :middles => (short * step, long)
+      :corners => (long - 1 + (short - 1) * (2 * step - 1), 2 * (long - 1))
     }
 
     var nearest = List<Square>()
@@ -136,8 +137,7 @@ fn are_jambs(one: Spot, other: Spot, floor: Floor) -> Bool {
 
 // Between the two squares' nearest corners, rounded up to 50 mm.
 fn clear_width(one: Spot, other: Spot, side: Int) -> Int {
-  across = max((one.column - other.column).abs() - 1, 0)
-  down = max((one.row - other.row).abs() - 1, 0)
+  (across, down) = ((one.column - other.column).abs() - 1, (one.row - other.row).abs() - 1)
   exact = F64(across * across + down * down).sqrt() * F64(side)
   ((exact / 50.0).ceil().to_int() else panic("the paper is finite")) * 50
 }

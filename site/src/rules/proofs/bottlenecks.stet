@@ -15,24 +15,33 @@ pub spec fn watches_run(all: [Bottleneck], run: Evacuation, report: Inspection) 
   every place: Place { watches(all, place, run, report) }
 }
 
-// If too many have no route in `after`, then they're all behind one of these.
-pub spec fn watches_the_stranded(all: [Bottleneck], after: Routes, report: Inspection) -> Bool {
-  not passages.strands_over(report.limits.dependence, report.site, report.open.routes, after)
+// If too many people depend on something, then they're all behind one of these.
+pub spec fn watches_those_who(
+  depend: fn(Square) -> Bool,
+  all: [Bottleneck],
+  report: Inspection,
+) -> Bool {
+  report.site.occupants.count(person => depend(person.square)) <= report.limits.dependence
     or any it in all {
       it.rule == :dependence and every person in report.site.occupants {
-        if is_stranded(person.square, report.open.routes, after) { it.squares.has(person.square) }
+        if depend(person.square) { it.squares.has(person.square) }
       }
     }
 }
 
 pub spec fn watches_every_passage(all: [Bottleneck], report: Inspection) -> Bool {
-  every squares: List<Square> {
-    every after: Routes {
-      if fitting.is_passage(squares, report.site) and is_closed_in(squares, report.site, after) {
-        watches_the_stranded(all, after, report)
+  (every gap: Gap {
+    if gaps.is_straight_gap(gap, report.site) {
+      watches_those_who(square => must_cross(square, gap, report.open.routes), all, report)
+    }
+  })
+    and every squares: List<Square> {
+      every after: Routes {
+        if fitting.is_opening(squares, report.site) and is_closed_in(squares, report.site, after) {
+          watches_those_who(square => is_stranded(square, report.open.routes, after), all, report)
+        }
       }
     }
-  }
 }
 
 // None is made up, and none is missed.
@@ -60,14 +69,25 @@ pub proof fn a_crowd_that_is_taken_fits(crowd: [Occupant], all: [Bottleneck], re
 
   prove every squares: List<Square> {
     every after: Routes {
-      if fitting.is_passage(squares, report.site) and is_closed_in(squares, report.site, after) {
+      if fitting.is_opening(squares, report.site) and is_closed_in(squares, report.site, after) {
         crowd.count(person => is_stranded(person.square, report.open.routes, after))
           <= report.limits.dependence
       }
     }
   } by {
-    if fitting.is_passage(squares, report.site) and is_closed_in(squares, report.site, after) {
-      few_are_stranded(crowd, after, all, report)
+    if fitting.is_opening(squares, report.site) and is_closed_in(squares, report.site, after) {
+      few_depend(square => is_stranded(square, report.open.routes, after), crowd, all, report)
+    }
+  }
+
+  prove every gap: Gap {
+    if gaps.is_straight_gap(gap, report.site) {
+      crowd.count(person => must_cross(person.square, gap, report.open.routes))
+        <= report.limits.dependence
+    }
+  } by {
+    if gaps.is_straight_gap(gap, report.site) {
+      few_depend(square => must_cross(square, gap, report.open.routes), crowd, all, report)
     }
   }
 }
@@ -97,18 +117,26 @@ proof fn a_place_is_spared(
   }
 }
 
-proof fn few_are_stranded(crowd: [Occupant], after: Routes, all: [Bottleneck], report: Inspection) {
-  require fitting.is_part_of(crowd, report.site) and watches_the_stranded(all, after, report)
+proof fn few_depend(
+  depend: fn(Square) -> Bool,
+  crowd: [Occupant],
+  all: [Bottleneck],
+  report: Inspection,
+) {
+  require fitting.is_part_of(crowd, report.site) and watches_those_who(depend, all, report)
   require every it in all { it.is_true_to(report) and it.load(crowd, report) <= it.most }
-  claim crowd.count(person => is_stranded(person.square, report.open.routes, after))
-    <= report.limits.dependence
+  claim crowd.count(person => depend(person.square)) <= report.limits.dependence
 
-  fitting.a_part_counts_no_more(
-    crowd,
-    report.site,
-    it => is_stranded(it.square, report.open.routes, after),
-  )
+  fitting.a_part_counts_no_more(crowd, report.site, person => depend(person.square))
   fitting.a_part_has_no_strangers(crowd, report.site)
+  prove every it in all {
+    if it.rule == :dependence
+        and (every person in report.site.occupants {
+          if depend(person.square) { it.squares.has(person.square) }
+        }) {
+      crowd.count(person => depend(person.square)) <= it.load(crowd, report)
+    }
+  }
 }
 
 spec fn is_met_before(run: Int, it: Bottleneck, start: Square, report: Inspection) -> Bool {

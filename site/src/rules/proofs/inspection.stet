@@ -30,17 +30,14 @@ pub proof fn blocking_traps_its_dependents(report: Inspection, exit: Size) {
   prove report.open.headcount.trapped.size == people.count(person => open.at(person.square) is none)
 }
 
-// If closing a gap would strand too many people, then they're all behind a passage that has a
-// warning.
-pub proof fn a_gap_over_the_limit_is_warned_of(
-  report: Inspection,
-  gap: List<Square>,
-  after: Routes,
-) {
-  require lines.is_gap(report.site, gap) and passages.is_closed_in(gap, report.site, after)
-  require passages.strands_over(report.limits.dependence, report.site, report.open.routes, after)
+// If too many people must cross a gap, then they're all behind a passage that has a warning.
+pub proof fn a_gap_over_the_limit_is_warned_of(report: Inspection, gap: Gap) {
+  require gaps.is_straight_gap(gap, report.site)
+  require report.site.occupants.count(
+    it => dependence.must_cross(it.square, gap, report.open.routes)
+  ) > report.limits.dependence
   claim any passage in report.passages {
-    passage.speaks_for(report.site, report.open.routes, after)
+    passage.speaks_for(gap, report.site, report.open.routes)
       and any warning in report.warnings { is_about(warning.reading, passage) }
   }
 
@@ -48,8 +45,10 @@ pub proof fn a_gap_over_the_limit_is_warned_of(
     gap, report.passages, report.site, report.open.routes, report.limits.dependence,
   )
   prove every passage in report.passages {
-    if passage.speaks_for(report.site, report.open.routes, after) {
+    if passage.speaks_for(gap, report.site, report.open.routes) {
       passage.dependents > report.limits.dependence
     }
+  } by {
+    passages.speaks_for_as_many(passage, gap, report.site, report.open.routes)
   }
 }

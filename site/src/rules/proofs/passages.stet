@@ -1,5 +1,4 @@
-// The proofs that a flood from the exits reaches just the squares that have a route, and that
-// whoever depends on a gap walks through it.
+// The proof that a flood from the exits reaches just the squares that have a route.
 part of passages
 
 proof fn the_reached_have_routes(after: Routes, reached: [Square], exits: Size) {
@@ -42,75 +41,9 @@ proof fn a_route_is_reached(after: Routes, reached: [Square], square: Square) {
   }
 }
 
-// A route that keeps off a gap may still pass it diagonally. But the gap is straight, so it can't
-// be on both sides of that step, and there's a way round by the other side.
-proof fn dependents_cross(
-  site: Building,
-  open: Routes,
-  after: Routes,
-  gap: [Square],
-  from: Square,
-) {
-  require is_closed_in([], site, open) and is_closed_in(gap, site, after)
-  require every a in gap {
-    every b in gap { not grid.is_diagonal(a, b) }
-  }
-
-  claim if is_stranded(from, open, after) {
-    any square in gap { open.passes(from, square) }
-  }
-
-  decreases open.at(from)?.length else 0
-
-  if is_stranded(from, open, after) and open.at(from) is some(route) {
-    prove route.length > 0
-      and open.floor.allows_step(from, route.next)
-      and open.at(route.next) is not none
-    dependents_cross(site, open, after, gap, route.next)
-    if not gap.has(route.next) and after.at(route.next) is not none {
-      one = grid.square_at(grid.column_of(from), grid.row_of(route.next))
-      other = grid.square_at(grid.column_of(route.next), grid.row_of(from))
-      prove not after.floor.allows_step(from, route.next)
-      prove grid.is_diagonal(from, route.next) and grid.is_diagonal(one, other)
-      side = if gap.has(one) { other } else { one }
-      prove after.floor.allows_step(side, route.next) and after.floor.allows_step(from, side)
-    }
-  }
-}
-
-proof fn dependents_make_traffic(
-  site: Building,
-  open: Routes,
-  after: Routes,
-  gap: [Square],
-  traffic: [Int],
-) {
-  require is_closed_in([], site, open) and is_gap(site, gap) and traffic.size == square_count
-  require every square: Square {
-    traffic[square] >= site.occupants.count(person => open.passes(person.square, square))
-  }
-
-  claim if is_closed_in(gap, site, after) {
-    site.occupants.count(person => is_stranded(person.square, open, after))
-      <= gap.sum(square => traffic[square])
-  }
-
-  if is_closed_in(gap, site, after) {
-    direction = if lines.is_line(site, gap, :east) { grid.Direction.east } else { :south }
-    prove every at in 0..gap.size {
-      if direction == :east {
-        grid.row_of(gap[at]) == grid.row_of(gap[0])
-      } else {
-        grid.column_of(gap[at]) == grid.column_of(gap[0])
-      }
-    }
-
-    prove every person in site.occupants {
-      if is_stranded(person.square, open, after) { headcount.goes_through(person, gap, open) }
-    } by {
-      dependents_cross(site, open, after, gap, person.square)
-    }
-
-    headcount.crossings_add_up(site.occupants, open, gap, traffic)
+pub proof fn speaks_for_as_many(passage: Passage, gap: Gap, site: Building, open: Routes) {
+  require passage.dependents == site.occupants.count(person => passage.cut_off.has(person.square))
+  claim if passage.speaks_for(gap, site, open) {
+    site.occupants.count(person => must_cross(person.square, gap, open)) <= passage.dependents
   }
 }
