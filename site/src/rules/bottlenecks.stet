@@ -143,11 +143,6 @@ fn depended_on_anywhere(report: Inspection) -> List<Bottleneck> {
 
   narrow = passages.all_gaps_over(report.limits.dependence, report.site, report.open.routes)
   found = report.passages + narrow
-  prove every index, exit in report.site.exits { found[index].squares == exit.squares }
-  prove every index, door in report.site.doors {
-    found[report.site.exits.size + index].squares == door.squares
-  }
-
   all = depended_on(found, report)
   prove every gap: Gap {
     every passage in found {
@@ -155,8 +150,6 @@ fn depended_on_anywhere(report: Inspection) -> List<Bottleneck> {
         watches_those_who(square => must_cross(square, gap, report.open.routes), all, report)
       }
     }
-  } by {
-    passages.speaks_for_as_many(passage, gap, report.site, report.open.routes)
   }
 
   prove every passage in found {

@@ -6,7 +6,6 @@ import ./gaps
 import ./grid { Square, marked }
 import ./headcount
 import ./lines { Gap, Side }
-import ./occupants { Occupant }
 import ./routes { Routes }
 
 part proofs/dependence

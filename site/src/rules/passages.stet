@@ -222,10 +222,6 @@ fn straight_over(limit: Int, site: Building, open: Routes) -> List<Passage> {
     proof dependence.dependents_make_traffic(gap, site, open, traffic)
     if gap.squares.sum(square => traffic[square]) <= limit { continue }
     passage = cross(gap, site, open)
-    prove every person in site.occupants {
-      passage.cut_off.has(person.square) == must_cross(person.square, gap, open)
-    }
-
     prove passage.speaks_for(gap, site, open)
       and passage.dependents == site.occupants.count(person => must_cross(person.square, gap, open))
     if passage.dependents > limit { over.push(passage) }

@@ -45,9 +45,6 @@ proof fn a_step_has_corners(floor: Floor, from: Square, to: Square) {
   } else {
     are_linked(floor, from, to)
   }
-
-  flooding.next_to_is_touching(from, to)
-  flooding.next_to_is_touching(to, from)
 }
 
 spec fn are_linked(floor: Floor, a: Square, b: Square) -> Bool {
@@ -137,22 +134,5 @@ pub proof fn dependents_make_traffic(gap: Gap, site: Building, open: Routes, tra
     if must_cross(person.square, gap, open) { headcount.goes_through(person, line, open) }
   }
 
-  a_subset_counts_no_more(
-    site.occupants,
-    person => must_cross(person.square, gap, open),
-    person => headcount.goes_through(person, line, open),
-  )
   headcount.crossings_add_up(site.occupants, open, line, traffic)
-}
-
-pub proof fn a_subset_counts_no_more(
-  people: [Occupant],
-  inner: fn(Occupant) -> Bool,
-  outer: fn(Occupant) -> Bool,
-) {
-  require every person in people {
-    if inner(person) { outer(person) }
-  }
-
-  claim people.count(inner) <= people.count(outer)
 }

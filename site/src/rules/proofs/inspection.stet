@@ -44,11 +44,4 @@ pub proof fn a_gap_over_the_limit_is_warned_of(report: Inspection, gap: Gap) {
   prove passages.is_spoken_for(
     gap, report.passages, report.site, report.open.routes, report.limits.dependence,
   )
-  prove every passage in report.passages {
-    if passage.speaks_for(gap, report.site, report.open.routes) {
-      passage.dependents > report.limits.dependence
-    }
-  } by {
-    passages.speaks_for_as_many(passage, gap, report.site, report.open.routes)
-  }
 }

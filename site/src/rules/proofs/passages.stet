@@ -40,10 +40,3 @@ proof fn a_route_is_reached(after: Routes, reached: [Square], square: Square) {
     flooding.next_to_is_touching(corner, square)
   }
 }
-
-pub proof fn speaks_for_as_many(passage: Passage, gap: Gap, site: Building, open: Routes) {
-  require passage.dependents == site.occupants.count(person => passage.cut_off.has(person.square))
-  claim if passage.speaks_for(gap, site, open) {
-    site.occupants.count(person => must_cross(person.square, gap, open)) <= passage.dependents
-  }
-}
