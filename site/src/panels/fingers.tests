@@ -1,3 +1,4 @@
+import random
 import test_tabs { BrowserTab, css, open_tab, wait }
 import ../page_helpers { tally }
 
@@ -38,4 +39,59 @@ test "a broken pinch and a swipe with three fingers erase nothing, and then one 
   slide(tab, 1, 12, 10)
   tab.finger_up()
   expect tally(tab).last() == "Total 378"
+}
+
+// A finger may land on the paper, on the zoom's buttons or on another part of the page.
+fn land(tab: BrowserTab, finger: Int, edit dice: random.Rng) {
+  match dice.below(6) {
+    0 => tab.finger_down(css(".readout"), 5.0, 5.0, finger: finger)
+    1 => tab.finger_down(css(".zoomable-buttons"), 10.0, 10.0, finger: finger)
+    else =>
+      tab.finger_down(css(".easel"), somewhere(edit dice), somewhere(edit dice), finger: finger)
+  }
+}
+
+fn somewhere(edit dice: random.Rng) -> F64 { F64(dice.between(150, 400)) }
+
+test "a touch with more than one finger never changes the floor, whatever the fingers do" {
+  set_time_limit(5m)
+  tab = open_tab("/")
+  var dice = random.new(1)
+  for tool in ["Room", "Wall", "Door", "Exit", "Floor", "Fill", "Erase"] {
+    tab.click(css(".tools button", text: tool))
+    for _ in 0..4 {
+      var down: List<Int> = [1, 2]
+      for finger in down { land(tab, finger, edit dice) }
+      for _ in 0..dice.below(6) {
+        finger = dice.between(1, 4)
+        if not down.has(finger) {
+          land(tab, finger, edit dice)
+          down.push(finger)
+        } else if down.size > 1 and dice.chance(0.6) {
+          tab.finger_up(finger: finger)
+          down.retain(other => other != finger)
+        } else {
+          tab.finger_move(css(".easel"), somewhere(edit dice), somewhere(edit dice), finger: finger)
+        }
+      }
+
+      dice.shuffle(edit down)
+      for finger in down { tab.finger_up(finger: finger) }
+      expect tab.is_disabled("Undo")
+    }
+  }
+}
+
+test "a finger that lands off the paper counts too, before the other or after it" {
+  set_time_limit(2m)
+  tab = open_tab("/")
+  tab.click("Erase")
+  for is_first in [true, false] {
+    if is_first { tab.finger_down(css(".readout"), 5.0, 5.0, finger: 2) }
+    put(tab, 1, 15, 12)
+    if not is_first { tab.finger_down(css(".readout"), 5.0, 5.0, finger: 2) }
+    tab.finger_up(finger: 2)
+    tab.finger_up()
+    expect tab.is_disabled("Undo")
+  }
 }
