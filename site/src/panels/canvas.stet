@@ -11,6 +11,7 @@ import ../state/document
 import ../state/drill
 import ../state/editor
 import ../state/review
+import ./fingers
 import ./following
 import ./tracing
 
@@ -30,8 +31,9 @@ fn press(event: PointerEvent) {
   if editor.tool == :inspect { return }
   event.stop_propagation()
 
-  // A second finger means that the first wasn't meant to paint.
-  if editor.is_painting and event.touch { editor.cancel() } else { editor.begin() }
+  // A finger that joins another, or a stroke that's under way, isn't meant to paint.
+  if event.touch and (fingers.are_several or editor.is_painting) { return editor.cancel() }
+  editor.begin()
 }
 
 fn step(direction: Direction) {
@@ -65,6 +67,7 @@ pub view Canvas() {
       role="application"
       aria-label="Floor. Arrow keys move, and Space starts and ends a stroke."
       tabindex="0"
+      on.mount={fingers.watch()}
       on.pointerdown={press(event)}
       on.pointermove={editor.point_at(square_under(event))}
       on.pointerup={editor.finish()}
