@@ -1,5 +1,6 @@
 // The drawing as something to paint on, with a pointer or the keys.
-import page
+import page { Rect }
+import extra/gestures
 import extra/zoomable { Zoom, Zoomable }
 import ../drawing/attention
 import ../drawing/floor_plan { FloorPlan }
@@ -15,7 +16,12 @@ import ./fingers
 import ./following
 import ./tracing
 
+const most_zoom = 4.0
+
 var zoom = Zoom()
+
+// The fingers that were kept from the frame, so that a pinch has to be followed here.
+var kept = gestures.Pointers()
 
 // A pointer that's dragged off the paper stays on its nearest square.
 fn square_under(event: PointerEvent) -> Square {
@@ -30,18 +36,36 @@ fn press(event: PointerEvent) {
   editor.point_at(square_under(event))
   if editor.tool == :inspect { return }
   event.stop_propagation()
+  if event.touch and frame() is some(box) { @kept.press(within(box, event)) }
 
   // A finger that joins another, or a stroke that's under way, isn't meant to paint.
   if event.touch and (fingers.are_several or editor.is_painting) { return editor.cancel() }
   editor.begin()
 }
 
+fn move(event: PointerEvent) {
+  editor.point_at(square_under(event))
+  if not event.touch { return }
+  box = frame() else return
+  if @kept.move(within(box, event)) is some(motion) and motion.pointer_count > 1 {
+    (across, down) = following.extents(box)
+    @zoom.follow(motion, across, down, most_zoom)
+  }
+}
+
+fn frame() -> Rect? { page.rect(".easel .zoomable-frame") }
+
+// The paper moves under a pinch, so the fingers are measured from the frame.
+fn within(box: Rect, event: PointerEvent) -> PointerEvent {
+  PointerEvent { ..event, x: event.client_x - box.x, y: event.client_y - box.y }
+}
+
 fn step(direction: Direction) {
   editor.step(direction)
   square = editor.cursor else return
-  frame = page.rect(".easel .zoomable-frame") else return
+  box = frame() else return
   buttons = page.rect(".easel .zoomable-buttons") else return
-  @zoom = following.showing(square, @zoom, frame, buttons)
+  @zoom = following.showing(square, @zoom, box, buttons)
 }
 
 fn press_key(event: KeyEvent) {
@@ -60,7 +84,7 @@ fn press_key(event: KeyEvent) {
 }
 
 pub view Canvas() {
-  <Zoomable label="Zoomable floor plan" zoom={edit @zoom} fills most={4.0}>
+  <Zoomable label="Zoomable floor plan" zoom={edit @zoom} fills most={most_zoom}>
     <div
       class="canvas"
       class.painting={editor.tool != :inspect}
@@ -69,9 +93,9 @@ pub view Canvas() {
       tabindex="0"
       on.mount={fingers.watch()}
       on.pointerdown={press(event)}
-      on.pointermove={editor.point_at(square_under(event))}
-      on.pointerup={editor.finish()}
-      on.pointercancel={editor.cancel()}
+      on.pointermove={move(event)}
+      on.pointerup={@kept.lift(event); editor.finish()}
+      on.pointercancel={@kept.cancel(event); editor.cancel()}
       on.pointerleave={if not editor.is_painting and not event.touch { editor.point_at(none) }}
       on.keydown={press_key(event)}
       on.blur={editor.cancel()}

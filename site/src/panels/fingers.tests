@@ -1,5 +1,5 @@
 import random
-import test_tabs { BrowserTab, css, open_tab, wait }
+import test_tabs { BoundingBox, BrowserTab, css, open_tab, wait }
 import ../page_helpers { tally }
 
 with test_tabs
@@ -94,4 +94,32 @@ test "a finger that lands off the paper counts too, before the other or after it
     tab.finger_up()
     expect tab.is_disabled("Undo")
   }
+}
+
+test "a pinch zooms alike with any tool in hand, and one finger moves nothing while it paints" {
+  set_time_limit(2m)
+  tab = open_tab("/")
+  whole = tab.bounding_box(css(".canvas"))
+  var views = List<BoundingBox>()
+  for tool in ["Inspect", "Erase"] {
+    tab.click(tool)
+    tab.finger_down(css(".easel"), 200.0, 200.0)
+    tab.finger_down(css(".easel"), 300.0, 200.0, finger: 2)
+    for x in [350.0, 400.0] { tab.finger_move(css(".easel"), x, 200.0, finger: 2) }
+    for finger in [2, 1] { tab.finger_up(finger: finger) }
+    wait(1s)
+    views.push(tab.bounding_box(css(".canvas")))
+    if tool == "Inspect" { tab.click("Show all") }
+    wait(1s)
+  }
+
+  expect (views[0].width - 2.0 * whole.width).abs() < 1.0 and tab.is_disabled("Undo")
+  expect (views[1].width - views[0].width).abs() < 1.0
+  expect (views[1].x - views[0].x).abs() < 1.0 and (views[1].y - views[0].y).abs() < 1.0
+
+  put(tab, 1, 30, 20)
+  slide(tab, 1, 12, 10)
+  tab.finger_up()
+  wait(1s)
+  expect tally(tab).last() == "Total 378" and tab.bounding_box(css(".canvas")) == views[1]
 }

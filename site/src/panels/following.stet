@@ -8,17 +8,21 @@ import ../rules/grid { Square }
 pub fn showing(square: Square, now: Zoom, frame: Rect, buttons: Rect) -> Zoom {
   // Unzoomed, the paper is as large as fits the frame, and stays put.
   if now.scale <= 1.0 { return now }
-  side = min(frame.width / F64(grid.columns), frame.height / F64(grid.rows))
-  across = Extent(frame.width, side * F64(grid.columns))
-  down = Extent(frame.height, side * F64(grid.rows))
+  (across, down) = extents(frame)
   left = F64(grid.column_of(square)) / F64(grid.columns)
   top = F64(grid.row_of(square)) / F64(grid.rows)
-  size = side * now.scale
+  size = across.picture / F64(grid.columns) * now.scale
 
   x = middle_showing(left, size, frame.width, now.x, now.scale, across)
   is_over_buttons = frame.x + drawn_at(left, x, now.scale, across) + size > buttons.x
   height = if is_over_buttons { buttons.y - frame.y } else { frame.height }
   Zoom(now.scale, x, middle_showing(top, size, height, now.y, now.scale, down))
+}
+
+// The frame and the unzoomed paper, across and down.
+pub fn extents(frame: Rect) -> (Extent, Extent) {
+  side = min(frame.width / F64(grid.columns), frame.height / F64(grid.rows))
+  (Extent(frame.width, side * F64(grid.columns)), Extent(frame.height, side * F64(grid.rows)))
 }
 
 // One way, the middle that puts `size` pixels from the point `start` within the frame's first
