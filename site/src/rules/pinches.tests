@@ -2,8 +2,8 @@ import ./building
 import ./gaps
 import ./grid { Scale }
 import ./helpers {
-  Few, HoleSize, Patch, Turn, divided, generated_plan, hall_with_nook, pillared_plan, turned,
-  walled_plan, width_across,
+  Few, HoleSize, Patch, Turn, divided, drawn, generated_plan, hall_with_nook, pillared_plan,
+  plan_of, turned, walled_plan, width_across,
 }
 import ./inspection
 import ./limits { Limits, PeopleLimit }
@@ -88,6 +88,19 @@ test "an opening that no wall narrows is judged by its measured width alone, at 
   }
 
   expect overloaded_widths(with_measured_openings(Plan { ..hall.plan, scale }), 3000) == []
+}
+
+test "a measured door of one square, at a step in a slanting wall, keeps its width" (turn: Turn) {
+  picture = """
+    ssssssssss
+    ssssssssss
+    ####Dsssss
+    .....#####
+    ..........
+    EEEEEEEEEE
+    """
+  source = with_measured_openings(plan_of(drawn(picture)))
+  expect overloaded_widths(turned(source, turn), 1000) == []
 }
 
 test "a slanting gap in front of an exit is judged by its width, at any angle" (
