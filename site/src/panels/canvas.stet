@@ -94,8 +94,14 @@ pub view Canvas() {
       on.mount={fingers.watch()}
       on.pointerdown={press(event)}
       on.pointermove={move(event)}
-      on.pointerup={@kept.lift(event); editor.finish()}
-      on.pointercancel={@kept.cancel(event); editor.cancel()}
+      on.pointerup={
+        @kept.lift(event)
+        editor.finish()
+      }
+      on.pointercancel={
+        @kept.cancel(event)
+        editor.cancel()
+      }
       on.pointerleave={if not editor.is_painting and not event.touch { editor.point_at(none) }}
       on.keydown={press_key(event)}
       on.blur={editor.cancel()}

@@ -1,5 +1,6 @@
 // Finds the places where people depend on one passage, by seeing who is cut off without it.
 import ./building { Building }
+import ./crossings
 import ./dependence { must_cross }
 import ./flooding { flood }
 import ./floor { Floor }
@@ -129,13 +130,10 @@ pub fn all_gaps_over(limit: Int, site: Building, open: Routes) -> List<Passage> 
   claim misses_no_gap(result, site, open, limit)
   claim every passage in result { passage.is_true_to(site, open) }
 
-  pinched = pinches.within_walls(site).map(pinch => cross(pinch, site, open))
-  by_rank(straight_over(limit, site, open) + pinched.filter(it => it.dependents > limit), open)
-}
-
-fn Passage.width(self) -> Int {
-  :gap(_, _, width) = @place else panic("only gaps are ranked")
-  width
+  // Whoever must cross a gap walks through it, so a quiet one needn't be tried.
+  traffic = headcount.count_traffic(site.occupants, open)
+  over = straight_over(limit, site, open, traffic) + pinches_over(limit, site, open, traffic)
+  by_rank(over, open)
 }
 
 fn cross(gap: Gap, site: Building, open: Routes) -> Passage {
@@ -209,21 +207,37 @@ fn reach_from_exits(site: Building, closed: Floor) -> List<Square> {
   reached
 }
 
-fn straight_over(limit: Int, site: Building, open: Routes) -> List<Passage> {
+fn straight_over(limit: Int, site: Building, open: Routes, traffic: [Int]) -> List<Passage> {
+  proved require headcount.is_traffic_of(traffic, site.occupants, open)
   claim every passage in result { passage.is_true_to(site, open) }
   claim misses_no_gap(result, site, open, limit)
 
-  (straight, traffic) = (gaps.straight(site), headcount.count_traffic(site.occupants, open))
+  straight = gaps.straight(site)
   var over = List<Passage>()
   for at, gap in straight {
     invariant every done in straight[..at] { is_spoken_for(done, over, site, open, limit) }
 
-    // Whoever must cross a gap walks through it, so a quiet one needn't be tried.
     proof dependence.dependents_make_traffic(gap, site, open, traffic)
     if gap.squares.sum(square => traffic[square]) <= limit { continue }
     passage = cross(gap, site, open)
     prove passage.speaks_for(gap, site, open)
       and passage.dependents == site.occupants.count(person => must_cross(person.square, gap, open))
+    if passage.dependents > limit { over.push(passage) }
+  }
+
+  over
+}
+
+fn pinches_over(limit: Int, site: Building, open: Routes, traffic: [Int]) -> List<Passage> {
+  claim every passage in result { passage.is_true_to(site, open) }
+
+  var over = List<Passage>()
+  for pinch in pinches.within_walls(site) {
+    if crossings.ways_through(pinch.squares, open).sum(square => traffic[square]) <= limit {
+      continue
+    }
+
+    passage = cross(pinch, site, open)
     if passage.dependents > limit { over.push(passage) }
   }
 
@@ -237,8 +251,9 @@ fn by_rank(found: [Passage], open: Routes) -> List<Passage> {
   claim every passage in result { found.has(passage) }
 
   found.sorted_by(passage => {
+    :gap(_, _, width) = passage.place else panic("only gaps are ranked")
     to_exit = open.at(passage.squares[0])?.length else 0
-    (-passage.dependents, passage.width(), to_exit)
+    (-passage.dependents, width, to_exit)
   })
 }
 
