@@ -1,5 +1,7 @@
 # Reviews
 
+These are records of what was found at the time. Five of the bugs have since been fixed: 1 and 2 of the first review, and 1, 2 and 4 of the second. The other three, and the seven questions, are under "Known limits" in README.md.
+
 ## 2027-01-09, at cfdef54
 
 Three bugs were found, all in "Only way out". Each was seen in the built page, in Chromium.
