@@ -1,6 +1,5 @@
-import json
 import test_tabs { css, open_tab }
-import ./page_helpers { paint, tally }
+import ./page_helpers { open_plan, paint, tally }
 import ./rules/floor { Floor, Use }
 import ./rules/grid { Square }
 import ./rules/painting { Stroke, Tool }
@@ -53,9 +52,7 @@ fn stroke(edit target: Plan, tool: Tool, use: Use, from: (Int, Int), to: (Int, I
 
 test "a floor that fills the paper is checked in full" with test_tabs {
   set_time_limit(2m)
-  tab = open_tab("/")
-  tab.store(:local, "plan", json.encode(largest_plan()))
-  tab.reload()
+  tab = open_plan(largest_plan())
 
   // Each room is 10 m by 9 m inside, and holds 180 people.
   expect tally(tab)[10..] == ["Trapped 0", "Total 4,320"]

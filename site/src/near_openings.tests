@@ -3,12 +3,9 @@ import test_tabs { BrowserTab, css, wait }
 import ./page_helpers { enter, open_plan, paint }
 import ./rules/floor { Tile }
 import ./rules/helpers { Patch, walled_plan }
-import ./rules/limits { Limits }
 import ./rules/plan { Plan }
 
 with test_tabs
-
-fn floor_of(patches: [Patch]) -> Plan { Plan { ..walled_plan(patches), limits: Limits {} } }
 
 // The findings, the drawing's numbers and the capacity, which the page and the sheet both have.
 // `finding` is the one place's title and then its warning's lines, and is empty on a clear floor.
@@ -42,7 +39,7 @@ const crowd = Patch { tile: :room(:standing), from: (4, 4), to: (23, 23) }
 test "a wall across a measured exit leaves a gap that's judged, on either side of the hall" {
   set_time_limit(2m)
   (exit, column, other) = each(("Exit B", 23, "A"), ("Exit A", 4, "B"))
-  tab = open_plan(floor_of([
+  tab = open_plan(walled_plan([
     crowd,
     Patch { tile: :exit, from: (3, 12), to: (3, 15) },
     Patch { tile: :exit, from: (24, 12), to: (24, 15) },
@@ -64,7 +61,7 @@ test "a wall across a measured exit leaves a gap that's judged, on either side o
 
 test "so does a wall across a measured door" {
   set_time_limit(2m)
-  var source = floor_of([
+  var source = walled_plan([
     crowd,
     Patch { tile: :room(:corridor), from: (25, 4), to: (34, 23) },
     Patch { tile: :door, from: (24, 12), to: (24, 15) },
@@ -90,7 +87,7 @@ test "so does a wall across a measured door" {
 
 test "exits that no wall narrows are as wide as they were measured" {
   set_time_limit(2m)
-  tab = open_plan(floor_of([
+  tab = open_plan(walled_plan([
     crowd,
     Patch { tile: :exit, from: (3, 13), to: (3, 13) },
     Patch { tile: :exit, from: (24, 13), to: (24, 13) },
@@ -104,7 +101,7 @@ test "exits that no wall narrows are as wide as they were measured" {
 // both exits.
 fn hall_with_recess(is_upside_down: Bool, wide: Int) -> Plan {
   (recess, exit) = if is_upside_down { (4, 3) } else { (33, 34) }
-  floor_of([
+  walled_plan([
     Patch { tile: :room(:standing), from: (4, 4), to: (33, 33) },
     Patch { tile: :room(:corridor), from: (34, recess), to: (36 + wide, recess) },
     Patch { tile: :exit, from: (3, 16 - wide), to: (3, 21 + wide) },
@@ -147,7 +144,7 @@ test "so is a shallower one" {
 test "a slanting gap with both exits beyond it is the only way out, even right beside one" {
   set_time_limit(2m)
   (column, width) = each((14, "2.25"), (15, "1.85"))
-  tab = open_plan(floor_of([
+  tab = open_plan(walled_plan([
     Patch { tile: :room(:standing), from: (4, 4), to: (17, 21) },
     Patch { tile: :room(:corridor), from: (18, 4), to: (30, 5) },
     Patch { tile: :exit, from: (31, 4), to: (31, 5) },
@@ -169,7 +166,7 @@ test "a slanting gap with both exits beyond it is the only way out, even right b
 // Two classrooms of 40 open on a corridor that has an exit at its west end. The upper door is in
 // column 14.
 fn school(lower_door: Int, east_end: Tile) -> Plan {
-  source = floor_of([
+  source = walled_plan([
     Patch { tile: :room(:classroom), from: (10, 4), to: (19, 11) },
     Patch { tile: :room(:classroom), from: (10, 16), to: (19, 23) },
     Patch { tile: :room(:corridor), from: (4, 13), to: (25, 14) },
@@ -203,7 +200,7 @@ test "with one end of that corridor walled up, its exit alone is the only way ou
 
 test "nobody depends on the floor between two exits that face each other" {
   set_time_limit(2m)
-  source = floor_of([
+  source = walled_plan([
     Patch { tile: :room(:standing), from: (4, 4), to: (18, 6) },
     Patch { tile: :exit, from: (11, 3), to: (11, 3) },
     Patch { tile: :exit, from: (11, 7), to: (11, 7) },

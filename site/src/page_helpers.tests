@@ -1,6 +1,6 @@
 import json
 import test_tabs { BrowserTab, css, open_tab }
-import ./rules/helpers { Patch, walled_plan }
+import ./rules/helpers { annex }
 import ./rules/plan { Plan }
 
 pub fn point_at_square(tab: BrowserTab, square: (Int, Int)) {
@@ -60,22 +60,19 @@ pub fn held_by(tab: BrowserTab, part: Str) -> List<Text> { tab.texts(css("{part}
 
 pub fn notices(tab: BrowserTab) -> List<Text> { tab.texts(css(".toast > span")) }
 
-pub fn open_plan(source: Plan) -> BrowserTab {
+// Opens the page in a browser that has kept this text as its plan.
+pub fn open_saved(text: Str) -> BrowserTab {
   tab = open_tab("/")
-  tab.store(:local, "plan", json.encode(source))
+  tab.store(:local, "plan", text)
   tab.reload()
   tab
 }
 
-// Opens the page on the annex, and enters 600 mm for its exit A.
+pub fn open_plan(source: Plan) -> BrowserTab { open_saved(json.encode(source)) }
+
+// Opens the page on the annex, and enters its name and 600 mm for its exit A.
 pub fn open_annex() -> BrowserTab {
-  tab = open_tab("/")
-  tab.store(:local, "plan", json.encode(walled_plan([
-    Patch { tile: :room(:standing), from: (4, 4), to: (23, 23) },
-    Patch { tile: :exit, from: (3, 13), to: (3, 14) },
-    Patch { tile: :exit, from: (24, 13), to: (24, 14) },
-  ])))
-  tab.reload()
+  tab = open_plan(annex())
   enter(tab, "Name of this floor", "Annex")
   tab.click("Doors")
   enter(tab, "Width of Exit A", "600")

@@ -1,21 +1,15 @@
-import test_tabs { BrowserTab, css, open_tab }
+import test_tabs { BrowserTab, css }
+import ../page_helpers { open_saved }
 
 with test_tabs
 
 // Four people stand in a row of meter squares, 4, 3, 2 and 1 m from a door that's 2 m from the
 // exit. A fifth is walled in.
 fn open_small_floor() -> BrowserTab {
-  tab = open_tab("/")
-  tab.store(
-    :local,
-    "plan",
-    """
-      \{"floor": ["#ssssD.E", "", "#s#"], "scale": "one_meter", "allowances": [["standing", 1]],
-       "limits": \{"walk": 4, "dependence": 3}}
-      """,
-  )
-  tab.reload()
-  tab
+  open_saved("""
+    \{"floor": ["#ssssD.E", "", "#s#"], "scale": "one_meter", "allowances": [["standing", 1]],
+     "limits": \{"walk": 4, "dependence": 3}}
+    """)
 }
 
 fn path(tab: BrowserTab, selector: Str) -> Text {

@@ -1,4 +1,4 @@
-import ./helpers { annex, generated_plan, rooms_in_a_row }
+import ./helpers { annex, annex_exit_a, hole_between_the_rooms, generated_plan, rooms_in_a_row }
 
 fn loads_in(found: Bottlenecks, report: Inspection) -> List<Int> {
   var loads = List.filled(found.all.size, 0)
@@ -11,7 +11,7 @@ fn loads_in(found: Bottlenecks, report: Inspection) -> List<Int> {
 
 test "a door takes as many whole people as its width allows, and only in the run that loads it" {
   var source = annex()
-  source.set_width([939, 1011], 603)
+  source.set_width(annex_exit_a, 603)
   found = find(inspection.inspect(source)).all
   expect found.map(it => (it.place, it.blocked, it.most)) == [(:exit(0), 1, 150)]
   expect [150, 151].map(people => found[0].reading(people).measured) == [249, 251]
@@ -20,7 +20,8 @@ test "a door takes as many whole people as its width allows, and only in the run
 test "a gap that the findings leave out is still a bottleneck" {
   report = inspection.inspect(rooms_in_a_row())
   expect report.findings().map(finding => finding.place) == [:exit(0)]
-  expect find(report).all.any(it => it.place == :gap(2, [955], 500) and it.most == 100)
+  expect find(report).all
+    .any(it => it.place == :gap(2, hole_between_the_rooms, 500) and it.most == 100)
 }
 
 test "with everyone in, each warning of a load or a passage has a bottleneck to match" (seed: u64) {

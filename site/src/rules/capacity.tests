@@ -1,7 +1,7 @@
 import ./grid { Square }
 import ./helpers {
-  annex, counted, drawn, generated_plan, numbers, pillared_plan, plan_of, rooms_in_a_row,
-  with_counts,
+  annex, annex_exit_a, hole_between_the_rooms, counted, drawn, generated_plan, numbers,
+  pillared_plan, plan_of, rooms_in_a_row, with_counts,
 }
 import ./limits { Limits, Place, Rule }
 import ./model
@@ -22,7 +22,7 @@ test "the annex is whole until an exit is narrowed, or its count is above its ar
   expect figures(annex()) == [200] and limit_on(annex(), 0) is none
 
   var narrowed = annex()
-  narrowed.set_width([939, 1011], 600)
+  narrowed.set_width(annex_exit_a, 600)
   expect figures(narrowed) == [150]
   expect limit_on(narrowed, 0) == (:exit(0), :blocked_crowding, 1, 252, 250)
 
@@ -66,7 +66,7 @@ test "a gap that the findings leave out holds back the room behind it" {
 
   alone = counted(rooms_in_a_row(), [("Standing crowd 1", 150), ("Standing crowd 2", 0)])
   expect figures(alone) == [100, 0, 0]
-  expect limit_on(alone, 0) == (:gap(2, [955], 500), :crowding, none, 202, 200)
+  expect limit_on(alone, 0) == (:gap(2, hole_between_the_rooms, 500), :crowding, none, 202, 200)
 }
 
 test "a tie goes to the room that's listed first" {
@@ -123,7 +123,7 @@ fn model_checks(source: Plan, report: Inspection) -> List<Check> {
   checks
 }
 
-// The rule as the ticket words it, with every limit counted afresh for each person.
+// The rule as README.md words it, with every limit counted afresh for each person.
 fn model_figures(source: Plan) -> List<Int> {
   report = inspection.inspect(source)
   (rooms, checks) = (report.site.rooms, model_checks(source, report))

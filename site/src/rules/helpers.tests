@@ -195,7 +195,8 @@ fn stroke(tool: Tool, from: (Int, Int), to: (Int, Int), is_turned: Bool) -> Stro
 // A box of one tile, from its first column and row to its last.
 pub data Patch { tile: Tile, from: (Int, Int), to: (Int, Int) }
 
-// Paints the patches in order, at 0.5 m a square, and puts walls round all their floor.
+// Paints the patches in order, and puts walls round all their floor. The scale, the limits and the
+// areas are the starting ones.
 pub fn walled_plan(patches: [Patch]) -> Plan {
   var floor = Floor()
   for patch in patches.filter(it => it.tile is :room(_)) {
@@ -208,19 +209,19 @@ pub fn walled_plan(patches: [Patch]) -> Plan {
     paint_box(edit floor, patch.from, size, patch.tile)
   }
 
-  Plan { floor, limits: Limits { walk: 30 } }
+  Plan { floor }
 }
 
 // 200 people, with an exit of 1 m on each side.
 pub fn annex() -> Plan {
-  plan = walled_plan([
+  walled_plan([
     Patch { tile: :room(:standing), from: (4, 4), to: (23, 23) },
     Patch { tile: :exit, from: (3, 13), to: (3, 14) },
     Patch { tile: :exit, from: (24, 13), to: (24, 14) },
   ])
-
-  Plan { ..plan, limits: Limits {} }
 }
+
+pub const annex_exit_a: List<Square> = [grid.square_at(3, 13), grid.square_at(3, 14)]
 
 // 150 people reach a room of 200 by a hole of 0.5 m, and that room has the only exit.
 pub fn rooms_in_a_row() -> Plan {
@@ -234,6 +235,8 @@ pub fn rooms_in_a_row() -> Plan {
   Plan { ..plan, limits: Limits { dependence: 1000 } }
 }
 
+pub const hole_between_the_rooms: List<Square> = [grid.square_at(19, 13)]
+
 // Enters counts for the rooms that have these names.
 pub fn counted(take source: Plan, counts: [(Str, Count)]) -> Plan {
   rooms = building.survey(source).rooms
@@ -245,7 +248,7 @@ pub fn counted(take source: Plan, counts: [(Str, Count)]) -> Plan {
   source
 }
 
-// A corridor that's 3.5 m wide and begins at this column, with two exits on its far side.
+// A lobby of corridor on rows 4 to 23, from this column to column 51, with two exits beyond that.
 pub fn lobby_from(column: Int) -> List<Patch> {
   [
     Patch { tile: :room(:corridor), from: (column, 4), to: (51, 23) },
@@ -254,15 +257,17 @@ pub fn lobby_from(column: Int) -> List<Patch> {
   ]
 }
 
-// 400 people leave a hall by two holes of 0.5 m.
+// 400 people leave a hall by two holes of 0.5 m. The limit on walks is raised, so none is too long.
 pub fn hall_with_holes() -> Plan {
-  walled_plan(
+  plan = walled_plan(
     lobby_from(45) + [
       Patch { tile: :room(:standing), from: (4, 4), to: (43, 23) },
       Patch { tile: :room(:corridor), from: (44, 8), to: (44, 8) },
       Patch { tile: :room(:corridor), from: (44, 19), to: (44, 19) },
     ]
   )
+
+  Plan { ..plan, limits: Limits { walk: 30 } }
 }
 
 // 240 people leave by a hole in a thick wall, and 3 more stand in it. It's narrowest on a slant.

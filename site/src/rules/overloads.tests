@@ -30,10 +30,12 @@ test "two bare holes are overloaded, as doors there would be" {
 
 const crowd_of_300 = Patch { tile: :room(:standing), from: (4, 4), to: (33, 23) }
 
-// The crowd leaves by a corridor that's 1 m wide, unless `more` changes it.
+// The crowd leaves by a corridor that's 1 m wide, unless `more` changes it. The limit on walks is
+// raised, so none is too long.
 fn hall_with_corridor(more: [Patch]) -> Plan {
   corridor = Patch { tile: :room(:corridor), from: (34, 13), to: (43, 14) }
-  walled_plan(lobby_from(44) + [crowd_of_300, corridor] + more)
+  source = walled_plan(lobby_from(44) + [crowd_of_300, corridor] + more)
+  Plan { ..source, limits: Limits { walk: 30 } }
 }
 
 const only_way_out = "1 at 43,13. Only way out: 300 over 60. They have no route that avoids it."

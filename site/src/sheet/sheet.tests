@@ -1,6 +1,5 @@
-import json
 import test_tabs { css, open_tab, wait }
-import ../page_helpers { enter, enter_count, held_by, measures, shares }
+import ../page_helpers { enter, enter_count, held_by, measures, open_plan, open_saved, shares }
 import ../rules/helpers { generated_plan, hall_with_holes }
 import ../rules/inspection
 import ../rules/wording
@@ -28,9 +27,7 @@ test "the sheet has the same warnings as the page, with a mark for each place" {
 }
 
 test "overloaded holes are numbered on the page and on the sheet" {
-  tab = open_tab("/")
-  tab.store(:local, "plan", json.encode(hall_with_holes()))
-  tab.reload()
+  tab = open_plan(hall_with_holes())
   for part in [".workbench", ".report"] {
     expect tab.texts(css("{part} .verdict h2")) == ["2 places need attention"]
     expect tab.texts(css("{part} .findings h3"))
@@ -86,9 +83,7 @@ test "Escape leaves the preview, and so does starting a blank floor" {
 }
 
 test "a walk that's only too long with an exit blocked is drawn as it is then" {
-  tab = open_tab("/")
-  tab.store(:local, "plan", `{"floor": ["Es.....E"], "limits": {"blocked_walk": 2}}`)
-  tab.reload()
+  tab = open_saved(`{"floor": ["Es.....E"], "limits": {"blocked_walk": 2}}`)
   tab.click("Printed sheet")
   expect tab.texts(css(".report .measure")) == ["3.0 m, over your limit of 2.0 m"]
   expect tab.attribute(css(".report > figure .mark .long-walk"), "d")
@@ -98,9 +93,7 @@ test "a walk that's only too long with an exit blocked is drawn as it is then" {
 test "the page and the sheet show every warning, count and trapped room of a generated plan" {
   source = generated_plan(u64(each(0..8)))
   report = inspection.inspect(source)
-  tab = open_tab("/")
-  tab.store(:local, "plan", json.encode(source))
-  tab.reload()
+  tab = open_plan(source)
   texts = report.warnings.map(warning => warning.text(source.limits.walks_in)).sorted()
   expect measures(tab).sorted() == texts
   expect tab.count(css(".side-panel .trapped-list li")) == wording.trapped_list(report).size

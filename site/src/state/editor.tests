@@ -5,7 +5,7 @@ import ../page_helpers {
   annex_warning, enter, measures, notices, open_annex, open_plan, paint, tally, width_of_exit_a,
 }
 import ../rules/building
-import ../rules/helpers { annex, counted, generated_plan, rooms_in_a_row }
+import ../rules/helpers { annex, annex_exit_a, counted, generated_plan, rooms_in_a_row }
 import ../rules/plan { Millimeters, Plan }
 
 with test_tabs
@@ -56,9 +56,7 @@ test "any stroke names just the openings whose widths it drops, as they were cal
     source.set_width(opening.squares, Millimeters(dice.between(600, 1800)))
   }
 
-  tab = open_tab("/")
-  tab.store(:local, "plan", json.encode(source))
-  tab.reload()
+  tab = open_plan(source)
   for brush in ["Exit", "Door", "Wall", "Fill", "Floor", "Room", "Erase"] {
     before = saved_plan(tab)
     paint(tab, brush, (dice.below(14), dice.below(9)), (dice.below(14), dice.below(9)))
@@ -114,7 +112,7 @@ test "joining two rooms gives a notice for each count" {
 test "a stroke that drops a width and a count names both" {
   set_time_limit(2m)
   var source = counted(annex(), [("Standing crowd", 120)])
-  source.set_width([939, 1011], 600)
+  source.set_width(annex_exit_a, 600)
   tab = open_plan(source)
   paint(tab, "Erase", (0, 0), (30, 30))
   expect notices(tab)

@@ -2,8 +2,8 @@ import json
 import random
 import test_tabs { BrowserTab, css, open_tab }
 import ../page_helpers {
-  annex_warning, choose_walks_in, enter, enter_count, measures, open_annex, paint, tally, verdict,
-  walk_limits, width_of_exit_a,
+  annex_warning, choose_walks_in, enter, enter_count, measures, open_annex, open_saved, paint,
+  tally, verdict, walk_limits, width_of_exit_a,
 }
 import ../rules/helpers { hall_with_holes }
 import ../rules/samples
@@ -220,9 +220,7 @@ test "work goes on when the browser can't save it" {
 }
 
 test "a damaged save is reported" {
-  tab = open_tab("/")
-  tab.store(:local, "plan", "\{")
-  tab.reload()
+  tab = open_saved("\{")
   expect tab.has_text(css(".alert"), "couldn't be read")
 }
 
