@@ -1,8 +1,8 @@
 import test_tabs { css, open_tab }
 import ./page_helpers { open_plan, paint, tally }
-import ./rules/floor { Floor, Use }
-import ./rules/grid { Square }
-import ./rules/painting { Stroke, Tool }
+import ./rules/floor { Floor }
+import ./rules/helpers { stroke }
+import ./rules/painting
 import ./rules/plan { Plan }
 
 test "the page opens on a sample hall, with its rooms filled" with test_tabs {
@@ -29,25 +29,20 @@ fn largest_plan() -> Plan {
   var large = Plan { floor: Floor(), scale: :one_meter }
   for room in 0..24 {
     (left, top) = (2 + room % 6 * 11, [0, 12, 23, 35][room / 6])
-    stroke(edit large, :room, :standing, (left, top), (left + 11, top + 10))
+    painting.apply(edit large, stroke(:room, (left, top), (left + 11, top + 10)))
     door_row = if room / 6 % 2 == 0 { top + 10 } else { top }
-    stroke(edit large, :door, :standing, (left + 3, door_row), (left + 4, door_row))
+    painting.apply(edit large, stroke(:door, (left + 3, door_row), (left + 4, door_row)))
     if room < 6 {
-      stroke(edit large, :exit, :standing, (left + 5, 0), (left + 6, 0))
+      painting.apply(edit large, stroke(:exit, (left + 5, 0), (left + 6, 0)))
     }
   }
 
   for row in [11, 34] {
-    stroke(edit large, :exit, :corridor, (1, row), (69, row))
-    stroke(edit large, :area, :corridor, (2, row), (68, row))
+    painting.apply(edit large, stroke(:exit, (1, row), (69, row)))
+    painting.apply(edit large, stroke(:area, (2, row), (68, row), use: :corridor))
   }
 
   large
-}
-
-fn stroke(edit target: Plan, tool: Tool, use: Use, from: (Int, Int), to: (Int, Int)) {
-  (start, end) = (Square(from.1 * 72 + from.0), Square(to.1 * 72 + to.0))
-  painting.apply(edit target, Stroke { tool, use, from: start, to: end })
 }
 
 test "a floor that fills the paper is checked in full" with test_tabs {

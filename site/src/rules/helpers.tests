@@ -172,24 +172,48 @@ pub type HoleSize = Int where 1 <= it <= 10
 // The wall runs along a row, down a column, or at any angle between.
 pub fn divided(seed: u64) -> Divided {
   var dice = random.new(seed)
-  is_turned = dice.chance(0.5)
+  turn = Turn { ..as_it_is, is_on_its_side: dice.chance(0.5) }
   left = dice.between(8, 31)
   right = if dice.chance(0.25) { left } else { dice.between(8, 31) }
 
   var plan = plan_of(Floor())
-  painting.apply(edit plan, stroke(:room, (0, 0), (23, 39), is_turned))
-  wall = stroke(:wall, (0, left), (23, right), is_turned)
+  wall = laid(stroke(:wall, (0, left), (23, right)), turn)
+  painting.apply(edit plan, laid(stroke(:room, (0, 0), (23, 39)), turn))
   painting.apply(edit plan, wall)
-  painting.apply(edit plan, Stroke { ..stroke(:fill, (1, 38), (1, 38), is_turned), use: :corridor })
-  painting.apply(edit plan, stroke(:exit, (1, 39), (4, 39), is_turned))
-  painting.apply(edit plan, stroke(:exit, (19, 39), (22, 39), is_turned))
+  painting.apply(edit plan, laid(stroke(:fill, (1, 38), (1, 38), use: :corridor), turn))
+  painting.apply(edit plan, laid(stroke(:exit, (1, 39), (4, 39)), turn))
+  painting.apply(edit plan, laid(stroke(:exit, (19, 39), (22, 39)), turn))
   Divided { middle: wall.tiles(plan.floor).keys()[7..17], plan }
 }
 
-fn stroke(tool: Tool, from: (Int, Int), to: (Int, Int), is_turned: Bool) -> Stroke {
-  [start, end] = [from, to].map(((x, y)) => Square(if is_turned { x * 72 + y } else { y * 72 + x }))
-    else panic("a stroke has two ends")
-  Stroke { tool, use: :standing, from: start, to: end }
+fn laid(painted: Stroke, turn: Turn) -> Stroke {
+  Stroke { ..painted, from: turn.of(painted.from), to: turn.of(painted.to) }
+}
+
+// Whether each square of a hole is a door, or else bare floor.
+pub type Hole = List<Bool> where 1 <= it.size <= 8
+
+// A divided hall with a hole in its wall, and the hole's width in millimeters.
+pub fn divided_with_hole(seed: u64, has_door: Hole, scale: Scale) -> (Plan, Int) {
+  var hall = divided(seed)
+  for at, is_door in has_door {
+    hall.plan.floor.paint(hall.middle[1 + at], if is_door { :door } else { :room(:corridor) })
+  }
+
+  // It's measured between the nearest corners of the wall's two ends.
+  (one, other) = (Int(hall.middle[0]), Int(hall.middle[has_door.size + 1]))
+  clear = [one % 72 - other % 72, one / 72 - other / 72].map(apart => max(apart.abs() - 1, 0))
+  (Plan { ..hall.plan, scale }, width_across(clear[0], clear[1], scale))
+}
+
+// A drag from one column and row to another.
+pub fn stroke(tool: Tool, from: (Int, Int), to: (Int, Int), use: Use = :standing) -> Stroke {
+  Stroke {
+    tool,
+    use,
+    from: grid.square_at(Column(from.0), Row(from.1)),
+    to: grid.square_at(Column(to.0), Row(to.1)),
+  }
 }
 
 // A box of one tile, from its first column and row to its last.
@@ -281,6 +305,8 @@ pub fn hall_with_slanting_hole() -> Plan {
 
 // One of the eight ways to lay a floor on the paper. Only its first 48 columns can be turned.
 pub data Turn { is_on_its_side: Bool, is_mirrored: Bool, is_upside_down: Bool }
+
+pub const as_it_is = Turn { is_on_its_side: false, is_mirrored: false, is_upside_down: false }
 
 pub fn Turn.of(self, square: Square) -> Square {
   var column = Int(square % 72), row = Int(square / 72)

@@ -1,6 +1,8 @@
 import ./evacuation { Evacuation }
 import ./grid { Scale }
-import ./helpers { Patch, divided, hall_with_holes, lobby_from, numbers, walled_plan }
+import ./helpers {
+  Hole, Patch, divided_with_hole, hall_with_holes, lobby_from, numbers, walled_plan,
+}
 import ./inspection { Inspection }
 import ./limits { Limits, PeopleLimit, Warning }
 import ./model { Span }
@@ -127,35 +129,16 @@ test "an overload shares its number with an Only way out that lies across it" {
   ]
 }
 
-type Hole = List<Bool> where 1 <= it.size <= 8
-
 test "a crowd's one hole is judged by the whole crowd and its width, whatever its angle" (
   seed: u64,
   has_door: Hole,
   scale: Scale,
 ) {
-  var hall = divided(seed)
-  for at, is_door in has_door {
-    hall.plan.floor.paint(hall.middle[1 + at], if is_door { :door } else { :room(:corridor) })
-  }
-
-  // By Pythagoras, between the nearest corners of the wall's two ends.
-  (one, other) = (Int(hall.middle[0]), Int(hall.middle[has_door.size + 1]))
-  clear = [one % 72 - other % 72, one / 72 - other / 72].map(apart => max(apart.abs() - 1, 0))
-  squared = clear.sum(squares => (squares * scale.millimeters).pow(2))
-  if squared > 3000 * 3000 or not has_door.has(false) { return }
-  var width = 50
-  while width * width < squared { width += 50 }
-
-  hall.plan.scale = scale
-  crowd = building.survey(hall.plan).occupants.size
-  load = (crowd * 1000).ceil_div(width)
-  hall.plan.limits = Limits {
-    crowding: PeopleLimit(load - 1),
-    blocked_crowding: PeopleLimit(load - 1),
-  }
-
-  report = inspection.inspect(hall.plan)
+  (source, width) = divided_with_hole(seed, has_door, scale)
+  if width > 3000 or not has_door.has(false) { return }
+  load = (building.survey(source).occupants.size * 1000).ceil_div(width)
+  local = Limits { crowding: PeopleLimit(load - 1), blocked_crowding: PeopleLimit(load - 1) }
+  report = inspection.inspect(Plan { ..source, limits: local })
   for run in [report.open] + report.blocked {
     expect report.warnings_in(run.blocked).any(warning => {
       squares = report.squares_of(warning.reading.place)

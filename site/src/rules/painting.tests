@@ -1,10 +1,5 @@
 import ./building
-import ./grid { Column, Row }
-import ./helpers { drawn, generated_plan, plan_of }
-
-fn stroke(tool: Tool, from: (Column, Row), to: (Column, Row)) -> Stroke {
-  Stroke { tool, use: :office, from: square_at(from.0, from.1), to: square_at(to.0, to.1) }
-}
+import ./helpers { drawn, generated_plan, plan_of, stroke }
 
 fn after(picture: Str, painted: Stroke) -> Text {
   var target = plan_of(drawn(picture))
@@ -13,8 +8,8 @@ fn after(picture: Str, painted: Stroke) -> Text {
 }
 
 test "a room is walled, whichever way it's dragged, and keeps a door that's in its wall" {
-  expect after("", stroke(:room, (3, 2), (0, 0))) == "####\n#oo#\n####"
-  expect after("#\nD\n#", stroke(:room, (0, 0), (2, 2))) == "###\nDo#\n###"
+  expect after("", stroke(:room, (3, 2), (0, 0), use: :office)) == "####\n#oo#\n####"
+  expect after("#\nD\n#", stroke(:room, (0, 0), (2, 2), use: :office)) == "###\nDo#\n###"
   expect stroke(:room, (3, 2), (0, 0)).extent() == (2, 1)
 }
 
@@ -31,18 +26,18 @@ test "a wall at any angle has no holes" (from: Square, to: Square) {
 }
 
 test "fill changes a room or a closed space, and nothing else" {
-  expect after("ss#s", stroke(:fill, (0, 0), (0, 0))) == "oo#s"
-  expect after("###\n# #\n###", stroke(:fill, (1, 1), (1, 1))) == "###\n#o#\n###"
-  expect after("###\n#\n###", stroke(:fill, (1, 1), (1, 1))) == "###\n#\n###"
-  expect after("##", stroke(:fill, (0, 0), (0, 0))) == "##"
+  expect after("ss#s", stroke(:fill, (0, 0), (0, 0), use: :office)) == "oo#s"
+  expect after("###\n# #\n###", stroke(:fill, (1, 1), (1, 1), use: :office)) == "###\n#o#\n###"
+  expect after("###\n#\n###", stroke(:fill, (1, 1), (1, 1), use: :office)) == "###\n#\n###"
+  expect after("##", stroke(:fill, (0, 0), (0, 0), use: :office)) == "##"
 }
 
 test "a room keeps its name until the last of it is erased" {
   var target = plan_of(drawn("sss"))
   target.name_room([0, 1, 2], "Hall")
-  apply(edit target, stroke(:area, (0, 0), (0, 0)))
+  apply(edit target, stroke(:area, (0, 0), (0, 0), use: :office))
   expect building.survey(target).rooms.map(room => room.name) == ["Office", "Hall"]
-  apply(edit target, stroke(:fill, (1, 0), (1, 0)))
+  apply(edit target, stroke(:fill, (1, 0), (1, 0), use: :office))
   expect building.survey(target).rooms.map(room => room.name) == ["Hall"]
   apply(edit target, stroke(:erase, (0, 0), (2, 0)))
   expect target.room_names == []

@@ -2,8 +2,8 @@ import ./building
 import ./floor { Tile }
 import ./grid { Row, Scale }
 import ./helpers {
-  Few, Patch, Turn, divided, drawn, generated_plan, jumbled, numbers, pillared_plan, plan_of,
-  turned, walled_plan,
+  Few, Hole, Patch, Turn, divided_with_hole, drawn, generated_plan, jumbled, numbers, pillared_plan,
+  plan_of, turned, walled_plan,
 }
 import ./model { Span }
 import ./plan { Plan }
@@ -148,29 +148,18 @@ test "3 m is the widest passage at every scale" (scale: Scale) {
   }
 }
 
-type Breach = List<Bool> where 1 <= it.size <= 8
-
 test "a crowd's one way out is reported once if it's at most 3 m wide, whatever its angle" (
   seed: u64,
-  has_door: Breach,
+  has_door: Hole,
   scale: Scale,
 ) {
-  var hall = divided(seed)
-  for at, is_door in has_door {
-    hall.plan.floor.paint(hall.middle[1 + at], if is_door { :door } else { :room(:corridor) })
-  }
-
-  // By Pythagoras, between the nearest corners of the wall's two ends.
-  (one, other) = (Int(hall.middle[0]), Int(hall.middle[has_door.size + 1]))
-  clear = [one % 72 - other % 72, one / 72 - other / 72].map(apart => max(apart.abs() - 1, 0))
-  is_narrow = clear.sum(squares => (squares * scale.millimeters).pow(2)) <= 3000 * 3000
-
-  site = building.survey(Plan { ..hall.plan, scale })
+  (source, width) = divided_with_hole(seed, has_door, scale)
+  site = building.survey(source)
   found = find(site, routes.find(site.floor), site.occupants.size * 3 / 4).filter(passage => {
     site.occupants.all(it => passage.cut_off.has(it.square) or passage.squares.has(it.square))
   })
 
-  expect found.size == if is_narrow or not has_door.has(false) { 1 } else { 0 }
+  expect found.size == if width <= 3000 or not has_door.has(false) { 1 } else { 0 }
 }
 
 // Each gap that's reported runs from wall to wall, and has just the people who must cross it. No

@@ -2,8 +2,8 @@ import ./building
 import ./gaps
 import ./grid { Scale }
 import ./helpers {
-  Few, HoleSize, Patch, Turn, divided, drawn, generated_plan, hall_with_nook, pillared_plan,
-  plan_of, turned, walled_plan, width_across,
+  Few, HoleSize, Patch, Turn, as_it_is, divided, drawn, generated_plan, hall_with_nook,
+  pillared_plan, plan_of, turned, walled_plan, width_across,
 }
 import ./inspection
 import ./limits { Limits, PeopleLimit }
@@ -13,8 +13,6 @@ import ./plan { Plan }
 fn judged(found: [Gap], turn: Turn) -> List<(List<Square>, Int)> {
   found.map(gap => (gap.squares.map(square => turn.of(square)).sorted(), gap.width)).sorted()
 }
-
-const as_it_is = Turn { is_on_its_side: false, is_mirrored: false, is_upside_down: false }
 
 test "the same gaps are judged, at the same widths, however the floor is flipped or turned" (
   seed: u64,
