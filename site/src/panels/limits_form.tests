@@ -1,21 +1,31 @@
-import test_tabs { css, open_tab }
+import test_tabs { BrowserTab, css, open_tab }
 import ../page_helpers { enter, measures, notices, tally, verdict }
 import ../rules/limits { Rule }
 
 with test_tabs
 
+// Types into the five limits, in the order in which the form has them.
+fn enter_limits(tab: BrowserTab, entries: [Str]) {
+  tab.click("Limits")
+  for index, entry in entries { enter(tab, limit_field(index), entry) }
+}
+
 // The choice of unit comes before the first.
-fn limit_field(position: Int) -> Text {
-  css(".settings:first-of-type label:nth-of-type({position + 1}) input")
+fn limit_field(index: Int) -> Text {
+  css(".settings:first-of-type label:nth-of-type({index + 2}) input")
+}
+
+test "each limit's field has that limit's name" {
+  tab = open_tab("/")
+  tab.click("Limits")
+  for index, rule in [Rule.walk, :blocked_walk, :crowding, :blocked_crowding, :dependence] {
+    expect tab.attribute(limit_field(index), "aria-label") == limits.label(rule)
+  }
 }
 
 test "the warnings quote the limits that were entered" {
   tab = open_tab("/")
-  tab.click("Limits")
-  for index, limit in ["27.5", "27", "265", "398", "114"] {
-    enter(tab, limit_field(index + 1), limit)
-  }
-
+  enter_limits(tab, ["27.5", "27", "265", "398", "114"])
   expect tab.is_visible("People per meter, or 3.8 mm each")
   found = measures(tab)
   expect found[..2] == [
@@ -29,85 +39,74 @@ test "the warnings quote the limits that were entered" {
 
 test "a measurement that equals its limit passes" {
   tab = open_tab("/")
-  tab.click("Limits")
-  for index, limit in ["27.6", "45", "266", "399", "115"] {
-    enter(tab, limit_field(index + 1), limit)
-  }
-
+  enter_limits(tab, ["27.6", "45", "266", "399", "115"])
   expect measures(tab) == [] and verdict(tab) == "Nothing is over your limits"
 }
 
-test "an entry that isn't a usable number changes nothing" {
-  tab = open_tab("/")
-  tab.click("Limits")
-  for field in [limit_field(1), limit_field(3), "Area for each person: Office"] {
-    before = tab.value(field)
-    for text in ["", "-1", "lots", "1000000"] { enter(tab, field, text) }
-    tab.click("Findings")
-    tab.click("Limits")
-    expect tab.value(field) == before and tab.is_disabled("Undo")
+// A field, what it has at first, and entries that it refuses.
+data Refusals {
+  section: Text = "Limits",
+  field: Text,
+  shown: Text,
+  entries: List<Text>,
+  allowed: Text,
+}
+
+fn walk_refusals(field: Str, shown: Str) -> Refusals {
+  entries: List<Text> = ["", "-1", "0", "15.24", "9999.1", "1000000", "lots"]
+  Refusals {
+    field,
+    shown,
+    entries,
+    allowed: "a distance from 0.1 to 9,999 m, with at most one decimal",
   }
 }
 
-test "a refused entry's notice names its limit" {
-  (index, rule) = each(
-    (1, Rule.walk),
-    (2, :blocked_walk),
-    (3, :crowding),
-    (4, :blocked_crowding),
-    (5, :dependence),
-  )
-  tab = open_tab("/")
-  tab.click("Limits")
-  tab.type(limit_field(index), "15.24")
-  tab.press("tab")
-  expect tab.has_text(css("body"), "{limits.label(rule)}: ")
+fn people_refusals(field: Str, shown: Str) -> Refusals {
+  entries: List<Text> = ["", "-1", "1.5", "15.24", "1000000", "lots"]
+  Refusals { field, shown, entries, allowed: "a whole number from 0 to 999,999" }
 }
 
-test "an area that's out of range is refused, and the notice says what's allowed" {
-  tab = open_tab("/")
-  tab.click("Limits")
-  enter(tab, "Area for each person: Office", each("0", "0.09", "-1", "1000.01"))
-  expect notices(tab) == [
-    "Area for each person: Office: Enter an area from 0.1 to 1,000 m², with at most two decimals.",
-  ]
-  expect tab.value("Area for each person: Office") == "10.00" and tab.is_disabled("Undo")
+const area_refusals = Refusals {
+  field: "Area for each person: Office",
+  shown: "10.00",
+  entries: ["", "-1", "0", "0.09", "0.125", "1000.01", "1000000", "1 2", "lots"],
+  allowed: "an area from 0.1 to 1,000 m², with at most two decimals",
 }
 
-test "each kind of limit, width and area says what's allowed when it's refused" {
+const width_refusals = Refusals {
+  section: "Doors",
+  field: "Width of Exit A",
+  shown: "",
+  entries: ["50", "850.5", "100000", "wide"],
+  allowed: "a whole number from 100 to 99,999 mm, or leave it blank",
+}
+
+test "a refused limit, area or width changes nothing, and its notice says what's allowed" {
   set_time_limit(2m)
-  (section, field, entries, allowed) = each(
-    (
-      "Limits",
-      "Longest walk",
-      ["0", "9999.1", "15.24", ""],
-      "a distance from 0.1 to 9,999 m, with at most one decimal",
-    ),
-    ("Limits", "Door load", ["-1", "1000000", "1.5", ""], "a whole number from 0 to 999,999"),
-    (
-      "Doors",
-      "Width of Exit A",
-      ["50", "100000", "850.5", "wide"],
-      "a whole number from 100 to 99,999 mm, or leave it blank",
-    ),
-    (
-      "Limits",
-      "Area for each person: Office",
-      ["lots", "0.125", "1 2", ""],
-      "an area from 0.1 to 1,000 m², with at most two decimals",
-    ),
+  Refusals { section, field, shown, entries, allowed } = each(
+    walk_refusals("Longest walk", "25.0"),
+    walk_refusals("Longest walk with an exit blocked", "45.0"),
+    people_refusals("Door load", "200"),
+    people_refusals("Door load with an exit blocked", "250"),
+    people_refusals("People who depend on one passage", "60"),
+    area_refusals,
+    width_refusals,
   )
+  key = each("enter", "tab")
   tab = open_tab("/")
   tab.click(section)
-  before = tab.value(field)
   for entry in entries {
-    enter(tab, field, entry)
+    tab.type(field, entry)
+    tab.press(key)
     expect notices(tab) == ["{field}: Enter {allowed}."]
-    expect tab.value(field) == before and tab.is_disabled("Undo")
+    expect tab.value(field) == shown and tab.is_disabled("Undo")
     tab.click("Dismiss")
   }
 
   expect not tab.has_text(css("body"), "isn't valid")
+  for away_and_back in ["Findings", section] { tab.click(away_and_back) }
+  expect tab.value(field) == shown and tab.is_disabled("Undo")
 }
 
 test "an entry stays as it was spelled, until Undo takes it back" {
