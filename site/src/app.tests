@@ -1,7 +1,7 @@
 import test_tabs { css, open_tab }
 import ./page_helpers { open_plan, paint, tally }
 import ./rules/floor { Floor }
-import ./rules/helpers { stroke }
+import ./rules/helpers/drafting { stroke }
 import ./rules/painting
 import ./rules/plan { Plan }
 

@@ -3,7 +3,7 @@ import test_tabs { BrowserTab, css, open_tab, wait }
 import ./page_helpers {
   choose_walks_in, enter, measures, notices, open_plan, point_at_square, verdict, walk_limits,
 }
-import ./rules/helpers { annex }
+import ./rules/helpers/fixed_floors { annex }
 
 with test_tabs
 

@@ -2,7 +2,7 @@
 import test_tabs { BrowserTab, css, wait }
 import ./page_helpers { enter, open_plan, paint }
 import ./rules/floor { Tile }
-import ./rules/helpers { Patch, walled_plan }
+import ./rules/helpers/drafting { Patch, walled_plan }
 import ./rules/plan { Plan }
 
 with test_tabs

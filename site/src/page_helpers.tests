@@ -1,6 +1,6 @@
 import json
 import test_tabs { BrowserTab, css, open_tab }
-import ./rules/helpers { annex }
+import ./rules/helpers/fixed_floors { annex }
 import ./rules/plan { Plan }
 
 pub fn point_at_square(tab: BrowserTab, square: (Int, Int)) {

@@ -3,7 +3,8 @@ import ../page_helpers {
   enter, enter_count, held_by, measures, notices, open_annex, open_plan, shares, tally, verdict,
   width_of_exit_a,
 }
-import ../rules/helpers { annex, counted, rooms_in_a_row }
+import ../rules/helpers/drafting { counted }
+import ../rules/helpers/fixed_floors { annex, rooms_in_a_row }
 import ../rules/samples
 
 with test_tabs

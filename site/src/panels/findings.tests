@@ -1,6 +1,7 @@
 import test_tabs { css, open_tab }
 import ../page_helpers { open_plan }
-import ../rules/helpers { annex, counted, hall_with_slanting_hole }
+import ../rules/helpers/drafting { counted }
+import ../rules/helpers/fixed_floors { annex, hall_with_slanting_hole }
 import ../rules/samples
 
 with test_tabs

@@ -1,7 +1,7 @@
 import test_tabs { BrowserTab, css, open_tab, wait }
 import ../page_helpers { enter, measures, open_plan }
 import ../rules/building
-import ../rules/helpers { counted }
+import ../rules/helpers/drafting { counted }
 import ../rules/samples
 
 with test_tabs

@@ -1,4 +1,5 @@
-import ./helpers { annex, annex_exit_a, hole_between_the_rooms, generated_plan, rooms_in_a_row }
+import ./helpers/fixed_floors { annex, annex_exit_a, hole_between_the_rooms, rooms_in_a_row }
+import ./helpers/generators { generated_plan }
 
 fn loads_in(found: Bottlenecks, report: Inspection) -> List<Int> {
   var loads = List.filled(found.all.size, 0)

@@ -1,5 +1,6 @@
 import ./floor { Tile }
-import ./helpers { HoleSize, divided, drawn, plan_of }
+import ./helpers/drafting { drawn, plan_of }
+import ./helpers/generators { HoleSize, divided }
 
 test "a room holds its area divided by its allowance, rounded up" {
   var source = Plan { floor: drawn("sss#ttt.\nsss#ttt.") }

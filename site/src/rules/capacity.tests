@@ -1,8 +1,8 @@
 import ./grid { Square }
-import ./helpers {
-  annex, annex_exit_a, hole_between_the_rooms, counted, drawn, generated_plan, numbers,
-  pillared_plan, plan_of, rooms_in_a_row, with_counts,
-}
+import ./helpers/drafting { counted, drawn, plan_of }
+import ./helpers/fixed_floors { annex, annex_exit_a, hole_between_the_rooms, rooms_in_a_row }
+import ./helpers/generators { generated_plan, pillared_plan, with_counts }
+import ./helpers/geometry { numbers }
 import ./limits { Limits, Place, Rule }
 import ./model
 import ./samples { cellar_club, community_hall }

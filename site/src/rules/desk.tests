@@ -1,5 +1,5 @@
 import ./floor { Floor }
-import ./helpers { generated_plan, in_feet }
+import ./helpers/generators { generated_plan, in_feet }
 
 test "a sample or a blank floor isn't the inspector's work, whatever its figures" (seed: u64) {
   for source in [

@@ -1,5 +1,7 @@
 import ./gaps
-import ./helpers { drawn, generated_plan, jumbled, numbers, plan_of, with_counts }
+import ./helpers/drafting { drawn, plan_of }
+import ./helpers/generators { generated_plan, jumbled, with_counts }
+import ./helpers/geometry { numbers }
 import ./model
 
 fn site_of(picture: Str) -> Building { building.survey(plan_of(drawn(picture))) }

@@ -1,4 +1,5 @@
-import ./helpers { drawn, jumbled }
+import ./helpers/drafting { drawn }
+import ./helpers/generators { jumbled }
 
 test "nobody steps between walls that touch at a corner, or clips one wall's corner" {
   (top_left, bottom_right) = (square_at(0, 0), square_at(1, 1))

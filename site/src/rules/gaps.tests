@@ -1,4 +1,6 @@
-import ./helpers { drawn, generated_plan, numbers, pillared_plan, plan_of }
+import ./helpers/drafting { drawn, plan_of }
+import ./helpers/generators { generated_plan, pillared_plan }
+import ./helpers/geometry { numbers }
 import ./model
 import ./plan
 

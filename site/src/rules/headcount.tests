@@ -1,6 +1,7 @@
 import ./floor { Floor }
 import ./building
-import ./helpers { drawn, generated_plan }
+import ./helpers/drafting { drawn }
+import ./helpers/generators { generated_plan }
 
 // Puts one person on each square of a standing crowd.
 fn crowd_on(floor: Floor) -> List<Occupant> {

@@ -1,6 +1,6 @@
-import ./helpers {
-  HoleSize, divided, drawn, generated_plan, in_feet, numbers, plan_of, with_counts,
-}
+import ./helpers/drafting { drawn, plan_of }
+import ./helpers/generators { HoleSize, divided, generated_plan, in_feet, with_counts }
+import ./helpers/geometry { numbers }
 import ./limits { Reading, Rule }
 import ./model
 

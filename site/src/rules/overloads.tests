@@ -1,8 +1,9 @@
 import ./evacuation { Evacuation }
 import ./grid { Scale }
-import ./helpers {
-  Hole, Patch, divided_with_hole, hall_with_holes, lobby_from, numbers, walled_plan,
-}
+import ./helpers/drafting { Patch, drawn, walled_plan }
+import ./helpers/fixed_floors { hall_with_holes, hall_with_slanting_hole, lobby_from }
+import ./helpers/generators { Hole, divided_with_hole, generated_plan, pillared_plan }
+import ./helpers/geometry { numbers }
 import ./inspection { Inspection }
 import ./limits { Limits, PeopleLimit, Warning }
 import ./model { Span }
@@ -114,7 +115,7 @@ test "a slanting corridor is overloaded once, and no blocked exit moves that alo
   exit = "E".repeat(10)
   lobby = List.filled(14, Text("#{".".repeat(40)}#")) + ["#{exit}{"#".repeat(20)}{exit}#"]
   report = inspection.inspect(Plan {
-    floor: helpers.drawn((crowd + slant + lobby).join("\n")),
+    floor: drawn((crowd + slant + lobby).join("\n")),
     limits: Limits { crowding: 70, blocked_crowding: 70 },
   })
 
@@ -123,7 +124,7 @@ test "a slanting corridor is overloaded once, and no blocked exit moves that alo
 }
 
 test "an overload shares its number with an Only way out that lies across it" {
-  expect told(helpers.hall_with_slanting_hole()) == [
+  expect told(hall_with_slanting_hole()) == [
     "1 at 14,12. Overloaded: 243 over 200. 243 people through 1,000 mm. It needs 1,215 mm.",
     "1 at 13,13. Only way out: 242 over 60. They have no route that avoids it.",
   ]
@@ -225,9 +226,9 @@ fn expect_as_the_model(source: Plan) {
 }
 
 test "the overloaded gaps among rooms are just those of a slow model, in every run" (seed: u64) {
-  expect_as_the_model(helpers.generated_plan(seed))
+  expect_as_the_model(generated_plan(seed))
 }
 
 test "the overloaded gaps among pillars are just those of a slow model, in every run" (seed: u64) {
-  expect_as_the_model(helpers.pillared_plan(seed))
+  expect_as_the_model(pillared_plan(seed))
 }

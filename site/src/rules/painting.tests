@@ -1,5 +1,6 @@
 import ./building
-import ./helpers { drawn, generated_plan, plan_of, stroke }
+import ./helpers/drafting { drawn, plan_of, stroke }
+import ./helpers/generators { generated_plan }
 
 fn after(picture: Str, painted: Stroke) -> Text {
   var target = plan_of(drawn(picture))

@@ -1,10 +1,9 @@
 import ./building
 import ./floor { Tile }
 import ./grid { Row, Scale }
-import ./helpers {
-  Few, Hole, Patch, Turn, divided_with_hole, drawn, generated_plan, jumbled, numbers, pillared_plan,
-  plan_of, turned, walled_plan,
-}
+import ./helpers/drafting { Patch, drawn, plan_of, walled_plan }
+import ./helpers/generators { Few, Hole, divided_with_hole, generated_plan, jumbled, pillared_plan }
+import ./helpers/geometry { Turn, numbers, turned }
 import ./model { Span }
 import ./plan { Plan }
 

@@ -1,10 +1,11 @@
 import ./building
 import ./gaps
 import ./grid { Scale }
-import ./helpers {
-  Few, HoleSize, Patch, Turn, as_it_is, divided, drawn, generated_plan, hall_with_nook,
-  pillared_plan, plan_of, turned, walled_plan, width_across,
+import ./helpers/drafting { Patch, drawn, plan_of, walled_plan }
+import ./helpers/generators {
+  Few, HoleSize, divided, generated_plan, hall_with_nook, pillared_plan,
 }
+import ./helpers/geometry { Turn, as_it_is, turned, width_across }
 import ./inspection
 import ./limits { Limits, PeopleLimit }
 import ./plan { Plan }

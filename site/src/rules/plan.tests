@@ -1,4 +1,5 @@
-import ./helpers { drawn, generated_plan, in_feet, plan_of, with_counts }
+import ./helpers/drafting { drawn, plan_of }
+import ./helpers/generators { generated_plan, in_feet, with_counts }
 
 test "a saved plan reads back with all its figures" (seed: u64, name: Text, room_name: RoomName) {
   saved = Plan { ..with_counts(generated_plan(seed), seed), name, room_names: [room_name] }

@@ -1,4 +1,5 @@
-import ./helpers { drawn, jumbled }
+import ./helpers/drafting { drawn }
+import ./helpers/generators { jumbled }
 
 fn sizes(picture: Str, kind: Kind) -> List<Int> {
   find(drawn(picture), kind).all.map(squares => Int(squares.size))

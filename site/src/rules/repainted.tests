@@ -1,6 +1,8 @@
 import random
 import ./building
-import ./helpers { drawn, generated_plan, plan_of, with_counts }
+import ./helpers/drafting { drawn, plan_of }
+import ./helpers/generators { generated_plan, with_counts }
+import ./helpers/geometry { numbers }
 import ./model
 import ./painting { Stroke, Tool }
 import ./plan { Plan }
@@ -64,14 +66,14 @@ test "after any stroke, each count is in its room's heir or is named as dropped"
 
     var kept = List<(List<Int>, Size)>(), dropped = List<Text>()
     for room in site.rooms.filter(it => it.is_counted) {
-      match model_heir(helpers.numbers(room.squares), before, target) {
+      match model_heir(numbers(room.squares), before, target) {
         some(heir) => kept.push((heir, room.people))
         none => dropped.push(room.name)
       }
     }
 
     counted = building.survey(target).rooms.filter(room => room.is_counted)
-    expect counted.map(room => (helpers.numbers(room.squares), room.people)) == kept.sorted()
+    expect counted.map(room => (numbers(room.squares), room.people)) == kept.sorted()
     expect site.counts_dropped_by(target).map(room => room.name) == dropped
     expect target.counts.size == kept.size
   }

@@ -1,4 +1,5 @@
-import ./helpers { drawn, jumbled }
+import ./helpers/drafting { drawn }
+import ./helpers/generators { jumbled }
 
 test "a walk goes round a corner, and not across it" {
   routes = find(drawn("...#E\n..##.\n....."))

@@ -1,4 +1,4 @@
-import ./helpers { generated_plan, in_feet }
+import ./helpers/generators { generated_plan, in_feet }
 import ./limits { Warning }
 
 fn warning_at(place: Place, warnings: [Warning]) -> Int? {

@@ -1,4 +1,4 @@
-import ./helpers { drawn, plan_of }
+import ./helpers/drafting { drawn, plan_of }
 import ./limits { Limits }
 
 fn report_on(picture: Str, local: Limits = Limits {}) -> Inspection {

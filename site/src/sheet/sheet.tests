@@ -1,6 +1,7 @@
 import test_tabs { css, open_tab, wait }
 import ../page_helpers { enter, enter_count, held_by, measures, open_plan, open_saved, shares }
-import ../rules/helpers { generated_plan, hall_with_holes }
+import ../rules/helpers/fixed_floors { hall_with_holes }
+import ../rules/helpers/generators { generated_plan }
 import ../rules/inspection
 import ../rules/wording
 

@@ -1,6 +1,6 @@
 import test_tabs { css, open_tab }
 import ../page_helpers { enter_count, measures, notices, open_plan, tally, verdict }
-import ../rules/helpers { annex }
+import ../rules/helpers/fixed_floors { annex }
 
 with test_tabs
 

@@ -5,7 +5,9 @@ import ../page_helpers {
   annex_warning, enter, measures, notices, open_annex, open_plan, paint, tally, width_of_exit_a,
 }
 import ../rules/building
-import ../rules/helpers { annex, annex_exit_a, counted, generated_plan, rooms_in_a_row }
+import ../rules/helpers/drafting { counted }
+import ../rules/helpers/fixed_floors { annex, annex_exit_a, rooms_in_a_row }
+import ../rules/helpers/generators { generated_plan }
 import ../rules/plan { Millimeters, Plan }
 
 with test_tabs

@@ -5,7 +5,7 @@ import ../page_helpers {
   annex_warning, choose_walks_in, enter, enter_count, measures, open_annex, open_saved, paint,
   tally, verdict, walk_limits, width_of_exit_a,
 }
-import ../rules/helpers { hall_with_holes }
+import ../rules/helpers/fixed_floors { hall_with_holes }
 import ../rules/samples
 
 with test_tabs

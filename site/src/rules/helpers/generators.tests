@@ -1,16 +1,15 @@
+// Floors that are made from a test's generated values.
 import random
-import ./building
-import ./floor { Floor, Tile, Use }
-import ./grid { Column, Row, Scale, Square }
-import ./limits { Limits, PeopleLimit }
-import ./occupants { Allowance, SquareMeters }
-import ./painting { Stroke, Tool }
-import ./plan { Count, Millimeters, Plan }
-import ./walks { ExactMeters, WalkLimit }
-
-pub fn drawn(picture: Str) -> Floor {
-  Floor.from_lines(picture.lines().map(line => Text(line))) else panic("the picture can't be read")
-}
+import ../building
+import ../floor { Floor, Tile, Use }
+import ../grid { Scale, Square }
+import ../limits { Limits, PeopleLimit }
+import ../occupants { Allowance, SquareMeters }
+import ../painting { Stroke }
+import ../plan { Count, Millimeters, Plan }
+import ../walks { ExactMeters, WalkLimit }
+import ./drafting { Patch, paint_box, plan_of, stroke }
+import ./geometry { Turn, as_it_is, width_across }
 
 // A 9 by 7 floor of jumbled tiles, with enough open floor for routes to form.
 pub fn jumbled(dice: [u8; 63]) -> Floor {
@@ -29,16 +28,6 @@ pub fn jumbled(dice: [u8; 63]) -> Floor {
 
   floor
 }
-
-// Each square is a square meter, and holds one person if it's a standing crowd.
-pub fn plan_of(floor: Floor) -> Plan {
-  var plan = Plan { floor, scale: :one_meter }
-  plan.allowances[:standing] = 1
-  plan
-}
-
-// The model knows squares only as numbers.
-pub fn numbers(squares: [Square]) -> List<Int> { squares.map(square => Int(square)) }
 
 // Six rooms behind walls, one of which is two squares thick. Doors, exits and holes are knocked
 // through the walls at random, and a few odd squares are left about.
@@ -76,14 +65,6 @@ fn inner(edit dice: random.Rng, use: Use) -> Tile {
   [Tile.door, :door, :door, :wall, :room(use)][dice.below(5)]
 }
 
-fn paint_box(edit floor: Floor, corner: (Int, Int), size: (Int, Int), tile: Tile) {
-  for row in corner.1..corner.1 + size.1 {
-    for column in corner.0..corner.0 + size.0 {
-      floor.paint(grid.square_at(Column(column), Row(row)), tile)
-    }
-  }
-}
-
 // A plan at any scale, with its own areas and some measured widths. Each limit is either out of
 // reach or near what such a floor measures, so that some plans are clear and some only just fail.
 pub fn generated_plan(seed: u64) -> Plan {
@@ -111,6 +92,10 @@ pub fn generated_plan(seed: u64) -> Plan {
   }
 
   plan
+}
+
+fn near(edit dice: random.Rng, most: Int) -> Int {
+  if dice.below(3) == 0 { 9999 } else { dice.below(most) }
 }
 
 // One crowd, which runs to the paper's edge, with pillars, doors and exits scattered through it.
@@ -159,10 +144,6 @@ pub fn in_feet(take source: Plan, seed: u64) -> Plan {
 
 fn feet(count: Int) -> WalkLimit { WalkLimit(ExactMeters.units(count * 3048)) }
 
-fn near(edit dice: random.Rng, most: Int) -> Int {
-  if dice.below(3) == 0 { 9999 } else { dice.below(most) }
-}
-
 // A crowd, which a wall shuts off from a lobby with two exits. `middle` has ten of that wall's
 // squares in order, well away from its ends.
 pub data Divided { plan: Plan, middle: List<Square> }
@@ -204,138 +185,6 @@ pub fn divided_with_hole(seed: u64, has_door: Hole, scale: Scale) -> (Plan, Int)
   (one, other) = (Int(hall.middle[0]), Int(hall.middle[has_door.size + 1]))
   clear = [one % 72 - other % 72, one / 72 - other / 72].map(apart => max(apart.abs() - 1, 0))
   (Plan { ..hall.plan, scale }, width_across(clear[0], clear[1], scale))
-}
-
-// A drag from one column and row to another.
-pub fn stroke(tool: Tool, from: (Int, Int), to: (Int, Int), use: Use = :standing) -> Stroke {
-  Stroke {
-    tool,
-    use,
-    from: grid.square_at(Column(from.0), Row(from.1)),
-    to: grid.square_at(Column(to.0), Row(to.1)),
-  }
-}
-
-// A box of one tile, from its first column and row to its last.
-pub data Patch { tile: Tile, from: (Int, Int), to: (Int, Int) }
-
-// Paints the patches in order, and puts walls round all their floor. The scale, the limits and the
-// areas are the starting ones.
-pub fn walled_plan(patches: [Patch]) -> Plan {
-  var floor = Floor()
-  for patch in patches.filter(it => it.tile is :room(_)) {
-    size = (patch.to.0 - patch.from.0 + 3, patch.to.1 - patch.from.1 + 3)
-    paint_box(edit floor, (patch.from.0 - 1, patch.from.1 - 1), size, :wall)
-  }
-
-  for patch in patches {
-    size = (patch.to.0 - patch.from.0 + 1, patch.to.1 - patch.from.1 + 1)
-    paint_box(edit floor, patch.from, size, patch.tile)
-  }
-
-  Plan { floor }
-}
-
-// 200 people, with an exit of 1 m on each side.
-pub fn annex() -> Plan {
-  walled_plan([
-    Patch { tile: :room(:standing), from: (4, 4), to: (23, 23) },
-    Patch { tile: :exit, from: (3, 13), to: (3, 14) },
-    Patch { tile: :exit, from: (24, 13), to: (24, 14) },
-  ])
-}
-
-pub const annex_exit_a: List<Square> = [grid.square_at(3, 13), grid.square_at(3, 14)]
-
-// 150 people reach a room of 200 by a hole of 0.5 m, and that room has the only exit.
-pub fn rooms_in_a_row() -> Plan {
-  plan = walled_plan([
-    Patch { tile: :room(:standing), from: (4, 4), to: (18, 23) },
-    Patch { tile: :room(:standing), from: (20, 4), to: (39, 23) },
-    Patch { tile: :room(:corridor), from: (19, 13), to: (19, 13) },
-    Patch { tile: :exit, from: (40, 13), to: (40, 14) },
-  ])
-
-  Plan { ..plan, limits: Limits { dependence: 1000 } }
-}
-
-pub const hole_between_the_rooms: List<Square> = [grid.square_at(19, 13)]
-
-// Enters counts for the rooms that have these names.
-pub fn counted(take source: Plan, counts: [(Str, Count)]) -> Plan {
-  rooms = building.survey(source).rooms
-  for (name, people) in counts {
-    room = rooms.first_where(it => it.name == name) else panic("there's no such room")
-    expect source.set_count(room.squares, people)
-  }
-
-  source
-}
-
-// A lobby of corridor on rows 4 to 23, from this column to column 51, with two exits beyond that.
-pub fn lobby_from(column: Int) -> List<Patch> {
-  [
-    Patch { tile: :room(:corridor), from: (column, 4), to: (51, 23) },
-    Patch { tile: :exit, from: (52, 5), to: (52, 9) },
-    Patch { tile: :exit, from: (52, 18), to: (52, 22) },
-  ]
-}
-
-// 400 people leave a hall by two holes of 0.5 m. The limit on walks is raised, so none is too long.
-pub fn hall_with_holes() -> Plan {
-  plan = walled_plan(
-    lobby_from(45) + [
-      Patch { tile: :room(:standing), from: (4, 4), to: (43, 23) },
-      Patch { tile: :room(:corridor), from: (44, 8), to: (44, 8) },
-      Patch { tile: :room(:corridor), from: (44, 19), to: (44, 19) },
-    ]
-  )
-
-  Plan { ..plan, limits: Limits { walk: 30 } }
-}
-
-// 240 people leave by a hole in a thick wall, and 3 more stand in it. It's narrowest on a slant.
-pub fn hall_with_slanting_hole() -> Plan {
-  crowd = List.filled(12, Text("#{"s".repeat(40)}#"))
-  hole = [12, 13].map(left => "{"#".repeat(left)}sss".pad_end(42, '#'))
-  exit = "E".repeat(10)
-  lobby = List.filled(14, Text("#{".".repeat(40)}#")) + ["#{exit}{"#".repeat(20)}{exit}#"]
-  Plan { floor: drawn((crowd + hole + lobby).join("\n")) }
-}
-
-// One of the eight ways to lay a floor on the paper. Only its first 48 columns can be turned.
-pub data Turn { is_on_its_side: Bool, is_mirrored: Bool, is_upside_down: Bool }
-
-pub const as_it_is = Turn { is_on_its_side: false, is_mirrored: false, is_upside_down: false }
-
-pub fn Turn.of(self, square: Square) -> Square {
-  var column = Int(square % 72), row = Int(square / 72)
-  if @is_on_its_side { (column, row) = (row, column) }
-  if @is_mirrored { column = 71 - column }
-  if @is_upside_down { row = 47 - row }
-  grid.square_at(Column(column), Row(row))
-}
-
-pub fn turned(source: Plan, turn: Turn) -> Plan {
-  var result = Plan { ..source, floor: Floor(), widths: [] }
-  for square, tile in source.floor.tiles {
-    if tile != :outside { result.floor.paint(turn.of(square), tile) }
-  }
-
-  for width in source.widths {
-    result.set_width(width.squares.map(square => turn.of(square)).sorted(), width.millimeters)
-  }
-
-  result
-}
-
-// By Pythagoras, the millimeters between two corners that are this many squares apart, rounded up
-// to the next 50.
-pub fn width_across(across: Int, down: Int, scale: Scale) -> Int {
-  var width = 50
-  while width.pow(2) < (across.pow(2) + down.pow(2)) * scale.millimeters.pow(2) { width += 50 }
-
-  width
 }
 
 pub type Few = Int where 1 <= it <= 8
