@@ -1,5 +1,5 @@
 import json
-import test_tabs { BrowserTab, css, open_tab }
+import test_tabs { BrowserTab, css, open_tab, wait }
 import ./rules/helpers/fixed_floors { annex }
 import ./rules/plan { Plan }
 
@@ -46,6 +46,13 @@ pub fn walk_limits(tab: BrowserTab) -> List<Text> {
 pub fn enter_count(tab: BrowserTab, room: Str, count: Str) {
   tab.click("Rooms")
   enter(tab, "Count of {room}", count)
+}
+
+// Goes to Capacity, and waits for its figures.
+pub fn capacity_headline(tab: BrowserTab) -> Text {
+  tab.click("Capacity")
+  wait(1s)
+  tab.texts(css(".side-panel .capacity h2")).join("")
 }
 
 // The rows of the table of capacity, in the side panel or on the sheet.

@@ -1,7 +1,7 @@
 import test_tabs { BrowserTab, css, open_tab, wait }
 import ../page_helpers {
-  enter, enter_count, held_by, measures, notices, open_annex, open_plan, shares, tally, verdict,
-  width_of_exit_a,
+  capacity_headline, enter, enter_count, held_by, measures, notices, open_annex, open_plan, shares,
+  tally, verdict, width_of_exit_a,
 }
 import ../rules/helpers/drafting { counted }
 import ../rules/helpers/fixed_floors { annex, rooms_in_a_row }
@@ -9,19 +9,12 @@ import ../rules/samples
 
 with test_tabs
 
-// Goes to the tab, and waits for its figures.
-fn headline(tab: BrowserTab) -> Text {
-  tab.click("Capacity")
-  wait(1s)
-  tab.texts(css(".side-panel .capacity h2")).join("")
-}
-
 const by_exit_a = "Held back by Exit A with exit C blocked. One more makes 251 people per meter, over your limit of 250 people per meter."
 
 test "the community hall's figures are given room by room, with what holds each back" {
   set_time_limit(2m)
   tab = open_tab("/")
-  expect headline(tab) == "This floor may hold 309 of its 458 people"
+  expect capacity_headline(tab) == "This floor may hold 309 of its 458 people"
   expect tab.texts(css(".side-panel .capacity p"))
     == ["1 long walk would remain, from Dance studio."]
   expect shares(tab, ".side-panel") == [
@@ -44,7 +37,7 @@ test "counts are let in first, and are marked" {
   set_time_limit(2m)
   tab = open_tab("/")
   enter_count(tab, "Main hall", "180")
-  expect headline(tab) == "This floor may hold 309 of its 381 people"
+  expect capacity_headline(tab) == "This floor may hold 309 of its 381 people"
   expect shares(tab, ".side-panel")[..2] == ["Stage: 14 of 27", "Main hall: 180 of 180 entered"]
 
   enter_count(tab, "Main hall", "")
@@ -52,19 +45,19 @@ test "counts are let in first, and are marked" {
     enter_count(tab, room, count)
   }
 
-  expect headline(tab) == "This floor may hold 309 of its 376 people"
+  expect capacity_headline(tab) == "This floor may hold 309 of its 376 people"
   expect shares(tab, ".side-panel")[1] == "Main hall: 190 of 257"
 }
 
 test "a room may be held back by a narrow exit, or by its area" {
   set_time_limit(2m)
-  expect headline(open_annex()) == "This floor may hold 150 of its 200 people"
+  expect capacity_headline(open_annex()) == "This floor may hold 150 of its 200 people"
 
   tab = open_plan(annex())
-  expect headline(tab) == "This floor may hold 200 of its 200 people"
+  expect capacity_headline(tab) == "This floor may hold 200 of its 200 people"
   expect held_by(tab, ".side-panel") == [] and tab.count(css(".side-panel .capacity p")) == 0
   enter_count(tab, "Standing crowd", "260")
-  expect headline(tab) == "This floor may hold 200 of its 260 people"
+  expect capacity_headline(tab) == "This floor may hold 200 of its 260 people"
   expect held_by(tab, ".side-panel")
     == ["Held back by its area. One more makes 201 people, over your limit of 200 people."]
 }
@@ -72,7 +65,7 @@ test "a room may be held back by a narrow exit, or by its area" {
 test "a room may be held back by its only door, or have no way out" {
   set_time_limit(2m)
   tab = open_plan(samples.cellar_club())
-  expect headline(tab) == "This floor may hold 117 of its 378 people"
+  expect capacity_headline(tab) == "This floor may hold 117 of its 378 people"
   by_door = "Held back by Door 1 as the only way out. One more makes 61 people, over your limit of 60 people."
   expect held_by(tab, ".side-panel") == [by_door, by_door, "No way out"]
   expect shares(tab, ".side-panel")[3] == "Keg store: 0 of 1"
@@ -83,7 +76,7 @@ test "a room may be held back by a gap that the findings leave out" {
   tab = open_plan(rooms_in_a_row())
   enter_count(tab, "Standing crowd 1", "150")
   enter_count(tab, "Standing crowd 2", "0")
-  expect headline(tab) == "This floor may hold 100 of its 150 people"
+  expect capacity_headline(tab) == "This floor may hold 100 of its 150 people"
   expect held_by(tab, ".side-panel") == [
     "Held back by Passage in Corridor (0.5 m wide). One more makes 202 people per meter, over your limit of 200 people per meter.",
   ]
@@ -92,16 +85,16 @@ test "a room may be held back by a gap that the findings leave out" {
 test "the last plan's figures are never shown, whether this tab or another changes it" {
   set_time_limit(2m)
   tab = open_annex()
-  expect headline(tab) == "This floor may hold 150 of its 200 people"
+  expect capacity_headline(tab) == "This floor may hold 150 of its 200 people"
   tab.click("Undo")
   expect tab.is_visible("Working out how many it may hold…") and shares(tab, ".side-panel") == []
-  expect headline(tab) == "This floor may hold 200 of its 200 people"
+  expect capacity_headline(tab) == "This floor may hold 200 of its 200 people"
 
   other = open_tab("/")
   other.click("Doors")
   enter(other, "Width of Exit B", "400")
   expect tab.is_visible("Working out how many it may hold…")
-  expect headline(tab) == "This floor may hold 100 of its 200 people"
+  expect capacity_headline(tab) == "This floor may hold 100 of its 200 people"
 }
 
 test "an answer that's overtaken by a change isn't shown" {
@@ -121,14 +114,14 @@ test "an answer that's overtaken by a change isn't shown" {
 test "a blank floor has nobody to let in" {
   set_time_limit(2m)
   tab = open_tab("/")
-  expect headline(tab) == "This floor may hold 309 of its 458 people"
+  expect capacity_headline(tab) == "This floor may hold 309 of its 458 people"
   for button in ["New", "Blank floor"] { tab.click(button) }
-  expect headline(tab) == "This floor may hold 0 of its 0 people"
+  expect capacity_headline(tab) == "This floor may hold 0 of its 0 people"
   expect tab.is_visible("No rooms are painted yet.")
 }
 
 fn use_figures(tab: BrowserTab) {
-  _ = headline(tab)
+  _ = capacity_headline(tab)
   tab.click("Use these figures")
 }
 
@@ -137,7 +130,7 @@ test "the figures are entered as counts, and one Undo takes back just those" {
   tab = open_annex()
   use_figures(tab)
   expect tally(tab) == ["Exit A 77", "Exit B 73", "Trapped 0", "Total 150"]
-  expect headline(tab) == "This floor may hold 150 of its 150 people"
+  expect capacity_headline(tab) == "This floor may hold 150 of its 150 people"
   expect tab.is_disabled("Use these figures")
   expect measures(tab) == [] and verdict(tab) == "Nothing is over your limits"
 
@@ -148,11 +141,11 @@ test "the figures are entered as counts, and one Undo takes back just those" {
 test "the figures can't be used if no room is cut, or while they're out of date" {
   set_time_limit(2m)
   tab = open_annex()
-  _ = headline(tab)
+  _ = capacity_headline(tab)
   expect not tab.is_disabled("Use these figures")
   tab.click("Undo")
   expect tab.is_disabled("Use these figures")
-  expect headline(tab) == "This floor may hold 200 of its 200 people"
+  expect capacity_headline(tab) == "This floor may hold 200 of its 200 people"
   expect tab.is_disabled("Use these figures")
 }
 
@@ -172,7 +165,7 @@ test "a room with no way out is left alone, and its people stay listed" {
   tab = open_plan(samples.cellar_club())
   use_figures(tab)
   expect tally(tab) == ["Exit A 112", "Exit B 5", "Trapped 1", "Total 118"]
-  expect headline(tab) == "This floor may hold 117 of its 118 people"
+  expect capacity_headline(tab) == "This floor may hold 117 of its 118 people"
   expect tab.is_disabled("Use these figures") and measures(tab) == []
   expect tab.texts(css(".side-panel .trapped-list li")).has("1 person in Keg store")
 }
@@ -192,7 +185,7 @@ fn spotlight(tab: BrowserTab) -> Text { tab.attribute(css(".stage .spotlight"), 
 test "choosing a cut room shows what holds it back, in that run" {
   set_time_limit(2m)
   tab = open_tab("/")
-  _ = headline(tab)
+  _ = capacity_headline(tab)
   tab.click(css(".cut-room .share-name", text: "Main hall"))
   expect tab.texts(css(".stage .exit.blocked text")) == ["C"]
   expect spotlight(tab).starts_with("M170 40h10")
@@ -207,12 +200,12 @@ test "choosing a cut room shows what holds it back, in that run" {
 test "a gap with no finding is shown too, and so is a room with no way out" {
   set_time_limit(2m)
   tab = open_plan(counted(rooms_in_a_row(), [("Standing crowd 1", 150)]))
-  _ = headline(tab)
+  _ = capacity_headline(tab)
   tab.click(css(".cut-room .share-name", text: "Standing crowd 1"))
   expect spotlight(tab).starts_with("M190 130h10")
 
   for button in ["New", "Sample: cellar club"] { tab.click(button) }
-  _ = headline(tab)
+  _ = capacity_headline(tab)
   expect tab.count(css(".spotlight")) == 0
   tab.click(css(".cut-room .share-name", text: "Keg store"))
   expect spotlight(tab).starts_with("M560 90h10")

@@ -263,6 +263,21 @@ test "a corridor to a door isn't reported beside that door" {
   expect over(picture, 10) == [(:door(0), 16)]
 }
 
+test "a slanting gap that's also a corridor's whole cross section isn't left to a distant exit" {
+  // It's between the walls at column 4, row 3 and column 5, row 5. Its one square is all the floor
+  // from the first of those to the door.
+  picture = """
+    ssss#.....
+    ssss#.....E
+    ssss#.....
+    ssss#.....
+    ssss......
+    ssssD#....
+    #####.....
+    """
+  expect over(picture, 10) == [(:exit(0), 24), (:gap(1, [grid.square_at(4, 4)], 1000), 24)]
+}
+
 test "a corridor is marked where most people depend on it, and then where it's narrowest" {
   picture = """
     ssss#####....E
