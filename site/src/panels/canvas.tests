@@ -1,5 +1,6 @@
 import test_tabs { BoundingBox, BrowserTab, css, open_tab }
-import ../page_helpers { paint, point_at_square, tally, verdict }
+import ../page_helpers { open_plan, paint, point_at_square, tally, verdict }
+import ../rules/samples
 
 with test_tabs
 
@@ -48,6 +49,21 @@ test "a stroke shows its size, and Escape or another tool drops it" {
   tab.press(key)
   tab.pointer_up()
   expect tab.is_disabled("Undo")
+}
+
+test "a door's stroke shows its width, along the longer side of the drag" {
+  tab = open_tab("/")
+  tab.click(css(".tools button", text: "Door"))
+  point_at_square(tab, (10, 10))
+  tab.pointer_down()
+  point_at_square(tab, (13, 11))
+  expect readout(tab) == "Door: 2,000 mm wide. Escape cancels."
+}
+
+test "pointing at a room with no way out says so" {
+  tab = open_plan(samples.cellar_club())
+  point_at_square(tab, (56, 9))
+  expect readout(tab) == "Keg store: no way out"
 }
 
 test "a touch that's canceled, or joined by a second finger, paints nothing" {

@@ -123,3 +123,42 @@ test "a pinch zooms alike with any tool in hand, and one finger moves nothing wh
   wait(1s)
   expect tally(tab).last() == "Total 378" and tab.bounding_box(css(".canvas")) == views[1]
 }
+
+test "one finger moves the zoomed paper with Inspect, and two do with a painting tool" {
+  set_time_limit(2m)
+  (tool, fingers) = each(("Inspect", 1), ("Erase", 2))
+  tab = open_tab("/")
+  tab.click("Zoom in")
+  wait(1s)
+  tab.click(tool)
+  before = tab.bounding_box(css(".canvas"))
+  for finger in 1..=fingers {
+    tab.finger_down(css(".easel"), 200.0 + 100.0 * F64(finger), 200.0, finger: finger)
+  }
+
+  for moved in [20.0, 40.0, 60.0] {
+    for finger in 1..=fingers {
+      tab.finger_move(css(".easel"), 200.0 + 100.0 * F64(finger) - moved, 200.0, finger: finger)
+    }
+  }
+
+  // A finger that's lifted while it's moving would flick the paper on.
+  wait(1s)
+  for finger in 1..=fingers { tab.finger_up(finger: finger) }
+  wait(1s)
+  after = tab.bounding_box(css(".canvas"))
+  expect (after.x - (before.x - 60.0)).abs() < 1.0 and (after.y - before.y).abs() < 1.0
+  expect (after.width - before.width).abs() < 1.0 and tab.is_disabled("Undo")
+}
+
+test "a finger drops a stroke that the keys began, and paints nothing itself" {
+  set_time_limit(2m)
+  tab = open_tab("/")
+  tab.click("Erase")
+  tab.focus(css(".canvas"))
+  for key in ["right", "space"] { tab.press(key) }
+  expect tab.has_text(css(".readout"), "Escape cancels.")
+  put(tab, 1, 15, 12)
+  tab.finger_up()
+  expect not tab.has_text(css(".readout"), "Escape cancels.") and tab.is_disabled("Undo")
+}

@@ -1,5 +1,5 @@
 import test_tabs { BrowserTab, css, open_tab, wait }
-import ../page_helpers { enter, measures, open_plan }
+import ../page_helpers { enter, measures, notices, open_plan }
 import ../rules/building
 import ../rules/helpers/drafting { counted }
 import ../rules/samples
@@ -52,6 +52,43 @@ test "a measured width is used until it's cleared" {
   expect tab.value("Width of Door 8") == ""
   enter(tab, "Width of Door 7", "")
   expect cells(tab, 4)[9] == "95"
+}
+
+test "a width may have a plus, a point or another script's digits, and stays as it was spelled" {
+  tab = open_tab("/")
+  tab.click("Doors")
+  for (entry, per_meter) in [("+850", "313"), ("800.", "333"), ("٩٠٠", "296")] {
+    enter(tab, "Width of Exit A", entry)
+    expect notices(tab) == [] and cells(tab, 4)[0] == per_meter
+    expect tab.value("Width of Exit A") == entry
+  }
+}
+
+test "a sorted table keeps its order when a width is entered, and that goes to its own door" {
+  tab = open_tab("/")
+  tab.click(css("[role=tab] span", text: "B blocked"))
+  tab.click("Doors")
+  tab.click(css(".side-panel th button", text: "People"))
+  enter(tab, "Width of Door 2", "200")
+  (names, people, per_meter) = (cells(tab, 1), cells(tab, 3), cells(tab, 4))
+  rows = List.filled_by(names.size, row => "{names[row][..6]}: {people[row]}, {per_meter[row]}")
+  expect rows.has("Door 2: 54, 270") and rows.has("Exit B: Blocked, 0")
+  expect rows.last() == "Exit A: 266, 266"
+  counts = people.filter_map(text => text.to_int())
+  expect counts == counts.sorted()
+}
+
+test "only the tables of rooms and doors in the side panel can be sorted" {
+  set_time_limit(2m)
+  tab = open_tab("/")
+  wait(1s)
+  for (section, sortable) in [("Rooms", 4), ("Doors", 4), ("Capacity", 0)] {
+    tab.click(section)
+    expect tab.count(css(".side-panel thead button")) == sortable
+  }
+
+  tab.click("Printed sheet")
+  expect tab.count(css(".report table")) == 3 and tab.count(css(".report table button")) == 0
 }
 
 test "a room's new name shows on the drawing and in its finding" {

@@ -40,6 +40,37 @@ test "a picture's width that's refused says what's allowed" {
   expect tab.value(width_label) == ""
 }
 
+fn share_of_paper(tab: BrowserTab) -> Text {
+  (tab.bounding_box(css(".tracing")).width / tab.bounding_box(css(".canvas")).width).to_fixed(2)
+}
+
+test "the picture follows each key, and a refused width leaves it spanning the paper" {
+  set_time_limit(2m)
+  tab = open_tab("/")
+  choose(tab, codec.from_base64(one_pixel) else panic("unreadable"))
+  tab.type(width_label, "+18,0")
+  expect share_of_paper(tab) == "0.50"
+  tab.press("escape")
+  tab.click("Trace")
+  expect tab.value(width_label) == "+18,0" and share_of_paper(tab) == "0.50"
+
+  tab.type(width_label, "0.9")
+  expect notices(tab) == [] and share_of_paper(tab) == "1.00"
+  tab.press(each("enter", "tab"))
+  expect notices(tab).size == 1 and share_of_paper(tab) == "1.00"
+}
+
+test "Escape leaves a picture's width unfinished, so it isn't refused" {
+  set_time_limit(2m)
+  tab = open_tab("/")
+  choose(tab, codec.from_base64(one_pixel) else panic("unreadable"))
+  expect share_of_paper(tab) == "1.00"
+  tab.type(width_label, "0.9")
+  tab.press("escape")
+  tab.click("Trace")
+  expect notices(tab) == [] and tab.value(width_label) == "0.9"
+}
+
 test "a file that isn't a picture is refused" {
   tab = open_tab("/")
 

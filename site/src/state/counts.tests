@@ -1,6 +1,8 @@
 import test_tabs { css, open_tab }
 import ../page_helpers { enter_count, measures, notices, open_plan, tally, verdict }
+import ../rules/helpers/drafting { counted }
 import ../rules/helpers/fixed_floors { annex }
+import ../rules/samples
 
 with test_tabs
 
@@ -34,6 +36,30 @@ test "a count that isn't allowed changes nothing, and the notice says what is" {
   enter_count(tab, "Standing crowd", each("12.5", "-1", "50001", "lots"))
   expect notices(tab) == ["Count of Standing crowd: {allowed}"]
   expect tab.value("Count of Standing crowd") == "" and tab.is_disabled("Undo")
+}
+
+test "a count takes plain digits and commas, and no other way of writing a number" {
+  tab = open_tab("/")
+  for entry in ["+180", "180.", "١٨٠"] {
+    enter_count(tab, "Main hall", entry)
+    expect notices(tab) == ["Count of Main hall: {allowed}"] and tab.is_disabled("Undo")
+    tab.click("Dismiss")
+  }
+
+  enter_count(tab, "Main hall", "1,200")
+  expect notices(tab) == [] and tally(tab).last() == "Total 1,401"
+  expect tab.value("Count of Main hall") == "1200"
+}
+
+test "typing the count that a room already shows leaves nothing to undo" {
+  set_time_limit(2m)
+  tab = open_plan(counted(samples.community_hall(), [("Main hall", 180), ("Office", 3)]))
+
+  // Asking for a size moves the test to Chromium, which decides when a field has changed.
+  _ = tab.bounding_box(css(".canvas"))
+  enter_count(tab, "Main hall", "180")
+  tab.press("tab")
+  expect tab.value("Count of Main hall") == "180" and tab.is_disabled("Undo")
 }
 
 test "a count is refused if it would take them all past 50,000" {

@@ -104,6 +104,15 @@ test "a saved copy opens as it was in another browser" {
   expect measures(other)[0] == "313 people per meter, over your limit of 200 people per meter"
 }
 
+test "a floor with no name is saved as Floor.json, and its sheet calls it unnamed" {
+  tab = open_tab("/")
+  start(tab, "Blank floor")
+  tab.click("Save a copy")
+  expect tab.downloads().map(file => file.name) == ["Floor.json"]
+  tab.click("Printed sheet")
+  expect tab.texts(css(".report hgroup h2")) == ["Unnamed floor"]
+}
+
 fn count_of_main_hall(tab: BrowserTab) -> Text {
   tab.click("Rooms")
   tab.value("Count of Main hall")
