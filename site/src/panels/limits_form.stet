@@ -1,8 +1,8 @@
 // The local limits, the floor area for each person, and the paper's scale.
 import ../rules/floor { Use }
+import ../rules/gaps
 import ../rules/grid { Scale }
 import ../rules/limits { PeopleLimit, Rule }
-import ../rules/lines
 import ../rules/occupants
 import ../rules/walks { WalkLimit, WalkUnit }
 import ../rules/wording
@@ -42,7 +42,7 @@ pub view LimitsForm() {
     <PeopleSetting
       rule={:dependence}
       unit="people"
-      hint="A door, an exit, or a gap up to {wording.meters(lines.widest_gap)} wide"
+      hint="A door, an exit, or a gap up to {wording.meters(gaps.widest_gap)} wide"
       on.enter={document.change(it => it.limits.dependence = value)}
     />
   </fieldset>

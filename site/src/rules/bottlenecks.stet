@@ -3,16 +3,16 @@ import ./crossings
 import ./dependence { must_cross }
 import ./evacuation { Evacuation }
 import ./fitting { is_way_into, is_within, load_limit, width_at }
-import ./gaps
+import ./gaps { Gap }
 import ./grid { Square, square_count }
 import ./headcount
 import ./inspection { Inspection }
 import ./limits { Place, Reading, Rule }
-import ./lines { Gap }
 import ./occupants { Occupant }
 import ./overloads
 import ./passages { Passage, is_closed_in, is_stranded }
 import ./routes { Routes }
+import ./straight_gaps
 
 part proofs/bottlenecks
 

@@ -2,11 +2,11 @@
 import ./building { Building }
 import ./flooding { flood, is_next_to }
 import ./floor { Floor }
-import ./gaps
+import ./gaps { Gap, Side }
 import ./grid { Square, marked }
 import ./headcount
-import ./lines { Gap, Side }
 import ./routes { Routes }
+import ./straight_gaps
 
 part proofs/dependence
 

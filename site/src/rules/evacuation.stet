@@ -2,10 +2,10 @@
 import ./building { Building, Opening, Room }
 import ./crossings
 import ./floor { Floor }
+import ./gaps { Gap }
 import ./grid { Scale, Square }
 import ./headcount { Headcount }
 import ./limits { Limits, Place, Reading, Rule }
-import ./lines { Gap }
 import ./overloads { per_meter }
 import ./regions
 import ./routes { Route, Routes }

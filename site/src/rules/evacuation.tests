@@ -1,4 +1,3 @@
-import ./gaps
 import ./helpers/drafting { drawn, plan_of }
 import ./helpers/generators { generated_plan, jumbled, with_counts }
 import ./helpers/geometry { numbers }
@@ -7,7 +6,7 @@ import ./model
 fn site_of(picture: Str) -> Building { building.survey(plan_of(drawn(picture))) }
 
 fn run_of(site: Building, blocked: Size?) -> Evacuation {
-  evacuate(site, blocked, gaps.find(site), Limits {})
+  evacuate(site, blocked, overloads.gaps_to_judge(site), Limits {})
 }
 
 test "blocking an exit sends its people to the next nearest" {

@@ -3,14 +3,14 @@ import ./building { Building }
 import ./crossings
 import ./dependence { must_cross }
 import ./evacuation { Evacuation }
-import ./gaps
+import ./gaps { Gap }
 import ./grid { Square }
 import ./inspection { Inspection }
 import ./limits { Limits, Place }
-import ./lines { Gap }
 import ./occupants { Occupant }
 import ./passages { is_closed_in, is_stranded }
 import ./routes { Routes }
+import ./straight_gaps
 
 pub spec fn in_room(people: [Occupant], room: Int) -> [Occupant] {
   people.filter(person => person.room == room)
@@ -76,7 +76,7 @@ pub spec fn fits(crowd: [Occupant], report: Inspection) -> Bool {
       every place: Place { is_within(crowd, place, run, report) }
     })
     and (every gap: Gap {
-      if gaps.is_straight_gap(gap, report.site) {
+      if straight_gaps.is_straight_gap(gap, report.site) {
         crowd.count(person => must_cross(person.square, gap, report.open.routes))
           <= report.limits.dependence
       }

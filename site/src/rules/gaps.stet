@@ -1,144 +1,73 @@
-// Finds the gaps whose loads are judged, which run from wall to wall at any angle.
+// What a gap is. straight_gaps.stet finds those along a row or a column, and slanting_gaps.stet
+// finds the rest.
 import ./building { Building }
+import ./flooding { is_next_to }
 import ./floor { Floor }
-import ./grid { Direction, Square, spot_of, square_count }
-import ./lines { Gap, widest_gap }
-import ./pinches
+import ./grid { Direction, Spot, Square, column_of, row_of, square_count }
+import ./limits { Place }
 
-// Bare paper and the paper's edge stop people as a wall does.
-pub fn is_wall_beside(floor: Floor, square: Square, direction: Direction) -> Bool {
-  not floor.at(grid.neighbor(square, direction) else return true).is_walkable()
+// A gap is at most this many millimeters from wall to wall.
+pub const widest_gap = 3000
+
+// A line `from` one wall `to` another, at any angle. Doors may fill part of it, but not all. `room`
+// is one that it's in, and `width` is in millimeters.
+pub data Gap { room: Size, squares: List<Square>, width: Int, from: Spot, to: Spot }
+  where width > 0 and is_by_the_paper(from) and is_by_the_paper(to)
+
+// The paper's edge counts as a wall, which is just off it.
+fn is_by_the_paper(spot: Spot) -> Bool {
+  -1 <= spot.column <= grid.columns and -1 <= spot.row <= grid.rows
 }
 
-// Each square is floor or door and is next to the one before, and there's a wall at each end.
-pub spec fn is_wall_to_wall(
-  floor: Floor,
-  line: [Square],
-  ahead: Direction,
-  back: Direction,
-) -> Bool {
-  line.size > 0
-    and (every square in line { floor.at(square) is :room(_) | :door })
-    and (every i in 1..line.size { grid.neighbor(line[i - 1], ahead) == line[i] })
-    and is_wall_beside(floor, line[0], back)
-    and is_wall_beside(floor, line[line.size - 1], ahead)
+pub fn Gap.place(self) -> Place { :gap(@room, @squares, @width) }
+
+// As seen from the gap's first wall.
+pub type Side = left | right
+
+pub fn Gap.side_of(self, square: Square) -> Side {
+  (across, down) = (column_of(square) - @from.column, row_of(square) - @from.row)
+  if across * (@to.row - @from.row) > down * (@to.column - @from.column) { :left } else { :right }
 }
 
-// It's up to 3 m long, and isn't all door.
-pub spec fn is_narrow(site: Building, line: [Square]) -> Bool {
-  line.size * site.scale.millimeters <= 3000
-    and any square in line { site.floor.at(square) is :room(_) }
+// It's one straight step from the gap to the square.
+pub spec fn Gap.is_beside(self, square: Square, floor: Floor) -> Bool {
+  floor.at(square).is_walkable()
+    and not @squares.has(square)
+    and any on in @squares { is_next_to(on, square, grid.sides) }
 }
 
-// A gap along a row or a column.
-pub spec fn is_straight(site: Building, line: [Square]) -> Bool {
-  is_narrow(site, line)
-    and (is_wall_to_wall(site.floor, line, :east, :west)
-      or is_wall_to_wall(site.floor, line, :south, :north))
-}
+pub fn Gap.beside(self, floor: Floor) -> List<Square> {
+  claim every square: Square { result.has(square) == @is_beside(square, floor) }
 
-// The gap is on such a line, and has that line's own walls, width and first room.
-pub spec fn is_along(gap: Gap, ahead: Direction, back: Direction, site: Building) -> Bool {
-  is_narrow(site, gap.squares)
-    and is_wall_to_wall(site.floor, gap.squares, ahead, back)
-    and gap.from == spot_of(gap.squares[0]).toward(back)
-    and gap.to == spot_of(gap.squares[gap.squares.size - 1]).toward(ahead)
-    and gap.width == gap.squares.size * site.scale.millimeters
-    and gap.squares.filter_map(square => site.room_regions.index_at(square)).first() == gap.room
-}
-
-pub spec fn is_straight_gap(gap: Gap, site: Building) -> Bool {
-  is_along(gap, :east, :west, site) or is_along(gap, :south, :north, site)
-}
-
-pub spec fn has_one_on(line: [Square], found: [Gap], site: Building) -> Bool {
-  any gap in found {
-    gap.squares == line and gap.width == line.size * site.scale.millimeters
-  }
-}
-
-pub spec fn has_every_straight_one(found: [Gap], site: Building) -> Bool {
-  every line: List<Square> {
-    if is_straight(site, line) { has_one_on(line, found, site) }
-  }
-}
-
-// A line along a row or a column counts even where the walls come closer beside it. One that slants
-// only counts where they come closest, or every corner of a room would have some.
-pub fn find(site: Building) -> List<Gap> {
-  claim has_every_straight_one(result, site)
-
-  straight(site) + pinches.all(site)
-}
-
-pub fn straight(site: Building) -> List<Gap> {
-  claim has_every_straight_one(result, site)
-  claim every gap: Gap { result.has(gap) == is_straight_gap(gap, site) }
-
-  straight_ones(site, :east, :west) + straight_ones(site, :south, :north)
-}
-
-fn straight_ones(site: Building, ahead: Direction, back: Direction) -> List<Gap> {
-  claim every line: List<Square> {
-    if is_narrow(site, line) and is_wall_to_wall(site.floor, line, ahead, back) {
-      has_one_on(line, result, site)
-    }
-  }
-
-  claim every gap: Gap { result.has(gap) == is_along(gap, ahead, back, site) }
-
-  var found = List<Gap>()
-  for start in 0..square_count {
-    invariant every line: List<Square> {
-      if is_narrow(site, line)
-          and is_wall_to_wall(site.floor, line, ahead, back)
-          and line[0] < start {
-        has_one_on(line, found, site)
-      }
+  var found = List<Square>()
+  for at, on in @squares {
+    invariant every square: Square {
+      found.has(square)
+        == (floor.at(square).is_walkable()
+          and not @squares.has(square)
+          and any done in @squares[..at] { is_next_to(done, square, grid.sides) })
     }
 
-    invariant every gap: Gap {
-      found.has(gap) == (is_along(gap, ahead, back, site) and gap.squares[0] < start)
-    }
-
-    if not site.floor.at(start).is_walkable() or not is_wall_beside(site.floor, start, back) {
-      continue
-    }
-
-    squares = up_to_wall(site.floor, start, ahead)
-    prove every line: List<Square> {
-      if is_wall_to_wall(site.floor, line, ahead, back) and line[0] == start { line == squares }
-    } by {
-      prove every i in 0..min(line.size, squares.size) {
-        if is_wall_to_wall(site.floor, line, ahead, back) and line[0] == start {
-          line[i] == squares[i]
-        }
-      }
-    }
-
-    width = squares.size * site.scale.millimeters
-    if width > widest_gap or squares.any(square => site.floor.at(square) == :exit) { continue }
-    room = squares.filter_map(square => site.room_regions.index_at(square)).first() else continue
-    (from, to) = (spot_of(start).toward(back), spot_of(squares[squares.size - 1]).toward(ahead))
-    found.push(Gap { room, squares, width, from, to })
+    next = grid.sides.filter_map(side => grid.neighbor(on, side))
+    found.append(next.filter(square => floor.at(square).is_walkable() and not @squares.has(square)))
   }
 
   found
 }
 
-fn up_to_wall(floor: Floor, start: Square, ahead: Direction) -> List<Square> {
-  claim result.first() == start and is_wall_beside(floor, result[result.size - 1], ahead)
-  claim every i in 1..result.size {
-    grid.neighbor(result[i - 1], ahead) == result[i] and floor.at(result[i]).is_walkable()
+// The lines of floor in this direction that are at most 3 m long, whatever is at their ends.
+pub fn narrow_across(site: Building, direction: Direction) -> List<List<Square>> {
+  var found = List<List<Square>>(), is_seen = List.filled(square_count, false)
+  for start in 0..square_count {
+    var line = List<Square>(), next: Square? = start
+    while next is some(square) and not is_seen[square] and site.floor.at(square) is :room(_) {
+      is_seen[square] = true
+      line.push(square)
+      next = grid.neighbor(square, direction)
+    }
+
+    if 0 < line.size * site.scale.millimeters <= widest_gap { found.push(line) }
   }
 
-  var squares: List<Square> = [start], here = start
-  while grid.neighbor(here, ahead) is some(next) and floor.at(next).is_walkable() {
-    invariant squares.first() == start and squares.last() == here
-
-    squares.push(next)
-    here = next
-  }
-
-  squares
+  found
 }

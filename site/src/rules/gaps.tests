@@ -2,13 +2,14 @@ import ./helpers/drafting { drawn, plan_of }
 import ./helpers/generators { generated_plan, pillared_plan }
 import ./helpers/geometry { numbers }
 import ./model
+import ./overloads { gaps_to_judge }
 import ./plan
 
 // The widths of the gaps that have the first standing square.
 fn widths_at(picture: Str) -> List<Int> {
   site = building.survey(plan_of(drawn(picture)))
   marked = site.floor.tiles.find(:room(:standing)) else panic("no square is marked")
-  find(site).filter(gap => gap.squares.has(marked)).map(gap => gap.width)
+  gaps_to_judge(site).filter(gap => gap.squares.has(marked)).map(gap => gap.width)
 }
 
 test "a gap is up to 3 m from wall to wall, and a door may fill part of it" {
@@ -33,7 +34,8 @@ test "there's a gap between an exit's jamb and a partition that stops short of t
     #..#.......#
     """
   site = building.survey(plan.Plan { floor: drawn(picture) })
-  expect find(site).any(gap => numbers(gap.squares) == [150, 149, 148, 220] and gap.width == 1600)
+  expect gaps_to_judge(site)
+    .any(gap => numbers(gap.squares) == [150, 149, 148, 220] and gap.width == 1600)
 }
 
 test "there's a gap between two pillars, at any angle" {
@@ -43,7 +45,7 @@ test "there's a gap between two pillars, at any angle" {
 
 test "the gaps are just those of a slow model" (seed: u64) {
   for source in [generated_plan(seed), pillared_plan(seed)] {
-    found = find(building.survey(source)).map(gap => (numbers(gap.squares), gap.width))
+    found = gaps_to_judge(building.survey(source)).map(gap => (numbers(gap.squares), gap.width))
     expected = model.wall_to_wall(model.tiles_of(source.floor), source.scale.millimeters)
     expect found.sorted() == expected.map(span => (span.squares, span.width)).sorted()
   }

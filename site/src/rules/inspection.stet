@@ -2,14 +2,15 @@
 import ./building { Building }
 import ./dependence
 import ./evacuation { Evacuation }
-import ./gaps
+import ./gaps { Gap }
 import ./grid { Square }
 import ./judging { are_enough, is_about, is_count_of, was_taken }
 import ./limits { Limits, Place, Warning }
-import ./lines { Gap }
+import ./overloads
 import ./passages { Passage }
 import ./plan { Plan }
 import ./routes { Routes }
+import ./straight_gaps
 
 part proofs/inspection
 
@@ -26,7 +27,7 @@ pub type Inspection {
   claim @open.blocked is none and @open.is_true_to(@site)
   claim @blocked.size == @site.exits.size
   claim every exit, run in @blocked { run.blocked == exit and run.is_true_to(@site) }
-  claim gaps.has_every_straight_one(@gaps, @site)
+  claim straight_gaps.has_every_straight_one(@gaps, @site)
   claim @open.answers_for(@gaps, @site, @limits.crowding)
   claim every run in @blocked { run.answers_for(@gaps, @site, @limits.blocked_crowding) }
   claim passages.has_every_opening(@passages, @site)
@@ -54,7 +55,7 @@ pub fn inspect(source: Plan) -> Inspection {
   claim result.limits == source.limits and result.site.follows(source)
 
   site = building.survey(source)
-  narrow = gaps.find(site)
+  narrow = overloads.gaps_to_judge(site)
   open = evacuation.evacuate(site, none, narrow, source.limits)
   blocked =
     List.filled_by(site.exits.size, exit => evacuation.evacuate(site, exit, narrow, source.limits))

@@ -2,12 +2,12 @@
 import ./building { Building }
 import ./crossings
 import ./evacuation { Evacuation }
-import ./gaps
+import ./gaps { Gap }
 import ./grid { Square }
 import ./headcount
 import ./limits { Limits, PeopleLimit, Place, Reading, Warning }
-import ./lines { Gap }
 import ./passages { Passage }
+import ./straight_gaps
 import ./walks { WalkLimit }
 
 part proofs/judging
@@ -123,7 +123,7 @@ pub spec fn spares_every_gap(
     crossings.load_on(gap.squares, site.occupants, run.routes) * 1000 <= crowding * gap.width
   })
     and every line: List<Square> {
-      if gaps.is_straight(site, line) {
+      if straight_gaps.is_straight(site, line) {
         site.occupants.count(person => headcount.goes_through(person, line, run.routes)) * 1000
           <= crowding * line.size * site.scale.millimeters
       }

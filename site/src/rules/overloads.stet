@@ -2,11 +2,13 @@
 // for.
 import ./building { Building, Opening }
 import ./crossings { load_on }
+import ./gaps { Gap }
 import ./grid { Square, square_count }
 import ./headcount { goes_through, is_traffic_of }
 import ./limits { PeopleLimit, Place }
-import ./lines { Gap }
 import ./routes { Route, Routes }
+import ./slanting_gaps
+import ./straight_gaps
 
 pub spec fn per_meter(people: Int, millimeters: Int) -> Int {
   (people * 1000 + millimeters - 1) / millimeters
@@ -36,6 +38,12 @@ pub spec fn are_true_loads(
       gap.place() == place and people == load_on(gap.squares, site.occupants, found)
     }
   }
+}
+
+pub fn gaps_to_judge(site: Building) -> List<Gap> {
+  claim straight_gaps.has_every_straight_one(result, site)
+
+  straight_gaps.find(site) + slanting_gaps.for_loads(site)
 }
 
 // The people who go through a place. `last` has the squares on which they leave it.

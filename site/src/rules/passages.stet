@@ -4,13 +4,13 @@ import ./crossings
 import ./dependence { must_cross }
 import ./flooding { flood }
 import ./floor { Floor }
-import ./gaps { is_straight_gap }
+import ./gaps { Gap, narrow_across }
 import ./grid { Square, marked, square_count }
 import ./headcount
 import ./limits { Place }
-import ./lines { Gap, narrow_across }
-import ./pinches
 import ./routes { Routes }
+import ./slanting_gaps
+import ./straight_gaps { is_straight_gap }
 
 part proofs/passages
 
@@ -112,7 +112,7 @@ pub fn find(site: Building, open: Routes, limit: Int) -> List<Passage> {
       narrow[square] or site.floor.at(square) is :door | :exit
     }))
 
-    // The pinches along a slanting corridor needn't touch, so any passage may speak for one.
+    // The gaps along a slanting corridor needn't touch, so any passage may speak for one.
     is_pinch = not straight.has(gap.squares)
     is_told = found.any(
       other => (is_pinch or other.squares.any(square => stretch[square]))
@@ -132,7 +132,7 @@ pub fn all_gaps_over(limit: Int, site: Building, open: Routes) -> List<Passage> 
 
   // Whoever must cross a gap walks through it, so a quiet one needn't be tried.
   traffic = headcount.count_traffic(site.occupants, open)
-  over = straight_over(limit, site, open, traffic) + pinches_over(limit, site, open, traffic)
+  over = straight_over(limit, site, open, traffic) + slanting_over(limit, site, open, traffic)
   by_rank(over, open)
 }
 
@@ -212,7 +212,7 @@ fn straight_over(limit: Int, site: Building, open: Routes, traffic: [Int]) -> Li
   claim every passage in result { passage.is_true_to(site, open) }
   claim misses_no_gap(result, site, open, limit)
 
-  straight = gaps.straight(site)
+  straight = straight_gaps.find(site)
   var over = List<Passage>()
   for at, gap in straight {
     invariant every done in straight[..at] { is_spoken_for(done, over, site, open, limit) }
@@ -228,16 +228,16 @@ fn straight_over(limit: Int, site: Building, open: Routes, traffic: [Int]) -> Li
   over
 }
 
-fn pinches_over(limit: Int, site: Building, open: Routes, traffic: [Int]) -> List<Passage> {
+fn slanting_over(limit: Int, site: Building, open: Routes, traffic: [Int]) -> List<Passage> {
   claim every passage in result { passage.is_true_to(site, open) }
 
   var over = List<Passage>()
-  for pinch in pinches.within_walls(site) {
-    if crossings.ways_through(pinch.squares, open).sum(square => traffic[square]) <= limit {
+  for gap in slanting_gaps.for_only_ways_out(site) {
+    if crossings.ways_through(gap.squares, open).sum(square => traffic[square]) <= limit {
       continue
     }
 
-    passage = cross(pinch, site, open)
+    passage = cross(gap, site, open)
     if passage.dependents > limit { over.push(passage) }
   }
 

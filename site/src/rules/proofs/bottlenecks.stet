@@ -31,7 +31,7 @@ pub spec fn watches_those_who(
 
 pub spec fn watches_every_passage(all: [Bottleneck], report: Inspection) -> Bool {
   (every gap: Gap {
-    if gaps.is_straight_gap(gap, report.site) {
+    if straight_gaps.is_straight_gap(gap, report.site) {
       watches_those_who(square => must_cross(square, gap, report.open.routes), all, report)
     }
   })
@@ -81,12 +81,12 @@ pub proof fn a_crowd_that_is_taken_fits(crowd: [Occupant], all: [Bottleneck], re
   }
 
   prove every gap: Gap {
-    if gaps.is_straight_gap(gap, report.site) {
+    if straight_gaps.is_straight_gap(gap, report.site) {
       crowd.count(person => must_cross(person.square, gap, report.open.routes))
         <= report.limits.dependence
     }
   } by {
-    if gaps.is_straight_gap(gap, report.site) {
+    if straight_gaps.is_straight_gap(gap, report.site) {
       few_depend(square => must_cross(square, gap, report.open.routes), crowd, all, report)
     }
   }

@@ -101,13 +101,14 @@ proof fn a_route_leaves_by_the_gap(
 }
 
 pub proof fn dependents_make_traffic(gap: Gap, site: Building, open: Routes, traffic: [Int]) {
-  require gaps.is_straight_gap(gap, site) and headcount.is_traffic_of(traffic, site.occupants, open)
+  require straight_gaps.is_straight_gap(gap, site)
+    and headcount.is_traffic_of(traffic, site.occupants, open)
   claim site.occupants.count(person => must_cross(person.square, gap, open))
     <= gap.squares.sum(square => traffic[square])
 
   spec line = gap.squares
   prove every at in 0..line.size {
-    if gaps.is_wall_to_wall(site.floor, line, :east, :west) {
+    if straight_gaps.is_wall_to_wall(site.floor, line, :east, :west) {
       grid.row_of(line[at]) == grid.row_of(line[0])
     } else {
       grid.column_of(line[at]) == grid.column_of(line[0])

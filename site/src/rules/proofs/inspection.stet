@@ -32,7 +32,7 @@ pub proof fn blocking_traps_its_dependents(report: Inspection, exit: Size) {
 
 // If too many people must cross a gap, then they're all behind a passage that has a warning.
 pub proof fn a_gap_over_the_limit_is_warned_of(report: Inspection, gap: Gap) {
-  require gaps.is_straight_gap(gap, report.site)
+  require straight_gaps.is_straight_gap(gap, report.site)
   require report.site.occupants.count(
     it => dependence.must_cross(it.square, gap, report.open.routes)
   ) > report.limits.dependence

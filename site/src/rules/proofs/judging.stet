@@ -37,7 +37,7 @@ pub proof fn no_warning_means_within(run: Evacuation, site: Building, local: Lim
 pub proof fn no_warning_spares_gaps(run: Evacuation, site: Building, found: [Gap], local: Limits) {
   spec crowding = if run.blocked is none { local.crowding } else { local.blocked_crowding }
 
-  require gaps.has_every_straight_one(found, site)
+  require straight_gaps.has_every_straight_one(found, site)
   require run.answers_for(found, site, crowding) and are_enough([], run, site, local)
 
   claim spares_every_gap(run, site, found, crowding)

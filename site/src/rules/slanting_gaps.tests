@@ -1,5 +1,4 @@
 import ./building
-import ./gaps
 import ./grid { Scale }
 import ./helpers/drafting { Patch, drawn, plan_of, walled_plan }
 import ./helpers/generators {
@@ -8,6 +7,7 @@ import ./helpers/generators {
 import ./helpers/geometry { Turn, as_it_is, turned, width_across }
 import ./inspection
 import ./limits { Limits, PeopleLimit }
+import ./overloads
 import ./plan { Plan }
 
 // Each gap's squares once they're turned, and its width.
@@ -21,8 +21,9 @@ test "the same gaps are judged, at the same widths, however the floor is flipped
 ) {
   for source in [generated_plan(seed), pillared_plan(seed)] {
     (before, after) = (building.survey(source), building.survey(turned(source, turn)))
-    expect judged(gaps.find(after), as_it_is) == judged(gaps.find(before), turn)
-    expect judged(within_walls(after), as_it_is) == judged(within_walls(before), turn)
+    expect judged(overloads.gaps_to_judge(after), as_it_is)
+      == judged(overloads.gaps_to_judge(before), turn)
+    expect judged(for_only_ways_out(after), as_it_is) == judged(for_only_ways_out(before), turn)
   }
 }
 
@@ -145,7 +146,10 @@ test "the same gaps are judged when a floor is moved away from the paper's edge"
       if tile != :outside { moved.floor.paint(Square(square + shift), tile) }
     }
 
-    (before, after) = (gaps.find(building.survey(source)), gaps.find(building.survey(moved)))
+    (before, after) = (
+      overloads.gaps_to_judge(building.survey(source)),
+      overloads.gaps_to_judge(building.survey(moved)),
+    )
     expect after.map(gap => (gap.squares, gap.width))
       == before.map(gap => (gap.squares.map(square => Square(square + shift)), gap.width))
   }

@@ -1,45 +1,48 @@
-// Finds where two walls come close on a slant, as the ends of a broken wall do.
+// Finds where two walls come close on a slant, as the ends of a broken wall do. Such a gap only
+// counts where they come closest, or every corner of a room would have some.
 import ./building { Building }
 import ./flooding { flood }
 import ./floor { Floor, Tile }
+import ./gaps { Gap, widest_gap }
 import ./grid { Column, Direction, Row, Spot, Square, row_of, spot_of, square_count }
-import ./lines { Gap, widest_gap }
 import ./regions
 
 // Two walls, and the line between them. At each step, `abreast` has the square that's nearest to
 // the line, or both if two are equally near. So it's the same however the floor is turned.
-data Pinch { from: Spot, to: Spot, width: Int, abreast: List<List<Square>> }
+data Slant { from: Spot, to: Spot, width: Int, abreast: List<List<Square>> }
 
 // It's none if the squares are all door.
-fn Pinch.gap_on(self, squares: [Square], site: Building) -> Gap? {
+fn Slant.gap_on(self, squares: [Square], site: Building) -> Gap? {
   room = try squares.filter_map(square => site.room_regions.index_at(square)).first()
   Gap { room, squares, width: @width, from: @from, to: @to }
 }
 
-pub fn all(site: Building) -> List<Gap> {
-  among(solid_squares(site.floor), site).filter_map(pinch => {
-    pinch.gap_on(pinch.abreast.flat_map(squares => squares), site)
+// The gaps whose loads are judged, between any two walls. Each has both of two squares abreast, so
+// that nobody slips through it uncounted.
+pub fn for_loads(site: Building) -> List<Gap> {
+  among(solid_squares(site.floor), site).filter_map(slant => {
+    slant.gap_on(slant.abreast.flat_map(squares => squares), site)
   })
 }
 
-// Only a pinch between two parts of the same wall can shut anyone in, so the many between pillars
-// and tables are left out. Each gap here is one square thick, since whoever stands on the near one
-// of two squares abreast has yet to cross it.
-pub fn within_walls(site: Building) -> List<Gap> {
-  walls_of(site.floor).flat_map(wall => among(wall, site)).flat_map(pinch => {
-    (one, other) = (pinch.abreast.map(it => it[0]), pinch.abreast.map(it => it[it.size - 1]))
+// The gaps that people may depend on. Only one between two parts of the same wall can shut anyone
+// in, so the many between pillars and tables are left out. Each is one square thick, since whoever
+// stands on the near one of two squares abreast has yet to cross it.
+pub fn for_only_ways_out(site: Building) -> List<Gap> {
+  walls_of(site.floor).flat_map(wall => among(wall, site)).flat_map(slant => {
+    (one, other) = (slant.abreast.map(it => it[0]), slant.abreast.map(it => it[it.size - 1]))
     lines: List<List<Square>> = if one == other { [one] } else { [one, other] }
-    lines.filter_map(squares => pinch.gap_on(squares, site))
+    lines.filter_map(squares => slant.gap_on(squares, site))
   })
 }
 
-fn among(walls: [Square], site: Building) -> List<Pinch> {
-  var found = List<Pinch>()
+fn among(walls: [Square], site: Building) -> List<Slant> {
+  var found = List<Slant>()
   faces = walls.filter(square => around(square).any(next => is_floor(site.floor.at(next)))).sorted()
   for at, one in faces {
     for other in faces[at + 1..] {
       if (row_of(other) - row_of(one) - 1) * site.scale.millimeters > widest_gap { break }
-      if between(spot_of(one), spot_of(other), site) is some(pinch) { found.push(pinch) }
+      if between(spot_of(one), spot_of(other), site) is some(slant) { found.push(slant) }
     }
   }
 
@@ -74,7 +77,7 @@ fn wall_from(starts: [Square], floor: Floor) -> List<Square> {
   flood(starts, Direction.all, (_, to) => not floor.at(to).is_walkable())
 }
 
-fn between(one: Spot, other: Spot, site: Building) -> Pinch? {
+fn between(one: Spot, other: Spot, site: Building) -> Slant? {
   if one.column == other.column or one.row == other.row { return none }
   width = clear_width(one, other, site.scale.millimeters)
   if not 0 < width <= widest_gap { return none }
@@ -85,7 +88,7 @@ fn between(one: Spot, other: Spot, site: Building) -> Pinch? {
   abreast = squares_abreast(:middles, one, other, floor)
     else try squares_abreast(:corners, one, other, floor)
   if are_jambs(one, other, floor) { return none }
-  Pinch { from: one, to: other, width, abreast }
+  Slant { from: one, to: other, width, abreast }
 }
 
 // A line joins the middles of two walls, or their nearest corners.

@@ -1,72 +1,0 @@
-// The narrow lines across the floor, any of which may be a passage.
-import ./building { Building }
-import ./flooding { is_next_to }
-import ./floor { Floor }
-import ./grid { Direction, Spot, Square, column_of, row_of, square_count }
-import ./limits { Place }
-
-// A stretch of floor counts as a passage if it's at most this many millimeters from wall to wall.
-pub const widest_gap = 3000
-
-// A straight line `from` one wall `to` another. Doors may fill part of it, but not all. `room` is
-// one that it's in, and `width` is in millimeters.
-pub data Gap { room: Size, squares: List<Square>, width: Int, from: Spot, to: Spot }
-  where width > 0 and is_by_the_paper(from) and is_by_the_paper(to)
-
-// The paper's edge counts as a wall, which is just off it.
-fn is_by_the_paper(spot: Spot) -> Bool {
-  -1 <= spot.column <= grid.columns and -1 <= spot.row <= grid.rows
-}
-
-pub fn Gap.place(self) -> Place { :gap(@room, @squares, @width) }
-
-// As seen from the gap's first wall.
-pub type Side = left | right
-
-pub fn Gap.side_of(self, square: Square) -> Side {
-  (across, down) = (column_of(square) - @from.column, row_of(square) - @from.row)
-  if across * (@to.row - @from.row) > down * (@to.column - @from.column) { :left } else { :right }
-}
-
-// It's one straight step from the gap to the square.
-pub spec fn Gap.is_beside(self, square: Square, floor: Floor) -> Bool {
-  floor.at(square).is_walkable()
-    and not @squares.has(square)
-    and any on in @squares { is_next_to(on, square, grid.sides) }
-}
-
-pub fn Gap.beside(self, floor: Floor) -> List<Square> {
-  claim every square: Square { result.has(square) == @is_beside(square, floor) }
-
-  var found = List<Square>()
-  for at, on in @squares {
-    invariant every square: Square {
-      found.has(square)
-        == (floor.at(square).is_walkable()
-          and not @squares.has(square)
-          and any done in @squares[..at] { is_next_to(done, square, grid.sides) })
-    }
-
-    next = grid.sides.filter_map(side => grid.neighbor(on, side))
-    found.append(next.filter(square => floor.at(square).is_walkable() and not @squares.has(square)))
-  }
-
-  found
-}
-
-// The lines of floor in this direction that are at most 3 m long, whatever is at their ends.
-pub fn narrow_across(site: Building, direction: Direction) -> List<List<Square>> {
-  var found = List<List<Square>>(), is_seen = List.filled(square_count, false)
-  for start in 0..square_count {
-    var line = List<Square>(), next: Square? = start
-    while next is some(square) and not is_seen[square] and site.floor.at(square) is :room(_) {
-      is_seen[square] = true
-      line.push(square)
-      next = grid.neighbor(square, direction)
-    }
-
-    if 0 < line.size * site.scale.millimeters <= widest_gap { found.push(line) }
-  }
-
-  found
-}
