@@ -1,9 +1,8 @@
 // What a gap is. straight_gaps.stet finds those along a row or a column, and slanting_gaps.stet
 // finds the rest.
-import ./building { Building }
 import ./flooding { is_next_to }
 import ./floor { Floor }
-import ./grid { Direction, Spot, Square, column_of, row_of, square_count }
+import ./grid { Spot, Square, column_of, row_of }
 import ./limits { Place }
 
 // A gap is at most this many millimeters from wall to wall.
@@ -50,23 +49,6 @@ pub fn Gap.beside(self, floor: Floor) -> List<Square> {
 
     next = grid.sides.filter_map(side => grid.neighbor(on, side))
     found.append(next.filter(square => floor.at(square).is_walkable() and not @squares.has(square)))
-  }
-
-  found
-}
-
-// The lines of floor in this direction that are at most 3 m long, whatever is at their ends.
-pub fn narrow_across(site: Building, direction: Direction) -> List<List<Square>> {
-  var found = List<List<Square>>(), is_seen = List.filled(square_count, false)
-  for start in 0..square_count {
-    var line = List<Square>(), next: Square? = start
-    while next is some(square) and not is_seen[square] and site.floor.at(square) is :room(_) {
-      is_seen[square] = true
-      line.push(square)
-      next = grid.neighbor(square, direction)
-    }
-
-    if 0 < line.size * site.scale.millimeters <= widest_gap { found.push(line) }
   }
 
   found

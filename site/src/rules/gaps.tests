@@ -4,6 +4,7 @@ import ./helpers/geometry { numbers }
 import ./model
 import ./overloads { gaps_to_judge }
 import ./plan
+import ./building
 
 // The widths of the gaps that have the first standing square.
 fn widths_at(picture: Str) -> List<Int> {

@@ -1,10 +1,11 @@
 // Finds the places where people depend on one passage, by seeing who is cut off without it.
 import ./building { Building }
+import ./corridors { Corridors }
 import ./crossings
 import ./dependence { must_cross }
 import ./flooding { flood }
 import ./floor { Floor }
-import ./gaps { Gap, narrow_across }
+import ./gaps { Gap }
 import ./grid { Square, marked, square_count }
 import ./headcount
 import ./limits { Place }
@@ -97,31 +98,35 @@ pub fn find(site: Building, open: Routes, limit: Int) -> List<Passage> {
   for index, exit in site.exits { found.push(close(site, open, :exit(index), exit.squares)) }
   for index, door in site.doors { found.push(close(site, open, :door(index), door.squares)) }
 
-  // A corridor is a long row of gaps, so only the first that speaks for its people is kept. It goes
-  // on past a door in its side, though there's no gap there.
+  // A corridor is a long row of gaps, so only the first that speaks for its people is kept.
   over = all_gaps_over(limit, site, open)
-  across = narrow_across(site, :east) + narrow_across(site, :south)
-  straight = Set.of(across)
-  narrow = marked(across.flat_map(line => line) + over.flat_map(gap => gap.squares))
+  narrow = corridors.find(site, over.flat_map(gap => gap.squares))
   for at, gap in over {
     invariant every done in over[..at] {
       any other in found { is_behind(other, done, site) }
     }
 
-    stretch = marked(flood(gap.squares, grid.sides, (_, square) => {
-      narrow[square] or site.floor.at(square) is :door | :exit
-    }))
-
-    // The gaps along a slanting corridor needn't touch, so any passage may speak for one.
-    is_pinch = not straight.has(gap.squares)
-    is_told = found.any(
-      other => (is_pinch or other.squares.any(square => stretch[square]))
-        and covers(other, gap, site)
-    )
-    if not is_told { found.push(gap) }
+    if not is_left_out(gap, found, narrow, site) { found.push(gap) }
   }
 
   found
+}
+
+// A gap is left out if a listed passage speaks for all its people. If the gap is a corridor's cross
+// section, that passage has to be on the same corridor, so that each corridor is listed. For the
+// rest, which slant or are partly a door, any will do, since the gaps along a slanting corridor
+// needn't touch.
+fn is_left_out(gap: Passage, listed: [Passage], narrow: Corridors, site: Building) -> Bool {
+  claim if result {
+    any other in listed { is_behind(other, gap, site) }
+  }
+
+  if not narrow.has_cross_section(gap.squares) {
+    return listed.any(other => covers(other, gap, site))
+  }
+
+  is_on_it = marked(narrow.around(gap.squares, site.floor))
+  listed.any(other => other.squares.any(square => is_on_it[square]) and covers(other, gap, site))
 }
 
 // Every gap on which more than `limit` people depend, including those that another speaks for.
