@@ -43,7 +43,9 @@ pub spec fn are_true_loads(
 pub fn gaps_to_judge(site: Building) -> List<Gap> {
   claim straight_gaps.has_every_straight_one(result, site)
 
-  straight_gaps.find(site) + slanting_gaps.for_loads(site)
+  straight = straight_gaps.find(site)
+  proof straight_gaps.no_line_is_missed(straight, site)
+  straight + slanting_gaps.for_loads(site)
 }
 
 // The people who go through a place. `last` has the squares on which they leave it.

@@ -4,6 +4,8 @@ import ./floor { Floor }
 import ./gaps { Gap, widest_gap }
 import ./grid { Direction, Square, spot_of, square_count }
 
+part proofs/straight_gaps
+
 // Bare paper and the paper's edge stop people as a wall does.
 pub fn is_wall_beside(floor: Floor, square: Square, direction: Direction) -> Bool {
   not floor.at(grid.neighbor(square, direction) else return true).is_walkable()
@@ -50,45 +52,18 @@ pub spec fn is_straight_gap(gap: Gap, site: Building) -> Bool {
   is_along(gap, :east, :west, site) or is_along(gap, :south, :north, site)
 }
 
-pub spec fn has_one_on(line: [Square], found: [Gap], site: Building) -> Bool {
-  any gap in found {
-    gap.squares == line and gap.width == line.size * site.scale.millimeters
-  }
-}
-
-pub spec fn has_every_straight_one(found: [Gap], site: Building) -> Bool {
-  every line: List<Square> {
-    if is_straight(site, line) { has_one_on(line, found, site) }
-  }
-}
-
 // Unlike a slanting gap, a straight one counts even where the walls come closer beside it.
 pub fn find(site: Building) -> List<Gap> {
-  claim has_every_straight_one(result, site)
   claim every gap: Gap { result.has(gap) == is_straight_gap(gap, site) }
 
   running(site, :east, :west) + running(site, :south, :north)
 }
 
 fn running(site: Building, ahead: Direction, back: Direction) -> List<Gap> {
-  claim every line: List<Square> {
-    if is_narrow(site, line) and is_wall_to_wall(site.floor, line, ahead, back) {
-      has_one_on(line, result, site)
-    }
-  }
-
   claim every gap: Gap { result.has(gap) == is_along(gap, ahead, back, site) }
 
   var found = List<Gap>()
   for start in 0..square_count {
-    invariant every line: List<Square> {
-      if is_narrow(site, line)
-          and is_wall_to_wall(site.floor, line, ahead, back)
-          and line[0] < start {
-        has_one_on(line, found, site)
-      }
-    }
-
     invariant every gap: Gap {
       found.has(gap) == (is_along(gap, ahead, back, site) and gap.squares[0] < start)
     }
