@@ -1,6 +1,5 @@
-// The drawing as something to paint on, with a pointer or the keys.
-import page { Rect }
-import extra/gestures
+// The drawing as something to paint on, with a pointer or the keys. fingers.stet says what a touch
+// does.
 import extra/zoomable { Zoom, Zoomable }
 import ../drawing/attention
 import ../drawing/floor_plan { FloorPlan }
@@ -14,14 +13,10 @@ import ../state/editor
 import ../state/review
 import ./fingers
 import ./following
+import ./frame
 import ./tracing
 
-const most_zoom = 4.0
-
 var zoom = Zoom()
-
-// The fingers that were kept from the frame, so that a pinch has to be followed here.
-var kept = gestures.Pointers()
 
 // A pointer that's dragged off the paper stays on its nearest square.
 fn square_under(event: PointerEvent) -> Square {
@@ -36,35 +31,19 @@ fn press(event: PointerEvent) {
   editor.point_at(square_under(event))
   if editor.tool == :inspect { return }
   event.stop_propagation()
-  if event.touch and frame() is some(box) { @kept.press(within(box, event)) }
-
-  // A finger that joins another, or a stroke that's under way, isn't meant to paint.
-  if event.touch and (fingers.are_several or editor.is_painting) { return editor.cancel() }
-  editor.begin()
+  if event.touch { fingers.press(event) } else { editor.begin() }
 }
 
 fn move(event: PointerEvent) {
   editor.point_at(square_under(event))
-  if not event.touch { return }
-  box = frame() else return
-  if @kept.move(within(box, event)) is some(motion) and motion.pointer_count > 1 {
-    (across, down) = following.extents(box)
-    @zoom.follow(motion, across, down, most_zoom)
-  }
-}
-
-fn frame() -> Rect? { page.rect(".easel .zoomable-frame") }
-
-// The paper moves under a pinch, so the fingers are measured from the frame.
-fn within(box: Rect, event: PointerEvent) -> PointerEvent {
-  PointerEvent { ..event, x: event.client_x - box.x, y: event.client_y - box.y }
+  if event.touch and fingers.move(event, @zoom) is some(pinched) { @zoom = pinched }
 }
 
 fn step(direction: Direction) {
   editor.step(direction)
   square = editor.cursor else return
-  box = frame() else return
-  buttons = page.rect(".easel .zoomable-buttons") else return
+  box = frame.box() else return
+  buttons = frame.buttons() else return
   @zoom = following.showing(square, @zoom, box, buttons)
 }
 
@@ -84,7 +63,7 @@ fn press_key(event: KeyEvent) {
 }
 
 pub view Canvas() {
-  <Zoomable label="Zoomable floor plan" zoom={edit @zoom} fills most={most_zoom}>
+  <Zoomable label="Zoomable floor plan" zoom={edit @zoom} fills most={frame.most_zoom}>
     <div
       class="canvas"
       class.painting={editor.tool != :inspect}
@@ -95,11 +74,11 @@ pub view Canvas() {
       on.pointerdown={press(event)}
       on.pointermove={move(event)}
       on.pointerup={
-        @kept.lift(event)
+        fingers.lift(event)
         editor.finish()
       }
       on.pointercancel={
-        @kept.cancel(event)
+        fingers.cancel(event)
         editor.cancel()
       }
       on.pointerleave={if not editor.is_painting and not event.touch { editor.point_at(none) }}

@@ -1,28 +1,23 @@
-// Keeps a square of the drawing in sight while it's zoomed in.
+// Keeps the arrow keys' cursor in sight while the drawing is zoomed in.
 import page { Rect }
 import extra/zoomable/zoom { Extent, Zoom, drawn_at, point_at }
 import ../rules/grid { Square }
+import ./frame
 
 // The nearest view, at the same scale, that has the whole square in the frame and clear of the
 // buttons in its corner.
-pub fn showing(square: Square, now: Zoom, frame: Rect, buttons: Rect) -> Zoom {
+pub fn showing(square: Square, now: Zoom, box: Rect, buttons: Rect) -> Zoom {
   // Unzoomed, the paper is as large as fits the frame, and stays put.
   if now.scale <= 1.0 { return now }
-  (across, down) = extents(frame)
+  (across, down) = frame.extents(box)
   left = F64(grid.column_of(square)) / F64(grid.columns)
   top = F64(grid.row_of(square)) / F64(grid.rows)
   size = across.picture / F64(grid.columns) * now.scale
 
-  x = middle_showing(left, size, frame.width, now.x, now.scale, across)
-  is_over_buttons = frame.x + drawn_at(left, x, now.scale, across) + size > buttons.x
-  height = if is_over_buttons { buttons.y - frame.y } else { frame.height }
+  x = middle_showing(left, size, box.width, now.x, now.scale, across)
+  is_over_buttons = box.x + drawn_at(left, x, now.scale, across) + size > buttons.x
+  height = if is_over_buttons { buttons.y - box.y } else { box.height }
   Zoom(now.scale, x, middle_showing(top, size, height, now.y, now.scale, down))
-}
-
-// The frame and the unzoomed paper, across and down.
-pub fn extents(frame: Rect) -> (Extent, Extent) {
-  side = min(frame.width / F64(grid.columns), frame.height / F64(grid.rows))
-  (Extent(frame.width, side * F64(grid.columns)), Extent(frame.height, side * F64(grid.rows)))
 }
 
 // One way, the middle that puts `size` pixels from the point `start` within the frame's first
