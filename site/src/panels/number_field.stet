@@ -1,13 +1,17 @@
-// A field for a limit, a width or an area. It takes text, since one that takes a number can't say
+// The field for every number that's typed. It takes text, since one that takes a number can't say
 // what's allowed.
 import widgets/toasts
 
+// An entry that `read` makes nothing of is refused, with a notice of what's `allowed`. Without
+// `keeps_spelling`, the field always goes back to `shown`, and typing just that enters nothing.
 pub view NumberField<T: Copy + Owned + Equal>(
   label: Str,
   shown: Str,
+  keeps_spelling: Bool = true,
   read: fn(Str) -> T?,
   allowed: Str,
   on.enter: T,
+  on.refuse,
   ...input,
 ) {
   var draft: Text? = none
@@ -22,9 +26,14 @@ pub view NumberField<T: Copy + Owned + Equal>(
 
   fn finish() {
     typed = @draft.take() else return
-    entry = read(typed) else return refuse(label, allowed)
-    @accepted = typed
-    on.enter(entry)
+    entry = read(typed) else return refuse()
+    if keeps_spelling { @accepted = typed }
+    if keeps_spelling or typed != shown { on.enter(entry) }
+  }
+
+  fn refuse() {
+    toasts.show("{label}: {allowed}", kind: :error)
+    on.refuse()
   }
 
   // The browser tells of no change if what's typed is what was shown. But that may have been
@@ -39,5 +48,3 @@ pub view NumberField<T: Copy + Owned + Equal>(
     ...
   />
 }
-
-pub fn refuse(label: Str, allowed: Str) { toasts.show("{label}: {allowed}", kind: :error) }

@@ -61,18 +61,20 @@ view NameField(row: RoomRow) {
   </span>
 }
 
-// The field takes text, since one that takes a number can't say what's allowed.
 view CountField(row: RoomRow) {
   room = document.report.site.rooms.get(row.index) else return
 
-  <input
+  <NumberField
     key={room.squares[0]}
     class="count-field"
-    aria-label="Count of {row.name}"
+    label="Count of {row.name}"
     inputmode="numeric"
     placeholder="{room.area_holds}"
-    value={if room.is_counted { "{room.people}" } else { "" }}
-    on.change={counts.enter(room, value)}
+    shown={if room.is_counted { "{room.people}" } else { "" }}
+    keeps_spelling={false}
+    read={counts.plan_with(room.squares, _)}
+    allowed={plan.allowed_counts}
+    on.enter={document.change(it => it = copy value)}
   />
   if room.is_counted { <EnteredMark/> }
 }

@@ -7,7 +7,7 @@ import ../rules/grid
 import ../rules/numbers
 import ../rules/walks { Meters }
 import ../state/document
-import ./number_field
+import ./number_field { NumberField }
 
 type PictureWidth = Meters where 1 <= it <= 500
 
@@ -18,7 +18,7 @@ var picture: File? = none
 
 // How much of the real floor the picture spans. Until that's entered, it spans the paper.
 var typed_width = ""
-live width = read_width(@typed_width)
+live width = read_width(@typed_width) else none
 
 live paper_millimeters = grid.columns * document.current.scale.millimeters
 
@@ -27,18 +27,13 @@ live percent_of_paper =
 
 fn show(file: File?) { (@picture, @typed_width) = (file, "") }
 
-fn read_width(typed: Str) -> PictureWidth? {
-  PictureWidth.of(Meters.units(try numbers.read(typed, places: 1)))
+// A blank is allowed, and means that no width was entered.
+fn read_width(typed: Str) -> PictureWidth?? {
+  if typed.is_blank() { return some(none) }
+  some(some(try PictureWidth.of(Meters.units(try numbers.read(typed, places: 1)))))
 }
 
-// The picture follows each key, so a width is only refused once it's finished.
-fn check_width() {
-  if @width is not none or @typed_width.is_blank() { return }
-  @typed_width = ""
-  number_field.refuse(width_label, allowed_widths)
-}
-
-fn refuse() {
+fn refuse_picture() {
   show(none)
   toasts.show("That couldn't be shown as a picture. Try a PNG or a JPEG.", kind: :error)
 }
@@ -53,11 +48,17 @@ pub view Controls() {
     if @picture is not none {
       <label>
         {width_label}
-        <input
+        // The picture follows each key, so it doesn't wait for the entry to be finished.
+        <NumberField
+          label={width_label}
           inputmode="decimal"
           placeholder="{@paper_millimeters / 1000}"
-          value={edit @typed_width}
-          on.change={check_width()}
+          shown={@typed_width}
+          keeps_spelling={false}
+          read={read_width}
+          allowed={allowed_widths}
+          on.input={@typed_width = value}
+          on.refuse={@typed_width = ""}
         />
       </label>
       <button on.click={show(none)}>"Remove the picture"</button>
@@ -67,6 +68,12 @@ pub view Controls() {
 
 pub view Overlay() {
   if @picture is some(file) {
-    <img class="tracing" alt="" file={file} style.width="{@percent_of_paper}%" on.error={refuse()}/>
+    <img
+      class="tracing"
+      alt=""
+      file={file}
+      style.width="{@percent_of_paper}%"
+      on.error={refuse_picture()}
+    />
   }
 }

@@ -8,9 +8,14 @@ pub fn read(typed: Str, places: Size = 0) -> Int? {
   (whole, decimals) = cut_at_decimal_mark(text.strip_prefix("+") else text)
   if decimals.size > places or whole.is_empty() and decimals.is_empty() { return none }
 
-  digits = whole.replace(",", "")
-  if whole.has(',') and whole != (try digits.parse_digits(10)).with_commas() { return none }
-  "{digits}{decimals.pad_end(places, '0')}".parse_digits(10)
+  if whole.has(',') and read_digits(whole) is none { return none }
+  "{whole.replace(",", "")}{decimals.pad_end(places, '0')}".parse_digits(10)
+}
+
+// Reads only the digits 0 to 9, with or without commas for the thousands.
+pub fn read_digits(text: Str) -> Int? {
+  number = try text.replace(",", "").parse_digits(10)
+  if text.has(',') and text != number.with_commas() { none } else { number }
 }
 
 fn with_plain_digits(typed: Str) -> Text {

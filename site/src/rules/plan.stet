@@ -27,11 +27,14 @@ pub const most_counted = 50_000
 
 pub type Count = Int where 0 <= it <= most_counted
 
-// Reads a count as it's typed, with or without a comma for the thousands.
-pub fn read_count(typed: Str) -> Count? {
-  digits = typed.trim()
-  number = try digits.replace(",", "").parse_digits(10)
-  if digits.has(',') and digits != number.with_commas() { none } else { Count.of(number) }
+pub const all_counts_rule = "All counts together may be at most {most_counted.with_commas()}."
+pub const allowed_counts = "Enter a whole number from 0, or leave it blank. {all_counts_rule}"
+
+// A blank is allowed, and brings back the area's figure. This doesn't use `numbers.read`, since a
+// count's field, unlike the others, refuses a plus, a decimal mark and other scripts' digits.
+pub fn read_count(typed: Str) -> Count?? {
+  if typed.is_blank() { return some(none) }
+  some(some(try Count.of(try numbers.read_digits(typed.trim()))))
 }
 
 // A number of people that was entered. It belongs to whichever room has its square.

@@ -39,9 +39,27 @@ test "a file from before walks were exact keeps its limits" {
   expect json.try_decode<Plan>(older.replace("27.5", "27.55")) is none
 }
 
-test "a count is a whole number from 0 to 50,000" {
-  expect ["0", " 007 ", "1,200", "50000"].map(read_count) == [0, 7, 1200, 50_000]
-  for typed in ["", "12.5", "12,5", ",", "-1", "50001", "1e2", "1 2", "lots", "9".repeat(30)] {
+test "a count is a whole number from 0 to 50,000, or a blank" {
+  for (typed, count) in [("0", 0), (" 007 ", 7), ("1,200", 1200), ("50000", 50_000)] {
+    expect read_count(typed) == some(some(Count(count)))
+  }
+
+  expect read_count("") == some(none) and read_count(" ") == some(none)
+  for typed in [
+    "12.5",
+    "12,5",
+    ",",
+    "-1",
+    "50001",
+    "1e2",
+    "1 2",
+    "lots",
+    "9".repeat(30),
+    "+1",
+    "1.",
+    "1,",
+    "١",
+  ] {
     expect read_count(typed) is none
   }
 }

@@ -97,14 +97,8 @@ pub fn dropped_count(room: Room) -> Text {
   "{room.name} was repainted, so its count of {people(room.people)} no longer applies."
 }
 
-const all_counts_rule = "All counts together may be at most {plan.most_counted.with_commas()}."
-
-pub fn refused_count(room: Room) -> Text {
-  "Count of {room.name}: Enter a whole number from 0, or leave it blank. {all_counts_rule}"
-}
-
 pub fn refused_figures() -> Text {
-  "These figures can't be entered. {all_counts_rule} Lower the count of a room with no way out."
+  "These figures can't be entered. {plan.all_counts_rule} Lower the count of a room with no way out."
 }
 
 pub fn capacity_headline(report: Inspection, found: Capacity) -> Text {

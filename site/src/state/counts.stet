@@ -1,20 +1,17 @@
 // Entering the rooms' head counts.
 import widgets/toasts
-import ../rules/building { Room }
-import ../rules/plan
+import ../rules/grid { Square }
+import ../rules/plan { Plan }
 import ../rules/wording
 import ./document
 import ./figures
 
-// A blank brings back the area's figure.
-pub fn enter(room: Room, typed: Str) {
-  count = plan.read_count(typed)
+// The open plan with what's typed as this room's count. It's none if that isn't a count, or if all
+// of them would come to too many.
+pub fn plan_with(room: [Square], typed: Str) -> Plan? {
+  count = try plan.read_count(typed)
   var next = copy document.current
-  if (count is not none or typed.is_blank()) and next.set_count(room.squares, count) {
-    document.change(it => it = copy next)
-  } else {
-    toasts.show(wording.refused_count(room), kind: :error)
-  }
+  if next.set_count(room, count) { next } else { none }
 }
 
 pub live can_use_figures = figures.current is some(found) and not found.to_enter().is_empty()
