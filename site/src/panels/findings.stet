@@ -3,28 +3,30 @@ import icons { Icon }
 import ../drawing/legend { Legend }
 import ../rules/inspection { Finding, Inspection }
 import ../rules/limits { Warning }
+import ../rules/trapped
+import ../rules/verdict
 import ../rules/wording
 import ../state/document
 import ../state/review
 
 pub view Verdict(report: Inspection) {
-  live verdict = wording.verdict(report)
+  live decided = verdict.decide(report)
 
   <div
     class="verdict"
     role="status"
-    class.clear={@verdict == :clear}
-    class.idle={@verdict == :nobody_inside}
+    class.clear={@decided == :clear}
+    class.idle={@decided == :nobody_inside}
   >
     <Icon
-      name={match @verdict {
+      name={match @decided {
         :clear => icons.circle_check
         :nobody_inside => icons.pencil_ruler
         else => icons.triangle_alert
       }}
     />
     <div>
-      <h2>{@verdict.headline()}</h2>
+      <h2>{wording.headline(@decided)}</h2>
       <p>{wording.summary(report)}</p>
     </div>
   </div>
@@ -69,7 +71,7 @@ pub view WarningText(report: Inspection, warning: Warning) {
 }
 
 pub view TrappedList(report: Inspection) {
-  live list = wording.trapped_list(report)
+  live list = trapped.find(report)
 
   if not @list.is_empty() {
     <section class="trapped-list">

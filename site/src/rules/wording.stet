@@ -3,9 +3,9 @@ import ./building { Opening, Room }
 import ./capacity { Capacity, Hold }
 import ./evacuation { Evacuation }
 import ./inspection { Inspection }
-import ./judging { keeps_within, spares_every_gap }
 import ./limits { Place, Warning }
 import ./plan { Plan }
+import ./verdict { Verdict }
 
 pub fn people(count: Int) -> Text { count.with_noun("person", "people") }
 
@@ -128,68 +128,8 @@ pub fn held_by(report: Inspection, hold: Hold) -> Text {
   "Held back by {cause}. One more makes {warning.text(report.limits.walks_in)}."
 }
 
-pub type Verdict = nobody_inside | no_exit | trapped(Int) | needs_attention(Int) | clear
-
-pub fn verdict(report: Inspection) -> Verdict {
-  // The floor is never called clear while a warning stands or someone can't get out.
-  claim (result == :clear)
-    == (report.warnings.is_empty()
-      and report.open.headcount.trapped.is_empty()
-      and not report.site.occupants.is_empty())
-
-  // Nor while any walk or load is over its limit, whichever exit is blocked.
-  claim if result == :clear {
-    (site, local) = (report.site, report.limits)
-    keeps_within(report.open, site, local.walk, local.crowding) and every run in report.blocked {
-      keeps_within(run, site, local.blocked_walk, local.blocked_crowding)
-    }
-  }
-
-  // Nor while more people cross a gap than its width allows.
-  claim if result == :clear {
-    (site, local) = (report.site, report.limits)
-    spares_every_gap(report.open, site, report.gaps, local.crowding)
-      and every run in report.blocked {
-        spares_every_gap(run, site, report.gaps, local.blocked_crowding)
-      }
-  }
-
-  // Nor while one blocked exit would trap more people than may depend on one passage.
-  claim if result == :clear {
-    every run in report.blocked { run.headcount.trapped.size <= report.limits.dependence }
-  }
-
-  // Nor while a room has more people than its area holds.
-  claim if result == :clear {
-    every room in report.site.rooms { room.people <= room.area_holds }
-  }
-
-  trapped = report.open.headcount.trapped.size
-  if report.site.occupants.is_empty() { return :nobody_inside }
-  if report.site.exits.is_empty() { return :no_exit }
-  if trapped > 0 { return :trapped(trapped) }
-  if not report.warnings.is_empty() { return :needs_attention(report.findings().size) }
-  proof judging.no_warning_means_within(report.open, report.site, report.limits)
-
-  // An overloaded gap would have a warning, there or at a place that's at least as crowded.
-  proof judging.no_warning_spares_gaps(report.open, report.site, report.gaps, report.limits)
-  prove every run in report.blocked {
-    spares_every_gap(run, report.site, report.gaps, report.limits.blocked_crowding)
-  } by {
-    judging.no_warning_spares_gaps(run, report.site, report.gaps, report.limits)
-  }
-
-  prove every exit, run in report.blocked {
-    run.headcount.trapped.size <= report.limits.dependence
-  } by {
-    inspection.blocking_traps_its_dependents(report, exit)
-  }
-
-  :clear
-}
-
-pub fn Verdict.headline(self) -> Text {
-  match self {
+pub fn headline(found: Verdict) -> Text {
+  match found {
     :nobody_inside => "Nobody is on this floor yet"
     :no_exit => "This floor has no exit"
     :trapped(count) => "{count.with_noun("person has", "people have")} no way out"
@@ -210,57 +150,4 @@ pub fn summary(report: Inspection) -> Text {
   }
 
   "Checked {people(site.occupants.size)} and {site.exits.size.with_noun("exit", "exits")}, with each exit blocked in turn."
-}
-
-// One room's trapped people. `blocked` is none if they're trapped whichever exits are open.
-pub data Trapped { blocked: Size?, room: Size, people: Int }
-
-pub spec fn is_listed(list: [Trapped], blocked: Size?, room: Size) -> Bool {
-  any entry in list { entry.blocked == blocked and entry.room == room }
-}
-
-pub spec fn is_counted_in(entry: Trapped, run: Evacuation) -> Bool {
-  entry.blocked == run.blocked
-    and entry.people > 0
-    and entry.people == run.headcount.trapped.count(person => person.room == entry.room)
-}
-
-pub fn trapped_list(report: Inspection) -> List<Trapped> {
-  // Whoever is trapped in any run is listed, and each entry has the right count for its run.
-  claim every person in report.open.headcount.trapped { is_listed(result, none, person.room) }
-  claim every run in report.blocked {
-    every person in run.headcount.trapped {
-      is_listed(result, none, person.room) or is_listed(result, run.blocked, person.room)
-    }
-  }
-
-  claim every entry in result {
-    is_counted_in(entry, report.open) or any run in report.blocked { is_counted_in(entry, run) }
-  }
-
-  always = report.open.trapped_by_room()
-  var list = trapped_in(report.open)
-  for at, run in report.blocked {
-    invariant every person in report.open.headcount.trapped { is_listed(list, none, person.room) }
-    invariant every done in report.blocked[..at] {
-      every person in done.headcount.trapped {
-        always.has(person.room) or is_listed(list, done.blocked, person.room)
-      }
-    }
-
-    invariant every entry in list {
-      is_counted_in(entry, report.open) or any done in report.blocked { is_counted_in(entry, done) }
-    }
-
-    list.append(trapped_in(run).filter(entry => not always.has(entry.room)))
-  }
-
-  list
-}
-
-fn trapped_in(run: Evacuation) -> List<Trapped> {
-  claim every person in run.headcount.trapped { is_listed(result, run.blocked, person.room) }
-  claim every entry in result { is_counted_in(entry, run) }
-
-  run.trapped_by_room().map((room, count) => Trapped { blocked: run.blocked, room, people: count })
 }

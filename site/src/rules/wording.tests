@@ -1,17 +1,5 @@
-import ./helpers/drafting { drawn, plan_of }
+import ./helpers/drafting { drawn, plan_of, report_on }
 import ./limits { Limits }
-
-fn report_on(picture: Str, local: Limits = Limits {}) -> Inspection {
-  inspection.inspect(Plan { ..plan_of(drawn(picture)), limits: local })
-}
-
-test "the verdict gives the worst news first" {
-  expect verdict(report_on("..E")).headline() == "Nobody is on this floor yet"
-  expect verdict(report_on("ss")).headline() == "This floor has no exit"
-  expect verdict(report_on("s#ssE", Limits { walk: 1 })).headline() == "1 person has no way out"
-  expect verdict(report_on("ssE", Limits { walk: 1 })).headline() == "1 place needs attention"
-  expect verdict(report_on("ssE")).headline() == "Nothing is over your limits"
-}
 
 test "an overloaded door says how wide it would have to be" {
   report = report_on("ssssE", Limits { crowding: 3 })
@@ -19,11 +7,6 @@ test "an overloaded door says how wide it would have to be" {
 
   strictest = report_on("sE", Limits { crowding: 0 })
   expect explanation(strictest, strictest.warnings[0]) == "1 person through 1,000 mm."
-}
-
-test "people who are always trapped are listed once, and others for the exit that traps them" {
-  expect trapped_list(report_on("s#ssE#EsssE"))
-    == [Trapped { blocked: none, room: 0, people: 1 }, Trapped { blocked: 0, room: 1, people: 2 }]
 }
 
 expect [250, 1500, 3000].map(meters) == ["0.25 m", "1.5 m", "3 m"]
@@ -47,15 +30,6 @@ test "a warning names its own place and blocked exit, and explains that run's lo
     "Door 1. Overloaded with exit A blocked. 3 people through 500 mm. It needs 600 mm.",
     "Standing crowd 1. Long walk with exit A blocked. From the farthest spot to the nearest open exit.",
   ]
-}
-
-test "the verdict counts places, and not warnings" {
-  report = report_on("Esss", Limits { walk: 2, crowding: 2, dependence: 2 })
-  expect report.warnings.size == 3 and verdict(report) == :needs_attention(2)
-}
-
-test "the verdict counts trapped people, and not their rooms" {
-  expect verdict(report_on("sss#ss#sE")) == :trapped(5)
 }
 
 test "a gap is named for the room that it's in" {

@@ -3,7 +3,7 @@ import ../page_helpers { enter, enter_count, held_by, measures, open_plan, open_
 import ../rules/helpers/fixed_floors { hall_with_holes }
 import ../rules/helpers/generators { generated_plan }
 import ../rules/inspection
-import ../rules/wording
+import ../rules/trapped
 
 with test_tabs
 
@@ -97,11 +97,11 @@ test "the page and the sheet show every warning, count and trapped room of a gen
   tab = open_plan(source)
   texts = report.warnings.map(warning => warning.text(source.limits.walks_in)).sorted()
   expect measures(tab).sorted() == texts
-  expect tab.count(css(".side-panel .trapped-list li")) == wording.trapped_list(report).size
+  expect tab.count(css(".side-panel .trapped-list li")) == trapped.find(report).size
 
   tab.click("Printed sheet")
   expect tab.texts(css(".report .measure")).sorted() == texts
-  expect tab.count(css(".report .trapped-list li")) == wording.trapped_list(report).size
+  expect tab.count(css(".report .trapped-list li")) == trapped.find(report).size
   expect tab.count(css(".report > figure .mark:not(.faint) .pin")) == report.findings().size
 
   var tallies = List<Text>()

@@ -2,6 +2,8 @@
 import ../building
 import ../floor { Floor, Tile, Use }
 import ../grid { Column, Row }
+import ../inspection { Inspection }
+import ../limits { Limits }
 import ../painting { Stroke, Tool }
 import ../plan { Count, Plan }
 
@@ -14,6 +16,10 @@ pub fn plan_of(floor: Floor) -> Plan {
   var plan = Plan { floor, scale: :one_meter }
   plan.allowances[:standing] = 1
   plan
+}
+
+pub fn report_on(picture: Str, local: Limits = Limits {}) -> Inspection {
+  inspection.inspect(Plan { ..plan_of(drawn(picture)), limits: local })
 }
 
 // A box of one tile, from its first column and row to its last.
