@@ -5,7 +5,6 @@ import ./fitting { in_room }
 import ./inspection { Inspection }
 import ./limits { Reading, Warning }
 import ./occupants { Occupant }
-import ./plan { Count, Plan }
 
 // What keeps a room's next person out. A limit comes as the warning that they would raise.
 pub type Hold = no_way_out | limit(Warning)
@@ -253,66 +252,4 @@ pub fn Capacity.long_walks(self, report: Inspection) -> List<Size> {
   List.filled_by(@shares.size, room => Size(room)).filter(room => {
     @shares[room].may_hold > 0 and report.warnings.any(warning => warning.is_long_walk_from(room))
   })
-}
-
-// The rooms that a limit holds back. One with no way out isn't among them, since a count of 0 there
-// would hide its trapped people.
-pub fn Capacity.to_enter(self) -> List<Size> {
-  claim every room: Size {
-    result.has(room) == (@shares.get(room)?.held_by is some(:limit(_)))
-  }
-
-  List
-    .filled_by(@shares.size, room => Size(room))
-    .filter(room => { @shares[room].held_by is some(:limit(_)) })
-}
-
-// The plan with those rooms' figures as their counts. It's none if the counts would then come to
-// too many, which takes a huge one in a room with no way out.
-pub fn Capacity.entered_in(self, take source: Plan, site: Building) -> Plan? {
-  require @shares.size == site.rooms.size
-
-  // Each of those rooms gets its figure, and nothing else changes.
-  claim if result is some(entered) {
-    entered == Plan { ..old source, counts: entered.counts } and every room, share in @shares {
-      squares = site.rooms[room].squares
-      entered.count_of(squares)
-        == if share.held_by is some(:limit(_)) {
-          Count.of(share.may_hold)
-        } else {
-          (old source).count_of(squares)
-        }
-    }
-  }
-
-  // The old counts go first, so that they don't add to the total on the way.
-  cleared = try enter_counts(source, site, @to_enter(), List<Count?>.filled(@shares.size, none))
-  enter_counts(cleared, site, @to_enter(), @shares.map(share => Count.of(share.may_hold)))
-}
-
-// `counts` has one for each of the building's rooms, and just the chosen ones are entered.
-fn enter_counts(take source: Plan, site: Building, chosen: [Size], counts: [Count?]) -> Plan? {
-  proved require counts.size == site.rooms.size
-  claim if result is some(entered) { has_counts(entered, old source, site, chosen, counts) }
-
-  for at, room in chosen {
-    invariant has_counts(source, old source, site, chosen[..at], counts)
-
-    if not source.set_count(site.rooms[room].squares, counts[room]) { return none }
-  }
-
-  source
-}
-
-spec fn has_counts(
-  entered: Plan,
-  source: Plan,
-  site: Building,
-  chosen: [Size],
-  counts: [Count?],
-) -> Bool {
-  entered == Plan { ..source, counts: entered.counts } and every index, room in site.rooms {
-    entered.count_of(room.squares)
-      == if chosen.has(index) { counts[index] } else { source.count_of(room.squares) }
-  }
 }

@@ -1,5 +1,6 @@
 // Entering the rooms' head counts.
 import widgets/toasts
+import ../rules/capacity_counts
 import ../rules/grid { Square }
 import ../rules/plan { Plan }
 import ../rules/wording
@@ -14,11 +15,12 @@ pub fn plan_with(room: [Square], typed: Str) -> Plan? {
   if next.set_count(room, count) { next } else { none }
 }
 
-pub live can_use_figures = figures.current is some(found) and not found.to_enter().is_empty()
+pub live can_use_figures =
+  figures.current is some(found) and not capacity_counts.rooms_to_enter(found).is_empty()
 
 pub fn use_figures() {
   found = figures.current else return
-  if found.entered_in(document.current, document.report.site) is some(next) {
+  if capacity_counts.entered_in(document.current, found, document.report.site) is some(next) {
     document.change(it => it = copy next)
   } else {
     toasts.show(wording.refused_figures(), kind: :error)
