@@ -10,8 +10,8 @@ import ./panels/stage { Stage }
 import ./panels/top_bar { TopBar }
 import ./sheet/preview
 import ./sheet/sheet { Sheet }
+import ./state/capacity_worker
 import ./state/document
-import ./state/figures
 
 view Page() {
   var listener = shortcuts.Listener()
@@ -32,7 +32,7 @@ view Page() {
       <SidePanel/>
     </main>
     <div class="desk">
-      <Sheet source={document.current} report={document.report} found={figures.current}/>
+      <Sheet source={document.current} report={document.report} found={capacity_worker.current}/>
     </div>
     <HelpDialog/>
     <toasts.ToastList/>

@@ -61,7 +61,7 @@ test "Rooms and the sheet give the walks and their limits in feet" {
   tab.click("Printed sheet")
   expect tab.texts(css(".report [aria-label='All rooms'] tbody tr > :nth-child(5)")) == expected
   expect tab.texts(css(".report .measure")).has("90 ft, over your limit of 82 ft")
-  expect tab.texts(css(".report .figures dd"))[..6]
+  expect tab.texts(css(".report .limits-and-areas dd"))[..6]
     == ["82 ft", "200 people per meter", "148 ft", "250 people per meter", "60 people", "0.50 m²"]
   expect tab.has_text(css(".report .method"), "on squares of 0.5 m.")
 }

@@ -24,7 +24,7 @@
 .report section h3 { margin: 0 0 6px; font-size: 1.15em; break-after: avoid }
 .report .schedule :is(th, td) { height: auto; padding-block: 3px; font-size: 12px; white-space: normal }
 .report .schedule small { display: inline; margin-left: 6px }
-.report .figures { break-inside: avoid }
+.report .limits-and-areas { break-inside: avoid }
 .report dl { display: block; margin: 0 }
 .report dl div { display: flex; justify-content: space-between; gap: 12px; padding: 2px 0; border-bottom: 1px solid var(--border) }
 .report :is(dt, dd) { margin: 0; color: inherit; font-size: 1em; font-weight: 400 }

@@ -4,21 +4,21 @@ import ../rules/capacity { Capacity }
 import ../rules/inspection { Inspection }
 import ../rules/schedule { ShareRow }
 import ../rules/wording
+import ../state/capacity_worker
 import ../state/counts
 import ../state/document
-import ../state/figures
 import ../state/review
 import ./tables { People }
 
 pub view CapacityPanel() {
-  <CapacitySummary report={document.report} found={figures.current}/>
+  <CapacitySummary report={document.report} found={capacity_worker.current}/>
   <div class="use-figures">
     <button class="primary" disabled={not counts.can_use_figures} on.click={counts.use_figures()}>
       "Use these figures"
     </button>
     <small class="muted">"Enters them as counts in the rooms that a limit holds back."</small>
   </div>
-  if figures.current is some(found) { <Shares found={found}/> }
+  if capacity_worker.current is some(found) { <Shares found={found}/> }
 }
 
 pub view CapacitySummary(report: Inspection, found: Capacity?) {

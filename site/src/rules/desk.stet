@@ -7,8 +7,8 @@ pub data Desk { current: Plan, previous: Plan? }
 // Something is painted, and it isn't just a sample with other limits and areas.
 pub fn is_own_work(source: Plan) -> Bool {
   source.floor.tiles.any(tile => tile != :outside)
-    and source != samples.community_hall().with_figures_of(source)
-    and source != samples.cellar_club().with_figures_of(source)
+    and source != samples.community_hall().with_limits_and_areas_of(source)
+    and source != samples.cellar_club().with_limits_and_areas_of(source)
 }
 
 pub fn Desk.switch_to(edit self, next: Plan) {

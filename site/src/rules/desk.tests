@@ -1,13 +1,15 @@
 import ./floor { Floor }
 import ./helpers/generators { generated_plan, in_feet }
 
-test "a sample or a blank floor isn't the inspector's work, whatever its figures" (seed: u64) {
+test "a sample or a blank floor isn't the inspector's work, whatever its limits and areas" (
+  seed: u64,
+) {
   for source in [
     samples.community_hall(),
     samples.cellar_club(),
     Plan { name: "Annex", floor: Floor() },
   ] {
-    expect not is_own_work(source.with_figures_of(generated_plan(seed)))
+    expect not is_own_work(source.with_limits_and_areas_of(generated_plan(seed)))
     expect not is_own_work(in_feet(source, seed))
   }
 }

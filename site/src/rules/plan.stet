@@ -55,8 +55,9 @@ pub data Plan {
 
 pub Plan is Json { is_saved = true }
 
-// The local figures stay the same from one building to the next, so a new floor keeps them.
-pub fn Plan.with_figures_of(self, other: Plan) -> Plan {
+// The local limits and areas stay the same from one building to the next, so a new floor keeps
+// them.
+pub fn Plan.with_limits_and_areas_of(self, other: Plan) -> Plan {
   Plan { ..self, limits: other.limits, allowances: other.allowances }
 }
 

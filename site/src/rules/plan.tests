@@ -10,7 +10,7 @@ test "a saved plan reads back with all its figures" (seed: u64, name: Text, room
 
 test "a new floor takes the limits and areas of the last, and nothing else" (seed: u64, next: u64) {
   (last, fresh) = (with_counts(generated_plan(seed), seed), generated_plan(next))
-  kept = fresh.with_figures_of(last)
+  kept = fresh.with_limits_and_areas_of(last)
   expect kept.limits == last.limits and kept.allowances == last.allowances
   expect kept.floor == fresh.floor and kept.scale == fresh.scale and kept.widths == fresh.widths
   expect kept.counts == []

@@ -7,7 +7,7 @@ pub type Meters = Decimal(1)
 pub type ExactMeters = Decimal(4)
 pub type WalkLimit = ExactMeters where 0.1 <= it <= 9999
 
-// What a figure's last digit counts.
+// What a rounded length's last digit counts.
 pub table Step  | micrometers: Size | places: Size | symbol: Str {
   decimeter     | 100_000           | 1            | "m"
   centimeter    | 10_000            | 2            | "m"
@@ -21,12 +21,12 @@ pub table WalkUnit | label: Str | step: Step | allowed: Str {
 }
 
 // A length as it's shown.
-pub data Figure { count: Size, step: Step }
+pub data Rounded { count: Size, step: Step }
 
-pub spec fn Figure.length(self) -> Int { @count * @step.micrometers }
+pub spec fn Rounded.length(self) -> Int { @count * @step.micrometers }
 
-// How a figure reads, digit by digit and with its unit.
-pub spec fn Figure.written(self) -> [u8] {
+// How it reads, digit by digit and with its unit.
+pub spec fn Rounded.written(self) -> [u8] {
   match @step {
     :decimeter => "{@count / 10}.{@count % 10} m"
     :centimeter => "{@count / 100}.{@count % 100 / 10}{@count % 10} m"
@@ -35,7 +35,7 @@ pub spec fn Figure.written(self) -> [u8] {
   }
 }
 
-pub fn Figure.number(self) -> Text {
+pub fn Rounded.number(self) -> Text {
   match @step {
     :foot => "{@count}"
     :decimeter | :tenth_of_foot => "{@count / 10}.{@count % 10}"
@@ -43,37 +43,37 @@ pub fn Figure.number(self) -> Text {
   }
 }
 
-pub fn Figure.text(self) -> Text {
+pub fn Rounded.text(self) -> Text {
   claim result == @written()
 
   "{@number()} {@step.symbol}"
 }
 
-pub fn rounded_up(micrometers: Size, step: Step) -> Figure {
+pub fn rounded_up(micrometers: Size, step: Step) -> Rounded {
   claim result.step == step and 0 <= result.length() - micrometers < step.micrometers
 
-  Figure { count: micrometers.ceil_div(step.micrometers), step }
+  Rounded { count: micrometers.ceil_div(step.micrometers), step }
 }
 
-pub fn rounded_down(micrometers: Size, step: Step) -> Figure {
+pub fn rounded_down(micrometers: Size, step: Step) -> Rounded {
   claim result.step == step and 0 <= micrometers - result.length() < step.micrometers
 
-  Figure { count: micrometers / step.micrometers, step }
+  Rounded { count: micrometers / step.micrometers, step }
 }
 
 // A half goes up.
-pub fn nearest(micrometers: Size, step: Step) -> Figure {
+pub fn nearest(micrometers: Size, step: Step) -> Rounded {
   claim result.step == step
   claim -step.micrometers < 2 * (result.length() - micrometers) <= step.micrometers
 
-  Figure { count: (Int(micrometers) + step.micrometers / 2) / step.micrometers, step }
+  Rounded { count: (Int(micrometers) + step.micrometers / 2) / step.micrometers, step }
 }
 
 // A walk by itself. In meters it's rounded up, so that it's never understated.
-pub fn WalkUnit.walk(self, micrometers: Size) -> Figure {
+pub fn WalkUnit.walk(self, micrometers: Size) -> Rounded {
   claim match self {
-    :meters => result == Figure { count: (micrometers + 99_999) / 100_000, step: :decimeter }
-    :feet => result == Figure { count: (micrometers + 152_400) / 304_800, step: :foot }
+    :meters => result == Rounded { count: (micrometers + 99_999) / 100_000, step: :decimeter }
+    :feet => result == Rounded { count: (micrometers + 152_400) / 304_800, step: :foot }
   }
 
   match self {
@@ -82,10 +82,10 @@ pub fn WalkUnit.walk(self, micrometers: Size) -> Figure {
   }
 }
 
-pub fn WalkUnit.limit(self, micrometers: Size) -> Figure {
+pub fn WalkUnit.limit(self, micrometers: Size) -> Rounded {
   claim match self {
-    :meters => result == Figure { count: (micrometers + 50_000) / 100_000, step: :decimeter }
-    :feet => result == Figure { count: (micrometers + 152_400) / 304_800, step: :foot }
+    :meters => result == Rounded { count: (micrometers + 50_000) / 100_000, step: :decimeter }
+    :feet => result == Rounded { count: (micrometers + 152_400) / 304_800, step: :foot }
   }
 
   nearest(micrometers, @step)
@@ -110,9 +110,9 @@ pub fn WalkUnit.read(self, typed: Str) -> WalkLimit? {
   @limit_of(try numbers.read(typed, places: @step.places))
 }
 
-// A walk that's over its limit, and that limit, as a warning names them. Where the usual figures
+// A walk that's over its limit, and that limit, as a warning names them. Where the usual rounding
 // wouldn't show the excess, they get one more digit, and are rounded away from each other.
-pub fn WalkUnit.excess(self, walk: Size, limit: Size) -> (Figure, Figure) {
+pub fn WalkUnit.excess(self, walk: Size, limit: Size) -> (Rounded, Rounded) {
   require walk > limit
   claim result.0.length() > result.1.length()
   claim if @walk(walk).count > @limit(limit).count { result == (@walk(walk), @limit(limit)) }
@@ -137,14 +137,14 @@ pub fn WalkUnit.excess(self, walk: Size, limit: Size) -> (Figure, Figure) {
   }
 }
 
-pub spec fn Figure.is_close_to(self, micrometers: Int, unit: WalkUnit) -> Bool {
+pub spec fn Rounded.is_close_to(self, micrometers: Int, unit: WalkUnit) -> Bool {
   (@step is :foot | :tenth_of_foot) == (unit == :feet)
     and -unit.step.micrometers < @length() - micrometers < unit.step.micrometers
 }
 
-// A walk that's judged by this limit. It has its warning's figure if it's over, and otherwise is
+// A walk that's judged by this limit. It reads as in its warning if it's over, and otherwise is
 // never shown above the limit.
-pub fn WalkUnit.judged(self, walk: Size, limit: Size) -> Figure {
+pub fn WalkUnit.judged(self, walk: Size, limit: Size) -> Rounded {
   claim result.is_close_to(walk, self)
   claim if walk > limit {
     result == @excess(walk, limit).0
@@ -155,7 +155,7 @@ pub fn WalkUnit.judged(self, walk: Size, limit: Size) -> Figure {
   claim if (walk > limit) == (@walk(walk).count > @limit(limit).count) { result == @walk(walk) }
 
   if walk > limit { return @excess(walk, limit).0 }
-  Figure { count: min(@walk(walk).count, @limit(limit).count), step: @step }
+  Rounded { count: min(@walk(walk).count, @limit(limit).count), step: @step }
 }
 
 // For someone who never chooses Feet, a walk is always rounded up to a tenth of a meter, and a
@@ -164,6 +164,6 @@ pub proof fn meters_alone_need_no_more_digits(walk: Size, limit: Size) {
   require limit % 100_000 == 0
   claim WalkUnit.meters.judged(walk, limit) == rounded_up(walk, :decimeter)
   claim if walk > limit {
-    WalkUnit.meters.excess(walk, limit).1 == Figure { count: limit / 100_000, step: :decimeter }
+    WalkUnit.meters.excess(walk, limit).1 == Rounded { count: limit / 100_000, step: :decimeter }
   }
 }

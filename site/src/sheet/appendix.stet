@@ -1,4 +1,4 @@
-// The sheet's tables, and the figures that the check was made with.
+// The sheet's tables, and the limits and areas that the check was made with.
 import extra/data_table { column }
 import ../panels/capacity_panel { ShareCell }
 import ../panels/tables { DoorCell, RoomCell }
@@ -66,8 +66,8 @@ pub view Shares(report: Inspection, found: Capacity) {
   </data_table.Table>
 }
 
-pub view Figures(source: Plan) {
-  <section class="pairs figures">
+pub view LimitsAndAreas(source: Plan) {
+  <section class="pairs limits-and-areas">
     <div>
       <h3>"Your limits"</h3>
       <dl>

@@ -1,13 +1,13 @@
 // Shows the sheet on screen, in place of the workbench.
 import icons { Icon }
-import ../state/figures
+import ../state/capacity_worker
 
 pub var is_open = false
 
 pub fn close() { @is_open = false }
 
 fn print() {
-  figures.catch_up()
+  capacity_worker.catch_up()
   Window.print()
 }
 

@@ -35,7 +35,7 @@ pub view Sheet(source: Plan, report: Inspection, found: Capacity?) {
     <BlockedRuns report={report}/>
     <appendix.Doors report={report}/>
     <appendix.Rooms report={report}/>
-    <appendix.Figures source={source}/>
+    <appendix.LimitsAndAreas source={source}/>
   </article>
 }
 

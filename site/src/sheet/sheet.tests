@@ -49,14 +49,14 @@ test "overloaded holes are numbered on the page and on the sheet" {
   expect tab.texts(css(".report .pairs figure:nth-child(1) .mark:not(.faint) text")) == ["2"]
 }
 
-test "the sheet counts everyone in each run, and gives the figures that were used" {
+test "the sheet counts everyone in each run, and gives the limits that were used" {
   tab = open_tab("/")
   tab.click("Printed sheet")
   expect tab.texts(css(".report .exit.blocked text")) == ["A", "B", "C"]
   expect tab.texts(css(".report .tally .total")) == List.filled(4, Text("Total 458"))
   expect tab.texts(css(".report .pairs figure:nth-child(2) .tally li"))[..2]
     == ["Exit A 266", "Exit C 192"]
-  expect tab.texts(css(".report .figures dd"))[..6]
+  expect tab.texts(css(".report .limits-and-areas dd"))[..6]
     == ["25.0 m", "200 people per meter", "45.0 m", "250 people per meter", "60 people", "0.50 m²"]
 
   // Only the store, the classroom and the office have a door that's their one way out, along with

@@ -4,8 +4,8 @@ import ../rules/capacity_counts
 import ../rules/grid { Square }
 import ../rules/plan { Plan }
 import ../rules/wording
+import ./capacity_worker
 import ./document
-import ./figures
 
 // The open plan with what's typed as this room's count. It's none if that isn't a count, or if all
 // of them would come to too many.
@@ -16,10 +16,10 @@ pub fn plan_with(room: [Square], typed: Str) -> Plan? {
 }
 
 pub live can_use_figures =
-  figures.current is some(found) and not capacity_counts.rooms_to_enter(found).is_empty()
+  capacity_worker.current is some(found) and not capacity_counts.rooms_to_enter(found).is_empty()
 
 pub fn use_figures() {
-  found = figures.current else return
+  found = capacity_worker.current else return
   if capacity_counts.entered_in(document.current, found, document.report.site) is some(next) {
     document.change(it => it = copy next)
   } else {

@@ -15,7 +15,9 @@ pub fn start_blank() {
   preview.close()
 }
 
-pub fn start_from(template: Plan) { switch_to(template.with_figures_of(document.current)) }
+pub fn start_from(template: Plan) {
+  switch_to(template.with_limits_and_areas_of(document.current))
+}
 
 fn switch_to(next: Plan) {
   if next != document.current { change_floor(it => it.switch_to(next)) }

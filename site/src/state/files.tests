@@ -40,7 +40,7 @@ test "a hall is painted from a blank floor, checked, and still there after a rel
   expect verdict(tab) == "Nothing is over your limits"
 }
 
-test "a new floor keeps the local figures, and Undo brings back the old floor" {
+test "a new floor keeps the limits and areas, and Undo brings back the old floor" {
   tab = open_tab("/")
   tab.click("Limits")
   enter(tab, "Area for each person: Office", "5")

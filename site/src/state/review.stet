@@ -1,8 +1,8 @@
 // Which run of the check is shown, and which finding or cut room is picked out.
 import ../rules/grid { Square }
 import ../rules/limits { Place, Warning }
+import ./capacity_worker
 import ./document
-import ./figures
 
 // All are remembered by their squares, since painting changes the numbers of places and findings.
 var blocked_square: Square? = none
@@ -24,7 +24,7 @@ fn room_at(square: Square?) -> Size? { document.report.site.room_regions.index_a
 
 fn place_holding(room: Size?) -> Place? {
   index = try room
-  match try (try figures.current).shares[index].held_by {
+  match try (try capacity_worker.current).shares[index].held_by {
     :no_way_out => :room(index)
     :limit(warning) => if warning.reading.blocked == @blocked {
       warning.reading.place
@@ -51,7 +51,7 @@ pub fn show(warning: Warning) {
 
 // Goes to the run in which the room is held back.
 pub fn show_cut_room(room: Size) {
-  hold = (figures.current else return).shares[room].held_by else return
+  hold = (capacity_worker.current else return).shares[room].held_by else return
   block(if hold is :limit(warning) { warning.reading.blocked } else { none })
   @cut_room_square = document.report.site.rooms[room].squares[0]
 }
