@@ -8,6 +8,7 @@ import ../state/capacity_worker
 import ../state/counts
 import ../state/document
 import ../state/review
+import ./schedule_table { ScheduleTable }
 import ./tables { People }
 
 pub view CapacityPanel() {
@@ -18,7 +19,9 @@ pub view CapacityPanel() {
     </button>
     <small class="muted">"Enters them as counts in the rooms that a limit holds back."</small>
   </div>
-  if capacity_worker.current is some(found) { <Shares found={found}/> }
+  if capacity_worker.current is some(found) {
+    <Shares report={document.report} found={found}/>
+  }
 }
 
 pub view CapacitySummary(report: Inspection, found: Capacity?) {
@@ -32,57 +35,52 @@ pub view CapacitySummary(report: Inspection, found: Capacity?) {
   </div>
 }
 
-view Shares(found: Capacity) {
+// On screen, a room that's cut can be chosen. The sheet has the same table without that.
+pub view Shares(report: Inspection, found: Capacity, is_printed: Bool = false) {
+  live rows = schedule.shares(report, found)
   live columns = [
-    column("name", "Room", sortable: false, cell_class: "wrap"),
-    column("people", "People", sortable: false),
-    column("may_hold", "May hold", sortable: false),
+    column("name", "Room", cell_class: if is_printed { none } else { "wrap" }),
+    column("people", "People"),
+    column("may_hold", "May hold"),
   ]
-  live rows = schedule.shares(document.report, found)
-  live table = data_table.table(@rows, row => "{row.index}", @columns, tables.one_page)
 
-  <data_table.Table
-    table={@table}
-    label="Capacity of each room"
-    empty="No rooms are painted yet."
-    cards={false}
-    class="schedule shares"
+  <ScheduleTable
+    rows={@rows}
+    columns={@columns}
+    label={if is_printed { "Capacity of all rooms" } else { "Capacity of each room" }}
+    empty={if is_printed { "None." } else { "No rooms are painted yet." }}
+    class="shares"
   >
     view cell(row, field) {
-      if field == "name" and row.held_by is not none {
-        <button
-          class="plain row-link cut-room"
-          aria-current={
-            if review.cut_room == row.index and review.holding_place is not none {
-              "true"
-            } else {
-              none
-            }
-          }
-          on.click={show(Size(row.index))}
-        >
-          <ShareCell row={row} field={field}/>
-        </button>
-      } else {
-        <ShareCell row={row} field={field}/>
+      match field {
+        "people" => <People count={row.people} is_counted={row.is_counted}/>
+        "may_hold" => <span class.over={row.held_by is not none}>{row.may_hold.with_commas()}</span>
+        _ if row.held_by is not none and not is_printed => <CutRoomButton row={row}/>
+        else => <ShareName row={row}/>
       }
     }
-  </data_table.Table>
+  </ScheduleTable>
+}
+
+view ShareName(row: ShareRow) {
+  <span class="share-name">{row.name}</span>
+  if row.held_by is some(reason) { " " <small class="held-by">{reason}</small> }
+}
+
+view CutRoomButton(row: ShareRow) {
+  live is_shown = review.cut_room == row.index and review.holding_place is not none
+
+  <button
+    class="plain row-link cut-room"
+    aria-current={if @is_shown { "true" } else { none }}
+    on.click={show(Size(row.index))}
+  >
+    <ShareName row={row}/>
+  </button>
 }
 
 // On a phone the drawing is above the table, and may be out of sight.
 fn show(room: Size) {
   review.show_cut_room(room)
   Window.scroll_into_view("drawing-top")
-}
-
-pub view ShareCell(row: ShareRow, field: Str) {
-  match field {
-    "people" => <People count={row.people} is_counted={row.is_counted}/>
-    "may_hold" => <span class.over={row.held_by is not none}>{row.may_hold.with_commas()}</span>
-    else => {
-      <span class="share-name">{row.name}</span>
-      if row.held_by is some(reason) { " " <small class="held-by">{reason}</small> }
-    }
-  }
 }

@@ -1,6 +1,5 @@
 // The tables of rooms and doors, in which names, counts and measured widths are entered.
 import extra/data_table { column }
-import ../rules/grid
 import ../rules/plan
 import ../rules/schedule { DoorRow, RoomRow }
 import ../rules/wording
@@ -8,13 +7,10 @@ import ../state/counts
 import ../state/document
 import ../state/review
 import ./number_field { NumberField }
+import ./schedule_table { ScheduleTable }
 import ./toolbar { Swatch }
 
-// No floor has more rooms or doors than squares, so this page has them all.
-pub const one_page = data_table.Query { page_size: grid.square_count }
-
 pub view RoomsPanel() {
-  var query = one_page
   live rows = schedule.rooms(document.report, document.report.run(review.blocked))
   live columns = [
     column("name", "Room"),
@@ -22,19 +18,17 @@ pub view RoomsPanel() {
     column("people", "People"),
     column("walk", "Walk"),
   ]
-  live table =
-    data_table.table(@rows, row => "{row.index}", @columns, @query, on.query: @query = value)
 
   <p class="muted">
     <b>"{wording.run_name(document.report, review.blocked)}. "</b>
     "The walk is from a room's farthest spot. Type over a name to change it, or over the people to enter a count."
   </p>
-  <data_table.Table
-    table={@table}
+  <ScheduleTable
+    rows={@rows}
+    columns={@columns}
+    is_sortable
     label="Rooms"
     empty="No rooms are painted yet."
-    cards={false}
-    class="schedule"
   >
     view cell(row, field) {
       match field {
@@ -43,7 +37,7 @@ pub view RoomsPanel() {
         else => <RoomCell row={row} field={field}/>
       }
     }
-  </data_table.Table>
+  </ScheduleTable>
 }
 
 view NameField(row: RoomRow) {
@@ -98,7 +92,6 @@ pub view RoomCell(row: RoomRow, field: Str) {
 }
 
 pub view DoorsPanel() {
-  var query = one_page
   live rows = schedule.doors(document.report, document.report.run(review.blocked))
   live columns = [
     column("name", "Door", cell_class: "wrap"),
@@ -106,24 +99,22 @@ pub view DoorsPanel() {
     column("people", "People"),
     column("per_meter", "Per m"),
   ]
-  live table =
-    data_table.table(@rows, row => "{row.index}", @columns, @query, on.query: @query = value)
 
   <p class="muted">
     <b>"{wording.run_name(document.report, review.blocked)}. "</b>
     "A door is as wide as it's painted, until you type in the width that you measured."
   </p>
-  <data_table.Table
-    table={@table}
+  <ScheduleTable
+    rows={@rows}
+    columns={@columns}
+    is_sortable
     label="Doors"
     empty="No doors or exits are painted yet."
-    cards={false}
-    class="schedule"
   >
     view cell(row, field) {
       if field == "width" { <WidthField row={row}/> } else { <DoorCell row={row} field={field}/> }
     }
-  </data_table.Table>
+  </ScheduleTable>
 }
 
 view WidthField(row: DoorRow) {

@@ -8,6 +8,9 @@ import ./inspection { Inspection }
 import ./limits { Place }
 import ./wording
 
+// A table tells its rows apart by this, however they're sorted.
+pub trait Row { id(self) -> Int uses nothing }
+
 // `walk` is in micrometers, to sort by, and is none if the room has no way out.
 pub data RoomRow {
   index: Int,
@@ -22,6 +25,10 @@ pub data RoomRow {
 }
 
 pub RoomRow is fields.Fields
+
+pub RoomRow is Row {
+  fn id(self) -> Int { @index }
+}
 
 // `index` counts the exits, and then the doors.
 pub data DoorRow {
@@ -38,6 +45,10 @@ pub data DoorRow {
 
 pub DoorRow is fields.Fields
 
+pub DoorRow is Row {
+  fn id(self) -> Int { @index }
+}
+
 // `held_by` is none unless the room is cut.
 pub data ShareRow {
   index: Int,
@@ -49,6 +60,10 @@ pub data ShareRow {
 }
 
 pub ShareRow is fields.Fields
+
+pub ShareRow is Row {
+  fn id(self) -> Int { @index }
+}
 
 pub fn shares(report: Inspection, found: Capacity) -> List<ShareRow> {
   List.filled_by(found.shares.size, index => {

@@ -1,8 +1,7 @@
-// The sheet's tables, and the limits and areas that the check was made with.
+// The sheet's tables of doors and rooms, and the limits and areas that the check was made with.
 import extra/data_table { column }
-import ../panels/capacity_panel { ShareCell }
+import ../panels/schedule_table { ScheduleTable }
 import ../panels/tables { DoorCell, RoomCell }
-import ../rules/capacity { Capacity }
 import ../rules/floor { Use }
 import ../rules/inspection { Inspection }
 import ../rules/limits
@@ -10,60 +9,40 @@ import ../rules/plan { Plan }
 import ../rules/schedule
 import ../rules/wording
 
-fn fixed(field: Str, label: Str) -> data_table.Column { column(field, label, sortable: false) }
-
 pub view Doors(report: Inspection) {
   live columns = [
-    fixed("name", "Door"),
-    fixed("width", "Width, mm"),
-    fixed("people", "People"),
-    fixed("per_meter", "Per meter"),
-    fixed("dependents", "Only way out for"),
+    column("name", "Door"),
+    column("width", "Width, mm"),
+    column("people", "People"),
+    column("per_meter", "Per meter"),
+    column("dependents", "Only way out for"),
   ]
   live rows = schedule.doors(report, report.open)
-  live table = data_table.table(@rows, row => "{row.index}", @columns, tables.one_page)
 
   <section>
     <h3>"Doors, with all exits open"</h3>
-    <data_table.Table table={@table} label="All doors" empty="None." cards={false} class="schedule">
+    <ScheduleTable rows={@rows} columns={@columns} label="All doors" empty="None.">
       view cell(row, field) { <DoorCell row={row} field={field}/> }
-    </data_table.Table>
+    </ScheduleTable>
   </section>
 }
 
 pub view Rooms(report: Inspection) {
   live columns = [
-    fixed("name", "Room"),
-    fixed("use", "Use"),
-    fixed("area", "Area, m²"),
-    fixed("people", "People"),
-    fixed("walk", "Longest walk"),
+    column("name", "Room"),
+    column("use", "Use"),
+    column("area", "Area, m²"),
+    column("people", "People"),
+    column("walk", "Longest walk"),
   ]
   live rows = schedule.rooms(report, report.open)
-  live table = data_table.table(@rows, row => "{row.index}", @columns, tables.one_page)
 
   <section>
     <h3>"Rooms, with all exits open"</h3>
-    <data_table.Table table={@table} label="All rooms" empty="None." cards={false} class="schedule">
+    <ScheduleTable rows={@rows} columns={@columns} label="All rooms" empty="None.">
       view cell(row, field) { <RoomCell row={row} field={field}/> }
-    </data_table.Table>
+    </ScheduleTable>
   </section>
-}
-
-pub view Shares(report: Inspection, found: Capacity) {
-  live columns = [fixed("name", "Room"), fixed("people", "People"), fixed("may_hold", "May hold")]
-  live rows = schedule.shares(report, found)
-  live table = data_table.table(@rows, row => "{row.index}", @columns, tables.one_page)
-
-  <data_table.Table
-    table={@table}
-    label="Capacity of all rooms"
-    empty="None."
-    cards={false}
-    class="schedule shares"
-  >
-    view cell(row, field) { <ShareCell row={row} field={field}/> }
-  </data_table.Table>
 }
 
 pub view LimitsAndAreas(source: Plan) {

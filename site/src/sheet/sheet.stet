@@ -3,7 +3,7 @@
 import ../drawing/floor_plan { FloorPlan }
 import ../drawing/layers
 import ../drawing/legend { Legend }
-import ../panels/capacity_panel { CapacitySummary }
+import ../panels/capacity_panel { CapacitySummary, Shares }
 import ../panels/findings { FindingTitle, TrappedList, Verdict, WarningText }
 import ../panels/run_tabs { Tally }
 import ../rules/capacity { Capacity }
@@ -30,7 +30,9 @@ pub view Sheet(source: Plan, report: Inspection, found: Capacity?) {
     <Findings report={report}/>
     <section class="capacity-section">
       <CapacitySummary report={report} found={found}/>
-      if found is some(known) { <appendix.Shares report={report} found={known}/> }
+      if found is some(known) {
+        <Shares report={report} found={known} is_printed/>
+      }
     </section>
     <BlockedRuns report={report}/>
     <appendix.Doors report={report}/>
